@@ -1,0 +1,22 @@
+expect name(69 * semitone) == "A4" and hertz(69 * semitone) == 440.0
+expect name(60 * semitone - 1000) == "C4" and hertz(57 * semitone) == 220.0
+
+test "the smallest chamber whistles, and a hollow mountain can still be heard" {
+  expect name(pitch(1)) == "A5"
+  expect name(pitch(80_000)) == "D1" and hertz(pitch(80_000)) > 36.0
+}
+
+test "one more cell always lowers the frequency" (volume: u16) {
+  expect hertz(pitch(Int(volume) + 1)) < hertz(pitch(volume))
+}
+
+test "a growing chamber spends three quarters of its time within two cents of the scale" {
+  var in_tune = 0
+  for volume in 0..8000 {
+    note = pitch(volume).ceil_div(semitone)
+    is_in_scale = note % 12 is 0 | 2 | 5 | 7 | 9
+    if is_in_scale and note * semitone - pitch(volume) < semitone / 50 { in_tune += 1 }
+  }
+
+  expect 6000 <= in_tune < 7000
+}
