@@ -1,0 +1,184 @@
+// Which cells are hollow, which cave each belongs to, and what note each cave sounds.
+import ./grid { Cell, cell_count, touches }
+import ./scale
+
+// A cave is known by the first cell that was dug for it.
+pub type CaveId = Cell
+
+// What a cell belongs to. It's a plain number so that the list of them is cheap to send to the GPU.
+pub type Owner = i32 where unowned <= it < cell_count
+pub const unowned = -1
+
+// `mouth` is a cell of the cave that touches the sky.
+pub data Cave { volume: scale.Volume, mouth: Cell? }
+
+// This is none for a sealed cave.
+pub fn Cave.pitch(self) -> Int? {
+  if @mouth is none { none } else { scale.pitch(@volume) }
+}
+
+pub type Caves {
+  pub readonly is_sky: List<Bool>,
+  pub readonly owners: List<Owner>,
+  pub readonly by_id: Map<CaveId, Cave>,
+} where is_sky.size == cell_count and owners.size == cell_count
+  // Every hollow cell is in a cave, and a cave's volume is the number of its cells.
+  claim every cell: Cell { @owners[cell] == unowned or @by_id.has(@owners[cell]) }
+  claim every id, cave in @by_id { @owners[id] == id and cave.volume == cells_of(@owners, id) }
+  // Hollow cells that touch are in the same cave.
+  claim every a: Cell, b: Cell {
+    if touches(a, b) and @owners[a] != unowned and @owners[b] != unowned {
+      @owners[a] == @owners[b]
+    }
+  }
+  // A cave has a mouth exactly when one of its cells touches the sky.
+  claim every id, cave in @by_id {
+    if cave.mouth is some(mouth) { @owners[mouth] == id and is_exposed(@is_sky, mouth) }
+  }
+  claim every cell: Cell {
+    if @owners[cell] != unowned and is_exposed(@is_sky, cell) {
+      @by_id[@owners[cell]].mouth is not none
+    }
+  }
+
+spec fn cells_of(owners: [Owner], id: Int) -> Int { owners.count(owner => owner == id) }
+
+fn is_exposed(is_sky: [Bool], cell: Cell) -> Bool {
+  require is_sky.size == cell_count
+
+  is_sky[cell] or grid.neighbors(cell).any(neighbor => is_sky[neighbor])
+}
+
+pub fn Caves.new(take is_sky: List<Bool>) -> Caves {
+  require is_sky.size == cell_count
+
+  Caves { is_sky, owners: List.filled(cell_count, unowned), by_id: Map() }
+}
+
+pub fn Caves.is_hollow(self, cell: Cell) -> Bool { @owners[cell] != unowned }
+
+pub fn Caves.at(self, cell: Cell) -> Cave? {
+  if @is_hollow(cell) { @by_id[@owners[cell]] } else { none }
+}
+
+pub fn Caves.volume_at(self, cell: Cell) -> scale.Volume { @at(cell)?.volume else 0 }
+
+pub fn Caves.pitch_at(self, cell: Cell) -> Int? { (try @at(cell)).pitch() }
+
+// Hollows out a cell, which joins all the caves that touch it into one.
+pub fn Caves.dig(edit self, cell: Cell) {
+  require not @is_hollow(cell)
+  claim @is_sky == old @is_sky
+  claim every other: Cell {
+    @is_hollow(other) == (other == cell or (old self).is_hollow(other))
+  }
+
+  claim has_only_grown(old self, self)
+
+  home = @join_around(cell)
+  @add(cell, if home == unowned { cell } else { home })
+}
+
+// Returns the one cave that then touches the cell, if any does.
+fn Caves.join_around(edit self, cell: Cell) -> Owner {
+  claim has_only_merged(old self, self)
+  claim result == unowned or @by_id.has(result)
+  claim every other: Cell {
+    if touches(cell, other) and other != cell and @is_hollow(other) { @owners[other] == result }
+  }
+
+  var home: Owner = unowned
+  for neighbor in grid.neighbors(cell) { home = @join(home, @owners[neighbor]) }
+  home
+}
+
+// Adds a cell to a cave, which is a new one if `id` is the cell itself.
+fn Caves.add(edit self, cell: Cell, id: CaveId) {
+  proved require not @is_hollow(cell) and (id == cell or @by_id.has(id))
+  proved require every other: Cell {
+    if touches(cell, other) and @is_hollow(other) { @owners[other] == id }
+  }
+
+  claim @is_sky == old @is_sky and has_only_grown(old self, self)
+  claim every other: Cell {
+    @owners[other] == if other == cell { id } else { (old @owners)[other] }
+  }
+
+  cave = @by_id.get(id) else Cave { volume: 0, mouth: none }
+  prove cave.volume == cells_of(@owners, id)
+  mouth = if cave.mouth is none and is_exposed(@is_sky, cell) { some(cell) } else { cave.mouth }
+  @by_id[id] = Cave { volume: cave.volume + 1, mouth }
+  @owners[cell] = i32(id)
+}
+
+// The larger cave keeps its id, which is returned.
+fn Caves.join(edit self, a: Owner, b: Owner) -> Owner {
+  require (a == unowned or @by_id.has(a)) and (b == unowned or @by_id.has(b))
+  claim has_only_merged(old self, self)
+  claim result == unowned or @by_id.has(result)
+  claim every cell, owner in old @owners {
+    @owners[cell] == if owner != unowned and (owner == a or owner == b) { result } else { owner }
+  }
+
+  if a == unowned { return b }
+  if b == unowned or a == b { return a }
+
+  (larger, smaller) = if @by_id[a].volume >= @by_id[b].volume { (a, b) } else { (b, a) }
+  @absorb(larger, smaller)
+  larger
+}
+
+fn Caves.absorb(edit self, kept: CaveId, lost: CaveId) {
+  require kept != lost and @by_id.has(kept) and @by_id.has(lost)
+
+  (first, second) = (@by_id[kept], @by_id[lost])
+  mouth = if first.mouth is none { second.mouth } else { first.mouth }
+  @by_id[kept] = Cave { volume: first.volume + second.volume, mouth }
+  _ = @by_id.swap_remove(lost)
+  hand_over(edit @owners, lost, kept)
+}
+
+fn hand_over(edit owners: [Owner], from: CaveId, to: CaveId) {
+  require from != to
+  claim every cell, owner in old owners {
+    owners[cell] == if owner == from { to } else { owner }
+  }
+
+  claim cells_of(owners, to) == cells_of(old owners, to) + cells_of(old owners, from)
+  claim every id: CaveId {
+    id == from or id == to or cells_of(owners, id) == cells_of(old owners, id)
+  }
+
+  for edit owner in owners {
+    if owner == from { owner = i32(to) }
+  }
+}
+
+// No cave has shrunk or closed.
+pub spec fn has_only_grown(earlier: Caves, later: Caves) -> Bool {
+  every cell: Cell {
+    later.volume_at(cell) >= earlier.volume_at(cell)
+      and (earlier.at(cell)?.mouth is none or later.at(cell)?.mouth is not none)
+  }
+}
+
+spec fn has_only_merged(earlier: Caves, later: Caves) -> Bool {
+  later.is_sky == earlier.is_sky
+    and has_only_grown(earlier, later)
+    and every cell: Cell { later.is_hollow(cell) == earlier.is_hollow(cell) }
+}
+
+// Someone who hears a note in a cave goes on hearing one. It's deeper if the cave has grown, and
+// is the same if it hasn't.
+pub proof fn notes_only_deepen(earlier: Caves, later: Caves, cell: Cell, heard: Int) {
+  require has_only_grown(earlier, later) and earlier.pitch_at(cell) == heard
+  claim later.pitch_at(cell) is some(now)
+    and if later.volume_at(cell) == earlier.volume_at(cell) { now == heard } else { now < heard }
+}
+
+pub proof fn only_open_caves_sound(caves: Caves, id: CaveId) {
+  require caves.by_id.has(id)
+  claim (caves.by_id[id].pitch() is not none) == any inside: Cell, outside: Cell {
+    caves.owners[inside] == id and caves.is_sky[outside] and touches(inside, outside)
+  }
+}
