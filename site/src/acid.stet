@@ -1,0 +1,86 @@
+// What drops of acid do to the rock, and what it costs them. flow.stet moves them.
+import shading { Vec2 }
+import ./caves
+import ./grid { Cell, Side }
+import ./mountain { Mountain }
+
+pub type Strength = i32 where 1 <= it <= 10
+
+// A drop that finds nothing to eat goes flat after this many steps.
+pub const longest_life = 1500
+
+// How much rock a drop can still dissolve.
+pub type Potency = i32 where 0 <= it <= 10 * longest_life
+
+// What a drop will bite at the next step: nothing, the crack that it's in, or a cell beside it.
+pub type Aim = nothing | within | toward(Side)
+
+// `offset` is from the center of the drop's cell. `lag` is how far behind that the drop is drawn,
+// which turns a hop from cell to cell into a glide.
+pub data Motion {
+  offset: Vec2 = Vec2.zero(),
+  velocity: Vec2 = Vec2.zero(),
+  lag: Vec2 = Vec2.zero(),
+}
+
+pub data Drop {
+  cell: Cell,
+  strength: Strength,
+  potency: Potency,
+  aim: Aim = :nothing,
+  motion: Motion = Motion {},
+}
+
+pub fn Drop.new(cell: Cell, strength: Strength) -> Drop {
+  Drop { cell, strength, potency: strength * longest_life }
+}
+
+// This goes from 1.0 for a new drop to 0.0 for a spent one.
+pub fn Drop.freshness(self) -> F32 { F32(@potency) / F32(@strength * longest_life) }
+
+pub spec fn is_touched(cell: Cell, drops: [Drop]) -> Bool {
+  any drop in drops { grid.touches(drop.cell, cell) }
+}
+
+// Has each drop take the bite that it's aiming at.
+pub fn corrode(edit land: Mountain, edit drops: [Drop]) {
+  // Rock disappears only where acid touches it, and never comes back.
+  claim every cell: Cell {
+    land.rock[cell] == (old land.rock)[cell] or is_touched(cell, old drops)
+  }
+
+  claim every cell: Cell { land.rock[cell] <= (old land.rock)[cell] }
+
+  // The drops lose exactly as much as the rock does.
+  claim old land.rock.sum(rock => Int(rock)) - land.rock.sum(rock => Int(rock))
+    == potency_of(old drops) - potency_of(drops)
+  claim caves.has_only_grown(old land.caves, land.caves)
+
+  for edit drop in drops { drop.bite(edit land) }
+}
+
+pub spec fn potency_of(drops: [Drop]) -> Int { drops.sum(drop => Int(drop.potency)) }
+
+fn Drop.bite(edit self, edit land: Mountain) {
+  target = match @aim {
+    :nothing => return
+    :within => @cell
+    :toward(side) => grid.beside(@cell, side)
+  }
+
+  @potency -= land.etch(target, min(@potency, @strength * i32(land.softness[target])))
+}
+
+// Every drop weakens a little at each step, and those that are spent vanish.
+pub fn fade(edit drops: List<Drop>) {
+  claim identical(drops, (old drops).map(Drop.faded).filter(drop => drop.potency > 0))
+
+  for edit drop in drops { drop.potency = max(drop.potency - drop.strength, 0) }
+  drops.retain(drop => drop.potency > 0)
+}
+
+spec fn Drop.faded(self) -> Drop {
+  claim result.potency < @potency or result.potency == 0
+
+  Drop { ..self, potency: max(@potency - @strength, 0) }
+}

@@ -1,0 +1,57 @@
+// The rock, and the caves in it. No other module can change either, except by `etch`.
+import ./caves { Caves }
+import ./grid { Cell, cell_count }
+
+// How much rock an untouched cell holds.
+pub const solid = 20_000
+pub type Rock = i32 where 0 <= it <= solid
+
+// How much rock the weakest acid takes in a bite. At 0, the stone doesn't dissolve.
+pub type Softness = u8
+
+// What a cell is to begin with.
+pub type Ground = sky | hollow | stone(Softness)
+
+pub type Mountain {
+  pub readonly rock: List<Rock>,
+  pub readonly softness: List<Softness>,
+  pub readonly caves: Caves,
+} where rock.size == cell_count and softness.size == cell_count
+  // The caves are exactly the cells under the skyline that have no rock left.
+  claim every cell: Cell {
+    @caves.is_hollow(cell) == (@rock[cell] == 0 and not @caves.is_sky[cell])
+  }
+  claim every cell: Cell {
+    if @caves.is_sky[cell] { @rock[cell] == 0 }
+  }
+
+pub fn Mountain.new(ground: [Ground]) -> Mountain {
+  require ground.size == cell_count
+
+  var made = Mountain {
+    rock: ground.map(kind => if kind is :sky { 0 } else { solid }),
+    softness: ground.map(kind => if kind is :stone(softness) { softness } else { 0 }),
+    caves: Caves(ground.map(kind => kind is :sky)),
+  }
+
+  for cell in 0..cell_count {
+    if ground[cell] is :hollow { _ = made.etch(cell, solid) }
+  }
+
+  made
+}
+
+pub fn Mountain.is_air(self, cell: Cell) -> Bool { @rock[cell] == 0 }
+pub fn Mountain.is_sky(self, cell: Cell) -> Bool { @caves.is_sky[cell] }
+
+// Takes up to `wanted` from a cell's rock, and returns how much it took.
+pub fn Mountain.etch(edit self, cell: Cell, wanted: Rock) -> Rock {
+  claim result == min(wanted, old @rock[cell])
+  claim @rock == (old @rock).with_item_at(cell, old @rock[cell] - result)
+  claim caves.has_only_grown(old @caves, @caves)
+
+  taken = min(wanted, @rock[cell])
+  @rock[cell] -= taken
+  if taken > 0 and @rock[cell] == 0 { @caves.dig(cell) }
+  taken
+}
