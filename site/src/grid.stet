@@ -1,5 +1,6 @@
 // The slice through the mountain is a grid of cells, numbered in rows from the top left.
 // Everything, drawing included, is measured in cells.
+import shading { Vec2, vec2 }
 
 pub const width = 384
 pub const height = 216
@@ -13,6 +14,12 @@ pub fn row(cell: Cell) -> Int { cell / width }
 
 // Past an edge, this is the nearest cell inside.
 pub fn cell_at(x: Int, y: Int) -> Cell { y.clamp(0, height - 1) * width + x.clamp(0, width - 1) }
+
+pub fn center(cell: Cell) -> Vec2 { vec2(F32(column(cell)), F32(row(cell))) + 0.5 }
+
+pub fn cell_under(at: Vec2) -> Cell {
+  cell_at(at.x.to_int_clamped(0, width), at.y.to_int_clamped(0, height))
+}
 
 // At an edge, a cell is its own neighbor.
 pub fn beside(cell: Cell, side: Side) -> Cell {

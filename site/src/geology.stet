@@ -1,0 +1,87 @@
+// The mountain's outline and its beds of stone, as formulas. The rules sample them once for each
+// cell and the shaders for each pixel, so stone is as soft as it looks.
+import shading { Vec2, abs, floor, fract, mix, modulo, noise, sin, smoothstep, sqrt, vec2 }
+import ./grid
+import ./mountain { Ground, Softness }
+
+// The beds repeat all the way down: cream chalk, then violet quartzite, then rust sandstone.
+pub type Stone = chalk | quartzite | sandstone | bedrock
+
+pub const chalk_thickness = 25
+pub const quartzite_thickness = 7
+pub const cycle_thickness = 41
+
+// Below this row, nothing dissolves.
+pub const bedrock_row = 203
+const plain_row = 198
+
+// Harder ribs divide each bed of chalk into rooms of about this width.
+const room_width = 54
+
+// A peak's x and y are those of its top. `grain` picks which part of the noise this mountain uses.
+pub data Geology { summit: Vec2, west_peak: Vec2, east_peak: Vec2, tilt: F32, grain: F32 }
+
+pub fn Geology.new(seed: u32) -> Geology {
+  chance = List.filled_by(7, k => shading.random(Int(seed) * 7 + k))
+  Geology {
+    summit: vec2(mix(178, 206, chance[0]), 14),
+    west_peak: vec2(mix(84, 104, chance[1]), mix(58, 88, chance[2])),
+    east_peak: vec2(mix(280, 300, chance[3]), mix(58, 88, chance[4])),
+    tilt: mix(-0.07, 0.07, chance[5]),
+    grain: chance[6] * 90,
+  }
+}
+
+// The y at which the ground begins.
+pub fn Geology.skyline(self, x: F32) -> F32 {
+  peaks = min(flank(@summit, x), min(flank(@west_peak, x), flank(@east_peak, x)))
+  crags = (noise(vec2(x * 0.06, @grain)) - 0.5) * 13 + (noise(vec2(x * 0.23, @grain + 5)) - 0.5) * 3
+  min(peaks + crags, plain_row + crags * 0.3)
+}
+
+// A peak is rounded at the very top, and steepest just below that.
+fn flank(peak: Vec2, x: F32) -> F32 {
+  away = sqrt((x - peak.x).powi(2) + 100) - 10
+  peak.y + away * 1.75 / (1 + away * 0.0016)
+}
+
+// How far down through the beds a place is. They arch under the summit, so acid runs outward.
+pub fn Geology.depth(self, at: Vec2) -> F32 {
+  across = at.x - @summit.x
+  arch = sqrt(across * across + 900) * 0.11 + across * @tilt
+  folds = (noise(vec2(at.x * 0.016 + @grain, at.y * 0.012)) - 0.5) * 22
+  at.y - arch + folds + noise(at * 0.07 + @grain) * 3 + 14
+}
+
+pub fn stone_at(at: Vec2, depth: F32) -> Stone {
+  into_cycle = modulo(depth, cycle_thickness)
+  if at.y >= bedrock_row { return :bedrock }
+  if into_cycle < chalk_thickness { return :chalk }
+  if into_cycle < chalk_thickness + quartzite_thickness { :quartzite } else { :sandstone }
+}
+
+// How pure the chalk is, from 1.0 in the middle of a room to 0.0 in its corners and its ribs.
+pub fn Geology.purity(self, at: Vec2, depth: F32) -> F32 {
+  bed = floor(depth / cycle_thickness)
+  rooms = at.x / room_width + bed * 0.5 + @grain + sin(at.x * 0.04 + bed * 2.3) * 0.2
+  across = abs(fract(rooms + sin(at.y * 0.16 + at.x * 0.05) * 0.03) - 0.5) * 2
+  down = modulo(depth, cycle_thickness) / chalk_thickness * 2 - 1
+  smoothstep(1.02, 0.6, vec2(across, down * 0.62).length())
+}
+
+fn Geology.softness(self, at: Vec2) -> Softness {
+  depth = @depth(at)
+  match stone_at(at, depth) {
+    :chalk => u8(mix(7, 150, @purity(at, depth)).to_int_clamped(0, 255))
+    :sandstone => 5
+    :quartzite => 2
+    :bedrock => 0
+  }
+}
+
+pub fn Geology.ground(self) -> List<Ground> {
+  List.filled_by(grid.cell_count, cell => {
+    at = grid.center(cell)
+    if at.y < @skyline(at.x) { Ground.sky } else { Ground.stone(@softness(at)) }
+  })
+}

@@ -1,0 +1,20 @@
+test "every mountain has sky over its summit, a plain at each side, and every stone" (seed: u32) {
+  rocks = Geology(seed)
+  expect 5 < rocks.skyline(rocks.summit.x) < 23
+  expect 170 < rocks.skyline(0) < bedrock_row and 170 < rocks.skyline(grid.width) < bedrock_row
+
+  core = List.filled_by(190, k => vec2(rocks.summit.x, F32(k + 25)))
+  for stone in Stone.all {
+    expect core.any(at => stone_at(at, rocks.depth(at)) == stone)
+  }
+}
+
+test "chalk is softer than the other stones, even in its ribs, and bedrock doesn't dissolve" (
+  seed: u32,
+  cell: grid.Cell,
+) {
+  (rocks, at) = (Geology(seed), grid.center(cell))
+  stone = stone_at(at, rocks.depth(at))
+  expect (rocks.softness(at) > 5) == (stone == :chalk)
+  expect (rocks.softness(at) == 0) == (stone == :bedrock)
+}
