@@ -38,6 +38,8 @@ pub fn Drop.new(cell: Cell, strength: Strength) -> Drop {
 // This goes from 1.0 for a new drop to 0.0 for a spent one.
 pub fn Drop.freshness(self) -> F32 { F32(@potency) / F32(@strength * longest_life) }
 
+pub fn Drop.place(self) -> Vec2 { grid.center(@cell) + @motion.offset + @motion.lag }
+
 pub spec fn is_touched(cell: Cell, drops: [Drop]) -> Bool {
   any drop in drops { grid.touches(drop.cell, cell) }
 }

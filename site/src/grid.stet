@@ -15,6 +15,10 @@ pub fn row(cell: Cell) -> Int { cell / width }
 // Past an edge, this is the nearest cell inside.
 pub fn cell_at(x: Int, y: Int) -> Cell { y.clamp(0, height - 1) * width + x.clamp(0, width - 1) }
 
+pub fn shifted(cell: Cell, across: Int, down: Int) -> Cell {
+  cell_at(column(cell) + across, row(cell) + down)
+}
+
 pub fn center(cell: Cell) -> Vec2 { vec2(F32(column(cell)), F32(row(cell))) + 0.5 }
 
 pub fn cell_under(at: Vec2) -> Cell {
