@@ -1,0 +1,121 @@
+// Draws the mountain, sliced open: its striped face, its cracks and the caves behind.
+import gpu
+import graphics { Frame, RenderPass, Texture }
+import shading {
+  Quad, Rgb, Rgba, Vec2, abs, exp, floor, gray, mix, modulo, noise, rgb, saturate, sin, smoothstep,
+  srgb, transparent, vec2,
+}
+import ./cracks { Cracks, Segment }
+import ./geology { Geology, bedrock_row, chalk_thickness, cycle_thickness, quartzite_thickness }
+import ./grid
+import ./mountain { Mountain }
+import ./scene { Scene, grid_uv }
+
+const cream = srgb(0xf1dfb8)
+const ochre = srgb(0xdfb584)
+const rust = srgb(0xb4522c)
+const violet = srgb(0x633f8e)
+const basalt = srgb(0x1e1733)
+const cave_dark = srgb(0x171029)
+const rind = srgb(0x39244a)
+
+// The rock's edge is drawn where its solidity falls to this. It's low, so that a wall which is one
+// cell thick shows for as long as it stands.
+const edge_solidity = 0.29
+
+// The parts of a mountain that never change. `ground` is 1.0 under the skyline, and 0.0 above it.
+pub type Cutaway { rocks: Geology, ground: gpu.Buffer<F32>, cracks: gpu.Buffer<Segment> }
+
+pub fn Cutaway.new(rocks: Geology, land: Mountain, cracks: Cracks) -> Cutaway {
+  ground: List<F32> = land.caves.is_sky.map(is_sky => if is_sky { 0 } else { 1 })
+  Cutaway { rocks, ground: gpu.Buffer.of(ground), cracks: gpu.Buffer.of(cracks.segments) }
+}
+
+// A slightly blurred picture of how much rock each cell has left. The sky is left out of the blur,
+// since the skyline is cut afterward by its formula.
+pub fn Cutaway.render_solidity(self, edit frame: Frame, land: Mountain) -> Texture {
+  rock = gpu.Buffer.of(land.rock)
+  frame.render_to_texture(grid.width, grid.height, transparent, (edit pass) => pass.fill(pixel => {
+    var total: F32 = 0.001, weights: F32 = 0.001
+    for down in -1..=1 {
+      for across in -1..=1 {
+        cell = grid.cell_under(vec2(pixel.x + F32(across), pixel.y + F32(down)))
+        weight = @ground.items()[cell] * (2 - abs(F32(across))) * (2 - abs(F32(down)))
+        if rock.items()[cell] > 0 {
+          total += weight * mix(0.62, 1, F32(rock.items()[cell]) / mountain.solid)
+        }
+
+        weights += weight
+      }
+    }
+
+    gray(total / weights)
+  }))
+}
+
+// How much of a pixel under the skyline is rock.
+pub fn rock_cover(scene: Scene, solidity: Texture, at: Vec2) -> F32 {
+  scene.coverage((solidity.sample(grid_uv(at)).r - edge_solidity) * 2.5)
+}
+
+pub fn Cutaway.draw_caves(self, edit pass: RenderPass, scene: Scene) {
+  pass.fill_with_alpha(:alpha, pixel => {
+    at = pixel.position_2d()
+    cave_dark.with_alpha(scene.coverage(at.y - @rocks.skyline(at.x)))
+  })
+}
+
+pub fn Cutaway.draw_face(self, edit pass: RenderPass, scene: Scene, solidity: Texture) {
+  pass.fill_with_alpha(:alpha, pixel => {
+    at = pixel.position_2d()
+    buried = at.y - @rocks.skyline(at.x)
+    cover = scene.coverage(buried) * rock_cover(scene, solidity, at)
+    if cover == 0 { return transparent }
+
+    weathered = smoothstep(3.2, 2.2, buried + noise(at * 0.5) * 1.2)
+    lip = mix(0.45, 1, smoothstep(0.3, 0.95, solidity.sample(grid_uv(at)).r))
+    (stone_color(@rocks, at).mix(rind, weathered) * daylight(scene, at) * lip).with_alpha(cover)
+  })
+
+  pass.draw_quads(
+    @cracks,
+    :alpha,
+    crack => Quad.stroke(crack.from, crack.to, 1),
+    (pixel, crack) => {
+      at = pixel.position_2d()
+      in_rock = scene.coverage(at.y - @rocks.skyline(at.x)) * rock_cover(scene, solidity, at)
+      half_width = 0.12 + noise(at * 0.4) * 0.22
+      cave_dark.with_alpha(scene.coverage(half_width - distance_to(crack, at)) * in_rock * 0.8)
+    },
+  )
+}
+
+fn distance_to(segment: Segment, at: Vec2) -> F32 {
+  span = segment.to - segment.from
+  (
+    at - segment.from - span * saturate((at - segment.from).dot(span) / span.length_squared())
+  ).length()
+}
+
+// The summit catches the last of the sun.
+fn daylight(scene: Scene, at: Vec2) -> Rgb {
+  dusk = rgb(1.05, 0.97, 0.88).mix(rgb(0.5, 0.42, 0.5), smoothstep(20, 250, at.y + at.x * 0.12))
+  dusk * gray(1).mix(rgb(0.56, 0.62, 0.8), scene.night())
+}
+
+fn stone_color(rocks: Geology, at: Vec2) -> Rgb {
+  depth = rocks.depth(at)
+  into_cycle = modulo(depth, cycle_thickness)
+  chalk = ochre.mix(cream, smoothstep(0, 0.5, rocks.purity(at, depth)))
+  banded = rust
+    .mix(chalk, smoothstep(0, 0.5, into_cycle))
+    .mix(violet, smoothstep(-0.25, 0.25, into_cycle - chalk_thickness))
+    .mix(rust, smoothstep(-0.25, 0.25, into_cycle - chalk_thickness - quartzite_thickness))
+    .mix(basalt, smoothstep(-0.3, 0.3, at.y - bedrock_row + 1 - noise(at * 0.12) * 3))
+
+  // Each bed is made of thin leaves, which show most in the darker stones.
+  leaves =
+    noise(vec2(at.x * 0.015, depth * 0.55)) + noise(vec2(at.x * 0.04, depth * 1.9)) * 0.7 - 0.85
+  grit = noise(at.rotate(vec2(2.1, 1.3))) - 0.5
+  banded * (1 + leaves * mix(0.75, 0.05, banded.g) + grit * 0.13)
+}
