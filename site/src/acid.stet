@@ -9,8 +9,12 @@ pub type Strength = i32 where 1 <= it <= 10
 // A drop that finds nothing to eat goes flat after this many steps.
 pub const longest_life = 1500
 
+// What the weakest drop starts with, and what it loses at each step even if it eats nothing.
+const weakest_potency = 4500
+const weakest_fading = weakest_potency / longest_life
+
 // How much rock a drop can still dissolve.
-pub type Potency = i32 where 0 <= it <= 10 * longest_life
+pub type Potency = i32 where 0 <= it <= 10 * weakest_potency
 
 // What a drop will bite at the next step: nothing, the crack that it's in, or a cell beside it.
 pub type Aim = nothing | within | toward(Side)
@@ -23,7 +27,9 @@ pub data Motion {
   lag: Vec2 = Vec2.zero(),
 }
 
+// `seed` makes each drop look a little different.
 pub data Drop {
+  seed: u16 = 0,
   cell: Cell,
   strength: Strength,
   potency: Potency,
@@ -32,11 +38,11 @@ pub data Drop {
 }
 
 pub fn Drop.new(cell: Cell, strength: Strength) -> Drop {
-  Drop { cell, strength, potency: strength * longest_life }
+  Drop { cell, strength, potency: strength * weakest_potency }
 }
 
 // This goes from 1.0 for a new drop to 0.0 for a spent one.
-pub fn Drop.freshness(self) -> F32 { F32(@potency) / F32(@strength * longest_life) }
+pub fn Drop.freshness(self) -> F32 { F32(@potency) / F32(@strength * weakest_potency) }
 
 pub fn Drop.place(self) -> Vec2 { grid.center(@cell) + @motion.offset + @motion.lag }
 
@@ -77,12 +83,15 @@ fn Drop.bite(edit self, edit land: Mountain) {
 pub fn fade(edit drops: List<Drop>) {
   claim identical(drops, (old drops).map(Drop.faded).filter(drop => drop.potency > 0))
 
-  for edit drop in drops { drop.potency = max(drop.potency - drop.strength, 0) }
+  for edit drop in drops {
+    drop.potency = max(drop.potency - drop.strength * weakest_fading, 0)
+  }
+
   drops.retain(drop => drop.potency > 0)
 }
 
 spec fn Drop.faded(self) -> Drop {
   claim result.potency < @potency or result.potency == 0
 
-  Drop { ..self, potency: max(@potency - @strength, 0) }
+  Drop { ..self, potency: max(@potency - @strength * weakest_fading, 0) }
 }

@@ -9,7 +9,7 @@ test "a bite is as large as the acid is strong and the stone is soft" {
   var land = block(100)
   var drops: List<Drop> = [Drop { ..Drop(cell_at(9, 9), 3), aim: :toward(:left) }]
   corrode(edit land, edit drops)
-  expect land.rock[cell_at(8, 9)] == solid - 300 and drops[0].potency == 4500 - 300
+  expect land.rock[cell_at(8, 9)] == solid - 300 and drops[0].potency == 13_500 - 300
   expect land.rock.count(rock => rock < solid) == 1
 }
 

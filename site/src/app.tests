@@ -1,7 +1,10 @@
 import shading { Vec2, vec2 }
 import test_tabs { BrowserTab, TestColor, css, open_blank_tab, open_tab, wait }
+import ./erosion { Erosion }
 import ./geology { Geology }
+import ./grid
 import ./scene
+import ./world { Settings }
 
 with test_tabs
 
@@ -39,7 +42,7 @@ fn color_at(tab: BrowserTab, place: Vec2) -> TestColor {
 // The place in the first mountain that's this far down through its beds.
 fn at_depth(x: F32, depth: F32) -> Vec2 {
   var at = vec2(x, 0)
-  while Geology(1).depth(at) < depth { at.y += 0.5 }
+  while Geology(world.first_seed).depth(at) < depth { at.y += 0.5 }
   at
 }
 
@@ -47,6 +50,8 @@ fn is_cream(color: TestColor) -> Bool { color.r > color.g > color.b > 120 }
 fn is_rust(color: TestColor) -> Bool { color.r > color.g + 50 and color.g > color.b }
 fn is_violet(color: TestColor) -> Bool { color.b > color.r > color.g + 12 and color.b > 80 }
 fn is_night_blue(color: TestColor) -> Bool { 140 > color.b > color.r + 20 }
+fn is_green(color: TestColor) -> Bool { color.g > max(color.r, color.b) + 25 and color.g > 130 }
+fn is_dark(color: TestColor) -> Bool { max(color.r, max(color.g, color.b)) < 100 }
 fn is_white(color: TestColor) -> Bool { min(color.r, min(color.g, color.b)) > 190 }
 
 test "the first screen has a striped mountain under an evening sky" {
@@ -58,6 +63,56 @@ test "the first screen has a striped mountain under an evening sky" {
   expect is_rust(color_at(tab, at_depth(215, 118)))
   expect is_night_blue(color_at(tab, vec2(250, 5)))
   expect is_white(color_at(tab, vec2(332, 22)))  // This is the moon.
+}
+
+// The same mountain as the page's, after as many seconds. It says where to look in the picture.
+fn twin(seconds: Int) -> Erosion {
+  var erosion = world.first_erosion(world.first_seed)
+  usual = Settings {}
+  for _ in 0..seconds * 60 { erosion.step(usual.rate, usual.strength) }
+  erosion
+}
+
+fn largest_cave(erosion: Erosion) -> List<Vec2> {
+  caves = erosion.land.caves
+  id = caves.by_id.keys().max_by(id => caves.by_id[id].volume) else panic("there are no caves")
+  List
+    .filled_by(grid.cell_count, cell => cell)
+    .filter(cell => caves.owners[cell] == id)
+    .map(cell => grid.center(cell))
+}
+
+// About what share of these places have a color that passes the check, judging by 20 of them.
+fn share(tab: BrowserTab, places: [Vec2], check: fn(TestColor) -> Bool) -> F64 {
+  var passed = 0
+  for k in 0..20 {
+    if check(color_at(tab, places[k * places.size / 20])) { passed += 1 }
+  }
+
+  F64(passed) / 20.0
+}
+
+test "green acid falls from the drips, and lies in the dark cave that it has eaten" {
+  set_time_limit(120s)
+  erosion = twin(12)
+  cave = largest_cave(erosion)
+  tab = open_mountain()
+  look(tab)
+  expect share(tab, cave, is_cream) > 0.7
+
+  wait(11.4s)
+  look(tab)
+  expect share(tab, cave, is_cream) < 0.1 and share(tab, cave, is_dark) > 0.2
+  expect share(tab, cave[cave.size - 20..], is_green) > 0.5
+  for drip in erosion.drips {
+    expect is_green(color_at(tab, grid.center(drip.cell) + vec2(1.5, -1)))
+    expect is_green(color_at(tab, grid.center(drip.cell) + vec2(0, 5)))
+  }
+
+  // Pools are hidden behind the rock, so what shows in a crack is the drops themselves.
+  creeping =
+    erosion.drops.filter(drop => not erosion.land.is_air(drop.cell)).map(drop => drop.place())
+  expect share(tab, creeping, is_green) > 0.2
 }
 
 test "a browser with no GPU is told so" {

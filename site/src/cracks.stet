@@ -29,7 +29,7 @@ pub fn Cracks.new(rocks: Geology, edit dice: Dice) -> Cracks {
   var segments = List<Segment>()
   for x in columns(11, edit dice) {
     // A crack in the surface leans into the hill.
-    lean = clamp((rocks.skyline(x - 4) - rocks.skyline(x + 4)) * 0.1, -0.7, 0.7)
+    lean = clamp((rocks.skyline(x - 4) - rocks.skyline(x + 4)) * 0.05, -0.4, 0.4)
     segments.append(follow(rocks, vec2(x, rocks.skyline(x) - 1), lean, edit dice))
   }
 
@@ -61,7 +61,7 @@ fn follow(rocks: Geology, start: Vec2, lean: F32, edit dice: Dice) -> List<Segme
   while from.y < geology.bedrock_row - 8 {
     to = from + vec2(clamp(lean + dice.between(-0.8, 0.8), -0.95, 0.95), 1) * segment_rows
     segments.push(Segment { from, to })
-    if segments.size >= 4 and 7 < modulo(rocks.depth(to), cycle_thickness) < 19 { break }
+    if segments.size >= 3 and 7 < modulo(rocks.depth(to), cycle_thickness) < 19 { break }
     from = to
   }
 

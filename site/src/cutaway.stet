@@ -9,7 +9,7 @@ import ./cracks { Cracks, Segment }
 import ./geology { Geology, bedrock_row, chalk_thickness, cycle_thickness, quartzite_thickness }
 import ./grid
 import ./mountain { Mountain }
-import ./scene { Scene, grid_uv }
+import ./scene { Scene, grid_uv, read_faded }
 
 const cream = srgb(0xf1dfb8)
 const ochre = srgb(0xdfb584)
@@ -17,7 +17,7 @@ const rust = srgb(0xb4522c)
 const violet = srgb(0x633f8e)
 const basalt = srgb(0x1e1733)
 const cave_dark = srgb(0x171029)
-const rind = srgb(0x39244a)
+const rind = srgb(0x5a4258)
 
 // The rock's edge is drawn where its solidity falls to this. It's low, so that a wall which is one
 // cell thick shows for as long as it stands.
@@ -58,23 +58,45 @@ pub fn rock_cover(scene: Scene, solidity: Texture, at: Vec2) -> F32 {
   scene.coverage((solidity.sample(grid_uv(at)).r - edge_solidity) * 2.5)
 }
 
-pub fn Cutaway.draw_caves(self, edit pass: RenderPass, scene: Scene) {
+// The back walls of the caves, which are darker the farther they are from the cut.
+pub fn Cutaway.draw_caves(
+  self,
+  edit pass: RenderPass,
+  scene: Scene,
+  solidity: Texture,
+  light: Texture,
+) {
   pass.fill_with_alpha(:alpha, pixel => {
     at = pixel.position_2d()
-    cave_dark.with_alpha(scene.coverage(at.y - @rocks.skyline(at.x)))
+    cover = scene.coverage(at.y - @rocks.skyline(at.x))
+    if cover == 0 or rock_cover(scene, solidity, at) == 1 { return transparent }
+
+    glow = read_faded(light, at)
+    scallops = noise(at * vec2(0.3, 0.16)) * 0.6 + noise(at * vec2(0.9, 0.3)) * 0.4
+    wall = stone_color(@rocks, at + vec2(0, 5 - glow.a * 9)) * (0.55 + scallops * 0.7)
+    (
+      cave_dark * 0.7 + wall * (rgb(0.16, 0.09, 0.2) * glow.a.powi(2) + glow.rgb() * 0.4)
+    ).with_alpha(cover)
   })
 }
 
-pub fn Cutaway.draw_face(self, edit pass: RenderPass, scene: Scene, solidity: Texture) {
+pub fn Cutaway.draw_face(
+  self,
+  edit pass: RenderPass,
+  scene: Scene,
+  solidity: Texture,
+  light: Texture,
+) {
   pass.fill_with_alpha(:alpha, pixel => {
     at = pixel.position_2d()
     buried = at.y - @rocks.skyline(at.x)
     cover = scene.coverage(buried) * rock_cover(scene, solidity, at)
     if cover == 0 { return transparent }
 
-    weathered = smoothstep(3.2, 2.2, buried + noise(at * 0.5) * 1.2)
+    weathered = smoothstep(0, 0.8, @rocks.into_rind(at, @rocks.depth(at)) - noise(at * 0.5))
     lip = mix(0.45, 1, smoothstep(0.3, 0.95, solidity.sample(grid_uv(at)).r))
-    (stone_color(@rocks, at).mix(rind, weathered) * daylight(scene, at) * lip).with_alpha(cover)
+    lit = daylight(scene, at) + read_faded(light, at).rgb() * 1.2
+    (stone_color(@rocks, at).mix(rind, weathered) * lit * lip).with_alpha(cover)
   })
 
   pass.draw_quads(
@@ -99,14 +121,14 @@ fn distance_to(segment: Segment, at: Vec2) -> F32 {
 
 // The summit catches the last of the sun.
 fn daylight(scene: Scene, at: Vec2) -> Rgb {
-  dusk = rgb(1.05, 0.97, 0.88).mix(rgb(0.5, 0.42, 0.5), smoothstep(20, 250, at.y + at.x * 0.12))
-  dusk * gray(1).mix(rgb(0.56, 0.62, 0.8), scene.night())
+  dusk = rgb(1.05, 0.97, 0.88).mix(rgb(0.66, 0.52, 0.46), smoothstep(20, 250, at.y + at.x * 0.12))
+  dusk * gray(1).mix(rgb(0.62, 0.63, 0.72), scene.night())
 }
 
 fn stone_color(rocks: Geology, at: Vec2) -> Rgb {
   depth = rocks.depth(at)
   into_cycle = modulo(depth, cycle_thickness)
-  chalk = ochre.mix(cream, smoothstep(0, 0.5, rocks.purity(at, depth)))
+  chalk = ochre.mix(cream, rocks.purity(at, depth))
   banded = rust
     .mix(chalk, smoothstep(0, 0.5, into_cycle))
     .mix(violet, smoothstep(-0.25, 0.25, into_cycle - chalk_thickness))

@@ -14,10 +14,10 @@ pub const most_drops = 7000
 pub type Rate = Int where 0 <= it <= 120
 
 // How far above the ground a drip hangs, if it was put on solid rock.
-const clearance = 9
+const clearance = 12
 
 // `swelling` builds up at each step, and a drop falls whenever it reaches `steps_per_second`.
-pub data Drip { cell: Cell, swelling: Int = 0 }
+pub data Drip { cell: Cell, swelling: Int = 0, next_seed: u16 = 0 }
 
 // A drip hangs where it's put if that's air, and otherwise over the ground above.
 pub fn hanging_place(land: Mountain, at: Vec2) -> Cell {
@@ -32,8 +32,10 @@ pub fn Drip.step(edit self, rate: Rate, strength: Strength, edit drops: List<Dro
   @swelling += rate
   while @swelling >= steps_per_second {
     @swelling -= steps_per_second
+    @next_seed = @next_seed +% 1
+    motion = acid.Motion { velocity: vec2(0, 1) }
     if drops.size < most_drops {
-      drops.push(Drop { ..Drop(@cell, strength), motion: acid.Motion { velocity: vec2(0, 0.7) } })
+      drops.push(Drop { ..Drop(@cell, strength), seed: @next_seed, motion })
     }
   }
 }

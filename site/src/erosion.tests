@@ -99,6 +99,6 @@ test "in a flood, no drop gets into uncracked rock, and there are never too many
 }
 
 test "a drip that's put on rock hangs over the ground there" {
-  expect drips.hanging_place(mesa().land, vec2(110.2, 45)) == cell_at(110, 10)
+  expect drips.hanging_place(mesa().land, vec2(110.2, 45)) == cell_at(110, 7)
   expect drips.hanging_place(mesa().land, vec2(110.2, 17.5)) == cell_at(110, 17)
 }

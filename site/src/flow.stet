@@ -9,6 +9,7 @@ import ./mountain { Mountain }
 
 // Speeds are in cells for each step.
 const gravity = 0.016
+const trickling_speed = 0.28
 const running_speed = 0.2
 const fastest_leap = 0.95
 
@@ -17,9 +18,10 @@ const drops_per_crack_cell = 7
 
 // Each of these is the chance that a drop does the thing in one step, if it can.
 const creep_chance = 0.17
-const soak_chance = 0.3
-const drain_chance = 0.035
-const leap_chance = 0.03
+const soak_chance = 0.12
+const drain_chance = 0.16
+const fizz_chance = 0.12
+const leap_chance = 0.018
 const let_go_chance = 0.012
 
 // Drops cling to stone that's at least this soft.
@@ -42,18 +44,28 @@ pub fn Flow.step(edit self, land: Mountain, edit drops: [Drop]) {
 fn Flow.move(edit self, land: Mountain, edit drop: Drop) {
   drop.aim = :nothing
   drop.motion.lag *= 0.86
-  if not land.is_air(drop.cell) { return @creep(land, edit drop) }
-
-  // The weathered face of the mountain is proof against acid, so drops only bite underground.
-  if not land.is_sky(drop.cell) {
+  if not land.is_air(drop.cell) {
+    @creep(land, edit drop)
+  } else if land.is_sky(drop.cell) {
+    // The weathered face of the mountain is proof against acid, so drops only bite underground.
+    if not @enter_crack(land, edit drop, soak_chance) { @fly(land, edit drop) }
+  } else {
     drop.aim = @choose_bite(land, drop.cell)
-    if is_beside_chalk(land, drop.cell)
-        and drop.motion.velocity == Vec2.zero()
-        and not @dice.chance(let_go_chance) {
-      return
-    }
+    is_clinging = drop.motion.velocity == Vec2.zero() and is_beside_chalk(land, drop.cell)
+    if not is_clinging or @dice.chance(let_go_chance) { @fly(land, edit drop) }
   }
+}
 
+// Returns whether the drop went in.
+fn Flow.enter_crack(edit self, land: Mountain, edit drop: Drop, chance: F32) -> Bool {
+  if not @dice.chance(chance) { return false }
+  crack =
+    @way_down(drop.cell, cell => not land.is_air(cell) and @has_room(land, cell)) else return false
+  @hop(edit drop, crack)
+  true
+}
+
+fn Flow.fly(edit self, land: Mountain, edit drop: Drop) {
   drop.motion.velocity.y = min(drop.motion.velocity.y + gravity, 1)
   drop.motion.offset += drop.motion.velocity
   if abs(drop.motion.offset.x) > 0.5 { @move_across(land, edit drop) }
@@ -117,25 +129,19 @@ fn Flow.move_up_or_down(edit self, land: Mountain, edit drop: Drop) {
   if way < 0 { drop.motion.velocity = Vec2.zero() } else { @settle(land, edit drop) }
 }
 
-// A drop that's lying on rock or on other drops goes down a crack, leaps, or runs to one side.
+// A drop that lands on rock or on other drops trickles on, if it's outside. In a cave, it goes down
+// a crack, leaps, or splashes to one side.
 fn Flow.settle(edit self, land: Mountain, edit drop: Drop) {
-  is_outside = land.is_sky(drop.cell)
-  if @dice.chance(if is_outside { soak_chance } else { drain_chance }) {
-    if @way_down(drop.cell, cell => not land.is_air(cell) and @has_room(land, cell))
-        is some(crack) {
-      return @hop(edit drop, crack)
-    }
+  heading = shading.sign(drop.motion.velocity.x + @dice.between(-0.06, 0.06))
+  if land.is_sky(drop.cell) {
+    drop.motion.velocity = vec2(heading * @dice.between(0.5, 1) * trickling_speed, 0.1)
+  } else if @dice.chance(if is_beside_chalk(land, drop.cell) { fizz_chance } else { leap_chance }) {
+    drop.motion.velocity = vec2(@dice.between(-0.55, 0.55), -@dice.between(0.2, fastest_leap))
+  } else if not @enter_crack(land, edit drop, drain_chance) {
+    splash = drop.motion.velocity.y * @dice.between(0, 0.5)
+    drop.motion.velocity =
+      vec2(heading * (running_speed + splash), if splash > 0.1 { -splash } else { 0 })
   }
-
-  if not is_outside and @dice.chance(leap_chance) {
-    drop.motion.velocity = vec2(@dice.between(-0.4, 0.4), -@dice.between(0.2, fastest_leap))
-    return
-  }
-
-  heading = shading.sign(drop.motion.velocity.x + @dice.between(-0.09, 0.09))
-  splash = drop.motion.velocity.y * @dice.between(0, 0.35)
-  drop.motion.velocity =
-    vec2(heading * (running_speed + splash * 0.5), if splash > 0.1 { -splash } else { 0 })
 }
 
 // A drop in a crack goes down it, and eats the rock only where the crack ends.

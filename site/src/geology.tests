@@ -9,12 +9,12 @@ test "every mountain has sky over its summit, a plain at each side, and every st
   }
 }
 
-test "chalk is softer than the other stones, even in its ribs, and bedrock doesn't dissolve" (
+test "unweathered chalk is softer than any other stone, and bedrock doesn't dissolve" (
   seed: u32,
   cell: grid.Cell,
 ) {
   (rocks, at) = (Geology(seed), grid.center(cell))
   stone = stone_at(at, rocks.depth(at))
-  expect (rocks.softness(at) > 5) == (stone == :chalk)
+  expect (rocks.softness(at) > 8) == (stone == :chalk and rocks.into_rind(at, rocks.depth(at)) <= 0)
   expect (rocks.softness(at) == 0) == (stone == :bedrock)
 }

@@ -2,7 +2,7 @@
 // Everything, drawing included, is measured in cells.
 import shading { Vec2, vec2 }
 
-pub const width = 384
+pub const width = 416
 pub const height = 216
 pub const cell_count = width * height
 

@@ -1,6 +1,7 @@
 // What every shader needs to know about the moment that it's drawing.
+import graphics { Texture }
 import math { tau }
-import shading { Camera2d, Rgb, Vec2, cos, smoothstep, vec2 }
+import shading { Camera2d, Rgba, Rgb, Vec2, cos, smoothstep, vec2 }
 import ./grid
 
 // Dusk deepens into night and comes back in this many seconds.
@@ -16,7 +17,7 @@ pub data Scene { camera: Camera2d, pixel: F32, time: F32, wind: F32, drift: F32 
 // window, which also does without the plain at each side.
 pub fn camera_for(aspect: F32) -> Camera2d {
   tallness = smoothstep(1.3, 0.6, aspect)
-  height = max(250, (grid.width - tallness * 50) / aspect)
+  height = max(250, (grid.width - 16 - tallness * 60) / aspect)
   bottom = grid_size.y + max(16, (height - 250) * 0.42)
   Camera2d {
     top_left: vec2((grid_size.x - height * aspect) / 2, bottom - height),
@@ -29,6 +30,12 @@ pub const grid_camera = Camera2d { top_left: Vec2.zero(), size: grid_size }
 
 // Where a place is in such a texture.
 pub fn grid_uv(at: Vec2) -> Vec2 { at / grid_size }
+
+// Reads such a texture, and fades it out at the sides so that it isn't smeared across the plain.
+pub fn read_faded(texture: Texture, at: Vec2) -> Rgba {
+  uv = grid_uv(at)
+  texture.sample(uv) * smoothstep(0, 0.02, min(uv.y, min(uv.x, 1 - uv.x)))
+}
 
 pub fn Scene.night(self) -> F32 { 0.5 - 0.5 * cos(@time * tau / evening_seconds) }
 

@@ -2,7 +2,7 @@
 import browser
 import gpu
 import graphics
-import ./world { Settings, World, step_seconds }
+import ./world { Settings, World, first_seed, step_seconds }
 
 var screen: HTMLCanvasElement? = none
 var has_gpu: Bool? = none
@@ -23,7 +23,7 @@ task find_gpu {
 task play {
   run while @has_gpu == true and @screen is some(canvas)
 
-  var world = World(1)
+  var world = World(first_seed)
   var last_frame = await Window.next_frame(), unspent = step_seconds / 4.0
   loop {
     now = await Window.next_frame()

@@ -5,19 +5,24 @@ import shading { Vec2, black, vec2 }
 import ./acid { Strength }
 import ./cutaway { Cutaway }
 import ./drips { Drip, Rate }
+import ./droplets
 import ./erosion { Erosion }
 import ./geology { Geology }
+import ./lighting
 import ./scene { Scene, camera_for }
 import ./sky
 
 pub const step_seconds = 1.0 / 60.0
+
+// Everyone starts with this mountain, which finds its first voice in a few seconds.
+pub const first_seed = 9
 
 // A gale carries things this many cells in a second.
 const gale_speed = 60
 
 pub type Wind = Int where 0 <= it <= 100
 
-pub data Settings { strength: Strength = 5, rate: Rate = 60, wind: Wind = 55 }
+pub data Settings { strength: Strength = 6, rate: Rate = 60, wind: Wind = 55 }
 
 pub type World {
   erosion: Erosion,
@@ -28,15 +33,20 @@ pub type World {
 }
 
 pub fn World.new(seed: u32) -> World {
+  erosion = first_erosion(seed)
+  World { cutaway: Cutaway(Geology(seed), erosion.land, erosion.flow.cracks), erosion }
+}
+
+// A new mountain has a drip over each peak, so there's something to watch from the start.
+pub fn first_erosion(seed: u32) -> Erosion {
   rocks = Geology(seed)
   var erosion = Erosion(rocks, seed)
-  for x in [rocks.summit.x - 12, rocks.west_peak.x, rocks.east_peak.x] {
-    erosion.drips.push(Drip {
-      cell: drips.hanging_place(erosion.land, vec2(x, geology.bedrock_row)),
-    })
+  for peak in [rocks.summit, rocks.west_peak, rocks.east_peak] {
+    cell = drips.hanging_place(erosion.land, vec2(peak.x, geology.bedrock_row))
+    erosion.drips.push(Drip { cell })
   }
 
-  World { cutaway: Cutaway(rocks, erosion.land, erosion.flow.cracks), erosion }
+  erosion
 }
 
 pub fn World.step(edit self, settings: Settings) {
@@ -58,11 +68,17 @@ pub fn World.draw(self, canvas: HTMLCanvasElement) {
   }
 
   solidity = @cutaway.render_solidity(edit frame, @erosion.land)
+  acid_drops = droplets.of(@erosion.drops)
+  wetness = droplets.render_wetness(edit frame, acid_drops)
+  light = lighting.render(edit frame, solidity, wetness)
 
   frame.render_to_screen(black, (edit pass) => {
     pass.camera = camera
     pass.fill(pixel => sky.color_at(scene, pixel.position_2d()))
-    @cutaway.draw_caves(edit pass, scene)
-    @cutaway.draw_face(edit pass, scene, solidity)
+    @cutaway.draw_caves(edit pass, scene, solidity, light)
+    droplets.draw_pools(edit pass, scene, wetness)
+    @cutaway.draw_face(edit pass, scene, solidity, light)
+    droplets.draw(edit pass, scene, acid_drops)
+    droplets.draw_drips(edit pass, scene, @erosion.drips)
   })
 }
