@@ -1,9 +1,5 @@
 import ./grid { cell_at }
-
-// The sky is the first column, so the second is a cliff's face.
-fn cliff() -> Caves {
-  Caves(List.filled_by(cell_count, cell => cell % grid.width == 0))
-}
+import ./helpers { cliff }
 
 test "a cave is silent until it reaches the sky" {
   var caves = cliff()

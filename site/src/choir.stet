@@ -1,0 +1,95 @@
+// The caves that are sounding, as voices that swell and glide. Both the picture and the sound
+// follow these.
+import shading { Vec2, mix, smoothstep, sqrt }
+import ./caves { CaveId, Caves }
+import ./grid { Cell }
+import ./scale
+import ./survey { Shape }
+
+// If more caves than this are open, the largest are heard.
+pub const most_voices = 16
+
+// A smaller cave is only a dent in the hillside, and the wind passes over it.
+const smallest_audible = 24
+
+// A survey walks a whole cave, so the voices take turns, this many steps apart.
+const steps_between_surveys = 12
+
+// `loudness` goes from 0.0 to 1.0. `accent` jumps when the cave opens or swallows another voice,
+// and then dies away. `shape` follows `surveyed` smoothly.
+pub data Voice {
+  id: CaveId,
+  pitch: Int,
+  mouth: Cell,
+  shape: Shape,
+  surveyed: Shape,
+  loudness: F32 = 0,
+  accent: F32 = 0.6,
+}
+
+// Two notes that have just become one.
+pub data Merger { kept: Int, lost: Int, outcome: Int }
+
+pub type Choir { pub readonly voices: List<Voice> = [], steps: Int = 0 }
+
+pub fn Choir.new() -> Choir { Choir {} }
+
+// `wind` goes from 0.0 to 1.0.
+pub fn Choir.step(edit self, caves: Caves, wind: F32) -> List<Merger> {
+  // Each voice belongs to an open cave, and has that cave's pitch.
+  claim every voice in @voices {
+    caves.by_id.get(voice.id) is some(cave) and cave.pitch() == voice.pitch
+  }
+
+  mergers = @mergers(caves)
+  @animate(caves, wind)
+  @voices = recruit(caves, @voices)
+  mergers
+}
+
+// A cave's id is one of its cells, so the owner of that cell says which cave has swallowed it.
+fn Choir.mergers(edit self, caves: Caves) -> List<Merger> {
+  var mergers = List<Merger>()
+  for lost in @voices.filter(voice => not caves.by_id.has(voice.id)) {
+    outcome = caves.pitch_at(lost.id) else continue
+    k = @voices.find_where(voice => voice.id == caves.owners[lost.id]) else continue
+    @voices[k].accent = 1
+    mergers.push(Merger { kept: @voices[k].pitch, lost: lost.pitch, outcome })
+  }
+
+  mergers
+}
+
+fn Choir.animate(edit self, caves: Caves, wind: F32) {
+  @steps += 1
+  if @steps % steps_between_surveys == 0 and not @voices.is_empty() {
+    edit voice = @voices[@steps / steps_between_surveys % @voices.size]
+    voice.surveyed = Shape.of(caves, voice.mouth)
+  }
+
+  for edit voice in @voices {
+    // Gusts reach each mouth at different times, so the chord breathes.
+    gust = shading.noise(shading.vec2(F32(@steps) * 0.006, F32(voice.id % 101)))
+    voice.loudness = mix(voice.loudness, sqrt(wind) * mix(0.5, 1, gust), 0.04)
+    voice.accent = max(voice.accent - 0.005, 0)
+    voice.shape.ease_toward(voice.surveyed, 0.03)
+  }
+}
+
+// A voice for each cave that can be heard. One that was already sounding carries on.
+fn recruit(caves: Caves, sounding: [Voice]) -> List<Voice> {
+  var voices = List<Voice>()
+  for id in caves.by_id.keys().sorted_by(id => -Int(caves.by_id[id].volume)) {
+    cave = caves.by_id[id]
+    if cave.volume < smallest_audible or voices.size == most_voices { break }
+    (some(pitch), some(mouth)) = (cave.pitch(), cave.mouth) else continue
+    voice = sounding.first_where(voice => voice.id == id) else {
+      shape = Shape.of(caves, mouth)
+      Voice { id, pitch, mouth, shape, surveyed: shape }
+    }
+
+    voices.push(Voice { ..voice, pitch })
+  }
+
+  voices
+}

@@ -1,0 +1,42 @@
+import ./helpers { cliff, dig_room }
+
+fn notes(choir: Choir) -> List<Text> { choir.voices.map(voice => scale.name(voice.pitch)) }
+
+test "open caves have voices, but a sealed cave and a dent don't" {
+  var caves = cliff(), choir = Choir()
+  dig_room(edit caves, 1, 10, 20, 10)
+  dig_room(edit caves, 2, 30, 40, 10)
+  dig_room(edit caves, 1, 50, 3, 3)
+  dig_room(edit caves, 1, 60, 30, 10)
+  expect choir.step(caves, 1).is_empty()
+  expect notes(choir) == ["G4", "C5"]
+}
+
+test "when a thin wall goes, two voices become one, and that's reported once" {
+  var caves = cliff(), choir = Choir()
+  dig_room(edit caves, 1, 10, 30, 10)
+  dig_room(edit caves, 1, 21, 20, 10)
+  _ = choir.step(caves, 1)
+  dig_room(edit caves, 9, 20, 1, 1)
+  expect choir.step(caves, 1)
+    == [Merger { kept: scale.pitch(300), lost: scale.pitch(200), outcome: scale.pitch(501) }]
+  expect notes(choir) == ["D4"] and choir.voices[0].accent > 0.9
+  expect choir.step(caves, 1).is_empty()
+}
+
+test "voices swell in the wind, and die away without it" {
+  var caves = cliff(), choir = Choir()
+  dig_room(edit caves, 1, 10, 30, 10)
+  for _ in 0..180 { _ = choir.step(caves, 1) }
+  expect choir.voices[0].loudness > 0.49
+
+  for _ in 0..180 { _ = choir.step(caves, 0) }
+  expect choir.voices[0].loudness < 0.001
+}
+
+test "of too many caves, the largest are heard" {
+  var caves = cliff(), choir = Choir()
+  for k in 0..20 { dig_room(edit caves, 1, k * 2, 30 + k, 1) }
+  _ = choir.step(caves, 1)
+  expect choir.voices.map(voice => voice.pitch) == List.filled_by(16, k => scale.pitch(49 - k))
+}
