@@ -1,8 +1,10 @@
 import shading { Vec2, vec2 }
 import test_tabs { BrowserTab, TestColor, css, open_blank_tab, open_tab, wait }
+import ./choir { Choir, Voice }
 import ./erosion { Erosion }
 import ./geology { Geology }
 import ./grid
+import ./rings
 import ./scene
 import ./world { Settings }
 
@@ -73,13 +75,52 @@ fn twin(seconds: Int) -> Erosion {
   erosion
 }
 
-fn largest_cave(erosion: Erosion) -> List<Vec2> {
-  caves = erosion.land.caves
-  id = caves.by_id.keys().max_by(id => caves.by_id[id].volume) else panic("there are no caves")
+// The cells along a cave's walls are left out, since the rock's smoothed edge runs through them.
+fn places_in(erosion: Erosion, id: Int) -> List<Vec2> {
+  owners = erosion.land.caves.owners
   List
     .filled_by(grid.cell_count, cell => cell)
-    .filter(cell => caves.owners[cell] == id)
+    .filter(cell => owners[cell] == id and grid.neighbors(cell).all(other => owners[other] == id))
     .map(cell => grid.center(cell))
+}
+
+// A cave may be half flooded, and acid hides whatever is behind it.
+fn dry(erosion: Erosion, places: [Vec2]) -> List<Vec2> {
+  places.filter(place => erosion.drops.all(drop => (drop.place() - place).length() > 1.5))
+}
+
+// The highest on the mountain comes first.
+fn voices_of(erosion: Erosion) -> List<Voice> {
+  var choir = Choir()
+  _ = choir.step(erosion.land.caves, 1)
+  choir.voices.sorted_by(voice => voice.shape.heart().y)
+}
+
+fn largest_sealed_cave(erosion: Erosion) -> List<Vec2> {
+  caves = erosion.land.caves.by_id
+  sealed = caves.keys().filter(id => caves[id].mouth is none)
+  places_in(erosion, sealed.max_by(id => caves[id].volume) else panic("no cave is sealed"))
+}
+
+fn line(from: Vec2, to: Vec2) -> List<Vec2> { List.filled_by(20, k => from.mix(to, F32(k) / 20)) }
+
+// Places that are spread evenly over an ellipse.
+fn spiral(center: Vec2, reach: Vec2) -> List<Vec2> {
+  List.filled_by(200, k => center + shading.direction(F32(k) * 2.4) * reach * (F32(k) / 200).sqrt())
+}
+
+// What the brighter of these colors have that the darker lack.
+fn contrast(colors: [TestColor]) -> TestColor {
+  sorted = colors.sorted_by(color => color.r + color.g + color.b)
+  (dark, bright) = (sorted[1], sorted[sorted.size - 2])
+  TestColor { r: bright.r - dark.r, g: bright.g - dark.g, b: bright.b - dark.b }
+}
+
+// Whether a color is at least this bright, and is clearly of a note's hue.
+fn is_lit_by(voice: Voice, color: TestColor, brightness: Int) -> Bool {
+  chroma = vec2(F32(2 * color.r - color.g - color.b) / 2, F32(color.g - color.b) * 0.866)
+  agreement = chroma.dot(shading.direction(rings.hue(voice.pitch) / 57.3))
+  max(color.r, max(color.g, color.b)) > brightness and agreement > max(15, chroma.length() * 0.85)
 }
 
 // About what share of these places have a color that passes the check, judging by 20 of them.
@@ -95,14 +136,14 @@ fn share(tab: BrowserTab, places: [Vec2], check: fn(TestColor) -> Bool) -> F64 {
 test "green acid falls from the drips, and lies in the dark cave that it has eaten" {
   set_time_limit(120s)
   erosion = twin(12)
-  cave = largest_cave(erosion)
+  cave = largest_sealed_cave(erosion)
   tab = open_mountain()
   look(tab)
   expect share(tab, cave, is_cream) > 0.7
 
   wait(11.4s)
   look(tab)
-  expect share(tab, cave, is_cream) < 0.1 and share(tab, cave, is_dark) > 0.2
+  expect share(tab, cave, is_cream) < 0.1 and share(tab, dry(erosion, cave), is_dark) > 0.4
   expect share(tab, cave[cave.size - 20..], is_green) > 0.5
   for drip in erosion.drips {
     expect is_green(color_at(tab, grid.center(drip.cell) + vec2(1.5, -1)))
@@ -113,6 +154,41 @@ test "green acid falls from the drips, and lies in the dark cave that it has eat
   creeping =
     erosion.drops.filter(drop => not erosion.land.is_air(drop.cell)).map(drop => drop.place())
   expect share(tab, creeping, is_green) > 0.2
+}
+
+test "open caves glow and ring in their notes' colors, and a sealed one stays dark" {
+  set_time_limit(180s)
+  erosion = twin(40)
+  voices = voices_of(erosion)
+  expect voices.size == 4
+
+  tab = open_mountain()
+  wait(39.6s)
+  look(tab)
+  expect share(
+    tab,
+    largest_sealed_cave(erosion),
+    color => is_green(color) or color.r + color.b < 130,
+  ) > 0.7
+  for voice in voices {
+    (heart, reach) = (voice.shape.heart(), voice.shape.reach)
+    expect share(
+      tab,
+      dry(erosion, places_in(erosion, voice.id)),
+      color => is_lit_by(voice, color, 50),
+    ) > 0.3
+    expect share(
+      tab,
+      dry(erosion, spiral(heart, reach * 0.7)),
+      color => is_lit_by(voice, color, 140),
+    ) > 0.1
+  }
+
+  // The summit's cave sends out ripples, which add its color to the sky's.
+  mouth = voices[0].shape.mouth()
+  outward = vec2(shading.sign(mouth.x - voices[0].shape.heart().x), 0.4)
+  colors = line(mouth + outward * 8, mouth + outward * 17).map(place => color_at(tab, place))
+  expect is_lit_by(voices[0], contrast(colors.filter(color => not is_green(color))), 30)
 }
 
 test "a browser with no GPU is told so" {

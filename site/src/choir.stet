@@ -24,7 +24,7 @@ pub data Voice {
   shape: Shape,
   surveyed: Shape,
   loudness: F32 = 0,
-  accent: F32 = 0.6,
+  accent: F32 = 1,
 }
 
 // Two notes that have just become one.

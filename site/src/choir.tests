@@ -16,7 +16,7 @@ test "when a thin wall goes, two voices become one, and that's reported once" {
   var caves = cliff(), choir = Choir()
   dig_room(edit caves, 1, 10, 30, 10)
   dig_room(edit caves, 1, 21, 20, 10)
-  _ = choir.step(caves, 1)
+  for _ in 0..100 { _ = choir.step(caves, 1) }
   dig_room(edit caves, 9, 20, 1, 1)
   expect choir.step(caves, 1)
     == [Merger { kept: scale.pitch(300), lost: scale.pitch(200), outcome: scale.pitch(501) }]

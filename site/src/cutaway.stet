@@ -9,7 +9,7 @@ import ./cracks { Cracks, Segment }
 import ./geology { Geology, bedrock_row, chalk_thickness, cycle_thickness, quartzite_thickness }
 import ./grid
 import ./mountain { Mountain }
-import ./scene { Scene, grid_uv, read_faded }
+import ./scene { Scene, grid_uv, read_faded, render_grid }
 
 const cream = srgb(0xf1dfb8)
 const ochre = srgb(0xdfb584)
@@ -35,22 +35,20 @@ pub fn Cutaway.new(rocks: Geology, land: Mountain, cracks: Cracks) -> Cutaway {
 // since the skyline is cut afterward by its formula.
 pub fn Cutaway.render_solidity(self, edit frame: Frame, land: Mountain) -> Texture {
   rock = gpu.Buffer.of(land.rock)
-  frame.render_to_texture(grid.width, grid.height, transparent, (edit pass) => pass.fill(pixel => {
+  render_grid(edit frame, pixel => {
     var total: F32 = 0.001, weights: F32 = 0.001
     for down in -1..=1 {
       for across in -1..=1 {
         cell = grid.cell_under(vec2(pixel.x + F32(across), pixel.y + F32(down)))
         weight = @ground.items()[cell] * (2 - abs(F32(across))) * (2 - abs(F32(down)))
-        if rock.items()[cell] > 0 {
-          total += weight * mix(0.62, 1, F32(rock.items()[cell]) / mountain.solid)
-        }
-
+        left = F32(rock.items()[cell]) / mountain.solid
+        if left > 0 { total += weight * mix(0.62, 1, left) }
         weights += weight
       }
     }
 
-    gray(total / weights)
-  }))
+    gray(total / weights).opaque()
+  })
 }
 
 // How much of a pixel under the skyline is rock.
@@ -65,6 +63,7 @@ pub fn Cutaway.draw_caves(
   scene: Scene,
   solidity: Texture,
   light: Texture,
+  auras: Texture,
 ) {
   pass.fill_with_alpha(:alpha, pixel => {
     at = pixel.position_2d()
@@ -74,9 +73,8 @@ pub fn Cutaway.draw_caves(
     glow = read_faded(light, at)
     scallops = noise(at * vec2(0.3, 0.16)) * 0.6 + noise(at * vec2(0.9, 0.3)) * 0.4
     wall = stone_color(@rocks, at + vec2(0, 5 - glow.a * 9)) * (0.55 + scallops * 0.7)
-    (
-      cave_dark * 0.7 + wall * (rgb(0.16, 0.09, 0.2) * glow.a.powi(2) + glow.rgb() * 0.4)
-    ).with_alpha(cover)
+    lit = wall * (rgb(0.16, 0.09, 0.2) * glow.a.powi(2) + glow.rgb() * (0.04 + glow.a * 0.45))
+    (cave_dark * 0.7 + lit + read_faded(auras, at).rgb() * 0.16).with_alpha(cover)
   })
 }
 
@@ -93,7 +91,7 @@ pub fn Cutaway.draw_face(
     cover = scene.coverage(buried) * rock_cover(scene, solidity, at)
     if cover == 0 { return transparent }
 
-    weathered = smoothstep(0, 0.8, @rocks.into_rind(at, @rocks.depth(at)) - noise(at * 0.5))
+    weathered = smoothstep(-0.5, 0.2, @rocks.into_rind(at, @rocks.depth(at)) + noise(at * 0.5))
     lip = mix(0.45, 1, smoothstep(0.3, 0.95, solidity.sample(grid_uv(at)).r))
     lit = daylight(scene, at) + read_faded(light, at).rgb() * 1.2
     (stone_color(@rocks, at).mix(rind, weathered) * lit * lip).with_alpha(cover)

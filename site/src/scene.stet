@@ -1,5 +1,5 @@
 // What every shader needs to know about the moment that it's drawing.
-import graphics { Texture }
+import graphics { Fragment, Frame, Texture }
 import math { tau }
 import shading { Camera2d, Rgba, Rgb, Vec2, cos, smoothstep, vec2 }
 import ./grid
@@ -27,6 +27,16 @@ pub fn camera_for(aspect: F32) -> Camera2d {
 
 // The camera for a texture that covers the grid.
 pub const grid_camera = Camera2d { top_left: Vec2.zero(), size: grid_size }
+
+// Makes such a texture, with a pixel for each cell.
+pub fn render_grid(edit frame: Frame, color: pure fn(Fragment) -> Rgba) -> Texture {
+  frame.render_to_texture(
+    grid.width,
+    grid.height,
+    shading.transparent,
+    (edit pass) => pass.fill_with_alpha(:replace, color),
+  )
+}
 
 // Where a place is in such a texture.
 pub fn grid_uv(at: Vec2) -> Vec2 { at / grid_size }

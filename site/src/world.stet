@@ -1,21 +1,24 @@
 // A mountain, and all that's needed to show it. The page calls these methods.
 import browser
+import gpu
 import graphics { Frame }
 import shading { Vec2, black, vec2 }
 import ./acid { Strength }
+import ./choir { Choir }
 import ./cutaway { Cutaway }
 import ./drips { Drip, Rate }
 import ./droplets
 import ./erosion { Erosion }
 import ./geology { Geology }
 import ./lighting
+import ./rings { Hum }
 import ./scene { Scene, camera_for }
 import ./sky
 
 pub const step_seconds = 1.0 / 60.0
 
 // Everyone starts with this mountain, which finds its first voice in a few seconds.
-pub const first_seed = 9
+pub const first_seed = 12
 
 // A gale carries things this many cells in a second.
 const gale_speed = 60
@@ -26,6 +29,7 @@ pub data Settings { strength: Strength = 6, rate: Rate = 60, wind: Wind = 55 }
 
 pub type World {
   erosion: Erosion,
+  choir: Choir = Choir(),
   cutaway: Cutaway,
   time: F64 = 0.0,
   wind: F32 = 0.5,
@@ -54,6 +58,7 @@ pub fn World.step(edit self, settings: Settings) {
   @wind = shading.mix(@wind, F32(settings.wind) / 100, 0.05)
   @drift += F64(@wind) * gale_speed * step_seconds
   @erosion.step(settings.rate, settings.strength)
+  _ = @choir.step(@erosion.land.caves, @wind)
 }
 
 pub fn World.draw(self, canvas: HTMLCanvasElement) {
@@ -70,15 +75,20 @@ pub fn World.draw(self, canvas: HTMLCanvasElement) {
   solidity = @cutaway.render_solidity(edit frame, @erosion.land)
   acid_drops = droplets.of(@erosion.drops)
   wetness = droplets.render_wetness(edit frame, acid_drops)
-  light = lighting.render(edit frame, solidity, wetness)
+  hums = gpu.Buffer.of(@choir.voices.map(Hum.of))
+  auras = lighting.render_auras(edit frame, scene, @erosion.land.caves, hums)
+  light = lighting.render(edit frame, solidity, wetness, auras)
 
   frame.render_to_screen(black, (edit pass) => {
     pass.camera = camera
     pass.fill(pixel => sky.color_at(scene, pixel.position_2d()))
-    @cutaway.draw_caves(edit pass, scene, solidity, light)
+    rings.draw_ripples(edit pass, scene, hums)
+    @cutaway.draw_caves(edit pass, scene, solidity, light, auras)
+    rings.draw(edit pass, scene, hums)
     droplets.draw_pools(edit pass, scene, wetness)
     @cutaway.draw_face(edit pass, scene, solidity, light)
     droplets.draw(edit pass, scene, acid_drops)
+    rings.draw_bursts(edit pass, hums)
     droplets.draw_drips(edit pass, scene, @erosion.drips)
   })
 }
