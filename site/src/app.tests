@@ -4,6 +4,7 @@ import ./choir { Choir, Voice }
 import ./erosion { Erosion }
 import ./geology { Geology }
 import ./grid
+import ./mist
 import ./rings
 import ./scene
 import ./world { Settings }
@@ -54,6 +55,7 @@ fn is_violet(color: TestColor) -> Bool { color.b > color.r > color.g + 12 and co
 fn is_night_blue(color: TestColor) -> Bool { 140 > color.b > color.r + 20 }
 fn is_green(color: TestColor) -> Bool { color.g > max(color.r, color.b) + 25 and color.g > 130 }
 fn is_dark(color: TestColor) -> Bool { max(color.r, max(color.g, color.b)) < 100 }
+fn is_silver(color: TestColor) -> Bool { min(color.r, color.g) > 110 and color.b > color.g }
 fn is_white(color: TestColor) -> Bool { min(color.r, min(color.g, color.b)) > 190 }
 
 test "the first screen has a striped mountain under an evening sky" {
@@ -182,6 +184,12 @@ test "open caves glow and ring in their notes' colors, and a sealed one stays da
       dry(erosion, spiral(heart, reach * 0.7)),
       color => is_lit_by(voice, color, 140),
     ) > 0.1
+  }
+
+  for voice in voices[..2] {
+    outside =
+      voice.shape.mouth() + mist.outward_from(Geology(world.first_seed), voice.shape.mouth()) * 12
+    expect share(tab, line(voice.shape.mouth(), outside), is_silver) > 0.4
   }
 
   // The summit's cave sends out ripples, which add its color to the sky's.

@@ -74,7 +74,7 @@ pub fn Cutaway.draw_caves(
     scallops = noise(at * vec2(0.3, 0.16)) * 0.6 + noise(at * vec2(0.9, 0.3)) * 0.4
     wall = stone_color(@rocks, at + vec2(0, 5 - glow.a * 9)) * (0.55 + scallops * 0.7)
     lit = wall * (rgb(0.16, 0.09, 0.2) * glow.a.powi(2) + glow.rgb() * (0.04 + glow.a * 0.45))
-    (cave_dark * 0.7 + lit + read_faded(auras, at).rgb() * 0.16).with_alpha(cover)
+    (cave_dark * 0.7 + lit + read_faded(auras, at).rgb() * 0.09).with_alpha(cover)
   })
 }
 

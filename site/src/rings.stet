@@ -80,7 +80,7 @@ pub fn draw(edit pass: RenderPass, scene: Scene, hums: gpu.Buffer<Hum>) {
         )
       }
 
-      line = scene.coverage(0.2 - gap) * 0.6 + exp(-gap * 2) * 0.55
+      line = scene.coverage(0.2 - gap) * 0.35 + exp(-gap * 2) * 0.4
       hum.color.with_alpha(line * hum.loudness * smoothstep(1.5, 1.2, offset.length()))
     },
   )

@@ -11,6 +11,7 @@ import ./droplets
 import ./erosion { Erosion }
 import ./geology { Geology }
 import ./lighting
+import ./mist { Mist }
 import ./rings { Hum }
 import ./scene { Scene, camera_for }
 import ./sky
@@ -31,6 +32,8 @@ pub type World {
   erosion: Erosion,
   choir: Choir = Choir(),
   cutaway: Cutaway,
+  mist: Mist,
+  rocks: Geology,
   time: F64 = 0.0,
   wind: F32 = 0.5,
   drift: F64 = 0.0,
@@ -38,7 +41,12 @@ pub type World {
 
 pub fn World.new(seed: u32) -> World {
   erosion = first_erosion(seed)
-  World { cutaway: Cutaway(Geology(seed), erosion.land, erosion.flow.cracks), erosion }
+  World {
+    cutaway: Cutaway(Geology(seed), erosion.land, erosion.flow.cracks),
+    mist: Mist(),
+    rocks: Geology(seed),
+    erosion,
+  }
 }
 
 // A new mountain has a drip over each peak, so there's something to watch from the start.
@@ -82,9 +90,11 @@ pub fn World.draw(self, canvas: HTMLCanvasElement) {
   frame.render_to_screen(black, (edit pass) => {
     pass.camera = camera
     pass.fill(pixel => sky.color_at(scene, pixel.position_2d()))
+    @mist.draw_wind(edit pass, scene)
     rings.draw_ripples(edit pass, scene, hums)
     @cutaway.draw_caves(edit pass, scene, solidity, light, auras)
     rings.draw(edit pass, scene, hums)
+    for voice in @choir.voices { @mist.draw_stream(edit pass, scene, @rocks, Hum.of(voice)) }
     droplets.draw_pools(edit pass, scene, wetness)
     @cutaway.draw_face(edit pass, scene, solidity, light)
     droplets.draw(edit pass, scene, acid_drops)
