@@ -7,7 +7,7 @@ import ./grid
 import ./mist
 import ./rings
 import ./scene
-import ./world { Settings }
+import ./world { Settings, World }
 
 with test_tabs
 
@@ -67,11 +67,16 @@ test "the first screen has a striped mountain under an evening sky" {
   expect is_rust(color_at(tab, at_depth(215, 118)))
   expect is_night_blue(color_at(tab, vec2(250, 5)))
   expect is_white(color_at(tab, vec2(332, 22)))  // This is the moon.
+
+  // The far half of the mountain stands dark against the sunset.
+  behind = line(vec2(60, 0), vec2(90, 0))
+    .map(at => vec2(at.x, Geology(world.first_seed).skyline(at.x) - 4))
+  expect share(tab, behind, is_dark) > 0.9
 }
 
 // The same mountain as the page's, after as many seconds. It says where to look in the picture.
 fn twin(seconds: Int) -> Erosion {
-  var erosion = world.first_erosion(world.first_seed)
+  var erosion = World(world.first_seed).erosion
   usual = Settings {}
   for _ in 0..seconds * 60 { erosion.step(usual.rate, usual.strength) }
   erosion

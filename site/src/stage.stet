@@ -2,6 +2,7 @@
 import browser
 import gpu
 import graphics
+import ./painter { Painter }
 import ./world { Settings, World, first_seed, step_seconds }
 
 var screen: HTMLCanvasElement? = none
@@ -24,6 +25,7 @@ task play {
   run while @has_gpu == true and @screen is some(canvas)
 
   var world = World(first_seed)
+  painter = Painter(world)
   var last_frame = await Window.next_frame(), unspent = step_seconds / 4.0
   loop {
     now = await Window.next_frame()
@@ -32,12 +34,12 @@ task play {
     unspent = min(unspent + (now - last_frame) / 1000.0, 6.25 * step_seconds)
     last_frame = now
     while unspent >= step_seconds {
-      world.step(Settings {})
+      _ = world.step(Settings {})
       unspent -= step_seconds
     }
 
     graphics.resize_to_display(canvas)
-    world.draw(canvas)
+    painter.draw(world, canvas)
   }
 }
 
