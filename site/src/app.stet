@@ -1,8 +1,126 @@
 // The page: the mountain fills the window, and everything else lies over it.
+import icons { Icon }
+import widgets/dialog
+import widgets/shortcuts { Command }
+import widgets/tooltips
+import ./session
 import ./stage { Stage }
+import ./world { Settings }
+
+type Action = add_drip | drip_left | drip_right | remove_drip | clear_drips | new_mountain | help
+
+const commands: List<Command<Action>> = [
+  Command { id: :add_drip, label: "Add a drip", keys: "w" },
+  Command { id: :drip_left, label: "Move it left", keys: "a" },
+  Command { id: :drip_right, label: "Move it right", keys: "d" },
+  Command { id: :remove_drip, label: "Take it down", keys: "s" },
+  Command { id: :clear_drips, label: "Take down all drips", keys: "c" },
+  Command { id: :new_mountain, label: "New mountain", keys: "n" },
+  Command { id: :help, label: "How to play", keys: "?" },
+]
+
+var shows_help = false
+
+fn run(chosen: Action) {
+  match chosen {
+    :add_drip => session.ask(:drips(:add))
+    :drip_left => session.ask(:drips(:nudge(-4)))
+    :drip_right => session.ask(:drips(:nudge(4)))
+    :remove_drip => session.ask(:drips(:remove))
+    :clear_drips => session.ask(:drips(:clear))
+    :new_mountain => start_over()
+    :help => @shows_help = true
+  }
+}
+
+action start_over() {
+  skip if running
+
+  if await dialog.confirm(
+    "Leave this mountain?",
+    detail: "Its caves will be lost.",
+    accept: "Leave it",
+  ) {
+    session.ask(:new_mountain)
+  }
+}
 
 view Page() {
-  <main class="dark">
+  var listener = shortcuts.Listener()
+
+  <main class="dark" on.keydown={if @listener.press(event, commands) is some(id) { run(id) }}>
     <Stage/>
+    <header>
+      <h1>"Tuning a Mountain"</h1>
+      <p>"Tap to hang a drip. Drag it to move it, or tap it to take it down."</p>
+    </header>
+    <footer>
+      <Sliders/>
+      <div class="tools">
+        <Tool id={:clear_drips} icon={icons.droplet_off}/>
+        <Tool id={:new_mountain} icon={icons.mountain}/>
+        <Tool id={:help} icon={icons.circle_question_mark}/>
+      </div>
+    </footer>
+    if @shows_help { <Help/> }
+    <dialog.ConfirmDialog/>
+    <tooltips.Tooltips/>
   </main>
+}
+
+view Sliders() {
+  <div class="sliders">
+    <label class="acid">
+      "Acid strength"
+      <input
+        type="range"
+        min="1"
+        max="10"
+        value={session.settings.strength}
+        on.input={session.adjust(Settings { ..session.settings, strength: value })}
+      />
+    </label>
+    <label class="acid">
+      "Drip rate"
+      <input
+        type="range"
+        min="0"
+        max="120"
+        value={session.settings.rate}
+        on.input={session.adjust(Settings { ..session.settings, rate: value })}
+      />
+    </label>
+    <label>
+      "Wind"
+      <input
+        type="range"
+        min="0"
+        max="100"
+        value={session.settings.wind}
+        on.input={session.adjust(Settings { ..session.settings, wind: value })}
+      />
+    </label>
+  </div>
+}
+
+view Tool(id: Action, icon: icons.Drawing) {
+  command = commands.first_where(command => command.id == id) else return
+
+  <button class="ghost icon" aria-label={command.label} data-tip={command.label} on.click={run(id)}>
+    <Icon name={icon}/>
+  </button>
+}
+
+view Help() {
+  <dialog.Dialog aria-label="How to play" on.close={@shows_help = false}>
+    <h2>"How to play"</h2>
+    <p>
+      "Acid creeps down the cracks, fizzes through the cream chalk and pools on the violet stone."
+    </p>
+    <p>
+      "A cave hums once it breaks through to the hillside, and its note deepens as it grows. " "Hang a drip inside a cave to work on just that one."
+    </p>
+    <shortcuts.Sheet commands={commands}/>
+    <button on.click={@shows_help = false}>"Close"</button>
+  </dialog.Dialog>
 }

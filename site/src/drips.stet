@@ -1,6 +1,6 @@
 // The drips that a person hangs over the mountain, or inside its caves.
-import shading { Vec2, vec2 }
-import ./acid { Drop, Strength }
+import shading { Vec2, clamp, vec2 }
+import ./acid { Drop, Motion, Strength }
 import ./grid { Cell }
 import ./mountain { Mountain }
 
@@ -16,26 +16,91 @@ pub type Rate = Int where 0 <= it <= 120
 // How far above the ground a drip hangs, if it was put on solid rock.
 const clearance = 12
 
-// `swelling` builds up at each step, and a drop falls whenever it reaches `steps_per_second`.
-pub data Drip { cell: Cell, swelling: Int = 0, next_seed: u16 = 0 }
+// Drips stay this far from the grid's sides, where their acid would pile against nothing.
+const margin = 20
 
-// A drip hangs where it's put if that's air, and otherwise over the ground above.
-pub fn hanging_place(land: Mountain, at: Vec2) -> Cell {
-  var cell = grid.cell_under(at)
-  if land.is_air(cell) { return cell }
+pub data Drip { cell: Cell }
 
-  while grid.row(cell) > 0 and not land.is_sky(cell) { cell = grid.beside(cell, :above) }
-  grid.shifted(cell, 0, -clearance)
+// A `press` picks up the drip that's within reach, or else hangs a new one. A `tap` ends a press
+// that didn't move, and takes down a drip that was already there. The rest act on the latest drip.
+pub type Gesture =
+  | press(at: Vec2, reach: F32)
+  | drag(Vec2)
+  | tap
+  | add
+  | nudge(F32)
+  | remove
+  | clear
+
+// The drip that was handled last is at the end. `swelling` builds up at each step, and drops fall
+// whenever it reaches `steps_per_second`.
+pub type Drips {
+  pub readonly all: List<Drip> = [],
+  is_latest_new: Bool = true,
+  swelling: Int = 0,
+  next_seed: u16 = 0,
+}
+  claim @all.size <= most_drips
+
+pub fn Drips.new() -> Drips { Drips {} }
+
+pub fn Drips.follow(edit self, gesture: Gesture, land: Mountain) {
+  latest = @all.last().map(drip => grid.center(drip.cell)) else vec2(grid.width / 2, 0)
+  match gesture {
+    :press(at, reach) => @press(hanging_place(land, at), reach)
+    :drag(to) => @move_latest(hanging_place(land, to))
+    :tap => if not @is_latest_new { _ = @all.pop() }
+    :add => @hang(over_ground(land, shading.modulo(latest.x + 40, 260) + 78))
+    :nudge(across) => @move_latest(over_ground(land, latest.x + across))
+    :remove => _ = @all.pop()
+    :clear => @all.clear()
+  }
 }
 
-pub fn Drip.step(edit self, rate: Rate, strength: Strength, edit drops: List<Drop>) {
+// If there are too many, this takes down the one that has been left alone the longest.
+pub fn Drips.hang(edit self, cell: Cell) {
+  if @all.size == most_drips { _ = @all.remove(0) }
+  @all.push(Drip { cell })
+}
+
+fn Drips.press(edit self, cell: Cell, reach: F32) {
+  found =
+    @all.find_last_where(drip => (grid.center(drip.cell) - grid.center(cell)).length() <= reach)
+  @is_latest_new = found is none
+  held = if found is some(k) { @all.remove(k).cell } else { cell }
+  @hang(held)
+}
+
+fn Drips.move_latest(edit self, cell: Cell) {
+  if @all.pop() is not none { @hang(cell) }
+}
+
+// A drip hangs where it's put if that's air, and otherwise over the ground above.
+fn hanging_place(land: Mountain, at: Vec2) -> Cell {
+  cell = grid.cell_under(vec2(clamp(at.x, margin, grid.width - margin), at.y))
+  if land.is_air(cell) { cell } else { over_ground(land, at.x) }
+}
+
+pub fn over_ground(land: Mountain, x: F32) -> Cell {
+  column = x.to_int_clamped(margin, grid.width - margin)
+  var row = 0
+  while row < grid.height and land.is_sky(grid.cell_at(column, row + 1)) { row += 1 }
+  grid.cell_at(column, row - clearance)
+}
+
+// When there's no room for more drops, all the drips pause together, so that none is starved.
+pub fn Drips.step(edit self, rate: Rate, strength: Strength, edit drops: List<Drop>) {
   @swelling += rate
   while @swelling >= steps_per_second {
     @swelling -= steps_per_second
-    @next_seed = @next_seed +% 1
-    motion = acid.Motion { velocity: vec2(0, 1) }
-    if drops.size < most_drops {
-      drops.push(Drop { ..Drop(@cell, strength), seed: @next_seed, motion })
+    if drops.size + @all.size > most_drops { continue }
+    for drip in @all {
+      @next_seed = @next_seed +% 1
+      drops.push(Drop {
+        ..Drop(drip.cell, strength),
+        seed: @next_seed,
+        motion: Motion { velocity: vec2(0, 1) },
+      })
     }
   }
 }

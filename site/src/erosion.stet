@@ -3,7 +3,7 @@ import ./acid { Drop, Strength }
 import ./caves
 import ./cracks { Cracks }
 import ./dice { Dice }
-import ./drips { Drip, Rate }
+import ./drips { Drips, Rate }
 import ./flow { Flow }
 import ./geology { Geology }
 import ./grid { Cell }
@@ -13,7 +13,7 @@ pub type Erosion {
   pub readonly land: Mountain,
   pub readonly flow: Flow,
   pub readonly drops: List<Drop> = [],
-  pub drips: List<Drip> = [],
+  pub drips: Drips = Drips(),
 }
 
 pub fn Erosion.new(rocks: Geology, seed: u32) -> Erosion {
@@ -33,5 +33,5 @@ pub fn Erosion.step(edit self, rate: Rate, strength: Strength) {
   acid.corrode(edit @land, edit @drops)
   acid.fade(edit @drops)
   @flow.step(@land, edit @drops)
-  for edit drip in @drips { drip.step(rate, strength, edit @drops) }
+  @drips.step(rate, strength, edit @drops)
 }

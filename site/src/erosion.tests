@@ -21,11 +21,9 @@ fn mesa(is_cracked: Bool = true) -> Erosion {
     []
   }
 
-  Erosion {
-    land: Mountain(ground),
-    flow: Flow(Cracks.of(segments), Dice(1)),
-    drips: [Drip { cell: cell_at(120, 12) }],
-  }
+  var erosion = Erosion { land: Mountain(ground), flow: Flow(Cracks.of(segments), Dice(1)) }
+  erosion.drips.hang(cell_at(120, 12))
+  erosion
 }
 
 fn run(edit erosion: Erosion, seconds: Int, rate: Rate = 60, strength: Strength = 5) {
@@ -86,7 +84,7 @@ test "once the drips stop, the acid is gone within 25 seconds" {
 
 test "in a flood, no drop gets into uncracked rock, and there are never too many" {
   var erosion = Erosion(Geology(4), 4)
-  erosion.drips = List.filled_by(drips.most_drips, k => Drip { cell: cell_at(k * 77, 0) })
+  for k in 0..drips.most_drips { erosion.drips.hang(cell_at(k * 77, 0)) }
   for _ in 0..20 {
     run(edit erosion, 1, rate: 120, strength: 10)
     expect erosion.drops.size <= drips.most_drops
@@ -96,9 +94,4 @@ test "in a flood, no drop gets into uncracked rock, and there are never too many
   }
 
   expect erosion.drops.size > 5000
-}
-
-test "a drip that's put on rock hangs over the ground there" {
-  expect drips.hanging_place(mesa().land, vec2(110.2, 45)) == cell_at(110, 7)
-  expect drips.hanging_place(mesa().land, vec2(110.2, 17.5)) == cell_at(110, 17)
 }

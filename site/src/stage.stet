@@ -1,55 +1,44 @@
-// The canvas, and the loop that steps the world 60 times a second and draws it there.
+// The canvas, and what the pointer does on it.
 import browser
-import gpu
-import graphics
-import ./painter { Painter }
-import ./world { Settings, World, first_seed, step_seconds }
+import shading { Vec2, vec2 }
+import extra/gestures
+import ./scene
+import ./session
 
-var screen: HTMLCanvasElement? = none
-var has_gpu: Bool? = none
+// A press this many pixels from a drip picks it up.
+const finger_pixels = 20
 
-// A browser may take its GPU away, as after a long sleep, and then have none for a while.
-task find_gpu {
-  loop {
-    @has_gpu = await gpu.start()
-    if @has_gpu == true {
-      await gpu.lost()
-      @has_gpu = none
-    }
-
-    await sleep(2s)
-  }
-}
-
-task play {
-  run while @has_gpu == true and @screen is some(canvas)
-
-  var world = World(first_seed)
-  painter = Painter(world)
-  var last_frame = await Window.next_frame(), unspent = step_seconds / 4.0
-  loop {
-    now = await Window.next_frame()
-
-    // Steps are all the same length. A hidden tab gets no frames, so the gap is limited.
-    unspent = min(unspent + (now - last_frame) / 1000.0, 6.25 * step_seconds)
-    last_frame = now
-    while unspent >= step_seconds {
-      _ = world.step(Settings {})
-      unspent -= step_seconds
-    }
-
-    graphics.resize_to_display(canvas)
-    painter.draw(world, canvas)
-  }
+// Where the pointer is, and how far it reaches, in cells.
+fn locate(event: PointerEvent) -> (Vec2, F32) {
+  size = vec2(F32(max(event.width, 1.0)), F32(max(event.height, 1.0)))
+  camera = scene.camera_for(size.x / size.y)
+  pixel = camera.size.y / size.y
+  (camera.top_left + vec2(F32(event.x), F32(event.y)) * pixel, finger_pixels * pixel)
 }
 
 pub view Stage() {
+  var pointers = gestures.Pointers()
+
+  fn press(event: PointerEvent) {
+    @pointers.press(event)
+    (at, reach) = locate(event)
+    if @pointers.count() == 1 { session.ask(:drips(:press(at, reach))) }
+  }
+
+  fn drag(event: PointerEvent) {
+    if @pointers.move(event)?.pointer_count == 1 { session.ask(:drips(:drag(locate(event).0))) }
+  }
+
   <canvas
     role="img"
     aria-label="A striped mountain, sliced open, with acid eating caves in it"
-    on.mount={@screen = element}
+    on.mount={await session.play(element)}
+    on.pointerdown={press(event)}
+    on.pointermove={drag(event)}
+    on.pointerup={if @pointers.lift(event) { session.ask(:drips(:tap)) }}
+    on.pointercancel={@pointers.cancel(event)}
   ></canvas>
-  if @has_gpu == false {
+  if session.has_gpu == false {
     <p class="alert">"This page needs a browser that has WebGPU."</p>
   }
 }

@@ -2,11 +2,11 @@
 import shading { Vec2, vec2 }
 import ./acid { Strength }
 import ./choir { Choir, Merger }
-import ./drips { Drip, Rate }
+import ./drips { Gesture, Rate }
 import ./erosion { Erosion }
 import ./geology { Geology }
 
-pub const step_seconds = 1.0 / 60.0
+pub const step_seconds = 1.0 / F64(drips.steps_per_second)
 
 // Everyone starts with this mountain, which finds its first voice in a few seconds.
 pub const first_seed = 12
@@ -33,11 +33,14 @@ pub fn World.new(seed: u32) -> World {
   rocks = Geology(seed)
   var erosion = Erosion(rocks, seed)
   for peak in [rocks.summit, rocks.west_peak, rocks.east_peak] {
-    cell = drips.hanging_place(erosion.land, vec2(peak.x, geology.bedrock_row))
-    erosion.drips.push(Drip { cell })
+    erosion.drips.hang(drips.over_ground(erosion.land, peak.x))
   }
 
   World { rocks, erosion }
+}
+
+pub fn World.handle_drips(edit self, gesture: Gesture) {
+  @erosion.drips.follow(gesture, @erosion.land)
 }
 
 pub fn World.step(edit self, settings: Settings) -> List<Merger> {

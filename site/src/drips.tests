@@ -1,0 +1,45 @@
+import ./grid { cell_at }
+import ./mountain { Ground }
+
+// Flat ground from row 50, with a cave in row 80.
+fn plateau() -> Mountain {
+  Mountain(List.filled_by(grid.cell_count, cell => match grid.row(cell) {
+    0..=49 => Ground.sky
+    80 => Ground.hollow
+    else => Ground.stone(1)
+  }))
+}
+
+fn after(gestures: [Gesture]) -> List<Cell> {
+  land = plateau()
+  var drips = Drips()
+  for gesture in gestures { drips.follow(gesture, land) }
+  drips.all.map(drip => drip.cell)
+}
+
+fn press(x: F32, y: F32) -> Gesture { :press(vec2(x, y), 4) }
+
+test "a drip hangs where it's put in the sky or a cave, and over the ground if it's put on rock" {
+  expect after([press(30, 9), :tap, press(60, 80), :tap, press(90, 120), :tap])
+    == [cell_at(30, 9), cell_at(60, 80), cell_at(90, 37)]
+}
+
+test "a drip can be dragged, or tapped away" {
+  expect after([press(30, 9), :tap, press(60, 9), :tap, press(32, 9), :drag(vec2(99, 5))])
+    == [cell_at(60, 9), cell_at(99, 5)]
+  expect after([press(30, 9), :tap, press(60, 9), :tap, press(32, 9), :tap]) == [cell_at(60, 9)]
+}
+
+test "a seventh drip takes the place of the first" {
+  hung = after(List.filled_by(7, k => press(F32(30 + k * 10), 9)))
+  expect hung == List.filled_by(6, k => cell_at(40 + k * 10, 9))
+}
+
+test "keys add, move and remove drips" {
+  expect after([press(30, 9), :nudge(4), :add, :add, :remove])
+    == [cell_at(34, 37), cell_at(152, 37)]
+}
+
+test "whatever a person does, no drip hangs in rock" (gestures: List<Gesture>) {
+  expect after(gestures).all(cell => grid.row(cell) < 50 or grid.row(cell) == 80)
+}

@@ -1,0 +1,70 @@
+// The page's state, and the loop that steps the world 60 times a second and draws it.
+import browser
+import gpu
+import graphics
+import ./drips { Gesture }
+import ./painter { Painter }
+import ./world { Settings, World, first_seed, step_seconds }
+
+// Something that a person has asked for, which is done at the next frame. The world is too large to
+// be a var, whose changes the page would have to track.
+pub type Order = drips(Gesture) | new_mountain
+
+pub var settings = Settings {}
+pub var has_gpu: Bool? = none
+
+var orders: List<Order> = []
+var painter: Painter? = none
+
+pub fn adjust(changed: Settings) { @settings = changed }
+pub fn ask(order: Order) { @orders.push(order) }
+
+// A browser may take its GPU away, as after a long sleep, and then have none for a while.
+task find_gpu {
+  loop {
+    @has_gpu = await gpu.start()
+    if @has_gpu == true {
+      await gpu.lost()
+      (@has_gpu, @painter) = (none, none)
+    }
+
+    await sleep(2s)
+  }
+}
+
+pub fn play(canvas: HTMLCanvasElement) {
+  var world = World(first_seed)
+  var last_frame = await Window.next_frame(), unspent = step_seconds / 4.0
+  loop {
+    now = await Window.next_frame()
+
+    // Steps are all the same length. A hidden tab gets no frames, so the gap is limited.
+    unspent = min(unspent + (now - last_frame) / 1000.0, 6.25 * step_seconds)
+    last_frame = now
+    for order in replace(edit @orders, []) { obey(edit world, order) }
+    if @has_gpu != true { continue }
+
+    while unspent >= step_seconds {
+      _ = world.step(@settings)
+      unspent -= step_seconds
+    }
+
+    draw(world, canvas)
+  }
+}
+
+fn obey(edit world: World, order: Order) {
+  match order {
+    :drips(gesture) => world.handle_drips(gesture)
+    :new_mountain => {
+      world = World(u32(Random.below(1_000_000)))
+      @painter = none
+    }
+  }
+}
+
+fn draw(world: World, canvas: HTMLCanvasElement) {
+  graphics.resize_to_display(canvas, most_pixels: 3_000_000)
+  if @painter is none { @painter = Painter(world) }
+  if @painter is some(painter) { painter.draw(world, canvas) }
+}
