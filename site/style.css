@@ -44,6 +44,7 @@ main > footer {
 .sliders input { width: 100%; margin: 0; accent-color: var(--silver); }
 .sliders .acid input { accent-color: var(--acid); }
 .tools { display: flex; gap: 0.25rem; }
+.tools .sound { min-width: 6rem; }
 
 /* A phone on its side has little sky for the header, and room for one row of controls. */
 @media (max-height: 480px) {

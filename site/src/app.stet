@@ -4,10 +4,19 @@ import widgets/dialog
 import widgets/shortcuts { Command }
 import widgets/tooltips
 import ./session
+import ./speaker
 import ./stage { Stage }
 import ./world { Settings }
 
-type Action = add_drip | drip_left | drip_right | remove_drip | clear_drips | new_mountain | help
+type Action =
+  | add_drip
+  | drip_left
+  | drip_right
+  | remove_drip
+  | clear_drips
+  | new_mountain
+  | sound
+  | help
 
 const commands: List<Command<Action>> = [
   Command { id: :add_drip, label: "Add a drip", keys: "w" },
@@ -16,6 +25,7 @@ const commands: List<Command<Action>> = [
   Command { id: :remove_drip, label: "Take it down", keys: "s" },
   Command { id: :clear_drips, label: "Take down all drips", keys: "c" },
   Command { id: :new_mountain, label: "New mountain", keys: "n" },
+  Command { id: :sound, label: "Sound on or off", keys: "m" },
   Command { id: :help, label: "How to play", keys: "?" },
 ]
 
@@ -29,6 +39,7 @@ fn run(chosen: Action) {
     :remove_drip => session.ask(:drips(:remove))
     :clear_drips => session.ask(:drips(:clear))
     :new_mountain => start_over()
+    :sound => speaker.toggle()
     :help => @shows_help = true
   }
 }
@@ -57,6 +68,7 @@ view Page() {
     <footer>
       <Sliders/>
       <div class="tools">
+        <SoundButton/>
         <Tool id={:clear_drips} icon={icons.droplet_off}/>
         <Tool id={:new_mountain} icon={icons.mountain}/>
         <Tool id={:help} icon={icons.circle_question_mark}/>
@@ -108,6 +120,22 @@ view Tool(id: Action, icon: icons.Drawing) {
 
   <button class="ghost icon" aria-label={command.label} data-tip={command.label} on.click={run(id)}>
     <Icon name={icon}/>
+  </button>
+}
+
+view SoundButton() {
+  <button
+    class="sound"
+    class.primary={speaker.status == :unasked}
+    disabled={speaker.status == :unavailable}
+    on.click={speaker.toggle()}
+  >
+    <Icon name={if speaker.status == :playing { icons.volume_2 } else { icons.volume_x }}/>
+    match speaker.status {
+      :unasked | :muted => "Listen"
+      :playing => "Mute"
+      :unavailable => "No sound"
+    }
   </button>
 }
 

@@ -136,6 +136,17 @@ test "the caves outlast the loss of the GPU, and go only when a new mountain is 
   expect share(tab, cave, color => is_dark(color) or is_green(color)) < 0.3
 }
 
+test "the first touch turns the sound on, but a later one doesn't undo Mute" {
+  set_time_limit(10m)
+  tab = open_mountain()
+  expect tab.is_visible("Listen")
+  tap(tab, vec2(270, 30))
+  wait(500ms)
+  tab.click("Mute")
+  tap(tab, vec2(300, 30))
+  expect tab.is_visible("Listen") and tab.browser_messages().is_empty()
+}
+
 test "the help lists the keys" {
   tab = open_tab("/")
   expect tab.texts(css("h1")) == ["Tuning a Mountain"]

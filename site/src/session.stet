@@ -2,6 +2,7 @@
 import browser
 import gpu
 import graphics
+import ./choir { Voice }
 import ./drips { Gesture }
 import ./painter { Painter }
 import ./world { Settings, World, first_seed, step_seconds }
@@ -11,6 +12,7 @@ import ./world { Settings, World, first_seed, step_seconds }
 pub type Order = drips(Gesture) | new_mountain
 
 pub var settings = Settings {}
+pub var voices: List<Voice> = []
 pub var has_gpu: Bool? = none
 
 var orders: List<Order> = []
@@ -49,6 +51,7 @@ pub fn play(canvas: HTMLCanvasElement) {
       unspent -= step_seconds
     }
 
+    @voices = world.choir.voices
     draw(world, canvas)
   }
 }

@@ -4,6 +4,7 @@ import shading { Vec2, vec2 }
 import extra/gestures
 import ./scene
 import ./session
+import ./speaker
 
 // A press this many pixels from a drip picks it up.
 const finger_pixels = 20
@@ -29,13 +30,18 @@ pub view Stage() {
     if @pointers.move(event)?.pointer_count == 1 { session.ask(:drips(:drag(locate(event).0))) }
   }
 
+  fn lift(event: PointerEvent) {
+    speaker.wake()
+    if @pointers.lift(event) { session.ask(:drips(:tap)) }
+  }
+
   <canvas
     role="img"
     aria-label="A striped mountain, sliced open, with acid eating caves in it"
     on.mount={await session.play(element)}
     on.pointerdown={press(event)}
     on.pointermove={drag(event)}
-    on.pointerup={if @pointers.lift(event) { session.ask(:drips(:tap)) }}
+    on.pointerup={lift(event)}
     on.pointercancel={@pointers.cancel(event)}
   ></canvas>
   if session.has_gpu == false {
