@@ -13,6 +13,23 @@ html, body { height: 100%; overflow: hidden; background: var(--night); }
 
 canvas { position: fixed; inset: 0; width: 100%; height: 100%; touch-action: none; cursor: crosshair; }
 
+.note {
+  position: fixed;
+  translate: -50% -50%;
+  gap: 0.2rem;
+  min-height: 0;
+  padding: 0.2rem 0.55rem;
+  border: 1px solid color-mix(in srgb, currentColor 55%, transparent);
+  border-radius: 1rem;
+  background: rgb(18 13 34 / 0.72);
+  font: 600 0.8rem/1.25 var(--font-heading);
+  animation: appear 1s;
+}
+
+@keyframes appear { from { opacity: 0; } }
+
+.toasts { --toasts-inset: 1rem 1rem auto auto; }
+
 main > .alert { position: fixed; top: 45%; left: 50%; translate: -50%; }
 
 main > header {
@@ -41,8 +58,8 @@ main > footer {
 
 .sliders { display: flex; flex: 0 1 36rem; gap: 1.5rem; }
 .sliders label { flex: 1; gap: 0.1rem; min-width: 0; font-size: 0.8rem; color: inherit; }
-.sliders input { width: 100%; margin: 0; accent-color: var(--silver); }
-.sliders .acid input { accent-color: var(--acid); }
+.sliders input { width: 100%; margin: 0; --primary: var(--silver); }
+.sliders .acid input { --primary: var(--acid); }
 .tools { display: flex; gap: 0.25rem; }
 .tools .sound { min-width: 6rem; }
 

@@ -7,7 +7,6 @@ import ./looking {
   is_silver, is_violet, is_white, largest_sealed_cave, line, look, open_mountain, places_in,
   point_at, share, spiral, tap, twin, voices_of,
 }
-import ./mist
 import ./world
 
 with test_tabs
@@ -80,8 +79,7 @@ test "open caves glow and ring in their notes' colors, and a sealed one stays da
   }
 
   for voice in voices[..2] {
-    outside =
-      voice.shape.mouth() + mist.outward_from(Geology(world.first_seed), voice.shape.mouth()) * 12
+    outside = voice.shape.mouth() + Geology(world.first_seed).outward(voice.shape.mouth().x) * 12
     expect share(tab, line(voice.shape.mouth(), outside), is_silver) > 0.4
   }
 
@@ -90,6 +88,12 @@ test "open caves glow and ring in their notes' colors, and a sealed one stays da
   outward = vec2(shading.sign(mouth.x - voices[0].shape.heart().x), 0.4)
   colors = line(mouth + outward * 8, mouth + outward * 17).map(place => color_at(tab, place))
   expect is_lit_by(voices[0], contrast(colors.filter(color => not is_green(color))), 30)
+
+  // One of the summit's caves is sliding down to G, and the wall between the two is about to go.
+  expect tab.texts(css(".note")).sorted() == ["A3", "A♭4", "D4", "F4"]
+  wait(5s)
+  expect tab.is_visible("D4 and G4 have become one A3.")
+  expect tab.count(css(".note")) == 3
 }
 
 test "a tap hangs a drip, a drag moves it, and another tap takes it down" {

@@ -43,6 +43,11 @@ pub fn Geology.skyline(self, x: F32) -> F32 {
   min(peaks + crags, plain + crags * 0.3)
 }
 
+// The direction that leads away from the hillside.
+pub fn Geology.outward(self, x: F32) -> Vec2 {
+  vec2(@skyline(x + 14) - @skyline(x - 14), -20).normalize_or_zero()
+}
+
 // A peak is rounded at the very top, and steepest just below that.
 fn flank(peak: Vec2, x: F32) -> F32 {
   away = sqrt((x - peak.x).powi(2) + 100) - 10

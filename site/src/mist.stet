@@ -61,7 +61,7 @@ fn Mote.in_wind(self, scene: Scene, x: F32) -> Vec2 {
 }
 
 pub fn Mist.draw_stream(self, edit pass: RenderPass, scene: Scene, rocks: Geology, hum: Hum) {
-  outward = outward_from(rocks, hum.shape.mouth())
+  outward = rocks.outward(hum.shape.mouth().x)
 
   // A small cave has as many motes as a large one, so they have to be fainter.
   density = mix(0.03, 0.24, smoothstep(2, 20, hum.shape.reach.y))
@@ -76,11 +76,6 @@ pub fn Mist.draw_stream(self, edit pass: RenderPass, scene: Scene, rocks: Geolog
       silver.mix(hum.color, tint * 0.85).with_alpha(softness(pixel.uv) * presence * hum.loudness)
     },
   )
-}
-
-// The direction that leads out of the hillside.
-pub fn outward_from(rocks: Geology, mouth: Vec2) -> Vec2 {
-  vec2(rocks.skyline(mouth.x + 14) - rocks.skyline(mouth.x - 14), -20).normalize_or_zero()
 }
 
 fn Mote.age(self, scene: Scene) -> F32 { fract(@birth + scene.time * 0.04 + scene.drift * 0.0028) }

@@ -2,9 +2,13 @@
 import browser
 import gpu
 import graphics
-import ./choir { Voice }
+import shading { vec2 }
+import widgets/toasts
+import ./choir { Merger, Voice }
 import ./drips { Gesture }
+import ./labels { Label }
 import ./painter { Painter }
+import ./scale { name }
 import ./world { Settings, World, first_seed, step_seconds }
 
 // Something that a person has asked for, which is done at the next frame. The world is too large to
@@ -13,6 +17,7 @@ pub type Order = drips(Gesture) | new_mountain
 
 pub var settings = Settings {}
 pub var voices: List<Voice> = []
+pub var notes: List<Label> = []
 pub var has_gpu: Bool? = none
 
 var orders: List<Order> = []
@@ -47,11 +52,11 @@ pub fn play(canvas: HTMLCanvasElement) {
     if @has_gpu != true { continue }
 
     while unspent >= step_seconds {
-      _ = world.step(@settings)
+      for merger in world.step(@settings) { announce(merger) }
       unspent -= step_seconds
     }
 
-    @voices = world.choir.voices
+    publish(world, canvas)
     draw(world, canvas)
   }
 }
@@ -64,6 +69,16 @@ fn obey(edit world: World, order: Order) {
       @painter = none
     }
   }
+}
+
+fn announce(merger: Merger) {
+  toasts.show("{name(merger.kept)} and {name(merger.lost)} have become one {name(merger.outcome)}.")
+}
+
+fn publish(world: World, canvas: HTMLCanvasElement) {
+  window_size = vec2(F32(max(canvas.client_width, 1)), F32(max(canvas.client_height, 1)))
+  @voices = world.choir.voices
+  @notes = labels.place(@voices, world.rocks, window_size)
 }
 
 fn draw(world: World, canvas: HTMLCanvasElement) {

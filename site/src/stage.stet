@@ -44,6 +44,16 @@ pub view Stage() {
     on.pointerup={lift(event)}
     on.pointercancel={@pointers.cancel(event)}
   ></canvas>
+  for note in session.notes {
+    <span
+      class="note"
+      style.left="{note.x}px"
+      style.top="{note.y}px"
+      style.color="hsl({note.hue} 95% 76%)"
+    >
+      {note.name}
+    </span>
+  }
   if session.has_gpu == false {
     <p class="alert">"This page needs a browser that has WebGPU."</p>
   }
