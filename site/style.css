@@ -16,6 +16,8 @@ canvas { position: fixed; inset: 0; width: 100%; height: 100%; touch-action: non
 .note {
   position: fixed;
   translate: -50% -50%;
+  display: flex;
+  align-items: center;
   gap: 0.2rem;
   min-height: 0;
   padding: 0.2rem 0.55rem;

@@ -63,6 +63,7 @@ pub fn corrode(edit land: Mountain, edit drops: [Drop]) {
   claim old land.rock.sum(rock => Int(rock)) - land.rock.sum(rock => Int(rock))
     == potency_of(old drops) - potency_of(drops)
   claim caves.has_only_grown(old land.caves, land.caves)
+  claim mountain.keeps_held_caves(old land, land)
 
   for edit drop in drops { drop.bite(edit land) }
 }

@@ -65,6 +65,13 @@ view Page() {
     <header>
       <h1>"Tuning a Mountain"</h1>
       <p>"Tap to hang a drip. Drag it to move it, or tap it to take it down."</p>
+      <p>
+        if session.notes.is_empty() {
+          "The caves are silent until one reaches the hillside."
+        } else {
+          "Tap a note to hold it there."
+        }
+      </p>
     </header>
     <footer>
       <Sliders/>
@@ -150,6 +157,7 @@ view Help() {
     <p>
       "A cave hums once it breaks through to the hillside, and its note deepens as it grows. " "Hang a drip inside a cave to work on just that one."
     </p>
+    <p>"When you like a note, tap its name. Crystal then keeps the acid off that cave's walls."</p>
     <shortcuts.Sheet commands={commands}/>
     <button on.click={@shows_help = false}>"Close"</button>
   </dialog.Dialog>

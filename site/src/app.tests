@@ -140,6 +140,29 @@ test "the caves outlast the loss of the GPU, and go only when a new mountain is 
   expect share(tab, cave, color => is_dark(color) or is_green(color)) < 0.3
 }
 
+test "a held note stays where it is, in a cave that's lined with crystal" {
+  set_time_limit(10m)
+  erosion = twin(12)
+  cave = dry(erosion, places_in(erosion, voices_of(erosion)[0].id))
+  tab = open_mountain()
+  tab.type("Wind", "0")
+  expect tab.is_visible("The caves are silent until one reaches the hillside.")
+  wait(11.6s)
+  look(tab)
+  expect share(tab, cave, is_dark) > 0.5  // With no wind, there are no rings.
+
+  tab.click("Hold F5")
+  wait(8s)
+  look(tab)
+  expect tab.attribute("Hold F5", "aria-pressed") == "true"
+  expect share(tab, cave, is_silver) > 0.3
+
+  tab.click("Hold F5")
+  tab.type("Acid strength", "10")
+  wait(5s)
+  expect not tab.is_visible("Hold F5")
+}
+
 test "the first touch turns the sound on, but a later one doesn't undo Mute" {
   set_time_limit(10m)
   tab = open_mountain()

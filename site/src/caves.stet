@@ -65,6 +65,10 @@ pub fn Caves.volume_at(self, cell: Cell) -> scale.Volume { @at(cell)?.volume els
 
 pub fn Caves.pitch_at(self, cell: Cell) -> Int? { (try @at(cell)).pitch() }
 
+pub fn Caves.borders(self, id: CaveId, cell: Cell) -> Bool {
+  grid.neighbors(cell).any(neighbor => @owners[neighbor] == id)
+}
+
 // Hollows out a cell, which joins all the caves that touch it into one.
 pub fn Caves.dig(edit self, cell: Cell) {
   require not @is_hollow(cell)
@@ -74,6 +78,7 @@ pub fn Caves.dig(edit self, cell: Cell) {
   }
 
   claim has_only_grown(old self, self)
+  claim leaves_others_alone(old self, self, cell)
 
   home = @join_around(cell)
   @add(cell, if home == unowned { cell } else { home })
@@ -81,7 +86,8 @@ pub fn Caves.dig(edit self, cell: Cell) {
 
 // Returns the one cave that then touches the cell, if any does.
 fn Caves.join_around(edit self, cell: Cell) -> Owner {
-  claim has_only_merged(old self, self)
+  claim has_only_merged(old self, self) and leaves_others_alone(old self, self, cell)
+  claim result == unowned or (old self).borders(result, cell)
   claim result == unowned or @by_id.has(result)
   claim every other: Cell {
     if touches(cell, other) and other != cell and @is_hollow(other) { @owners[other] == result }
@@ -100,6 +106,7 @@ fn Caves.add(edit self, cell: Cell, id: CaveId) {
   }
 
   claim @is_sky == old @is_sky and has_only_grown(old self, self)
+  claim every other, cave in old @by_id { other == id or @by_id.get(other) == cave }
   claim every other: Cell {
     @owners[other] == if other == cell { id } else { (old @owners)[other] }
   }
@@ -114,6 +121,8 @@ fn Caves.add(edit self, cell: Cell, id: CaveId) {
 // The larger cave keeps its id, which is returned.
 fn Caves.join(edit self, a: Owner, b: Owner) -> Owner {
   require (a == unowned or @by_id.has(a)) and (b == unowned or @by_id.has(b))
+  claim result == a or result == b
+  claim every id, cave in old @by_id { id == a or id == b or @by_id.get(id) == cave }
   claim has_only_merged(old self, self)
   claim result == unowned or @by_id.has(result)
   claim every cell, owner in old @owners {
@@ -166,6 +175,11 @@ spec fn has_only_merged(earlier: Caves, later: Caves) -> Bool {
   later.is_sky == earlier.is_sky
     and has_only_grown(earlier, later)
     and every cell: Cell { later.is_hollow(cell) == earlier.is_hollow(cell) }
+}
+
+// Only the caves that border the cell have changed.
+spec fn leaves_others_alone(earlier: Caves, later: Caves, cell: Cell) -> Bool {
+  every id, cave in earlier.by_id { earlier.borders(id, cell) or later.by_id.get(id) == cave }
 }
 
 // Someone who hears a note in a cave goes on hearing one. It's deeper if the cave has grown, and

@@ -17,6 +17,7 @@ const rust = srgb(0xb4522c)
 const violet = srgb(0x633f8e)
 const basalt = srgb(0x1e1733)
 const cave_dark = srgb(0x171029)
+const ice = srgb(0xd2ecff)
 const rind = srgb(0x5a4258)
 
 // The rock's edge is drawn where its solidity falls to this. It's low, so that a wall which is one
@@ -74,8 +75,20 @@ pub fn Cutaway.draw_caves(
     scallops = noise(at * vec2(0.3, 0.16)) * 0.6 + noise(at * vec2(0.9, 0.3)) * 0.4
     wall = stone_color(@rocks, at + vec2(0, 5 - glow.a * 9)) * (0.55 + scallops * 0.7)
     lit = wall * (rgb(0.16, 0.09, 0.2) * glow.a.powi(2) + glow.rgb() * (0.04 + glow.a * 0.45))
-    (cave_dark * 0.7 + lit + read_faded(auras, at).rgb() * 0.09).with_alpha(cover)
+    aura = read_faded(auras, at)
+    glaze = crystals(scene, at, glow.a)
+    (cave_dark * 0.7 + lit + aura.rgb() * 0.09).mix(glaze.rgb(), glaze.a * aura.a).with_alpha(cover)
   })
+}
+
+// The twinkling facets that line a held cave. They grow wherever there's enough rock nearby.
+fn crystals(scene: Scene, at: Vec2, rock_nearby: F32) -> Rgba {
+  facet = vec2(at.x + at.y * 0.55, at.x - at.y * 0.55).map(along => floor(along * 0.6))
+  variety = shading.random((facet.x * 613 + facet.y).to_int_clamped(-1_000_000, 1_000_000))
+  twinkle = saturate(sin(scene.time * 1.5 + variety * 90)).powi(12)
+  (ice * (0.3 + variety * 0.7 + twinkle)).with_alpha(
+    smoothstep(0.4, 0.43, rock_nearby + variety * 0.22)
+  )
 }
 
 pub fn Cutaway.draw_face(

@@ -22,6 +22,8 @@ pub fn Erosion.new(rocks: Geology, seed: u32) -> Erosion {
   Erosion { land: Mountain(rocks.ground()), flow: Flow(cracks, dice) }
 }
 
+pub fn Erosion.toggle_hold(edit self, id: caves.CaveId) { @land.toggle_hold(id) }
+
 pub fn Erosion.step(edit self, rate: Rate, strength: Strength) {
   claim every cell: Cell {
     @land.rock[cell] == (old @land.rock)[cell] or acid.is_touched(cell, old @drops)
@@ -29,6 +31,7 @@ pub fn Erosion.step(edit self, rate: Rate, strength: Strength) {
 
   claim every cell: Cell { @land.rock[cell] <= (old @land.rock)[cell] }
   claim caves.has_only_grown(old @land.caves, @land.caves)
+  claim mountain.keeps_held_caves(old @land, @land)
 
   acid.corrode(edit @land, edit @drops)
   acid.fade(edit @drops)

@@ -49,6 +49,19 @@ test "acid creeps down a crack and hollows a silent chamber, which sounds once i
   expect erosion.land.caves.pitch_at(crack_end) is not none
 }
 
+test "a held cave stops growing until it's let go" {
+  var erosion = mesa()
+  run(edit erosion, 8)
+  (id, volume) = (erosion.land.caves.owners[crack_end], erosion.land.caves.volume_at(crack_end))
+  erosion.toggle_hold(id)
+  run(edit erosion, 5, strength: 10)
+  expect erosion.land.caves.volume_at(crack_end) == volume
+
+  erosion.toggle_hold(id)
+  run(edit erosion, 2)
+  expect erosion.land.caves.volume_at(crack_end) > volume
+}
+
 test "acid pools on hard stone" {
   var erosion = mesa()
   run(edit erosion, 40)

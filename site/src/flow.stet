@@ -46,14 +46,18 @@ fn Flow.move(edit self, land: Mountain, edit drop: Drop) {
   drop.motion.lag *= 0.86
   if not land.is_air(drop.cell) {
     @creep(land, edit drop)
-  } else if land.is_sky(drop.cell) {
-    // The weathered face of the mountain is proof against acid, so drops only bite underground.
+  } else if is_inert(land, drop.cell) {
     if not @enter_crack(land, edit drop, soak_chance) { @fly(land, edit drop) }
   } else {
     drop.aim = @choose_bite(land, drop.cell)
     is_clinging = drop.motion.velocity == Vec2.zero() and is_beside_chalk(land, drop.cell)
     if not is_clinging or @dice.chance(let_go_chance) { @fly(land, edit drop) }
   }
+}
+
+// Acid neither bites nor fizzes on the weathered face of the mountain, or in a glazed cave.
+fn is_inert(land: Mountain, cell: Cell) -> Bool {
+  land.is_sky(cell) or land.held.any(id => id == land.caves.owners[cell])
 }
 
 // Returns whether the drop went in.
@@ -114,7 +118,7 @@ fn Flow.move_across(edit self, land: Mountain, edit drop: Drop) {
 
   drop.motion.offset.x = way * 0.5
   drop.motion.velocity.x *= -0.4
-  if not land.is_sky(drop.cell) and is_chalk(land, next) { drop.motion.velocity = Vec2.zero() }
+  if not is_inert(land, drop.cell) and is_chalk(land, next) { drop.motion.velocity = Vec2.zero() }
 }
 
 fn Flow.move_up_or_down(edit self, land: Mountain, edit drop: Drop) {
@@ -133,7 +137,7 @@ fn Flow.move_up_or_down(edit self, land: Mountain, edit drop: Drop) {
 // a crack, leaps, or splashes to one side.
 fn Flow.settle(edit self, land: Mountain, edit drop: Drop) {
   heading = shading.sign(drop.motion.velocity.x + @dice.between(-0.06, 0.06))
-  if land.is_sky(drop.cell) {
+  if is_inert(land, drop.cell) {
     drop.motion.velocity = vec2(heading * @dice.between(0.5, 1) * trickling_speed, 0.1)
   } else if @dice.chance(if is_beside_chalk(land, drop.cell) { fizz_chance } else { leap_chance }) {
     drop.motion.velocity = vec2(@dice.between(-0.55, 0.55), -@dice.between(0.2, fastest_leap))

@@ -25,7 +25,7 @@ pub fn render(edit frame: Frame, solidity: Texture, wetness: Texture, auras: Tex
   blur(edit frame, softened, 11)
 }
 
-// Each sounding cave, filled with its note's color.
+// Each sounding cave, filled with its note's color. The alpha is 1.0 in a held cave.
 pub fn render_auras(
   edit frame: Frame,
   scene: Scene,
@@ -37,7 +37,9 @@ pub fn render_auras(
     at = vec2(pixel.x, pixel.y)
     owner = owners.items()[grid.cell_under(at)]
     for hum in hums.items() {
-      if hum.cave == owner { return hum.aura(scene, at).opaque() }
+      if hum.cave == owner {
+        return hum.aura(scene, at).with_alpha(if hum.is_held { 1 } else { 0 })
+      }
     }
 
     transparent

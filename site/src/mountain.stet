@@ -1,5 +1,5 @@
 // The rock, and the caves in it. No other module can change either, except by `etch`.
-import ./caves { Caves }
+import ./caves { CaveId, Caves }
 import ./grid { Cell, cell_count }
 
 // How much rock an untouched cell holds.
@@ -12,10 +12,12 @@ pub type Softness = u8
 // What a cell is to begin with.
 pub type Ground = sky | hollow | stone(Softness)
 
+// The walls of the `held` caves are glazed with crystal, which keeps them at their notes.
 pub type Mountain {
   pub readonly rock: List<Rock>,
   pub readonly softness: List<Softness>,
   pub readonly caves: Caves,
+  pub readonly held: List<CaveId> = [],
 } where rock.size == cell_count and softness.size == cell_count
   // The caves are exactly the cells under the skyline that have no rock left.
   claim every cell: Cell {
@@ -44,14 +46,31 @@ pub fn Mountain.new(ground: [Ground]) -> Mountain {
 pub fn Mountain.is_air(self, cell: Cell) -> Bool { @rock[cell] == 0 }
 pub fn Mountain.is_sky(self, cell: Cell) -> Bool { @caves.is_sky[cell] }
 
+pub fn Mountain.is_glazed(self, cell: Cell) -> Bool { @held.any(id => @caves.borders(id, cell)) }
+
+pub fn Mountain.toggle_hold(edit self, id: CaveId) {
+  claim @held.has(id) != (old @held).has(id)
+
+  if @held.has(id) { @held.retain(other => other != id) } else { @held.push(id) }
+}
+
 // Takes up to `wanted` from a cell's rock, and returns how much it took.
 pub fn Mountain.etch(edit self, cell: Cell, wanted: Rock) -> Rock {
-  claim result == min(wanted, old @rock[cell])
+  claim result == if (old self).is_glazed(cell) { 0 } else { min(wanted, old @rock[cell]) }
   claim @rock == (old @rock).with_item_at(cell, old @rock[cell] - result)
   claim caves.has_only_grown(old @caves, @caves)
+  claim keeps_held_caves(old self, self)
 
+  if @is_glazed(cell) { return 0 }
   taken = min(wanted, @rock[cell])
   @rock[cell] -= taken
   if taken > 0 and @rock[cell] == 0 { @caves.dig(cell) }
   taken
+}
+
+// Each held cave is still held, and has the same volume and mouth, and so the same note.
+pub spec fn keeps_held_caves(earlier: Mountain, later: Mountain) -> Bool {
+  later.held == earlier.held and every id, cave in earlier.caves.by_id {
+    if earlier.held.has(id) { later.caves.by_id.get(id) == cave }
+  }
 }

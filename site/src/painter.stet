@@ -28,7 +28,8 @@ pub fn Painter.draw(self, world: World, canvas: HTMLCanvasElement) {
   var frame = Frame.new(canvas)
   scene = scene_of(world, frame)
   drops = droplets.of(world.erosion.drops)
-  hums = gpu.Buffer.of(world.choir.voices.map(Hum.of))
+  chord = world.choir.voices.map(voice => Hum.of(voice, world.erosion.land.held.has(voice.id)))
+  hums = gpu.Buffer.of(chord)
 
   solidity = @cutaway.render_solidity(edit frame, world.erosion.land)
   wetness = droplets.render_wetness(edit frame, drops)
@@ -45,9 +46,7 @@ pub fn Painter.draw(self, world: World, canvas: HTMLCanvasElement) {
     @cutaway.draw_caves(edit pass, scene, solidity, light, auras)
     droplets.draw_pools(edit pass, scene, wetness)
     rings.draw(edit pass, scene, hums)
-    for voice in world.choir.voices {
-      @mist.draw_stream(edit pass, scene, world.rocks, Hum.of(voice))
-    }
+    for hum in chord { @mist.draw_stream(edit pass, scene, world.rocks, hum) }
 
     @cutaway.draw_face(edit pass, scene, solidity, light)
     droplets.draw(edit pass, scene, drops)

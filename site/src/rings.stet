@@ -15,9 +15,17 @@ import ./survey { Shape }
 pub const ring_count = 4
 
 // A voice, as the GPU needs it. `height` goes from 0.0 for the lowest note to 1.0 for the highest.
-pub data Hum { cave: i32, shape: Shape, color: Rgb, height: F32, loudness: F32, accent: F32 }
+pub data Hum {
+  cave: i32,
+  shape: Shape,
+  color: Rgb,
+  height: F32,
+  loudness: F32,
+  accent: F32,
+  is_held: Bool,
+}
 
-pub fn Hum.of(voice: Voice) -> Hum {
+pub fn Hum.of(voice: Voice, is_held: Bool) -> Hum {
   note = F32(voice.pitch) / scale.semitone
   Hum {
     cave: i32(voice.id),
@@ -26,6 +34,7 @@ pub fn Hum.of(voice: Voice) -> Hum {
     height: saturate((note - scale.lowest_note) / (scale.highest_note - scale.lowest_note)),
     loudness: voice.loudness,
     accent: voice.accent,
+    is_held,
   }
 }
 

@@ -4,6 +4,7 @@ import gpu
 import graphics
 import shading { vec2 }
 import widgets/toasts
+import ./caves { CaveId }
 import ./choir { Merger, Voice }
 import ./drips { Gesture }
 import ./labels { Label }
@@ -13,11 +14,12 @@ import ./world { Settings, World, first_seed, step_seconds }
 
 // Something that a person has asked for, which is done at the next frame. The world is too large to
 // be a var, whose changes the page would have to track.
-pub type Order = drips(Gesture) | new_mountain
+pub type Order = drips(Gesture) | toggle_hold(CaveId) | new_mountain
 
 pub var settings = Settings {}
 pub var voices: List<Voice> = []
 pub var notes: List<Label> = []
+pub var held: List<CaveId> = []
 pub var has_gpu: Bool? = none
 
 var orders: List<Order> = []
@@ -64,6 +66,7 @@ pub fn play(canvas: HTMLCanvasElement) {
 fn obey(edit world: World, order: Order) {
   match order {
     :drips(gesture) => world.handle_drips(gesture)
+    :toggle_hold(id) => world.toggle_hold(id)
     :new_mountain => {
       world = World(u32(Random.below(1_000_000)))
       @painter = none
@@ -78,6 +81,7 @@ fn announce(merger: Merger) {
 fn publish(world: World, canvas: HTMLCanvasElement) {
   window_size = vec2(F32(max(canvas.client_width, 1)), F32(max(canvas.client_height, 1)))
   @voices = world.choir.voices
+  @held = world.erosion.land.held
   @notes = labels.place(@voices, world.rocks, window_size)
 }
 

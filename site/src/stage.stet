@@ -1,7 +1,9 @@
 // The canvas, and what the pointer does on it.
 import browser
+import icons { Icon }
 import shading { Vec2, vec2 }
 import extra/gestures
+import ./labels { Label }
 import ./scene
 import ./session
 import ./speaker
@@ -44,17 +46,26 @@ pub view Stage() {
     on.pointerup={lift(event)}
     on.pointercancel={@pointers.cancel(event)}
   ></canvas>
-  for note in session.notes {
-    <span
-      class="note"
-      style.left="{note.x}px"
-      style.top="{note.y}px"
-      style.color="hsl({note.hue} 95% 76%)"
-    >
-      {note.name}
-    </span>
-  }
+  for note in session.notes { <Note label={note}/> }
   if session.has_gpu == false {
     <p class="alert">"This page needs a browser that has WebGPU."</p>
   }
+}
+
+view Note(label: Label) {
+  live is_held = session.held.has(label.id)
+
+  <button
+    class="note plain"
+    aria-label="Hold {label.name}"
+    aria-pressed={@is_held}
+    data-tip={if @is_held { "Let the acid go on" } else { "Hold this note" }}
+    style.left="{label.x}px"
+    style.top="{label.y}px"
+    style.color="hsl({label.hue} 95% 76%)"
+    on.click={session.ask(:toggle_hold(label.id))}
+  >
+    if @is_held { <Icon name={icons.gem}/> }
+    {label.name}
+  </button>
 }

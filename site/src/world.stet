@@ -1,6 +1,7 @@
 // A mountain, its voices and its weather. The page steps this, and painter.stet draws it.
 import shading { Vec2, vec2 }
 import ./acid { Strength }
+import ./caves { CaveId }
 import ./choir { Choir, Merger }
 import ./drips { Gesture, Rate }
 import ./erosion { Erosion }
@@ -42,6 +43,8 @@ pub fn World.new(seed: u32) -> World {
 pub fn World.handle_drips(edit self, gesture: Gesture) {
   @erosion.drips.follow(gesture, @erosion.land)
 }
+
+pub fn World.toggle_hold(edit self, id: CaveId) { @erosion.toggle_hold(id) }
 
 pub fn World.step(edit self, settings: Settings) -> List<Merger> {
   @time += step_seconds
