@@ -3,7 +3,6 @@
 
 :root {
   --cream: #f1dfb8;
-  --acid: #9cf53c;
   --silver: #d4dcf2;
   --night: #120d22;
   --font-heading: "Iowan Old Style", Palatino, Georgia, serif;
@@ -31,6 +30,11 @@ canvas { position: fixed; inset: 0; width: 100%; height: 100%; touch-action: non
 @keyframes appear { from { opacity: 0; } }
 
 .toasts { --toasts-inset: 1rem 1rem auto auto; }
+.toast { background: var(--night); color: var(--cream); }
+
+@media (max-width: 44rem) and (min-height: 481px) {
+  .toasts { --toasts-inset: 9rem 1rem auto auto; }
+}
 
 main > .alert { position: fixed; top: 45%; left: 50%; translate: -50%; }
 
@@ -38,7 +42,8 @@ main > header {
   position: fixed;
   top: 1.25rem;
   left: 1.5rem;
-  max-width: 20rem;
+  max-width: 25rem;
+  margin-right: 1rem;
   color: var(--silver);
   pointer-events: none;
 }
@@ -60,8 +65,7 @@ main > footer {
 
 .sliders { display: flex; flex: 0 1 36rem; gap: 1.5rem; }
 .sliders label { flex: 1; gap: 0.1rem; min-width: 0; font-size: 0.8rem; color: inherit; }
-.sliders input { width: 100%; margin: 0; --primary: var(--silver); }
-.sliders .acid input { --primary: var(--acid); }
+.sliders input { width: 100%; margin: 0; }
 .tools { display: flex; gap: 0.25rem; }
 .tools .sound { min-width: 6rem; }
 

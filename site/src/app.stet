@@ -91,7 +91,7 @@ view Page() {
 
 view Sliders() {
   <div class="sliders">
-    <label class="acid">
+    <label>
       "Acid strength"
       <input
         type="range"
@@ -101,7 +101,7 @@ view Sliders() {
         on.input={session.adjust(Settings { ..session.settings, strength: value })}
       />
     </label>
-    <label class="acid">
+    <label>
       "Drip rate"
       <input
         type="range"

@@ -89,8 +89,8 @@ test "open caves glow and ring in their notes' colors, and a sealed one stays da
   colors = line(mouth + outward * 8, mouth + outward * 17).map(place => color_at(tab, place))
   expect is_lit_by(voices[0], contrast(colors.filter(color => not is_green(color))), 30)
 
-  // One of the summit's caves is sliding down to G, and the wall between the two is about to go.
-  expect tab.texts(css(".note")).sorted() == ["A3", "A♭4", "D4", "F4"]
+  // The wall between the summit's two caves is about to go.
+  expect tab.texts(css(".note")).sorted() == ["A3", "D4", "F4", "G4"]
   wait(5s)
   expect tab.is_visible("D4 and G4 have become one A3.")
   expect tab.count(css(".note")) == 3

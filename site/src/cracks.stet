@@ -40,7 +40,7 @@ pub fn Cracks.new(rocks: Geology, edit dice: Dice) -> Cracks {
     }
   }
 
-  Cracks.of(segments)
+  Cracks.of(segments.filter(segment => segment.to.y < geology.bedrock_top(segment.to.x)))
 }
 
 // Places all across the grid, about `gap` apart.

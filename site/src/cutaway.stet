@@ -6,7 +6,7 @@ import shading {
   srgb, transparent, vec2,
 }
 import ./cracks { Cracks, Segment }
-import ./geology { Geology, bedrock_row, chalk_thickness, cycle_thickness, quartzite_thickness }
+import ./geology { Geology, bedrock_top, chalk_thickness, cycle_thickness, quartzite_thickness }
 import ./grid
 import ./mountain { Mountain }
 import ./scene { Scene, grid_uv, read_faded, render_grid }
@@ -144,7 +144,7 @@ fn stone_color(rocks: Geology, at: Vec2) -> Rgb {
     .mix(chalk, smoothstep(0, 0.5, into_cycle))
     .mix(violet, smoothstep(-0.25, 0.25, into_cycle - chalk_thickness))
     .mix(rust, smoothstep(-0.25, 0.25, into_cycle - chalk_thickness - quartzite_thickness))
-    .mix(basalt, smoothstep(-0.3, 0.3, at.y - bedrock_row + 1 - noise(at * 0.12) * 3))
+    .mix(basalt, smoothstep(-0.3, 0.3, at.y - bedrock_top(at.x) + 1 - noise(at * 0.12) * 3))
 
   // Each bed is made of thin leaves, which show most in the darker stones.
   leaves =

@@ -38,7 +38,7 @@ pub fn render_wetness(edit frame: Frame, droplets: gpu.Buffer<Droplet>) -> Textu
       droplet => Quad.square(droplet.at, 2),
       (pixel, droplet) => {
         nearness = smoothstep(2, 0, (pixel.position_2d() - droplet.at).length())
-        white.with_alpha(nearness * mix(0.05, 0.2, sqrt(droplet.freshness)))
+        white.with_alpha(nearness * mix(0.09, 0.2, sqrt(droplet.freshness)))
       },
     )
   })
@@ -52,18 +52,29 @@ pub fn draw_pools(edit pass: RenderPass, scene: Scene, wetness: Texture) {
     if wet < 0.24 { return transparent }
 
     bubbles = smoothstep(0.7, 0.9, noise(at * 1.3 + vec2(0, scene.time * 4)))
-    (
-      acid_green * mix(0.5, 0.25, smoothstep(0.3, 0.7, wet)) + fizz_yellow * bubbles * 0.3
-    ).with_alpha(smoothstep(0.24, 0.38, wet) * 0.85)
+    (acid_green * mix(1, 0.5, smoothstep(0.3, 0.8, wet)) + fizz_yellow * bubbles * 0.3).with_alpha(
+      smoothstep(0.24, 0.38, wet) * 0.85
+    )
   })
 }
 
-pub fn draw(edit pass: RenderPass, scene: Scene, droplets: gpu.Buffer<Droplet>) {
+// Drops that are deep in a pool melt into it.
+pub fn draw(
+  edit pass: RenderPass,
+  scene: Scene,
+  droplets: gpu.Buffer<Droplet>,
+  wetness: Texture,
+  solidity: Texture,
+) {
   pass.draw_quads(
     droplets,
     :alpha,
     droplet => droplet.quad(scene),
-    (pixel, droplet) => droplet.color_at(pixel.uv),
+    (pixel, droplet) => {
+      pooled = read_faded(wetness, droplet.at).r * (1 - read_faded(solidity, droplet.at).r)
+      color = droplet.color_at(pixel.uv)
+      color.rgb().with_alpha(color.a * mix(1, 0.14, smoothstep(0.25, 0.5, pooled)))
+    },
   )
 }
 

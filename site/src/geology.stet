@@ -45,7 +45,7 @@ pub fn Geology.skyline(self, x: F32) -> F32 {
 
 // The direction that leads away from the hillside.
 pub fn Geology.outward(self, x: F32) -> Vec2 {
-  vec2(@skyline(x + 14) - @skyline(x - 14), -20).normalize_or_zero()
+  vec2(@skyline(x + 22) - @skyline(x - 22), -30).normalize_or_zero()
 }
 
 // A peak is rounded at the very top, and steepest just below that.
@@ -62,9 +62,14 @@ pub fn Geology.depth(self, at: Vec2) -> F32 {
   at.y - arch + folds + noise(at * 0.07 + @grain) * 3 + 14
 }
 
+// The bedrock rises to the surface at each side, so no cave can reach the edge of the grid.
+pub fn bedrock_top(x: F32) -> F32 {
+  bedrock_row - smoothstep(178, 206, abs(x - grid.width / 2)) * 40
+}
+
 pub fn stone_at(at: Vec2, depth: F32) -> Stone {
   into_cycle = modulo(depth, cycle_thickness)
-  if at.y >= bedrock_row { return :bedrock }
+  if at.y >= bedrock_top(at.x) { return :bedrock }
   if into_cycle < chalk_thickness { return :chalk }
   if into_cycle < chalk_thickness + quartzite_thickness { :quartzite } else { :sandstone }
 }

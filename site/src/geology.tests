@@ -18,3 +18,8 @@ test "unweathered chalk is softer than any other stone, and bedrock doesn't diss
   expect (rocks.softness(at) > 8) == (stone == :chalk and rocks.into_rind(at, rocks.depth(at)) <= 0)
   expect (rocks.softness(at) == 0) == (stone == :bedrock)
 }
+
+test "nothing at the sides of the grid dissolves" (seed: u32) {
+  rocks = Geology(seed)
+  for x in [F32(0.5), grid.width - 0.5] { expect rocks.softness(vec2(x, rocks.skyline(x))) == 0 }
+}

@@ -94,7 +94,8 @@ fn Mote.in_stream(self, scene: Scene, hum: Hum, outward: Vec2, age: F32) -> Vec2
   }
 
   progress = saturate((age - entering) / (gathering - entering))
-  on_route = along_route(hum, progress) + @in_funnel(scene, 0).rotate(outward) * (1 + progress * 2)
+  on_route = along_route(hum, progress)
+    + @in_funnel(scene, 0).rotate(outward) * (1 + progress * hum.shape.reach.y * 0.5)
   on_route.mix(@in_ring(scene, hum, age), smoothstep(0.35, 1, progress))
 }
 

@@ -49,7 +49,7 @@ pub fn Painter.draw(self, world: World, canvas: HTMLCanvasElement) {
     for hum in chord { @mist.draw_stream(edit pass, scene, world.rocks, hum) }
 
     @cutaway.draw_face(edit pass, scene, solidity, light)
-    droplets.draw(edit pass, scene, drops)
+    droplets.draw(edit pass, scene, drops, wetness, solidity)
     rings.draw_bursts(edit pass, hums)
     droplets.draw_drips(edit pass, scene, world.erosion.drips.all)
   })

@@ -65,12 +65,9 @@ fn Hum.wavelength(self) -> F32 { mix(17, 3.5, @height) }
 
 // The light at a place in the cave, where waves run out from the heart to the far walls.
 pub fn Hum.aura(self, scene: Scene, at: Vec2) -> Rgb {
-  away = ((at - @shape.heart()) / @shape.reach).length() * @shape.reach.y
-  wave = (0.5 + 0.5 * cos(away / @wavelength() * tau - scene.time * 3)).powi(4)
-  @color * (
-    @loudness
-      * (0.45 + wave * smoothstep(0.9, 1.3, away / @shape.reach.y) * 0.6 + @accent.powi(3) * 2)
-  )
+  away = ((at - @shape.heart()) / @shape.reach).length()
+  crest = (0.5 + 0.5 * cos(away * @shape.reach.y / @wavelength() * tau - scene.time * 3)).powi(7)
+  @color * (@loudness * (0.35 + crest * smoothstep(0.9, 1.2, away) * 2 + @accent.powi(3) * 2.5))
 }
 
 pub fn draw(edit pass: RenderPass, scene: Scene, hums: gpu.Buffer<Hum>) {

@@ -27,7 +27,7 @@ fn plan_slides() -> List<Slide> {
   var planned = List<Slide>(), note = highest_note, start = 90
   while note > lowest_note {
     interval = intervals[planned.size % intervals.size]
-    length = start / 20
+    length = start / 40
     slope = interval * semitone / length
     planned.push(Slide { start: u16(start), length: u16(length), slope: u32(slope) })
     note -= interval

@@ -10,13 +10,15 @@ test "one more cell always lowers the frequency" (volume: u16) {
   expect hertz(pitch(Int(volume) + 1)) < hertz(pitch(volume))
 }
 
-test "a growing chamber spends three quarters of its time within two cents of the scale" {
+test "a growing chamber spends about nine tenths of its time within two cents of the scale" {
   var in_tune = 0
-  for volume in 0..8000 {
+
+  // This ends near the end of a note, so that each slide is counted with the rest that follows it.
+  for volume in 0..9500 {
     note = pitch(volume).ceil_div(semitone)
     is_in_scale = note % 12 is 0 | 2 | 5 | 7 | 9
     if is_in_scale and note * semitone - pitch(volume) < semitone / 50 { in_tune += 1 }
   }
 
-  expect 6000 <= in_tune < 7000
+  expect 8550 <= in_tune < 8700
 }

@@ -41,7 +41,8 @@ fn stars(scene: Scene, at: Vec2) -> F32 {
   seed = (square.x + square.y * 997).to_int_clamped(-1_000_000, 1_000_000) * 3
   place = (square + vec2(shading.random(seed), shading.random(seed + 1)) * 0.8 + 0.1) * 7
   brightness = shading.random(seed + 2).powi(9) * (0.75 + 0.25 * sin(scene.time * 2 + place.x))
-  brightness * smoothstep(0.25 + scene.pixel * 0.7, 0, (at - place).length())
+  brightness * min(1, 0.3 / scene.pixel).powi(2)
+    * smoothstep(0.25 + scene.pixel * 0.7, 0, (at - place).length())
     * smoothstep(95 + scene.night() * 80, 0, at.y)
 }
 
