@@ -1,5 +1,5 @@
 import shading { vec2 }
-import test_tabs { css, open_tab, role, wait }
+import test_tabs { css, open_tab, wait }
 import ./geology { Geology }
 import ./grid
 import ./looking {

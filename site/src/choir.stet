@@ -1,6 +1,6 @@
 // The caves that are sounding, as voices that swell and glide. Both the picture and the sound
 // follow these.
-import shading { Vec2, mix, smoothstep, sqrt }
+import shading { mix, sqrt }
 import ./caves { CaveId, Caves }
 import ./grid { Cell }
 import ./scale

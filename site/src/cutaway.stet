@@ -2,8 +2,8 @@
 import gpu
 import graphics { Frame, RenderPass, Texture }
 import shading {
-  Quad, Rgb, Rgba, Vec2, abs, exp, floor, gray, mix, modulo, noise, rgb, saturate, sin, smoothstep,
-  srgb, transparent, vec2,
+  Quad, Rgb, Rgba, Vec2, abs, floor, gray, mix, modulo, noise, rgb, saturate, sin, smoothstep, srgb,
+  transparent, vec2,
 }
 import ./cracks { Cracks, Segment }
 import ./geology { Geology, bedrock_top, chalk_thickness, cycle_thickness, quartzite_thickness }

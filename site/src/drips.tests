@@ -3,11 +3,14 @@ import ./mountain { Ground }
 
 // Flat ground from row 50, with a cave in row 80.
 fn plateau() -> Mountain {
-  Mountain(List.filled_by(grid.cell_count, cell => match grid.row(cell) {
-    0..=49 => Ground.sky
-    80 => Ground.hollow
-    else => Ground.stone(1)
+  var land = Mountain(List.filled_by(grid.cell_count, cell => if grid.row(cell) < 50 {
+    Ground.sky
+  } else {
+    Ground.stone(1)
   }))
+
+  for x in 0..grid.width { _ = land.etch(cell_at(x, 80), mountain.solid) }
+  land
 }
 
 fn after(gestures: [Gesture]) -> List<Cell> {

@@ -2,13 +2,12 @@
 import gpu
 import graphics { Frame, RenderPass, Texture }
 import shading {
-  Quad, Rgb, Rgba, Vec2, abs, direction, exp, gray, mix, noise, rgb, saturate, sin, smoothstep,
-  sqrt, transparent, vec2, white,
+  Quad, Rgba, Vec2, abs, direction, mix, noise, rgb, sin, smoothstep, sqrt, transparent, vec2,
+  white,
 }
 import ./acid { Drop }
 import ./drips { Drip }
 import ./grid
-import ./mountain { Mountain }
 import ./scene { Scene, grid_camera, read_faded }
 
 pub const acid_green = rgb(0.3, 1, 0.02)

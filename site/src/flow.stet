@@ -1,6 +1,6 @@
 // How drops move: they fall, run, pool, creep down cracks, cling to chalk and leap as they fizz.
 // This only reads the mountain. A drop says what it's aiming at, and acid.stet takes the bite.
-import shading { Vec2, abs, clamp, vec2 }
+import shading { Vec2, abs, vec2 }
 import ./acid { Aim, Drop }
 import ./cracks { Cracks }
 import ./dice { Dice }

@@ -1,7 +1,7 @@
 // The light inside the mountain, which comes from whatever glows there.
 import gpu
 import graphics { Frame, Texture }
-import shading { Rgba, Vec2, direction, sqrt, transparent, vec2 }
+import shading { direction, transparent, vec2 }
 import ./caves { Caves }
 import ./droplets { acid_green }
 import ./grid

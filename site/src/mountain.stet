@@ -10,7 +10,7 @@ pub type Rock = i32 where 0 <= it <= solid
 pub type Softness = u8
 
 // What a cell is to begin with.
-pub type Ground = sky | hollow | stone(Softness)
+pub type Ground = sky | stone(Softness)
 
 // The walls of the `held` caves are glazed with crystal, which keeps them at their notes.
 pub type Mountain {
@@ -30,17 +30,11 @@ pub type Mountain {
 pub fn Mountain.new(ground: [Ground]) -> Mountain {
   require ground.size == cell_count
 
-  var made = Mountain {
+  Mountain {
     rock: ground.map(kind => if kind is :sky { 0 } else { solid }),
     softness: ground.map(kind => if kind is :stone(softness) { softness } else { 0 }),
     caves: Caves(ground.map(kind => kind is :sky)),
   }
-
-  for cell in 0..cell_count {
-    if ground[cell] is :hollow { _ = made.etch(cell, solid) }
-  }
-
-  made
 }
 
 pub fn Mountain.is_air(self, cell: Cell) -> Bool { @rock[cell] == 0 }

@@ -4,8 +4,8 @@ import gpu
 import graphics { RenderPass }
 import math { tau }
 import shading {
-  Quad, Rgb, Rgba, Vec2, abs, cos, exp, fract, mix, modulo, noise, rgb, round, saturate, sin,
-  smoothstep, vec2, white,
+  Quad, Rgb, Vec2, abs, cos, exp, fract, mix, modulo, noise, rgb, round, saturate, sin, smoothstep,
+  white,
 }
 import ./choir { Voice }
 import ./scale

@@ -1,7 +1,7 @@
 // What every shader needs to know about the moment that it's drawing.
 import graphics { Fragment, Frame, Texture }
 import math { tau }
-import shading { Camera2d, Rgba, Rgb, Vec2, cos, smoothstep, vec2 }
+import shading { Camera2d, Rgba, Vec2, cos, smoothstep, vec2 }
 import ./grid
 
 // Dusk deepens into night and comes back in this many seconds.

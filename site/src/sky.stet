@@ -1,5 +1,5 @@
 // Everything behind the mountain: an evening sky, the moon, clouds and far ranges.
-import shading { Rgb, Vec2, abs, exp, floor, fract, noise, saturate, sin, smoothstep, srgb, vec2 }
+import shading { Rgb, Vec2, abs, exp, floor, noise, sin, smoothstep, srgb, vec2 }
 import ./scene { Scene }
 
 const zenith = srgb(0x0d1238)

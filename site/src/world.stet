@@ -1,5 +1,5 @@
 // A mountain, its voices and its weather. The page steps this, and painter.stet draws it.
-import shading { Vec2, vec2 }
+import shading
 import ./acid { Strength }
 import ./caves { CaveId }
 import ./choir { Choir, Merger }
