@@ -91,9 +91,30 @@ test "open caves glow and ring in their notes' colors, and a sealed one stays da
 
   // The wall between the summit's two caves is about to go.
   expect tab.texts(css(".note")).sorted() == ["A3", "D4", "F4", "G4"]
-  wait(5s)
+  rust_band = line(vec2(160, 0), vec2(260, 0)).map(at => at_depth(at.x, 77))
+  expect share(tab, rust_band, color => is_rust(color) and color.b < 75) > 0.7
+  wait(5.5s)
+  look(tab)
+  expect share(tab, rust_band, color => color.b > 100) > 0.05  // This is the burst's blue ring.
   expect tab.is_visible("D4 and G4 have become one A3.")
   expect tab.count(css(".note")) == 3
+}
+
+test "wisps cross the sky in a gale, and not in a calm" {
+  set_time_limit(10m)
+
+  // A gust passes over the moon after two seconds.
+  high_sky = spiral(vec2(375, -6), vec2(25, 6))
+  tab = open_mountain()
+  tab.type("Wind", "100")
+  wait(2s)
+  look(tab)
+  expect share(tab, high_sky, color => color.g > 60) > 0.05
+
+  tab.type("Wind", "0")
+  wait(2s)
+  look(tab)
+  expect share(tab, high_sky, color => color.g > 60) == 0.0
 }
 
 test "a tap hangs a drip, a drag moves it, and another tap takes it down" {
