@@ -85,8 +85,8 @@ test "open caves glow and ring in their notes' colors, and a sealed one stays da
 
   // The summit's cave sends out ripples, which add its color to the sky's.
   mouth = voices[0].shape.mouth()
-  outward = vec2(shading.sign(mouth.x - voices[0].shape.heart().x), 0.4)
-  colors = line(mouth + outward * 8, mouth + outward * 17).map(place => color_at(tab, place))
+  outward = vec2(shading.sign(mouth.x - voices[0].shape.heart().x), 0.15)
+  colors = line(mouth + outward * 16, mouth + outward * 26).map(place => color_at(tab, place))
   expect is_lit_by(voices[0], contrast(colors.filter(color => not is_green(color))), 30)
 
   // The wall between the summit's two caves is about to go.
