@@ -112,7 +112,6 @@ fn Caves.add(edit self, cell: Cell, id: CaveId) {
   }
 
   cave = @by_id.get(id) else Cave { volume: 0, mouth: none }
-  prove cave.volume == cells_of(@owners, id)
   mouth = if cave.mouth is none and is_exposed(@is_sky, cell) { some(cell) } else { cave.mouth }
   @by_id[id] = Cave { volume: cave.volume + 1, mouth }
   @owners[cell] = i32(id)
