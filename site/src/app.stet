@@ -4,10 +4,13 @@ import widgets/dialog
 import widgets/shortcuts { Command }
 import widgets/toasts
 import widgets/tooltips
+import ./loudspeaker { Loudspeaker, WebAudio }
 import ./session
 import ./speaker
 import ./stage { Stage }
 import ./world { Settings }
+
+with Loudspeaker = WebAudio {}
 
 type Action =
   | add_drip

@@ -1,21 +1,18 @@
-// Plays the mountain's voices, by keeping a Synth on the browser's audio thread.
+// Chooses what's heard: the mountain's voices, or nothing.
 import browser
-import sound
+import ./loudspeaker { Loudspeaker }
 import ./session
-import ./synth { Synth, chord_of, sample_rate }
+import ./synth { chord_of }
 
 // A browser allows sound only after a click or a key press, so until then it's `unasked`.
 pub type Status = unasked | playing | muted | unavailable
 
 pub var status = Status.unasked
 
-var audio: AudioContext? = none
-
 // Turns the sound on, unless the person has already chosen.
 pub fn wake() {
   if @status != :unasked { return }
-  if window.supports("AudioContext") { @audio = AudioContext(sample_rate: sample_rate) }
-  @status = if @audio is none { :unavailable } else { :playing }
+  @status = if Loudspeaker.switch_on() { :playing } else { :unavailable }
 }
 
 pub fn toggle() {
@@ -28,18 +25,14 @@ pub fn toggle() {
 }
 
 task perform {
-  run while @audio is some(context)
+  run while @status is :playing | :muted
 
-  var (node, player) = await sound.keep(context, () => Synth(), Synth.fill, channels: 2) else {
-    @status = :unavailable
-    return
-  }
-
-  node.connect(context.destination)
   loop {
     // A hidden tab's world stands still, and its last chord shouldn't drone on.
     chord = if @status == :playing and not document.hidden { chord_of(session.voices) } else { [] }
-    await player.run((edit it) => it.play(chord))
+    if not Loudspeaker.play(chord) { break }
     await sleep(40ms)
   }
+
+  @status = :unavailable
 }
