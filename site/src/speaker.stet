@@ -28,8 +28,10 @@ task perform {
   run while @status is :playing | :muted
 
   loop {
-    // A hidden tab's world stands still, and its last chord shouldn't drone on.
-    chord = if @status == :playing and not document.hidden { chord_of(session.voices) } else { [] }
+    // The world stands still in a hidden tab or without a GPU, and its last chord shouldn't drone
+    // on.
+    is_running = not document.hidden and session.has_gpu == true
+    chord = if @status == :playing and is_running { chord_of(session.voices) } else { [] }
     if not Loudspeaker.play(chord) { break }
     await sleep(40ms)
   }

@@ -93,6 +93,20 @@ test "a hidden tab is silent" {
   expect heard() == [f5_hertz]
 }
 
+test "with no wind there's no sound, even while the GPU is gone and the world stands still" {
+  set_time_limit(10m)
+  tab = open_with_one_note()
+  tab.click("Listen")
+  tab.lose_gpu(missing_for: 7s)
+  tab.type("Wind", "0")
+  wait(6s)
+  expect heard() == []
+
+  tab.type("Wind", "50")
+  wait(3s)
+  expect heard() == [f5_hertz]
+}
+
 test "a browser that can't make sound says so, whenever that comes to light" {
   if each(true, false) {
     Loudspeaker.switch_on.answer_next(false)
