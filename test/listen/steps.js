@@ -1,0 +1,83 @@
+// listen.py runs this in the tab before the page's own script, and then calls `listen`.
+
+// Whatever the page connects to the speakers also goes to this analyser.
+let ear = null
+const connect = AudioNode.prototype.connect
+AudioNode.prototype.connect = function (target, ...rest) {
+  if (target instanceof AudioDestinationNode) {
+    ear ??= new AnalyserNode(this.context, { fftSize: 16384, smoothingTimeConstant: 0 })
+    connect.call(this, ear)
+  }
+
+  return connect.call(this, target, ...rest)
+}
+
+// The frames' clock moves only in `advance`, so the mountain is the same on a slow machine.
+let frameTime = 0
+const requestFrame = window.requestAnimationFrame.bind(window)
+window.requestAnimationFrame = callback => requestFrame(() => callback(frameTime))
+
+// Drawing in software is slow, so each draw is only counted.
+let draws = 0
+GPURenderPassEncoder.prototype.draw = GPURenderPassEncoder.prototype.drawIndexed = () => { draws += 1 }
+
+const sleep = ms => new Promise(resolve => setTimeout(resolve, ms))
+
+async function until(what, isTrue, seconds = 60) {
+  const deadline = Date.now() + seconds * 1000
+  while (!isTrue()) {
+    if (Date.now() > deadline) throw new Error(`Gave up waiting for ${what}.`)
+    await sleep(5)
+  }
+}
+
+async function nextDraw() {
+  const before = draws
+  await until("a frame", () => draws > before, 240)
+}
+
+async function advance(seconds) {
+  for (let k = 0; k < seconds * 10; k++) {
+    frameTime += 100
+    await nextDraw()
+  }
+}
+
+function click(label) {
+  [...document.querySelectorAll("button")].find(button => button.textContent == label).click()
+}
+
+function peak() {
+  const samples = new Float32Array(ear.fftSize)
+  ear.getFloatTimeDomainData(samples)
+  return Math.max(...samples.map(Math.abs))
+}
+
+function loudestHertz() {
+  const decibels = new Float32Array(ear.frequencyBinCount)
+  ear.getFloatFrequencyData(decibels)
+  return decibels.indexOf(Math.max(...decibels)) * ear.context.sampleRate / ear.fftSize
+}
+
+// A semitone there is about 40 hertz.
+const isSoundingF5 = () => peak() > 0.01 && Math.abs(loudestHertz() - 698.5) < 5
+
+async function listen() {
+  await nextDraw()
+  click("Listen")
+  await until("the audio thread", () => ear?.context.currentTime > 0)
+  await advance(5)
+  const start = ear.context.currentTime
+  await until("a second of output", () => ear.context.currentTime > start + 1)
+  if (peak() != 0) throw new Error("There's sound while every cave is sealed.")
+
+  await advance(7)
+  await until("the label F5", () => document.querySelector(".note")?.textContent == "F5")
+  await until("the first cave's F5", isSoundingF5)
+
+  click("Mute")
+  await until("silence after Mute", () => peak() < 0.0001)
+
+  click("Listen")
+  await until("F5 again after Listen", isSoundingF5)
+}
