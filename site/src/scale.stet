@@ -1,5 +1,6 @@
 // The note that a chamber of a given size sounds. The pitch rests on a note of the D minor
 // pentatonic scale while the chamber grows a little, and then slides down to the next one.
+import ./grid
 
 // Pitches are whole numbers, in millionths of a semitone, and are numbered as MIDI's are.
 pub const semitone = 1_000_000
@@ -45,9 +46,28 @@ pub fn pitch(volume: Volume) -> Int {
   highest_note * semitone - slides.sum(slide => slide.fall(volume)) - volume
 }
 
+// That sinking is enough to meet this, though nobody could hear it.
 pub proof fn larger_is_deeper(smaller: Volume, larger: Volume) {
   require smaller < larger
   claim pitch(larger) < pitch(smaller)
+}
+
+// A cent is a hundredth of a semitone, which is too little to hear.
+const cent = semitone / 100
+
+// Between the ends of the scale, growing by a quarter lowers the note by about a whole tone or
+// more.
+pub proof fn growth_is_heard(smaller: Volume, larger: Volume) {
+  require 73 <= smaller <= 12_135 and larger * 4 >= smaller * 5
+  claim pitch(smaller) - pitch(larger) >= 190 * cent
+}
+
+// At each end of the scale, growth can't be heard. But no cave's note is out of earshot.
+pub proof fn scale_runs_from_a5_to_d1(volume: Volume) {
+  require volume <= grid.cell_count
+  claim 26 * semitone - 9 * cent < pitch(volume) <= 81 * semitone
+  claim (pitch(volume) > 81 * semitone - cent) == (volume <= 90)
+  claim (pitch(volume) <= 26 * semitone) == (volume >= 12_334)
 }
 
 pub fn hertz(of_pitch: Int) -> F64 {

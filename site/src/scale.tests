@@ -22,3 +22,19 @@ test "a growing chamber spends about nine tenths of its time within two cents of
 
   expect 8550 <= in_tune < 8700
 }
+
+// The proofs are about pitches, and stop short of their frequencies.
+test "growing by a quarter lowers the frequency by a tenth or more" {
+  for volume in 73..=12_135 {
+    expect hertz(pitch((volume * 5).ceil_div(4))) < hertz(pitch(volume)) * 0.9
+  }
+}
+
+test "a growing chamber passes every note in turn" {
+  var names = List<Text>()
+  for volume in 280..=800 {
+    if not names.has(name(pitch(volume))) { names.push(name(pitch(volume))) }
+  }
+
+  expect names.join(" ") == "G4 F♯4 F4 E4 E♭4 D4 C♯4 C4 B3 B♭3 A3"
+}
