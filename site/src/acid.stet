@@ -60,17 +60,33 @@ pub fn corrode(edit land: Mountain, edit drops: [Drop]) {
   claim every cell: Cell { land.rock[cell] <= (old land.rock)[cell] }
 
   // The drops lose exactly as much as the rock does.
-  claim old land.rock.sum(rock => Int(rock)) - land.rock.sum(rock => Int(rock))
-    == potency_of(old drops) - potency_of(drops)
+  claim have_paid(old drops, drops, (old land).total_rock() - land.total_rock())
   claim caves.has_only_grown(old land.caves, land.caves)
   claim mountain.keeps_held_caves(old land, land)
 
   for edit drop in drops { drop.bite(edit land) }
 }
 
-pub spec fn potency_of(drops: [Drop]) -> Int { drops.sum(drop => Int(drop.potency)) }
+spec fn potency_of(drops: [Drop]) -> Int { drops.sum(drop => Int(drop.potency)) }
+
+// The same drops have lost `cost` between them, and none has gained.
+spec fn have_paid(earlier: [Drop], later: [Drop], cost: Int) -> Bool {
+  later.size == earlier.size
+    and potency_of(earlier) - potency_of(later) == cost
+    and every k, drop in earlier {
+      later[k].is_same_as(drop) and later[k].potency <= drop.potency
+    }
+}
+
+// A drop keeps its seed and its strength for life.
+pub spec fn Drop.is_same_as(self, other: Drop) -> Bool {
+  @seed == other.seed and @strength == other.strength
+}
 
 fn Drop.bite(edit self, edit land: Mountain) {
+  // It's the drop that bites that pays.
+  claim old @potency - @potency == (old land).total_rock() - land.total_rock()
+
   target = match @aim {
     :nothing => return
     :within => @cell
@@ -95,4 +111,24 @@ spec fn Drop.faded(self) -> Drop {
   claim result.potency < @potency or result.potency == 0
 
   Drop { ..self, potency: max(@potency - @strength * weakest_fading, 0) }
+}
+
+// These are the same drops, and none is fresher or weaker than it was.
+pub spec fn have_only_moved(earlier: [Drop], later: [Drop]) -> Bool {
+  later.size == earlier.size and every k, drop in earlier {
+    later[k].is_same_as(drop) and later[k].potency == drop.potency
+  }
+}
+
+// The drops have paid `cost` for their bites and have faded, and just the spent ones are gone.
+pub spec fn are_spent(earlier: [Drop], later: [Drop], cost: Int) -> Bool {
+  any bitten: List<Drop> {
+    have_paid(earlier, bitten, cost)
+      and have_only_moved(bitten.map(Drop.faded).filter(drop => drop.potency > 0), later)
+  }
+}
+
+// This is one of the earlier drops, and is weaker than it was, but not yet spent.
+pub spec fn Drop.has_faded_since(self, earlier: [Drop]) -> Bool {
+  any was in earlier { @is_same_as(was) and 0 < @potency < was.potency }
 }

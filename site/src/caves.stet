@@ -183,10 +183,22 @@ spec fn leaves_others_alone(earlier: Caves, later: Caves, cell: Cell) -> Bool {
 
 // Someone who hears a note in a cave goes on hearing one. It's deeper if the cave has grown, and
 // is the same if it hasn't.
-pub proof fn notes_only_deepen(earlier: Caves, later: Caves, cell: Cell, heard: Int) {
-  require has_only_grown(earlier, later) and earlier.pitch_at(cell) == heard
-  claim later.pitch_at(cell) is some(now)
-    and if later.volume_at(cell) == earlier.volume_at(cell) { now == heard } else { now < heard }
+pub spec fn notes_follow_growth(earlier: Caves, later: Caves) -> Bool {
+  every cell: Cell {
+    if earlier.pitch_at(cell) is some(heard) {
+      later.pitch_at(cell) is some(now)
+        and if later.volume_at(cell) == earlier.volume_at(cell) {
+          now == heard
+        } else {
+          now < heard
+        }
+    }
+  }
+}
+
+pub proof fn notes_only_deepen(earlier: Caves, later: Caves) {
+  require has_only_grown(earlier, later)
+  claim notes_follow_growth(earlier, later)
 }
 
 pub proof fn only_open_caves_sound(caves: Caves, id: CaveId) {

@@ -41,6 +41,7 @@ pub type Drips {
   next_seed: u16 = 0,
 }
   claim @all.size <= most_drips
+  claim 0 <= @swelling < steps_per_second
 
 pub fn Drips.new() -> Drips { Drips {} }
 
@@ -90,8 +91,20 @@ pub fn over_ground(land: Mountain, x: F32) -> Cell {
 
 // When there's no room for more drops, all the drips pause together, so that none is starved.
 pub fn Drips.step(edit self, rate: Rate, strength: Strength, edit drops: List<Drop>) {
+  claim @all == old @all
+  claim keeps_rate(old self, self, rate, old drops.size, drops.size)
+  claim identical(drops[..old drops.size], old drops)
+  claim every drop in drops[old drops.size..] { @has_just_dripped(drop, strength) }
+
   @swelling += rate
+  spec var rounds = 0
   while @swelling >= steps_per_second {
+    invariant @swelling == old @swelling + rate - rounds * steps_per_second
+    invariant drops.size <= old drops.size + rounds * @all.size
+    invariant drops.size == old drops.size + rounds * @all.size
+      or old drops.size + rounds * @all.size > most_drops
+
+    spec rounds += 1
     @swelling -= steps_per_second
     if drops.size + @all.size > most_drops { continue }
     for drip in @all {
@@ -103,4 +116,19 @@ pub fn Drips.step(edit self, rate: Rate, strength: Strength, edit drops: List<Dr
       })
     }
   }
+}
+
+// The drop is a whole one of this strength, and is at one of the drips.
+pub spec fn Drips.has_just_dripped(self, drop: Drop, strength: Strength) -> Bool {
+  drop.strength == strength
+    and drop.potency == Drop(drop.cell, strength).potency
+    and any drip in @all { drip.cell == drop.cell }
+}
+
+// Each drip has let fall the drops that were due, unless that would have made too many.
+pub spec fn keeps_rate(earlier: Drips, later: Drips, rate: Rate, had: Int, has: Int) -> Bool {
+  swollen = earlier.swelling + rate
+  wanted = had + swollen / steps_per_second * earlier.all.size
+  later.swelling == swollen % steps_per_second
+    and if wanted <= most_drops { has == wanted } else { had <= has <= max(had, most_drops) }
 }

@@ -25,16 +25,44 @@ pub fn Erosion.new(rocks: Geology, seed: u32) -> Erosion {
 pub fn Erosion.toggle_hold(edit self, id: caves.CaveId) { @land.toggle_hold(id) }
 
 pub fn Erosion.step(edit self, rate: Rate, strength: Strength) {
-  claim every cell: Cell {
-    @land.rock[cell] == (old @land.rock)[cell] or acid.is_touched(cell, old @drops)
-  }
-
-  claim every cell: Cell { @land.rock[cell] <= (old @land.rock)[cell] }
+  claim only_acid_took_rock(old self, self)
   claim caves.has_only_grown(old @land.caves, @land.caves)
   claim mountain.keeps_held_caves(old @land, @land)
+  claim accounts_for_drops(old self, self, rate, strength)
+  claim every drop in @drops {
+    drop.has_faded_since(old @drops) or @drips.has_just_dripped(drop, strength)
+  }
 
   acid.corrode(edit @land, edit @drops)
   acid.fade(edit @drops)
   @flow.step(@land, edit @drops)
+  prove acid.are_spent(old @drops, @drops, (old @land).total_rock() - @land.total_rock())
+  prove every drop in @drops { drop.has_faded_since(old @drops) }
+  spec kept = @drops.size
   @drips.step(rate, strength, edit @drops)
+  prove acid.are_spent(old @drops, @drops[..kept], (old @land).total_rock() - @land.total_rock())
+}
+
+// No cell has gained rock, and one has lost some only if a drop was in it or beside it.
+pub spec fn only_acid_took_rock(earlier: Erosion, later: Erosion) -> Bool {
+  every cell: Cell {
+    (had, has) = (earlier.land.rock[cell], later.land.rock[cell])
+    has == had or (has < had and acid.is_touched(cell, earlier.drops))
+  }
+}
+
+// The drops are what's left of the earlier ones, which have paid for all the rock that went, and
+// then any new ones.
+pub spec fn accounts_for_drops(
+  earlier: Erosion,
+  later: Erosion,
+  rate: Rate,
+  strength: Strength,
+) -> Bool {
+  dissolved = earlier.land.total_rock() - later.land.total_rock()
+  any kept in 0..=later.drops.size {
+    acid.are_spent(earlier.drops, later.drops[..kept], dissolved)
+      and drips.keeps_rate(earlier.drips, later.drips, rate, kept, later.drops.size)
+      and every drop in later.drops[kept..] { later.drips.has_just_dripped(drop, strength) }
+  }
 }

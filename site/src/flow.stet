@@ -37,7 +37,7 @@ pub fn Flow.new(take cracks: Cracks, dice: Dice) -> Flow {
 
 pub fn Flow.step(edit self, land: Mountain, edit drops: [Drop]) {
   // Moving a drop never refreshes it.
-  claim every k, drop in old drops { drops[k].potency == drop.potency }
+  claim acid.have_only_moved(old drops, drops)
 
   for drop in drops { @crowd[drop.cell] += 1 }
   for edit drop in drops { @move(land, edit drop) }

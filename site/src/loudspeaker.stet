@@ -19,7 +19,10 @@ pub data WebAudio {}
 
 pub WebAudio is Loudspeaker {
   fn switch_on(self) -> Bool {
-    if window.supports("AudioContext") { loudspeaker.audio = AudioContext(sample_rate: sample_rate) }
+    if window.supports("AudioContext") {
+      loudspeaker.audio = AudioContext(sample_rate: sample_rate)
+    }
+
     loudspeaker.audio is not none
   }
 

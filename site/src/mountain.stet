@@ -40,6 +40,8 @@ pub fn Mountain.new(ground: [Ground]) -> Mountain {
 pub fn Mountain.is_air(self, cell: Cell) -> Bool { @rock[cell] == 0 }
 pub fn Mountain.is_sky(self, cell: Cell) -> Bool { @caves.is_sky[cell] }
 
+pub spec fn Mountain.total_rock(self) -> Int { @rock.sum(rock => Int(rock)) }
+
 pub fn Mountain.is_glazed(self, cell: Cell) -> Bool { @held.any(id => @caves.borders(id, cell)) }
 
 pub fn Mountain.toggle_hold(edit self, id: CaveId) {

@@ -6,6 +6,7 @@ import ./choir { Choir, Merger }
 import ./drips { Gesture, Rate }
 import ./erosion { Erosion }
 import ./geology { Geology }
+import ./mountain
 
 pub const step_seconds = 1.0 / F64(drips.steps_per_second)
 
@@ -28,6 +29,12 @@ pub type World {
   pub readonly wind: F32 = 0.5,
   pub readonly drift: F64 = 0.0,
 }
+  // Only a step changes the rock, the caves or the drops, so its claims cover the world's life.
+  claim every method except [step] {
+    @erosion.land.rock == old @erosion.land.rock
+      and identical(@erosion.land.caves, old @erosion.land.caves)
+      and identical(@erosion.drops, old @erosion.drops)
+  }
 
 // A new mountain has a drip over each peak, so there's something to watch from the start.
 pub fn World.new(seed: u32) -> World {
@@ -47,6 +54,24 @@ pub fn World.handle_drips(edit self, gesture: Gesture) {
 pub fn World.toggle_hold(edit self, id: CaveId) { @erosion.toggle_hold(id) }
 
 pub fn World.step(edit self, settings: Settings) -> List<Merger> {
+  // Rock disappears only where acid touches it.
+  claim erosion.only_acid_took_rock(old @erosion, @erosion)
+
+  // Each drop fades as it's spent, and new ones come at the chosen rate and strength.
+  claim erosion.accounts_for_drops(old @erosion, @erosion, settings.rate, settings.strength)
+  claim every drop in @erosion.drops {
+    drop.has_faded_since(old @erosion.drops)
+      or @erosion.drips.has_just_dripped(drop, settings.strength)
+  }
+
+  // A chamber's note deepens as it grows, and a held one stays as it is.
+  claim caves.has_only_grown(old @erosion.land.caves, @erosion.land.caves)
+  claim caves.notes_follow_growth(old @erosion.land.caves, @erosion.land.caves) by {
+    caves.notes_only_deepen(old @erosion.land.caves, @erosion.land.caves)
+  }
+
+  claim mountain.keeps_held_caves(old @erosion.land, @erosion.land)
+
   @time += step_seconds
   @wind = shading.mix(@wind, F32(settings.wind) / 100, 0.05)
   @drift += F64(@wind) * gale_speed * step_seconds
