@@ -36,15 +36,34 @@ pub fn Choir.new() -> Choir { Choir {} }
 
 // `wind` goes from 0.0 to 1.0.
 pub fn Choir.step(edit self, caves: Caves, wind: F32) -> List<Merger> {
-  // Each voice belongs to an open cave, and has that cave's pitch.
-  claim every voice in @voices {
-    caves.by_id.get(voice.id) is some(cave) and cave.pitch() == voice.pitch
-  }
+  claim are_in_tune(@voices, caves) and leave_none_out(@voices, caves)
 
   mergers = @mergers(caves)
   @animate(caves, wind)
   @voices = recruit(caves, @voices)
   mergers
+}
+
+// Each voice belongs to an open cave of its own, and has that cave's pitch.
+pub spec fn are_in_tune(voices: [Voice], caves: Caves) -> Bool {
+  every k, voice in voices {
+    caves.by_id.get(voice.id) is some(cave)
+      and cave.pitch() == voice.pitch
+      and every earlier in 0..k { voices[earlier].id != voice.id }
+  }
+}
+
+// An open cave of 24 cells or more has a voice, unless 16 that are at least as large do.
+pub spec fn leave_none_out(voices: [Voice], caves: Caves) -> Bool {
+  every id, cave in caves.by_id {
+    if cave.mouth is not none and cave.volume >= 24 and not has_voice(voices, id) {
+      voices.size == 16 and every voice in voices { caves.volume_at(voice.id) >= cave.volume }
+    }
+  }
+}
+
+spec fn has_voice(voices: [Voice], id: CaveId) -> Bool {
+  any voice in voices { voice.id == id }
 }
 
 // A cave's id is one of its cells, so the owner of that cell says which cave has swallowed it.
@@ -78,8 +97,28 @@ fn Choir.animate(edit self, caves: Caves, wind: F32) {
 
 // A voice for each cave that can be heard. One that was already sounding carries on.
 fn recruit(caves: Caves, sounding: [Voice]) -> List<Voice> {
+  claim are_in_tune(result, caves) and leave_none_out(result, caves)
+
   var voices = List<Voice>()
-  for id in caves.by_id.keys().sorted_by(id => -Int(caves.by_id[id].volume)) {
+  largest_first = caves.by_id.keys().sorted_by(id => -Int(caves.by_id[id].volume))
+  prove every id, _ in caves.by_id { largest_first.has(id) }
+  prove every k, id in largest_first {
+    caves.by_id.has(id) and every earlier in 0..k {
+      largest_first[earlier] != id
+        and caves.volume_at(largest_first[earlier]) >= caves.volume_at(id)
+    }
+  }
+
+  for at, id in largest_first {
+    invariant voices.size <= most_voices and are_in_tune(voices, caves)
+    invariant every voice in voices {
+      any k in 0..at { largest_first[k] == voice.id }
+    }
+
+    invariant every k in 0..at {
+      caves.by_id[largest_first[k]].mouth is none or has_voice(voices, largest_first[k])
+    }
+
     cave = caves.by_id[id]
     if cave.volume < smallest_audible or voices.size == most_voices { break }
     (some(pitch), some(mouth)) = (cave.pitch(), cave.mouth) else continue

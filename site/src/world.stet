@@ -29,6 +29,9 @@ pub type World {
   pub readonly wind: F32 = 0.5,
   pub readonly drift: F64 = 0.0,
 }
+  // Whenever the world is drawn or heard, its voices are those of its open caves.
+  claim choir.are_in_tune(@choir.voices, @erosion.land.caves)
+  claim choir.leave_none_out(@choir.voices, @erosion.land.caves)
   // Only a step changes the rock, the caves or the drops, so its claims cover the world's life.
   claim every method except [step] {
     @erosion.land.rock == old @erosion.land.rock
