@@ -79,15 +79,22 @@ pub fn Caves.dig(edit self, cell: Cell) {
 
   claim has_only_grown(old self, self)
   claim leaves_others_alone(old self, self, cell)
+  claim if are_connected(old self) { are_connected(self) }
 
   home = @join_around(cell)
   @add(cell, if home == unowned { cell } else { home })
+  proof digging_keeps_caves_connected(old self, self, cell)
 }
 
 // Returns the one cave that then touches the cell, if any does.
 fn Caves.join_around(edit self, cell: Cell) -> Owner {
   claim has_only_merged(old self, self) and leaves_others_alone(old self, self, cell)
   claim result == unowned or (old self).borders(result, cell)
+  claim every other: Cell {
+    @owners[other] == (old @owners)[other]
+      or (@owners[other] == result and (old self).borders((old @owners)[other], cell))
+  }
+
   claim result == unowned or @by_id.has(result)
   claim every other: Cell {
     if touches(cell, other) and other != cell and @is_hollow(other) { @owners[other] == result }
@@ -205,5 +212,51 @@ pub proof fn only_open_caves_sound(caves: Caves, id: CaveId) {
   require caves.by_id.has(id)
   claim (caves.by_id[id].pitch() is not none) == any inside: Cell, outside: Cell {
     caves.owners[inside] == id and caves.is_sky[outside] and touches(inside, outside)
+  }
+}
+
+// No passage leads into or out of the cells that `region` marks.
+pub spec fn is_walled_off(caves: Caves, region: [Bool]) -> Bool {
+  region.size == cell_count and every a: Cell, b: Cell {
+    if touches(a, b) and caves.is_hollow(a) and caves.is_hollow(b) { region[a] == region[b] }
+  }
+}
+
+// Each cave is in one piece: no wall parts any of its cells from its first.
+pub spec fn are_connected(caves: Caves) -> Bool {
+  every region: List<Bool> {
+    if is_walled_off(caves, region) { splits_no_cave(caves, region) }
+  }
+}
+
+spec fn splits_no_cave(caves: Caves, region: [Bool]) -> Bool {
+  region.size == cell_count and every cell: Cell {
+    if caves.is_hollow(cell) { region[cell] == region[caves.owners[cell]] }
+  }
+}
+
+proof fn digging_keeps_caves_connected(earlier: Caves, later: Caves, dug: Cell) {
+  require every cell: Cell {
+    later.is_hollow(cell) == (cell == dug or earlier.is_hollow(cell))
+  }
+
+  require later.owners[dug] == dug or earlier.borders(later.owners[dug], dug)
+  require every cell: Cell {
+    if cell != dug and later.owners[cell] != earlier.owners[cell] {
+      later.owners[cell] == later.owners[dug] and earlier.borders(earlier.owners[cell], dug)
+    }
+  }
+
+  claim if are_connected(earlier) { are_connected(later) }
+
+  if not are_connected(earlier) { return }
+  prove every region: List<Bool> {
+    if is_walled_off(later, region) { splits_no_cave(later, region) }
+  } by {
+    prove is_walled_off(earlier, region)
+    prove splits_no_cave(earlier, region)
+    prove every id: CaveId {
+      if earlier.borders(id, dug) { region[id] == region[dug] }
+    }
   }
 }

@@ -26,6 +26,8 @@ pub type Mountain {
   claim every cell: Cell {
     if @caves.is_sky[cell] { @rock[cell] == 0 }
   }
+  // Hollows that don't meet are different caves.
+  claim caves.are_connected(@caves)
 
 pub fn Mountain.new(ground: [Ground]) -> Mountain {
   require ground.size == cell_count
@@ -68,5 +70,14 @@ pub fn Mountain.etch(edit self, cell: Cell, wanted: Rock) -> Rock {
 pub spec fn keeps_held_caves(earlier: Mountain, later: Mountain) -> Bool {
   later.held == earlier.held and every id, cave in earlier.caves.by_id {
     if earlier.held.has(id) { later.caves.by_id.get(id) == cave }
+  }
+}
+
+// The cells that `pocket` marks are under the skyline, and have rock all around them.
+pub spec fn Mountain.seals(self, pocket: [Bool]) -> Bool {
+  pocket.size == cell_count and every inside: Cell, other: Cell {
+    if pocket[inside] and grid.touches(inside, other) {
+      if pocket[other] { not @is_sky(other) } else { @rock[other] > 0 }
+    }
   }
 }

@@ -6,6 +6,7 @@ import ./choir { Choir, Merger }
 import ./drips { Gesture, Rate }
 import ./erosion { Erosion }
 import ./geology { Geology }
+import ./grid
 import ./mountain
 
 pub const step_seconds = 1.0 / F64(drips.steps_per_second)
@@ -80,4 +81,14 @@ pub fn World.step(edit self, settings: Settings) -> List<Merger> {
   @drift += F64(@wind) * gale_speed * step_seconds
   @erosion.step(settings.rate, settings.strength)
   @choir.step(@erosion.land.caves, @wind)
+}
+
+// No voice comes from a pocket that's sealed in. This goes by the rock itself, and not by the
+// mouths that the caves have on record.
+pub proof fn sealed_pockets_are_silent(world: World, pocket: List<Bool>, cell: grid.Cell) {
+  require world.erosion.land.seals(pocket) and pocket[cell]
+  claim world.erosion.land.caves.pitch_at(cell) is none
+  claim every voice in world.choir.voices { voice.id != world.erosion.land.caves.owners[cell] }
+
+  prove caves.is_walled_off(world.erosion.land.caves, pocket)
 }
