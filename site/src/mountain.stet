@@ -47,9 +47,15 @@ pub spec fn Mountain.total_rock(self) -> Int { @rock.sum(rock => Int(rock)) }
 pub fn Mountain.is_glazed(self, cell: Cell) -> Bool { @held.any(id => @caves.borders(id, cell)) }
 
 pub fn Mountain.toggle_hold(edit self, id: CaveId) {
-  claim @held.has(id) != (old @held).has(id)
+  claim toggles_only(old self, self, id)
 
   if @held.has(id) { @held.retain(other => other != id) } else { @held.push(id) }
+}
+
+pub spec fn toggles_only(earlier: Mountain, later: Mountain, id: CaveId) -> Bool {
+  every other: CaveId {
+    (later.held.has(other) != earlier.held.has(other)) == (other == id)
+  }
 }
 
 // Takes up to `wanted` from a cell's rock, and returns how much it took.

@@ -39,6 +39,7 @@ pub type World {
       and identical(@erosion.land.caves, old @erosion.land.caves)
       and identical(@erosion.drops, old @erosion.drops)
   }
+  claim every method except [toggle_hold] { @erosion.land.held == old @erosion.land.held }
 
 // A new mountain has a drip over each peak, so there's something to watch from the start.
 pub fn World.new(seed: u32) -> World {
@@ -55,7 +56,11 @@ pub fn World.handle_drips(edit self, gesture: Gesture) {
   @erosion.drips.follow(gesture, @erosion.land)
 }
 
-pub fn World.toggle_hold(edit self, id: CaveId) { @erosion.toggle_hold(id) }
+pub fn World.toggle_hold(edit self, id: CaveId) {
+  claim mountain.toggles_only(old @erosion.land, @erosion.land, id)
+
+  @erosion.toggle_hold(id)
+}
 
 pub fn World.step(edit self, settings: Settings) -> List<Merger> {
   // Rock disappears only where acid touches it.
