@@ -21,6 +21,12 @@ pub data Tone { id: Int, hertz: F64, gain: F64, pan: F64 }
 
 // Deep notes need more power to sound as loud, and a large chord shares what there is.
 pub fn chord_of(voices: [Voice]) -> List<Tone> {
+  // Each voice has one tone, at its pitch, and there are no others.
+  claim result.size == voices.size
+  claim every k, voice in voices {
+    result[k].id == voice.id and identical(result[k].hertz, scale.hertz(voice.pitch))
+  }
+
   voices.map(voice => {
     hertz = scale.hertz(voice.pitch)
     power = (220.0 / hertz).pow(0.4) * 0.28 / (F64(voices.size) + 2.0).sqrt()

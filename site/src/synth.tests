@@ -9,9 +9,9 @@ fn record(edit synth: Synth) -> List<F64> {
   List.filled_by(44_100, k => F64(samples[k * 2]))
 }
 
-fn blown(caves: Caves) -> Synth {
+fn blown(caves: Caves, wind: F32 = 1) -> Synth {
   var choir = Choir(), synth = Synth()
-  for _ in 0..60 { _ = choir.step(caves, 1) }
+  for _ in 0..60 { _ = choir.step(caves, wind) }
   synth.play(chord_of(choir.voices))
   synth
 }
@@ -45,6 +45,55 @@ test "a sealed cave makes no sound at all" {
   dig_room(edit caves, 2, 10, 30, 10)
   var synth = blown(caves)
   expect peak(record(edit synth)) == 0.0
+}
+
+test "an open cave makes no sound at all in a calm, and more as the wind rises" {
+  var caves = cliff()
+  dig_room(edit caves, 1, 10, each(5, 300), 10)
+  var calm = blown(caves, wind: 0), breeze = blown(caves, wind: 0.1), gale = blown(caves, wind: 1)
+  expect peak(record(edit calm)) == 0.0
+  expect 0.0 < peak(record(edit breeze)) < peak(record(edit gale)) / 2.0
+}
+
+// A second of sound, once the synthesizer has had two to follow the caves.
+fn settled(edit synth: Synth, edit choir: Choir, caves: Caves) -> List<F64> {
+  for _ in 0..60 { _ = choir.step(caves, 1) }
+  synth.play(chord_of(choir.voices))
+  for _ in 0..2 { _ = record(edit synth) }
+  record(edit synth)
+}
+
+test "a note that's already sounding deepens as its cave grows, and two become one" {
+  (d5, g4, f4, c4) = (587.33, 392.0, 349.23, 261.63)
+  var caves = cliff(), choir = Choir(), synth = Synth()
+  dig_room(edit caves, 1, 10, 30, 10)
+  dig_room(edit caves, 1, 21, 17, 10)
+  apart = settled(edit synth, edit choir, caves)
+  dig_room(edit caves, 31, 10, 8, 10)
+  grown = settled(edit synth, edit choir, caves)
+  dig_room(edit caves, 9, 20, 1, 1)
+  joined = settled(edit synth, edit choir, caves)
+
+  notes = [d5, g4, f4, c4]
+  expect notes.filter(hertz => strength_at(apart, hertz) > 0.002) == [d5, g4]
+  expect notes.filter(hertz => strength_at(grown, hertz) > 0.002) == [d5, f4]
+  expect notes.filter(hertz => strength_at(joined, hertz) > 0.002) == [c4]
+}
+
+test "a tone comes from the side that its cave's mouth is on" {
+  var caves = Caves(List.filled_by(grid.cell_count, cell => grid.row(cell) == 0)), choir = Choir()
+  dig_room(edit caves, 104, 1, 1, 40)
+  dig_room(edit caves, 312, 1, 1, 30)
+  _ = choir.step(caves, 1)
+  expect chord_of(choir.voices).map(tone => tone.pan.to_fixed(2)) == ["0.25", "0.75"]
+}
+
+test "a cave on the right is louder on the right" {
+  var synth = Synth(), samples = List.filled(88_200, F32(0))
+  synth.play([Tone { id: 1, hertz: 220.0, gain: 0.2, pan: 0.9 }])
+  synth.fill(edit samples)
+  peaks = [0, 1].map(side => peak(List.filled_by(44_100, k => F64(samples[k * 2 + side]))))
+  expect peaks[1] > peaks[0] * 2.0
 }
 
 test "a cave on the left is louder on the left" {
