@@ -50,6 +50,27 @@ test "green acid falls from the drips, and lies in the dark cave that it has eat
   expect share(tab, creeping, is_green) > 0.2
 }
 
+test "a pool of acid fades before it goes" {
+  set_time_limit(10m)
+
+  // Acid gathers in the saddle east of the summit, where it has nothing to eat.
+  puddle = line(vec2(272.5, 99.3), vec2(274.5, 99.3))
+  tab = open_mountain()
+  wait(2s)
+  tab.click("Take down all drips")
+  var greens = List<Int>()
+  for pause in [5s, 14s, 2s, 4s] {
+    wait(pause)
+    look(tab)
+    greens.push(puddle.sum(place => color_at(tab, place).g) / puddle.size)
+  }
+
+  (fresh, stale, nearly_spent, gone) = (greens[0], greens[1], greens[2], greens[3])
+  expect fresh > stale + 20
+  expect stale > nearly_spent + 20
+  expect nearly_spent > gone + 20 and gone < 70
+}
+
 test "open caves glow and ring in their notes' colors, and a sealed one stays dark" {
   set_time_limit(10m)
   erosion = twin(40)

@@ -27,7 +27,8 @@ pub fn of(drops: [Drop]) -> gpu.Buffer<Droplet> {
   }))
 }
 
-// How much acid there is around each place. Where drops crowd, they run together into a pool.
+// Its red is how much acid there is around each place, and its green is how much of that is still
+// fresh. Where drops crowd, they run together into a pool.
 pub fn render_wetness(edit frame: Frame, droplets: gpu.Buffer<Droplet>) -> Texture {
   frame.render_to_texture(grid.width * 2, grid.height * 2, transparent, (edit pass) => {
     pass.camera = grid_camera
@@ -37,22 +38,28 @@ pub fn render_wetness(edit frame: Frame, droplets: gpu.Buffer<Droplet>) -> Textu
       droplet => Quad.square(droplet.at, 2),
       (pixel, droplet) => {
         nearness = smoothstep(2, 0, (pixel.position_2d() - droplet.at).length())
-        white.with_alpha(nearness * mix(0.09, 0.2, sqrt(droplet.freshness)))
+        rgb(1, droplet.freshness, 0).with_alpha(nearness * mix(0.09, 0.2, sqrt(droplet.freshness)))
       },
     )
   })
 }
 
+// A pool fades as a drop does, by how fresh its drops are on average.
+pub fn pool_opacity(wetness: Rgba) -> F32 { opacity(wetness.g / max(wetness.r, 0.001)) }
+
+fn opacity(freshness: F32) -> F32 { smoothstep(0, 0.3, freshness) }
+
 // Pools are drawn before the rock's face, which trims them.
 pub fn draw_pools(edit pass: RenderPass, scene: Scene, wetness: Texture) {
   pass.fill_with_alpha(:alpha, pixel => {
     at = pixel.position_2d()
-    wet = read_faded(wetness, at).r
+    pool = read_faded(wetness, at)
+    wet = pool.r
     if wet < 0.24 { return transparent }
 
     bubbles = smoothstep(0.7, 0.9, noise(at * 1.3 + vec2(0, scene.time * 4)))
     (acid_green * mix(1, 0.5, smoothstep(0.3, 0.8, wet)) + fizz_yellow * bubbles * 0.3).with_alpha(
-      smoothstep(0.24, 0.38, wet) * 0.85
+      smoothstep(0.24, 0.38, wet) * 0.85 * pool_opacity(pool)
     )
   })
 }
@@ -92,7 +99,7 @@ fn Droplet.color_at(self, uv: Vec2) -> Rgba {
   spent_green
     .mix(acid_green, smoothstep(0, 0.7, @freshness))
     .mix(fizz_yellow, core)
-    .with_alpha(smoothstep(1, 0.6, away) * smoothstep(0, 0.3, @freshness))
+    .with_alpha(smoothstep(1, 0.6, away) * opacity(@freshness))
 }
 
 const drip_radius = 2.6

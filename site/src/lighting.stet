@@ -3,7 +3,7 @@ import gpu
 import graphics { Frame, Texture }
 import shading { direction, transparent, vec2 }
 import ./caves { Caves }
-import ./droplets { acid_green }
+import ./droplets { acid_green, pool_opacity }
 import ./grid
 import ./rings { Hum }
 import ./scene { Scene, grid_uv, render_grid }
@@ -17,7 +17,8 @@ const golden_angle = 2.4
 // cave is shaded to look round.
 pub fn render(edit frame: Frame, solidity: Texture, wetness: Texture, auras: Texture) -> Texture {
   sources = render_grid(edit frame, pixel => {
-    glow = acid_green * min(wetness.sample(pixel.uv).r, 0.6) + auras.sample(pixel.uv).rgb()
+    pool = wetness.sample(pixel.uv)
+    glow = acid_green * (min(pool.r, 0.6) * pool_opacity(pool)) + auras.sample(pixel.uv).rgb()
     glow.with_alpha(solidity.sample(pixel.uv).r)
   })
 
