@@ -46,8 +46,13 @@ pub fn Drop.freshness(self) -> F32 { F32(@potency) / F32(@strength * weakest_pot
 
 pub fn Drop.place(self) -> Vec2 { grid.center(@cell) + @motion.offset + @motion.lag }
 
+// Only a drop that's biting counts.
 pub spec fn is_touched(cell: Cell, drops: [Drop]) -> Bool {
-  any drop in drops { grid.touches(drop.cell, cell) }
+  any drop in drops { grid.touches(drop.cell, cell) and drop.aim is not :nothing }
+}
+
+pub spec fn none_bite_from_outside(drops: [Drop], land: Mountain) -> Bool {
+  every drop in drops { drop.aim is :nothing or not land.is_sky(drop.cell) }
 }
 
 // Has each drop take the bite that it's aiming at.

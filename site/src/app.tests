@@ -114,7 +114,7 @@ test "open caves glow and ring in their notes' colors, and a sealed one stays da
   expect tab.texts(css(".note")).sorted() == ["A3", "D4", "F4", "G4"]
   rust_band = line(vec2(160, 0), vec2(260, 0)).map(at => at_depth(at.x, 77))
   expect share(tab, rust_band, color => is_rust(color) and color.b < 75) > 0.7
-  wait(5.5s)
+  wait(1.4s)
   look(tab)
   expect share(tab, rust_band, color => color.b > 100) > 0.05  // This is the burst's blue ring.
   expect tab.is_visible("D4 and G4 have become one A3.")
@@ -184,12 +184,12 @@ test "the caves outlast the loss of the GPU, and go only when a new mountain is 
 
 test "a held note stays where it is, in a cave that's lined with crystal" {
   set_time_limit(10m)
-  erosion = twin(12)
+  erosion = twin(11)
   cave = dry(erosion, places_in(erosion, voices_of(erosion)[0].id))
   tab = open_mountain()
   tab.type("Wind", "0")
   expect tab.is_visible("The caves are silent until one reaches the hillside.")
-  wait(11.6s)
+  wait(10.6s)
   look(tab)
   expect share(tab, cave, is_dark) > 0.5  // With no wind, there are no rings.
 

@@ -121,6 +121,7 @@ pub fn Drips.step(edit self, rate: Rate, strength: Strength, edit drops: List<Dr
 // The drop is a whole one of this strength, and is at one of the drips.
 pub spec fn Drips.has_just_dripped(self, drop: Drop, strength: Strength) -> Bool {
   drop.strength == strength
+    and drop.aim is :nothing
     and drop.potency == Drop(drop.cell, strength).potency
     and any drip in @all { drip.cell == drop.cell }
 }

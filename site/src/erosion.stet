@@ -15,6 +15,7 @@ pub type Erosion {
   pub readonly drops: List<Drop> = [],
   pub drips: Drips = Drips(),
 }
+  claim acid.none_bite_from_outside(@drops, @land)
 
 pub fn Erosion.new(rocks: Geology, seed: u32) -> Erosion {
   var dice = Dice(seed)

@@ -108,3 +108,13 @@ test "in a flood, no drop gets into uncracked rock, and there are never too many
 
   expect erosion.drops.size > 5000
 }
+
+test "a drop that runs out of a cave's mouth doesn't bite the hillside" {
+  var erosion = mesa()
+  for _ in 0..70 * 60 {
+    erosion.step(60, 10)
+    expect erosion.drops.all(drop => drop.aim is :nothing or not erosion.land.is_sky(drop.cell))
+  }
+
+  expect erosion.land.caves.pitch_at(crack_end) is not none
+}

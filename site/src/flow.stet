@@ -38,6 +38,7 @@ pub fn Flow.new(take cracks: Cracks, dice: Dice) -> Flow {
 pub fn Flow.step(edit self, land: Mountain, edit drops: [Drop]) {
   // Moving a drop never refreshes it.
   claim acid.have_only_moved(old drops, drops)
+  claim acid.none_bite_from_outside(drops, land)
 
   for drop in drops { @crowd[drop.cell] += 1 }
   for edit drop in drops { @move(land, edit drop) }
@@ -55,6 +56,9 @@ fn Flow.move(edit self, land: Mountain, edit drop: Drop) {
     drop.aim = @choose_bite(land, drop.cell)
     is_clinging = drop.motion.velocity == Vec2.zero() and is_beside_chalk(land, drop.cell)
     if not is_clinging or @dice.chance(let_go_chance) { @fly(land, edit drop) }
+
+    // It may have just left by the cave's mouth.
+    if land.is_sky(drop.cell) { drop.aim = :nothing }
   }
 }
 

@@ -25,7 +25,7 @@ const f5_hertz = 698
 // The first cave has opened, and no more acid falls.
 fn open_with_one_note() -> BrowserTab {
   tab = open_mountain()
-  wait(11.8s)
+  wait(10.8s)
   tab.click("Hold F5")
   tab.type("Drip rate", "0")
   tab
@@ -58,7 +58,7 @@ test "nothing is heard while the caves are sealed, or once their mountain has be
   expect not looking.largest_sealed_cave(looking.twin(5)).is_empty()
   expect Loudspeaker.play.calls.all(call => call.args.chord.is_empty())
 
-  wait(6.8s)
+  wait(5.8s)
   expect heard() == [f5_hertz]
 
   tab.click("New mountain")

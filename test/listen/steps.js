@@ -71,7 +71,7 @@ async function listen() {
   await until("a second of output", () => ear.context.currentTime > start + 1)
   if (peak() != 0) throw new Error("There's sound while every cave is sealed.")
 
-  await advance(7)
+  await advance(6)
   await until("the label F5", () => document.querySelector(".note")?.textContent == "F5")
   await until("the first cave's F5", isSoundingF5)
 
