@@ -1,5 +1,6 @@
 import shading { vec2 }
 import test_tabs { css, open_tab, wait }
+import ./drips
 import ./geology { Geology }
 import ./grid
 import ./looking {
@@ -160,6 +161,46 @@ test "a tap hangs a drip, a drag moves it, and another tap takes it down" {
   tap(tab, second)
   look(tab)
   expect not is_green(color_at(tab, second + beside_glint))
+}
+
+test "keys add a drip, move it either way and take it down" {
+  set_time_limit(10m)
+  land = twin(0).land
+  places = [F32(314), 326, 338].map(x => grid.center(drips.over_ground(land, x)) + vec2(1, 1))
+  tab = open_mountain()
+  tab.type("Drip rate", "0")
+  var seen = List<Text>()
+  for keys in ["cw", "ddd", "aaaaaa", "s"] {
+    for key in keys.chars { tab.press("{key}") }
+    look(tab)
+    seen.push(places.map(place => if is_green(color_at(tab, place)) { "o" } else { "-" }).join(""))
+  }
+
+  expect seen == ["-o-", "--o", "o--", "---"]
+}
+
+// With the sliders left alone, the first cave sounds D5 by then.
+test "the acid's strength and the drip rate decide which note is carved in fourteen seconds" {
+  set_time_limit(10m)
+  (slider, value, notes) =
+    each(("Acid strength", "3", ""), ("Acid strength", "10", "A4"), ("Drip rate", "120", "C5"))
+  tab = open_mountain()
+  tab.type(slider, value)
+  wait(13.8s)
+  expect tab.texts(css(".note")).join(" ") == notes
+}
+
+test "each slider keeps its setting when another is moved" {
+  tab = open_tab("/")
+  for (slider, value) in [("Wind", "20"), ("Acid strength", "2"), ("Drip rate", "30")] {
+    tab.type(slider, value)
+  }
+
+  sliders = ["Acid strength", "Drip rate", "Wind"]
+  expect sliders.map(slider => tab.value(slider)) == ["2", "30", "20"]
+
+  tab.type("Wind", "70")
+  expect sliders.map(slider => tab.value(slider)) == ["2", "30", "70"]
 }
 
 test "the caves outlast the loss of the GPU, and go only when a new mountain is confirmed" {
