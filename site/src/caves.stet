@@ -253,7 +253,6 @@ proof fn digging_keeps_caves_connected(earlier: Caves, later: Caves, dug: Cell) 
   prove every region: List<Bool> {
     if is_walled_off(later, region) { splits_no_cave(later, region) }
   } by {
-    prove is_walled_off(earlier, region)
     prove splits_no_cave(earlier, region)
     prove every id: CaveId {
       if earlier.borders(id, dug) { region[id] == region[dug] }

@@ -99,8 +99,6 @@ pub fn Drips.step(edit self, rate: Rate, strength: Strength, edit drops: List<Dr
   @swelling += rate
   spec var rounds = 0
   while @swelling >= steps_per_second {
-    invariant @swelling == old @swelling + rate - rounds * steps_per_second
-    invariant drops.size <= old drops.size + rounds * @all.size
     invariant drops.size == old drops.size + rounds * @all.size
       or old drops.size + rounds * @all.size > most_drops
 

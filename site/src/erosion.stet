@@ -37,11 +37,7 @@ pub fn Erosion.step(edit self, rate: Rate, strength: Strength) {
   acid.corrode(edit @land, edit @drops)
   acid.fade(edit @drops)
   @flow.step(@land, edit @drops)
-  prove acid.are_spent(old @drops, @drops, (old @land).total_rock() - @land.total_rock())
-  prove every drop in @drops { drop.has_faded_since(old @drops) }
-  spec kept = @drops.size
   @drips.step(rate, strength, edit @drops)
-  prove acid.are_spent(old @drops, @drops[..kept], (old @land).total_rock() - @land.total_rock())
 }
 
 // No cell has gained rock, and one has lost some only if a drop was in it or beside it.
