@@ -40,3 +40,22 @@ test "of too many caves, the largest are heard" {
   _ = choir.step(caves, 1)
   expect choir.voices.map(voice => voice.pitch) == List.filled_by(16, k => scale.pitch(49 - k))
 }
+
+test "a cave is first heard at 24 cells" {
+  var caves = cliff(), choir = Choir()
+  dig_room(edit caves, 1, 10, 23, 1)
+  dig_room(edit caves, 1, 20, 24, 1)
+  _ = choir.step(caves, 1)
+  expect choir.voices.map(voice => voice.id) == [grid.cell_at(1, 20)]
+}
+
+test "a voice's accent dies away, and its rings follow its cave as it grows" {
+  var caves = cliff(), choir = Choir()
+  for top in [10, 50] { dig_room(edit caves, 1, top, 30, 1) }
+  _ = choir.step(caves, 1)
+  for top in [10, 50] { dig_room(edit caves, 31, top, 21, 21) }
+  for _ in 0..240 { _ = choir.step(caves, 1) }
+  expect choir.voices.all(voice => voice.accent == 0)
+  expect choir.voices.map(voice => grid.cell_under(voice.shape.heart()))
+    == [grid.cell_at(41, 20), grid.cell_at(41, 60)]
+}

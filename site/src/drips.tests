@@ -41,6 +41,7 @@ test "a seventh drip takes the place of the first" {
 test "keys add, move and remove drips" {
   expect after([press(30, 9), :nudge(4), :add, :add, :remove])
     == [cell_at(34, 37), cell_at(152, 37)]
+  expect after([:add, :add, :clear]) == []
 }
 
 test "whatever a person does, no drip hangs in rock" (gestures: List<Gesture>) {

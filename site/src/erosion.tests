@@ -118,3 +118,27 @@ test "a drop that runs out of a cave's mouth doesn't bite the hillside" {
 
   expect erosion.land.caves.pitch_at(crack_end) is not none
 }
+
+// The proofs go by a drop's cell, but a person goes by where it's drawn.
+test "a drop that bites is drawn close to the cell that it bites from" {
+  var erosion = mesa(), gaps = List<F32>()
+  for _ in 0..20 * 60 {
+    erosion.step(60, 5)
+    for drop in erosion.drops {
+      if drop.aim is not :nothing { gaps.push((drop.place() - grid.center(drop.cell)).length()) }
+    }
+  }
+
+  // One that has just hopped down a crack is still gliding there.
+  expect gaps.count(gap => gap < 1) > gaps.size * 9 / 10
+  expect gaps.all(gap => gap < 5)
+}
+
+test "drops fizz in chalk, and leap clear of its floor" {
+  var erosion = mesa()
+  run(edit erosion, 20)
+  inside = erosion.drops.filter(drop => erosion.land.caves.is_hollow(drop.cell))
+
+  // No splash is as fast as this.
+  expect inside.any(drop => drop.motion.velocity.y < -0.5)
+}

@@ -1,4 +1,5 @@
 import ./choir { Choir }
+import ./grid
 import ./helpers { cliff, dig_room }
 
 test "the labels of crowded caves stay apart, and on a phone's screen" {
@@ -7,6 +8,15 @@ test "the labels of crowded caves stay apart, and on a phone's screen" {
   _ = choir.step(caves, 1)
   labels = place(choir.voices, Geology(1), vec2(390, 800))
   expect labels.map(label => label.name) == ["G5", "C5", "G4"]
+  expect labels.map(label => label.hue) == [178, 292, 178]
   expect labels.all(label => label.x == 24)
   expect labels[1].y - labels[0].y >= 28 and labels[2].y - labels[1].y >= 28
+}
+
+test "a label holds the cave that it names, though that began far from its mouth" {
+  var caves = cliff(), choir = Choir()
+  for x in reverse 1..=100 { caves.dig(grid.cell_at(x, 50)) }
+  _ = choir.step(caves, 1)
+  expect place(choir.voices, Geology(1), vec2(960, 600)).map(label => label.id)
+    == caves.by_id.keys()
 }

@@ -40,6 +40,15 @@ test "an open cave is heard at its note" {
   }
 }
 
+test "a note has breath in it, so no two of its waves are alike" {
+  var synth = Synth()
+  synth.play([Tone { id: 1, hertz: 441.0, gain: 0.2, pan: 0.5 }])
+  for _ in 0..5 { _ = record(edit synth) }
+  samples = record(edit synth)
+  changes = List.filled_by(1000, k => samples[k + 100] - samples[k])
+  expect 0.01 < peak(changes) / peak(samples) < 0.5
+}
+
 test "a sealed cave makes no sound at all" {
   var caves = cliff()
   dig_room(edit caves, 2, 10, 30, 10)
