@@ -4,34 +4,62 @@ A striped mountain, sliced open and drawn by WebGPU. Acid creeps down its cracks
 
 - **Tap** to hang a drip, in the sky or inside a cave. Drag one to move it, or tap it to take it down. There can be six.
 - **Tap a note's name** to hold it. Crystal then keeps the acid off that cave's walls, until you tap it again.
-- **The sliders** set the acid's strength, the drip rate and the wind. With no wind there's no sound.
-- Sound starts at your first tap on the picture, or with Listen. `?` lists the keys.
+- **The sliders** set the acid's strength, the drip rate and the wind. With no wind there's no sound, once it has had a few seconds to die away.
+- Sound starts at your first tap on the picture, or with Listen. It stops while the tab is hidden or has lost its GPU. `?` lists the keys.
 
 To run it:
 
-    stet run      # serves it at http://127.0.0.1:8080
-    stet prove    # proves the claims
-    stet test     # runs the tests, of which the page's need Chromium
+    stet run               # serves it at http://127.0.0.1:8080
+    stet prove             # proves the claims
+    stet test              # runs the tests, of which the page's need Chromium
+    stet test --scripts    # also listens to the built site, which needs Python too
+
+## An open question
+
+Should a cave go on deepening audibly past D1? The spec says that a note must always deepen. A cave reaches D1, which is 37 Hz, at 12,334 cells. Past that it sinks by only a millionth of a semitone for each cell, which nobody can hear. The scale ends there because a much lower note couldn't be heard at all.
 
 ## The rules
 
 The mountain is a grid of cells. A cave is made of cells that have no rock left, and is open if one of them shares an edge with the sky. Cracks carry acid, but are too fine for the wind, so they neither open a cave nor join two. A cave's size includes any part that's flooded. Acid doesn't bite from outside, so it has to find a crack or a mouth.
 
-These are **proved**:
+### What's proved, and where each proof stops
 
-- **Rock disappears only where acid touches it.** In a step, a cell loses rock only if a drop was in it or beside it, and no cell gains any (erosion.stet).
-- **Each drop fades as it's spent.** Biting costs the drops exactly as much as the rock loses. Fading weakens every drop and removes just the spent ones, and moving never refreshes one (acid.stet, flow.stet).
-- **A chamber's note always deepens as it grows.** A cave's size is the number of its cells, and hollow cells that touch are in the same cave. No step shrinks or closes a cave, and even one more cell gives a lower pitch (caves.stet, scale.stet).
-- **A sealed cave stays silent.** A cave has a pitch exactly when it's open, and each voice belongs to an open cave and has its pitch (caves.stet, choir.stet).
-- **A held cave keeps its size and its note** through every step (mountain.stet, erosion.stet).
+The claims in world.stet are about a whole step, as the page takes it. Nothing but a step changes a world's rock, caves or drops.
 
-These are **only tested**:
+- **Rock disappears only where acid touches it.** A cell loses rock only if a biting drop was in it or beside it, and no cell gains any. No drop bites from the sky (erosion.stet).
+  - Acid that never bit would meet this too, so carving is only tested. So are how drops move, and where they're drawn.
+- **Each drop fades as it's spent.** Biting costs the drops exactly as much as the rock loses, and it's the one that bites that pays (acid.stet). Every drop also weakens at every step, and just the spent ones go. The only new drops are whole ones at the drips. They have the chosen strength, and come at the chosen rate unless that would make more than 7,000.
+  - This is about a drop's acid. That it looks fainter, and that the sliders reach the step, are only tested.
+- **A chamber's note always deepens as it grows.** A cave is all the hollow cells that are connected to each other, and no others, and its size is their number (caves.stet). No step shrinks or closes a cave, and even one more cell gives a lower pitch. That may be by only a millionth of a semitone, since a note rests on the scale between slides. This is how much can be heard (scale.stet):
 
-- Caves that don't touch are kept apart, which is compared with a flood fill.
-- Drops do creep, pool and carve, stay out of uncracked rock, and are gone within 25 seconds.
-- Open caves do get voices. Those under 24 cells are too small to hear, and only the largest 16 sound.
-- The synthesizer plays a voice's frequency, and exact silence for a sealed cave. No test listens to the browser's own output.
-- The picture shows the stone, caves, acid, rings, mist and crystal where the rules have them, and the controls work.
+  | A cave of | that grows | falls by |
+  |-|-|-|
+  | 73 to 12,135 cells | by a quarter | at least 1.9 semitones |
+  | 73 to 7,703 cells | to twice its size | at least 7 semitones |
+  | under 90 cells, at A5 | to 90 | under a hundredth of a semitone, which nobody hears |
+  | 12,334 cells or more, at D1 | by any amount | under a tenth of a semitone in all, which nobody hears |
+
+  - These proofs stop at the pitch, which is a whole number. Turning that into hertz, a name and a color is only tested.
+- **A sealed cave stays silent.** A pocket with rock all around it has no pitch and no voice. Each voice belongs to an open cave of its own, and has its pitch. Every open cave of 24 cells or more has a voice, unless 16 that are at least as large do. A chord has one tone for each voice, and no others (synth.stet).
+  - No proof covers how loud a tone is, which chord the page plays, or the samples.
+- **A held cave keeps its size and its note** through every step. Holding one, or letting it go, leaves the others as they were.
+  - That a tap on a name reaches the right cave is only tested.
+
+### What's only tested
+
+- Drops do creep, fizz, pool and carve, stay out of uncracked rock, and are gone within 25 seconds.
+- A cave under 24 cells has no voice.
+- The synthesizer plays a voice's frequency, with breath, and follows it as its cave grows or joins another. It gives exact silence for a sealed cave, and for an open one that no wind has blown.
+- The page plays the note that it shows after Listen. It plays nothing after Mute, with no wind, while hidden or without a GPU. These tests hear each chord at the Loudspeaker port (speaker.tests).
+- Chromium's own audio output is silent while the caves are sealed, sounds the first cave's note, and obeys Mute and Listen (test/listen.py). No test judges whether it sounds good.
+- A drop is drawn dimmer and smaller as it's spent, which is tested on its shader's functions. A pool's fading is tested in the picture.
+- The picture shows the stone, caves, acid, rings, mist and crystal where the rules have them, and the sliders, keys and pointer work.
+
+The page's tests all use the first mountain, so a change to the flow or the geology can move their times and notes.
+
+### What's checked at run time
+
+Any index, sum, range or `require` that the compiler hasn't proved safe is checked as the page runs. Nothing proves that those checks never fail, and a claim says nothing about a step in which one does.
 
 ## The code
 
@@ -43,6 +71,6 @@ It's all in site/src.
 | A new mountain | geology.stet | cracks, dice |
 | The voices | world.stet | choir, survey, synth, echo |
 | The picture | painter.stet | scene, sky, hillside, cutaway, droplets, lighting, rings, mist |
-| The page | app.stet | session, stage, labels, speaker |
+| The page | app.stet | session, stage, labels, speaker, loudspeaker |
 
 The rules run on the CPU, with rock, acid and pitch in whole numbers. The page uses Stet's look, icons, dialog, toasts, tooltips, shortcuts and gestures. Its sliders are the browser's own, since each has one thumb.
