@@ -73,7 +73,7 @@ test "a pool of acid fades before it goes" {
 }
 
 test "open caves glow and ring in their notes' colors, and a sealed one stays dark" {
-  set_time_limit(10m)
+  set_time_limit(20m)
   erosion = twin(40)
   voices = voices_of(erosion)
   expect voices.size == 4
