@@ -59,3 +59,23 @@ test "a voice's accent dies away, and its rings follow its cave as it grows" {
   expect choir.voices.map(voice => grid.cell_under(voice.shape.heart()))
     == [grid.cell_at(41, 20), grid.cell_at(41, 60)]
 }
+
+test "a great cave that swallows another gets a deeper note" {
+  var caves = cliff(), choir = Choir()
+  dig_room(edit caves, 1, 10, 200, 65)
+  dig_room(edit caves, 1, 76, 200, 27)
+  _ = choir.step(caves, 1)
+  dig_room(edit caves, 9, 75, 1, 1)
+  merger = choir.step(caves, 1)[0]
+  expect merger.outcome < merger.kept - scale.semitone
+}
+
+test "the smallest cave that sounds gets a deeper note when it trebles" {
+  var caves = cliff(), choir = Choir()
+  dig_room(edit caves, 1, 10, 24, 1)
+  _ = choir.step(caves, 1)
+  first = choir.voices[0].pitch
+  dig_room(edit caves, 1, 11, 24, 2)
+  _ = choir.step(caves, 1)
+  expect choir.voices[0].pitch < first - scale.semitone
+}
