@@ -44,13 +44,26 @@ pub fn Choir.step(edit self, caves: Caves, wind: F32) -> List<Merger> {
   mergers
 }
 
-// Each voice belongs to an open cave of its own, and has that cave's pitch.
+// Each voice belongs to an open cave of its own, of 24 cells or more, and has that cave's pitch.
 pub spec fn are_in_tune(voices: [Voice], caves: Caves) -> Bool {
   every k, voice in voices {
     caves.by_id.get(voice.id) is some(cave)
+      and cave.volume >= 24
       and cave.pitch() == voice.pitch
       and every earlier in 0..k { voices[earlier].id != voice.id }
   }
+}
+
+// Whatever the size of a voice's cave, a third more would lower it by about a whole tone or more.
+pub proof fn every_voice_can_deepen(
+  voices: List<Voice>,
+  caves: Caves,
+  k: Size,
+  grown: scale.Volume,
+) {
+  require are_in_tune(voices, caves) and k < voices.size
+  require caves.volume_at(voices[k].id) * 4 <= grown * 3 and grown <= grid.cell_count
+  claim voices[k].pitch - scale.pitch(grown) >= scale.semitone * 19 / 10
 }
 
 // An open cave of 24 cells or more has a voice, unless 16 that are at least as large do.
