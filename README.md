@@ -1,6 +1,6 @@
 # Tuning a Mountain
 
-A striped mountain, sliced open and drawn by WebGPU. Acid creeps down its cracks, fizzes through the cream chalk and pools on the violet stone. When a cave breaks through to the hillside, mist streams in and it hums like a blown bottle, in rings of its note's color. The notes settle on D minor pentatonic, from A5 down to D1, and when a wall goes, two become one.
+A striped mountain, sliced open and drawn by WebGPU. Acid creeps down its cracks, fizzes through the cream chalk and pools on the violet stone. When a cave breaks through to the hillside, mist streams in and it hums like a blown bottle, in rings of its note's color. The notes settle on D minor pentatonic, from D6 down to C1, and when a wall goes, two become one.
 
 - **Tap** to hang a drip, in the sky or inside a cave. Drag one to move it, or tap it to take it down. There can be six.
 - **Tap a note's name** to hold it. Crystal then keeps the acid off that cave's walls, until you tap it again.
@@ -14,10 +14,6 @@ To run it:
     stet test              # runs the tests, of which the page's need Chromium
     stet test --scripts    # also listens to the built site, which needs Python too
 
-## An open question
-
-Should a cave go on deepening audibly past D1? The spec says that a note must always deepen. A cave reaches D1, which is 37 Hz, at 12,334 cells. Past that it sinks by only a millionth of a semitone for each cell, which nobody can hear. The scale ends there because a much lower note couldn't be heard at all.
-
 ## The rules
 
 The mountain is a grid of cells. A cave is made of cells that have no rock left, and is open if one of them shares an edge with the sky. Cracks carry acid, but are too fine for the wind, so they neither open a cave nor join two. A cave's size includes any part that's flooded. Acid doesn't bite from outside, so it has to find a crack or a mouth.
@@ -30,17 +26,9 @@ The claims in world.stet are about a whole step, as the page takes it. Nothing b
   - Acid that never bit would meet this too, so carving is only tested. So are how drops move, and where they're drawn.
 - **Each drop fades as it's spent.** Biting costs the drops exactly as much as the rock loses, and it's the one that bites that pays (acid.stet). Every drop also weakens at every step, and just the spent ones go. The only new drops are whole ones at the drips. They have the chosen strength, and come at the chosen rate unless that would make more than 7,000.
   - This is about a drop's acid. That it looks fainter, and that the sliders reach the step, are only tested.
-- **A chamber's note always deepens as it grows.** A cave is all the hollow cells that are connected to each other, and no others, and its size is their number (caves.stet). No step shrinks or closes a cave, and even one more cell gives a lower pitch. That may be by only a millionth of a semitone, since a note rests on the scale between slides. This is how much can be heard (scale.stet):
-
-  | A cave of | that grows | falls by |
-  |-|-|-|
-  | 73 to 12,135 cells | by a quarter | at least 1.9 semitones |
-  | 73 to 7,703 cells | to twice its size | at least 7 semitones |
-  | under 90 cells, at A5 | to 90 | under a hundredth of a semitone, which nobody hears |
-  | 12,334 cells or more, at D1 | by any amount | under a tenth of a semitone in all, which nobody hears |
-
-  - These proofs stop at the pitch, which is a whole number. Turning that into hertz, a name and a color is only tested.
-- **A sealed cave stays silent.** A pocket with rock all around it has no pitch and no voice. Each voice belongs to an open cave of its own, and has its pitch. Every open cave of 24 cells or more has a voice, unless 16 that are at least as large do. A chord has one tone for each voice, and no others (synth.stet).
+- **A chamber's note always deepens as it grows.** A cave is all the hollow cells that are connected to each other, and no others, and its size is their number (caves.stet). No step shrinks or closes a cave, and even one more cell gives a lower pitch. That may be by only a millionth of a semitone, since a note rests on the scale between slides. But any voice whose cave grows by a third falls by at least 1.9 semitones, however small or large it was (choir.stet). No cave of up to 50,000 cells is more than a tenth of a semitone below C1, which is 33 Hz (scale.stet).
+  - These proofs stop at the pitch, which is a whole number. Turning that into hertz, a name and a color is only tested. So is that no mountain has 50,000 cells to lose.
+- **A sealed cave stays silent.** A pocket with rock all around it has no pitch and no voice. Each voice belongs to an open cave of its own, of 24 cells or more, and has its pitch. Every such cave has a voice, unless 16 that are at least as large do. A chord has one tone for each voice, and no others (synth.stet).
   - No proof covers how loud a tone is, which chord the page plays, or the samples.
 - **A held cave keeps its size and its note** through every step. Holding one, or letting it go, leaves the others as they were.
   - That a tap on a name reaches the right cave is only tested.
@@ -48,7 +36,6 @@ The claims in world.stet are about a whole step, as the page takes it. Nothing b
 ### What's only tested
 
 - Drops do creep, fizz, pool and carve, stay out of uncracked rock, and are gone within 25 seconds.
-- A cave under 24 cells has no voice.
 - The synthesizer plays a voice's frequency, with breath, and follows it as its cave grows or joins another. It gives exact silence for a sealed cave, and for an open one that no wind has blown.
 - The page plays the note that it shows after Listen. It plays nothing after Mute, with no wind, while hidden or without a GPU. These tests hear each chord at the Loudspeaker port (speaker.tests).
 - Chromium's own audio output is silent while the caves are sealed, sounds the first cave's note, and obeys Mute and Listen (test/listen.py). No test judges whether it sounds good.

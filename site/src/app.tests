@@ -112,7 +112,7 @@ test "open caves glow and ring in their notes' colors, and a sealed one stays da
   expect is_lit_by(voices[0], contrast(colors.filter(color => not is_green(color))), 30)
 
   // The wall between the summit's two caves is about to go.
-  expect tab.texts(css(".note")).sorted() == ["A3", "D4", "F4", "G4"]
+  expect tab.texts(css(".note")).sorted() == ["C4", "D4", "F4", "G4"]
   rust_band = line(vec2(160, 0), vec2(260, 0)).map(at => at_depth(at.x, 77))
   expect share(tab, rust_band, color => is_rust(color) and color.b < 75) > 0.7
   wait(1.4s)
@@ -179,11 +179,11 @@ test "keys add a drip, move it either way and take it down" {
   expect seen == ["-o-", "--o", "o--", "---"]
 }
 
-// With the sliders left alone, the first cave sounds D5 by then.
+// With the sliders left alone, the first cave sounds C5 by then.
 test "the acid's strength and the drip rate decide which note is carved in fourteen seconds" {
   set_time_limit(10m)
   (slider, value, notes) =
-    each(("Acid strength", "3", ""), ("Acid strength", "10", "A4"), ("Drip rate", "120", "C5"))
+    each(("Acid strength", "3", ""), ("Acid strength", "10", "G4"), ("Drip rate", "120", "A4"))
   tab = open_mountain()
   tab.type(slider, value)
   wait(13.8s)
@@ -234,16 +234,16 @@ test "a held note stays where it is, in a cave that's lined with crystal" {
   look(tab)
   expect share(tab, cave, is_dark) > 0.5  // With no wind, there are no rings.
 
-  tab.click("Hold F5")
+  tab.click("Hold D5")
   wait(8s)
   look(tab)
-  expect tab.attribute("Hold F5", "aria-pressed") == "true"
+  expect tab.attribute("Hold D5", "aria-pressed") == "true"
   expect share(tab, cave, is_silver) > 0.3
 
-  tab.click("Hold F5")
+  tab.click("Hold D5")
   tab.type("Acid strength", "10")
   wait(5s)
-  expect not tab.is_visible("Hold F5")
+  expect not tab.is_visible("Hold D5")
 }
 
 test "the first touch turns the sound on, but a later one doesn't undo Mute" {

@@ -14,7 +14,7 @@ test "two notes become one deeper note when the wall between them goes" {
   var caves = cliff()
   for x in 1..=300 { caves.dig(cell_at(x, 5)) }
   for x in 1..=200 { caves.dig(cell_at(x, 7)) }
-  expect caves.by_id.map((_, cave) => cave.pitch().map(scale.name)) == [some("G4"), some("C5")]
+  expect caves.by_id.map((_, cave) => cave.pitch().map(scale.name)) == [some("G4"), some("A4")]
 
   caves.dig(cell_at(100, 6))
   expect caves.by_id.map((_, cave) => cave.pitch().map(scale.name)) == [some("D4")]

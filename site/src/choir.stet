@@ -64,6 +64,8 @@ pub proof fn every_voice_can_deepen(
   require are_in_tune(voices, caves) and k < voices.size
   require caves.volume_at(voices[k].id) * 4 <= grown * 3 and grown <= grid.cell_count
   claim voices[k].pitch - scale.pitch(grown) >= scale.semitone * 19 / 10
+
+  scale.growth_is_heard(caves.volume_at(voices[k].id), grown)
 }
 
 // An open cave of 24 cells or more has a voice, unless 16 that are at least as large do.

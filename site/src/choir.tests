@@ -9,7 +9,7 @@ test "open caves have voices, but a sealed cave and a dent don't" {
   dig_room(edit caves, 1, 50, 3, 3)
   dig_room(edit caves, 1, 60, 30, 10)
   expect choir.step(caves, 1).is_empty()
-  expect notes(choir) == ["G4", "C5"]
+  expect notes(choir) == ["G4", "A4"]
 }
 
 test "when a thin wall goes, two voices become one, and that's reported once" {

@@ -23,3 +23,12 @@ test "nothing at the sides of the grid dissolves" (seed: u32) {
   rocks = Geology(seed)
   for x in [F32(0.5), grid.width - 0.5] { expect rocks.softness(vec2(x, rocks.skyline(x))) == 0 }
 }
+
+// scale.stet proves that a cave of this size is still within earshot.
+test "no mountain has 50,000 cells that can dissolve" (seed: u32) {
+  rocks = Geology(seed)
+  columns = List.filled_by(grid.width, x => F32(x) + 0.5)
+  var cells: F32 = 0
+  for x in columns { cells += max(bedrock_top(x) - rocks.skyline(x) + 1, 0) }
+  expect cells < 50_000
+}

@@ -7,8 +7,8 @@ test "the labels of crowded caves stay apart, and on a phone's screen" {
   for k in 0..3 { dig_room(edit caves, 1, 100 + k * 2, 100 + k * 100, 1) }
   _ = choir.step(caves, 1)
   labels = place(choir.voices, Geology(1), vec2(390, 800))
-  expect labels.map(label => label.name) == ["G5", "C5", "G4"]
-  expect labels.map(label => label.hue) == [178, 292, 178]
+  expect labels.map(label => label.name) == ["D5", "A4", "G4"]
+  expect labels.map(label => label.hue) == [350, 222, 178]
   expect labels.all(label => label.x == 24)
   expect labels[1].y - labels[0].y >= 28 and labels[2].y - labels[1].y >= 28
 }

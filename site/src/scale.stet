@@ -8,31 +8,30 @@ pub const semitone = 1_000_000
 // A chamber's size, in cells.
 pub type Volume = Size
 
-// These are A5 and D1.
-pub const highest_note = 81
-pub const lowest_note = 26
+// These are D6, and the C1 of a mountain that's all hollow.
+pub const highest_note = 86
+pub const lowest_note = 24
 
 const note_names: List<Text> = ["C", "C♯", "D", "E♭", "E", "F", "F♯", "G", "A♭", "A", "B♭", "B"]
 
-// The semitones from each note of the scale to the one below it, going down from A.
-const intervals = [2, 2, 3, 2, 3]
+// The semitones from each note of the scale to the one below it, going down from D.
+const intervals = [2, 3, 2, 2, 3]
 
 // The pitch falls by `slope` for each of the `length` cells that a chamber gains beyond `start`.
-data Slide { start: u16, length: u16, slope: u32 }
+data Slide { start: u32, length: u16, slope: u32 }
 
 const slides: List<Slide> = plan_slides()
 
-// Each note needs a chamber about a quarter larger than the last, so doubling one drops it by three
-// notes.
+// Each note needs a chamber about a third larger than the last. With smaller steps, the scale would
+// pass out of earshot before a mountain was hollow.
 fn plan_slides() -> List<Slide> {
-  var planned = List<Slide>(), note = highest_note, start = 90
-  while note > lowest_note {
+  var planned = List<Slide>(), start = 31
+  while start < grid.cell_count {
     interval = intervals[planned.size % intervals.size]
-    length = start / 40
+    length = start / 30
     slope = interval * semitone / length
-    planned.push(Slide { start: u16(start), length: u16(length), slope: u32(slope) })
-    note -= interval
-    start += start / 4
+    planned.push(Slide { start: u32(start), length: u16(length), slope: u32(slope) })
+    start += start / 3
   }
 
   planned
@@ -55,19 +54,31 @@ pub proof fn larger_is_deeper(smaller: Volume, larger: Volume) {
 // A cent is a hundredth of a semitone, which is too little to hear.
 const cent = semitone / 100
 
-// Between the ends of the scale, growing by a quarter lowers the note by about a whole tone or
-// more.
+// Growing by a third lowers the note by about a whole tone or more.
 pub proof fn growth_is_heard(smaller: Volume, larger: Volume) {
-  require 73 <= smaller <= 12_135 and larger * 4 >= smaller * 5
+  require smaller >= 24 and smaller * 4 <= larger * 3 and larger <= grid.cell_count
   claim pitch(smaller) - pitch(larger) >= 190 * cent
+
+  if smaller < 2_000 { small_cave_deepens(smaller) } else { large_cave_deepens(smaller) }
+  least = (smaller * 4).ceil_div(3)
+  if least < larger { larger_is_deeper(least, larger) }
 }
 
-// At each end of the scale, growth can't be heard. But no cave's note is out of earshot.
-pub proof fn scale_runs_from_a5_to_d1(volume: Volume) {
-  require volume <= grid.cell_count
-  claim 26 * semitone - 9 * cent < pitch(volume) <= 81 * semitone
-  claim (pitch(volume) > 81 * semitone - cent) == (volume <= 90)
-  claim (pitch(volume) <= 26 * semitone) == (volume >= 12_334)
+// There are too many slides for the prover to go through in one lemma.
+proof fn small_cave_deepens(volume: Volume) {
+  require 24 <= volume < 2_000
+  claim pitch(volume) - pitch((volume * 4).ceil_div(3)) >= 190 * cent
+}
+
+proof fn large_cave_deepens(volume: Volume) {
+  require 2_000 <= volume <= grid.cell_count * 3 / 4
+  claim pitch(volume) - pitch((volume * 4).ceil_div(3)) >= 190 * cent
+}
+
+// No mountain has this many cells that can dissolve, so no cave's note is out of earshot.
+pub proof fn scale_runs_from_d6_to_c1(volume: Volume) {
+  require volume <= 50_000
+  claim 24 * semitone - 9 * cent < pitch(volume) <= 86 * semitone
 }
 
 pub fn hertz(of_pitch: Int) -> F64 {

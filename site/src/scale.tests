@@ -2,8 +2,8 @@ expect name(69 * semitone) == "A4" and hertz(69 * semitone) == 440.0
 expect name(60 * semitone - 1000) == "C4" and hertz(57 * semitone) == 220.0
 
 test "the smallest chamber whistles, and a hollow mountain can still be heard" {
-  expect name(pitch(1)) == "A5"
-  expect name(pitch(80_000)) == "D1" and hertz(pitch(80_000)) > 36.0
+  expect name(pitch(1)) == "D6"
+  expect name(pitch(50_000)) == "C1" and hertz(pitch(50_000)) > 32.0
 }
 
 test "one more cell always lowers the frequency" (volume: u16) {
@@ -14,19 +14,19 @@ test "a growing chamber spends about nine tenths of its time within two cents of
   var in_tune = 0
 
   // This ends near the end of a note, so that each slide is counted with the rest that follows it.
-  for volume in 0..9500 {
+  for volume in 0..9470 {
     note = pitch(volume).ceil_div(semitone)
     is_in_scale = note % 12 is 0 | 2 | 5 | 7 | 9
     if is_in_scale and note * semitone - pitch(volume) < semitone / 50 { in_tune += 1 }
   }
 
-  expect 8550 <= in_tune < 8700
+  expect 8523 <= in_tune < 8673
 }
 
 // The proofs are about pitches, and stop short of their frequencies.
-test "growing by a quarter lowers the frequency by a tenth or more" {
-  for volume in 73..=12_135 {
-    expect hertz(pitch((volume * 5).ceil_div(4))) < hertz(pitch(volume)) * 0.9
+test "growing by a third lowers the frequency by a tenth or more" {
+  for volume in 24..=grid.cell_count * 3 / 4 {
+    expect hertz(pitch((volume * 4).ceil_div(3))) < hertz(pitch(volume)) * 0.9
   }
 }
 

@@ -20,13 +20,13 @@ fn heard() -> List<Int> {
     .map(tone => tone.hertz.round().to_int_clamped())
 }
 
-const f5_hertz = 698
+const d5_hertz = 587
 
 // The first cave has opened, and no more acid falls.
 fn open_with_one_note() -> BrowserTab {
   tab = open_mountain()
   wait(10.8s)
-  tab.click("Hold F5")
+  tab.click("Hold D5")
   tab.type("Drip rate", "0")
   tab
 }
@@ -38,7 +38,7 @@ test "Listen plays the note that's shown, and Mute stops it" {
 
   tab.click("Listen")
   wait(100ms)
-  expect tab.texts(css(".note")) == ["F5"] and heard() == [f5_hertz]
+  expect tab.texts(css(".note")) == ["D5"] and heard() == [d5_hertz]
 
   tab.click("Mute")
   wait(100ms)
@@ -46,7 +46,7 @@ test "Listen plays the note that's shown, and Mute stops it" {
 
   tab.press("m")
   wait(100ms)
-  expect tab.is_visible("Mute") and heard() == [f5_hertz]
+  expect tab.is_visible("Mute") and heard() == [d5_hertz]
   expect Loudspeaker.switch_on.calls.size == 1
 }
 
@@ -59,7 +59,7 @@ test "nothing is heard while the caves are sealed, or once their mountain has be
   expect Loudspeaker.play.calls.all(call => call.args.chord.is_empty())
 
   wait(5.8s)
-  expect heard() == [f5_hertz]
+  expect heard() == [d5_hertz]
 
   tab.click("New mountain")
   tab.click("Leave it")
@@ -73,11 +73,11 @@ test "the sound dies away when the wind is turned off, and comes back with it" {
   tab.click("Listen")
   tab.type("Wind", "0")
   wait(6s)
-  expect tab.is_visible("Hold F5") and heard() == []
+  expect tab.is_visible("Hold D5") and heard() == []
 
   tab.type("Wind", "1")
   wait(1s)
-  expect heard().has(f5_hertz)
+  expect heard().has(d5_hertz)
 }
 
 test "a hidden tab is silent" {
@@ -90,7 +90,7 @@ test "a hidden tab is silent" {
 
   tab.show()
   wait(100ms)
-  expect heard() == [f5_hertz]
+  expect heard() == [d5_hertz]
 }
 
 test "with no wind there's no sound, even while the GPU is gone and the world stands still" {
@@ -104,7 +104,7 @@ test "with no wind there's no sound, even while the GPU is gone and the world st
 
   tab.type("Wind", "50")
   wait(3s)
-  expect heard() == [f5_hertz]
+  expect heard() == [d5_hertz]
 }
 
 test "a browser that can't make sound says so, whenever that comes to light" {

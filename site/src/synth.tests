@@ -29,7 +29,7 @@ fn strength_at(samples: [F64], hertz: F64) -> F64 {
 fn peak(samples: [F64]) -> F64 { samples.map(sample => sample.abs()).max() else 0.0 }
 
 test "an open cave is heard at its note" {
-  (width, hertz) = each((5, 880.0), (30, 392.0), (300, 98.0))
+  (width, hertz) = each((5, 880.0), (30, 392.0), (280, 130.8))
   var caves = cliff()
   dig_room(edit caves, 1, 10, width, 10)
   var synth = blown(caves)
@@ -73,19 +73,19 @@ fn settled(edit synth: Synth, edit choir: Choir, caves: Caves) -> List<F64> {
 }
 
 test "a note that's already sounding deepens as its cave grows, and two become one" {
-  (d5, g4, f4, c4) = (587.33, 392.0, 349.23, 261.63)
+  (a4, g4, f4, c4) = (440.0, 392.0, 349.23, 261.63)
   var caves = cliff(), choir = Choir(), synth = Synth()
   dig_room(edit caves, 1, 10, 30, 10)
-  dig_room(edit caves, 1, 21, 17, 10)
+  dig_room(edit caves, 1, 21, 20, 10)
   apart = settled(edit synth, edit choir, caves)
   dig_room(edit caves, 31, 10, 8, 10)
   grown = settled(edit synth, edit choir, caves)
   dig_room(edit caves, 9, 20, 1, 1)
   joined = settled(edit synth, edit choir, caves)
 
-  notes = [d5, g4, f4, c4]
-  expect notes.filter(hertz => strength_at(apart, hertz) > 0.002) == [d5, g4]
-  expect notes.filter(hertz => strength_at(grown, hertz) > 0.002) == [d5, f4]
+  notes = [a4, g4, f4, c4]
+  expect notes.filter(hertz => strength_at(apart, hertz) > 0.002) == [a4, g4]
+  expect notes.filter(hertz => strength_at(grown, hertz) > 0.002) == [a4, f4]
   expect notes.filter(hertz => strength_at(joined, hertz) > 0.002) == [c4]
 }
 

@@ -59,8 +59,8 @@ function loudestHertz() {
   return decibels.indexOf(Math.max(...decibels)) * ear.context.sampleRate / ear.fftSize
 }
 
-// A semitone there is about 40 hertz.
-const isSoundingF5 = () => peak() > 0.01 && Math.abs(loudestHertz() - 698.5) < 5
+// A semitone there is about 35 hertz.
+const isSoundingD5 = () => peak() > 0.01 && Math.abs(loudestHertz() - 587.3) < 5
 
 async function listen() {
   await nextDraw()
@@ -72,12 +72,12 @@ async function listen() {
   if (peak() != 0) throw new Error("There's sound while every cave is sealed.")
 
   await advance(6)
-  await until("the label F5", () => document.querySelector(".note")?.textContent == "F5")
-  await until("the first cave's F5", isSoundingF5)
+  await until("the label D5", () => document.querySelector(".note")?.textContent == "D5")
+  await until("the first cave's D5", isSoundingD5)
 
   click("Mute")
   await until("silence after Mute", () => peak() < 0.0001)
 
   click("Listen")
-  await until("F5 again after Listen", isSoundingF5)
+  await until("D5 again after Listen", isSoundingD5)
 }
