@@ -47,3 +47,16 @@ test "keys add, move and remove drips" {
 test "whatever a person does, no drip hangs in rock" (gestures: List<Gesture>) {
   expect after(gestures).all(cell => grid.row(cell) < 50 or grid.row(cell) == 80)
 }
+
+test "a tap on the rock far below a drip doesn't take it down" {
+  expect after([press(90, 37), :tap, press(92, 190), :tap]) == [cell_at(90, 37), cell_at(92, 37)]
+}
+
+test "a drip in a narrow cave can be tapped where it overlaps the rock" {
+  expect after([press(60, 80), :tap, press(60, 78), :tap]) == []
+}
+
+test "of two drips under a finger, a tap takes down the one that it's on" {
+  hung = after([press(60, 9), :tap, press(70, 9), :drag(vec2(63, 9)), press(60, 9), :tap])
+  expect hung == [cell_at(63, 9)]
+}
