@@ -60,3 +60,30 @@ test "of two drips under a finger, a tap takes down the one that it's on" {
   hung = after([press(60, 9), :tap, press(70, 9), :drag(vec2(63, 9)), press(60, 9), :tap])
   expect hung == [cell_at(63, 9)]
 }
+
+// These are above the grid, in the sky, in the rock, in the cave and beside it.
+const rows_to_press: [F32; 8] = [-90, 0, 3, 37, 60, 78, 80, 190]
+
+type Across = Int where 10 <= it <= 30
+type Down = Int where 0 <= it < 8
+
+test "a tap takes down the nearest drip under the finger, or else adds one" (
+  taps: List<(Across, Down)>,
+) {
+  land = plateau()
+  var drips = Drips()
+  for (across, down) in taps {
+    at = vec2(F32(across), rows_to_press[down])
+    gaps = gaps_from(at, drips)
+    for gesture in [press(at.x, at.y), :tap] { drips.follow(gesture, land) }
+    if gaps.any(gap => gap <= 4) {
+      expect gaps_from(at, drips) == gaps[1..]
+    } else {
+      expect drips.all.size == min(gaps.size + 1, most_drips)
+    }
+  }
+}
+
+fn gaps_from(at: Vec2, drips: Drips) -> List<F32> {
+  drips.all.map(drip => (grid.center(drip.cell) - at).length()).sorted()
+}
