@@ -21,7 +21,7 @@ const margin = 20
 
 pub data Drip { cell: Cell }
 
-// A `press` picks up the drip that's within reach, or else hangs a new one. A `tap` ends a press
+// A `press` picks up the nearest drip within reach, or else hangs a new one. A `tap` ends a press
 // that didn't move, and takes down a drip that was already there. The rest act on the latest drip.
 pub type Gesture =
   | press(at: Vec2, reach: F32)
@@ -48,7 +48,7 @@ pub fn Drips.new() -> Drips { Drips {} }
 pub fn Drips.follow(edit self, gesture: Gesture, land: Mountain) {
   latest = @all.last().map(drip => grid.center(drip.cell)) else vec2(grid.width / 2, 0)
   match gesture {
-    :press(at, reach) => @press(hanging_place(land, at), reach)
+    :press(at, reach) => @press(land, at, reach)
     :drag(to) => @move_latest(hanging_place(land, to))
     :tap => if not @is_latest_new { _ = @all.pop() }
     :add => @hang(over_ground(land, shading.modulo(latest.x + 40, 260) + 78))
@@ -64,11 +64,11 @@ pub fn Drips.hang(edit self, cell: Cell) {
   @all.push(Drip { cell })
 }
 
-fn Drips.press(edit self, cell: Cell, reach: F32) {
-  found =
-    @all.find_last_where(drip => (grid.center(drip.cell) - grid.center(cell)).length() <= reach)
+fn Drips.press(edit self, land: Mountain, at: Vec2, reach: F32) {
+  gaps = @all.map(drip => (grid.center(drip.cell) - at).length())
+  found = gaps.find_last_where(gap => gap <= reach and gap == gaps.min())
   @is_latest_new = found is none
-  held = if found is some(k) { @all.remove(k).cell } else { cell }
+  held = if found is some(k) { @all.remove(k).cell } else { hanging_place(land, at) }
   @hang(held)
 }
 
