@@ -179,6 +179,29 @@ test "keys add a drip, move it either way and take it down" {
   expect seen == ["-o-", "--o", "o--", "---"]
 }
 
+test "keys lower a drip into a cave, and take down one that isn't the newest" {
+  set_time_limit(10m)
+  erosion = twin(12)
+  (summit, east) = (erosion.drips.all[0].cell, erosion.drips.all[2].cell)
+  var roof = east
+  while not erosion.land.caves.is_hollow(roof) { roof = grid.beside(roof, :below) }
+  places = [summit, east, grid.shifted(roof, 0, 4)].map(cell => grid.center(cell) + vec2(1, 0))
+
+  // Once the acid has gone, only the drips are green.
+  tab = open_mountain()
+  wait(11.8s)
+  tab.type("Drip rate", "0")
+  wait(25s)
+  var seen = List<Text>()
+  for keys in ["fffff", "rrrrr", "es"] {
+    for key in keys.chars { tab.press("{key}") }
+    look(tab)
+    seen.push(places.map(place => if is_green(color_at(tab, place)) { "o" } else { "-" }).join(""))
+  }
+
+  expect seen == ["o-o", "oo-", "-o-"]
+}
+
 // With the sliders left alone, the first cave sounds C5 by then.
 test "the acid's strength and the drip rate decide which note is carved in fourteen seconds" {
   set_time_limit(10m)
