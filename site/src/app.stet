@@ -1,9 +1,10 @@
 // The page: the mountain fills the window, and everything else lies over it.
 import icons { Icon }
 import widgets/dialog
-import widgets/shortcuts { Command }
+import widgets/shortcuts
 import widgets/toasts
 import widgets/tooltips
+import ./keys { Action, commands }
 import ./loudspeaker { Loudspeaker, WebAudio }
 import ./session
 import ./speaker
@@ -12,36 +13,11 @@ import ./world { Settings }
 
 with Loudspeaker = WebAudio {}
 
-type Action =
-  | add_drip
-  | drip_left
-  | drip_right
-  | remove_drip
-  | clear_drips
-  | new_mountain
-  | sound
-  | help
-
-const commands: List<Command<Action>> = [
-  Command { id: :add_drip, label: "Add a drip", keys: "w" },
-  Command { id: :drip_left, label: "Move it left", keys: "a" },
-  Command { id: :drip_right, label: "Move it right", keys: "d" },
-  Command { id: :remove_drip, label: "Take it down", keys: "s" },
-  Command { id: :clear_drips, label: "Take down all drips", keys: "c" },
-  Command { id: :new_mountain, label: "New mountain", keys: "n" },
-  Command { id: :sound, label: "Sound on or off", keys: "m" },
-  Command { id: :help, label: "How to play", keys: "?" },
-]
-
 var shows_help = false
 
 fn run(chosen: Action) {
   match chosen {
-    :add_drip => session.ask(:drips(:add))
-    :drip_left => session.ask(:drips(:nudge(-4)))
-    :drip_right => session.ask(:drips(:nudge(4)))
-    :remove_drip => session.ask(:drips(:remove))
-    :clear_drips => session.ask(:drips(:clear))
+    :drips(gesture) => session.ask(:drips(gesture))
     :new_mountain => start_over()
     :sound => speaker.toggle()
     :help => @shows_help = true
@@ -80,7 +56,7 @@ view Page() {
       <Sliders/>
       <div class="tools">
         <SoundButton/>
-        <Tool id={:clear_drips} icon={icons.droplet_off}/>
+        <Tool id={:drips(:clear)} icon={icons.droplet_off}/>
         <Tool id={:new_mountain} icon={icons.mountain}/>
         <Tool id={:help} icon={icons.circle_question_mark}/>
       </div>

@@ -1,0 +1,16 @@
+// What each key does. Keys can put a drip in any cave, as the pointer can.
+import widgets/shortcuts { Command }
+import ./drips { Gesture }
+
+pub type Action = drips(Gesture) | new_mountain | sound | help
+
+pub const commands: List<Command<Action>> = [
+  Command { id: :drips(:add), label: "Add a drip", keys: "w" },
+  Command { id: :drips(:nudge(-4)), label: "Move it left", keys: "a" },
+  Command { id: :drips(:nudge(4)), label: "Move it right", keys: "d" },
+  Command { id: :drips(:remove), label: "Take it down", keys: "s" },
+  Command { id: :drips(:clear), label: "Take down all drips", keys: "c" },
+  Command { id: :new_mountain, label: "New mountain", keys: "n" },
+  Command { id: :sound, label: "Sound on or off", keys: "m" },
+  Command { id: :help, label: "How to play", keys: "?" },
+]
