@@ -2,7 +2,8 @@
 
 A striped mountain, sliced open and drawn by WebGPU. Acid creeps down its cracks, fizzes through the cream chalk and pools on the violet stone. When a cave breaks through to the hillside, mist streams in and it hums like a blown bottle, in rings of its note's color. The notes settle on D minor pentatonic, from D6 down to C1, and when a wall goes, two become one.
 
-- **Tap** to hang a drip, in the sky or inside a cave. Drag one to move it, or tap it to take it down. There can be six.
+- **Tap** to hang a drip, in the sky or inside a cave. Drag one to move it, or tap it to take it down. There can be six, and a seventh takes the place of the one that has been left alone the longest.
+- **Keys** do the same. W adds a drip, E chooses another, A and D move it across, R and F raise and lower it, and S takes it down. A drip that's against rock goes through to the next cave.
 - **Tap a note's name** to hold it. Crystal then keeps the acid off that cave's walls, until you tap it again.
 - **The sliders** set the acid's strength, the drip rate and the wind. With no wind there's no sound, once it has had a few seconds to die away.
 - Sound starts at your first tap on the picture, or with Listen. It stops while the tab is hidden or has lost its GPU. `?` lists the keys.

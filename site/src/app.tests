@@ -200,6 +200,13 @@ test "keys lower a drip into a cave, and take down one that isn't the newest" {
   }
 
   expect seen == ["o-o", "oo-", "-o-"]
+
+  // A ring marks the drip that the keys will move, until the pointer takes over.
+  marker = grid.center(east) + vec2(6.5, 0)
+  expect is_white(color_at(tab, marker))
+  tap(tab, vec2(270, 30))
+  look(tab)
+  expect not is_white(color_at(tab, marker)) and not is_white(color_at(tab, vec2(277, 30.5)))
 }
 
 // With the sliders left alone, the first cave sounds C5 by then.

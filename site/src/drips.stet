@@ -1,7 +1,7 @@
 // The drips that a person hangs over the mountain, or inside its caves.
 import shading { Vec2, clamp, vec2 }
 import ./acid { Drop, Motion, Strength }
-import ./grid { Cell }
+import ./grid { Cell, Side }
 import ./mountain { Mountain }
 
 pub const steps_per_second = 60
@@ -19,16 +19,21 @@ const clearance = 12
 // Drips stay this far from the grid's sides, where their acid would pile against nothing.
 const margin = 20
 
+// A key moves a drip this many cells.
+const stride = 4
+
 pub data Drip { cell: Cell }
 
 // A `press` picks up the nearest drip within reach, or else hangs a new one. A `tap` ends a press
-// that didn't move, and takes down a drip that was already there. The rest act on the latest drip.
+// that didn't move, and takes down a drip that was already there. The rest come from keys, and act
+// on the latest drip. `next` gives each drip its turn as that one.
 pub type Gesture =
   | press(at: Vec2, reach: F32)
   | drag(Vec2)
   | tap
   | add
-  | nudge(F32)
+  | next
+  | nudge(Side)
   | remove
   | clear
 
@@ -36,6 +41,7 @@ pub type Gesture =
 // whenever it reaches `steps_per_second`.
 pub type Drips {
   pub readonly all: List<Drip> = [],
+  pub readonly is_led_by_keys: Bool = false,
   is_latest_new: Bool = true,
   swelling: Int = 0,
   next_seed: u16 = 0,
@@ -47,12 +53,14 @@ pub fn Drips.new() -> Drips { Drips {} }
 
 pub fn Drips.follow(edit self, gesture: Gesture, land: Mountain) {
   latest = @all.last().map(drip => grid.center(drip.cell)) else vec2(grid.width / 2, 0)
+  @is_led_by_keys = gesture is :add | :next | :nudge(_) | :remove
   match gesture {
     :press(at, reach) => @press(land, at, reach)
     :drag(to) => @move_latest(hanging_place(land, to))
     :tap => if not @is_latest_new { _ = @all.pop() }
     :add => @hang(over_ground(land, shading.modulo(latest.x + 40, 260) + 78))
-    :nudge(across) => @move_latest(over_ground(land, latest.x + across))
+    :next => if not @all.is_empty() { @hang(@all.remove(0).cell) }
+    :nudge(side) => @move_latest(nudged(land, grid.cell_under(latest), side))
     :remove => _ = @all.pop()
     :clear => @all.clear()
   }
@@ -74,6 +82,25 @@ fn Drips.press(edit self, land: Mountain, at: Vec2, reach: F32) {
 
 fn Drips.move_latest(edit self, cell: Cell) {
   if @all.pop() is not none { @hang(cell) }
+}
+
+// In the sky, a drip follows the lie of the land. One that's already against rock goes through it,
+// if there's air beyond.
+fn nudged(land: Mountain, from: Cell, side: Side) -> Cell {
+  if land.is_sky(from) and side is :left | :right {
+    return over_ground(land, grid.center(from).x + (if side == :left { -stride } else { stride }))
+  }
+
+  var ahead: List<Cell> = [grid.beside(from, side)]
+  for k in 0..grid.width { ahead.push(grid.beside(ahead[k], side)) }
+  clear = ahead[..stride].find_where(cell => not land.is_air(cell)) else stride
+  to = if clear > 0 {
+    ahead[clear - 1]
+  } else {
+    ahead.first_where(cell => land.is_air(cell)) else from
+  }
+
+  hanging_place(land, grid.center(to))
 }
 
 // A drip hangs where it's put if that's air, and otherwise over the ground above.

@@ -39,9 +39,14 @@ test "a seventh drip takes the place of the first" {
 }
 
 test "keys add, move and remove drips" {
-  expect after([press(30, 9), :nudge(4), :add, :add, :remove])
+  expect after([press(30, 9), :nudge(:right), :add, :add, :remove])
     == [cell_at(34, 37), cell_at(152, 37)]
   expect after([:add, :add, :clear]) == []
+}
+
+test "keys move a drip along a cave, and out through its roof but not its floor" {
+  expect after([press(60, 80), :nudge(:left), :nudge(:below)]) == [cell_at(56, 80)]
+  expect after([press(60, 80), :nudge(:above), :nudge(:above)]) == [cell_at(60, 45)]
 }
 
 test "whatever a person does, no drip hangs in rock" (gestures: List<Gesture>) {

@@ -6,7 +6,7 @@ import shading {
   white,
 }
 import ./acid { Drop }
-import ./drips { Drip }
+import ./drips { Drips }
 import ./grid
 import ./scene { Scene, grid_camera, read_faded }
 
@@ -104,8 +104,12 @@ fn Droplet.color_at(self, uv: Vec2) -> Rgba {
 
 const drip_radius = 2.6
 
-pub fn draw_drips(edit pass: RenderPass, scene: Scene, drips: [Drip]) {
-  bulbs = gpu.Buffer.of(drips.map(drip => grid.center(drip.cell)))
+pub fn draw_drips(edit pass: RenderPass, scene: Scene, drips: Drips) {
+  if drips.is_led_by_keys and drips.all.last() is some(latest) {
+    draw_marker(edit pass, scene, grid.center(latest.cell))
+  }
+
+  bulbs = gpu.Buffer.of(drips.all.map(drip => grid.center(drip.cell)))
   pass.draw_quads(
     bulbs,
     :premultiplied,
@@ -113,6 +117,19 @@ pub fn draw_drips(edit pass: RenderPass, scene: Scene, drips: [Drip]) {
     (pixel, bulb) => {
       throb = 1 + sin(scene.time * 3 + bulb.x) * 0.04
       drip_color(scene, (pixel.position_2d() - bulb) / (drip_radius * throb))
+    },
+  )
+}
+
+// A white ring shows which drip the keys will move.
+fn draw_marker(edit pass: RenderPass, scene: Scene, at: Vec2) {
+  pass.draw_quads(
+    gpu.Buffer.of([at]),
+    :alpha,
+    center => Quad.square(center, drip_radius * 4),
+    (pixel, center) => {
+      gap = abs((pixel.position_2d() - center).length() - drip_radius * 2.5)
+      white.with_alpha(scene.coverage(0.6 - gap))
     },
   )
 }

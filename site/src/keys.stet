@@ -6,8 +6,11 @@ pub type Action = drips(Gesture) | new_mountain | sound | help
 
 pub const commands: List<Command<Action>> = [
   Command { id: :drips(:add), label: "Add a drip", keys: "w" },
-  Command { id: :drips(:nudge(-4)), label: "Move it left", keys: "a" },
-  Command { id: :drips(:nudge(4)), label: "Move it right", keys: "d" },
+  Command { id: :drips(:next), label: "Choose another drip", keys: "e" },
+  Command { id: :drips(:nudge(:left)), label: "Move it left", keys: "a" },
+  Command { id: :drips(:nudge(:right)), label: "Move it right", keys: "d" },
+  Command { id: :drips(:nudge(:above)), label: "Raise it", keys: "r" },
+  Command { id: :drips(:nudge(:below)), label: "Lower it, even into a cave", keys: "f" },
   Command { id: :drips(:remove), label: "Take it down", keys: "s" },
   Command { id: :drips(:clear), label: "Take down all drips", keys: "c" },
   Command { id: :new_mountain, label: "New mountain", keys: "n" },

@@ -51,7 +51,7 @@ pub fn Painter.draw(self, world: World, canvas: HTMLCanvasElement) {
     @cutaway.draw_face(edit pass, scene, solidity, light)
     droplets.draw(edit pass, scene, drops, wetness, solidity)
     rings.draw_bursts(edit pass, hums)
-    droplets.draw_drips(edit pass, scene, world.erosion.drips.all)
+    droplets.draw_drips(edit pass, scene, world.erosion.drips)
   })
 }
 
