@@ -20,3 +20,11 @@ test "a label holds the cave that it names, though that began far from its mouth
   expect place(choir.voices, Geology(1), vec2(960, 600)).map(label => label.id)
     == caves.by_id.keys()
 }
+
+// The controls cover the lowest 46 pixels there.
+test "the names of low caves stay clear of the controls, on a phone that's on its side" {
+  var caves = cliff(), choir = Choir()
+  for top in [170, 180, 190] { dig_room(edit caves, 1, top, 30, 1) }
+  _ = choir.step(caves, 1)
+  expect place(choir.voices, Geology(1), vec2(667, 300)).all(label => label.y + 13 <= 254)
+}
