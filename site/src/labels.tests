@@ -1,6 +1,7 @@
 import ./choir { Choir }
 import ./grid
 import ./helpers { cliff, dig_room }
+import ./survey { Shape }
 
 test "the labels of crowded caves stay apart, and on a phone's screen" {
   var caves = cliff(), choir = Choir()
@@ -27,4 +28,37 @@ test "the names of low caves stay clear of the controls, on a phone that's on it
   for top in [170, 180, 190] { dig_room(edit caves, 1, top, 30, 1) }
   _ = choir.step(caves, 1)
   expect place(choir.voices, Geology(1), vec2(667, 300)).all(label => label.y + 13 <= 254)
+}
+
+type Width = Int where 320 <= it <= 2000
+type Height = Int where 240 <= it <= 1200
+type ControlsHeight = Int where 40 <= it <= 120
+type Column = Int where 0 <= it < grid.width
+type Count = Int where 1 <= it <= choir.most_voices
+
+test "every voice has a name that can be tapped, in any window" (
+  width: Width,
+  height: Height,
+  controls_height: ControlsHeight,
+  crowds: List<(Column, Count)>,
+) {
+  rocks = Geology(1)
+  var voices = List<Voice>()
+  for (column, count) in crowds {
+    mouth = vec2(F32(column), rocks.skyline(F32(column)))
+    shape = Shape { route: [mouth; survey.route_size], reach: vec2(1, 1) }
+    for _ in 0..min(count, choir.most_voices - voices.size) {
+      voices.push(Voice { id: voices.size, pitch: 0, mouth: 0, shape, surveyed: shape })
+    }
+  }
+
+  controls_top = height - controls_height
+  labels = place(voices, rocks, vec2(F32(width), F32(height)))
+  expect labels.map(label => label.id) == voices.map(voice => voice.id)
+  for k, label in labels {
+    expect 24 <= label.x <= width - 24 and 14 <= label.y <= controls_top - 14
+    expect labels[..k].all(
+      other => (other.x - label.x).abs() >= 48 or (other.y - label.y).abs() >= 28
+    )
+  }
 }
