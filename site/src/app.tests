@@ -276,6 +276,18 @@ test "a held note stays where it is, in a cave that's lined with crystal" {
   expect not tab.is_visible("Hold D5")
 }
 
+test "the notes' names stay above the controls, however short the window is" {
+  set_time_limit(10m)
+  tab = open_mountain()
+  tab.type("Acid strength", "10")
+  tab.type("Drip rate", "120")
+  wait(130s)  // By now, a cave has opened near the mountain's foot.
+  tab.resize(600, 160)
+  wait(200ms)
+  (names, controls) = (tab.bounding_boxes(css(".note")), tab.bounding_box(css("footer")))
+  expect names.size == 6 and not names.any(name => name.overlaps(controls))
+}
+
 test "the first touch turns the sound on, but a later one doesn't undo Mute" {
   set_time_limit(10m)
   tab = open_mountain()

@@ -15,14 +15,14 @@ const room = vec2(48, 28)
 // `x` and `y` are its center, in pixels.
 pub data Label { key id: CaveId, name: Text, hue: Int, x: Int, y: Int }
 
-pub fn place(voices: [Voice], rocks: Geology, window_size: Vec2) -> List<Label> {
+// The controls cover the window from `controls_top` down.
+pub fn place(voices: [Voice], rocks: Geology, window_size: Vec2, controls_top: F32) -> List<Label> {
   camera = scene.camera_for(window_size.x / window_size.y)
   var labels = List<Label>()
   for voice in voices.sorted_by(voice => voice.id) {
     mouth = voice.shape.mouth()
     wanted = (mouth + rocks.outward(mouth.x) * cells_from_mouth - camera.top_left) / camera.size
-    var at = (wanted * window_size).min(window_size - room / 2).max(room / 2)
-    while labels.any(other => other.overlaps(at)) { at.y += 2 }
+    at = free_place(wanted * window_size, labels, vec2(window_size.x, controls_top))
     labels.push(Label {
       id: voice.id,
       name: scale.name(voice.pitch),
@@ -33,6 +33,29 @@ pub fn place(voices: [Voice], rocks: Geology, window_size: Vec2) -> List<Label> 
   }
 
   labels
+}
+
+// A crowded label moves down if it can, or else up, or else aside. It overlaps another only if the
+// area is full.
+fn free_place(wanted: Vec2, others: [Label], area: Vec2) -> Vec2 {
+  (least, most) = (room / 2, area - room / 2)
+  home = wanted.min(most).max(least)
+  var columns: List<F32> = [home.x], rows: List<F32> = [home.y]
+  for other in others {
+    columns.extend([F32(other.x) - room.x, F32(other.x) + room.x])
+    rows.extend([F32(other.y) - room.y, F32(other.y) + room.y])
+  }
+
+  columns.sort_by(x => (x - home.x).abs())
+  rows.sort_by(y => (y < home.y, (y - home.y).abs()))
+  for x in columns {
+    for y in rows {
+      at = vec2(x, y).min(most).max(least)
+      if not others.any(other => other.overlaps(at)) { return at }
+    }
+  }
+
+  home
 }
 
 fn Label.overlaps(self, at: Vec2) -> Bool {

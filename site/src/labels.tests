@@ -7,7 +7,7 @@ test "the labels of crowded caves stay apart, and on a phone's screen" {
   var caves = cliff(), choir = Choir()
   for k in 0..3 { dig_room(edit caves, 1, 100 + k * 2, 100 + k * 100, 1) }
   _ = choir.step(caves, 1)
-  labels = place(choir.voices, Geology(1), vec2(390, 800))
+  labels = place(choir.voices, Geology(1), vec2(390, 800), 690)
   expect labels.map(label => label.name) == ["D5", "A4", "G4"]
   expect labels.map(label => label.hue) == [350, 222, 178]
   expect labels.all(label => label.x == 24)
@@ -18,7 +18,7 @@ test "a label holds the cave that it names, though that began far from its mouth
   var caves = cliff(), choir = Choir()
   for x in reverse 1..=100 { caves.dig(grid.cell_at(x, 50)) }
   _ = choir.step(caves, 1)
-  expect place(choir.voices, Geology(1), vec2(960, 600)).map(label => label.id)
+  expect place(choir.voices, Geology(1), vec2(960, 600), 546).map(label => label.id)
     == caves.by_id.keys()
 }
 
@@ -27,7 +27,7 @@ test "the names of low caves stay clear of the controls, on a phone that's on it
   var caves = cliff(), choir = Choir()
   for top in [170, 180, 190] { dig_room(edit caves, 1, top, 30, 1) }
   _ = choir.step(caves, 1)
-  expect place(choir.voices, Geology(1), vec2(667, 300)).all(label => label.y + 13 <= 254)
+  expect place(choir.voices, Geology(1), vec2(667, 300), 254).all(label => label.y + 13 <= 254)
 }
 
 type Width = Int where 320 <= it <= 2000
@@ -36,7 +36,7 @@ type ControlsHeight = Int where 40 <= it <= 120
 type Column = Int where 0 <= it < grid.width
 type Count = Int where 1 <= it <= choir.most_voices
 
-test "every voice has a name that can be tapped, in any window" (
+test "every voice has a name near its cave that can be tapped, in any window" (
   width: Width,
   height: Height,
   controls_height: ControlsHeight,
@@ -52,13 +52,18 @@ test "every voice has a name that can be tapped, in any window" (
     }
   }
 
-  controls_top = height - controls_height
-  labels = place(voices, rocks, vec2(F32(width), F32(height)))
+  (window_size, controls_top) = (vec2(F32(width), F32(height)), height - controls_height)
+  labels = place(voices, rocks, window_size, F32(controls_top))
   expect labels.map(label => label.id) == voices.map(voice => voice.id)
   for k, label in labels {
     expect 24 <= label.x <= width - 24 and 14 <= label.y <= controls_top - 14
     expect labels[..k].all(
       other => (other.x - label.x).abs() >= 48 or (other.y - label.y).abs() >= 28
     )
+
+    // Each earlier label can block only 56 pixels of this one's column.
+    alone = place([voices[k]], rocks, window_size, F32(controls_top))[0]
+    expect (label.y - alone.y).abs() <= 56 * k
+    expect label.x == alone.x or 56 * k + 28 > controls_top
   }
 }

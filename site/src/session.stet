@@ -2,6 +2,7 @@
 import browser
 import gpu
 import graphics
+import page
 import shading { vec2 }
 import widgets/toasts
 import ./caves { CaveId }
@@ -82,7 +83,8 @@ fn publish(world: World, canvas: HTMLCanvasElement) {
   window_size = vec2(F32(max(canvas.client_width, 1)), F32(max(canvas.client_height, 1)))
   @voices = world.choir.voices
   @held = world.erosion.land.held
-  @notes = labels.place(@voices, world.rocks, window_size)
+  controls = page.rect("footer") else panic("the page has controls")
+  @notes = labels.place(@voices, world.rocks, window_size, F32(controls.y))
 }
 
 fn draw(world: World, canvas: HTMLCanvasElement) {
