@@ -253,6 +253,20 @@ test "the caves outlast the loss of the GPU, and go only when a new mountain is 
   expect share(tab, cave, color => is_dark(color) or is_green(color)) < 0.3
 }
 
+test "a mountain that's left while the GPU is gone takes its notes with it" {
+  set_time_limit(10m)
+  tab = open_mountain()
+  wait(10.6s)
+  tab.lose_gpu(missing_for: 1m)
+  wait(200ms)
+  expect tab.is_visible("Hold D5")
+
+  tab.click("New mountain")
+  tab.click("Leave it")
+  wait(200ms)
+  expect not tab.is_visible("Hold D5")
+}
+
 test "a held note stays where it is, in a cave that's lined with crystal" {
   set_time_limit(10m)
   erosion = twin(11)
