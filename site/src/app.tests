@@ -267,6 +267,28 @@ test "a mountain that's left while the GPU is gone takes its notes with it" {
   expect not tab.is_visible("Hold D5")
 }
 
+// All that the page says once these have been clicked, and how many notes it shows as held.
+fn shown_after(clicks: Str, has_gpu: Bool) -> (List<Text>, Int) {
+  tab = open_mountain()
+  wait(12.4s)
+  if not has_gpu { tab.lose_gpu(missing_for: 1m) }
+  for label in clicks.split(',') {
+    wait(200ms)
+    tab.click(label)
+  }
+
+  wait(200ms)
+  shown = (tab.texts(css(".note, header p")), tab.count(css(".note[aria-pressed=true]")))
+  tab.close()
+  shown
+}
+
+test "the page answers an order in the same way, with its GPU or without" {
+  set_time_limit(10m)
+  clicks = each("Hold C5", "Hold C5,Hold C5", "Take down all drips", "New mountain,Leave it")
+  expect shown_after(clicks, true) == shown_after(clicks, false)
+}
+
 test "a held note stays where it is, in a cave that's lined with crystal" {
   set_time_limit(10m)
   erosion = twin(11)
