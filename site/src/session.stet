@@ -52,15 +52,15 @@ pub fn play(canvas: HTMLCanvasElement) {
     unspent = min(unspent + (now - last_frame) / 1000.0, 6.25 * step_seconds)
     last_frame = now
     for order in replace(edit @orders, []) { obey(edit world, order) }
-    if @has_gpu != true { continue }
 
-    while unspent >= step_seconds {
+    // Without a GPU the world stands still, but the page goes on showing what orders do to it.
+    while @has_gpu == true and unspent >= step_seconds {
       for merger in world.step(@settings) { announce(merger) }
       unspent -= step_seconds
     }
 
     publish(world, canvas)
-    draw(world, canvas)
+    if @has_gpu == true { draw(world, canvas) }
   }
 }
 
