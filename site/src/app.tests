@@ -163,6 +163,22 @@ test "a tap hangs a drip, a drag moves it, and another tap takes it down" {
   expect not is_green(color_at(tab, second + beside_glint))
 }
 
+test "only the main button hangs a drip" {
+  set_time_limit(10m)
+  over_middle = grid.center(drips.over_ground(twin(0).land, grid.width / 2)) + vec2(1, 1)
+  tab = open_mountain()
+  tab.type("Drip rate", "0")
+  tab.press("c")
+  var seen = ""
+  for is_main in [false, true, false] {
+    if is_main { tab.click(css("canvas")) } else { tab.right_click(css("canvas")) }
+    look(tab)
+    seen.add(if is_green(color_at(tab, over_middle)) { "o" } else { "-" })
+  }
+
+  expect seen == "-oo"
+}
+
 test "keys add a drip, move it either way and take it down" {
   set_time_limit(10m)
   land = twin(0).land
