@@ -11,6 +11,9 @@ import ./speaker
 // A press this many pixels from a drip picks it up.
 const finger_pixels = 20
 
+// A finger and a pen count as this button too.
+const main_button = 0
+
 // Where the pointer is, and how far it reaches, in cells.
 fn locate(event: PointerEvent) -> (Vec2, F32) {
   size = vec2(F32(max(event.width, 1.0)), F32(max(event.height, 1.0)))
@@ -23,6 +26,7 @@ pub view Stage() {
   var pointers = gestures.Pointers()
 
   fn press(event: PointerEvent) {
+    if event.button != main_button { return }
     @pointers.press(event)
     (at, reach) = locate(event)
     if @pointers.count() == 1 { session.ask(:drips(:press(at, reach))) }
