@@ -360,6 +360,15 @@ test "the help lists the keys" {
   expect not tab.is_visible("Add a drip")
 }
 
+test "the help opens at its beginning, in a window of any height" {
+  set_time_limit(10m)
+  tab = open_tab("/")
+  tab.resize(667, each(300, 600, 1000))
+  tab.click("How to play")
+  wait(1s)
+  expect tab.bounding_box(css("h2")).y > tab.bounding_box(css("dialog")).y
+}
+
 test "a browser with no GPU is told so" {
   expect open_tab("/").is_visible("This page needs a browser that has WebGPU.")
 }
