@@ -129,7 +129,7 @@ view SoundButton() {
 
 view Help() {
   <dialog.Dialog aria-label="How to play" on.close={@shows_help = false}>
-    <h2>"How to play"</h2>
+    <h2 tabindex="-1" autofocus>"How to play"</h2>
     <p>
       "Acid creeps down the cracks, fizzes through the cream chalk and pools on the violet stone."
     </p>
