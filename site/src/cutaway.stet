@@ -8,7 +8,7 @@ import shading {
 import ./cracks { Cracks, Segment }
 import ./geology { Geology, bedrock_top, chalk_thickness, cycle_thickness, quartzite_thickness }
 import ./grid
-import ./mountain { Mountain }
+import ./mountain { Mountain, Rock }
 import ./scene { Scene, grid_uv, read_faded, render_grid }
 
 const cream = srgb(0xf1dfb8)
@@ -32,24 +32,29 @@ pub fn Cutaway.new(rocks: Geology, land: Mountain, cracks: Cracks) -> Cutaway {
   Cutaway { rocks, ground: gpu.Buffer.of(ground), cracks: gpu.Buffer.of(cracks.segments) }
 }
 
-// A slightly blurred picture of how much rock each cell has left. The sky is left out of the blur,
-// since the skyline is cut afterward by its formula.
 pub fn Cutaway.render_solidity(self, edit frame: Frame, land: Mountain) -> Texture {
   rock = gpu.Buffer.of(land.rock)
-  render_grid(edit frame, pixel => {
-    var total: F32 = 0.001, weights: F32 = 0.001
-    for down in -1..=1 {
-      for across in -1..=1 {
-        cell = grid.cell_under(vec2(pixel.x + F32(across), pixel.y + F32(down)))
-        weight = @ground.items()[cell] * (2 - abs(F32(across))) * (2 - abs(F32(down)))
-        left = F32(rock.items()[cell]) / mountain.solid
-        if left > 0 { total += weight * mix(0.62, 1, left) }
-        weights += weight
-      }
-    }
+  render_grid(
+    edit frame,
+    pixel => gray(solidity_at(rock.items(), @ground.items(), vec2(pixel.x, pixel.y))).opaque(),
+  )
+}
 
-    gray(total / weights).opaque()
-  })
+// How much rock the cell at a place has left, slightly blurred. The sky is left out of the blur,
+// since the skyline is cut afterward by its formula.
+fn solidity_at(rock: [Rock], ground: [F32], at: Vec2) -> F32 {
+  var total: F32 = 0.001, weights: F32 = 0.001
+  for down in -1..=1 {
+    for across in -1..=1 {
+      cell = grid.cell_under(at + vec2(F32(across), F32(down)))
+      weight = ground[cell] * (2 - abs(F32(across))) * (2 - abs(F32(down)))
+      left = F32(rock[cell]) / mountain.solid
+      if left > 0 { total += weight * mix(0.62, 1, left) }
+      weights += weight
+    }
+  }
+
+  total / weights
 }
 
 // How much of a pixel under the skyline is rock.
