@@ -40,3 +40,42 @@ test "a slanting wall is drawn for as long as it stands" {
 
   expect section.at(25, 25) > edge_solidity
 }
+
+// These are for a patch of four cells by four.
+type SkyDepth = Int where 0 <= it <= 2
+type Remains = Rock?
+
+test "rock and air are drawn where they are, and air joins up only along an edge" (
+  skyline: [SkyDepth; 4],
+  patch: [Remains; 16],
+) {
+  var section = cliff()
+  for k, remains in patch {
+    cell = cell_at(20 + k % 4, 20 + k / 4)
+    is_sky = k / 4 < skyline[k % 4]
+    section.rock[cell] = if is_sky { 0 } else { remains else 0 }
+    if is_sky { section.ground[cell] = 0 }
+  }
+
+  for k in 0..16 {
+    (x, y) = (20 + k % 4, 20 + k / 4)
+    cell = cell_at(x, y)
+    if section.rock[cell] > 0 { expect section.at(x, y) > edge_solidity }
+
+    // A cave's cell is drawn as air, and so is any sky that it opens onto.
+    if section.rock[cell] == 0 and section.ground[cell] == 1 {
+      for air in (grid.neighbors(cell)[..] + [cell]).filter(other => section.rock[other] == 0) {
+        expect section.at(grid.column(air), grid.row(air)) < edge_solidity
+      }
+    }
+
+    // Where two cells of air meet only at a corner, the corner is rock.
+    square = [(x, y), (x + 1, y), (x, y + 1), (x + 1, y + 1)]
+    is_air = square.map(((column, row)) => section.rock[cell_at(column, row)] == 0)
+    if is_air[..] is [true, false, false, true] | [false, true, true, false] {
+      var corner: F32 = 0
+      for (column, row) in square { corner += section.at(column, row) / 4 }
+      expect corner > edge_solidity
+    }
+  }
+}
