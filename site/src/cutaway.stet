@@ -20,9 +20,11 @@ const cave_dark = srgb(0x171029)
 const ice = srgb(0xd2ecff)
 const rind = srgb(0x5a4258)
 
-// The rock's edge is drawn where its solidity falls to this. It's low, so that a wall which is one
-// cell thick shows for as long as it stands.
+// The rock's edge is drawn where its solidity falls to this. It's nearer to air's than to rock's,
+// so that two cells of rock which meet at a corner are drawn as one wall.
 const edge_solidity = 0.29
+const thickest_air = 0.18
+const faintest_rock = 0.46
 
 // The parts of a mountain that never change. `ground` is 1.0 under the skyline, and 0.0 above it.
 pub type Cutaway { rocks: Geology, ground: gpu.Buffer<F32>, cracks: gpu.Buffer<Segment> }
@@ -54,7 +56,12 @@ fn solidity_at(rock: [Rock], ground: [F32], at: Vec2) -> F32 {
     }
   }
 
-  total / weights
+  // The blur may round a wall off, but never rubs one out or closes a way that the wind can take.
+  here = grid.cell_under(at)
+  if rock[here] > 0 { return max(total / weights, faintest_rock) }
+  is_airway =
+    ground[here] > 0 or grid.neighbors(here).any(other => ground[other] > 0 and rock[other] == 0)
+  if is_airway { min(total / weights, thickest_air) } else { total / weights }
 }
 
 // How much of a pixel under the skyline is rock.
