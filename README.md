@@ -23,8 +23,8 @@ The mountain is a grid of cells. A cave is made of cells that have no rock left,
 
 The claims in world.stet are about a whole step, as the page takes it. Nothing but a step changes a world's rock, caves or drops.
 
-- **Rock disappears only where acid touches it.** A cell loses rock only if a biting drop was in it or beside it, and no cell gains any. No drop bites from the sky (erosion.stet).
-  - Acid that never bit would meet this too, so carving is only tested. So are how drops move, and where they're drawn.
+- **Rock disappears only where acid touches it.** A cell loses rock only if a biting drop was in it or beside it, and no cell gains any. No drop bites from the sky, moves into uncracked rock, or goes more than two rows or columns in a step (erosion.stet).
+  - Acid that never bit would meet this too, so carving is only tested. So are which way a drop goes, and where it's drawn.
 - **Each drop fades as it's spent.** Biting costs the drops exactly as much as the rock loses, and it's the one that bites that pays (acid.stet). Every drop also weakens at every step, and just the spent ones go. The only new drops are whole ones at the drips. They have the chosen strength, and come at the chosen rate unless that would make more than 7,000.
   - This is about a drop's acid. That it looks fainter, and that the sliders reach the step, are only tested.
 - **A chamber's note always deepens as it grows.** A cave is all the hollow cells that are connected to each other, and no others, and its size is their number (caves.stet). No step shrinks or closes a cave, and even one more cell gives a lower pitch. That may be by only a millionth of a semitone, since a note rests on the scale between slides. But any voice whose cave grows by a third falls by at least 1.9 semitones, however small or large it was (choir.stet). No cave of up to 50,000 cells is more than a tenth of a semitone below C1, which is 33 Hz (scale.stet).
@@ -36,7 +36,7 @@ The claims in world.stet are about a whole step, as the page takes it. Nothing b
 
 ### What's only tested
 
-- Drops do creep, fizz, pool and carve, stay out of uncracked rock, and are gone within 25 seconds.
+- Drops do creep, fizz, pool and carve, and are gone within 25 seconds.
 - The synthesizer plays a voice's frequency, with breath, and follows it as its cave grows or joins another. It gives exact silence for a sealed cave, and for an open one that no wind has blown.
 - The page plays the note that it shows after Listen. It plays nothing after Mute, with no wind, while hidden or without a GPU. These tests hear each chord at the Loudspeaker port (speaker.tests).
 - Chromium's own audio output is silent while the caves are sealed, sounds the first cave's note, and obeys Mute and Listen (test/listen.py). No test judges whether it sounds good.

@@ -68,6 +68,7 @@ pub fn corrode(edit land: Mountain, edit drops: [Drop]) {
   claim have_paid(old drops, drops, (old land).total_rock() - land.total_rock())
   claim caves.has_only_grown(old land.caves, land.caves)
   claim mountain.keeps_held_caves(old land, land)
+  claim every k, drop in old drops { drops[k].cell == drop.cell }
 
   for edit drop in drops { drop.bite(edit land) }
 }

@@ -27,6 +27,7 @@ pub fn Erosion.toggle_hold(edit self, id: caves.CaveId) { @land.toggle_hold(id) 
 
 pub fn Erosion.step(edit self, rate: Rate, strength: Strength) {
   claim only_acid_took_rock(old self, self)
+  claim no_drop_jumped(old self, self, strength)
   claim caves.has_only_grown(old @land.caves, @land.caves)
   claim mountain.keeps_held_caves(old @land, @land)
   claim accounts_for_drops(old self, self, rate, strength)
@@ -45,6 +46,16 @@ pub spec fn only_acid_took_rock(earlier: Erosion, later: Erosion) -> Bool {
   every cell: Cell {
     (had, has) = (earlier.land.rock[cell], later.land.rock[cell])
     has == had or (has < had and acid.is_touched(cell, earlier.drops))
+  }
+}
+
+// Each drop is a new one, or has come from close by, and not into uncracked rock.
+pub spec fn no_drop_jumped(earlier: Erosion, later: Erosion, strength: Strength) -> Bool {
+  every drop in later.drops {
+    later.drips.has_just_dripped(drop, strength) or any was in earlier.drops {
+      drop.is_same_as(was)
+        and flow.is_fair_move(later.land, earlier.flow.cracks, was.cell, drop.cell, 2)
+    }
   }
 }
 

@@ -39,13 +39,21 @@ pub fn Flow.step(edit self, land: Mountain, edit drops: [Drop]) {
   // Moving a drop never refreshes it.
   claim acid.have_only_moved(old drops, drops)
   claim acid.none_bite_from_outside(drops, land)
+  claim every k, drop in old drops { is_fair_move(land, old @cracks, drop.cell, drops[k].cell, 2) }
 
   for drop in drops { @crowd[drop.cell] += 1 }
   for edit drop in drops { @move(land, edit drop) }
   for drop in drops { @crowd[drop.cell] = 0 }
 }
 
+// A drop goes no more than `reach` rows and columns, and never into uncracked rock.
+pub spec fn is_fair_move(land: Mountain, cracks: Cracks, from: Cell, to: Cell, reach: Int) -> Bool {
+  grid.is_within(from, to, reach) and (to == from or land.rock[to] == 0 or cracks.is_cracked[to])
+}
+
 fn Flow.move(edit self, land: Mountain, edit drop: Drop) {
+  claim is_fair_move(land, old @cracks, old drop.cell, drop.cell, 2)
+
   drop.aim = :nothing
   drop.motion.lag *= 0.86
   if not land.is_air(drop.cell) {
@@ -69,6 +77,8 @@ fn is_inert(land: Mountain, cell: Cell) -> Bool {
 
 // Returns whether the drop went in.
 fn Flow.enter_crack(edit self, land: Mountain, edit drop: Drop, chance: F32) -> Bool {
+  claim is_fair_move(land, old @cracks, old drop.cell, drop.cell, 1)
+
   if not @dice.chance(chance) { return false }
   crack =
     @way_down(drop.cell, cell => not land.is_air(cell) and @has_room(land, cell)) else return false
@@ -77,6 +87,8 @@ fn Flow.enter_crack(edit self, land: Mountain, edit drop: Drop, chance: F32) -> 
 }
 
 fn Flow.fly(edit self, land: Mountain, edit drop: Drop) {
+  claim is_fair_move(land, old @cracks, old drop.cell, drop.cell, 2)
+
   drop.motion.velocity.y = min(drop.motion.velocity.y + gravity, 1)
   drop.motion.offset += drop.motion.velocity
   if abs(drop.motion.offset.x) > 0.5 { @move_across(land, edit drop) }
@@ -116,6 +128,8 @@ fn is_beside_chalk(land: Mountain, cell: Cell) -> Bool {
 }
 
 fn Flow.move_across(edit self, land: Mountain, edit drop: Drop) {
+  claim is_fair_move(land, old @cracks, old drop.cell, drop.cell, 1)
+
   way = shading.sign(drop.motion.offset.x)
   next = grid.beside(drop.cell, if way < 0 { :left } else { :right })
   if @can_fly_to(land, drop, next) {
@@ -129,6 +143,8 @@ fn Flow.move_across(edit self, land: Mountain, edit drop: Drop) {
 }
 
 fn Flow.move_up_or_down(edit self, land: Mountain, edit drop: Drop) {
+  claim is_fair_move(land, old @cracks, old drop.cell, drop.cell, 1)
+
   way = shading.sign(drop.motion.offset.y)
   next = grid.beside(drop.cell, if way < 0 { :above } else { :below })
   if @can_fly_to(land, drop, next) {
@@ -157,6 +173,8 @@ fn Flow.settle(edit self, land: Mountain, edit drop: Drop) {
 
 // A drop in a crack goes down it, and eats the rock only where the crack ends.
 fn Flow.creep(edit self, land: Mountain, edit drop: Drop) {
+  claim is_fair_move(land, old @cracks, old drop.cell, drop.cell, 1)
+
   is_passable = [-1, 0, 1].any(across => @is_passable(land, grid.shifted(drop.cell, across, 1)))
   if not is_passable {
     drop.aim = :within
@@ -168,9 +186,11 @@ fn Flow.creep(edit self, land: Mountain, edit drop: Drop) {
 
 // One of the three cells below that suits. The order changes with the crowd, so that where a crack
 // forks, both branches get some drops.
-fn Flow.way_down(self, cell: Cell, suits: fn(Cell) -> Bool) -> Cell? {
+fn Flow.way_down(self, cell: Cell, suits: pure fn(Cell) -> Bool) -> Cell? {
+  claim if result is some(below) { suits(below) and grid.is_within(cell, below, 1) }
+
   for k in 0..3 {
-    below = grid.shifted(cell, (k + @crowd[cell]) % 3 - 1, 1)
+    below = grid.shifted(cell, (k + @crowd[cell]).floor_mod(3) - 1, 1)
     if suits(below) { return below }
   }
 

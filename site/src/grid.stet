@@ -48,6 +48,10 @@ pub fn touches(a: Cell, b: Cell) -> Bool {
   (column(a) - column(b)).abs() + (row(a) - row(b)).abs() <= 1
 }
 
+pub spec fn is_within(a: Cell, b: Cell, reach: Int) -> Bool {
+  (column(a) - column(b)).abs() <= reach and (row(a) - row(b)).abs() <= reach
+}
+
 expect beside(cell_at(5, 5), :above) == cell_at(5, 4)
 expect beside(cell_at(5, 5), :right) == cell_at(6, 5)
 expect not touches(cell_at(width - 1, 0), cell_at(0, 1))

@@ -65,6 +65,7 @@ pub fn World.toggle_hold(edit self, id: CaveId) {
 pub fn World.step(edit self, settings: Settings) -> List<Merger> {
   // Rock disappears only where acid touches it.
   claim erosion.only_acid_took_rock(old @erosion, @erosion)
+  claim erosion.no_drop_jumped(old @erosion, @erosion, settings.strength)
 
   // Each drop fades as it's spent, and new ones come at the chosen rate and strength.
   claim erosion.accounts_for_drops(old @erosion, @erosion, settings.rate, settings.strength)
