@@ -15,6 +15,14 @@ To run it:
     stet test              # runs the tests, of which the page's need Chromium
     stet test --scripts    # also listens to the built site, which needs Python too
 
+## Open questions
+
+- **Should a mountain outlast a reload?** Nothing is saved, so reloading or closing the tab loses its caves with no warning. The page could save them, or ask first.
+- **Should a note be heard to deepen between the notes of the scale?** It rests in tune until its cave has grown by up to a third. So a large cave can swallow a small one and keep its note. A steady glide would always be heard, but would seldom be in tune.
+- **Is 7,000 drops enough?** The drips wait when there are that many. At the highest rate, the first three drips give about nine tenths of what the slider asks for, and six give about half. More drops would slow each step.
+- **Is 16 voices enough?** With more open caves, the smallest lose their sound and their names, and a held one can't be let go until it has a voice again. Holding each cave as it opened gave at most 13.
+- **Should a dent hum, and should a flooded cave?** An open cave of under 24 cells is silent. One that's full of acid sounds as if it were dry, since otherwise its note would rise as it filled.
+
 ## The rules
 
 The mountain is a grid of cells. A cave is made of cells that have no rock left, and is open if one of them shares an edge with the sky. Cracks carry acid, but are too fine for the wind, so they neither open a cave nor join two. A cave's size includes any part that's flooded. Acid doesn't bite from outside, so it has to find a crack or a mouth.
@@ -41,6 +49,9 @@ The claims in world.stet are about a whole step, as the page takes it. Nothing b
 - The page plays the note that it shows after Listen. It plays nothing after Mute, with no wind, while hidden or without a GPU. These tests hear each chord at the Loudspeaker port (speaker.tests).
 - Chromium's own audio output is silent while the caves are sealed, sounds the first cave's note, and obeys Mute and Listen (test/listen.py). No test judges whether it sounds good.
 - A drop is drawn dimmer and smaller as it's spent, which is tested on its shader's functions. A pool's fading is tested in the picture.
+- The rock is drawn open wherever the wind can pass, and whole wherever it can't. That's tested on its shader's function too.
+- A tap takes down only the nearest drip under the finger, and keys can take any drip into any cave that's four cells wide.
+- Each note's name stays above the controls and has a place of its own. The names follow Hold and New mountain even while the GPU is gone.
 - The picture shows the stone, caves, acid, rings, mist and crystal where the rules have them, and the sliders, keys and pointer work.
 
 The page's tests all use the first mountain, so a change to the flow or the geology can move their times and notes.
@@ -59,6 +70,6 @@ It's all in site/src.
 | A new mountain | geology.stet | cracks, dice |
 | The voices | world.stet | choir, survey, synth, echo |
 | The picture | painter.stet | scene, sky, hillside, cutaway, droplets, lighting, rings, mist |
-| The page | app.stet | session, stage, labels, speaker, loudspeaker |
+| The page | app.stet | session, stage, keys, labels, speaker, loudspeaker |
 
 The rules run on the CPU, with rock, acid and pitch in whole numbers. The page uses Stet's look, icons, dialog, toasts, tooltips, shortcuts and gestures. Its sliders are the browser's own, since each has one thumb.
