@@ -35,12 +35,12 @@ pub type Choir { pub readonly voices: List<Voice> = [], steps: Int = 0 }
 pub fn Choir.new() -> Choir { Choir {} }
 
 // `wind` goes from 0.0 to 1.0.
-pub fn Choir.step(edit self, caves: Caves, wind: F32) -> List<Merger> {
+pub fn Choir.step(edit self, caves: Caves, wind: F32, held: [CaveId] = []) -> List<Merger> {
   claim are_in_tune(@voices, caves) and leave_none_out(@voices, caves)
 
   mergers = @mergers(caves)
   @animate(caves, wind)
-  @voices = recruit(caves, @voices)
+  @voices = recruit(caves, held, @voices)
   mergers
 }
 
@@ -111,7 +111,7 @@ fn Choir.animate(edit self, caves: Caves, wind: F32) {
 }
 
 // A voice for each cave that can be heard. One that was already sounding carries on.
-fn recruit(caves: Caves, sounding: [Voice]) -> List<Voice> {
+fn recruit(caves: Caves, _held: [CaveId], sounding: [Voice]) -> List<Voice> {
   claim are_in_tune(result, caves) and leave_none_out(result, caves)
 
   var voices = List<Voice>()

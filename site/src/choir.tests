@@ -41,6 +41,34 @@ test "of too many caves, the largest are heard" {
   expect choir.voices.map(voice => voice.pitch) == List.filled_by(16, k => scale.pitch(49 - k))
 }
 
+fn named(name: Text, count: Size) -> List<Text> { List.filled(count, name) }
+
+test "a held cave keeps its voice when a larger one opens, until it's let go" {
+  var caves = cliff(), choir = Choir()
+  for k in 0..15 { dig_room(edit caves, 1, k * 2, 40, 1) }
+  dig_room(edit caves, 1, 30, 30, 1)
+  held = [grid.cell_at(1, 30)]
+  _ = choir.step(caves, 1, held)
+  dig_room(edit caves, 1, 32, 60, 1)
+  _ = choir.step(caves, 1, held)
+  expect notes(choir).sorted() == named("C6", 14) + ["D6", "G5"]
+
+  _ = choir.step(caves, 1)
+  expect notes(choir).sorted() == named("C6", 15) + ["G5"]
+}
+
+test "with 16 caves held, a newly opened one waits until one is let go" {
+  var caves = cliff(), choir = Choir()
+  for k in 0..16 { dig_room(edit caves, 1, k * 2, 40, 1) }
+  held = caves.by_id.keys()
+  dig_room(edit caves, 1, 32, 60, 1)
+  _ = choir.step(caves, 1, held)
+  expect notes(choir) == named("C6", 16)
+
+  _ = choir.step(caves, 1, held[1..])
+  expect notes(choir).sorted() == named("C6", 15) + ["G5"]
+}
+
 test "a cave is first heard at 24 cells" {
   var caves = cliff(), choir = Choir()
   dig_room(edit caves, 1, 10, 23, 1)

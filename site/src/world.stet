@@ -86,7 +86,7 @@ pub fn World.step(edit self, settings: Settings) -> List<Merger> {
   @wind = shading.mix(@wind, F32(settings.wind) / 100, 0.05)
   @drift += F64(@wind) * gale_speed * step_seconds
   @erosion.step(settings.rate, settings.strength)
-  @choir.step(@erosion.land.caves, @wind)
+  @choir.step(@erosion.land.caves, @wind, @erosion.land.held)
 }
 
 // No voice comes from a pocket that's sealed in. This goes by the rock itself, and not by the
