@@ -77,7 +77,7 @@ pub spec fn leave_none_out(voices: [Voice], caves: Caves) -> Bool {
   }
 }
 
-spec fn has_voice(voices: [Voice], id: CaveId) -> Bool {
+pub spec fn has_voice(voices: [Voice], id: CaveId) -> Bool {
   any voice in voices { voice.id == id }
 }
 

@@ -33,6 +33,8 @@ pub type World {
   // Whenever the world is drawn or heard, its voices are those of its open caves.
   claim choir.are_in_tune(@choir.voices, @erosion.land.caves)
   claim choir.leave_none_out(@choir.voices, @erosion.land.caves)
+  // Whatever is held has a voice, and so a name by which to let it go.
+  claim every id in @erosion.land.held { choir.has_voice(@choir.voices, id) }
   // Only a step changes the rock, the caves or the drops, so its claims cover the world's life.
   claim every method except [step] {
     @erosion.land.rock == old @erosion.land.rock
