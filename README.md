@@ -20,12 +20,13 @@ To run it:
 - **Should a mountain outlast a reload?** Nothing is saved, so reloading or closing the tab loses its caves with no warning. The page could save them, or ask first.
 - **Should a note be heard to deepen between the notes of the scale?** It rests in tune until its cave has grown by up to a third. So a large cave can swallow a small one and keep its note. A steady glide would always be heard, but would seldom be in tune.
 - **Is 7,000 drops enough?** The drips wait when there are that many. At the highest rate, the first three drips give about nine tenths of what the slider asks for, and six give about half. More drops would slow each step.
-- **Is 16 voices enough?** With more open caves, the smallest lose their sound and their names, and a held one can't be let go until it has a voice again. Holding each cave as it opened gave at most 13.
 - **Should a dent hum, and should a flooded cave?** An open cave of under 24 cells is silent. One that's full of acid sounds as if it were dry, since otherwise its note would rise as it filled.
 
 ## The rules
 
 The mountain is a grid of cells. A cave is made of cells that have no rock left, and is open if one of them shares an edge with the sky. Cracks carry acid, but are too fine for the wind, so they neither open a cave nor join two. A cave's size includes any part that's flooded. Acid doesn't bite from outside, so it has to find a crack or a mouth.
+
+There are at most 16 voices. A held cave always keeps its voice and its name, and the other places go to the largest caves that aren't held. With 16 held, a newly opened cave waits.
 
 ### What's proved, and where each proof stops
 
@@ -37,10 +38,10 @@ The claims in world.stet are about a whole step, as the page takes it. Nothing b
   - This is about a drop's acid. That it looks fainter, and that the sliders reach the step, are only tested.
 - **A chamber's note always deepens as it grows.** A cave is all the hollow cells that are connected to each other, and no others, and its size is their number (caves.stet). No step shrinks or closes a cave, and even one more cell gives a lower pitch. That may be by only a millionth of a semitone, since a note rests on the scale between slides. But any voice whose cave grows by a third falls by at least 1.9 semitones, however small or large it was (choir.stet). No cave of up to 50,000 cells is more than a tenth of a semitone below C1, which is 33 Hz (scale.stet).
   - These proofs stop at the pitch, which is a whole number. Turning that into hertz, a name and a color is only tested. So is that no mountain has 50,000 cells to lose.
-- **A sealed cave stays silent.** A pocket with rock all around it has no pitch and no voice. Each voice belongs to an open cave of its own, of 24 cells or more, and has its pitch. Every such cave has a voice, unless 16 that are at least as large do. A chord has one tone for each voice, and no others (synth.stet).
+- **A sealed cave stays silent.** A pocket with rock all around it has no pitch and no voice. Each voice belongs to an open cave of its own, of 24 cells or more, and has its pitch. Every such cave has a voice, unless 16 others do, each of which is held or at least as large. A chord has one tone for each voice, and no others (synth.stet).
   - No proof covers how loud a tone is, which chord the page plays, or the samples.
-- **A held cave keeps its size and its note** through every step. Holding one, or letting it go, leaves the others as they were.
-  - That a tap on a name reaches the right cave is only tested.
+- **A held cave keeps its size, its note and its voice** until it's let go. Only a cave that has a voice can be held. Holding one, or letting it go, leaves the other holds as they were.
+  - That each voice has a name on the page, and that a tap on it reaches the right cave, are only tested.
 
 ### What's only tested
 

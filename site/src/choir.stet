@@ -1,12 +1,12 @@
 // The caves that are sounding, as voices that swell and glide. Both the picture and the sound
 // follow these.
 import shading { mix, sqrt }
-import ./caves { CaveId, Caves }
+import ./caves { Cave, CaveId, Caves }
 import ./grid { Cell }
 import ./scale
 import ./survey { Shape }
 
-// If more caves than this are open, the largest are heard.
+// If more caves than this are open, the held ones are heard, and then the largest of the rest.
 pub const most_voices = 16
 
 // A smaller cave is only a dent in the hillside, and the wind passes over it.
@@ -31,17 +31,25 @@ pub data Voice {
 pub data Merger { kept: Int, lost: Int, outcome: Int }
 
 pub type Choir { pub readonly voices: List<Voice> = [], steps: Int = 0 }
+  claim @voices.size <= 16
 
 pub fn Choir.new() -> Choir { Choir {} }
 
 // `wind` goes from 0.0 to 1.0.
 pub fn Choir.step(edit self, caves: Caves, wind: F32, held: [CaveId] = []) -> List<Merger> {
-  claim are_in_tune(@voices, caves) and leave_none_out(@voices, caves)
+  claim are_in_tune(@voices, caves) and leave_none_out(@voices, caves, held)
 
   mergers = @mergers(caves)
   @animate(caves, wind)
-  @voices = recruit(caves, held, @voices)
+  @regroup(caves, held)
   mergers
+}
+
+// Hands out the voices afresh, without any time passing.
+pub fn Choir.regroup(edit self, caves: Caves, held: [CaveId]) {
+  claim are_in_tune(@voices, caves) and leave_none_out(@voices, caves, held)
+
+  @voices = recruit(caves, held, @voices)
 }
 
 // Each voice belongs to an open cave of its own, of 24 cells or more, and has that cave's pitch.
@@ -68,17 +76,43 @@ pub proof fn every_voice_can_deepen(
   scale.growth_is_heard(caves.volume_at(voices[k].id), grown)
 }
 
-// An open cave of 24 cells or more has a voice, unless 16 that are at least as large do.
-pub spec fn leave_none_out(voices: [Voice], caves: Caves) -> Bool {
+// An open cave of 24 cells or more has a voice, unless 16 that go before it do.
+pub spec fn leave_none_out(voices: [Voice], caves: Caves, held: [CaveId]) -> Bool {
   every id, cave in caves.by_id {
-    if cave.mouth is not none and cave.volume >= 24 and not has_voice(voices, id) {
-      voices.size == 16 and every voice in voices { caves.volume_at(voice.id) >= cave.volume }
+    if is_audible(cave) and not has_voice(voices, id) {
+      voices.size == 16 and every voice in voices { goes_before(caves, held, voice.id, id) }
     }
   }
 }
 
+spec fn is_audible(cave: Cave) -> Bool { cave.mouth is not none and cave.volume >= 24 }
+
+// A held cave goes before any other. Of two that aren't held, the larger does, or either in a tie.
+spec fn goes_before(caves: Caves, held: [CaveId], first: CaveId, second: CaveId) -> Bool {
+  held.has(first) or (not held.has(second) and caves.volume_at(first) >= caves.volume_at(second))
+}
+
 pub spec fn has_voice(voices: [Voice], id: CaveId) -> Bool {
   any voice in voices { voice.id == id }
+}
+
+// There are places enough for the held caves, since they all had one before.
+pub proof fn held_keep_voices(
+  earlier: List<Voice>,
+  later: List<Voice>,
+  caves: Caves,
+  held: List<CaveId>,
+) {
+  require earlier.size <= 16 and are_in_tune(later, caves) and leave_none_out(later, caves, held)
+  require every id in held {
+    has_voice(earlier, id) and caves.by_id.get(id) is some(cave) and is_audible(cave)
+  }
+
+  claim every id in held { has_voice(later, id) }
+
+  if later.all(voice => held.has(voice.id)) {
+    pigeonhole(later, voice => voice.id, earlier.map(voice => voice.id))
+  }
 }
 
 // A cave's id is one of its cells, so the owner of that cell says which cave has swallowed it.
@@ -111,31 +145,31 @@ fn Choir.animate(edit self, caves: Caves, wind: F32) {
 }
 
 // A voice for each cave that can be heard. One that was already sounding carries on.
-fn recruit(caves: Caves, _held: [CaveId], sounding: [Voice]) -> List<Voice> {
-  claim are_in_tune(result, caves) and leave_none_out(result, caves)
+fn recruit(caves: Caves, held: [CaveId], sounding: [Voice]) -> List<Voice> {
+  claim result.size <= 16 and are_in_tune(result, caves) and leave_none_out(result, caves, held)
 
   var voices = List<Voice>()
-  largest_first = caves.by_id.keys().sorted_by(id => -Int(caves.by_id[id].volume))
-  prove every id, _ in caves.by_id { largest_first.has(id) }
-  prove every k, id in largest_first {
+  queue = caves.by_id.keys().sorted_by(id => (not held.has(id), -Int(caves.by_id[id].volume)))
+  prove every id, _ in caves.by_id { queue.has(id) }
+  prove every k, id in queue {
     caves.by_id.has(id) and every earlier in 0..k {
-      largest_first[earlier] != id
-        and caves.volume_at(largest_first[earlier]) >= caves.volume_at(id)
+      queue[earlier] != id and goes_before(caves, held, queue[earlier], id)
     }
   }
 
-  for at, id in largest_first {
+  for at, id in queue {
     invariant voices.size <= most_voices and are_in_tune(voices, caves)
     invariant every voice in voices {
-      any k in 0..at { largest_first[k] == voice.id }
+      any k in 0..at { queue[k] == voice.id }
     }
 
     invariant every k in 0..at {
-      caves.by_id[largest_first[k]].mouth is none or has_voice(voices, largest_first[k])
+      not is_audible(caves.by_id[queue[k]]) or has_voice(voices, queue[k])
     }
 
     cave = caves.by_id[id]
-    if cave.volume < smallest_audible or voices.size == most_voices { break }
+    if voices.size == most_voices { break }
+    if cave.volume < smallest_audible { continue }
     (some(pitch), some(mouth)) = (cave.pitch(), cave.mouth) else continue
     voice = sounding.first_where(voice => voice.id == id) else {
       shape = Shape.of(caves, mouth)

@@ -32,7 +32,7 @@ pub type World {
 }
   // Whenever the world is drawn or heard, its voices are those of its open caves.
   claim choir.are_in_tune(@choir.voices, @erosion.land.caves)
-  claim choir.leave_none_out(@choir.voices, @erosion.land.caves)
+  claim choir.leave_none_out(@choir.voices, @erosion.land.caves, @erosion.land.held)
   // Whatever is held has a voice, and so a name by which to let it go.
   claim every id in @erosion.land.held { choir.has_voice(@choir.voices, id) }
   // Only a step changes the rock, the caves or the drops, so its claims cover the world's life.
@@ -58,10 +58,18 @@ pub fn World.handle_drips(edit self, gesture: Gesture) {
   @erosion.drips.follow(gesture, @erosion.land)
 }
 
+// A tap can come just after its cave has lost its voice, and then does nothing.
 pub fn World.toggle_hold(edit self, id: CaveId) {
-  claim mountain.toggles_only(old @erosion.land, @erosion.land, id)
+  claim if choir.has_voice(old @choir.voices, id) {
+    mountain.toggles_only(old @erosion.land, @erosion.land, id)
+  } else {
+    identical(self, old self)
+  }
 
+  if not @choir.voices.any(voice => voice.id == id) { return }
   @erosion.toggle_hold(id)
+  @choir.regroup(@erosion.land.caves, @erosion.land.held)
+  proof choir.held_keep_voices(old @choir.voices, @choir.voices, @erosion.land.caves, @erosion.land.held)
 }
 
 pub fn World.step(edit self, settings: Settings) -> List<Merger> {
@@ -88,7 +96,9 @@ pub fn World.step(edit self, settings: Settings) -> List<Merger> {
   @wind = shading.mix(@wind, F32(settings.wind) / 100, 0.05)
   @drift += F64(@wind) * gale_speed * step_seconds
   @erosion.step(settings.rate, settings.strength)
-  @choir.step(@erosion.land.caves, @wind, @erosion.land.held)
+  mergers = @choir.step(@erosion.land.caves, @wind, @erosion.land.held)
+  proof choir.held_keep_voices(old @choir.voices, @choir.voices, @erosion.land.caves, @erosion.land.held)
+  mergers
 }
 
 // No voice comes from a pocket that's sealed in. This goes by the rock itself, and not by the
