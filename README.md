@@ -36,8 +36,8 @@ The claims in world.stet are about a whole step, as the page takes it. Nothing b
   - Acid that never bit would meet this too, so carving is only tested. So are which way a drop goes, and where it's drawn.
 - **Each drop fades as it's spent.** Biting costs the drops exactly as much as the rock loses, and it's the one that bites that pays (acid.stet). Every drop also weakens at every step, and just the spent ones go. The only new drops are whole ones at the drips. They have the chosen strength, and come at the chosen rate unless that would make more than 7,000.
   - This is about a drop's acid. That it looks fainter, and that the sliders reach the step, are only tested.
-- **A chamber's note always deepens as it grows.** A cave is all the hollow cells that are connected to each other, and no others, and its size is their number (caves.stet). No step shrinks or closes a cave, and even one more cell gives a lower pitch. That may be by only a millionth of a semitone, since a note rests on the scale between slides. But any voice whose cave grows by a third falls by at least 1.9 semitones, however small or large it was (choir.stet). No cave of up to 50,000 cells is more than a tenth of a semitone below C1, which is 33 Hz (scale.stet).
-  - These proofs stop at the pitch, which is a whole number. Turning that into hertz, a name and a color is only tested. So is that no mountain has 50,000 cells to lose.
+- **A chamber's note always deepens as it grows.** A cave is all the hollow cells that are connected to each other, and no others, and its size is their number (caves.stet). No step shrinks or closes a cave, and even one more cell gives a lower pitch. That may be by only a millionth of a semitone, since a note rests on the scale between slides. But any voice whose cave grows by a third falls by at least 1.9 semitones, however small or large it was (choir.stet). No cave of up to 50,000 cells is more than a tenth of a semitone below C1, which is 33 Hz. No cave of any size that the grid allows is below 20 Hz, which is taken as 49 cents above E♭0 (scale.stet).
+  - These proofs stop at the pitch, which is a whole number. Turning that into hertz, a name and a color is only tested, though the 20 Hz is tried for every size. So is that no mountain has 50,000 cells to lose.
 - **A sealed cave stays silent.** A pocket with rock all around it has no pitch and no voice. Each voice belongs to an open cave of its own, of 24 cells or more, and has its pitch. Every such cave has a voice, unless 16 others do, each of which is held or at least as large. A chord has one tone for each voice, and no others (synth.stet).
   - No proof covers how loud a tone is, which chord the page plays, or the samples.
 - **A held cave keeps its size, its note and its voice** until it's let go. Only a cave that has a voice can be held. Holding one, or letting it go, leaves the other holds as they were.

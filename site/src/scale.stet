@@ -75,10 +75,19 @@ proof fn large_cave_deepens(volume: Volume) {
   claim pitch(volume) - pitch((volume * 4).ceil_div(3)) >= 190 * cent
 }
 
-// No mountain has this many cells that can dissolve, so no cave's note is out of earshot.
+// No mountain has this many cells that can dissolve.
 pub proof fn scale_runs_from_d6_to_c1(volume: Volume) {
   require volume <= 50_000
   claim 24 * semitone - 9 * cent < pitch(volume) <= 86 * semitone
+}
+
+// Hearing ends at 20 Hz, which is a little under 49 cents above E♭0.
+const lowest_audible = 15 * semitone + 49 * cent
+
+// Even a cave that filled the grid could be heard.
+pub proof fn no_size_is_out_of_earshot(volume: Volume) {
+  require volume <= grid.cell_count
+  claim pitch(volume) >= lowest_audible
 }
 
 pub fn hertz(of_pitch: Int) -> F64 {

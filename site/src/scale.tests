@@ -6,6 +6,12 @@ test "the smallest chamber whistles, and a hollow mountain can still be heard" {
   expect name(pitch(50_000)) == "C1" and hertz(pitch(50_000)) > 32.0
 }
 
+// The proof is about pitches, and stops short of their frequencies.
+test "no size that the grid allows is below 20 Hz" {
+  expect name(lowest_audible) == "E♭0" and 20.0 <= hertz(lowest_audible) < 20.01
+  for volume in 0..=grid.cell_count { expect hertz(pitch(volume)) >= 20.0 }
+}
+
 test "one more cell always lowers the frequency" (volume: u16) {
   expect hertz(pitch(Int(volume) + 1)) < hertz(pitch(volume))
 }
