@@ -9,8 +9,6 @@ import ./rings
 import ./scene
 import ./world { Settings, World }
 
-const window_size = vec2(960, 600)
-
 // Drawing in software is slow, so it's off until a test calls `look`.
 pub fn open_mountain() -> BrowserTab {
   tab = open_blank_tab()
@@ -29,14 +27,19 @@ pub fn look(tab: BrowserTab) {
   tab.set_gpu_drawing(false)
 }
 
-fn on_screen(place: Vec2) -> (F64, F64) {
+// Where the first mountain's places are, in the window as it is now.
+pub fn on_screen(tab: BrowserTab, places: [Vec2]) -> List<(F64, F64)> {
+  canvas = tab.bounding_box(css("canvas"))
+  window_size = vec2(F32(canvas.width), F32(canvas.height))
   camera = scene.camera_for(window_size.x / window_size.y)
-  at = (place - camera.top_left) / camera.size * window_size
-  (F64(at.x), F64(at.y))
+  places.map(place => {
+    at = (place - camera.top_left) / camera.size * window_size
+    (F64(at.x), F64(at.y))
+  })
 }
 
 pub fn point_at(tab: BrowserTab, place: Vec2) {
-  (x, y) = on_screen(place)
+  (x, y) = on_screen(tab, [place])[0]
   tab.point_at(css("canvas"), x, y)
 }
 
@@ -47,7 +50,7 @@ pub fn tap(tab: BrowserTab, place: Vec2) {
 }
 
 pub fn color_at(tab: BrowserTab, place: Vec2) -> TestColor {
-  (x, y) = on_screen(place)
+  (x, y) = on_screen(tab, [place])[0]
   tab.color_at(css("canvas"), x, y)
 }
 

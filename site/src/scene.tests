@@ -1,0 +1,50 @@
+// These open the page in windows of many sizes, and see what lies over the mountain.
+import test_tabs { BrowserTab, css, wait }
+import ./looking {
+  color_at, is_dark, is_green, largest_sealed_cave, look, on_screen, open_mountain, tap, twin,
+}
+
+with test_tabs
+
+fn is_under_text(tab: BrowserTab, places: [Vec2]) -> Bool {
+  texts = tab.bounding_boxes(css("header h1, header p"))
+  on_screen(tab, places)
+    .any(((x, y)) => texts.any(text => x <= text.x + text.width and y <= text.y + text.height))
+}
+
+// The corners of each starting drip, as it's drawn.
+fn drip_corners() -> List<Vec2> {
+  corners = [vec2(-3, -5.5), vec2(3, -5.5), vec2(-3, 3), vec2(3, 3)]
+  twin(0).drips.all.flat_map(drip => corners.map(corner => grid.center(drip.cell) + corner))
+}
+
+test "in a small window, the stripes and the drips are in the clear, and a tap lands in a cave" {
+  set_time_limit(20m)
+  erosion = twin(12)
+  cave = largest_sealed_cave(erosion)
+  target = cave[cave.size / 2]
+
+  // Once the acid has gone, only the drips are green.
+  tab = open_mountain()
+  wait(11.8s)
+  tab.type("Drip rate", "0")
+  wait(25s)
+  for (width, height) in [(700, 485), (800, 600), (850, 520), (568, 320), (320, 568)] {
+    tab.resize(width, height)
+    wait(200ms)
+    tap(tab, target)
+    look(tab)
+    controls = tab.bounding_box(css("footer"))
+    for k in 0..20 {
+      expect is_dark(tab.color_at(css("canvas"), F64(width * k / 20), controls.y))
+    }
+
+    expect not is_under_text(tab, drip_corners())
+    for drip in erosion.drips.all {
+      expect is_green(color_at(tab, grid.center(drip.cell) + vec2(1, 0.5)))
+    }
+
+    expect is_green(color_at(tab, target + vec2(1, 0.5)))
+    tap(tab, target)
+  }
+}
