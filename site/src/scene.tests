@@ -1,8 +1,12 @@
 // These open the page in windows of many sizes, and see what lies over the mountain.
-import test_tabs { BrowserTab, css, wait }
+import test_tabs { BrowserTab, css, open_tab, wait }
+import ./erosion { Erosion }
+import ./geology { Geology }
+import ./hillside
 import ./looking {
   color_at, is_dark, is_green, largest_sealed_cave, look, on_screen, open_mountain, tap, twin,
 }
+import ./world
 
 with test_tabs
 
@@ -46,5 +50,37 @@ test "in a small window, the stripes and the drips are in the clear, and a tap l
 
     expect is_green(color_at(tab, target + vec2(1, 0.5)))
     tap(tab, target)
+  }
+}
+
+// The bottom of the lowest cell that can dissolve.
+fn foot_of(erosion: Erosion) -> Vec2 {
+  cell =
+    erosion.land.softness.find_last_where(softness => softness > 0) else panic("some rock is soft")
+  grid.center(cell) + 0.5
+}
+
+type Long = Int where 568 <= it <= 1300
+type Short = Int where 320 <= it <= 800
+
+test "in any window, the controls are below the soft rock, and the text is clear of the mountain" (
+  sides: List<(Long, Short)>,
+) {
+  set_time_limit(10m)
+  rocks = Geology(world.first_seed)
+  ridge = List.filled_by(grid.width, x => vec2(F32(x), hillside.crest(rocks, F32(x))))
+  (drips, foot) = (drip_corners(), foot_of(twin(0)))
+  tab = open_tab("/")
+  for (long, short) in sides {
+    for (width, height) in [(long, short), (short, long), (long * 3, short)] {
+      tab.resize(width, height)
+      expect on_screen(tab, [foot])[0].1 <= tab.bounding_box(css("footer")).y
+      expect not is_under_text(tab, ridge + drips)
+      expect on_screen(tab, drips).all(((x, y)) => 0.0 < x < F64(width) and y > 0.0)
+
+      // The mountain mustn't get out of the way by dwindling.
+      tallness = on_screen(tab, [foot])[0].1 - on_screen(tab, [rocks.summit])[0].1
+      expect tallness > F64(min(width, height)) * 0.45
+    }
   }
 }
