@@ -52,6 +52,7 @@ The claims in world.stet are about a whole step, as the page takes it. Nothing b
 - A drop is drawn dimmer and smaller as it's spent, which is tested on its shader's functions. A pool's fading is tested in the picture.
 - The rock is drawn open wherever the wind can pass, and whole wherever it can't. That's tested on its shader's function too.
 - A tap takes down only the nearest drip under the finger, and keys can take any drip into any cave that's four cells wide.
+- In windows from 320 by 568 or 568 by 320 upward, the controls are below all the rock that can dissolve, and the heading and instructions are clear of the first mountain and its starting drips. That's tried at 207 sizes, and the picture and a tap at five.
 - Each note's name stays above the controls and has a place of its own. The names follow Hold and New mountain even while the GPU is gone.
 - The picture shows the stone, caves, acid, rings, mist and crystal where the rules have them, and the sliders, keys and pointer work.
 

@@ -51,6 +51,11 @@ main > header {
 main > header h1 { margin: 0; font: italic 400 1.9rem/1.2 var(--font-heading); color: var(--cream); }
 main > header p { margin: 0.4rem 0 0; font-size: 0.85rem; }
 
+/* The mountain is fitted around the text, so both hints take up room, and it doesn't jump. */
+.hints { display: grid; }
+.hints p { grid-area: 1 / 1; }
+.hints .unseen { visibility: hidden; }
+
 main > footer {
   position: fixed;
   inset: auto 0 0;
@@ -69,10 +74,14 @@ main > footer {
 .tools { display: flex; gap: 0.25rem; }
 .tools .sound { min-width: 6rem; }
 
-/* A phone on its side has little sky for the header, and room for one row of controls. */
+/* One row of controls leaves more of the window to the mountain. */
+@media (min-width: 35.5rem), (max-height: 480px) {
+  main > footer { flex-wrap: nowrap; }
+}
+
+/* A phone on its side has little sky for the header. */
 @media (max-height: 480px) {
   main > header { top: 0.5rem; max-width: 13rem; }
   main > header h1 { font-size: 1.2rem; }
   main > header p { font-size: 0.7rem; }
-  main > footer { flex-wrap: nowrap; }
 }

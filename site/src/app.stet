@@ -44,13 +44,12 @@ view Page() {
     <header>
       <h1>"Tuning a Mountain"</h1>
       <p>"Tap to hang a drip. Drag it to move it, or tap it to take it down."</p>
-      <p>
-        if session.notes.is_empty() {
+      <div class="hints">
+        <p class.unseen={not session.notes.is_empty()}>
           "The caves are silent until one reaches the hillside."
-        } else {
-          "Tap a note to hold it there."
-        }
-      </p>
+        </p>
+        <p class.unseen={session.notes.is_empty()}>"Tap a note to hold it there."</p>
+      </div>
     </header>
     <footer>
       <Sliders/>

@@ -340,6 +340,16 @@ test "the notes' names stay above the controls, however short the window is" {
   expect names.size == 6 and not names.any(name => name.overlaps(controls))
 }
 
+test "the mountain has the same room when its first note changes the instructions" {
+  set_time_limit(10m)
+  tab = open_mountain()
+  tab.resize(568, 320)
+  before = tab.bounding_box(css("header"))
+  wait(10.6s)
+  expect tab.texts(css("header p"))[1..] == ["Tap a note to hold it there."]
+  expect tab.bounding_box(css("header")) == before
+}
+
 test "the first touch turns the sound on, but a later one doesn't undo Mute" {
   set_time_limit(10m)
   tab = open_mountain()

@@ -5,7 +5,7 @@ import ./choir { Voice }
 import ./geology { Geology }
 import ./rings
 import ./scale
-import ./scene
+import ./scene { Layout }
 
 const cells_from_mouth = 27
 
@@ -15,14 +15,13 @@ const room = vec2(48, 28)
 // `x` and `y` are its center, in pixels.
 pub data Label { key id: CaveId, name: Text, hue: Int, x: Int, y: Int }
 
-// The controls cover the window from `controls_top` down.
-pub fn place(voices: [Voice], rocks: Geology, window_size: Vec2, controls_top: F32) -> List<Label> {
-  camera = scene.camera_for(window_size.x / window_size.y)
+pub fn place(voices: [Voice], rocks: Geology, layout: Layout) -> List<Label> {
+  camera = scene.camera_for(layout, rocks)
   var labels = List<Label>()
   for voice in voices.sorted_by(voice => voice.id) {
     mouth = voice.shape.mouth()
     wanted = (mouth + rocks.outward(mouth.x) * cells_from_mouth - camera.top_left) / camera.size
-    at = free_place(wanted * window_size, labels, vec2(window_size.x, controls_top))
+    at = free_place(wanted * layout.size, labels, vec2(layout.size.x, layout.controls_top))
     labels.push(Label {
       id: voice.id,
       name: scale.name(voice.pitch),

@@ -3,11 +3,15 @@ import ./grid
 import ./helpers { cliff, dig_room }
 import ./survey { Shape }
 
+fn window(width: Int, height: Int, controls_top: Int) -> Layout {
+  Layout { size: vec2(F32(width), F32(height)), text_corner: vec2(240, 110), controls_top: F32(controls_top) }
+}
+
 test "the labels of crowded caves stay apart, and on a phone's screen" {
   var caves = cliff(), choir = Choir()
   for k in 0..3 { dig_room(edit caves, 1, 100 + k * 2, 100 + k * 100, 1) }
   _ = choir.step(caves, 1)
-  labels = place(choir.voices, Geology(1), vec2(390, 800), 690)
+  labels = place(choir.voices, Geology(1), window(390, 800, 690))
   expect labels.map(label => label.name) == ["D5", "A4", "G4"]
   expect labels.map(label => label.hue) == [350, 222, 178]
   expect labels.all(label => label.x == 24)
@@ -18,7 +22,7 @@ test "a label holds the cave that it names, though that began far from its mouth
   var caves = cliff(), choir = Choir()
   for x in reverse 1..=100 { caves.dig(grid.cell_at(x, 50)) }
   _ = choir.step(caves, 1)
-  expect place(choir.voices, Geology(1), vec2(960, 600), 546).map(label => label.id)
+  expect place(choir.voices, Geology(1), window(960, 600, 546)).map(label => label.id)
     == caves.by_id.keys()
 }
 
@@ -27,7 +31,7 @@ test "the names of low caves stay clear of the controls, on a phone that's on it
   var caves = cliff(), choir = Choir()
   for top in [170, 180, 190] { dig_room(edit caves, 1, top, 30, 1) }
   _ = choir.step(caves, 1)
-  expect place(choir.voices, Geology(1), vec2(667, 300), 254).all(label => label.y + 13 <= 254)
+  expect place(choir.voices, Geology(1), window(667, 300, 254)).all(label => label.y + 13 <= 254)
 }
 
 type Width = Int where 320 <= it <= 2000
@@ -52,8 +56,9 @@ test "every voice has a name near its cave that can be tapped, in any window" (
     }
   }
 
-  (window_size, controls_top) = (vec2(F32(width), F32(height)), height - controls_height)
-  labels = place(voices, rocks, window_size, F32(controls_top))
+  controls_top = height - controls_height
+  layout = window(width, height, controls_top)
+  labels = place(voices, rocks, layout)
   expect labels.map(label => label.id) == voices.map(voice => voice.id)
   for k, label in labels {
     expect 24 <= label.x <= width - 24 and 14 <= label.y <= controls_top - 14
@@ -62,7 +67,7 @@ test "every voice has a name near its cave that can be tapped, in any window" (
     )
 
     // Each earlier label can block only 56 pixels of this one's column.
-    alone = place([voices[k]], rocks, window_size, F32(controls_top))[0]
+    alone = place([voices[k]], rocks, layout)[0]
     expect (label.y - alone.y).abs() <= 56 * k
     expect label.x == alone.x or 56 * k + 28 > controls_top
   }

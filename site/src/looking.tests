@@ -6,7 +6,7 @@ import ./erosion { Erosion }
 import ./geology { Geology }
 import ./grid
 import ./rings
-import ./scene
+import ./scene { Layout }
 import ./world { Settings, World }
 
 // Drawing in software is slow, so it's off until a test calls `look`.
@@ -29,11 +29,16 @@ pub fn look(tab: BrowserTab) {
 
 // Where the first mountain's places are, in the window as it is now.
 pub fn on_screen(tab: BrowserTab, places: [Vec2]) -> List<(F64, F64)> {
-  canvas = tab.bounding_box(css("canvas"))
-  window_size = vec2(F32(canvas.width), F32(canvas.height))
-  camera = scene.camera_for(window_size.x / window_size.y)
+  [canvas, text, controls] = tab.bounding_boxes(css("canvas, header, footer")) else panic("the page isn't open")
+  layout = Layout {
+    size: vec2(F32(canvas.width), F32(canvas.height)),
+    text_corner: vec2(F32(text.x + text.width), F32(text.y + text.height)),
+    controls_top: F32(controls.y),
+  }
+
+  camera = scene.camera_for(layout, Geology(world.first_seed))
   places.map(place => {
-    at = (place - camera.top_left) / camera.size * window_size
+    at = (place - camera.top_left) / camera.size * layout.size
     (F64(at.x), F64(at.y))
   })
 }

@@ -3,14 +3,14 @@
 import browser
 import gpu
 import graphics { Frame }
-import shading { black }
+import shading { Camera2d, black }
 import ./cutaway { Cutaway }
 import ./droplets
 import ./hillside { Hillside }
 import ./lighting
 import ./mist { Mist }
 import ./rings { Hum }
-import ./scene { Scene, camera_for }
+import ./scene { Scene }
 import ./sky
 import ./world { World }
 
@@ -24,9 +24,9 @@ pub fn Painter.new(world: World) -> Painter {
   }
 }
 
-pub fn Painter.draw(self, world: World, canvas: HTMLCanvasElement) {
+pub fn Painter.draw(self, world: World, camera: Camera2d, canvas: HTMLCanvasElement) {
   var frame = Frame.new(canvas)
-  scene = scene_of(world, frame)
+  scene = scene_of(world, camera, frame)
   drops = droplets.of(world.erosion.drops)
   chord = world.choir.voices.map(voice => Hum.of(voice, world.erosion.land.held.has(voice.id)))
   hums = gpu.Buffer.of(chord)
@@ -55,8 +55,7 @@ pub fn Painter.draw(self, world: World, canvas: HTMLCanvasElement) {
   })
 }
 
-fn scene_of(world: World, frame: Frame) -> Scene {
-  camera = camera_for(F32(frame.width) / F32(frame.height))
+fn scene_of(world: World, camera: Camera2d, frame: Frame) -> Scene {
   pixel = camera.size.y / F32(frame.height)
   Scene { camera, pixel, time: F32(world.time), wind: world.wind, drift: F32(world.drift) }
 }

@@ -60,27 +60,24 @@ fn foot_of(erosion: Erosion) -> Vec2 {
   grid.center(cell) + 0.5
 }
 
-type Long = Int where 568 <= it <= 1300
-type Short = Int where 320 <= it <= 800
+// These lie on each side of the sizes at which the styles change, and all the way between.
+const sides = [320, 360, 420, 480, 481, 520, 567, 568, 620, 700, 780, 850, 960, 1100, 1400, 2600]
 
-test "in any window, the controls are below the soft rock, and the text is clear of the mountain" (
-  sides: List<(Long, Short)>,
-) {
+test "in any window, the controls are below the soft rock, and the text is clear of the mountain" {
   set_time_limit(10m)
   rocks = Geology(world.first_seed)
   ridge = List.filled_by(grid.width, x => vec2(F32(x), hillside.crest(rocks, F32(x))))
   (drips, foot) = (drip_corners(), foot_of(twin(0)))
   tab = open_tab("/")
-  for (long, short) in sides {
-    for (width, height) in [(long, short), (short, long), (long * 3, short)] {
-      tab.resize(width, height)
-      expect on_screen(tab, [foot])[0].1 <= tab.bounding_box(css("footer")).y
-      expect not is_under_text(tab, ridge + drips)
-      expect on_screen(tab, drips).all(((x, y)) => 0.0 < x < F64(width) and y > 0.0)
+  width = each(sides)
+  for height in sides.filter(height => max(width, height) >= 568) {
+    tab.resize(width, height)
+    [(_, summit_y), (_, foot_y)] = on_screen(tab, [rocks.summit, foot]) else panic("two places")
+    expect foot_y <= tab.bounding_box(css("footer")).y
+    expect not is_under_text(tab, ridge + drips)
+    expect on_screen(tab, drips).all(((x, y)) => 0.0 < x < F64(width) and y > 0.0)
 
-      // The mountain mustn't get out of the way by dwindling.
-      tallness = on_screen(tab, [foot])[0].1 - on_screen(tab, [rocks.summit])[0].1
-      expect tallness > F64(min(width, height)) * 0.45
-    }
+    // The mountain mustn't get out of the way by dwindling.
+    expect foot_y - summit_y > F64(min(width, height)) * 0.45
   }
 }

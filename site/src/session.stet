@@ -11,6 +11,7 @@ import ./drips { Gesture }
 import ./labels { Label }
 import ./painter { Painter }
 import ./scale { name }
+import ./scene { Layout }
 import ./world { Settings, World, first_seed, step_seconds }
 
 // Something that a person has asked for, which is done at the next frame. The world is too large to
@@ -22,6 +23,9 @@ pub var voices: List<Voice> = []
 pub var notes: List<Label> = []
 pub var held: List<CaveId> = []
 pub var has_gpu: Bool? = none
+
+// What the picture shows, and so what the pointer is aimed at.
+pub var camera = scene.grid_camera
 
 var orders: List<Order> = []
 var painter: Painter? = none
@@ -44,6 +48,7 @@ task find_gpu {
 
 pub fn play(canvas: HTMLCanvasElement) {
   var world = World(first_seed)
+  publish(world, canvas)
   var last_frame = await Window.next_frame(), unspent = step_seconds / 4.0
   loop {
     now = await Window.next_frame()
@@ -80,15 +85,25 @@ fn announce(merger: Merger) {
 }
 
 fn publish(world: World, canvas: HTMLCanvasElement) {
-  window_size = vec2(F32(max(canvas.client_width, 1)), F32(max(canvas.client_height, 1)))
+  layout = measure(canvas)
+  @camera = scene.camera_for(layout, world.rocks)
   @voices = world.choir.voices
   @held = world.erosion.land.held
+  @notes = labels.place(@voices, world.rocks, layout)
+}
+
+fn measure(canvas: HTMLCanvasElement) -> Layout {
+  text = page.rect("header") else panic("the page has a heading")
   controls = page.rect("footer") else panic("the page has controls")
-  @notes = labels.place(@voices, world.rocks, window_size, F32(controls.y))
+  Layout {
+    size: vec2(F32(max(canvas.client_width, 1)), F32(max(canvas.client_height, 1))),
+    text_corner: vec2(F32(text.x + text.width), F32(text.y + text.height)),
+    controls_top: F32(controls.y),
+  }
 }
 
 fn draw(world: World, canvas: HTMLCanvasElement) {
   graphics.resize_to_display(canvas, most_pixels: 3_000_000)
   if @painter is none { @painter = Painter(world) }
-  if @painter is some(painter) { painter.draw(world, canvas) }
+  if @painter is some(painter) { painter.draw(world, @camera, canvas) }
 }

@@ -4,7 +4,6 @@ import icons { Icon }
 import shading { Vec2, vec2 }
 import extra/gestures
 import ./labels { Label }
-import ./scene
 import ./session
 import ./speaker
 
@@ -16,9 +15,8 @@ const main_button = 0
 
 // Where the pointer is, and how far it reaches, in cells.
 fn locate(event: PointerEvent) -> (Vec2, F32) {
-  size = vec2(F32(max(event.width, 1.0)), F32(max(event.height, 1.0)))
-  camera = scene.camera_for(size.x / size.y)
-  pixel = camera.size.y / size.y
+  camera = session.camera
+  pixel = camera.size.y / F32(max(event.height, 1.0))
   (camera.top_left + vec2(F32(event.x), F32(event.y)) * pixel, finger_pixels * pixel)
 }
 
