@@ -86,6 +86,13 @@ pub fn Caves.dig(edit self, cell: Cell) {
   proof digging_keeps_caves_connected(old self, self, cell)
 }
 
+// Makes a cell its cave's mouth, if it's hollow and touches the sky.
+pub fn Caves.move_mouth(edit self, to: Cell) {
+  claim @is_sky == old @is_sky and @owners == old @owners
+
+  if @is_hollow(to) and is_exposed(@is_sky, to) { @by_id[@owners[to]].mouth = to }
+}
+
 // Returns the one cave that then touches the cell, if any does.
 fn Caves.join_around(edit self, cell: Cell) -> Owner {
   claim has_only_merged(old self, self) and leaves_others_alone(old self, self, cell)

@@ -35,6 +35,15 @@ pub type Choir { pub readonly voices: List<Voice> = [], steps: Int = 0 }
 
 pub fn Choir.new() -> Choir { Choir {} }
 
+// The voices of caves that were open already, so none has an accent.
+pub fn Choir.resume(caves: Caves, held: [CaveId]) -> Choir {
+  claim are_in_tune(result.voices, caves) and leave_none_out(result.voices, caves, held)
+
+  var voices = recruit(caves, held, [])
+  for edit voice in voices { voice.accent = 0 }
+  Choir { voices }
+}
+
 // `wind` goes from 0.0 to 1.0.
 pub fn Choir.step(edit self, caves: Caves, wind: F32, held: [CaveId] = []) -> List<Merger> {
   claim are_in_tune(@voices, caves) and leave_none_out(@voices, caves, held)

@@ -1,5 +1,5 @@
 // The drips that a person hangs over the mountain, or inside its caves.
-import shading { Vec2, clamp, vec2 }
+import shading { Vec2, vec2 }
 import ./acid { Drop, Motion, Strength }
 import ./grid { Cell, Side }
 import ./mountain { Mountain }
@@ -50,6 +50,18 @@ pub type Drips {
   claim 0 <= @swelling < steps_per_second
 
 pub fn Drips.new() -> Drips { Drips {} }
+
+// This is none if there are too many, or one is where nobody could have hung it.
+pub fn Drips.restore(cells: [Cell], land: Mountain) -> Drips? {
+  claim if result is some(drips) {
+    drips.all.map(drip => drip.cell) == cells and every drip in drips.all { land.is_air(drip.cell) }
+  }
+
+  can_hang =
+    cells.all(cell => land.is_air(cell) and margin <= grid.column(cell) <= grid.width - margin)
+  if cells.size > most_drips or not can_hang { return none }
+  Drips { all: cells.map(cell => Drip { cell }) }
+}
 
 pub fn Drips.follow(edit self, gesture: Gesture, land: Mountain) {
   latest = @all.last().map(drip => grid.center(drip.cell)) else vec2(grid.width / 2, 0)
@@ -105,7 +117,8 @@ fn nudged(land: Mountain, from: Cell, side: Side) -> Cell {
 
 // A drip hangs where it's put if that's air, and otherwise over the ground above.
 fn hanging_place(land: Mountain, at: Vec2) -> Cell {
-  cell = grid.cell_under(vec2(clamp(at.x, margin, grid.width - margin), at.y))
+  column = at.x.to_int_clamped(margin, grid.width - margin)
+  cell = grid.cell_under(vec2(F32(column), at.y))
   if land.is_air(cell) { cell } else { over_ground(land, at.x) }
 }
 

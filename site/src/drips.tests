@@ -53,6 +53,10 @@ test "whatever a person does, no drip hangs in rock" (gestures: List<Gesture>) {
   expect after(gestures).all(cell => grid.row(cell) < 50 or grid.row(cell) == 80)
 }
 
+test "a press at a place that isn't a number keeps to the margin, as a saved drip has to" {
+  expect after([press(F32(-1).sqrt(), 9)]) == [cell_at(20, 9)]
+}
+
 test "a tap on the rock far below a drip doesn't take it down" {
   expect after([press(90, 37), :tap, press(92, 190), :tap]) == [cell_at(90, 37), cell_at(92, 37)]
 }

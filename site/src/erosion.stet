@@ -8,6 +8,8 @@ import ./flow { Flow }
 import ./geology { Geology }
 import ./grid { Cell }
 import ./mountain { Mountain }
+import ./runs
+import ./snapshot { Snapshot }
 
 pub type Erosion {
   pub readonly land: Mountain,
@@ -21,6 +23,14 @@ pub fn Erosion.new(rocks: Geology, seed: u32) -> Erosion {
   var dice = Dice(seed)
   cracks = Cracks(rocks, edit dice)
   Erosion { land: Mountain(rocks.ground()), flow: Flow(cracks, dice) }
+}
+
+pub fn Erosion.restore(rocks: Geology, saved: Snapshot) -> Erosion? {
+  rock = try runs.unpack(saved.rock)
+  var erosion = Erosion(rocks, saved.seed)
+  if not erosion.land.restore(rock, saved.caves, saved.held) { return none }
+  erosion.drips = try Drips.restore(saved.drips, erosion.land)
+  erosion
 }
 
 pub fn Erosion.toggle_hold(edit self, id: caves.CaveId) { @land.toggle_hold(id) }

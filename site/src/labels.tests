@@ -4,7 +4,11 @@ import ./helpers { cliff, dig_room }
 import ./survey { Shape }
 
 fn window(width: Int, height: Int, controls_top: Int) -> Layout {
-  Layout { size: vec2(F32(width), F32(height)), text_corner: vec2(240, 110), controls_top: F32(controls_top) }
+  Layout {
+    size: vec2(F32(width), F32(height)),
+    text_corner: vec2(240, 110),
+    controls_top: F32(controls_top),
+  }
 }
 
 test "the labels of crowded caves stay apart, and on a phone's screen" {

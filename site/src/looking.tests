@@ -29,7 +29,8 @@ pub fn look(tab: BrowserTab) {
 
 // Where the first mountain's places are, in the window as it is now.
 pub fn on_screen(tab: BrowserTab, places: [Vec2]) -> List<(F64, F64)> {
-  [canvas, text, controls] = tab.bounding_boxes(css("canvas, header, footer")) else panic("the page isn't open")
+  [canvas, text, controls] =
+    tab.bounding_boxes(css("canvas, header, footer")) else panic("the page isn't open")
   layout = Layout {
     size: vec2(F32(canvas.width), F32(canvas.height)),
     text_corner: vec2(F32(text.x + text.width), F32(text.y + text.height)),

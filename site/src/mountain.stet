@@ -1,5 +1,5 @@
 // The rock, and the caves in it. No other module can change either, except by `etch`.
-import ./caves { CaveId, Caves }
+import ./caves { Cave, CaveId, Caves }
 import ./grid { Cell, cell_count }
 
 // How much rock an untouched cell holds.
@@ -25,6 +25,10 @@ pub type Mountain {
   }
   claim every cell: Cell {
     if @caves.is_sky[cell] { @rock[cell] == 0 }
+  }
+  // Stone that doesn't dissolve is whole.
+  claim every cell: Cell {
+    if @softness[cell] == 0 and not @caves.is_sky[cell] { @rock[cell] == solid }
   }
   // Hollows that don't meet are different caves.
   claim caves.are_connected(@caves)
@@ -60,16 +64,41 @@ pub spec fn toggles_only(earlier: Mountain, later: Mountain, id: CaveId) -> Bool
 
 // Takes up to `wanted` from a cell's rock, and returns how much it took.
 pub fn Mountain.etch(edit self, cell: Cell, wanted: Rock) -> Rock {
-  claim result == if (old self).is_glazed(cell) { 0 } else { min(wanted, old @rock[cell]) }
+  spec is_spared = (old self).is_glazed(cell) or (old @softness)[cell] == 0
+  claim result == if is_spared { 0 } else { min(wanted, old @rock[cell]) }
   claim @rock == (old @rock).with_item_at(cell, old @rock[cell] - result)
   claim caves.has_only_grown(old @caves, @caves)
   claim keeps_held_caves(old self, self)
 
-  if @is_glazed(cell) { return 0 }
+  if @is_glazed(cell) or @softness[cell] == 0 { return 0 }
   taken = min(wanted, @rock[cell])
   @rock[cell] -= taken
   if taken > 0 and @rock[cell] == 0 { @caves.dig(cell) }
   taken
+}
+
+// Etches an untouched mountain into a saved one, and returns whether it came out exactly so. It
+// can't if that has rock in the sky, a hole in stone that doesn't dissolve, or the wrong caves.
+pub fn Mountain.restore(edit self, rock: [Rock], by_id: Map<CaveId, Cave>, held: [CaveId]) -> Bool {
+  require rock.size == cell_count
+  claim result == (@rock == rock and @caves.by_id == by_id and @held == held)
+
+  // A cave that's dug outward from its first cell gets its old id, and never has to join another.
+  for id, cave in by_id {
+    var ahead: List<Cell> = [id]
+    while ahead.pop() is some(cell) {
+      if rock[cell] == 0 and @etch(cell, solid) > 0 { ahead.extend(grid.neighbors(cell)) }
+    }
+
+    if cave.mouth is some(mouth) { @caves.move_mouth(mouth) }
+  }
+
+  for cell, left in rock {
+    if 0 < left < @rock[cell] { _ = @etch(cell, @rock[cell] - left) }
+  }
+
+  for id in held { @toggle_hold(id) }
+  @rock == rock and @caves.by_id == by_id and @held == held
 }
 
 // Each held cave is still held, and has the same volume and mouth, and so the same note.

@@ -8,6 +8,7 @@ import ./erosion { Erosion }
 import ./geology { Geology }
 import ./grid
 import ./mountain
+import ./snapshot { Snapshot }
 
 pub const step_seconds = 1.0 / F64(drips.steps_per_second)
 
@@ -23,6 +24,7 @@ pub data Settings { strength: Strength = 6, rate: Rate = 60, wind: Wind = 55 }
 
 // `wind` follows its setting smoothly, from 0.0 to 1.0, and `drift` is how far it has blown.
 pub type World {
+  pub readonly seed: u32,
   pub readonly rocks: Geology,
   pub readonly erosion: Erosion,
   pub readonly choir: Choir = Choir(),
@@ -51,7 +53,23 @@ pub fn World.new(seed: u32) -> World {
     erosion.drips.hang(drips.over_ground(erosion.land, peak.x))
   }
 
-  World { rocks, erosion }
+  World { seed, rocks, erosion }
+}
+
+// This is none if no mountain could be like that. Any other is a World like the rest, so it meets
+// the claims above, and those of its mountain, caves and drips.
+pub fn World.restore(saved: Snapshot) -> World? {
+  claim if result is some(world) { saved.is_of(world) and world.erosion.drops.is_empty() }
+  claim if result is some(world) {
+    every drip in world.erosion.drips.all { world.erosion.land.is_air(drip.cell) }
+  }
+
+  if saved.held.size > choir.most_voices { return none }
+  rocks = Geology(saved.seed)
+  erosion = try Erosion.restore(rocks, saved)
+  resumed = Choir.resume(erosion.land.caves, erosion.land.held)
+  if not saved.held.all(id => resumed.voices.any(voice => voice.id == id)) { return none }
+  World { seed: saved.seed, rocks, erosion, choir: resumed, wind: F32(saved.settings.wind) / 100 }
 }
 
 pub fn World.handle_drips(edit self, gesture: Gesture) {
@@ -69,7 +87,12 @@ pub fn World.toggle_hold(edit self, id: CaveId) {
   if not @choir.voices.any(voice => voice.id == id) { return }
   @erosion.toggle_hold(id)
   @choir.regroup(@erosion.land.caves, @erosion.land.held)
-  proof choir.held_keep_voices(old @choir.voices, @choir.voices, @erosion.land.caves, @erosion.land.held)
+  proof choir.held_keep_voices(
+    old @choir.voices,
+    @choir.voices,
+    @erosion.land.caves,
+    @erosion.land.held,
+  )
 }
 
 pub fn World.step(edit self, settings: Settings) -> List<Merger> {
@@ -97,7 +120,12 @@ pub fn World.step(edit self, settings: Settings) -> List<Merger> {
   @drift += F64(@wind) * gale_speed * step_seconds
   @erosion.step(settings.rate, settings.strength)
   mergers = @choir.step(@erosion.land.caves, @wind, @erosion.land.held)
-  proof choir.held_keep_voices(old @choir.voices, @choir.voices, @erosion.land.caves, @erosion.land.held)
+  proof choir.held_keep_voices(
+    old @choir.voices,
+    @choir.voices,
+    @erosion.land.caves,
+    @erosion.land.held,
+  )
   mergers
 }
 

@@ -1,0 +1,133 @@
+import ./choir { Voice }
+import ./drips { Gesture }
+import ./geology { Geology }
+import ./grid { cell_at }
+import ./mountain { Mountain, Rock }
+import ./scale
+
+const fierce = Settings { strength: 10, rate: 120, wind: 80 }
+
+fn run(edit world: World, seconds: Int) {
+  for _ in 0..seconds * 60 { _ = world.step(fierce) }
+}
+
+fn reloaded(world: World) -> World {
+  (read(write(world, fierce)) else panic("a real mountain was refused")).0
+}
+
+fn notes(voices: [Voice]) -> List<(CaveId, Int, Cell)> {
+  voices.map(voice => (voice.id, voice.pitch, voice.mouth))
+}
+
+test "a carved mountain comes back cell for cell, and its held caves stay held" {
+  set_time_limit(5m)
+  var left = World(each(u32(12), 4, 999_999))
+  for _ in 0..4 {
+    run(edit left, 10)
+    unheld = left.choir.voices.last_where(voice => not left.erosion.land.held.has(voice.id))
+    if unheld is some(voice) { left.toggle_hold(voice.id) }
+    var found = reloaded(left)
+    expect found.erosion.land == left.erosion.land and found.rocks == left.rocks
+    expect found.erosion.flow.cracks == left.erosion.flow.cracks
+    expect found.erosion.drips.all == left.erosion.drips.all
+    expect notes(found.choir.voices) == notes(left.choir.voices)
+    expect found.choir.voices.all(voice => voice.accent == 0) and found.step(fierce).is_empty()
+  }
+
+  land = left.erosion.land
+  expect land.rock.any(rock => 0 < rock < mountain.solid)
+  expect land.caves.by_id.any((_, cave) => cave.mouth is none) and not land.held.is_empty()
+
+  var found = reloaded(left)
+  run(edit found, 5)
+  expect found.erosion.land.rock != land.rock
+  expect land.held.all(id => found.erosion.land.caves.by_id[id] == land.caves.by_id[id])
+}
+
+test "wherever the drips were put, on any mountain, they come back there" (
+  seed: u32,
+  gestures: List<Gesture>,
+) {
+  set_time_limit(5m)
+  var left = World(seed)
+  for gesture in gestures { left.handle_drips(gesture) }
+  expect reloaded(left).erosion.drips.all == left.erosion.drips.all
+}
+
+// The first mountain, with a sealed cave of two cells, a half-eaten cell and a drip in the cave.
+fn small_save() -> Snapshot {
+  var land = Mountain(Geology(12).ground())
+  for x in [200, 201] { _ = land.etch(cell_at(x, 100), mountain.solid) }
+  _ = land.etch(cell_at(202, 100), 7)
+  Snapshot {
+    seed: 12,
+    rock: runs.pack(land.rock),
+    caves: land.caves.by_id,
+    held: [],
+    drips: [cell_at(200, 100)],
+    settings: fierce,
+  }
+}
+
+fn Snapshot.with_rock(self, cell: Cell, left: Rock) -> Snapshot {
+  var rock = runs.unpack(@rock) else panic("it fills the grid")
+  rock[cell] = left
+  Snapshot { ..self, rock: runs.pack(rock) }
+}
+
+fn Snapshot.with_cave(self, id: CaveId, volume: Size, mouth: Cell? = none) -> Snapshot {
+  var changed = self
+  changed.caves[id] = Cave { volume, mouth }
+  changed
+}
+
+test "a save that couldn't be a real mountain is refused" {
+  (real, cave, bedrock) = (small_save(), cell_at(200, 100), cell_at(200, 210))
+  expect read(json.encode(real)) is not none
+  for unreal in [
+    real.with_rock(cell_at(5, 5), 1),
+    real.with_rock(bedrock, mountain.solid - 1),
+    real.with_rock(bedrock, 0).with_cave(bedrock, 1),
+    real.with_rock(cell_at(200, 150), 0),
+    real.with_cave(cave, 3),
+    real.with_cave(cave, 2, mouth: cave),
+    real.with_cave(cave + 1, 2),
+    real.with_cave(cell_at(5, 5), 1),
+    Snapshot { ..real, seed: 13 },
+    Snapshot { ..real, rock: real.rock[1..] },
+    Snapshot { ..real, rock: real.rock + real.rock },
+    Snapshot { ..real, held: [cave] },
+    Snapshot { ..real, held: [cave, cave] },
+    Snapshot { ..real, held: [bedrock] },
+    Snapshot { ..real, drips: List.filled(7, cave) },
+    Snapshot { ..real, drips: [bedrock] },
+    Snapshot { ..real, drips: [cell_at(19, 5)] },
+  ] {
+    expect read(json.encode(unreal)) is none
+  }
+}
+
+test "a save that's cut short, or has a number out of range, is refused" {
+  text = json.encode(small_save())
+  for size in [0, 1, text.size / 2, text.size - 1] { expect read(text.first_bytes(size)) is none }
+  for (real, unreal) in [
+    (`"strength":10`, `"strength":11`),
+    (`"rate":120`, `"rate":121`),
+    (`"wind":80`, `"wind":-1`),
+    ("[1,19993]", "[1,20001]"),
+    ("[1,19993]", "[-1,0],[2,19993]"),
+    (`"drips":[41800]`, `"drips":[89856]`),
+  ] {
+    expect text.contains(real) and read(text.replace(real, unreal)) is none
+  }
+}
+
+// It's written out, since a change to the geology or the format mustn't lose people's mountains.
+test "a mountain that the first version saved still opens" {
+  (found, settings) = read(first_version) else panic("it was refused")
+  expect found.choir.voices.map(voice => scale.name(voice.pitch)) == ["C5"]
+  expect found.erosion.land.held.size == 1 and found.erosion.drips.all.size == 3
+  expect settings == Settings {}
+}
+
+const first_version: Str = embed "samples/first_version.json"
