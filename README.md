@@ -17,7 +17,6 @@ To run it:
 
 ## Open questions
 
-- **Should a mountain outlast a reload?** Nothing is saved, so reloading or closing the tab loses its caves with no warning. The page could save them, or ask first.
 - **Should a note be heard to deepen between the notes of the scale?** It rests in tune until its cave has grown by up to a third. So a large cave can swallow a small one and keep its note. A steady glide would always be heard, but would seldom be in tune.
 - **Is 7,000 drops enough?** The drips wait when there are that many. At the highest rate, the first three drips give about nine tenths of what the slider asks for, and six give about half. More drops would slow each step.
 - **Should a dent hum, and should a flooded cave?** An open cave of under 24 cells is silent. One that's full of acid sounds as if it were dry, since otherwise its note would rise as it filled.
@@ -27,6 +26,14 @@ To run it:
 The mountain is a grid of cells. A cave is made of cells that have no rock left, and is open if one of them shares an edge with the sky. Cracks carry acid, but are too fine for the wind, so they neither open a cave nor join two. A cave's size includes any part that's flooded. Acid doesn't bite from outside, so it has to find a crack or a mouth.
 
 There are at most 16 voices. A held cave always keeps its voice and its name, and the other places go to the largest caves that aren't held. With 16 held, a newly opened cave waits.
+
+### Saving
+
+- This browser keeps which mountain it is, the rock in every cell, the held caves, the drips and the sliders. Drops that are under way are lost, and the evening starts again. Nothing is carved while you're away.
+- It's saved when the page is hidden or left, every four seconds while anything changes, and as soon as New mountain is accepted. A browser that's killed may not have written the last minute's saves to its disk.
+- **There's one saved mountain for all tabs.** Each tab plays its own, and the last to save wins, whole. A tab saves nothing if nothing has changed since it opened or last saved.
+- If the save can't be read, or couldn't be a real mountain, the first mountain starts with a message, and replaces the save once it changes. A save is judged by what a mountain can be like, and not by whether acid could have found its way to each cave.
+- If saving fails, the page says so once in that visit, and goes on trying. Both messages stay until they're dismissed.
 
 ### What's proved, and where each proof stops
 

@@ -285,7 +285,8 @@ test "a mountain that's left while the GPU is gone takes its notes with it" {
 
 // All that the page says once these have been clicked, and how many notes it shows as held.
 fn shown_after(clicks: Str, has_gpu: Bool) -> (List<Text>, Int) {
-  tab = open_mountain()
+  // Each has a browser of its own, or it would find the other's mountain.
+  tab = open_mountain(browser: if has_gpu { "with" } else { "without" })
   wait(12.4s)
   if not has_gpu { tab.lose_gpu(missing_for: 1m) }
   for label in clicks.split(',') {

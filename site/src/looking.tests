@@ -10,8 +10,8 @@ import ./scene { Layout }
 import ./world { Settings, World }
 
 // Drawing in software is slow, so it's off until a test calls `look`.
-pub fn open_mountain() -> BrowserTab {
-  tab = open_blank_tab()
+pub fn open_mountain(browser: Str = "tab") -> BrowserTab {
+  tab = open_blank_tab(browser: browser)
   tab.add_gpu()
   tab.resize(960, 600)
   tab.set_frame_rate(10)
@@ -27,8 +27,12 @@ pub fn look(tab: BrowserTab) {
   tab.set_gpu_drawing(false)
 }
 
-// Where the first mountain's places are, in the window as it is now.
-pub fn on_screen(tab: BrowserTab, places: [Vec2]) -> List<(F64, F64)> {
+// Where a mountain's places are, in the window as it is now.
+pub fn on_screen(
+  tab: BrowserTab,
+  places: [Vec2],
+  seed: u32 = world.first_seed,
+) -> List<(F64, F64)> {
   [canvas, text, controls] =
     tab.bounding_boxes(css("canvas, header, footer")) else panic("the page isn't open")
   layout = Layout {
@@ -37,7 +41,7 @@ pub fn on_screen(tab: BrowserTab, places: [Vec2]) -> List<(F64, F64)> {
     controls_top: F32(controls.y),
   }
 
-  camera = scene.camera_for(layout, Geology(world.first_seed))
+  camera = scene.camera_for(layout, Geology(seed))
   places.map(place => {
     at = (place - camera.top_left) / camera.size * layout.size
     (F64(at.x), F64(at.y))

@@ -1,4 +1,4 @@
-// The page's state, and the loop that steps the world 60 times a second and draws it.
+// The page's state, and the loop that steps the world 60 times a second, draws it and saves it.
 import browser
 import gpu
 import graphics
@@ -10,13 +10,17 @@ import ./choir { Merger, Voice }
 import ./drips { Gesture }
 import ./labels { Label }
 import ./painter { Painter }
+import ./saving
 import ./scale { name }
 import ./scene { Layout }
-import ./world { Settings, World, first_seed, step_seconds }
+import ./world { Settings, World, step_seconds }
 
-// Something that a person has asked for, which is done at the next frame. The world is too large to
-// be a var, whose changes the page would have to track.
+// Something that a person has asked for, which is done at the next frame, or as the page is left.
+// The world is too large to be a var, whose changes the page would have to track.
 pub type Order = drips(Gesture) | toggle_hold(CaveId) | new_mountain
+
+// This leaves a second to spare, for a frame that's late.
+const ms_between_saves = 4000.0
 
 pub var settings = Settings {}
 pub var voices: List<Voice> = []
@@ -47,16 +51,22 @@ task find_gpu {
 }
 
 pub fn play(canvas: HTMLCanvasElement) {
-  var world = World(first_seed)
+  var (world, saved_settings) = saving.load()
+  @settings = saved_settings
   publish(world, canvas)
-  var last_frame = await Window.next_frame(), unspent = step_seconds / 4.0
+  var last_frame: F64? = none, unspent = step_seconds / 4.0, save_at = 0.0
   loop {
-    now = await Window.next_frame()
-
-    // Steps are all the same length. A hidden tab gets no frames, so the gap is limited.
-    unspent = min(unspent + (now - last_frame) / 1000.0, 6.25 * step_seconds)
-    last_frame = now
+    frame = await next_frame_unless_left()
     for order in replace(edit @orders, []) { obey(edit world, order) }
+    now = frame else {
+      saving.save(world, @settings)
+      last_frame = none  // The time away isn't made up for.
+      continue
+    }
+
+    // Steps are all the same length, and a late frame takes only a few of them.
+    unspent = min(unspent + (now - (last_frame else now)) / 1000.0, 6.25 * step_seconds)
+    last_frame = now
 
     // Without a GPU the world stands still, but the page goes on showing what orders do to it.
     while @has_gpu == true and unspent >= step_seconds {
@@ -66,7 +76,22 @@ pub fn play(canvas: HTMLCanvasElement) {
 
     publish(world, canvas)
     if @has_gpu == true { draw(world, canvas) }
+    if now >= save_at {
+      saving.save(world, @settings)
+      save_at = now + ms_between_saves
+    }
   }
+}
+
+// This is none if the page is hidden, shown or left first. There may be no more frames after that.
+fn next_frame_unless_left() -> F64? {
+  await race(
+    () => some(await Window.next_frame()),
+    () => {
+      await Window.wait_for(["visibilitychange", "pagehide"])
+      none
+    },
+  )
 }
 
 fn obey(edit world: World, order: Order) {
@@ -76,6 +101,7 @@ fn obey(edit world: World, order: Order) {
     :new_mountain => {
       world = World(u32(Random.below(1_000_000)))
       @painter = none
+      saving.save(world, @settings)
     }
   }
 }

@@ -1,6 +1,10 @@
 // These leave the page and come back to it.
-import test_tabs { BrowserTab, css, wait }
-import ./looking { open_mountain }
+import test_tabs { BrowserTab, css, open_blank_tab, open_tab, wait }
+import ./geology { Geology }
+import ./grid
+import ./looking { is_violet, largest_sealed_cave, look, on_screen, open_mountain, tap, twin }
+import ./snapshot
+import ./world { first_seed }
 
 with test_tabs
 
@@ -8,6 +12,24 @@ fn reload(tab: BrowserTab) {
   tab.reload()
   tab.set_gpu_drawing(false)
   wait(200ms)
+}
+
+fn stored(tab: BrowserTab) -> World {
+  text = tab.stored(:local, "mountain") else panic("nothing is saved")
+  (snapshot.read(text) else panic("the save can't be read")).0
+}
+
+// The mountain that a tab is playing. It's made to save that, by a slider that carves nothing.
+fn playing(tab: BrowserTab) -> World {
+  tab.store(:local, "mountain", none)
+  tab.type("Wind", if tab.value("Wind") == "54" { "53" } else { "54" })
+  tab.hide()
+  tab.show()
+  stored(tab)
+}
+
+fn sliders(tab: BrowserTab) -> List<Text> {
+  ["Acid strength", "Drip rate", "Wind"].map(slider => tab.value(slider))
 }
 
 // The first mountain after a minute, with its D4 held and its acid gone.
@@ -21,13 +43,147 @@ fn open_tuned() -> BrowserTab {
   tab
 }
 
-test "a reload gives back the notes, with the same one held, and says nothing" {
+test "a reload gives back the rock and the notes, with the same one held, and says nothing" {
   set_time_limit(10m)
   tab = open_tuned()
-  names = tab.texts(css(".note"))
+  (names, left) = (tab.texts(css(".note")), playing(tab))
   reload(tab)
   expect tab.texts(css(".note")) == names and tab.texts(css(".note[aria-pressed=true]")) == ["D4"]
-  expect tab.count(css(".toast")) == 0
+  expect tab.count(css(".toast")) == 0 and tab.is_visible("Listen")
+
+  found = playing(tab)
+  expect found.erosion.land == left.erosion.land and found.erosion.drips.all.is_empty()
+  expect found.erosion.land.caves.by_id.any((_, cave) => cave.mouth is none)
+}
+
+test "the sliders and a drip that has only just been hung come back, and the drips drip" {
+  set_time_limit(10m)
+  erosion = twin(12)
+  cave = largest_sealed_cave(erosion)
+  inside = cave[cave.size / 2]
+  tab = open_mountain()
+  wait(11.8s)
+  for (slider, value) in [("Acid strength", "9"), ("Drip rate", "20"), ("Wind", "80")] {
+    tab.type(slider, value)
+  }
+
+  tap(tab, inside)
+  reload(tab)
+  expect sliders(tab) == ["9", "20", "80"]
+  found = playing(tab).erosion
+  expect found.drips.all.map(drip => drip.cell)
+    == erosion.drips.all.map(drip => drip.cell) + [grid.cell_under(inside)]
+
+  wait(3s)
+  volumes =
+    [found, playing(tab).erosion].map(it => it.land.caves.volume_at(grid.cell_under(inside)))
+  expect volumes[1] > volumes[0]
+}
+
+test "a new mountain replaces the saved one, but only once it's accepted" {
+  set_time_limit(20m)
+  tab = open_tuned()
+  tuned = playing(tab)
+  tab.click("New mountain")
+  tab.click("Cancel")
+  reload(tab)
+  expect playing(tab).erosion.land == tuned.erosion.land and tab.is_visible("Hold D4")
+
+  tab.click("New mountain")
+  tab.click("Leave it")
+  wait(200ms)
+  expect stored(tab).seed != first_seed
+
+  wait(10s)
+  left = playing(tab)
+  tab.reload()
+  found = playing(tab)
+  expect found.seed == left.seed and found.erosion.land == left.erosion.land
+  expect not found.erosion.land.caves.by_id.is_empty() and found.erosion.land.held.is_empty()
+
+  // It's drawn with its own violet stripes, where the first mountain has other stone.
+  (rocks, first) = (found.rocks, Geology(first_seed))
+  stripes = List
+    .filled_by(grid.cell_count, cell => grid.center(cell))
+    .filter(
+      at => 27 < shading.modulo(rocks.depth(at), geology.cycle_thickness) < 30
+        and rocks.skyline(at.x) + 8 < at.y < 130
+        and geology.stone_at(at, first.depth(at)) != :quartzite
+    )
+  look(tab)
+  pixels = on_screen(tab, List.filled_by(20, k => stripes[k * stripes.size / 20]), found.seed)
+  expect pixels.count(((x, y)) => is_violet(tab.color_at(css("canvas"), x, y))) > 16
+}
+
+test "the mountain is saved within every five seconds, and isn't carved while it's hidden" {
+  set_time_limit(10m)
+  tab = open_mountain()
+  var rock = World(first_seed).erosion.land.rock
+  for _ in 0..4 {
+    wait(4.7s)
+    expect stored(tab).erosion.land.rock != rock
+    rock = stored(tab).erosion.land.rock
+  }
+
+  tab.hide()
+  hidden = stored(tab).erosion.land
+  expect hidden.rock != rock
+  wait(1m)
+  expect stored(tab).erosion.land == hidden
+  tab.show()
+  expect playing(tab).erosion.land == hidden
+}
+
+test "the last tab to save wins, and one that hasn't changed since it saved saves nothing" {
+  set_time_limit(10m)
+  first = open_mountain()
+  wait(12s)
+  second = open_mountain()
+  wait(5s)
+  first.hide()
+  second.click("New mountain")
+  second.click("Leave it")
+  wait(10s)
+  left = playing(second)
+  second.close()
+  first.close()
+  found = stored(open_tab("/"))
+  expect left.seed != first_seed
+    and found.seed == left.seed
+    and found.erosion.land == left.erosion.land
+}
+
+test "two tabs play their own mountains, and a tab that's only looked at saves nothing" {
+  set_time_limit(10m)
+  (idle, kept, changed) = (open_tab("/"), open_tab("/"), open_tab("/"))
+  changed.click("New mountain")
+  changed.click("Leave it")
+  wait(6s)
+  seed = stored(changed).seed
+  idle.close()
+  expect seed != first_seed and stored(changed).seed == seed
+  expect playing(kept).seed == first_seed and playing(changed).seed == seed
+}
+
+test "a save that can't be read, or isn't a real mountain, gives the first one and a message" {
+  set_time_limit(10m)
+  real = snapshot.write(World(4), Settings { strength: 2 })
+  (unreal, message) = each(
+    (real.first_bytes(real.size / 2), true),
+    (real.replace(`,0],[`, `,1],[`), true),
+    (real.replace(`,20000]],`, `,0]],`), true),
+    (real.replace(`"drips":[`, `"drips":[30,40,50,60,`), true),
+    (real, false),
+  )
+
+  tab = open_blank_tab()
+  tab.store(:local, "mountain", unreal)
+  tab.visit("/")
+  wait(200ms)
+  expect tab.is_visible("The saved mountain couldn't be read, so this is the first one again.")
+    == message
+  expect sliders(tab) == [if message { "6" } else { "2" }, "60", "55"]
+  expect playing(tab).erosion.land == World(if message { first_seed } else { 4 }).erosion.land
 }
 
 // Each note's name and place, the held ones, the sliders and any messages.
@@ -36,7 +192,7 @@ fn shown(tab: BrowserTab) -> List<Text> {
   tab.texts(css(".note, .toast"))
     + places
     + tab.texts(css(".note[aria-pressed=true]"))
-    + ["Acid strength", "Drip rate", "Wind"].map(slider => tab.value(slider))
+    + sliders(tab)
 }
 
 type Deed = click(Text) | slide(Text, Text)

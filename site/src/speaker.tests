@@ -107,6 +107,49 @@ test "with no wind there's no sound, even while the GPU is gone and the world st
   expect heard() == [d5_hertz]
 }
 
+test "after a reload, nothing sounds until Listen, and then the same chord does" {
+  set_time_limit(10m)
+  tab = open_mountain()
+  wait(59.8s)
+  tab.click("Hold D4")
+  tab.click("Take down all drips")
+  wait(30s)
+  tab.click("Listen")
+  wait(100ms)
+  chord = heard().sorted()
+  expect chord == [220, 220, 294]
+
+  tab.reload()
+  tab.set_gpu_drawing(false)
+  played = Loudspeaker.play.calls.size
+  wait(2s)
+  expect Loudspeaker.play.calls.size == played
+
+  tab.click("Listen")
+  wait(100ms)
+  expect Loudspeaker.play.calls.size > played and heard().sorted() == chord
+}
+
+test "with its storage full, the page says so once, and the acid and the sound go on" {
+  set_time_limit(10m)
+  tab = open_mountain()
+  tab.set_storage_full(true)
+  tab.click("Listen")
+  wait(10.6s)
+  expect heard() == [d5_hertz]
+
+  wait(19.4s)
+  tab.hide()
+  tab.show()
+  wait(100ms)
+  expect tab.count(css(".toast"), showing: "This mountain can't be saved") == 1
+  expect heard().size > 1 and heard().all(hertz => hertz < d5_hertz)
+
+  tab.set_storage_full(false)
+  wait(5s)
+  expect tab.stored(:local, "mountain") is not none
+}
+
 test "a browser that can't make sound says so, whenever that comes to light" {
   if each(true, false) {
     Loudspeaker.switch_on.answer_next(false)
