@@ -111,8 +111,14 @@ def listen(browser):
     browser.call("Page.enable")
     browser.call("Page.addScriptToEvaluateOnNewDocument", source=(HERE / "listen/steps.js").read_text())
     browser.call("Page.navigate", url=serve(os.environ["SITE"]))
+    run_once_loaded(browser, "listen()")
+    browser.call("Page.reload")
+    run_once_loaded(browser, "listenAfterReload()")
+
+
+def run_once_loaded(browser, steps):
     browser.wait_for("method", "Page.loadEventFired")
-    outcome = browser.call("Runtime.evaluate", expression="listen()", awaitPromise=True, userGesture=True)
+    outcome = browser.call("Runtime.evaluate", expression=steps, awaitPromise=True, userGesture=True)
     if "exceptionDetails" in outcome:
         sys.exit(outcome["result"]["description"])
 

@@ -1,9 +1,12 @@
 // These leave the page and come back to it.
+import json
 import test_tabs { BrowserTab, css, open_blank_tab, open_tab, wait }
 import ./geology { Geology }
 import ./grid
 import ./looking { is_violet, largest_sealed_cave, look, on_screen, open_mountain, tap, twin }
-import ./snapshot
+import ./mountain { Mountain }
+import ./runs
+import ./snapshot { Snapshot }
 import ./world { first_seed }
 
 with test_tabs
@@ -176,10 +179,7 @@ test "a save that can't be read, or isn't a real mountain, gives the first one a
     (real, false),
   )
 
-  tab = open_blank_tab()
-  tab.store(:local, "mountain", unreal)
-  tab.visit("/")
-  wait(200ms)
+  tab = open_saved(unreal)
   expect tab.is_visible("The saved mountain couldn't be read, so this is the first one again.")
     == message
   expect sliders(tab) == [if message { "6" } else { "2" }, "60", "55"]
@@ -231,4 +231,50 @@ test "whatever was done last, and however the page was left, it comes back the s
 
     expect shown(tab) == before
   }
+}
+
+// The first mountain with tunnels of these lengths in its west side, of which the first few are
+// held.
+fn tunnelled(lengths: [Int], held: Int) -> Text {
+  var land = Mountain(Geology(first_seed).ground())
+  for k, length in lengths {
+    var mouth = grid.cell_at(0, 110 + k * 4)
+    while land.is_sky(mouth) { mouth += 1 }
+    for cell in mouth..mouth + length { _ = land.etch(cell, mountain.solid) }
+    if k < held { land.toggle_hold(mouth) }
+  }
+
+  json.encode(Snapshot {
+    seed: first_seed,
+    rock: runs.pack(land.rock),
+    caves: land.caves.by_id,
+    held: land.held,
+    drips: [],
+    settings: Settings {},
+  })
+}
+
+fn open_saved(text: Str) -> BrowserTab {
+  tab = open_blank_tab()
+  tab.store(:local, "mountain", text)
+  tab.visit("/")
+  wait(200ms)
+  tab
+}
+
+test "a small held cave keeps its name among larger ones, and gives up its place once it's let go" {
+  set_time_limit(10m)
+  tab = open_saved(tunnelled([30, 60] + List.filled(15, 40), held: 1))
+  expect tab.texts(css(".note")).sorted().join("") == "C6".repeat(14) + "D6G5"
+
+  tab.click("Hold D6")
+  wait(200ms)
+  expect tab.texts(css(".note")).sorted().join("") == "C6".repeat(15) + "G5"
+}
+
+test "a save can hold 16 caves, but not 17 or a dent" {
+  expect snapshot.read(tunnelled(List.filled(17, 40), held: 16)) is not none
+  expect snapshot.read(tunnelled(List.filled(17, 40), held: 17)) is none
+  expect snapshot.read(tunnelled([24], held: 1)) is not none
+  expect snapshot.read(tunnelled([23], held: 1)) is none
 }

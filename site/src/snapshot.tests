@@ -54,19 +54,23 @@ test "wherever the drips were put, on any mountain, they come back there" (
   expect reloaded(left).erosion.drips.all == left.erosion.drips.all
 }
 
+fn snapshot_of(land: Mountain) -> Snapshot {
+  Snapshot {
+    seed: 12,
+    rock: runs.pack(land.rock),
+    caves: land.caves.by_id,
+    held: land.held,
+    drips: [cell_at(200, 5)],
+    settings: fierce,
+  }
+}
+
 // The first mountain, with a sealed cave of two cells, a half-eaten cell and a drip in the cave.
 fn small_save() -> Snapshot {
   var land = Mountain(Geology(12).ground())
   for x in [200, 201] { _ = land.etch(cell_at(x, 100), mountain.solid) }
   _ = land.etch(cell_at(202, 100), 7)
-  Snapshot {
-    seed: 12,
-    rock: runs.pack(land.rock),
-    caves: land.caves.by_id,
-    held: [],
-    drips: [cell_at(200, 100)],
-    settings: fierce,
-  }
+  Snapshot { ..snapshot_of(land), drips: [cell_at(200, 100)] }
 }
 
 fn Snapshot.with_rock(self, cell: Cell, left: Rock) -> Snapshot {
@@ -131,3 +135,20 @@ test "a mountain that the first version saved still opens" {
 }
 
 const first_version: Str = embed "samples/first_version.json"
+
+// All the rock that can dissolve is gone, or is half eaten with no two neighbors alike, or is cut
+// into as many caves as there can be.
+test "the largest saves come back, and fit in a fifth of a browser's storage" {
+  set_time_limit(5m)
+  kind = each("hollow", "half eaten", "sieve")
+  var land = Mountain(Geology(12).ground())
+  for cell in 0..grid.cell_count {
+    is_hole = kind == "hollow" or (kind == "sieve" and (grid.row(cell) + cell) % 2 == 0)
+    _ = land.etch(cell, if is_hole { mountain.solid } else { i32(1 + cell % 9_000) })
+  }
+
+  text = json.encode(snapshot_of(land))
+  var (found, _) = read(text) else panic("it was refused")
+  expect text.size < 1_000_000 and found.erosion.land == land and write(found, fierce) == text
+  run(edit found, 1)
+}

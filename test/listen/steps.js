@@ -1,4 +1,5 @@
-// listen.py runs this in the tab before the page's own script, and then calls `listen`.
+// listen.py runs this in the tab before the page's own script, and then calls `listen`. It reloads
+// the page for `listenAfterReload`.
 
 // Whatever the page connects to the speakers also goes to this analyser.
 let ear = null
@@ -80,4 +81,18 @@ async function listen() {
 
   click("Listen")
   await until("D5 again after Listen", isSoundingD5)
+
+  // The frames' clock has stopped, so only leaving the page can save this.
+  click("D5")
+}
+
+async function listenAfterReload() {
+  await until("the held D5", () => document.querySelector(".note[aria-pressed=true]")?.textContent == "D5")
+  await nextDraw()
+  await advance(1)
+  if (ear) throw new Error("There's sound before Listen.")
+  if (document.querySelector(".toast")) throw new Error("There's a message after a reload.")
+
+  click("Listen")
+  await until("D5 after a reload", () => ear && isSoundingD5())
 }
