@@ -32,8 +32,13 @@ canvas { position: fixed; inset: 0; width: 100%; height: 100%; touch-action: non
 .toasts { --toasts-inset: 1rem 1rem auto auto; }
 .toast { background: var(--night); color: var(--cream); }
 
-@media (max-width: 44rem) and (min-height: 481px) {
+@media (max-width: 44rem) and (orientation: portrait) {
   .toasts { --toasts-inset: 9rem 1rem auto auto; }
+}
+
+/* In a wide window, a message keeps to the sky on the right of the summit. */
+@media (orientation: landscape) {
+  .toasts { max-width: calc(50vw - 2rem); }
 }
 
 main > .alert { position: fixed; top: 45%; left: 50%; translate: -50%; }

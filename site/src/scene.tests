@@ -1,5 +1,5 @@
 // These open the page in windows of many sizes, and see what lies over the mountain.
-import test_tabs { BrowserTab, css, open_tab, wait }
+import test_tabs { BoundingBox, BrowserTab, css, open_tab, wait }
 import ./erosion { Erosion }
 import ./geology { Geology }
 import ./hillside
@@ -9,6 +9,8 @@ import ./looking {
 import ./world
 
 with test_tabs
+
+const small_windows = [(700, 485), (800, 600), (850, 520), (568, 320), (320, 568)]
 
 fn is_under_text(tab: BrowserTab, places: [Vec2]) -> Bool {
   texts = tab.bounding_boxes(css("header h1, header p"))
@@ -33,7 +35,7 @@ test "in a small window, the stripes and the drips are in the clear, and a tap l
   wait(11.8s)
   tab.type("Drip rate", "0")
   wait(25s)
-  for (width, height) in [(700, 485), (800, 600), (850, 520), (568, 320), (320, 568)] {
+  for (width, height) in small_windows {
     tab.resize(width, height)
     wait(200ms)
     tap(tab, target)
@@ -79,5 +81,20 @@ test "in any window, the controls are below the soft rock, and the text is clear
 
     // The mountain mustn't get out of the way by dwindling.
     expect foot_y - summit_y > F64(min(width, height)) * 0.45
+  }
+}
+
+test "a message that stays on the screen leaves the starting drips in sight" {
+  set_time_limit(10m)
+  tab = open_tab("/")
+  tab.store(:local, "mountain", "damaged")
+  tab.reload()
+  wait(1s)
+  for (width, height) in small_windows {
+    tab.resize(width, height)
+    message = tab.bounding_box(css(".toast"))
+    for (x, y) in on_screen(tab, drip_corners()) {
+      expect not message.overlaps(BoundingBox { x, y, width: 1.0, height: 1.0 })
+    }
   }
 }
