@@ -6,6 +6,7 @@ A striped mountain, sliced open and drawn by WebGPU. Acid creeps down its cracks
 - **Keys** do the same. W adds a drip, E chooses another, A and D move it across, R and F raise and lower it, and S takes it down. A drip that's against rock goes through to the next cave.
 - **Tap a note's name** to hold it. Crystal then keeps the acid off that cave's walls, until you tap it again.
 - **The sliders** set the acid's strength, the drip rate and the wind. With no wind there's no sound, once it has had a few seconds to die away.
+- **A reload** gives the mountain back as you left it. New mountain asks first, and then replaces it.
 - Sound starts at your first tap on the picture, or with Listen. It stops while the tab is hidden or has lost its GPU. `?` lists the keys.
 
 To run it:
@@ -15,17 +16,15 @@ To run it:
     stet test              # runs the tests, of which the page's need Chromium
     stet test --scripts    # also listens to the built site, which needs Python too
 
-## Open questions
-
-- **Should a note be heard to deepen between the notes of the scale?** It rests in tune until its cave has grown by up to a third. So a large cave can swallow a small one and keep its note. A steady glide would always be heard, but would seldom be in tune.
-- **Is 7,000 drops enough?** The drips wait when there are that many. At the highest rate, the first three drips give about nine tenths of what the slider asks for, and six give about half. More drops would slow each step.
-- **Should a dent hum, and should a flooded cave?** An open cave of under 24 cells is silent. One that's full of acid sounds as if it were dry, since otherwise its note would rise as it filled.
-
 ## The rules
 
 The mountain is a grid of cells. A cave is made of cells that have no rock left, and is open if one of them shares an edge with the sky. Cracks carry acid, but are too fine for the wind, so they neither open a cave nor join two. A cave's size includes any part that's flooded. Acid doesn't bite from outside, so it has to find a crack or a mouth.
 
-There are at most 16 voices. A held cave always keeps its voice and its name, and the other places go to the largest caves that aren't held. With 16 held, a newly opened cave waits.
+- The scale runs from D6 to C1, and a cave that grows by a third is heard to fall. Between slides a note rests in tune, so a large cave can swallow a small one and keep its note.
+- An open dent of under 24 cells is silent. A flooded cave hums as if it were dry, since otherwise its note would rise as it filled.
+- There are at most 16 voices. A held cave always keeps its voice and its name, and the other places go to the largest caves that aren't held. With 16 held, a newly opened cave waits.
+- There are at most 7,000 drops, and the drips wait while there are that many. At the highest rate, the first three drips give about nine tenths of what the slider asks for, and six give about half.
+- In any window from 320 by 568 or 568 by 320 upward, the controls are below all the rock that can dissolve. The mountain shrinks as far as it has to for the heading and instructions to be clear of it and its starting drips. A message may lie over it.
 
 ### Saving
 
@@ -37,7 +36,7 @@ There are at most 16 voices. A held cave always keeps its voice and its name, an
 
 ### What's proved, and where each proof stops
 
-The claims in world.stet are about a whole step, as the page takes it. Nothing but a step changes a world's rock, caves or drops.
+The claims in world.stet are about a whole step, as the page takes it. Once a world has been made or restored, nothing but a step changes its rock, caves or drops.
 
 - **Rock disappears only where acid touches it.** A cell loses rock only if a biting drop was in it or beside it, and no cell gains any. No drop bites from the sky, moves into uncracked rock, or goes more than two rows or columns in a step (erosion.stet).
   - Acid that never bit would meet this too, so carving is only tested. So are which way a drop goes, and where it's drawn.
@@ -49,21 +48,26 @@ The claims in world.stet are about a whole step, as the page takes it. Nothing b
   - No proof covers how loud a tone is, which chord the page plays, or the samples.
 - **A held cave keeps its size, its note and its voice** until it's let go. Only a cave that has a voice can be held. Holding one, or letting it go, leaves the other holds as they were.
   - That each voice has a name on the page, and that a tap on it reaches the right cave, are only tested.
+- **A mountain that comes back is the one that was saved.** If the text that was written is accepted, it gives the same seed, rock in every cell, holds, drips and sliders. Each cave has the same size and mouth, and so the same note or silence (snapshot.stet).
+  - That rests on a comparison that's made at every load, which refuses the save if the rebuilt mountain differs. Refusing every save would meet the claim too, so that real ones are accepted is only tested.
+- **A restored mountain obeys the same rules,** whatever was in storage. All the claims above hold for it. It has no rock in the sky, no bite out of stone that can't dissolve, and at most six drips, which hang in air.
+  - That its sky, stone and cracks are those of its seed is only tested.
 
 ### What's only tested
 
 - Drops do creep, fizz, pool and carve, and are gone within 25 seconds.
 - The synthesizer plays a voice's frequency, with breath, and follows it as its cave grows or joins another. It gives exact silence for a sealed cave, and for an open one that no wind has blown.
 - The page plays the note that it shows after Listen. It plays nothing after Mute, with no wind, while hidden or without a GPU. These tests hear each chord at the Loudspeaker port (speaker.tests).
-- Chromium's own audio output is silent while the caves are sealed, sounds the first cave's note, and obeys Mute and Listen (test/listen.py). No test judges whether it sounds good.
+- Chromium's own audio output is silent while the caves are sealed, sounds the first cave's note, obeys Mute and Listen, and sounds a held note again after a real reload (test/listen.py). No test judges whether it sounds good.
 - A drop is drawn dimmer and smaller as it's spent, which is tested on its shader's functions. A pool's fading is tested in the picture.
 - The rock is drawn open wherever the wind can pass, and whole wherever it can't. That's tested on its shader's function too.
 - A tap takes down only the nearest drip under the finger, and keys can take any drip into any cave that's four cells wide.
-- In windows from 320 by 568 or 568 by 320 upward, the controls are below all the rock that can dissolve, and the heading and instructions are clear of the first mountain and its starting drips. That's tried at 207 sizes, and the picture and a tap at five.
+- The controls and the text are clear of the first mountain at 207 sizes of window. The picture and a tap are tried at five.
+- When the page saves, what it does with two tabs, and what it says of a damaged save or full storage (session.tests). A mountain that the first version saved still opens, which a change to the geology could break (snapshot.tests).
 - Each note's name stays above the controls and has a place of its own. The names follow Hold and New mountain even while the GPU is gone.
 - The picture shows the stone, caves, acid, rings, mist and crystal where the rules have them, and the sliders, keys and pointer work.
 
-The page's tests all use the first mountain, so a change to the flow or the geology can move their times and notes.
+Most of the page's tests use the first mountain, so a change to the flow or the geology can move their times and notes.
 
 ### What's checked at run time
 
@@ -78,7 +82,8 @@ It's all in site/src.
 | The rules | erosion.stet | grid, mountain, caves, scale, acid, flow, drips |
 | A new mountain | geology.stet | cracks, dice |
 | The voices | world.stet | choir, survey, synth, echo |
+| Saving | saving.stet | snapshot, runs |
 | The picture | painter.stet | scene, sky, hillside, cutaway, droplets, lighting, rings, mist |
 | The page | app.stet | session, stage, keys, labels, speaker, loudspeaker |
 
-The rules run on the CPU, with rock, acid and pitch in whole numbers. The page uses Stet's look, icons, dialog, toasts, tooltips, shortcuts and gestures. Its sliders are the browser's own, since each has one thumb.
+The rules run on the CPU, with rock, acid and pitch in whole numbers. The page uses Stet's look, icons, dialog, toasts, tooltips, shortcuts and gestures. Its sliders are the browser's own, since each has one thumb. It saves through Storage and not a storage.slot, which would follow the other tabs. The layout of a save is recorded in saved/.
