@@ -16,7 +16,6 @@ pub fn pack(rock: [Rock]) -> List<Run> {
   var runs = List<Run>(), start = 0
   for at in 1..=cell_count {
     invariant 0 <= start < at and spelled_out(runs) == rock[..start]
-    invariant at <= cell_count or start == cell_count
     invariant every cell in start..min(at, cell_count) { rock[cell] == rock[start] }
 
     if at == cell_count or rock[at] != rock[start] {
