@@ -5,6 +5,7 @@ A striped mountain, sliced open and drawn by WebGPU. Acid creeps down its cracks
 - **Tap** to hang a drip, in the sky or inside a cave. Drag one to move it, or tap it to take it down. There can be six, and a seventh takes the place of the one that has been left alone the longest.
 - **Keys** do the same. W adds a drip, E chooses another, A and D move it across, R and F raise and lower it, and S takes it down. A drip that's against rock goes through to the next cave.
 - **Tap a note's name** to hold it. Crystal then keeps the acid off that cave's walls, until you tap it again.
+- **Tune,** or T, lets you choose a cave's note, which is its target. Tap a cave and then a note, and the acid stops there. J and L pick a cave, I and K move among the notes, Enter chooses one, and X drops the target.
 - **The sliders** set the acid's strength, the drip rate and the wind. With no wind there's no sound, once it has had a few seconds to die away.
 - **A reload** gives the mountain back as you left it. New mountain asks first, and then replaces it.
 - Sound starts at your first tap on the picture, or with Listen. It stops while the tab is hidden or has lost its GPU. `?` lists the keys.
@@ -26,12 +27,24 @@ The mountain is a grid of cells. A cave is made of cells that have no rock left,
 - There are at most 7,000 drops, and the drips wait while there are that many. At the highest rate, the first three drips give about nine tenths of what the slider asks for, and six give about half.
 - In any window from 320 by 568 or 568 by 320 upward, the controls are below all the rock that can dissolve. The mountain shrinks as far as it has to for the heading and instructions to be clear of it and its starting drips. A message may lie over it.
 
+### Tuning
+
+- In tuning, a tap picks the cave under it, or else the nearest within 20 pixels, and a miss picks none. It never hangs or moves a drip, though the drips' keys still work. Any cave of 24 cells or more can be picked, open or sealed, and it's outlined in white. It stays picked through a join.
+- The whole scale is laid out above the sliders, so that no note ever moves. Only those from the cave's own note down can be chosen, or from the lower one if it's between two.
+- A cave with a target shows its note, its target, and its size as a share of the smallest that rests on the target. That's rounded down, and stops at 100%. A target brings no acid.
+- As soon as a cave has a voice and rests on its target, it's held, the target goes, and one message says so. The bite that brings it there is the last of that step, so it's held at that very size.
+- A cave is never both held and aiming. A lower note lets a held cave go, while its own note, or No target, leaves it held. Tapping a name holds the cave and drops its target, in tuning too.
+- Rock stands, and turns blue, if its going would make a cave too large for its target or would join two caves that have targets. Acid pays nothing for it. Any other join goes ahead, and the joined cave has the target.
+- A sealed cave, or one that's waiting for a voice, has a dimmed name while it's picked or has a target. A tap goes through that name to the picture. Such a cave grows to the largest size that rests on its target, and a sealed one then says that it needs a lower note.
+- Names keep clear of each other and of the drips, wherever there's room.
+
 ### Saving
 
-- This browser keeps which mountain it is, the rock in every cell, the held caves, the drips and the sliders. Drops that are under way are lost, and the evening starts again. Nothing is carved while you're away.
+- This browser keeps which mountain it is, the rock in every cell, the held caves, the targets, the drips and the sliders. Drops that are under way are lost, and the evening starts again. Nothing is carved while you're away.
 - It's saved when the page is hidden or left, every four seconds while anything changes, and as soon as New mountain is accepted. A browser that's killed may not have written the last minute's saves to its disk.
 - **There's one saved mountain for all tabs.** Each tab plays its own, and the last to save wins, whole. A tab saves nothing if nothing has changed since it opened or last saved.
 - If the save can't be read, or couldn't be a real mountain, the first mountain starts with a message, and replaces the save once it changes. A save is judged by what a mountain can be like, and not by whether acid could have found its way to each cave.
+- A target makes a save unreadable if it's off the scale or has gone by, or if its cave is held, is under 24 cells or would have been held already. A save from before there were targets opens with none.
 - If saving fails, the page says so once in that visit, and goes on trying. Both messages stay until they're dismissed.
 
 ### What's proved, and where each proof stops
