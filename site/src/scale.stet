@@ -90,6 +90,33 @@ pub proof fn no_size_is_out_of_earshot(volume: Volume) {
   claim pitch(volume) >= lowest_audible
 }
 
+// A note of the scale, numbered as MIDI's are.
+pub type Note = Int where lowest_note <= it <= highest_note and it % 12 is 0 | 2 | 5 | 7 | 9
+
+// The scale, going down.
+pub const notes: List<Note> =
+  List.filled_by(highest_note - lowest_note + 1, k => highest_note - k).filter_map(n => Note.of(n))
+
+// The sizes at which the pitch rests on a note, between one slide and the next.
+pub data Rest { smallest: Volume, largest: Volume }
+
+pub fn rest_of(note: Note) -> Rest {
+  k = notes.find(note) else panic("every note is in the scale")
+  smallest = if k == 0 { 1 } else { slides[k - 1].start + slides[k - 1].length }
+  Rest { smallest, largest: slides[k].start }
+}
+
+pub fn rests_on(volume: Volume, note: Note) -> Bool {
+  rest_of(note).smallest <= volume <= rest_of(note).largest
+}
+
+pub fn has_passed(volume: Volume, note: Note) -> Bool { volume > rest_of(note).largest }
+
+// How near a chamber is to resting on a note, in percent. It's 100 only once it has got there.
+pub fn progress(volume: Volume, note: Note) -> Int {
+  min(volume * 100 / rest_of(note).smallest, 100)
+}
+
 pub fn hertz(of_pitch: Int) -> F64 {
   440.0 * F64(2.0).pow((F64(of_pitch) / F64(semitone) - 69.0) / 12.0)
 }
@@ -99,3 +126,5 @@ pub fn name(of_pitch: Int) -> Text {
   note = (of_pitch + semitone / 2) / semitone
   "{note_names[note.floor_mod(12)]}{note / 12 - 1}"
 }
+
+pub fn note_name(note: Note) -> Text { name(note * semitone) }

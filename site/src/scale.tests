@@ -44,3 +44,35 @@ test "a growing chamber passes every note in turn" {
 
   expect names.join(" ") == "G4 F♯4 F4 E4 E♭4 D4 C♯4 C4 B3 B♭3 A3"
 }
+
+test "the scale has 27 notes, which rest at the sizes that were promised" {
+  names = notes.map(note_name)
+  expect names.size == 27 and names[..6].join(" ") == "D6 C6 A5 G5 F5 D5" and names[26] == "C1"
+  for (name, smallest, largest) in [
+    ("D5", 99, 128),
+    ("A4", 175, 226),
+    ("G4", 233, 301),
+    ("F4", 311, 401),
+    ("D4", 414, 534),
+    ("C4", 551, 712),
+    ("A3", 735, 949),
+  ] {
+    expect rest_of(notes[names.find(name) else panic("it's in the scale")])
+      == Rest { smallest, largest }
+  }
+}
+
+// One cell of the gentlest slide lowers the pitch far more than resting does.
+test "a note's rest is all the sizes between two slides" {
+  for note in notes {
+    Rest { smallest, largest } = rest_of(note)
+    expect pitch(smallest) - pitch(largest) == largest - smallest
+    expect pitch(largest) - pitch(largest + 1) > 1000
+    expect note == highest_note or pitch(smallest - 1) - pitch(smallest) > 1000
+    expect name(pitch(smallest)) == note_name(note) and name(pitch(largest)) == note_name(note)
+  }
+}
+
+// These are F4, C4, G4 and D6.
+expect [250, 310, 311, 401].map(volume => progress(volume, 65)) == [80, 99, 100, 100]
+expect progress(301, 60) == 54 and progress(240, 67) == 100 and progress(24, 86) == 100
