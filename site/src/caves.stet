@@ -9,6 +9,9 @@ pub type CaveId = Cell
 pub type Owner = i32 where unowned <= it < cell_count
 pub const unowned = -1
 
+// A smaller cave is only a dent. The wind passes over it, and it can't be tuned.
+pub const smallest_chamber = 24
+
 // `mouth` is a cell of the cave that touches the sky.
 pub data Cave { volume: scale.Volume, mouth: Cell? }
 
@@ -67,6 +70,19 @@ pub fn Caves.pitch_at(self, cell: Cell) -> Int? { (try @at(cell)).pitch() }
 
 pub fn Caves.borders(self, id: CaveId, cell: Cell) -> Bool {
   grid.neighbors(cell).any(neighbor => @owners[neighbor] == id)
+}
+
+// The size of the cave that digging a cell would make. A cave on two of its sides counts once.
+pub fn Caves.volume_if_dug(self, cell: Cell) -> Int {
+  around = grid.neighbors(cell)
+  var volume = 1
+  for k, neighbor in around {
+    if not around[..k].any(earlier => @owners[earlier] == @owners[neighbor]) {
+      volume += @volume_at(neighbor)
+    }
+  }
+
+  volume
 }
 
 // Hollows out a cell, which joins all the caves that touch it into one.

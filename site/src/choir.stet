@@ -1,16 +1,13 @@
 // The caves that are sounding, as voices that swell and glide. Both the picture and the sound
 // follow these.
 import shading { mix, sqrt }
-import ./caves { Cave, CaveId, Caves }
+import ./caves { Cave, CaveId, Caves, smallest_chamber }
 import ./grid { Cell }
 import ./scale
 import ./survey { Shape }
 
 // If more caves than this are open, the held ones are heard, and then the largest of the rest.
 pub const most_voices = 16
-
-// A smaller cave is only a dent in the hillside, and the wind passes over it.
-const smallest_audible = 24
 
 // A survey walks a whole cave, so the voices take turns, this many steps apart.
 const steps_between_surveys = 12
@@ -178,7 +175,7 @@ fn recruit(caves: Caves, held: [CaveId], sounding: [Voice]) -> List<Voice> {
 
     cave = caves.by_id[id]
     if voices.size == most_voices { break }
-    if cave.volume < smallest_audible { continue }
+    if cave.volume < smallest_chamber { continue }
     (some(pitch), some(mouth)) = (cave.pitch(), cave.mouth) else continue
     voice = sounding.first_where(voice => voice.id == id) else {
       shape = Shape.of(caves, mouth)

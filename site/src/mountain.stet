@@ -1,6 +1,7 @@
 // The rock, and the caves in it. No other module can change either, except by `etch`.
-import ./caves { Cave, CaveId, Caves }
+import ./caves { Cave, CaveId, Caves, smallest_chamber }
 import ./grid { Cell, cell_count }
+import ./scale { Note }
 
 // How much rock an untouched cell holds.
 pub const solid = 20_000
@@ -12,12 +13,14 @@ pub type Softness = u8
 // What a cell is to begin with.
 pub type Ground = sky | stone(Softness)
 
-// The walls of the `held` caves are glazed with crystal, which keeps them at their notes.
+// The walls of the `held` caves are glazed with crystal, which keeps them at their notes. A cave
+// that's in `targets` may grow only as far as that note.
 pub type Mountain {
   pub readonly rock: List<Rock>,
   pub readonly softness: List<Softness>,
   pub readonly caves: Caves,
   pub readonly held: List<CaveId> = [],
+  pub readonly targets: Map<CaveId, Note> = Map(),
 } where rock.size == cell_count and softness.size == cell_count
   // The caves are exactly the cells under the skyline that have no rock left.
   claim every cell: Cell {
@@ -50,9 +53,45 @@ pub spec fn Mountain.total_rock(self) -> Int { @rock.sum(rock => Int(rock)) }
 
 pub fn Mountain.is_glazed(self, cell: Cell) -> Bool { @held.any(id => @caves.borders(id, cell)) }
 
+pub fn Mountain.target_at(self, cell: Cell) -> Note? {
+  if @caves.is_hollow(cell) { @targets.get(@caves.owners[cell]) } else { none }
+}
+
+// Whether a cell's going would take a cave past its target, or join two caves that have targets.
+pub fn Mountain.is_kept(self, cell: Cell) -> Bool {
+  (id, note) = @target_beside(cell) else return false
+  @caves.volume_if_dug(cell) > scale.rest_of(note).largest
+    or grid.neighbors(cell)
+      .any(other => @caves.owners[other] != id and @target_at(other) is not none)
+}
+
+fn Mountain.target_beside(self, cell: Cell) -> (CaveId, Note)? {
+  for neighbor in grid.neighbors(cell) {
+    if @target_at(neighbor) is some(note) { return (@caves.owners[neighbor], note) }
+  }
+
+  none
+}
+
+// Whether a cave may be given this target.
+pub fn Mountain.offers(self, id: CaveId, note: Note) -> Bool {
+  @caves.by_id.get(id) is some(cave)
+    and cave.volume >= smallest_chamber
+    and not scale.has_passed(cave.volume, note)
+}
+
+// A new target lets a held cave go. A note that isn't on offer does nothing.
+pub fn Mountain.set_target(edit self, id: CaveId, target: Note?) {
+  note = target else return @targets.swap_remove(id)
+  if not @offers(id, note) { return }
+  @held.retain(other => other != id)
+  @targets[id] = note
+}
+
 pub fn Mountain.toggle_hold(edit self, id: CaveId) {
   claim toggles_only(old self, self, id)
 
+  @targets.swap_remove(id)
   if @held.has(id) { @held.retain(other => other != id) } else { @held.push(id) }
 }
 
@@ -64,16 +103,27 @@ pub spec fn toggles_only(earlier: Mountain, later: Mountain, id: CaveId) -> Bool
 
 // Takes up to `wanted` from a cell's rock, and returns how much it took.
 pub fn Mountain.etch(edit self, cell: Cell, wanted: Rock) -> Rock {
-  spec is_spared = (old self).is_glazed(cell) or (old @softness)[cell] == 0
+  spec is_spared =
+    (old self).is_glazed(cell) or (old self).is_kept(cell) or (old @softness)[cell] == 0
   claim result == if is_spared { 0 } else { min(wanted, old @rock[cell]) }
   claim @rock == (old @rock).with_item_at(cell, old @rock[cell] - result)
   claim caves.has_only_grown(old @caves, @caves)
   claim keeps_held_caves(old self, self)
 
-  if @is_glazed(cell) or @softness[cell] == 0 { return 0 }
+  if @is_glazed(cell) or @is_kept(cell) or @softness[cell] == 0 { return 0 }
   taken = min(wanted, @rock[cell])
   @rock[cell] -= taken
-  if taken > 0 and @rock[cell] == 0 { @caves.dig(cell) }
+  if taken > 0 and @rock[cell] == 0 {
+    aimed = @target_beside(cell)
+    @caves.dig(cell)
+
+    // A join may have given the cave another id.
+    if aimed is some((id, note)) {
+      @targets.swap_remove(id)
+      @targets[@caves.owners[cell]] = note
+    }
+  }
+
   taken
 }
 
