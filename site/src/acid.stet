@@ -70,7 +70,11 @@ pub fn corrode(edit land: Mountain, edit drops: [Drop]) {
   claim mountain.keeps_held_caves(old land, land)
   claim every k, drop in old drops { drops[k].cell == drop.cell }
 
-  for edit drop in drops { drop.bite(edit land) }
+  // The bite that brings a cave to its target is the step's last, so it's held at that very size.
+  waiting = land.arrivals().size
+  for edit drop in drops {
+    if drop.bite(edit land) and land.arrivals().size > waiting { break }
+  }
 }
 
 spec fn potency_of(drops: [Drop]) -> Int { drops.sum(drop => Int(drop.potency)) }
@@ -89,17 +93,20 @@ pub spec fn Drop.is_same_as(self, other: Drop) -> Bool {
   @seed == other.seed and @strength == other.strength
 }
 
-fn Drop.bite(edit self, edit land: Mountain) {
+// Returns whether it took the last of a cell's rock.
+fn Drop.bite(edit self, edit land: Mountain) -> Bool {
   // It's the drop that bites that pays.
   claim old @potency - @potency == (old land).total_rock() - land.total_rock()
 
   target = match @aim {
-    :nothing => return
+    :nothing => return false
     :within => @cell
     :toward(side) => grid.beside(@cell, side)
   }
 
-  @potency -= land.etch(target, min(@potency, @strength * i32(land.softness[target])))
+  taken = land.etch(target, min(@potency, @strength * i32(land.softness[target])))
+  @potency -= taken
+  taken > 0 and land.is_air(target)
 }
 
 // Every drop weakens a little at each step, and those that are spent vanish.

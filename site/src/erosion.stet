@@ -1,6 +1,6 @@
 // Everything that shapes the mountain, moved on a step at a time. Nothing here draws or sounds.
 import ./acid { Drop, Strength }
-import ./caves
+import ./caves { CaveId }
 import ./cracks { Cracks }
 import ./dice { Dice }
 import ./drips { Drips, Rate }
@@ -9,6 +9,7 @@ import ./geology { Geology }
 import ./grid { Cell }
 import ./mountain { Mountain }
 import ./runs
+import ./scale { Note }
 import ./snapshot { Snapshot }
 
 pub type Erosion {
@@ -33,7 +34,12 @@ pub fn Erosion.restore(rocks: Geology, saved: Snapshot) -> Erosion? {
   erosion
 }
 
-pub fn Erosion.toggle_hold(edit self, id: caves.CaveId) { @land.toggle_hold(id) }
+pub fn Erosion.toggle_hold(edit self, id: CaveId) { @land.toggle_hold(id) }
+pub fn Erosion.set_target(edit self, id: CaveId, target: Note?) { @land.set_target(id, target) }
+
+pub fn Erosion.hold_arrivals(edit self, heard: [CaveId]) -> List<Note> {
+  @land.hold_arrivals(heard)
+}
 
 pub fn Erosion.step(edit self, rate: Rate, strength: Strength) {
   claim only_acid_took_rock(old self, self)

@@ -142,3 +142,8 @@ test "drops fizz in chalk, and leap clear of its floor" {
   // No splash is as fast as this.
   expect inside.any(drop => drop.motion.velocity.y < -0.5)
 }
+
+// For other modules' tests, which can't put an Erosion together.
+pub fn without_cracks(take land: Mountain) -> Erosion {
+  Erosion { land, flow: Flow(Cracks.of([]), Dice(1)) }
+}

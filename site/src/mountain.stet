@@ -88,6 +88,23 @@ pub fn Mountain.set_target(edit self, id: CaveId, target: Note?) {
   @targets[id] = note
 }
 
+// The open caves that rest on their targets, and so need only a voice to be held.
+pub fn Mountain.arrivals(self) -> List<CaveId> {
+  @targets.keys().filter(id => @caves.by_id[id].mouth is not none and scale.rests_on(@caves.by_id[id].volume, @targets[id]))
+}
+
+// Holds those of them that are `heard`, and returns their notes.
+pub fn Mountain.hold_arrivals(edit self, heard: [CaveId]) -> List<Note> {
+  var reached = List<Note>()
+  for id in @arrivals() {
+    if not heard.has(id) { continue }
+    reached.push(@targets[id])
+    @toggle_hold(id)
+  }
+
+  reached
+}
+
 pub fn Mountain.toggle_hold(edit self, id: CaveId) {
   claim toggles_only(old self, self, id)
 
@@ -156,6 +173,11 @@ pub spec fn keeps_held_caves(earlier: Mountain, later: Mountain) -> Bool {
   later.held == earlier.held and every id, cave in earlier.caves.by_id {
     if earlier.held.has(id) { later.caves.by_id.get(id) == cave }
   }
+}
+
+// The cave that has this cell is held, and rests on the note.
+pub spec fn Mountain.is_held_at(self, cell: Cell, note: Note) -> Bool {
+  @caves.is_hollow(cell) and @held.has(@caves.owners[cell]) and scale.rests_on(@caves.volume_at(cell), note)
 }
 
 // The cells that `pocket` marks are under the skyline, and have rock all around them.

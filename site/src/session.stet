@@ -6,14 +6,14 @@ import page
 import shading { vec2 }
 import widgets/toasts
 import ./caves { CaveId }
-import ./choir { Merger, Voice }
+import ./choir { Voice }
 import ./drips { Gesture }
 import ./labels { Label }
 import ./painter { Painter }
 import ./saving
-import ./scale { name }
+import ./scale { name, note_name }
 import ./scene { Layout }
-import ./world { Settings, World, step_seconds }
+import ./world { News, Settings, World, step_seconds }
 
 // Something that a person has asked for, which is done at the next frame, or as the page is left.
 // The world is too large to be a var, whose changes the page would have to track.
@@ -70,7 +70,7 @@ pub fn play(canvas: HTMLCanvasElement) {
 
     // Without a GPU the world stands still, but the page goes on showing what orders do to it.
     while @has_gpu == true and unspent >= step_seconds {
-      for merger in world.step(@settings) { announce(merger) }
+      announce(world.step(@settings))
       unspent -= step_seconds
     }
 
@@ -97,7 +97,7 @@ fn next_frame_unless_left() -> F64? {
 fn obey(edit world: World, order: Order) {
   match order {
     :drips(gesture) => world.handle_drips(gesture)
-    :toggle_hold(id) => world.toggle_hold(id)
+    :toggle_hold(id) => announce(world.toggle_hold(id))
     :new_mountain => {
       world = World(u32(Random.below(1_000_000)))
       @painter = none
@@ -106,8 +106,13 @@ fn obey(edit world: World, order: Order) {
   }
 }
 
-fn announce(merger: Merger) {
-  toasts.show("{name(merger.kept)} and {name(merger.lost)} have become one {name(merger.outcome)}.")
+fn announce(news: [News]) {
+  for item in news {
+    toasts.show(match item {
+      :merger(it) => "{name(it.kept)} and {name(it.lost)} have become one {name(it.outcome)}."
+      :in_tune(note) => "{note_name(note)} is in tune."
+    })
+  }
 }
 
 fn publish(world: World, canvas: HTMLCanvasElement) {

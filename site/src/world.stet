@@ -8,6 +8,7 @@ import ./erosion { Erosion }
 import ./geology { Geology }
 import ./grid
 import ./mountain
+import ./scale { Note }
 import ./snapshot { Snapshot }
 
 pub const step_seconds = 1.0 / F64(drips.steps_per_second)
@@ -21,6 +22,9 @@ const gale_speed = 60
 pub type Wind = Int where 0 <= it <= 100
 
 pub data Settings { strength: Strength = 6, rate: Rate = 60, wind: Wind = 55 }
+
+// What a person is told of: two notes have become one, or a cave has been held at its target.
+pub type News = merger(Merger) | in_tune(Note)
 
 // `wind` follows its setting smoothly, from 0.0 to 1.0, and `drift` is how far it has blown.
 pub type World {
@@ -43,7 +47,10 @@ pub type World {
       and identical(@erosion.land.caves, old @erosion.land.caves)
       and identical(@erosion.drops, old @erosion.drops)
   }
-  claim every method except [toggle_hold] { @erosion.land.held == old @erosion.land.held }
+  claim every method except [toggle_hold, set_target, step] {
+    @erosion.land.held == old @erosion.land.held
+      and @erosion.land.targets == old @erosion.land.targets
+  }
 
 // A new mountain has a drip over each peak, so there's something to watch from the start.
 pub fn World.new(seed: u32) -> World {
@@ -77,14 +84,16 @@ pub fn World.handle_drips(edit self, gesture: Gesture) {
 }
 
 // A tap can come just after its cave has lost its voice, and then does nothing.
-pub fn World.toggle_hold(edit self, id: CaveId) {
+pub fn World.toggle_hold(edit self, id: CaveId) -> ignorable List<News> {
   claim if choir.has_voice(old @choir.voices, id) {
-    mountain.toggles_only(old @erosion.land, @erosion.land, id)
+    @erosion.land.held.has(id) != (old @erosion.land.held).has(id)
+      and @erosion.land.target_at(id) is none
+      and every other: CaveId { other == id or keeps_course(old self, self, other) }
   } else {
     identical(self, old self)
   }
 
-  if not @choir.voices.any(voice => voice.id == id) { return }
+  if not @choir.voices.any(voice => voice.id == id) { return [] }
   @erosion.toggle_hold(id)
   @choir.regroup(@erosion.land.caves, @erosion.land.held)
   proof choir.held_keep_voices(
@@ -93,9 +102,33 @@ pub fn World.toggle_hold(edit self, id: CaveId) {
     @erosion.land.caves,
     @erosion.land.held,
   )
+  hold_arrivals(edit @erosion, @choir)
 }
 
-pub fn World.step(edit self, settings: Settings) -> List<Merger> {
+// A tap can come just after its note has gone by, and then does nothing.
+pub fn World.set_target(edit self, id: CaveId, target: Note?) -> ignorable List<News> {
+  claim every other: CaveId { other == id or keeps_course(old self, self, other) }
+
+  @erosion.set_target(id, target)
+
+  // A held cave that's given its own note is held again before it can lose its voice.
+  news = hold_arrivals(edit @erosion, @choir)
+  @choir.regroup(@erosion.land.caves, @erosion.land.held)
+  news + hold_arrivals(edit @erosion, @choir)
+}
+
+fn hold_arrivals(edit erosion: Erosion, choir: Choir) -> List<News> {
+  erosion.hold_arrivals(choir.voices.map(voice => voice.id)).map(note => News.in_tune(note))
+}
+
+// The cave is held, aiming or free as it was before, unless it has been held at its target.
+spec fn keeps_course(earlier: World, later: World, id: CaveId) -> Bool {
+  (was, now) = (earlier.erosion.land, later.erosion.land)
+  (now.held.has(id) == was.held.has(id) and now.targets.get(id) == was.targets.get(id))
+    or (was.targets.get(id) is some(note) and now.is_held_at(id, note))
+}
+
+pub fn World.step(edit self, settings: Settings) -> List<News> {
   // Rock disappears only where acid touches it.
   claim erosion.only_acid_took_rock(old @erosion, @erosion)
   claim erosion.no_drop_jumped(old @erosion, @erosion, settings.strength)
@@ -113,7 +146,10 @@ pub fn World.step(edit self, settings: Settings) -> List<Merger> {
     caves.notes_only_deepen(old @erosion.land.caves, @erosion.land.caves)
   }
 
-  claim mountain.keeps_held_caves(old @erosion.land, @erosion.land)
+  claim every id in old @erosion.land.held {
+    @erosion.land.held.has(id)
+      and @erosion.land.caves.by_id.get(id) == (old @erosion.land.caves.by_id).get(id)
+  }
 
   @time += step_seconds
   @wind = shading.mix(@wind, F32(settings.wind) / 100, 0.05)
@@ -126,7 +162,7 @@ pub fn World.step(edit self, settings: Settings) -> List<Merger> {
     @erosion.land.caves,
     @erosion.land.held,
   )
-  mergers
+  mergers.map(merger => News.merger(merger)) + hold_arrivals(edit @erosion, @choir)
 }
 
 // No voice comes from a pocket that's sealed in. This goes by the rock itself, and not by the
