@@ -29,7 +29,7 @@ pub fn Erosion.new(rocks: Geology, seed: u32) -> Erosion {
 pub fn Erosion.restore(rocks: Geology, saved: Snapshot) -> Erosion? {
   rock = try runs.unpack(saved.rock)
   var erosion = Erosion(rocks, saved.seed)
-  if not erosion.land.restore(rock, saved.caves, saved.held) { return none }
+  if not erosion.land.restore(rock, saved.caves, saved.held, saved.targets) { return none }
   erosion.drips = try Drips.restore(saved.drips, erosion.land)
   erosion
 }

@@ -145,10 +145,10 @@ pub fn Mountain.etch(edit self, cell: Cell, wanted: Rock) -> Rock {
 }
 
 // Etches an untouched mountain into a saved one, and returns whether it came out exactly so. It
-// can't if that has rock in the sky, a hole in stone that doesn't dissolve, or the wrong caves.
-pub fn Mountain.restore(edit self, rock: [Rock], by_id: Map<CaveId, Cave>, held: [CaveId]) -> Bool {
+// can't if that has rock in the sky, a hole in stone that doesn't dissolve, the wrong caves, or a target that its cave couldn't have.
+pub fn Mountain.restore(edit self, rock: [Rock], by_id: Map<CaveId, Cave>, held: [CaveId], targets: Map<CaveId, Note>) -> Bool {
   require rock.size == cell_count
-  claim result == (@rock == rock and @caves.by_id == by_id and @held == held)
+  claim result == (@rock == rock and @caves.by_id == by_id and @held == held and @targets == targets)
 
   // A cave that's dug outward from its first cell gets its old id, and never has to join another.
   for id, cave in by_id {
@@ -165,7 +165,8 @@ pub fn Mountain.restore(edit self, rock: [Rock], by_id: Map<CaveId, Cave>, held:
   }
 
   for id in held { @toggle_hold(id) }
-  @rock == rock and @caves.by_id == by_id and @held == held
+  for id, note in targets { @set_target(id, note) }
+  @rock == rock and @caves.by_id == by_id and @held == held and @targets == targets
 }
 
 // Each held cave is still held, and has the same volume and mouth, and so the same note.

@@ -3,6 +3,7 @@ import json { Json }
 import ./caves { Cave, CaveId }
 import ./grid { Cell }
 import ./runs { Run }
+import ./scale { Note }
 import ./world { Settings, World }
 
 // The seed gives the stripes and the cracks. The rock alone would give the caves, but not which
@@ -12,6 +13,7 @@ pub data Snapshot {
   rock: List<Run>,
   caves: Map<CaveId, Cave>,
   held: List<CaveId>,
+  targets: Map<CaveId, Note> = Map(),
   drips: List<Cell>,
   settings: Settings,
 }
@@ -35,6 +37,7 @@ fn Snapshot.of(world: World, settings: Settings) -> Snapshot {
     rock: runs.pack(land.rock),
     caves: land.caves.by_id,
     held: land.held,
+    targets: land.targets,
     drips: world.erosion.drips.all.map(drip => drip.cell),
     settings,
   }
@@ -45,6 +48,7 @@ pub spec fn Snapshot.is_of(self, world: World) -> Bool {
     and runs.spelled_out(@rock) == world.erosion.land.rock
     and @caves == world.erosion.land.caves.by_id
     and @held == world.erosion.land.held
+    and @targets == world.erosion.land.targets
     and @drips == world.erosion.drips.all.map(drip => drip.cell)
 }
 
@@ -56,6 +60,7 @@ pub proof fn gives_back_what_was_saved(left: World, settings: Settings) {
       and found.erosion.land.rock == left.erosion.land.rock
       and found.erosion.land.caves.by_id == left.erosion.land.caves.by_id
       and found.erosion.land.held == left.erosion.land.held
+      and found.erosion.land.targets == left.erosion.land.targets
       and found.erosion.drips.all == left.erosion.drips.all
       and sliders == settings
   }

@@ -2,6 +2,7 @@ import ./choir { Voice }
 import ./drips { Gesture }
 import ./geology { Geology }
 import ./grid { cell_at }
+import ./helpers { note }
 import ./mountain { Mountain, Rock }
 import ./scale
 
@@ -60,6 +61,7 @@ fn snapshot_of(land: Mountain) -> Snapshot {
     rock: runs.pack(land.rock),
     caves: land.caves.by_id,
     held: land.held,
+    targets: land.targets,
     drips: [cell_at(200, 5)],
     settings: fierce,
   }
@@ -111,6 +113,79 @@ test "a save that couldn't be a real mountain is refused" {
   }
 }
 
+// The first mountain, with a row of tunnels that are open to the west, and two sealed caves.
+fn tunnels(count: Size) -> (Mountain, List<CaveId>) {
+  var land = Mountain(Geology(12).ground())
+  for k in 0..count {
+    var mouth = cell_at(0, 110 + k * 4)
+    while land.is_sky(mouth) { mouth += 1 }
+    for cell in mouth..mouth + 40 { _ = land.etch(cell, mountain.solid) }
+  }
+
+  for cell in helpers.room(200, 100, 600) + helpers.room(230, 150, 23) {
+    _ = land.etch(cell, mountain.solid)
+  }
+
+  (land, land.caves.by_id.keys())
+}
+
+fn Snapshot.with_target(self, id: CaveId, name: Str) -> Snapshot {
+  Snapshot { ..self, targets: Map.of_pairs([(id, note(name))]) }
+}
+
+test "a save with a target that its cave couldn't have is refused" {
+  (land, [open, sealed, dent]) = tunnels(1) else panic("there are three caves")
+  plain = snapshot_of(land)
+  for real in [plain.with_target(sealed, "C4"), plain.with_target(open, "A5")] {
+    expect read(json.encode(real))?.0.erosion.land.targets == real.targets
+  }
+
+  for unreal in [
+    plain.with_target(sealed, "D4"),
+    plain.with_target(sealed + 1, "C4"),
+    plain.with_target(dent, "C4"),
+    plain.with_target(cell_at(5, 5), "C4"),
+    plain.with_target(open, "C6"),  // It would have been held.
+    Snapshot { ..plain.with_target(open, "A5"), held: [open] },
+  ] {
+    expect read(json.encode(unreal)) is none
+  }
+
+  // These are C4, B3, and the notes just past each end of the scale.
+  text = json.encode(plain.with_target(sealed, "C4"))
+  for number in [60, 59, 21, 89] {
+    expect (read(text.replace("[{sealed},60]", "[{sealed},{number}]")) is none) == (number != 60)
+  }
+}
+
+test "a cave that has lost a tie for the last voice comes back still waiting at its target" {
+  (land, ids) = tunnels(17)
+  var (left, _) = read(json.encode(snapshot_of(land))) else panic("it was refused")
+  for id in ids[..17].reversed() { left.set_target(id, note("C6")) }
+  expect left.erosion.land.held.size == 16 and left.erosion.land.targets.size == 1
+  expect reloaded(left).erosion.land == left.erosion.land
+}
+
+test "targets come back at any moment of a mountain's life, through joins and arrivals" {
+  set_time_limit(5m)
+  var left = World(each(u32(12), 4)), saved = 0, held = 0
+  for round in 0..8 {
+    run(edit left, 3)
+    for id, cave in copy left.erosion.land.caves.by_id {
+      // A sealed cave needs room to break out.
+      offer = scale.notes.filter(it => left.erosion.land.offers(id, it))
+      chosen = offer.get(if cave.mouth is none { 5 } else { 1 }) else continue
+      if (id + round) % 3 == 0 { left.set_target(id, chosen) }
+    }
+
+    saved += left.erosion.land.targets.size
+    held += left.erosion.land.held.size
+    expect reloaded(left).erosion.land == left.erosion.land
+  }
+
+  expect saved > 10 and held > 0
+}
+
 test "a save that's cut short, or has a number out of range, is refused" {
   text = json.encode(small_save())
   for size in [0, 1, text.size / 2, text.size - 1] { expect read(text.first_bytes(size)) is none }
@@ -131,7 +206,7 @@ test "a mountain that the first version saved still opens" {
   (found, settings) = read(first_version) else panic("it was refused")
   expect found.choir.voices.map(voice => scale.name(voice.pitch)) == ["C5"]
   expect found.erosion.land.held.size == 1 and found.erosion.drips.all.size == 3
-  expect settings == Settings {}
+  expect settings == Settings {} and found.erosion.land.targets.is_empty()
 }
 
 const first_version: Str = embed "samples/first_version.json"

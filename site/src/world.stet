@@ -76,6 +76,7 @@ pub fn World.restore(saved: Snapshot) -> World? {
   erosion = try Erosion.restore(rocks, saved)
   resumed = Choir.resume(erosion.land.caves, erosion.land.held)
   if not saved.held.all(id => resumed.voices.any(voice => voice.id == id)) { return none }
+  if resumed.voices.any(voice => erosion.land.arrivals().has(voice.id)) { return none }
   World { seed: saved.seed, rocks, erosion, choir: resumed, wind: F32(saved.settings.wind) / 100 }
 }
 
