@@ -1,5 +1,4 @@
 import ./choir { Choir }
-import ./grid
 import ./helpers { cliff, dig_room }
 import ./survey { Shape }
 
@@ -18,7 +17,7 @@ test "the labels of crowded caves stay apart, and on a phone's screen" {
   labels = place(choir.voices, Geology(1), window(390, 800, 690))
   expect labels.map(label => label.name) == ["D5", "A4", "G4"]
   expect labels.map(label => label.hue) == [350, 222, 178]
-  expect labels.all(label => label.x == 24)
+  expect labels.all(label => label.x == 32)
   expect labels[1].y - labels[0].y >= 28 and labels[2].y - labels[1].y >= 28
 }
 
@@ -65,14 +64,41 @@ test "every voice has a name near its cave that can be tapped, in any window" (
   labels = place(voices, rocks, layout)
   expect labels.map(label => label.id) == voices.map(voice => voice.id)
   for k, label in labels {
-    expect 24 <= label.x <= width - 24 and 14 <= label.y <= controls_top - 14
+    expect 32 <= label.x <= width - 32 and 14 <= label.y <= controls_top - 14
     expect labels[..k].all(
-      other => (other.x - label.x).abs() >= 48 or (other.y - label.y).abs() >= 28
+      other => (other.x - label.x).abs() >= 64 or (other.y - label.y).abs() >= 28
     )
 
     // Each earlier label can block only 56 pixels of this one's column.
     alone = place([voices[k]], rocks, layout)[0]
     expect (label.y - alone.y).abs() <= 56 * k
     expect label.x == alone.x or 56 * k + 28 > controls_top
+  }
+}
+
+type Offset = Int where -40 <= it <= 40
+
+test "names keep a finger's reach from the drips, and clear of each other" (
+  width: Width,
+  column: Column,
+  count: Count,
+  offsets: [(Offset, Offset); 6],
+) {
+  rocks = Geology(1)
+  mouth = vec2(F32(column), rocks.skyline(F32(column)))
+  shape = Shape { route: [mouth; survey.route_size], reach: vec2(1, 1) }
+  voices = List.filled_by(count, id => Voice { id, pitch: 0, mouth: 0, shape, surveyed: shape })
+  hung = offsets.map(((x, y)) => Drip { cell: grid.shifted(grid.cell_under(mouth), x, y) })
+  layout = if width < 568 { window(width, 568, 340) } else { window(width, 320, 215) }
+  camera = scene.camera_for(layout, rocks)
+  labels = place(voices, rocks, layout, hung)
+  for k, label in labels {
+    expect labels[..k].all(
+      other => (other.x - label.x).abs() >= 64 or (other.y - label.y).abs() >= 28
+    )
+    for drip in hung {
+      at = (grid.center(drip.cell) - camera.top_left) / camera.size * layout.size
+      expect (at.x - F32(label.x)).abs() > 32 + 18 or (at.y - F32(label.y)).abs() > 14 + 18
+    }
   }
 }

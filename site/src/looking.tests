@@ -7,16 +7,56 @@ import ./geology { Geology }
 import ./grid
 import ./rings
 import ./scene { Layout }
+import ./snapshot
 import ./world { Settings, World }
 
 // Drawing in software is slow, so it's off until a test calls `look`.
 pub fn open_mountain(browser: Str = "tab") -> BrowserTab {
   tab = open_blank_tab(browser: browser)
+  start(tab, 960, 600)
+  tab
+}
+
+pub fn open_phone(width: Int, height: Int) -> BrowserTab {
+  tab = open_blank_tab()
+  tab.add_touch_screen()
+  start(tab, width, height)
+  tab
+}
+
+fn start(tab: BrowserTab, width: Int, height: Int) {
   tab.add_gpu()
-  tab.resize(960, 600)
+  tab.resize(width, height)
   tab.set_frame_rate(10)
   tab.visit("/")
   tab.set_gpu_drawing(false)
+  wait(200ms)
+}
+
+pub fn reload(tab: BrowserTab) {
+  tab.reload()
+  tab.set_gpu_drawing(false)
+  wait(200ms)
+}
+
+pub fn stored(tab: BrowserTab) -> World {
+  text = tab.stored(:local, "mountain") else panic("nothing is saved")
+  (snapshot.read(text) else panic("the save can't be read")).0
+}
+
+// The mountain that a tab is playing. It's made to save that, by a slider that carves nothing.
+pub fn playing(tab: BrowserTab) -> World {
+  tab.store(:local, "mountain", none)
+  tab.type("Wind", if tab.value("Wind") == "54" { "53" } else { "54" })
+  tab.hide()
+  tab.show()
+  stored(tab)
+}
+
+pub fn open_saved(text: Str) -> BrowserTab {
+  tab = open_blank_tab()
+  tab.store(:local, "mountain", text)
+  tab.visit("/")
   wait(200ms)
   tab
 }
@@ -57,6 +97,13 @@ pub fn tap(tab: BrowserTab, place: Vec2) {
   point_at(tab, place)
   tab.pointer_down()
   tab.pointer_up()
+}
+
+// Whatever lies over the place takes the tap.
+pub fn finger_tap(tab: BrowserTab, place: Vec2) {
+  (x, y) = on_screen(tab, [place])[0]
+  tab.finger_down(css("canvas"), x, y)
+  tab.finger_up()
 }
 
 pub fn color_at(tab: BrowserTab, place: Vec2) -> TestColor {

@@ -18,6 +18,9 @@ pub data Scene { camera: Camera2d, pixel: F32, time: F32, wind: F32, drift: F32 
 // controls cover it from `controls_top` down.
 pub data Layout { size: Vec2, text_corner: Vec2, controls_top: F32 }
 
+// A tap reaches a drip or a cave that's this many pixels away.
+pub const finger_pixels = 20
+
 // The stripes' ragged edge is drawn a little below the last rock that can dissolve.
 const foot_row = geology.bedrock_row + 3
 

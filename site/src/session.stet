@@ -120,7 +120,7 @@ fn publish(world: World, canvas: HTMLCanvasElement) {
   @camera = scene.camera_for(layout, world.rocks)
   @voices = world.choir.voices
   @held = world.erosion.land.held
-  @notes = labels.place(@voices, world.rocks, layout)
+  @notes = labels.place(@voices, world.rocks, layout, world.erosion.drips.all)
 }
 
 fn measure(canvas: HTMLCanvasElement) -> Layout {

@@ -1,35 +1,15 @@
 // These leave the page and come back to it.
 import json
-import test_tabs { BrowserTab, css, open_blank_tab, open_tab, wait }
+import test_tabs { BrowserTab, css, open_tab, wait }
 import ./geology { Geology }
 import ./grid
-import ./looking { is_violet, largest_sealed_cave, look, on_screen, open_mountain, tap, twin }
+import ./looking { is_violet, largest_sealed_cave, look, on_screen, open_mountain, open_saved, playing, reload, stored, tap, twin }
 import ./mountain { Mountain }
 import ./runs
 import ./snapshot { Snapshot }
 import ./world { first_seed }
 
 with test_tabs
-
-fn reload(tab: BrowserTab) {
-  tab.reload()
-  tab.set_gpu_drawing(false)
-  wait(200ms)
-}
-
-fn stored(tab: BrowserTab) -> World {
-  text = tab.stored(:local, "mountain") else panic("nothing is saved")
-  (snapshot.read(text) else panic("the save can't be read")).0
-}
-
-// The mountain that a tab is playing. It's made to save that, by a slider that carves nothing.
-fn playing(tab: BrowserTab) -> World {
-  tab.store(:local, "mountain", none)
-  tab.type("Wind", if tab.value("Wind") == "54" { "53" } else { "54" })
-  tab.hide()
-  tab.show()
-  stored(tab)
-}
 
 fn sliders(tab: BrowserTab) -> List<Text> {
   ["Acid strength", "Drip rate", "Wind"].map(slider => tab.value(slider))
@@ -252,14 +232,6 @@ fn tunnelled(lengths: [Int], held: Int) -> Text {
     drips: [],
     settings: Settings {},
   })
-}
-
-fn open_saved(text: Str) -> BrowserTab {
-  tab = open_blank_tab()
-  tab.store(:local, "mountain", text)
-  tab.visit("/")
-  wait(200ms)
-  tab
 }
 
 test "a small held cave keeps its name among larger ones, and gives up its place once it's let go" {

@@ -4,11 +4,9 @@ import icons { Icon }
 import shading { Vec2, vec2 }
 import extra/gestures
 import ./labels { Label }
+import ./scene { finger_pixels }
 import ./session
 import ./speaker
-
-// A press this many pixels from a drip picks it up.
-const finger_pixels = 20
 
 // A finger and a pen count as this button too.
 const main_button = 0
