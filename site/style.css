@@ -24,8 +24,16 @@ canvas { position: fixed; inset: 0; width: 100%; height: 100%; touch-action: non
   border-radius: 1rem;
   background: rgb(18 13 34 / 0.72);
   font: 600 0.8rem/1.25 var(--font-heading);
+  text-align: center;
+  white-space: nowrap;
   animation: appear 1s;
 }
+
+.note:has(small) { padding-inline: 0.35rem; border-radius: 0.6rem; }
+.note small { display: block; font: 400 0.65rem/1.25 var(--font-sans); color: inherit; }
+
+/* It lies over the rock, so it mustn't take a tap that's meant for a cave. */
+.note.silent { border-style: dashed; font-weight: 400; pointer-events: none; }
 
 @keyframes appear { from { opacity: 0; } }
 

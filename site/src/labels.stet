@@ -1,24 +1,33 @@
-// Where each note's name goes on the screen: out in the sky, beyond its cave's mouth.
+// Where each note's name goes on the screen: out in the sky, beyond its cave's mouth, or else
+// just over a sealed cave.
 import shading { Camera2d, Vec2, vec2 }
 import ./caves { CaveId }
-import ./choir { Voice }
 import ./drips { Drip }
 import ./geology { Geology }
 import ./grid
+import ./names { Name, Progress, Sound }
 import ./rings
 import ./scale
 import ./scene { Layout }
 
 const cells_from_mouth = 27
 
-// A label needs this many pixels. That allows for the gem, so it doesn't move when it's held.
-const room = vec2(64, 28)
+// A bare name needs this many pixels. That allows for the gem, so it doesn't move when it's held.
+const bare_room = vec2(64, 28)
 
 // A drip is drawn within this many cells of its place.
 const drip_reach = 6
 
 // `x` and `y` are its center, in pixels.
-pub data Label { key id: CaveId, name: Text, hue: Int, x: Int, y: Int }
+pub data Label {
+  key id: CaveId,
+  name: Text,
+  sound: Sound,
+  progress: Progress?,
+  hue: Int,
+  x: Int,
+  y: Int,
+}
 
 // A part of the window, in pixels.
 data Plot { center: Vec2, size: Vec2 }
@@ -28,7 +37,7 @@ fn Plot.overlaps(self, other: Plot) -> Bool {
   gap.x < needed.x and gap.y < needed.y
 }
 
-pub fn place(voices: [Voice], rocks: Geology, layout: Layout, drips: [Drip] = []) -> List<Label> {
+pub fn place(names: [Name], rocks: Geology, layout: Layout, drips: [Drip] = []) -> List<Label> {
   camera = scene.camera_for(layout, rocks)
   zoom = layout.size.y / camera.size.y
   reach = max(drip_reach * zoom, scene.finger_pixels).ceil()
@@ -38,22 +47,40 @@ pub fn place(voices: [Voice], rocks: Geology, layout: Layout, drips: [Drip] = []
   })
 
   var labels = List<Label>(), taken = copy hung
-  for voice in voices.sorted_by(voice => voice.id) {
-    mouth = voice.shape.mouth()
-    wanted = (mouth + rocks.outward(mouth.x) * cells_from_mouth - camera.top_left) * zoom
+
+  // The names that can be tapped have first choice.
+  for name in names.sorted_by(name => (name.sound != :sounding, name.id)) {
+    room = room_for(name)
+    wanted = match name.anchor {
+      :roof(roof) => (roof - camera.top_left) * zoom - vec2(0, room.y / 2)
+      :mouth(mouth) => {
+        // A longer name stands farther off, so that it doesn't cover its own cave.
+        away = vec2(1, 1) * cells_from_mouth * zoom + room - bare_room
+        (mouth - camera.top_left) * zoom + rocks.outward(mouth.x) * away
+      }
+    }
+
     home = Plot { center: wanted, size: room }.within(layout)
     plot = free_place(beside_drips(home, hung, rocks, camera, layout), taken, layout)
     taken.push(plot)
     labels.push(Label {
-      id: voice.id,
-      name: scale.name(voice.pitch),
-      hue: rings.hue(voice.pitch).round().to_int_clamped(),
+      id: name.id,
+      name: scale.name(name.pitch),
+      sound: name.sound,
+      progress: name.progress,
+      hue: rings.hue(name.pitch).round().to_int_clamped(),
       x: plot.center.x.to_int_clamped(),
       y: plot.center.y.to_int_clamped(),
     })
   }
 
   labels
+}
+
+// A share or a silence takes a second line, and a stuck cave's advice a third.
+fn room_for(name: Name) -> Vec2 {
+  if name.sound == :stuck { return vec2(112, 56) }
+  if name.sound == :sounding and name.progress is none { bare_room } else { vec2(84, 42) }
 }
 
 // The nearest place, in whole pixels, that's in the window and above the controls.

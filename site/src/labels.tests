@@ -1,4 +1,4 @@
-import ./choir { Choir }
+import ./choir { Choir, Voice }
 import ./helpers { cliff, dig_room }
 import ./survey { Shape }
 
@@ -14,7 +14,7 @@ test "the labels of crowded caves stay apart, and on a phone's screen" {
   var caves = cliff(), choir = Choir()
   for k in 0..3 { dig_room(edit caves, 1, 100 + k * 2, 100 + k * 100, 1) }
   _ = choir.step(caves, 1)
-  labels = place(choir.voices, Geology(1), window(390, 800, 690))
+  labels = place(choir.voices.map(Name.of), Geology(1), window(390, 800, 690))
   expect labels.map(label => label.name) == ["D5", "A4", "G4"]
   expect labels.map(label => label.hue) == [350, 222, 178]
   expect labels.all(label => label.x == 32)
@@ -25,7 +25,7 @@ test "a label holds the cave that it names, though that began far from its mouth
   var caves = cliff(), choir = Choir()
   for x in reverse 1..=100 { caves.dig(grid.cell_at(x, 50)) }
   _ = choir.step(caves, 1)
-  expect place(choir.voices, Geology(1), window(960, 600, 546)).map(label => label.id)
+  expect place(choir.voices.map(Name.of), Geology(1), window(960, 600, 546)).map(label => label.id)
     == caves.by_id.keys()
 }
 
@@ -34,7 +34,8 @@ test "the names of low caves stay clear of the controls, on a phone that's on it
   var caves = cliff(), choir = Choir()
   for top in [170, 180, 190] { dig_room(edit caves, 1, top, 30, 1) }
   _ = choir.step(caves, 1)
-  expect place(choir.voices, Geology(1), window(667, 300, 254)).all(label => label.y + 13 <= 254)
+  expect place(choir.voices.map(Name.of), Geology(1), window(667, 300, 254))
+    .all(label => label.y + 13 <= 254)
 }
 
 type Width = Int where 320 <= it <= 2000
@@ -61,7 +62,7 @@ test "every voice has a name near its cave that can be tapped, in any window" (
 
   controls_top = height - controls_height
   layout = window(width, height, controls_top)
-  labels = place(voices, rocks, layout)
+  labels = place(voices.map(Name.of), rocks, layout)
   expect labels.map(label => label.id) == voices.map(voice => voice.id)
   for k, label in labels {
     expect 32 <= label.x <= width - 32 and 14 <= label.y <= controls_top - 14
@@ -70,7 +71,7 @@ test "every voice has a name near its cave that can be tapped, in any window" (
     )
 
     // Each earlier label can block only 56 pixels of this one's column.
-    alone = place([voices[k]], rocks, layout)[0]
+    alone = place([Name.of(voices[k])], rocks, layout)[0]
     expect (label.y - alone.y).abs() <= 56 * k
     expect label.x == alone.x or 56 * k + 28 > controls_top
   }
@@ -91,7 +92,7 @@ test "names keep a finger's reach from the drips, and clear of each other" (
   hung = offsets.map(((x, y)) => Drip { cell: grid.shifted(grid.cell_under(mouth), x, y) })
   layout = if width < 568 { window(width, 568, 340) } else { window(width, 320, 215) }
   camera = scene.camera_for(layout, rocks)
-  labels = place(voices, rocks, layout, hung)
+  labels = place(voices.map(Name.of), rocks, layout, hung)
   for k, label in labels {
     expect labels[..k].all(
       other => (other.x - label.x).abs() >= 64 or (other.y - label.y).abs() >= 28

@@ -1,13 +1,17 @@
 // Helpers for the tests that open the page and look at its picture.
+import json
 import shading { Vec2, vec2 }
 import test_tabs { BrowserTab, TestColor, css, open_blank_tab, wait }
 import ./choir { Choir, Voice }
 import ./erosion { Erosion }
 import ./geology { Geology }
-import ./grid
+import ./grid { Cell }
+import ./helpers
+import ./mountain { Mountain }
 import ./rings
+import ./runs
 import ./scene { Layout }
-import ./snapshot
+import ./snapshot { Snapshot }
 import ./world { Settings, World }
 
 // Drawing in software is slow, so it's off until a test calls `look`.
@@ -52,6 +56,31 @@ pub fn playing(tab: BrowserTab) -> World {
   tab.show()
   stored(tab)
 }
+
+// A save of the first mountain, once it has been carved like this. It has no drips.
+pub fn save_of(land: Mountain) -> Text {
+  json.encode(Snapshot {
+    seed: world.first_seed,
+    rock: runs.pack(land.rock),
+    caves: land.caves.by_id,
+    held: land.held,
+    targets: land.targets,
+    drips: [],
+    settings: Settings {},
+  })
+}
+
+// Digs a room in the first mountain, and returns its id. An open one is in the west side, and a
+// sealed one is under the summit.
+pub fn carve(edit land: Mountain, top: Int, size: Size, is_open: Bool) -> Cell {
+  var id = grid.cell_at(if is_open { 0 } else { 200 }, top)
+  while land.is_sky(id) { id += 1 }
+  for cell in helpers.room(grid.column(id), top, size) { _ = land.etch(cell, mountain.solid) }
+  expect land.caves.volume_at(id) == size
+  id
+}
+
+pub fn untouched() -> Mountain { Mountain(Geology(world.first_seed).ground()) }
 
 pub fn open_saved(text: Str) -> BrowserTab {
   tab = open_blank_tab()

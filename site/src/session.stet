@@ -9,6 +9,7 @@ import ./caves { CaveId }
 import ./choir { Voice }
 import ./drips { Gesture }
 import ./labels { Label }
+import ./names
 import ./painter { Painter }
 import ./saving
 import ./scale { name, note_name }
@@ -120,7 +121,7 @@ fn publish(world: World, canvas: HTMLCanvasElement) {
   @camera = scene.camera_for(layout, world.rocks)
   @voices = world.choir.voices
   @held = world.erosion.land.held
-  @notes = labels.place(@voices, world.rocks, layout, world.erosion.drips.all)
+  @notes = labels.place(names.all(@voices, world.erosion.land, none), world.rocks, layout, world.erosion.drips.all)
 }
 
 fn measure(canvas: HTMLCanvasElement) -> Layout {

@@ -1,12 +1,10 @@
 // These leave the page and come back to it.
-import json
 import test_tabs { BrowserTab, css, open_tab, wait }
 import ./geology { Geology }
 import ./grid
-import ./looking { is_violet, largest_sealed_cave, look, on_screen, open_mountain, open_saved, playing, reload, stored, tap, twin }
+import ./looking { is_violet, largest_sealed_cave, look, on_screen, open_mountain, open_saved, playing, reload, save_of, stored, tap, twin }
 import ./mountain { Mountain }
-import ./runs
-import ./snapshot { Snapshot }
+import ./snapshot
 import ./world { first_seed }
 
 with test_tabs
@@ -224,14 +222,7 @@ fn tunnelled(lengths: [Int], held: Int) -> Text {
     if k < held { land.toggle_hold(mouth) }
   }
 
-  json.encode(Snapshot {
-    seed: first_seed,
-    rock: runs.pack(land.rock),
-    caves: land.caves.by_id,
-    held: land.held,
-    drips: [],
-    settings: Settings {},
-  })
+  save_of(land)
 }
 
 test "a small held cave keeps its name among larger ones, and gives up its place once it's let go" {

@@ -4,6 +4,7 @@ import icons { Icon }
 import shading { Vec2, vec2 }
 import extra/gestures
 import ./labels { Label }
+import ./scale
 import ./scene { finger_pixels }
 import ./session
 import ./speaker
@@ -46,7 +47,9 @@ pub view Stage() {
     on.pointerup={lift(event)}
     on.pointercancel={@pointers.cancel(event)}
   ></canvas>
-  for note in session.notes { <Note label={note}/> }
+  for note in session.notes {
+    if note.sound == :sounding { <Note label={note}/> } else { <SilentNote label={note}/> }
+  }
   if session.has_gpu == false {
     <p class="alert">"This page needs a browser that has WebGPU."</p>
   }
@@ -58,6 +61,9 @@ view Note(label: Label) {
   <button
     class="note plain"
     aria-label="Hold {label.name}"
+    aria-description={label.progress.map(
+      it => "{it.percent}% of the way to {scale.note_name(it.target)}"
+    )}
     aria-pressed={@is_held}
     data-tip={if @is_held { "Let the acid go on" } else { "Hold this note" }}
     style.left="{label.x}px"
@@ -66,6 +72,32 @@ view Note(label: Label) {
     on.click={session.ask(:toggle_hold(label.id))}
   >
     if @is_held { <Icon name={icons.gem}/> }
-    {label.name}
+    <Wording label={label}/>
   </button>
+}
+
+view SilentNote(label: Label) {
+  <div
+    class="note silent"
+    style.left="{label.x}px"
+    style.top="{label.y}px"
+    style.color="hsl({label.hue} 30% 70%)"
+  >
+    <Wording label={label}/>
+  </div>
+}
+
+view Wording(label: Label) {
+  <span>
+    {label.name}
+    if label.progress is some(progress) {
+      " → {scale.note_name(progress.target)} "
+      <small>
+        "{progress.percent}%" if label.sound != :sounding { ", silent" }
+      </small>
+    } else if label.sound != :sounding {
+      " " <small>"silent"</small>
+    }
+    if label.sound == :stuck { " " <small>"needs a lower note"</small> }
+  </span>
 }

@@ -1,7 +1,10 @@
 // These use the names and the picture as a finger would.
 import test_tabs { BrowserTab, css, wait }
 import ./grid
-import ./looking { finger_tap, open_phone, playing, twin }
+import ./helpers { note }
+import ./looking {
+  carve, finger_tap, open_phone, open_saved, playing, reload, save_of, twin, untouched,
+}
 
 with test_tabs
 
@@ -19,4 +22,68 @@ test "on a phone, a tap on the left drip takes it down and leaves the D4 held" {
   wait(200ms)
   expect tab.texts(css(".note[aria-pressed=true]")) == ["D4"]
   expect playing(tab).erosion.drips.all == [summit, right]
+}
+
+fn names(tab: BrowserTab) -> List<Text> {
+  tab.texts(css(".note")).map(text => text.words().list().join(" "))
+}
+
+test "the targets and shares of an open cave and a sealed one come back, with no message" {
+  set_time_limit(10m)
+  var land = untouched()
+  (open, sealed) = (carve(edit land, 120, 250, true), carve(edit land, 100, 301, false))
+  land.set_target(open, note("F4"))
+  land.set_target(sealed, note("C4"))
+  tab = open_saved(save_of(land))
+  for _ in 0..2 {
+    expect names(tab) == ["G4 → F4 80%", "G4 → C4 54%, silent"] and tab.count(css(".toast")) == 0
+    expect playing(tab).erosion.land == land
+    reload(tab)
+  }
+
+  // Only the one that sounds can be held, which drops its target.
+  expect tab.count(css("button.note")) == 1
+  tab.click("Hold G4")
+  wait(200ms)
+  expect names(tab) == ["G4", "G4 → C4 54%, silent"] and playing(tab).erosion.land.held == [open]
+}
+
+test "a save that gives a cave of 600 cells the target D4, or B3, can't be read" {
+  set_time_limit(10m)
+  var land = untouched()
+  id = carve(edit land, 100, 600, false)
+  land.set_target(id, note("A3"))
+  (number, is_read) = each((62, false), (59, false), (57, true))
+  tab = open_saved(save_of(land).replace("[{id},57]", "[{id},{number}]"))
+  expect tab.is_visible("The saved mountain couldn't be read, so this is the first one again.")
+    != is_read
+  expect playing(tab).erosion.land == if is_read { land } else { untouched() }
+}
+
+test "the longest names, as they're really drawn, keep clear of each other on a phone" {
+  set_time_limit(10m)
+  var land = untouched()
+  for (top, size, target) in [(60, 226, "A4"), (75, 240, "G4"), (90, 305, "C1"), (108, 301, "G4")] {
+    id = carve(edit land, top, size, false)
+    land.set_target(id, note(target))
+  }
+
+  for (top, is_held) in [(110, true), (128, false), (146, false)] {
+    id = carve(edit land, top, 305, true)
+    if is_held { land.toggle_hold(id) } else { land.set_target(id, note("G3")) }
+  }
+
+  tab = open_saved(save_of(land))
+  expect names(tab).has("G4 → G4 100%, silent needs a lower note")
+    and names(tab).has("F♯4 → G3 31%")
+  for (width, height) in [(320, 568), (568, 320)] {
+    tab.resize(width, height)
+    wait(200ms)
+    boxes = tab.bounding_boxes(css(".note"))
+    expect boxes.size == 7
+    for k, box in boxes {
+      expect 0.0 <= box.x <= F64(width) - box.width and box.y >= 0.0
+      expect not boxes[..k].any(other => other.overlaps(box))
+    }
+  }
 }
