@@ -35,6 +35,8 @@ canvas { position: fixed; inset: 0; width: 100%; height: 100%; touch-action: non
 /* It lies over the rock, so it mustn't take a tap that's meant for a cave. */
 .note.silent { border-style: dashed; font-weight: 400; pointer-events: none; }
 
+.note.picked { border-color: white; box-shadow: 0 0 0 1px white; }
+
 @keyframes appear { from { opacity: 0; } }
 
 .toasts { --toasts-inset: 1rem 1rem auto auto; }
@@ -72,24 +74,43 @@ main > header p { margin: 0.4rem 0 0; font-size: 0.85rem; }
 main > footer {
   position: fixed;
   inset: auto 0 0;
-  display: flex;
-  flex-wrap: wrap;
+  display: grid;
+  grid-template-columns: minmax(0, 36rem);
   justify-content: center;
   align-items: center;
-  gap: 0.75rem 2rem;
-  padding: 0 1.25rem clamp(0.1rem, 4vh - 0.9rem, 1.25rem);
+  gap: 0.75rem clamp(0.75rem, 10vw - 3rem, 2rem);
+  padding: 0 clamp(0.5rem, 5vw - 1.25rem, 1.25rem) clamp(0.1rem, 4vh - 0.9rem, 1.25rem);
   color: var(--silver);
 }
 
-.sliders { display: flex; flex: 0 1 36rem; gap: 1.5rem; }
-.sliders label { flex: 1; gap: 0.1rem; min-width: 0; font-size: 0.8rem; color: inherit; }
-.sliders input { width: 100%; margin: 0; }
-.tools { display: flex; gap: 0.25rem; }
+.sliders { display: flex; gap: clamp(0.75rem, 5vw - 1.25rem, 1.5rem); }
+.sliders label { flex: 1; gap: 0.1rem; white-space: nowrap; font-size: 0.8rem; color: inherit; }
+.sliders input { width: 100%; min-width: 0; margin: 0; }
+.tools { display: flex; justify-content: center; gap: 0.25rem; }
 .tools .sound { min-width: 6rem; }
+.tools .sound, .tools .tune { padding-inline: 0.6rem; }
+.tools .tune[aria-pressed="true"] { background: var(--cream); color: var(--night); }
+
+/* A row holds two octaves, or three where there's room. */
+.offer { grid-column: 1 / -1; display: grid; grid-template-columns: repeat(10, 1fr); gap: 2px; }
+.offer .no-target { grid-column: span 3; color: var(--silver); }
+
+.offer button {
+  min-height: 1.9rem;
+  border: 1px solid color-mix(in srgb, currentColor 55%, transparent);
+  border-radius: 0.4rem;
+  background: rgb(18 13 34 / 0.72);
+  font: 600 0.8rem/1 var(--font-heading);
+  text-align: center;
+}
+
+.offer button:disabled { opacity: 0.3; }
+.offer button[aria-pressed="true"] { border-color: white; background: color-mix(in srgb, currentColor 35%, var(--night)); }
 
 /* One row of controls leaves more of the window to the mountain. */
 @media (min-width: 35.5rem), (max-height: 480px) {
-  main > footer { flex-wrap: nowrap; }
+  main > footer { grid-template-columns: minmax(0, 36rem) auto; }
+  .offer { grid-template-columns: repeat(15, 1fr); }
 }
 
 /* A phone on its side has little sky for the header. */
@@ -97,4 +118,6 @@ main > footer {
   main > header { top: 0.5rem; max-width: 13rem; }
   main > header h1 { font-size: 1.2rem; }
   main > header p { font-size: 0.7rem; }
+  main > footer { row-gap: 0.2rem; }
+  .offer button { min-height: 1.7rem; }
 }

@@ -9,6 +9,7 @@ import ./loudspeaker { Loudspeaker, WebAudio }
 import ./session
 import ./speaker
 import ./stage { Stage }
+import ./tuner { Offer, TuneButton }
 import ./world { Settings }
 
 with Loudspeaker = WebAudio {}
@@ -43,18 +44,14 @@ view Page() {
     <Stage/>
     <header>
       <h1>"Tuning a Mountain"</h1>
-      <p>"Tap to hang a drip. Drag it to move it, or tap it to take it down."</p>
-      <div class="hints">
-        <p class.unseen={not session.notes.is_empty()}>
-          "The caves are silent until one reaches the hillside."
-        </p>
-        <p class.unseen={session.notes.is_empty()}>"Tap a note to hold it there."</p>
-      </div>
+      if tuner.is_tuning { <p>"Tap a cave, and then its new note."</p> } else { <Instructions/> }
     </header>
     <footer>
+      if tuner.is_tuning { <Offer/> }
       <Sliders/>
       <div class="tools">
         <SoundButton/>
+        <TuneButton/>
         <Tool id={:drips(:clear)} icon={icons.droplet_off}/>
         <Tool id={:new_mountain} icon={icons.mountain}/>
         <Tool id={:help} icon={icons.circle_question_mark}/>
@@ -65,6 +62,18 @@ view Page() {
     <toasts.ToastList/>
     <tooltips.Tooltips/>
   </main>
+}
+
+view Instructions() {
+  <p>
+    "Tap to hang a drip. Drag it to move it, or tap it to take it down. Tune chooses a cave's note."
+  </p>
+  <div class="hints">
+    <p class.unseen={not session.voices.is_empty()}>
+      "The caves are silent until one reaches the hillside."
+    </p>
+    <p class.unseen={session.voices.is_empty()}>"Tap a note to hold it there."</p>
+  </div>
 }
 
 view Sliders() {
@@ -136,6 +145,11 @@ view Help() {
       "A cave hums once it breaks through to the hillside, and its note deepens as it grows. " "Hang a drip inside a cave to work on just that one."
     </p>
     <p>"When you like a note, tap its name. Crystal then keeps the acid off that cave's walls."</p>
+    <p>
+      "To choose a note, press Tune, and tap a cave and then its target. You still hang the drips. "
+      "The cave is held once it sounds that note, and rock that would take it too far turns blue and stands. "
+      "A sealed cave may need a lower note before it can break out."
+    </p>
     <shortcuts.Sheet commands={commands}/>
     <button on.click={@shows_help = false}>"Close"</button>
   </dialog.Dialog>

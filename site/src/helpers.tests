@@ -25,7 +25,12 @@ pub fn room(left: Int, top: Int, size: Size) -> List<Cell> {
 
 // A cliff like that one, in which `hollows` have been dug and only `soft` can dissolve.
 pub fn quarry(hollows: [Cell], soft: [Cell]) -> Mountain {
-  var ground = List.filled_by(grid.cell_count, cell => if grid.column(cell) == 0 { Ground.sky } else { Ground.stone(0) })
+  var ground = List.filled_by(grid.cell_count, cell => if grid.column(cell) == 0 {
+    Ground.sky
+  } else {
+    Ground.stone(0)
+  })
+
   for cell in hollows + soft { ground[cell] = :stone(250) }
   var land = Mountain(ground)
   for cell in hollows { _ = land.etch(cell, mountain.solid) }

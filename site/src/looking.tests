@@ -90,6 +90,13 @@ pub fn open_saved(text: Str) -> BrowserTab {
   tab
 }
 
+pub fn draw_saved(text: Str, width: Int, height: Int) -> BrowserTab {
+  tab = open_blank_tab()
+  tab.store(:local, "mountain", text)
+  start(tab, width, height)
+  tab
+}
+
 pub fn look(tab: BrowserTab) {
   tab.set_gpu_drawing(true)
   wait(200ms)
@@ -222,4 +229,9 @@ pub fn share(tab: BrowserTab, places: [Vec2], check: fn(TestColor) -> Bool) -> F
   }
 
   F64(passed) / 20.0
+}
+
+// What each name says, on one line.
+pub fn names(tab: BrowserTab) -> List<Text> {
+  tab.texts(css(".note")).map(text => text.words().list().join(" "))
 }

@@ -90,7 +90,10 @@ pub fn Mountain.set_target(edit self, id: CaveId, target: Note?) {
 
 // The open caves that rest on their targets, and so need only a voice to be held.
 pub fn Mountain.arrivals(self) -> List<CaveId> {
-  @targets.keys().filter(id => @caves.by_id[id].mouth is not none and scale.rests_on(@caves.by_id[id].volume, @targets[id]))
+  @targets.keys().filter(
+    id => @caves.by_id[id].mouth is not none
+      and scale.rests_on(@caves.by_id[id].volume, @targets[id])
+  )
 }
 
 // Holds those of them that are `heard`, and returns their notes.
@@ -145,10 +148,18 @@ pub fn Mountain.etch(edit self, cell: Cell, wanted: Rock) -> Rock {
 }
 
 // Etches an untouched mountain into a saved one, and returns whether it came out exactly so. It
-// can't if that has rock in the sky, a hole in stone that doesn't dissolve, the wrong caves, or a target that its cave couldn't have.
-pub fn Mountain.restore(edit self, rock: [Rock], by_id: Map<CaveId, Cave>, held: [CaveId], targets: Map<CaveId, Note>) -> Bool {
+// can't if that has rock in the sky, a hole in stone that doesn't dissolve, the wrong caves, or a
+// target that its cave couldn't have.
+pub fn Mountain.restore(
+  edit self,
+  rock: [Rock],
+  by_id: Map<CaveId, Cave>,
+  held: [CaveId],
+  targets: Map<CaveId, Note>,
+) -> Bool {
   require rock.size == cell_count
-  claim result == (@rock == rock and @caves.by_id == by_id and @held == held and @targets == targets)
+  claim result
+    == (@rock == rock and @caves.by_id == by_id and @held == held and @targets == targets)
 
   // A cave that's dug outward from its first cell gets its old id, and never has to join another.
   for id, cave in by_id {
@@ -178,7 +189,9 @@ pub spec fn keeps_held_caves(earlier: Mountain, later: Mountain) -> Bool {
 
 // The cave that has this cell is held, and rests on the note.
 pub spec fn Mountain.is_held_at(self, cell: Cell, note: Note) -> Bool {
-  @caves.is_hollow(cell) and @held.has(@caves.owners[cell]) and scale.rests_on(@caves.volume_at(cell), note)
+  @caves.is_hollow(cell)
+    and @held.has(@caves.owners[cell])
+    and scale.rests_on(@caves.volume_at(cell), note)
 }
 
 // The cells that `pocket` marks are under the skyline, and have rock all around them.

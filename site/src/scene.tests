@@ -66,18 +66,27 @@ fn foot_of(erosion: Erosion) -> Vec2 {
 const sides = [320, 360, 420, 480, 481, 520, 567, 568, 620, 700, 780, 850, 960, 1100, 1400, 2600]
 
 test "in any window, the controls are below the soft rock, and the text is clear of the mountain" {
-  set_time_limit(10m)
+  set_time_limit(20m)
   rocks = Geology(world.first_seed)
   ridge = List.filled_by(grid.width, x => vec2(F32(x), hillside.crest(rocks, F32(x))))
   (drips, foot) = (drip_corners(), foot_of(twin(0)))
   tab = open_tab("/")
   width = each(sides)
-  for height in sides.filter(height => max(width, height) >= 568) {
+  heights = sides.filter(height => max(width, height) >= 568)
+  for k, height in heights + heights {
+    if k == heights.size { tab.click("Tune") }
     tab.resize(width, height)
     [(_, summit_y), (_, foot_y)] = on_screen(tab, [rocks.summit, foot]) else panic("two places")
     expect foot_y <= tab.bounding_box(css("footer")).y
     expect not is_under_text(tab, ridge + drips)
     expect on_screen(tab, drips).all(((x, y)) => 0.0 < x < F64(width) and y > 0.0)
+
+    for box in tab.bounding_boxes(css("footer button, footer input")) {
+      expect box.y >= foot_y
+        and box.y + box.height <= F64(height)
+        and min(box.width, box.height) >= 16.0
+      expect 0.0 <= box.x <= F64(width) - box.width
+    }
 
     // The mountain mustn't get out of the way by dwindling.
     expect foot_y - summit_y > F64(min(width, height)) * 0.45

@@ -3,7 +3,7 @@ import browser
 import gpu
 import graphics
 import page
-import shading { vec2 }
+import shading { Vec2, vec2 }
 import widgets/toasts
 import ./caves { CaveId }
 import ./choir { Voice }
@@ -11,14 +11,21 @@ import ./drips { Gesture }
 import ./labels { Label }
 import ./names
 import ./painter { Painter }
+import ./picking
 import ./saving
-import ./scale { name, note_name }
+import ./scale { Note, name, note_name }
 import ./scene { Layout }
 import ./world { News, Settings, World, step_seconds }
 
 // Something that a person has asked for, which is done at the next frame, or as the page is left.
 // The world is too large to be a var, whose changes the page would have to track.
-pub type Order = drips(Gesture) | toggle_hold(CaveId) | new_mountain
+pub type Order =
+  | drips(Gesture)
+  | toggle_hold(CaveId)
+  | pick(at: Vec2, reach: F32)
+  | unpick
+  | set_target(Note?)
+  | new_mountain
 
 // This leaves a second to spare, for a frame that's late.
 const ms_between_saves = 4000.0
@@ -28,6 +35,11 @@ pub var voices: List<Voice> = []
 pub var notes: List<Label> = []
 pub var held: List<CaveId> = []
 pub var has_gpu: Bool? = none
+
+// The cave that's being tuned, its target, and the notes that it may be given.
+pub var picked: CaveId? = none
+pub var target: Note? = none
+pub var offer: List<Note> = []
 
 // What the picture shows, and so what the pointer is aimed at.
 pub var camera = scene.grid_camera
@@ -99,9 +111,12 @@ fn obey(edit world: World, order: Order) {
   match order {
     :drips(gesture) => world.handle_drips(gesture)
     :toggle_hold(id) => announce(world.toggle_hold(id))
+    :pick(at, reach) => @picked = picking.near(world.erosion.land.caves, at, reach)
+    :unpick => @picked = none
+    :set_target(note) => if @picked is some(id) { announce(world.set_target(id, note)) }
     :new_mountain => {
       world = World(u32(Random.below(1_000_000)))
-      @painter = none
+      (@painter, @picked) = (none, none)
       saving.save(world, @settings)
     }
   }
@@ -120,8 +135,15 @@ fn publish(world: World, canvas: HTMLCanvasElement) {
   layout = measure(canvas)
   @camera = scene.camera_for(layout, world.rocks)
   @voices = world.choir.voices
-  @held = world.erosion.land.held
-  @notes = labels.place(names.all(@voices, world.erosion.land, none), world.rocks, layout, world.erosion.drips.all)
+  land = world.erosion.land
+  @held = land.held
+
+  // A cave's id is one of its cells, so this follows the cave through a join.
+  @picked = @picked.map(id => CaveId(land.caves.owners[id]))
+  @target = if @picked is some(id) { land.target_at(id) } else { none }
+  @offer = scale.notes.filter(note => @picked is some(id) and land.offers(id, note))
+  @notes =
+    labels.place(names.all(@voices, land, @picked), world.rocks, layout, world.erosion.drips.all)
 }
 
 fn measure(canvas: HTMLCanvasElement) -> Layout {

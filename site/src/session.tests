@@ -2,7 +2,10 @@
 import test_tabs { BrowserTab, css, open_tab, wait }
 import ./geology { Geology }
 import ./grid
-import ./looking { is_violet, largest_sealed_cave, look, on_screen, open_mountain, open_saved, playing, reload, save_of, stored, tap, twin }
+import ./looking {
+  is_violet, largest_sealed_cave, look, on_screen, open_mountain, open_saved, playing, reload,
+  save_of, stored, tap, twin,
+}
 import ./mountain { Mountain }
 import ./snapshot
 import ./world { first_seed }

@@ -8,6 +8,7 @@ import ./scale
 import ./scene { finger_pixels }
 import ./session
 import ./speaker
+import ./tuner
 
 // A finger and a pen count as this button too.
 const main_button = 0
@@ -22,20 +23,27 @@ fn locate(event: PointerEvent) -> (Vec2, F32) {
 pub view Stage() {
   var pointers = gestures.Pointers()
 
+  // A press that began in tuning leaves the drips alone, even if tuning ends before it does.
+  var is_picking = false
+
   fn press(event: PointerEvent) {
     if event.button != main_button { return }
     @pointers.press(event)
     (at, reach) = locate(event)
-    if @pointers.count() == 1 { session.ask(:drips(:press(at, reach))) }
+    if @pointers.count() > 1 { return }
+    @is_picking = tuner.is_tuning
+    session.ask(if @is_picking { :pick(at, reach) } else { :drips(:press(at, reach)) })
   }
 
   fn drag(event: PointerEvent) {
-    if @pointers.move(event)?.pointer_count == 1 { session.ask(:drips(:drag(locate(event).0))) }
+    if @pointers.move(event)?.pointer_count == 1 and not @is_picking {
+      session.ask(:drips(:drag(locate(event).0)))
+    }
   }
 
   fn lift(event: PointerEvent) {
     speaker.wake()
-    if @pointers.lift(event) { session.ask(:drips(:tap)) }
+    if @pointers.lift(event) and not @is_picking { session.ask(:drips(:tap)) }
   }
 
   <canvas
@@ -60,6 +68,7 @@ view Note(label: Label) {
 
   <button
     class="note plain"
+    class.picked={session.picked == label.id}
     aria-label="Hold {label.name}"
     aria-description={label.progress.map(
       it => "{it.percent}% of the way to {scale.note_name(it.target)}"
@@ -79,6 +88,7 @@ view Note(label: Label) {
 view SilentNote(label: Label) {
   <div
     class="note silent"
+    class.picked={session.picked == label.id}
     style.left="{label.x}px"
     style.top="{label.y}px"
     style.color="hsl({label.hue} 30% 70%)"

@@ -1,9 +1,9 @@
 // These use the names and the picture as a finger would.
-import test_tabs { BrowserTab, css, wait }
+import test_tabs { css, wait }
 import ./grid
 import ./helpers { note }
 import ./looking {
-  carve, finger_tap, open_phone, open_saved, playing, reload, save_of, twin, untouched,
+  carve, finger_tap, names, open_phone, open_saved, playing, reload, save_of, twin, untouched,
 }
 
 with test_tabs
@@ -22,10 +22,6 @@ test "on a phone, a tap on the left drip takes it down and leaves the D4 held" {
   wait(200ms)
   expect tab.texts(css(".note[aria-pressed=true]")) == ["D4"]
   expect playing(tab).erosion.drips.all == [summit, right]
-}
-
-fn names(tab: BrowserTab) -> List<Text> {
-  tab.texts(css(".note")).map(text => text.words().list().join(" "))
 }
 
 test "the targets and shares of an open cave and a sealed one come back, with no message" {

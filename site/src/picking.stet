@@ -1,0 +1,18 @@
+// Which cave a person means, while tuning.
+import shading { Vec2 }
+import ./caves { CaveId, Caves, smallest_chamber }
+import ./grid
+
+// The cave that's under a tap, or else the nearest within reach. Dents don't count.
+pub fn near(caves: Caves, at: Vec2, reach: F32) -> CaveId? {
+  var nearest: CaveId? = none, least = reach
+  for cell in 0..grid.cell_count {
+    if caves.volume_at(cell) < smallest_chamber { continue }
+
+    // This is to the cell's edge, so it's 0 for the one that's under the tap.
+    gap = ((grid.center(cell) - at).abs() - 0.5).max(Vec2.zero()).length()
+    if gap <= least { (nearest, least) = (caves.owners[cell], gap) }
+  }
+
+  nearest
+}

@@ -1,0 +1,140 @@
+// These tune caves as a person would.
+import shading { vec2 }
+import test_tabs { BrowserTab, becomes_true, css, wait }
+import ./grid { Cell }
+import ./helpers { note }
+import ./looking {
+  carve, draw_saved, finger_tap, names, open_mountain, open_phone, open_saved, playing, point_at,
+  save_of, tap, twin, untouched, voices_of,
+}
+
+with test_tabs
+
+fn offered(tab: BrowserTab) -> List<Text> { tab.texts(css(".offer button:enabled")) }
+
+fn scale_from(name: Str) -> List<Text> {
+  scale.notes.filter(it => it <= note(name)).map(note_name) + ["No target"]
+}
+
+fn click(tab: BrowserTab, label: Str) {
+  tab.click(label)
+  wait(200ms)
+}
+
+fn pick(tab: BrowserTab, id: Cell) {
+  tap(tab, grid.center(id + 10))
+  wait(200ms)
+}
+
+test "by taps alone on a phone, the first voice is given A4, and is held there with one message" {
+  set_time_limit(10m)
+  (width, height) = each((320, 568), (568, 320))
+  erosion = twin(10)
+  [voice] = voices_of(erosion) else panic("there's one voice")
+  tab = open_phone(width, height)
+  wait(9.6s)
+  tab.tap("Tune")
+  wait(200ms)
+  finger_tap(tab, voice.shape.heart())
+  wait(200ms)
+  expect offered(tab) == scale_from("D5") and tab.is_disabled("F5")
+  expect tab.texts(css(".note.picked")) == ["D5"]
+
+  // D5 goes by, and nothing moves.
+  places = tab.bounding_boxes(css(".offer button"))
+  wait(2.4s)
+  expect offered(tab) == scale_from("C5") and tab.bounding_boxes(css(".offer button")) == places
+
+  tab.tap("A4")
+  wait(200ms)
+  expect tab.texts(css(".offer [aria-pressed=true]")) == ["A4"]
+  expect becomes_true(7s, () => tab.count(css(".toast")) > 0)
+  expect tab.texts(css(".note[aria-pressed=true]")) == ["A4"]
+  wait(1s)
+  expect tab.count(css(".toast")) == 1 and tab.is_visible("A4 is in tune.")
+
+  found = playing(tab).erosion
+  expect found.land.caves.volume_at(voice.id) == 175 and found.land.targets.is_empty()
+  expect found.drips.all == erosion.drips.all
+}
+
+test "every note on offer takes a tap, in the smallest windows" {
+  set_time_limit(10m)
+  (width, height) = each((320, 568), (568, 320))
+  var land = untouched()
+  id = carve(edit land, 100, 24, false)
+  tab = draw_saved(save_of(land), width, height)
+  click(tab, "Tune")
+  pick(tab, id)
+  expect offered(tab) == scale_from("D6")
+  for name in scale.notes.map(note_name) {
+    tab.tap(name)
+    wait(100ms)
+    expect names(tab)[0].starts_with("D6 → {name} ")
+  }
+
+  click(tab, "No target")
+  expect names(tab) == ["D6 silent"]
+  click(tab, "Tune")
+  expect names(tab).is_empty() and not tab.is_visible("No target")
+}
+
+test "a held cave is let go for a lower note, and a cave between notes is offered the lower" {
+  set_time_limit(10m)
+  var land = untouched()
+  (held, sliding) = (carve(edit land, 110, 456, true), carve(edit land, 60, 720, false))
+  land.toggle_hold(held)
+  tab = open_saved(save_of(land))
+  click(tab, "Tune")
+  expect offered(tab).is_empty()
+  pick(tab, sliding)
+  expect offered(tab) == scale_from("A3")
+
+  pick(tab, held)
+  click(tab, "No target")
+  expect offered(tab) == scale_from("D4") and tab.attribute("Hold D4", "aria-pressed") == "true"
+  click(tab, "A3")
+  expect names(tab) == ["D4 → A3 62%"] and tab.attribute("Hold D4", "aria-pressed") == "false"
+
+  // Its own note holds it at once, though the world is standing still for want of a GPU.
+  click(tab, "D4")
+  expect names(tab) == ["D4"] and tab.attribute("Hold D4", "aria-pressed") == "true"
+  expect tab.count(css(".toast")) == 1 and tab.is_visible("D4 is in tune.")
+
+  click(tab, "A3")
+  click(tab, "New mountain")
+  click(tab, "Leave it")
+  expect names(tab).is_empty() and offered(tab).is_empty()
+  expect playing(tab).erosion.land.targets.is_empty()
+}
+
+test "in tuning, the pointer neither hangs a drip, nor moves one, nor takes one down" {
+  set_time_limit(10m)
+  hung = twin(0).drips.all
+  tab = open_mountain()
+  click(tab, "Tune")
+  for place in [vec2(270, 30), grid.center(hung[2].cell)] { tap(tab, place) }
+  tab.pointer_down()
+  point_at(tab, vec2(270, 30))
+  tab.pointer_up()
+  expect playing(tab).erosion.drips.all == hung
+
+  click(tab, "Tune")
+  tap(tab, vec2(270, 30))
+  expect playing(tab).erosion.drips.all.size == 4
+}
+
+test "a picked cave stays picked when a larger one swallows it" {
+  set_time_limit(10m)
+  (before, after) = (twin(40), twin(42).land.caves)
+  lost =
+    voices_of(before).first_where(voice => not after.by_id.has(voice.id)) else panic("a wall falls")
+  tab = open_mountain()
+  wait(39.4s)
+  click(tab, "Tune")
+  tap(tab, lost.shape.heart())
+  wait(200ms)
+  expect tab.texts(css(".note.picked")) == ["G4"]
+  wait(2s)
+  expect tab.texts(css(".note.picked")) == ["A3"] and offered(tab) == scale_from("A3")
+}
