@@ -29,6 +29,10 @@ canvas { position: fixed; inset: 0; width: 100%; height: 100%; touch-action: non
   animation: appear 1s;
 }
 
+/* The gem fits in the room that any name has, so a name doesn't move when it's held. */
+.note[aria-pressed="true"] { gap: 1px; padding-inline: 0.25rem; }
+.note svg { width: 0.65rem; height: 0.65rem; }
+
 .note:has(small) { padding-inline: 0.35rem; border-radius: 0.6rem; }
 .note small { display: block; font: 400 0.65rem/1.25 var(--font-sans); color: inherit; }
 

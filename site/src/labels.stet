@@ -12,8 +12,11 @@ import ./scene { Layout }
 
 const cells_from_mouth = 27
 
-// A bare name needs this many pixels. That allows for the gem, so it doesn't move when it's held.
-const bare_room = vec2(64, 28)
+// A bare name needs this many pixels, held or not.
+const bare_room = vec2(48, 28)
+
+// A label goes up to this many pixels out of its way to find open sky.
+const longest_detour = 140
 
 // A drip is drawn within this many cells of its place.
 const drip_reach = 6
@@ -38,30 +41,31 @@ fn Plot.overlaps(self, other: Plot) -> Bool {
 }
 
 pub fn place(names: [Name], rocks: Geology, layout: Layout, drips: [Drip] = []) -> List<Label> {
-  camera = scene.camera_for(layout, rocks)
-  zoom = layout.size.y / camera.size.y
+  backdrop = Backdrop { layout, camera: scene.camera_for(layout, rocks), rocks }
+  zoom = backdrop.zoom()
   reach = max(drip_reach * zoom, scene.finger_pixels).ceil()
   hung = drips.map(drip => Plot {
-    center: ((grid.center(drip.cell) - camera.top_left) * zoom).map(shading.floor),
+    center: backdrop.pixel_at(grid.center(drip.cell)).map(shading.floor),
     size: vec2(reach, reach) * 2,
   })
 
   var labels = List<Label>(), taken = copy hung
 
-  // The names that can be tapped have first choice.
-  for name in names.sorted_by(name => (name.sound != :sounding, name.id)) {
+  // The names that can be tapped have first choice, and the bare ones before the rest.
+  for name in names.sorted_by(
+    name => (name.sound != :sounding, name.progress is not none, name.id)
+  ) {
     room = room_for(name)
     wanted = match name.anchor {
-      :roof(roof) => (roof - camera.top_left) * zoom - vec2(0, room.y / 2)
-      :mouth(mouth) => {
-        // A longer name stands farther off, so that it doesn't cover its own cave.
-        away = vec2(1, 1) * cells_from_mouth * zoom + room - bare_room
-        (mouth - camera.top_left) * zoom + rocks.outward(mouth.x) * away
-      }
+      :roof(roof) => backdrop.pixel_at(roof) - vec2(0, room.y / 2)
+      :mouth(mouth) => backdrop.pixel_at(mouth + rocks.outward(mouth.x) * cells_from_mouth)
     }
 
     home = Plot { center: wanted, size: room }.within(layout)
-    plot = free_place(beside_drips(home, hung, rocks, camera, layout), taken, layout)
+    is_in_the_way =
+      hung.any(drip => drip.overlaps(home)) or (name.sound == :sounding and room != bare_room)
+    detour = if is_in_the_way { open_sky(home, taken, backdrop) } else { none }
+    plot = detour else free_place(home, taken, layout)
     taken.push(plot)
     labels.push(Label {
       id: name.id,
@@ -89,38 +93,19 @@ fn Plot.within(self, layout: Layout) -> Plot {
   Plot { ..self, center: @center.min(most).max(@size / 2).map(shading.floor) }
 }
 
-// A label that's in a drip's way steps to one side of it. It keeps off the text if it can, and off
-// the rock, where it would take a tap that's meant for a cave.
-fn beside_drips(
-  home: Plot,
-  hung: [Plot],
-  rocks: Geology,
-  camera: Camera2d,
-  layout: Layout,
-) -> Plot {
-  drip = hung.first_where(drip => drip.overlaps(home)) else return home
-  (at, apart) = (home.center, (home.size + drip.size) / 2)
-  (least, most) = (drip.center - apart, drip.center + apart)
-  sides = [vec2(least.x, at.y), vec2(most.x, at.y), vec2(at.x, least.y), vec2(at.x, most.y)]
-  text = Plot { center: layout.text_corner / 2, size: layout.text_corner }
-  sides
-      .map(center => Plot { ..home, center }.within(layout))
-      .min_by(
-        side => (
-          hung.any(other => other.overlaps(side)),
-          side.overlaps(text),
-          side.covers_rock(rocks, camera, layout),
-          (side.center - at).length().to_int_clamped(),
-        )
-      )
-    else panic("a drip has sides")
-}
+// The nearest place that's free and hides neither the text nor the rock, if there's one close by.
+// Over the rock, a label would take a tap that's meant for a cave.
+fn open_sky(home: Plot, taken: [Plot], backdrop: Backdrop) -> Plot? {
+  // These lie on a spiral, which covers a disc evenly from its middle outward.
+  for k in 0..400 {
+    offset = shading.direction(F32(k) * 2.4) * (F32(k) / 400).sqrt() * longest_detour
+    plot = Plot { ..home, center: home.center + offset }.within(backdrop.layout)
+    if not taken.any(other => other.overlaps(plot)) and not backdrop.is_hidden_by(plot) {
+      return plot
+    }
+  }
 
-fn Plot.covers_rock(self, rocks: Geology, camera: Camera2d, layout: Layout) -> Bool {
-  [F32(-0.5), 0, 0.5].any(across => {
-    edge = camera.top_left + (@center + @size * vec2(across, 0.5)) / layout.size * camera.size
-    edge.y > rocks.skyline(edge.x)
-  })
+  none
 }
 
 // A crowded label moves down if it can, or else up, or else aside. It overlaps something only if
@@ -143,4 +128,18 @@ fn free_place(home: Plot, taken: [Plot], layout: Layout) -> Plot {
   }
 
   home
+}
+
+// What the window shows behind the labels.
+data Backdrop { layout: Layout, camera: Camera2d, rocks: Geology }
+
+fn Backdrop.zoom(self) -> F32 { @layout.size.y / @camera.size.y }
+fn Backdrop.pixel_at(self, place: Vec2) -> Vec2 { (place - @camera.top_left) * @zoom() }
+
+fn Backdrop.is_hidden_by(self, plot: Plot) -> Bool {
+  plot.overlaps(Plot { center: @layout.text_corner / 2, size: @layout.text_corner })
+    or [F32(-0.5), -0.25, 0, 0.25, 0.5].any(across => {
+      edge = @camera.top_left + (plot.center + plot.size * vec2(across, 0.5)) / @zoom()
+      edge.y > @rocks.skyline(edge.x)
+    })
 }

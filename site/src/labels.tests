@@ -1,6 +1,7 @@
 import ./choir { Choir, Voice }
 import ./helpers { cliff, dig_room }
 import ./survey { Shape }
+import ./world
 
 fn window(width: Int, height: Int, controls_top: Int) -> Layout {
   Layout {
@@ -17,7 +18,7 @@ test "the labels of crowded caves stay apart, and on a phone's screen" {
   labels = place(choir.voices.map(Name.of), Geology(1), window(390, 800, 690))
   expect labels.map(label => label.name) == ["D5", "A4", "G4"]
   expect labels.map(label => label.hue) == [350, 222, 178]
-  expect labels.all(label => label.x == 32)
+  expect labels.all(label => label.x == 24)
   expect labels[1].y - labels[0].y >= 28 and labels[2].y - labels[1].y >= 28
 }
 
@@ -65,9 +66,9 @@ test "every voice has a name near its cave that can be tapped, in any window" (
   labels = place(voices.map(Name.of), rocks, layout)
   expect labels.map(label => label.id) == voices.map(voice => voice.id)
   for k, label in labels {
-    expect 32 <= label.x <= width - 32 and 14 <= label.y <= controls_top - 14
+    expect 24 <= label.x <= width - 24 and 14 <= label.y <= controls_top - 14
     expect labels[..k].all(
-      other => (other.x - label.x).abs() >= 64 or (other.y - label.y).abs() >= 28
+      other => (other.x - label.x).abs() >= 48 or (other.y - label.y).abs() >= 28
     )
 
     // Each earlier label can block only 56 pixels of this one's column.
@@ -95,11 +96,43 @@ test "names keep a finger's reach from the drips, and clear of each other" (
   labels = place(voices.map(Name.of), rocks, layout, hung)
   for k, label in labels {
     expect labels[..k].all(
-      other => (other.x - label.x).abs() >= 64 or (other.y - label.y).abs() >= 28
+      other => (other.x - label.x).abs() >= 48 or (other.y - label.y).abs() >= 28
     )
     for drip in hung {
       at = (grid.center(drip.cell) - camera.top_left) / camera.size * layout.size
-      expect (at.x - F32(label.x)).abs() > 32 + 18 or (at.y - F32(label.y)).abs() > 14 + 18
+      expect (at.x - F32(label.x)).abs() > 24 + 18 or (at.y - F32(label.y)).abs() > 14 + 18
+    }
+  }
+}
+
+// The layouts are those of a phone while it's tuning, and the drips are where they start.
+test "on a phone, no name covers the middle of one of the first mountain's sounding caves" {
+  set_time_limit(2m)
+  layouts = [
+    Layout { size: vec2(320, 568), text_corner: vec2(245, 84), controls_top: 352 },
+    Layout { size: vec2(568, 320), text_corner: vec2(194, 54), controls_top: 214 },
+  ]
+
+  var played = world.World(world.first_seed)
+  for _ in 0..12 {
+    for _ in 0..5 * 60 { _ = played.step(world.Settings {}) }
+    for layout in layouts {
+      backdrop = Backdrop {
+        layout,
+        camera: scene.camera_for(layout, played.rocks),
+        rocks: played.rocks,
+      }
+
+      for progress in [none, some(Progress { target: 24, percent: 1 })] {
+        named = played.choir.voices.map(voice => Name { ..Name.of(voice), progress })
+        for label in place(named, played.rocks, layout, played.erosion.drips.all) {
+          plot = Plot { center: vec2(F32(label.x), F32(label.y)), size: room_for(named[0]) }
+          expect not played.choir.voices.any(voice => plot.overlaps(Plot {
+            center: backdrop.pixel_at(voice.shape.heart()),
+            size: Vec2.zero(),
+          }))
+        }
+      }
     }
   }
 }

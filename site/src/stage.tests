@@ -76,7 +76,7 @@ test "the longest names, as they're really drawn, keep clear of each other on a 
     tab.resize(width, height)
     wait(200ms)
     boxes = tab.bounding_boxes(css(".note"))
-    expect boxes.size == 7
+    expect boxes.size == 7 and tab.bounding_box(css(".note[aria-pressed=true]")).width <= 48.0
     for k, box in boxes {
       expect 0.0 <= box.x <= F64(width) - box.width and box.y >= 0.0
       expect not boxes[..k].any(other => other.overlaps(box))
