@@ -19,6 +19,8 @@ var shows_help = false
 fn run(chosen: Action) {
   match chosen {
     :drips(gesture) => session.ask(:drips(gesture))
+    :tune => tuner.toggle()
+    :tuning(key) => tuner.press(key)
     :new_mountain => start_over()
     :sound => speaker.toggle()
     :help => @shows_help = true

@@ -26,3 +26,13 @@ test "wherever a tap lands, it picks only a cave that's within its reach" (at: V
   is_close = -4 <= at.x <= 61 and 5 <= at.y <= 25
   expect is_close or near(three_caves(), at, 5) is none
 }
+
+test "keys reach every cave in turn, either way, but no dent" {
+  var caves = three_caves()
+  dig_room(edit caves, 5, 50, 30, 1)
+  low = cell_at(5, 50)
+  starts = [none, some(open), some(low), some(sealed)]
+  expect starts.filter_map(from => step(caves, from, :next)) == [open, low, sealed, open]
+  expect starts.filter_map(from => step(caves, from, :previous)) == [sealed, sealed, open, low]
+  expect step(cliff(), none, :next) is none
+}

@@ -11,7 +11,7 @@ import ./drips { Gesture }
 import ./labels { Label }
 import ./names
 import ./painter { Painter }
-import ./picking
+import ./picking { Way }
 import ./saving
 import ./scale { Note, name, note_name }
 import ./scene { Layout }
@@ -23,6 +23,7 @@ pub type Order =
   | drips(Gesture)
   | toggle_hold(CaveId)
   | pick(at: Vec2, reach: F32)
+  | pick_another(Way)
   | unpick
   | set_target(Note?)
   | new_mountain
@@ -112,6 +113,7 @@ fn obey(edit world: World, order: Order) {
     :drips(gesture) => world.handle_drips(gesture)
     :toggle_hold(id) => announce(world.toggle_hold(id))
     :pick(at, reach) => @picked = picking.near(world.erosion.land.caves, at, reach)
+    :pick_another(way) => @picked = picking.step(world.erosion.land.caves, @picked, way)
     :unpick => @picked = none
     :set_target(note) => if @picked is some(id) { announce(world.set_target(id, note)) }
     :new_mountain => {

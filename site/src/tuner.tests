@@ -1,6 +1,6 @@
 // These tune caves as a person would.
 import shading { vec2 }
-import test_tabs { BrowserTab, becomes_true, css, wait }
+import test_tabs { BrowserTab, becomes_true, css, open_tab, wait }
 import ./grid { Cell }
 import ./helpers { note }
 import ./looking {
@@ -137,4 +137,57 @@ test "a picked cave stays picked when a larger one swallows it" {
   expect tab.texts(css(".note.picked")) == ["G4"]
   wait(2s)
   expect tab.texts(css(".note.picked")) == ["A3"] and offered(tab) == scale_from("A3")
+}
+
+fn type_keys(tab: BrowserTab, keys: Str) {
+  for key in keys.split(' ') {
+    tab.press(key)
+    wait(100ms)
+  }
+}
+
+test "by keys alone, the first voice is given A4, and is held there with one message" {
+  set_time_limit(10m)
+  tab = open_mountain()
+  wait(9.4s)
+  type_keys(tab, "l k")
+  expect tab.count(css(".picked, .offer")) == 0
+
+  // The two caves on the left are sealed.
+  type_keys(tab, "t l l")
+  expect tab.count(css(".note.silent.picked")) == 1
+  type_keys(tab, "l l j")
+  expect tab.texts(css(".note.picked")) == ["D5"] and offered(tab) == scale_from("D5")
+
+  type_keys(tab, "k i i k k k enter")
+  expect names(tab)[0].starts_with("D5 → G4 ")
+  type_keys(tab, "x")
+  expect names(tab) == ["D5"]
+  type_keys(tab, "i enter t")
+  expect tab.count(css(".picked, .offer, .toast")) == 0
+  expect becomes_true(8s, () => tab.is_visible("A4 is in tune."))
+  expect tab.count(css(".toast")) == 1 and tab.texts(css(".note[aria-pressed=true]")) == ["A4"]
+}
+
+test "keys go on working when the note that has the focus goes by" {
+  set_time_limit(10m)
+  tab = open_mountain()
+  wait(9.8s)
+  type_keys(tab, "t l l l k")
+  expect tab.is_focused(css(".offer button", text: "D5"))
+  expect becomes_true(3s, () => offered(tab) == scale_from("C5"))
+  type_keys(tab, "enter")
+  expect tab.count(css(".note small, .note[aria-pressed=true]")) == 0
+  type_keys(tab, "k k enter")
+  expect tab.texts(css(".offer [aria-pressed=true]")) == ["A4"]
+}
+
+test "the instructions and the help tell of tuning" {
+  tab = open_tab("/")
+  expect tab.has_text(css("header"), "Tune chooses a cave's note.")
+  tab.press("t")
+  expect tab.texts(css("header p")) == ["Tap a cave, and then its new note."]
+  expect tab.attribute("Tune", "aria-pressed") == "true"
+  tab.click("How to play")
+  expect tab.has_text(css("dialog"), "press Tune") and tab.is_visible("Start or stop tuning")
 }
