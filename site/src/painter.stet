@@ -4,10 +4,12 @@ import browser
 import gpu
 import graphics { Frame }
 import shading { Camera2d, black }
+import ./caves { CaveId }
 import ./cutaway { Cutaway }
 import ./droplets
 import ./hillside { Hillside }
 import ./lighting
+import ./marks
 import ./mist { Mist }
 import ./rings { Hum }
 import ./scene { Scene }
@@ -24,7 +26,13 @@ pub fn Painter.new(world: World) -> Painter {
   }
 }
 
-pub fn Painter.draw(self, world: World, camera: Camera2d, canvas: HTMLCanvasElement) {
+pub fn Painter.draw(
+  self,
+  world: World,
+  picked: CaveId?,
+  camera: Camera2d,
+  canvas: HTMLCanvasElement,
+) {
   var frame = Frame.new(canvas)
   scene = scene_of(world, camera, frame)
   drops = droplets.of(world.erosion.drops)
@@ -49,6 +57,7 @@ pub fn Painter.draw(self, world: World, camera: Camera2d, canvas: HTMLCanvasElem
     for hum in chord { @mist.draw_stream(edit pass, scene, world.rocks, hum) }
 
     @cutaway.draw_face(edit pass, scene, solidity, light)
+    marks.draw(edit pass, scene, world.rocks, solidity, world.erosion.land, picked)
     droplets.draw(edit pass, scene, drops, wetness, solidity)
     rings.draw_bursts(edit pass, hums)
     droplets.draw_drips(edit pass, scene, world.erosion.drips)

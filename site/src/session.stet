@@ -161,5 +161,5 @@ fn measure(canvas: HTMLCanvasElement) -> Layout {
 fn draw(world: World, canvas: HTMLCanvasElement) {
   graphics.resize_to_display(canvas, most_pixels: 3_000_000)
   if @painter is none { @painter = Painter(world) }
-  if @painter is some(painter) { painter.draw(world, @camera, canvas) }
+  if @painter is some(painter) { painter.draw(world, @picked, @camera, canvas) }
 }
