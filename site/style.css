@@ -12,6 +12,8 @@ html, body { height: 100%; overflow: hidden; background: var(--night); }
 
 canvas { position: fixed; inset: 0; width: 100%; height: 100%; touch-action: none; cursor: crosshair; }
 
+.tethers { position: fixed; inset: 0; width: 100%; height: 100%; opacity: 0.8; pointer-events: none; }
+
 .note {
   position: fixed;
   translate: -50% -50%;
@@ -47,7 +49,7 @@ canvas { position: fixed; inset: 0; width: 100%; height: 100%; touch-action: non
 .toast { background: var(--night); color: var(--cream); }
 
 @media (max-width: 44rem) and (orientation: portrait) {
-  .toasts { --toasts-inset: 9rem 1rem auto auto; }
+  main:not(:has(.offer)) .toasts { --toasts-inset: 9rem 1rem auto auto; }
 }
 
 /* In a wide window, a message keeps to the sky on the right of the summit. */

@@ -21,7 +21,7 @@ const longest_detour = 140
 // A drip is drawn within this many cells of its place.
 const drip_reach = 6
 
-// `x` and `y` are its center, in pixels.
+// `x` and `y` are its center, in pixels. One that has had to move has a `tether` to its cave.
 pub data Label {
   key id: CaveId,
   name: Text,
@@ -30,7 +30,10 @@ pub data Label {
   hue: Int,
   x: Int,
   y: Int,
+  tether: Tether?,
 }
+
+pub data Tether { from: Vec2, to: Vec2 }
 
 // A part of the window, in pixels.
 data Plot { center: Vec2, size: Vec2 }
@@ -49,24 +52,25 @@ pub fn place(names: [Name], rocks: Geology, layout: Layout, drips: [Drip] = []) 
     size: vec2(reach, reach) * 2,
   })
 
-  var labels = List<Label>(), taken = copy hung
+  var labels = List<Label>(), taken = copy hung, full = Set<(Int, Int)>()
 
   // The names that can be tapped have first choice, and the bare ones before the rest.
   for name in names.sorted_by(
     name => (name.sound != :sounding, name.progress is not none, name.id)
   ) {
     room = room_for(name)
-    wanted = match name.anchor {
-      :roof(roof) => backdrop.pixel_at(roof) - vec2(0, room.y / 2)
-      :mouth(mouth) => backdrop.pixel_at(mouth + rocks.outward(mouth.x) * cells_from_mouth)
+    (cave, wanted) = match name.anchor {
+      :roof(roof) => (roof, backdrop.pixel_at(roof) - vec2(0, room.y / 2 + 4))
+      :mouth(mouth) => (mouth, backdrop.pixel_at(mouth + rocks.outward(mouth.x) * cells_from_mouth))
     }
 
     home = Plot { center: wanted, size: room }.within(layout)
     is_in_the_way =
       hung.any(drip => drip.overlaps(home)) or (name.sound == :sounding and room != bare_room)
     detour = if is_in_the_way { open_sky(home, taken, backdrop) } else { none }
-    plot = detour else free_place(home, taken, layout)
-    taken.push(plot)
+    found = if detour is none { free_place(home, taken, layout, edit full) } else { detour }
+    if found is some(free) { taken.push(free) }
+    plot = found else home
     labels.push(Label {
       id: name.id,
       name: scale.name(name.pitch),
@@ -75,6 +79,7 @@ pub fn place(names: [Name], rocks: Geology, layout: Layout, drips: [Drip] = []) 
       hue: rings.hue(name.pitch).round().to_int_clamped(),
       x: plot.center.x.to_int_clamped(),
       y: plot.center.y.to_int_clamped(),
+      tether: if plot == home { none } else { plot.tether_to(backdrop.pixel_at(cave)) },
     })
   }
 
@@ -85,6 +90,11 @@ pub fn place(names: [Name], rocks: Geology, layout: Layout, drips: [Drip] = []) 
 fn room_for(name: Name) -> Vec2 {
   if name.sound == :stuck { return vec2(112, 56) }
   if name.sound == :sounding and name.progress is none { bare_room } else { vec2(84, 42) }
+}
+
+// It starts just inside the label, which is drawn a little smaller than its plot.
+fn Plot.tether_to(self, to: Vec2) -> Tether {
+  Tether { from: to.min(@center + @size * 0.3).max(@center - @size * 0.3), to }
 }
 
 // The nearest place, in whole pixels, that's in the window and above the controls.
@@ -108,26 +118,41 @@ fn open_sky(home: Plot, taken: [Plot], backdrop: Backdrop) -> Plot? {
   none
 }
 
-// A crowded label moves down if it can, or else up, or else aside. It overlaps something only if
-// the area is full.
-fn free_place(home: Plot, taken: [Plot], layout: Layout) -> Plot {
-  var columns: List<F32> = [home.center.x], rows: List<F32> = [home.center.y]
+// A crowded label moves down if it can, or else up, or else aside. This is none if the area is
+// full. `full` has the columns that have been searched in vain, by their middles and widths.
+fn free_place(home: Plot, taken: [Plot], layout: Layout, edit full: Set<(Int, Int)>) -> Plot? {
+  if not taken.any(other => other.overlaps(home)) { return home }
+  var columns: List<F32> = [home.center.x]
   for other in taken {
-    apart = (home.size + other.size) / 2
-    columns.extend([other.center.x - apart.x, other.center.x + apart.x])
-    rows.extend([other.center.y - apart.y, other.center.y + apart.y])
+    apart = (home.size.x + other.size.x) / 2
+    columns.extend([other.center.x - apart, other.center.x + apart])
   }
 
-  columns.sort_by(x => (x - home.center.x).abs())
-  rows.sort_by(y => (y < home.center.y, (y - home.center.y).abs()))
-  for x in columns {
-    for y in rows {
-      plot = Plot { ..home, center: vec2(x, y) }.within(layout)
-      if not taken.any(other => other.overlaps(plot)) { return plot }
-    }
+  for x in columns.sorted_by(x => (x - home.center.x).abs()) {
+    start = Plot { ..home, center: vec2(x, home.center.y) }.within(layout)
+    column = (start.center.x.to_int_clamped(), start.size.x.to_int_clamped())
+    if full.has(column) { continue }
+    if free_row(start, taken, layout) is some(plot) { return plot }
+    _ = full.add(column)
   }
 
-  home
+  none
+}
+
+fn free_row(start: Plot, taken: [Plot], layout: Layout) -> Plot? {
+  others = taken.filter(
+    other => (other.center.x - start.center.x).abs() < (other.size.x + start.size.x) / 2
+  )
+  var rows: List<F32> = [start.center.y]
+  for other in others {
+    apart = (start.size.y + other.size.y) / 2
+    rows.extend([other.center.y - apart, other.center.y + apart])
+  }
+
+  rows
+    .sorted_by(y => (y < start.center.y, (y - start.center.y).abs()))
+    .map(y => Plot { ..start, center: vec2(start.center.x, y) }.within(layout))
+    .first_where(plot => not others.any(other => other.overlaps(plot)))
 }
 
 // What the window shows behind the labels.

@@ -20,6 +20,7 @@ test "the labels of crowded caves stay apart, and on a phone's screen" {
   expect labels.map(label => label.hue) == [350, 222, 178]
   expect labels.all(label => label.x == 24)
   expect labels[1].y - labels[0].y >= 28 and labels[2].y - labels[1].y >= 28
+  expect labels.map(label => label.tether is not none) == [false, true, true]
 }
 
 test "a label holds the cave that it names, though that began far from its mouth" {
@@ -134,5 +135,23 @@ test "on a phone, no name covers the middle of one of the first mountain's sound
         }
       }
     }
+  }
+}
+
+test "any number of targets have names, which overlap only when the window is full" {
+  (width, height, fit) = each((320, 568, 20), (2600, 1400, 300))
+  crowd = List.filled_by(1000, id => Name {
+    id,
+    pitch: 0,
+    anchor: :roof(vec2(F32(60 + id * 37 % 300), F32(100 + id * 11 % 100))),
+    sound: if id % 3 == 0 { :stuck } else { :silent },
+  })
+
+  labels = place(crowd, Geology(1), window(width, height, height - 100))
+  expect labels.size == 1000
+  for k, label in labels[..fit] {
+    expect labels[..k].all(
+      other => (other.x - label.x).abs() >= 84 or (other.y - label.y).abs() >= 42
+    )
   }
 }

@@ -1,5 +1,5 @@
 // Which caves have a name on the page, and what each says. labels.stet finds them their places.
-import shading { Vec2, vec2 }
+import shading { Vec2 }
 import ./caves { CaveId }
 import ./choir { Voice }
 import ./grid
@@ -57,10 +57,5 @@ fn silent_name(land: Mountain, id: CaveId) -> Name {
   }
 
   is_full = land.targets.get(id) is some(target) and cave.volume == scale.rest_of(target).largest
-  Name {
-    id,
-    pitch,
-    anchor: :roof(grid.center(top) - vec2(0, 3)),
-    sound: if is_full { :stuck } else { :silent },
-  }
+  Name { id, pitch, anchor: :roof(grid.center(top)), sound: if is_full { :stuck } else { :silent } }
 }

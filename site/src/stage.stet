@@ -3,7 +3,7 @@ import browser
 import icons { Icon }
 import shading { Vec2, vec2 }
 import extra/gestures
-import ./labels { Label }
+import ./labels { Label, Tether }
 import ./scale
 import ./scene { finger_pixels }
 import ./session
@@ -55,6 +55,12 @@ pub view Stage() {
     on.pointerup={lift(event)}
     on.pointercancel={@pointers.cancel(event)}
   ></canvas>
+  <svg class="tethers" aria-hidden="true">
+    for note in session.notes {
+      Tether { from, to } = note.tether else continue
+      <line x1={from.x} y1={from.y} x2={to.x} y2={to.y} stroke="hsl({note.hue} 95% 76%)"/>
+    }
+  </svg>
   for note in session.notes {
     if note.sound == :sounding { <Note label={note}/> } else { <SilentNote label={note}/> }
   }

@@ -1,5 +1,5 @@
 // These use the names and the picture as a finger would.
-import test_tabs { css, wait }
+import test_tabs { BoundingBox, css, wait }
 import ./grid
 import ./helpers { note }
 import ./looking {
@@ -17,6 +17,11 @@ test "on a phone, a tap on the left drip takes it down and leaves the D4 held" {
   tab.tap("Hold D4")
   wait(200ms)
   expect not tab.bounding_box("Hold D4").overlaps(tab.bounding_box(css("header")))
+
+  // The name has made way for the drip, so a line leads from it to its cave.
+  expect tab.bounding_boxes(css(".tethers line")).any(
+    line => BoundingBox { ..line, width: line.width + 1.0 }.overlaps(tab.bounding_box("Hold D4"))
+  )
 
   finger_tap(tab, grid.center(left.cell))
   wait(200ms)
