@@ -68,12 +68,18 @@ pub fn corrode(edit land: Mountain, edit drops: [Drop]) {
   claim have_paid(old drops, drops, (old land).total_rock() - land.total_rock())
   claim caves.has_only_grown(old land.caves, land.caves)
   claim mountain.keeps_held_caves(old land, land)
+  claim mountain.keeps_targets(old land, land)
   claim every k, drop in old drops { drops[k].cell == drop.cell }
 
   // The bite that brings a cave to its target is the step's last, so it's held at that very size.
-  waiting = land.arrivals().size
+  waiting = land.count_arrivals()
   for edit drop in drops {
-    if drop.bite(edit land) and land.arrivals().size > waiting { break }
+    invariant mountain.keeps_targets(old land, land)
+
+    spec before = land
+    has_dug = drop.bite(edit land)
+    proof mountain.targets_stay_kept(old land, before, land)
+    if has_dug and land.count_arrivals() > waiting { break }
   }
 }
 
@@ -97,6 +103,7 @@ pub spec fn Drop.is_same_as(self, other: Drop) -> Bool {
 fn Drop.bite(edit self, edit land: Mountain) -> Bool {
   // It's the drop that bites that pays.
   claim old @potency - @potency == (old land).total_rock() - land.total_rock()
+  claim mountain.keeps_targets(old land, land)
 
   target = match @aim {
     :nothing => return false

@@ -73,16 +73,19 @@ pub fn Caves.borders(self, id: CaveId, cell: Cell) -> Bool {
 }
 
 // The size of the cave that digging a cell would make. A cave on two of its sides counts once.
-pub fn Caves.volume_if_dug(self, cell: Cell) -> Int {
-  around = grid.neighbors(cell)
-  var volume = 1
-  for k, neighbor in around {
-    if not around[..k].any(earlier => @owners[earlier] == @owners[neighbor]) {
-      volume += @volume_at(neighbor)
-    }
-  }
+pub fn Caves.volume_if_dug(self, cell: Cell) -> Int { @joint_volume(grid.neighbors(cell), 4) + 1 }
 
-  volume
+// The size of the caves that have the first `count` of these cells. Each counts once.
+fn Caves.joint_volume(self, cells: [Cell; 4], count: Int) -> Int {
+  [a, b, c, d] = cells
+  (if count > 0 { @volume_at(a) } else { 0 })
+    + (if count > 1 and not @share_a_cave(b, [a]) { @volume_at(b) } else { 0 })
+    + (if count > 2 and not @share_a_cave(c, [a, b]) { @volume_at(c) } else { 0 })
+    + (if count > 3 and not @share_a_cave(d, [a, b, c]) { @volume_at(d) } else { 0 })
+}
+
+fn Caves.share_a_cave(self, cell: Cell, others: [Cell]) -> Bool {
+  others.any(other => @owners[other] == @owners[cell])
 }
 
 // Hollows out a cell, which joins all the caves that touch it into one.
@@ -96,6 +99,16 @@ pub fn Caves.dig(edit self, cell: Cell) {
   claim has_only_grown(old self, self)
   claim leaves_others_alone(old self, self, cell)
   claim if are_connected(old self) { are_connected(self) }
+  claim @volume_at(cell) == (old self).volume_if_dug(cell)
+  claim every other: Cell {
+    if (old self).is_hollow(other) {
+      was = (old @owners)[other]
+      @owners[other] == if (old self).borders(was, cell) { @owners[cell] } else { was }
+    }
+  }
+
+  claim (old self).borders(@owners[cell], cell)
+    or (@owners[cell] == cell and every id: CaveId { not (old self).borders(id, cell) })
 
   home = @join_around(cell)
   @add(cell, if home == unowned { cell } else { home })
@@ -109,6 +122,14 @@ pub fn Caves.move_mouth(edit self, to: Cell) {
   if @is_hollow(to) and is_exposed(@is_sky, to) { @by_id[@owners[to]].mouth = to }
 }
 
+spec fn Caves.volume_of(self, owner: Owner) -> Int {
+  if owner == unowned { 0 } else { @by_id.get(owner)?.volume else 0 }
+}
+
+spec fn Caves.owns_one_of(self, id: Int, cells: [Cell; 4], count: Int) -> Bool {
+  any k in 0..4 { k < count and @owners[cells[k]] == id }
+}
+
 // Returns the one cave that then touches the cell, if any does.
 fn Caves.join_around(edit self, cell: Cell) -> Owner {
   claim has_only_merged(old self, self) and leaves_others_alone(old self, self, cell)
@@ -119,12 +140,28 @@ fn Caves.join_around(edit self, cell: Cell) -> Owner {
   }
 
   claim result == unowned or @by_id.has(result)
+  claim @volume_of(result) + 1 == (old self).volume_if_dug(cell)
   claim every other: Cell {
     if touches(cell, other) and other != cell and @is_hollow(other) { @owners[other] == result }
   }
 
   var home: Owner = unowned
-  for neighbor in grid.neighbors(cell) { home = @join(home, @owners[neighbor]) }
+  around = grid.neighbors(cell)
+  for k, neighbor in around {
+    invariant @volume_of(home) == (old self).joint_volume(around, k)
+    invariant home == unowned or (old self).owns_one_of(home, around, k)
+    invariant every other, was in old @owners {
+      @owners[other]
+        == if was != unowned and (old self).owns_one_of(was, around, k) { home } else { was }
+    }
+
+    invariant every id, cave in old @by_id {
+      (old self).owns_one_of(id, around, k) or @by_id.get(id) == cave
+    }
+
+    home = @join(home, @owners[neighbor])
+  }
+
   home
 }
 
@@ -151,6 +188,8 @@ fn Caves.add(edit self, cell: Cell, id: CaveId) {
 fn Caves.join(edit self, a: Owner, b: Owner) -> Owner {
   require (a == unowned or @by_id.has(a)) and (b == unowned or @by_id.has(b))
   claim result == a or result == b
+  claim @volume_of(result)
+    == (old self).volume_of(a) + (if a == b { 0 } else { (old self).volume_of(b) })
   claim every id, cave in old @by_id { id == a or id == b or @by_id.get(id) == cave }
   claim has_only_merged(old self, self)
   claim result == unowned or @by_id.has(result)

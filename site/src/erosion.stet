@@ -46,6 +46,7 @@ pub fn Erosion.step(edit self, rate: Rate, strength: Strength) {
   claim no_drop_jumped(old self, self, strength)
   claim caves.has_only_grown(old @land.caves, @land.caves)
   claim mountain.keeps_held_caves(old @land, @land)
+  claim mountain.keeps_targets(old @land, @land)
   claim accounts_for_drops(old self, self, rate, strength)
   claim every drop in @drops {
     drop.has_faded_since(old @drops) or @drips.has_just_dripped(drop, strength)

@@ -35,6 +35,12 @@ pub type Mountain {
   }
   // Hollows that don't meet are different caves.
   claim caves.are_connected(@caves)
+  // A target belongs to a cave of 24 cells or more, which hasn't passed it and isn't held.
+  claim every id, note in @targets {
+    @caves.by_id.get(id) is some(cave)
+      and 24 <= cave.volume <= scale.rest_of(note).largest
+      and not @held.has(id)
+  }
 
 pub fn Mountain.new(ground: [Ground]) -> Mountain {
   require ground.size == cell_count
@@ -66,6 +72,12 @@ pub fn Mountain.is_kept(self, cell: Cell) -> Bool {
 }
 
 fn Mountain.target_beside(self, cell: Cell) -> (CaveId, Note)? {
+  claim if result is some((id, note)) {
+    @caves.borders(id, cell) and @targets.get(id) == note
+  } else {
+    every id, _ in @targets { not @caves.borders(id, cell) }
+  }
+
   for neighbor in grid.neighbors(cell) {
     if @target_at(neighbor) is some(note) { return (@caves.owners[neighbor], note) }
   }
@@ -88,19 +100,29 @@ pub fn Mountain.set_target(edit self, id: CaveId, target: Note?) {
   @targets[id] = note
 }
 
-// The open caves that rest on their targets, and so need only a voice to be held.
-pub fn Mountain.arrivals(self) -> List<CaveId> {
-  @targets.keys().filter(
-    id => @caves.by_id[id].mouth is not none
-      and scale.rests_on(@caves.by_id[id].volume, @targets[id])
-  )
+// Whether a cave is open and rests on its target, and so needs only a voice to be held.
+pub fn Mountain.has_arrived(self, id: CaveId) -> Bool {
+  @targets.get(id) is some(note)
+    and @caves.by_id[id].mouth is not none
+    and scale.rests_on(@caves.by_id[id].volume, note)
 }
 
-// Holds those of them that are `heard`, and returns their notes.
+pub fn Mountain.count_arrivals(self) -> Int { @targets.count((id, _) => @has_arrived(id)) }
+
+// Holds each cave that's `heard` and has arrived, and returns their notes.
 pub fn Mountain.hold_arrivals(edit self, heard: [CaveId]) -> List<Note> {
+  claim identical(@caves, old @caves) and @rock == old @rock
+  claim every id: CaveId {
+    if heard.has(id) and (old self).has_arrived(id) {
+      @held.has(id) and not @targets.has(id)
+    } else {
+      @held.has(id) == (old @held).has(id) and @targets.get(id) == (old @targets).get(id)
+    }
+  }
+
   var reached = List<Note>()
-  for id in @arrivals() {
-    if not heard.has(id) { continue }
+  for id in heard {
+    if not @has_arrived(id) { continue }
     reached.push(@targets[id])
     @toggle_hold(id)
   }
@@ -129,22 +151,79 @@ pub fn Mountain.etch(edit self, cell: Cell, wanted: Rock) -> Rock {
   claim @rock == (old @rock).with_item_at(cell, old @rock[cell] - result)
   claim caves.has_only_grown(old @caves, @caves)
   claim keeps_held_caves(old self, self)
+  claim keeps_targets(old self, self)
 
   if @is_glazed(cell) or @is_kept(cell) or @softness[cell] == 0 { return 0 }
   taken = min(wanted, @rock[cell])
-  @rock[cell] -= taken
-  if taken > 0 and @rock[cell] == 0 {
-    aimed = @target_beside(cell)
-    @caves.dig(cell)
+  if taken > 0 and taken == @rock[cell] { @hollow_out(cell) } else { @rock[cell] -= taken }
+  taken
+}
 
-    // A join may have given the cave another id.
-    if aimed is some((id, note)) {
-      @targets.swap_remove(id)
-      @targets[@caves.owners[cell]] = note
+fn Mountain.hollow_out(edit self, cell: Cell) {
+  proved require @rock[cell] > 0 and @softness[cell] > 0
+  proved require not @is_glazed(cell) and not @is_kept(cell)
+  claim @rock == (old @rock).with_item_at(cell, 0)
+  claim caves.has_only_grown(old @caves, @caves)
+  claim keeps_held_caves(old self, self)
+  claim keeps_targets(old self, self)
+
+  aimed = @target_beside(cell)
+  prove every id, note in @targets { @caves.borders(id, cell) == (aimed == (id, note)) }
+  @rock[cell] = 0
+  @caves.dig(cell)
+  spec home = @caves.owners[cell]
+  prove aimed is none or not @held.has(home)
+  prove if aimed is some((_, note)) {
+    24 <= @caves.by_id[home].volume <= scale.rest_of(note).largest
+  }
+
+  prove every id, note in @targets {
+    if aimed == (id, note) {
+      @caves.owners[id] == home
+    } else {
+      id != home and @caves.by_id.get(id) == (old @caves.by_id).get(id)
     }
   }
 
-  taken
+  // A join may have given the cave another id.
+  if aimed is some((id, note)) {
+    @targets.swap_remove(id)
+    @targets[@caves.owners[cell]] = note
+  }
+
+  prove @caves.by_id.has(home) and @caves.owners[home] == home
+  prove every id, note in @targets {
+    if id == home {
+      aimed is some((_, kept)) and kept == note
+    } else {
+      (old @targets).get(id) == note and aimed != (id, note)
+    }
+  }
+
+  prove every id, note in @targets {
+    if id != home {
+      @caves.by_id.get(id) is some(cave)
+        and 24 <= cave.volume <= scale.rest_of(note).largest
+        and not @held.has(id)
+    }
+  }
+
+  prove if @targets.get(home) is some(note) {
+    24 <= @caves.by_id[home].volume <= scale.rest_of(note).largest and not @held.has(home)
+  }
+
+  prove every other: Cell {
+    (old self).target_at(other) is none or @target_at(other) == (old self).target_at(other)
+  }
+
+  prove keeps_aiming_caves_apart(old self, self)
+  prove every id, _ in @targets {
+    if id == home {
+      aimed is some((was, _)) and (old self).target_at(was) is not none and @caves.owners[was] == id
+    } else {
+      (old self).target_at(id) is not none and @caves.owners[id] == id
+    }
+  }
 }
 
 // Etches an untouched mountain into a saved one, and returns whether it came out exactly so. It
@@ -184,6 +263,45 @@ pub fn Mountain.restore(
 pub spec fn keeps_held_caves(earlier: Mountain, later: Mountain) -> Bool {
   later.held == earlier.held and every id, cave in earlier.caves.by_id {
     if earlier.held.has(id) { later.caves.by_id.get(id) == cave }
+  }
+}
+
+// Each target is still its cave's, whatever that has joined. Two caves that had targets are still
+// apart, and no other cave has gained one.
+pub spec fn keeps_targets(earlier: Mountain, later: Mountain) -> Bool {
+  (every cell: Cell {
+    earlier.target_at(cell) is none or later.target_at(cell) == earlier.target_at(cell)
+  })
+    and keeps_aiming_caves_apart(earlier, later)
+    and every id, _ in later.targets { is_heir(earlier, later, id) }
+}
+
+pub spec fn keeps_aiming_caves_apart(earlier: Mountain, later: Mountain) -> Bool {
+  every a: Cell, b: Cell {
+    if earlier.target_at(a) is not none and earlier.target_at(b) is not none {
+      (later.caves.owners[a] == later.caves.owners[b])
+        == (earlier.caves.owners[a] == earlier.caves.owners[b])
+    }
+  }
+}
+
+// Some part of this cave had a target.
+pub spec fn is_heir(earlier: Mountain, later: Mountain, id: CaveId) -> Bool {
+  any cell: Cell {
+    earlier.target_at(cell) is not none and later.caves.owners[cell] == id
+  }
+}
+
+pub proof fn targets_stay_kept(first: Mountain, second: Mountain, third: Mountain) {
+  require keeps_targets(first, second) and keeps_targets(second, third)
+  claim keeps_targets(first, third)
+
+  prove every cell: Cell {
+    if second.target_at(cell) is not none { is_heir(first, third, third.caves.owners[cell]) }
+  } by {
+    if second.target_at(cell) is not none {
+      prove is_heir(first, second, second.caves.owners[cell])
+    }
   }
 }
 

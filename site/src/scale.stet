@@ -97,13 +97,21 @@ pub type Note = Int where lowest_note <= it <= highest_note and it % 12 is 0 | 2
 pub const notes: List<Note> =
   List.filled_by(highest_note - lowest_note + 1, k => highest_note - k).filter_map(n => Note.of(n))
 
-// The sizes at which the pitch rests on a note, between one slide and the next.
-pub data Rest { smallest: Volume, largest: Volume }
+// The sizes at which the pitch rests on a note, between one slide and the next. That both ends are
+// in tune is checked as the page is built.
+pub data Rest { note: Note, smallest: Volume, largest: Volume }
+  where pitch(smallest) < note * semitone + 6 * cent and pitch(largest) > note * semitone - 6 * cent
+
+const rests: List<Rest> = List.filled_by(notes.size, k => Rest {
+  note: notes[k],
+  smallest: if k == 0 { 1 } else { slides[k - 1].start + slides[k - 1].length },
+  largest: slides[k].start,
+})
 
 pub fn rest_of(note: Note) -> Rest {
-  k = notes.find(note) else panic("every note is in the scale")
-  smallest = if k == 0 { 1 } else { slides[k - 1].start + slides[k - 1].length }
-  Rest { smallest, largest: slides[k].start }
+  claim result.note == note
+
+  rests.first_where(rest => rest.note == note) else panic("every note has a rest")
 }
 
 pub fn rests_on(volume: Volume, note: Note) -> Bool {
@@ -112,8 +120,20 @@ pub fn rests_on(volume: Volume, note: Note) -> Bool {
 
 pub fn has_passed(volume: Volume, note: Note) -> Bool { volume > rest_of(note).largest }
 
+// A chamber that rests on a note is in tune with it, and one that hasn't passed it isn't flat.
+pub proof fn rests_are_in_tune(volume: Volume, note: Note) {
+  claim if rests_on(volume, note) { (pitch(volume) - note * semitone).abs() < 6 * cent }
+  claim if not has_passed(volume, note) { pitch(volume) > note * semitone - 6 * cent }
+
+  rest = rest_of(note)
+  if rest.smallest < volume { larger_is_deeper(rest.smallest, volume) }
+  if volume < rest.largest { larger_is_deeper(volume, rest.largest) }
+}
+
 // How near a chamber is to resting on a note, in percent. It's 100 only once it has got there.
 pub fn progress(volume: Volume, note: Note) -> Int {
+  claim 0 <= result <= 100 and (result == 100) == (volume >= rest_of(note).smallest)
+
   min(volume * 100 / rest_of(note).smallest, 100)
 }
 

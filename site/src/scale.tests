@@ -57,15 +57,15 @@ test "the scale has 27 notes, which rest at the sizes that were promised" {
     ("C4", 551, 712),
     ("A3", 735, 949),
   ] {
-    expect rest_of(notes[names.find(name) else panic("it's in the scale")])
-      == Rest { smallest, largest }
+    note = notes[names.find(name) else panic("it's in the scale")]
+    expect rest_of(note) == Rest { note, smallest, largest }
   }
 }
 
 // One cell of the gentlest slide lowers the pitch far more than resting does.
 test "a note's rest is all the sizes between two slides" {
   for note in notes {
-    Rest { smallest, largest } = rest_of(note)
+    Rest { smallest, largest, .. } = rest_of(note)
     expect pitch(smallest) - pitch(largest) == largest - smallest
     expect pitch(largest) - pitch(largest + 1) > 1000
     expect note == highest_note or pitch(smallest - 1) - pitch(smallest) > 1000

@@ -2,11 +2,11 @@
 import shading
 import ./acid { Strength }
 import ./caves { CaveId }
-import ./choir { Choir, Merger }
+import ./choir { Choir, Merger, Voice }
 import ./drips { Gesture, Rate }
 import ./erosion { Erosion }
 import ./geology { Geology }
-import ./grid
+import ./grid { Cell }
 import ./mountain
 import ./scale { Note }
 import ./snapshot { Snapshot }
@@ -41,6 +41,12 @@ pub type World {
   claim choir.leave_none_out(@choir.voices, @erosion.land.caves, @erosion.land.held)
   // Whatever is held has a voice, and so a name by which to let it go.
   claim every id in @erosion.land.held { choir.has_voice(@choir.voices, id) }
+  // A cave that has a voice is held as soon as it rests on its target.
+  claim every voice in @choir.voices {
+    if @erosion.land.targets.get(voice.id) is some(note) {
+      not scale.rests_on(@erosion.land.caves.volume_at(voice.id), note)
+    }
+  }
   // Only a step changes the rock, the caves or the drops, so its claims cover the world's life.
   claim every method except [step] {
     @erosion.land.rock == old @erosion.land.rock
@@ -76,7 +82,7 @@ pub fn World.restore(saved: Snapshot) -> World? {
   erosion = try Erosion.restore(rocks, saved)
   resumed = Choir.resume(erosion.land.caves, erosion.land.held)
   if not saved.held.all(id => resumed.voices.any(voice => voice.id == id)) { return none }
-  if resumed.voices.any(voice => erosion.land.arrivals().has(voice.id)) { return none }
+  if resumed.voices.any(voice => erosion.land.has_arrived(voice.id)) { return none }
   World { seed: saved.seed, rocks, erosion, choir: resumed, wind: F32(saved.settings.wind) / 100 }
 }
 
@@ -88,7 +94,7 @@ pub fn World.handle_drips(edit self, gesture: Gesture) {
 pub fn World.toggle_hold(edit self, id: CaveId) -> ignorable List<News> {
   claim if choir.has_voice(old @choir.voices, id) {
     @erosion.land.held.has(id) != (old @erosion.land.held).has(id)
-      and @erosion.land.target_at(id) is none
+      and not @erosion.land.targets.has(id)
       and every other: CaveId { other == id or keeps_course(old self, self, other) }
   } else {
     identical(self, old self)
@@ -103,23 +109,53 @@ pub fn World.toggle_hold(edit self, id: CaveId) -> ignorable List<News> {
     @erosion.land.caves,
     @erosion.land.held,
   )
-  hold_arrivals(edit @erosion, @choir)
+  hold_arrivals(edit @erosion, @choir.voices)
 }
 
 // A tap can come just after its note has gone by, and then does nothing.
 pub fn World.set_target(edit self, id: CaveId, target: Note?) -> ignorable List<News> {
+  spec was = old @erosion.land
+  claim match target {
+    none => not @erosion.land.targets.has(id) and @erosion.land.held.has(id) == was.held.has(id)
+    some(note) if was.offers(id, note) =>
+      @erosion.land.targets.get(id) == note or @erosion.land.is_held_at(id, note)
+    some(_) => keeps_course(old self, self, id)
+  }
+
   claim every other: CaveId { other == id or keeps_course(old self, self, other) }
 
   @erosion.set_target(id, target)
 
   // A held cave that's given its own note is held again before it can lose its voice.
-  news = hold_arrivals(edit @erosion, @choir)
+  news = hold_arrivals(edit @erosion, @choir.voices)
   @choir.regroup(@erosion.land.caves, @erosion.land.held)
-  news + hold_arrivals(edit @erosion, @choir)
+  proof choir.held_keep_voices(
+    old @choir.voices,
+    @choir.voices,
+    @erosion.land.caves,
+    @erosion.land.held,
+  )
+  news + hold_arrivals(edit @erosion, @choir.voices)
 }
 
-fn hold_arrivals(edit erosion: Erosion, choir: Choir) -> List<News> {
-  erosion.hold_arrivals(choir.voices.map(voice => voice.id)).map(note => News.in_tune(note))
+fn hold_arrivals(edit eroded: Erosion, voices: [Voice]) -> List<News> {
+  spec was = old eroded.land
+  claim identical(eroded.land.caves, was.caves) and eroded.land.rock == was.rock
+  claim identical(eroded.drops, old eroded.drops) and identical(eroded.drips, old eroded.drips)
+  claim every id: CaveId {
+    if choir.has_voice(voices, id) and was.has_arrived(id) {
+      eroded.land.held.has(id) and not eroded.land.targets.has(id)
+    } else {
+      eroded.land.held.has(id) == was.held.has(id)
+        and eroded.land.targets.get(id) == was.targets.get(id)
+    }
+  }
+
+  claim if choir.leave_none_out(voices, was.caves, was.held) {
+    choir.leave_none_out(voices, eroded.land.caves, eroded.land.held)
+  }
+
+  eroded.hold_arrivals(voices.map(voice => voice.id)).map(note => News.in_tune(note))
 }
 
 // The cave is held, aiming or free as it was before, unless it has been held at its target.
@@ -152,6 +188,21 @@ pub fn World.step(edit self, settings: Settings) -> List<News> {
       and @erosion.land.caves.by_id.get(id) == (old @erosion.land.caves.by_id).get(id)
   }
 
+  // A target stays with its cave until that's held there, and nothing else comes to be held.
+  claim every cell: Cell {
+    if (old @erosion.land).target_at(cell) is some(note) {
+      @erosion.land.target_at(cell) == note or @erosion.land.is_held_at(cell, note)
+    }
+  }
+
+  claim mountain.keeps_aiming_caves_apart(old @erosion.land, @erosion.land)
+  claim every id: CaveId {
+    if @erosion.land.targets.has(id)
+        or (@erosion.land.held.has(id) and not (old @erosion.land.held).has(id)) {
+      mountain.is_heir(old @erosion.land, @erosion.land, id)
+    }
+  }
+
   @time += step_seconds
   @wind = shading.mix(@wind, F32(settings.wind) / 100, 0.05)
   @drift += F64(@wind) * gale_speed * step_seconds
@@ -163,15 +214,24 @@ pub fn World.step(edit self, settings: Settings) -> List<News> {
     @erosion.land.caves,
     @erosion.land.held,
   )
-  mergers.map(merger => News.merger(merger)) + hold_arrivals(edit @erosion, @choir)
+  mergers.map(merger => News.merger(merger)) + hold_arrivals(edit @erosion, @choir.voices)
 }
 
 // No voice comes from a pocket that's sealed in. This goes by the rock itself, and not by the
 // mouths that the caves have on record.
-pub proof fn sealed_pockets_are_silent(world: World, pocket: List<Bool>, cell: grid.Cell) {
+pub proof fn sealed_pockets_are_silent(world: World, pocket: List<Bool>, cell: Cell) {
   require world.erosion.land.seals(pocket) and pocket[cell]
   claim world.erosion.land.caves.pitch_at(cell) is none
   claim every voice in world.choir.voices { voice.id != world.erosion.land.caves.owners[cell] }
 
   prove caves.is_walled_off(world.erosion.land.caves, pocket)
+}
+
+// Nobody ever hears a cave more than six cents below its target, or would if it opened.
+pub proof fn no_cave_passes_its_target(world: World, cell: Cell, note: Note) {
+  require world.erosion.land.target_at(cell) == note
+  claim scale.pitch(world.erosion.land.caves.volume_at(cell))
+    > note * scale.semitone - scale.semitone * 6 / 100
+
+  scale.rests_are_in_tune(world.erosion.land.caves.volume_at(cell), note)
 }
