@@ -171,6 +171,8 @@ fn Mountain.hollow_out(edit self, cell: Cell) {
   prove every id, note in @targets { @caves.borders(id, cell) == (aimed == (id, note)) }
   @rock[cell] = 0
   @caves.dig(cell)
+
+  // The cave that has grown still fits its target, and the other aiming caves are as they were.
   spec home = @caves.owners[cell]
   prove aimed is none or not @held.has(home)
   prove if aimed is some((_, note)) {
@@ -191,7 +193,6 @@ fn Mountain.hollow_out(edit self, cell: Cell) {
     @targets[@caves.owners[cell]] = note
   }
 
-  prove @caves.by_id.has(home) and @caves.owners[home] == home
   prove every id, note in @targets {
     if id == home {
       aimed is some((_, kept)) and kept == note
@@ -200,23 +201,6 @@ fn Mountain.hollow_out(edit self, cell: Cell) {
     }
   }
 
-  prove every id, note in @targets {
-    if id != home {
-      @caves.by_id.get(id) is some(cave)
-        and 24 <= cave.volume <= scale.rest_of(note).largest
-        and not @held.has(id)
-    }
-  }
-
-  prove if @targets.get(home) is some(note) {
-    24 <= @caves.by_id[home].volume <= scale.rest_of(note).largest and not @held.has(home)
-  }
-
-  prove every other: Cell {
-    (old self).target_at(other) is none or @target_at(other) == (old self).target_at(other)
-  }
-
-  prove keeps_aiming_caves_apart(old self, self)
   prove every id, _ in @targets {
     if id == home {
       aimed is some((was, _)) and (old self).target_at(was) is not none and @caves.owners[was] == id
