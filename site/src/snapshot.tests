@@ -227,3 +227,18 @@ test "the largest saves come back, and fit in a fifth of a browser's storage" {
   expect text.size < 1_000_000 and found.erosion.land == land and write(found, fierce) == text
   run(edit found, 1)
 }
+
+test "a honeycomb of caves that all have targets comes back, and no two of them join" {
+  set_time_limit(5m)
+  var land = Mountain(Geology(12).ground())
+  for cell in 0..grid.cell_count {
+    if grid.column(cell) % 7 > 0 and grid.row(cell) % 5 > 0 { _ = land.etch(cell, mountain.solid) }
+  }
+
+  for id in land.caves.by_id.keys() { land.set_target(id, note("C1")) }
+  var (found, _) = read(json.encode(snapshot_of(land))) else panic("it was refused")
+  expect land.targets.size > 800 and found.erosion.land == land
+  run(edit found, 5)
+  expect found.erosion.land.rock != land.rock
+    and found.erosion.land.targets.size == land.targets.size
+}

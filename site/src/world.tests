@@ -164,3 +164,21 @@ test "the first mountain's first voice is held at A4 by the 20th second, and sta
   expect run(edit world, 60, Settings {}).all(item => item is :merger(_))
   expect world.size_of(voice.id) == 175 and world.holds(voice.id)
 }
+
+// The sums were taken before there were any targets.
+test "a mountain with no targets is carved exactly as it was" {
+  set_time_limit(5m)
+  (seed, settings, sums) = each(
+    (u32(12), Settings {}, (50_208_524_964_586, 1_827_431_596_622)),
+    (u32(4), fierce, (43_183_041_267_340, 4_997_370_950_890)),
+  )
+  var world = World(seed)
+  for second in 0..60 {
+    for _ in 0..60 { _ = world.step(settings) }
+    if second == 30 { world.toggle_hold(world.choir.voices[0].id) }
+  }
+
+  var rock = 0
+  for cell, left in world.erosion.land.rock { rock += cell * left }
+  expect (rock, world.erosion.drops.sum(drop => drop.cell * drop.potency)) == sums
+}
