@@ -30,13 +30,13 @@ The mountain is a grid of cells. A cave is made of cells that have no rock left,
 ### Tuning
 
 - In tuning, a tap picks the cave under it, or else the nearest within 20 pixels, and a miss picks none. It never hangs or moves a drip, though the drips' keys still work. Any cave of 24 cells or more can be picked, open or sealed, and it's outlined in white. It stays picked through a join.
-- The whole scale is laid out above the sliders, so that no note ever moves. Only those from the cave's own note down can be chosen, or from the lower one if it's between two.
+- The whole scale is laid out above the sliders, so that no note ever moves, and the mountain makes room for it. Only those from the cave's own note down can be chosen, or from the lower one if it's between two.
 - A cave with a target shows its note, its target, and its size as a share of the smallest that rests on the target. That's rounded down, and stops at 100%. A target brings no acid.
 - As soon as a cave has a voice and rests on its target, it's held, the target goes, and one message says so. The bite that brings it there is the last of that step, so it's held at that very size.
 - A cave is never both held and aiming. A lower note lets a held cave go, while its own note, or No target, leaves it held. Tapping a name holds the cave and drops its target, in tuning too.
 - Rock stands, and turns blue, if its going would make a cave too large for its target or would join two caves that have targets. Acid pays nothing for it. Any other join goes ahead, and the joined cave has the target.
 - A sealed cave, or one that's waiting for a voice, has a dimmed name while it's picked or has a target. A tap goes through that name to the picture. Such a cave grows to the largest size that rests on its target, and a sealed one then says that it needs a lower note.
-- Names keep clear of each other and of the drips, wherever there's room.
+- Names keep clear of each other and of the drips, wherever there's room. One that's in a drip's way, or that sounds and has a target, also keeps off the rock and the text if there's open sky within 140 pixels. A name that has had to move has a line to its cave.
 
 ### Saving
 
@@ -59,9 +59,13 @@ The claims in world.stet are about a whole step, as the page takes it. Once a wo
   - These proofs stop at the pitch, which is a whole number. Turning that into hertz, a name and a color is only tested, though the 20 Hz is tried for every size. So is that no mountain has 50,000 cells to lose.
 - **A sealed cave stays silent.** A pocket with rock all around it has no pitch and no voice. Each voice belongs to an open cave of its own, of 24 cells or more, and has its pitch. Every such cave has a voice, unless 16 others do, each of which is held or at least as large. A chord has one tone for each voice, and no others (synth.stet).
   - No proof covers how loud a tone is, which chord the page plays, or the samples.
-- **A held cave keeps its size, its note and its voice** until it's let go. Only a cave that has a voice can be held. Holding one, or letting it go, leaves the other holds as they were.
+- **A held cave keeps its size, its note and its voice** until it's let go. Only a cave that has a voice can be held. Holding one, or letting it go, leaves the other holds and targets as they were, unless that gives a voice to a cave that's waiting at its target.
   - That each voice has a name on the page, and that a tap on it reaches the right cave, are only tested.
-- **A mountain that comes back is the one that was saved.** If the text that was written is accepted, it gives the same seed, rock in every cell, holds, drips and sliders. Each cave has the same size and mouth, and so the same note or silence (snapshot.stet).
+- **A cave never passes its target.** In any mountain, a cave that has a target has 24 cells or more, isn't held, and is no larger than the largest size that rests on that note (mountain.stet). So its pitch is never as much as six cents below it. A bite takes nothing from rock that's kept, and takes as much as ever from other rock.
+  - Keeping too much rock would meet this too. That only the rock that has to stand is kept is tested, against digging it and looking. So is that a note's sizes run all the way from one slide to the next.
+- **A target stays with its cave,** through every step and join, until the cave is held there. No cave that has a voice rests on its target without being held. Two caves that have targets never join, and a step gives no target or hold to a cave that had no target in any part of it. Choosing a note that's on offer gives the cave that target or holds it there, and other caves keep theirs unless they're held at them.
+  - That it's held at the very first size that rests on the note, and with one message, is only tested. So is which cave a tap or a key picks.
+- **A mountain that comes back is the one that was saved.** If the text that was written is accepted, it gives the same seed, rock in every cell, holds, targets, drips and sliders. Each cave has the same size and mouth, and so the same note or silence (snapshot.stet).
   - That rests on a comparison that's made at every load, which refuses the save if the rebuilt mountain differs. Refusing every save would meet the claim too, so that real ones are accepted is only tested.
 - **A restored mountain obeys the same rules,** whatever was in storage. All the claims above hold for it. It has no rock in the sky, no bite out of stone that can't dissolve, and at most six drips, which hang in air.
   - That its sky, stone and cracks are those of its seed is only tested.
@@ -75,10 +79,12 @@ The claims in world.stet are about a whole step, as the page takes it. Once a wo
 - A drop is drawn dimmer and smaller as it's spent, which is tested on its shader's functions. A pool's fading is tested in the picture.
 - The rock is drawn open wherever the wind can pass, and whole wherever it can't. That's tested on its shader's function too.
 - A tap takes down only the nearest drip under the finger, and keys can take any drip into any cave that's four cells wide.
-- The controls and the text are clear of the first mountain at 207 sizes of window. The picture and a tap are tried at five.
+- The controls and the text are clear of the first mountain at 207 sizes of window, in tuning and out of it. The picture and a tap are tried at five.
 - When the page saves, what it does with two tabs, and what it says of a damaged save or full storage (session.tests). A mountain that the first version saved still opens, which a change to the geology could break (snapshot.tests).
-- Each note's name stays above the controls and has a place of its own. The names follow Hold and New mountain even while the GPU is gone.
-- The picture shows the stone, caves, acid, rings, mist and crystal where the rules have them, and the sliders, keys and pointer work.
+- A mountain with no targets is carved as it was before there were any, which is tried for a minute on two mountains (world.tests).
+- What's on offer, and what each name says of its target, its share and its silence. Tuning is tried by keys, and by taps at 320 by 568 and 568 by 320 (tuner.tests).
+- Each note's name stays above the controls and has a place of its own, clear of the drips. The names follow Hold and New mountain even while the GPU is gone.
+- The picture shows the stone, caves, acid, rings, mist, crystal, picked cave and kept rock where the rules have them, and the sliders, keys and pointer work.
 
 Most of the page's tests use the first mountain, so a change to the flow or the geology can move their times and notes.
 
@@ -96,7 +102,8 @@ It's all in site/src.
 | A new mountain | geology.stet | cracks, dice |
 | The voices | world.stet | choir, survey, synth, echo |
 | Saving | saving.stet | snapshot, runs |
-| The picture | painter.stet | scene, sky, hillside, cutaway, droplets, lighting, rings, mist |
-| The page | app.stet | session, stage, keys, labels, speaker, loudspeaker |
+| The picture | painter.stet | scene, sky, hillside, cutaway, droplets, lighting, rings, mist, marks |
+| Tuning | tuner.stet | picking |
+| The page | app.stet | session, stage, keys, names, labels, speaker, loudspeaker |
 
-The rules run on the CPU, with rock, acid and pitch in whole numbers. The page uses Stet's look, icons, dialog, toasts, tooltips, shortcuts and gestures. Its sliders are the browser's own, since each has one thumb. It saves through Storage and not a storage.slot, which would follow the other tabs. The layout of a save is recorded in saved/.
+The rules run on the CPU, with rock, acid and pitch in whole numbers. The page uses Stet's look, icons, dialog, toasts, tooltips, shortcuts, list keys and gestures. Its sliders are the browser's own, since each has one thumb. The notes on offer are plain buttons, since a menu's Select would open over the rock. It saves through Storage and not a storage.slot, which would follow the other tabs. The layout of a save is recorded in saved/.
