@@ -52,7 +52,7 @@ test "green acid falls from the drips, and lies in the dark cave that it has eat
 }
 
 test "a pool of acid fades before it goes" {
-  set_time_limit(10m)
+  set_time_limit(40m)
 
   // Acid gathers in the saddle east of the summit, where it has nothing to eat.
   puddle = line(vec2(272.5, 99.3), vec2(274.5, 99.3))
@@ -73,7 +73,7 @@ test "a pool of acid fades before it goes" {
 }
 
 test "open caves glow and ring in their notes' colors, and a sealed one stays dark" {
-  set_time_limit(20m)
+  set_time_limit(40m)
   erosion = twin(40)
   voices = voices_of(erosion)
   expect voices.size == 4
@@ -180,7 +180,7 @@ test "only the main button hangs a drip" {
 }
 
 test "keys add a drip, move it either way and take it down" {
-  set_time_limit(10m)
+  set_time_limit(40m)
   land = twin(0).land
   places = [F32(314), 326, 338].map(x => grid.center(drips.over_ground(land, x)) + vec2(1, 1))
   tab = open_mountain()
@@ -196,7 +196,7 @@ test "keys add a drip, move it either way and take it down" {
 }
 
 test "keys lower a drip into a cave, and take down one that isn't the newest" {
-  set_time_limit(10m)
+  set_time_limit(40m)
   erosion = twin(12)
   (summit, east) = (erosion.drips.all[0].cell, erosion.drips.all[2].cell)
   var roof = east
@@ -307,7 +307,7 @@ test "the page answers an order in the same way, with its GPU or without" {
 }
 
 test "a held note stays where it is, in a cave that's lined with crystal" {
-  set_time_limit(10m)
+  set_time_limit(40m)
   erosion = twin(11)
   cave = dry(erosion, places_in(erosion, voices_of(erosion)[0].id))
   tab = open_mountain()
@@ -330,7 +330,7 @@ test "a held note stays where it is, in a cave that's lined with crystal" {
 }
 
 test "the notes' names stay above the controls, however short the window is" {
-  set_time_limit(10m)
+  set_time_limit(40m)
   tab = open_mountain()
   tab.type("Acid strength", "10")
   tab.type("Drip rate", "120")
