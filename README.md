@@ -6,7 +6,8 @@ A striped mountain, sliced open and drawn by WebGPU. Acid creeps down its cracks
 - **Keys** do the same. W adds a drip, E chooses another, A and D move it across, R and F raise and lower it, and S takes it down. A drip that's against rock goes through to the next cave.
 - **Tap a note's name** to hold it. Crystal then keeps the acid off that cave's walls, until you tap it again.
 - **Tune,** or T, lets you choose a cave's note, which is its target. Tap a cave and then a note, and the acid stops there. J and L pick a cave, I and K move among the notes, Enter chooses one, and X drops the target.
-- **The sliders** set the acid's strength, the drip rate and the wind. With no wind there's no sound, once it has had a few seconds to die away.
+- **Picking an open cave makes it chime,** so that you can find its note in the chord. Tap it again to hear it again. That needs no wind.
+- **The sliders** set the acid's strength, the drip rate and the wind. With no wind there's no hum, once it has had a few seconds to die away.
 - **A reload** gives the mountain back as you left it. New mountain asks first, and then replaces it.
 - Sound starts at your first tap on the picture, or with Listen. It stops while the tab is hidden or has lost its GPU. `?` lists the keys.
 
@@ -37,6 +38,16 @@ The mountain is a grid of cells. A cave is made of cells that have no rock left,
 - Rock stands, and turns blue, if its going would make a cave too large for its target or would join two caves that have targets. Acid pays nothing for it. Any other join goes ahead, and the joined cave has the target.
 - A sealed cave, or one that's waiting for a voice, has a dimmed name while it's picked or has a target. A tap goes through that name to the picture. Such a cave grows to the largest size that rests on its target, and a sealed one then says that it needs a lower note.
 - Names keep clear of each other and of the drips, wherever there's room. One that's in a drip's way, or that sounds and has a target, also keeps off the rock and the text if there's open sky within 140 pixels. A name that has had to move has a line to its cave.
+
+### The chime
+
+- In tuning, each tap that picks an open cave makes it chime once, and so do J and L. Nothing else does. It starts at once, comes from the side that the cave's mouth is on, and has died away within two seconds. The chord goes on as before.
+- **A sealed cave doesn't chime,** since SPEC.md says that it stays silent. Nor does it chime later, if it opens while it's picked. An open cave that's waiting for a voice does chime, though its name says silent, since it lacks only a place in the chord.
+- A chime is at the pitch that its cave has now, even between two notes, and whatever its target. It moves with the cave as that grows or joins another, without being struck again.
+- One cave chimes at a time. Picking another, even a sealed one, ends the chime. So do a tap that misses, leaving tuning and leaving the mountain.
+- There's no chime before the sound has started, while it's muted, or while the tab is hidden or has lost its GPU. Each of those also ends one for good, and one that's missed isn't played later.
+- A tap chimes as the finger comes down. The tap that starts the sound chimes as it lifts, since a browser may allow no sound till then.
+- Picking a cave changes nothing in the mountain, its holds, its targets or its save.
 
 ### Saving
 
