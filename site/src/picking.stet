@@ -1,7 +1,7 @@
-// Which cave a person means, while tuning.
+// Which cave a person means, while tuning, and the chime that it gives.
 import shading { Vec2 }
 import ./caves { CaveId, Caves, smallest_chamber }
-import ./grid
+import ./grid { Cell }
 
 pub type Way = next | previous
 
@@ -27,4 +27,76 @@ pub fn step(caves: Caves, from: CaveId?, way: Way) -> CaveId? {
   if way == :previous { ids.reverse() }
   k = ids.find_where(id => from == id) else return ids.first()
   ids[(k + 1) % ids.size]
+}
+
+// `knock` counts up, which tells a new chime from one that has only moved.
+pub data Chime { knock: Int, cave: CaveId, pitch: Int, mouth: Cell }
+
+// The picked cave, and its chime while that lasts.
+pub type Pick {
+  pub readonly cave: CaveId? = none,
+  pub readonly chime: Chime? = none,
+  knocks: Int = 0,
+}
+  // No cave chimes but the picked one.
+  claim if @chime is some(chime) { @cave == chime.cave and chime.knock == @knocks }
+  // Only a knock starts a chime, or strikes one again.
+  claim every method except [knock] {
+    @knocks == old @knocks and (@chime is none or old @chime is not none)
+  }
+
+pub fn Pick.new() -> Pick {
+  claim result.cave is none and result.chime is none
+
+  Pick {}
+}
+
+pub fn Pick.choose(edit self, cave: CaveId?) {
+  claim @cave == cave and @chime is none
+
+  (@cave, @chime) = (cave, none)
+}
+
+pub fn Pick.hush(edit self) {
+  claim @cave == old @cave and @chime is none
+
+  @chime = none
+}
+
+// A sealed cave stays silent, even to a knock.
+pub fn Pick.knock(edit self, caves: Caves) {
+  claim (@chime is not none) == (old @cave is some(id) and caves.pitch_at(id) is not none)
+  claim @knocks == old @knocks + 1 and @is_true_to(old self, caves)
+
+  @knocks += 1
+  id = CaveId(caves.owners[@cave else return])
+  (@cave, @chime) = (id, chime_of(caves, id, @knocks))
+}
+
+// A cave's id is one of its cells, so this follows the cave through a join.
+pub fn Pick.follow(edit self, caves: Caves) {
+  claim @is_true_to(old self, caves)
+  claim if old @chime is some(chime) and caves.pitch_at(chime.cave) is not none {
+    @chime is not none
+  }
+
+  id = CaveId(caves.owners[@cave else return])
+  (@cave, @chime) = (id, if @chime is none { none } else { chime_of(caves, id, @knocks) })
+}
+
+// The same cave is picked, or the one that it has become. Any chime is at that cave's pitch.
+pub spec fn Pick.is_true_to(self, earlier: Pick, caves: Caves) -> Bool {
+  match earlier.cave {
+    none => @cave is none
+    some(cell) => @cave is some(id)
+      and id == caves.owners[cell]
+      and if @chime is some(chime) {
+        caves.pitch_at(cell) == chime.pitch and caves.at(cell)?.mouth == chime.mouth
+      }
+  }
+}
+
+fn chime_of(caves: Caves, id: CaveId, knock: Int) -> Chime? {
+  cave = caves.by_id[id]
+  Chime { knock, cave: id, pitch: try cave.pitch(), mouth: try cave.mouth }
 }

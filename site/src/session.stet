@@ -11,7 +11,7 @@ import ./drips { Gesture }
 import ./labels { Label }
 import ./names
 import ./painter { Painter }
-import ./picking { Way }
+import ./picking { Pick, Way }
 import ./saving
 import ./scale { Note, name, note_name }
 import ./scene { Layout }
@@ -38,7 +38,8 @@ pub var held: List<CaveId> = []
 pub var has_gpu: Bool? = none
 
 // The cave that's being tuned, its target, and the notes that it may be given.
-pub var picked: CaveId? = none
+var pick = Pick()
+pub live picked = @pick.cave
 pub var target: Note? = none
 pub var offer: List<Note> = []
 
@@ -112,13 +113,14 @@ fn obey(edit world: World, order: Order) {
   match order {
     :drips(gesture) => world.handle_drips(gesture)
     :toggle_hold(id) => announce(world.toggle_hold(id))
-    :pick(at, reach) => @picked = picking.near(world.erosion.land.caves, at, reach)
-    :pick_another(way) => @picked = picking.step(world.erosion.land.caves, @picked, way)
-    :unpick => @picked = none
+    :pick(at, reach) => @pick.choose(picking.near(world.erosion.land.caves, at, reach))
+    :pick_another(way) => @pick.choose(picking.step(world.erosion.land.caves, @picked, way))
+    :unpick => @pick.choose(none)
     :set_target(note) => if @picked is some(id) { announce(world.set_target(id, note)) }
     :new_mountain => {
       world = World(u32(Random.below(1_000_000)))
-      (@painter, @picked) = (none, none)
+      @painter = none
+      @pick.choose(none)
       saving.save(world, @settings)
     }
   }
@@ -139,9 +141,7 @@ fn publish(world: World, canvas: HTMLCanvasElement) {
   @voices = world.choir.voices
   land = world.erosion.land
   @held = land.held
-
-  // A cave's id is one of its cells, so this follows the cave through a join.
-  @picked = @picked.map(id => CaveId(land.caves.owners[id]))
+  @pick.follow(land.caves)
   @target = if @picked is some(id) { land.target_at(id) } else { none }
   @offer = scale.notes.filter(note => @picked is some(id) and land.offers(id, note))
   @notes =
