@@ -1,10 +1,11 @@
 // Makes the sound, a sample at a time. Each cave is a blown bottle: a soft tone, and breath that
-// rings at the same pitch.
+// rings at the same pitch. A cave that's knocked on is a bell as well.
 import math { tau }
 import ./choir { Voice }
 import ./dice { Dice }
 import ./echo { Echo }
 import ./grid
+import ./picking { Chime }
 import ./scale
 
 pub const sample_rate = 44_100.0
@@ -13,13 +14,24 @@ pub const sample_rate = 44_100.0
 // tenth of a second, which keeps changes from clicking.
 const easing = 0.00025
 
-// A bottle that has faded to this is forgotten.
+// A bell starts and stops in about a hundredth of a second, which is sudden but isn't a click. It
+// also glides sooner than a bottle, or it would have died away before it got there.
+const bell_attack = 0.005
+const bell_easing = 0.001
+
+// This leaves a chime time to reach the ear, and still be over within two seconds.
+const bell_seconds = 1.8
+
+// A bottle or a bell that has faded to this is forgotten.
 const inaudible = 0.0001
 
 // `pan` goes from 0.0 on the left to 1.0 on the right.
 pub data Tone { id: Int, hertz: F64, gain: F64, pan: F64 }
 
-// Deep notes need more power to sound as loud, and a large chord shares what there is.
+// Deep notes need more power to sound as loud.
+fn power_for(hertz: F64) -> F64 { (220.0 / hertz).pow(0.4) }
+
+// A large chord shares what power there is.
 pub fn chord_of(voices: [Voice]) -> List<Tone> {
   // Each voice has one tone, at its pitch, and there are no others.
   claim result.size == voices.size
@@ -29,7 +41,7 @@ pub fn chord_of(voices: [Voice]) -> List<Tone> {
 
   voices.map(voice => {
     hertz = scale.hertz(voice.pitch)
-    power = (220.0 / hertz).pow(0.4) * 0.28 / (F64(voices.size) + 2.0).sqrt()
+    power = power_for(hertz) * 0.28 / (F64(voices.size) + 2.0).sqrt()
     Tone {
       id: voice.id,
       hertz,
@@ -37,6 +49,23 @@ pub fn chord_of(voices: [Voice]) -> List<Tone> {
       pan: F64(voice.shape.mouth().x / grid.width),
     }
   })
+}
+
+// A chime starts several times as strong as a voice. The deepest are held back, to leave room for
+// their overtones.
+pub fn tone_of(chime: Chime) -> Tone {
+  claim result.id == chime.cave and identical(result.hertz, scale.hertz(chime.pitch))
+
+  hertz = scale.hertz(chime.pitch)
+  pan = F64(grid.center(chime.mouth).x / grid.width)
+  Tone { id: chime.cave, hertz, gain: min(power_for(hertz), 1.0) * 0.45, pan }
+}
+
+// A bass has strong overtones, by which it carries on small speakers.
+fn wave(phase: F64, hertz: F64) -> F64 {
+  (sine, cosine) = (phase.sin(), phase.cos())
+  (second, third) = (2.0 * sine * cosine, sine * (3.0 - 4.0 * sine * sine))
+  sine + (second * 0.7 + third) * min(28.0 / hertz, 0.5)
 }
 
 // A filter that rings at one frequency.
@@ -64,16 +93,40 @@ fn Bottle.blow(edit self, breath: F64) -> F64 {
   turn = tau * @hertz / sample_rate
   @phase += turn
   if @phase > tau { @phase -= tau }
-
-  // A bass has strong overtones, by which it carries on small speakers.
-  (sine, cosine) = (@phase.sin(), @phase.cos())
-  (second, third) = (2.0 * sine * cosine, sine * (3.0 - 4.0 * sine * sine))
-  overtones = (second * 0.7 + third) * min(28.0 / @hertz, 0.5)
   air = @body.ring(breath, turn, 0.02) * 0.6 + @neck.ring(breath, turn * 3.0, 0.2) * 0.22
-  (sine + overtones + air) * @gain
+  (wave(@phase, @hertz) + air) * @gain
 }
 
-pub type Synth { bottles: List<Bottle> = [], dice: Dice, left_echo: Echo, right_echo: Echo }
+// `life` runs down from 1.0 to 0.0.
+data Bell {
+  knock: Int,
+  tone: Tone,
+  hertz: F64,
+  pan: F64,
+  phase: F64,
+  gain: F64 = 0.0,
+  life: F64 = 1.0,
+  is_stopped: Bool = false,
+}
+
+fn Bell.ring(edit self) -> F64 {
+  @hertz += (@tone.hertz - @hertz) * bell_easing
+  @pan += (@tone.pan - @pan) * bell_easing
+  @gain += ((if @is_stopped { 0.0 } else { @tone.gain }) - @gain) * bell_attack
+  @life = max(@life - 1.0 / (bell_seconds * sample_rate), 0.0)
+  @phase += tau * @hertz / sample_rate
+  if @phase > tau { @phase -= tau }
+  wave(@phase, @hertz) * @gain * @life * @life * @life
+}
+
+pub type Synth {
+  bottles: List<Bottle> = [],
+  bells: List<Bell> = [],
+  last_knock: Int = 0,
+  dice: Dice,
+  left_echo: Echo,
+  right_echo: Echo,
+}
 
 pub fn Synth.new() -> Synth {
   Synth { dice: Dice(1), left_echo: Echo(0), right_echo: Echo(74) }
@@ -91,6 +144,27 @@ pub fn Synth.play(edit self, chord: [Tone]) {
   }
 }
 
+// A knock is struck only the first time that it's given. Any other bell is stopped for good.
+pub fn Synth.ring(edit self, latest: Chime?) {
+  for edit bell in @bells {
+    if latest is some(chime) and chime.knock == bell.knock {
+      bell.tone = tone_of(chime)
+    } else {
+      bell.is_stopped = true
+    }
+  }
+
+  @bells.retain(bell => not bell.is_stopped or bell.gain > inaudible)
+  chime = latest else return
+  if chime.knock <= @last_knock { return }
+  @last_knock = chime.knock
+
+  // It starts in step with its cave's hum, which it might otherwise cancel.
+  tone = tone_of(chime)
+  phase = @bottles.first_where(bottle => bottle.tone.id == tone.id)?.phase else 0.0
+  @bells.push(Bell { knock: chime.knock, tone, hertz: tone.hertz, pan: tone.pan, phase })
+}
+
 // The samples are for the left and the right in turn.
 pub fn Synth.fill(edit self, edit samples: [F32]) {
   for k in 0..samples.size / 2 {
@@ -101,7 +175,22 @@ pub fn Synth.fill(edit self, edit samples: [F32]) {
       right += sample * bottle.tone.pan
     }
 
-    samples[k * 2] = F32((left + @left_echo.reflect(left + right)).tanh())
-    samples[k * 2 + 1] = F32((right + @right_echo.reflect(left + right)).tanh())
+    // The bells have no echo, which would go on for seconds after they had been stopped.
+    var left_bells = 0.0, right_bells = 0.0
+    for edit bell in @bells {
+      sample = bell.ring()
+      left_bells += sample * (1.0 - bell.pan)
+      right_bells += sample * bell.pan
+    }
+
+    samples[k * 2] = lay_over((left + @left_echo.reflect(left + right)).tanh(), left_bells)
+    samples[k * 2 + 1] = lay_over((right + @right_echo.reflect(left + right)).tanh(), right_bells)
   }
+}
+
+// Adds the bells to the chord. Near full scale they give way smoothly, so that the sum never clips.
+fn lay_over(chord: F64, bells: F64) -> F32 {
+  if bells == 0.0 { return F32(chord) }
+  room = if bells > 0.0 { 1.0 - chord } else { 1.0 + chord }
+  F32(chord + bells / (1.0 + (bells / room).powi(8)).sqrt().sqrt().sqrt())
 }

@@ -1,6 +1,7 @@
 import ./caves { Caves }
 import ./choir { Choir }
-import ./helpers { cliff, dig_room }
+import ./helpers { cliff, dig_room, note }
+import ./picking { Pick }
 
 // One second of the left channel.
 fn record(edit synth: Synth) -> List<F64> {
@@ -123,4 +124,119 @@ test "a full chord starts without a click, doesn't clip, and dies away when it e
   for _ in 0..5 { _ = record(edit synth) }
   synth.play([])
   expect peak(record(edit synth)) < 0.001 and synth.bottles.is_empty()
+}
+
+// The left channel and the right.
+fn record_both(edit synth: Synth, ms: Int) -> (List<F64>, List<F64>) {
+  count = ms * 441 / 10
+  var samples = List.filled(count * 2, F32(0))
+  synth.fill(edit samples)
+  (
+    List.filled_by(count, k => F64(samples[k * 2])),
+    List.filled_by(count, k => F64(samples[k * 2 + 1])),
+  )
+}
+
+fn record_left(edit synth: Synth, ms: Int) -> List<F64> { record_both(edit synth, ms).0 }
+
+fn chime_at(name: Str, column: Int = 0, knock: Int = 1) -> Chime {
+  Chime { knock, cave: 1, pitch: note(name) * scale.semitone, mouth: column }
+}
+
+// The largest change from one sample to the next, which a click makes large.
+fn steepest(samples: [F64]) -> F64 {
+  peak(List.filled_by(samples.size - 1, k => samples[k + 1] - samples[k]))
+}
+
+test "a chime starts at once, at its pitch, and is over within two seconds" {
+  (name, hertz) = each(("C1", 32.7), ("A3", 220.0), ("D6", 1174.66))
+  var synth = Synth()
+  synth.ring(chime_at(name))
+  samples = record_left(edit synth, 2000)
+  expect peak(samples[..10]) < 0.02 and peak(samples[..882]) > 0.2
+  for ratio in [0.5, 0.94, 1.06, 2.0, 3.0] {
+    expect strength_at(samples, hertz * ratio) < strength_at(samples, hertz) * 0.55
+  }
+
+  expect peak(samples[83_790..]) == 0.0
+
+  // The page goes on naming it for a little longer.
+  synth.ring(chime_at(name))
+  expect peak(record(edit synth)) == 0.0
+}
+
+test "a chime comes from the side that its cave's mouth is on" {
+  var west = Synth(), east = Synth()
+  west.ring(chime_at("A3", column: 104))
+  east.ring(chime_at("A3", column: 312))
+  (from_west, from_east) = (record_both(edit west, 100), record_both(edit east, 100))
+  expect peak(from_west.0) > peak(from_west.1) * 2.5 and peak(from_east.1) > peak(from_east.0) * 2.5
+}
+
+test "a chime that's ended, replaced or moved across the mountain makes no click" {
+  var synth = Synth()
+  synth.ring(chime_at("A3"))
+  var samples = [0.0] + record_left(edit synth, each(100, 101, 102, 103))
+  synth.ring(
+    each(
+      none,
+      some(chime_at("G3", knock: 2)),
+      some(chime_at("A3", knock: 2)),
+      some(chime_at("G3", column: 415)),
+    )
+  )
+  samples += record_left(edit synth, 100)
+
+  // The wave itself is as steep as this.
+  expect steepest(samples) < 0.025
+}
+
+test "a chime that has been ended is gone at once, and can't be brought back" {
+  var synth = Synth()
+  synth.ring(chime_at("A3"))
+  _ = record_left(edit synth, each(0, 100))
+  synth.ring(none)
+  synth.ring(chime_at("A3"))
+  _ = record_left(edit synth, 50)
+  expect peak(record(edit synth)) < 0.0001
+
+  synth.ring(chime_at("A3"))
+  expect synth.bells.is_empty()
+}
+
+test "over any chord in a gale, a chime stands out, clips nothing and leaves the chord as it was" {
+  (count, width) = each((1, 3), (1, 400), (3, 30), (16, 5))
+  var caves = cliff(), pick = Pick()
+  for k in 0..count { dig_room(edit caves, 1, k * 12, width + k * 25, 11) }
+  pick.choose(grid.cell_at(1, each(0, count - 1) * 12))
+  pick.knock(caves)
+  hertz = tone_of(pick.chime else panic("it's open")).hertz
+
+  var hum = blown(caves), both = blown(caves), alone = Synth()
+  delay = each(1000, 1001, 1002)
+  (_, _) = (record_left(edit hum, delay), record_left(edit both, delay))
+  both.ring(pick.chime)
+  alone.ring(pick.chime)
+  (chord, sum) = (record_left(edit hum, 250), record_left(edit both, 250))
+  added = List.filled_by(sum.size, k => sum[k] - chord[k])
+  expect strength_at(sum, hertz) > strength_at(chord, hertz) * 2.0 and peak(sum) < 1.0
+
+  // What has been added is the whole chime, as it would be in a calm.
+  calm = record_left(edit alone, 250)
+  expect 0.95 < strength_at(added, hertz) / strength_at(calm, hertz) < 1.05
+
+  (_, _) = (record_left(edit hum, 1700), record_left(edit both, 1700))
+  expect record_both(edit both, 100) == record_both(edit hum, 100)
+}
+
+test "the bells never take the sum past full scale" (chord: i8, bells: i8) {
+  expect lay_over(F64(chord) / 128.0, F64(bells) / 32.0).abs() <= 1
+}
+
+test "however fast the knocks come, they're no louder than one, and don't pile up" {
+  var synth = Synth()
+  for knock in 1..200 {
+    synth.ring(chime_at("A3", knock: knock))
+    expect peak(record_left(edit synth, 10)) < 0.5 and synth.bells.size <= 6
+  }
 }
