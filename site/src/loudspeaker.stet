@@ -1,19 +1,20 @@
-// Sounds a chord, by keeping a Synth on the browser's audio thread. It's behind a port so that a
-// test can hear what the page plays.
+// Sounds a chord and a chime, by keeping a Synth on the browser's audio thread. It's behind a port
+// so that a test can hear what the page plays.
 import browser
 import sound
+import ./picking { Chime }
 import ./synth { Synth, Tone, sample_rate }
 
 // Each of these returns false if the browser can't make sound.
 pub port Loudspeaker {
   switch_on() -> Bool
 
-  // The chord goes on sounding until the next one.
-  play(chord: List<Tone>) -> Bool
+  // The chord goes on sounding until the next one. A chime rings only while each call gives it.
+  play(chord: List<Tone>, chime: Chime?) -> Bool
 }
 
 var audio: AudioContext? = none
-var unsent: List<Tone>? = none
+var unsent: (List<Tone>, Chime?)? = none
 
 pub data WebAudio {}
 
@@ -26,8 +27,8 @@ pub WebAudio is Loudspeaker {
     loudspeaker.audio is not none
   }
 
-  fn play(self, chord: List<Tone>) -> Bool {
-    loudspeaker.unsent = chord
+  fn play(self, chord: List<Tone>, chime: Chime?) -> Bool {
+    loudspeaker.unsent = (chord, chime)
     loudspeaker.audio is not none
   }
 }
@@ -43,7 +44,10 @@ task send_chords {
   node.connect(context.destination)
   loop {
     await until @unsent is not none
-    chord = @unsent.take() else continue
-    await player.run((edit it) => it.play(chord))
+    (chord, chime) = @unsent.take() else continue
+    await player.run((edit it) => {
+      it.play(chord)
+      it.ring(chime)
+    })
   }
 }

@@ -36,7 +36,7 @@ pub data Chime { knock: Int, cave: CaveId, pitch: Int, mouth: Cell }
 pub type Pick {
   pub readonly cave: CaveId? = none,
   pub readonly chime: Chime? = none,
-  knocks: Int = 0,
+  pub readonly knocks: Int = 0,
 }
   // No cave chimes but the picked one.
   claim if @chime is some(chime) { @cave == chime.cave and chime.knock == @knocks }

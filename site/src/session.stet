@@ -25,6 +25,8 @@ pub type Order =
   | pick(at: Vec2, reach: F32)
   | pick_another(Way)
   | unpick
+  | knock
+  | hush
   | set_target(Note?)
   | new_mountain
 
@@ -37,9 +39,11 @@ pub var notes: List<Label> = []
 pub var held: List<CaveId> = []
 pub var has_gpu: Bool? = none
 
-// The cave that's being tuned, its target, and the notes that it may be given.
+// The cave that's being tuned, its chime, its target, and the notes that it may be given.
 var pick = Pick()
 pub live picked = @pick.cave
+pub live chime = @pick.chime
+pub live knocks = @pick.knocks
 pub var target: Note? = none
 pub var offer: List<Note> = []
 
@@ -59,10 +63,20 @@ task find_gpu {
     if @has_gpu == true {
       await gpu.lost()
       (@has_gpu, @painter) = (none, none)
+      ask(:hush)
     }
 
     await sleep(2s)
   }
+}
+
+// A chime is over by then, even if the browser's sound was too slow in starting to play it.
+task end_chime {
+  run while @chime is not none
+  restart on @knocks
+
+  await sleep(2s)
+  @pick.hush()
 }
 
 pub fn play(canvas: HTMLCanvasElement) {
@@ -72,6 +86,7 @@ pub fn play(canvas: HTMLCanvasElement) {
   var last_frame: F64? = none, unspent = step_seconds / 4.0, save_at = 0.0
   loop {
     frame = await next_frame_unless_left()
+    if frame is none { ask(:hush) }
     for order in replace(edit @orders, []) { obey(edit world, order) }
     now = frame else {
       saving.save(world, @settings)
@@ -116,6 +131,8 @@ fn obey(edit world: World, order: Order) {
     :pick(at, reach) => @pick.choose(picking.near(world.erosion.land.caves, at, reach))
     :pick_another(way) => @pick.choose(picking.step(world.erosion.land.caves, @picked, way))
     :unpick => @pick.choose(none)
+    :knock => @pick.knock(world.erosion.land.caves)
+    :hush => @pick.hush()
     :set_target(note) => if @picked is some(id) { announce(world.set_target(id, note)) }
     :new_mountain => {
       world = World(u32(Random.below(1_000_000)))

@@ -1,4 +1,4 @@
-// Chooses what's heard: the mountain's voices, or nothing.
+// Chooses what's heard: the mountain's voices and any chime, or nothing.
 import browser
 import ./loudspeaker { Loudspeaker }
 import ./session
@@ -18,21 +18,32 @@ pub fn wake() {
 pub fn toggle() {
   match @status {
     :unasked => wake()
-    :playing => @status = :muted
+    :playing => {
+      @status = :muted
+      session.ask(:hush)
+    }
     :muted => @status = :playing
     :unavailable => {}
   }
 }
 
+// The world stands still in a hidden tab or without a GPU, and its last chord shouldn't drone on.
+fn is_heard() -> Bool {
+  @status == :playing and not document.hidden and session.has_gpu == true
+}
+
+// Makes the picked cave chime. If that couldn't be heard now, it never is.
+pub fn knock() {
+  if is_heard() { session.ask(:knock) }
+}
+
 task perform {
   run while @status is :playing | :muted
+  restart on session.knocks  // A chime doesn't wait for the next round.
 
   loop {
-    // The world stands still in a hidden tab or without a GPU, and its last chord shouldn't drone
-    // on.
-    is_running = not document.hidden and session.has_gpu == true
-    chord = if @status == :playing and is_running { chord_of(session.voices) } else { [] }
-    if not Loudspeaker.play(chord) { break }
+    (chord, chime) = if is_heard() { (chord_of(session.voices), session.chime) } else { ([], none) }
+    if not Loudspeaker.play(chord, chime) { break }
     await sleep(40ms)
   }
 

@@ -1,6 +1,10 @@
-// These open the page, and hear each chord that it hands to the loudspeaker.
+// These open the page, and hear each chord and chime that it hands to the loudspeaker.
+import shading { Vec2, vec2 }
 import test_tabs { BrowserTab, css, open_tab, wait }
-import ./looking { open_mountain }
+import ./grid { Cell }
+import ./looking { carve, draw_saved, names, open_mountain, point_at, save_of, tap, untouched }
+import ./picking { Chime }
+import ./scale
 import ./synth { Tone }
 
 with test_tabs, Loudspeaker = FakeLoudspeaker {}
@@ -9,7 +13,7 @@ data FakeLoudspeaker {}
 
 FakeLoudspeaker is Loudspeaker {
   fn switch_on(self) -> Bool { true }
-  fn play(self, _chord: List<Tone>) -> Bool { true }
+  fn play(self, _chord: List<Tone>, _chime: Chime?) -> Bool { true }
 }
 
 // The frequencies in the latest chord that are within 80 decibels of full volume.
@@ -161,4 +165,200 @@ test "a browser that can't make sound says so, whenever that comes to light" {
   tab.click("Listen")
   wait(100ms)
   expect tab.is_disabled("No sound")
+}
+
+fn hertz_of(chime: Chime) -> Int { synth.tone_of(chime).hertz.round().to_int_clamped() }
+
+// The frequency of the chime that's ringing now.
+fn chiming() -> Int? { Loudspeaker.play.calls.last()?.args.chime.map(hertz_of) }
+
+// The frequency at which each chime so far began. One that came back after a gap counts again.
+fn struck() -> List<Int> {
+  var found = List<Int>(), last: Int? = none
+  for call in Loudspeaker.play.calls {
+    if call.args.chime is some(chime) and last != chime.knock { found.push(hertz_of(chime)) }
+    last = call.args.chime?.knock
+  }
+
+  found
+}
+
+fn click(tab: BrowserTab, label: Str) {
+  tab.click(label)
+  wait(200ms)
+}
+
+fn press(tab: BrowserTab, key: Str) {
+  tab.press(key)
+  wait(200ms)
+}
+
+fn inside(id: Cell) -> Vec2 { grid.center(grid.shifted(id, 10, 5)) }
+
+fn pick(tab: BrowserTab, id: Cell) {
+  tap(tab, inside(id))
+  wait(200ms)
+}
+
+// In tuning, with open caves of 250 and 720 cells from left to right. The sound hasn't started.
+fn tune_two_caves() -> (BrowserTab, Cell, Cell) {
+  var land = untouched()
+  (small, large) = (carve(edit land, 146, 250, true), carve(edit land, 100, 720, true))
+  tab = draw_saved(save_of(land), 960, 600)
+  click(tab, "Tune")
+  (tab, small, large)
+}
+
+test "J and L each make a cave chime once, at the pitch that its name shows" {
+  set_time_limit(10m)
+  (tab, _, _) = tune_two_caves()
+  click(tab, "Listen")
+  press(tab, "l")
+  expect chiming() == 392 and tab.texts(css(".note.picked")) == ["G4"]
+  press(tab, "l")
+  expect chiming() == 246 and tab.texts(css(".note.picked")) == ["B3"]
+  press(tab, "j")
+  expect chiming() == 392 and heard().sorted() == [246, 392]
+
+  // It lasts its own time, and not what was left of the first one's.
+  wait(1.6s)
+  expect chiming() == 392
+  wait(400ms)
+  expect chiming() is none and struck() == [392, 246, 392]
+}
+
+test "a cave chimes where it is and not at its target, and only a pick makes it" {
+  set_time_limit(10m)
+  (tab, small, _) = tune_two_caves()
+  click(tab, "Listen")
+  pick(tab, small)
+  wait(2s)
+  click(tab, "F4")
+  expect names(tab).has("G4 → F4 80%") and struck() == [392]
+
+  pick(tab, small)
+  expect chiming() == 392
+  click(tab, "Hold G4")
+  expect tab.attribute("Hold G4", "aria-pressed") == "true" and chiming() == 392
+
+  // Its own note makes it arrive.
+  wait(2s)
+  click(tab, "G4")
+  for key in ["k", "i", "x"] { press(tab, key) }
+  expect tab.is_visible("G4 is in tune.") and struck() == [392, 392]
+}
+
+test "a chime that's missed while muted isn't played later, however soon Listen follows" {
+  set_time_limit(10m)
+  (tab, small, _) = tune_two_caves()
+  click(tab, "Listen")
+  for pause in [500ms, 0s] {
+    click(tab, "Mute")
+    tap(tab, inside(small))
+    wait(pause)
+    click(tab, "Listen")
+    expect tab.texts(css(".note.picked")) == ["G4"] and heard().size == 2 and struck() == []
+  }
+}
+
+test "a miss, leaving tuning, Mute, hiding, leaving the mountain and a lost GPU each end a chime" {
+  set_time_limit(10m)
+  (tab, small, _) = tune_two_caves()
+  click(tab, "Listen")
+  for k, ending in ["miss", "tune", "mute", "hide", "gpu", "leave"] {
+    pick(tab, small)
+    expect chiming() == 392
+    match ending {
+      "miss" => tap(tab, vec2(270, 10))
+      "tune" => tab.click("Tune")
+      "mute" => tab.click("Mute")
+      "hide" => tab.hide()
+      "gpu" => tab.lose_gpu(missing_for: 1s)
+      else => {
+        tab.click("New mountain")
+        tab.click("Leave it")
+      }
+    }
+
+    wait(200ms)
+    expect chiming() is none
+    match ending {
+      "tune" => tab.click("Tune")
+      "mute" => tab.click("Listen")
+      "hide" => tab.show()
+      "gpu" => {
+        // This pick is missed, less than a second before the GPU is back.
+        wait(1.4s)
+        tab.press("l")
+        wait(600ms)
+      }
+      else => {}
+    }
+
+    wait(200ms)
+    expect heard().size == (if ending == "leave" { 0 } else { 2 }) and struck().size == k + 1
+  }
+}
+
+test "outside tuning, a tap in a cave hangs a drip, and neither that nor L makes a chime" {
+  set_time_limit(10m)
+  (tab, small, _) = tune_two_caves()
+  click(tab, "Tune")
+  pick(tab, small)
+  press(tab, "l")
+  expect heard().size == 2 and struck() == []
+  expect looking.playing(tab).erosion.drips.all.size == 1
+}
+
+test "after a reload, L is unheard, the tap that starts the sound chimes, and the save is the same" {
+  set_time_limit(10m)
+  (tab, _, large) = tune_two_caves()
+  saved = tab.stored(:local, "mountain")
+  looking.reload(tab)
+  click(tab, "Tune")
+  press(tab, "l")
+  expect tab.texts(css(".note.picked")) == ["G4"] and Loudspeaker.play.calls.is_empty()
+
+  // The finger may stay down for longer than a chime lasts.
+  point_at(tab, inside(large))
+  tab.pointer_down()
+  wait(each(0s, 2.5s))
+  tab.pointer_up()
+  wait(200ms)
+  expect chiming() == 246 and struck() == [246]
+
+  // From now on it chimes as the finger comes down, and not again as it lifts.
+  tab.pointer_down()
+  wait(200ms)
+  expect struck() == [246, 246]
+  tab.pointer_up()
+  wait(200ms)
+  looking.reload(tab)
+  click(tab, "Listen")
+  expect struck() == [246, 246] and tab.stored(:local, "mountain") == saved
+}
+
+test "starting the sound in any other way doesn't play the chime that was missed" {
+  set_time_limit(10m)
+  (tab, _, _) = tune_two_caves()
+  press(tab, "l")
+  if each(true, false) { tab.click("Listen") } else { tap(tab, vec2(270, 10)) }
+  wait(200ms)
+  expect heard().size == 2 and struck() == []
+}
+
+test "picking a sealed cave ends the chime and makes none, but one that's waiting for a voice chimes" {
+  set_time_limit(10m)
+  var land = untouched()
+  for k in 0..16 { _ = carve(edit land, 90 + k * 3, 40, true) }
+  _ = carve(edit land, 150, 24, true)
+  _ = carve(edit land, 100, 250, false)
+  tab = draw_saved(save_of(land), 960, 600)
+  click(tab, "Tune")
+  click(tab, "Listen")
+  press(tab, "l")
+  expect names(tab).has("D6 silent") and chiming() == 1175 and heard().size == 16
+
+  press(tab, "j")
+  expect names(tab).has("G4 silent") and chiming() is none and struck() == [1175]
 }

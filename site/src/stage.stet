@@ -33,6 +33,7 @@ pub view Stage() {
     if @pointers.count() > 1 { return }
     @is_picking = tuner.is_tuning
     session.ask(if @is_picking { :pick(at, reach) } else { :drips(:press(at, reach)) })
+    if @is_picking { speaker.knock() }
   }
 
   fn drag(event: PointerEvent) {
@@ -42,7 +43,10 @@ pub view Stage() {
   }
 
   fn lift(event: PointerEvent) {
+    // A browser may allow no sound until a finger lifts, so the tap that starts it knocks only now.
+    owes_knock = speaker.status == :unasked and @is_picking and @pointers.count() > 0
     speaker.wake()
+    if owes_knock { speaker.knock() }
     if @pointers.lift(event) and not @is_picking { session.ask(:drips(:tap)) }
   }
 

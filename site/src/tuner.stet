@@ -6,6 +6,7 @@ import ./picking { Way }
 import ./rings
 import ./scale { Note, note_name }
 import ./session
+import ./speaker
 
 pub var is_tuning = false
 
@@ -21,7 +22,10 @@ pub fn toggle() {
 pub fn press(key: TuningKey) {
   if not @is_tuning { return }
   match key {
-    :cave(way) => session.ask(:pick_another(way))
+    :cave(way) => {
+      session.ask(:pick_another(way))
+      speaker.knock()
+    }
     :note(way) => move_focus(way)
     :no_target => session.ask(:set_target(none))
   }
