@@ -362,3 +362,28 @@ test "picking a sealed cave ends the chime and makes none, but one that's waitin
   press(tab, "j")
   expect names(tab).has("G4 silent") and chiming() is none and struck() == [1175]
 }
+
+test "a chime needs no wind" {
+  set_time_limit(10m)
+  (tab, small, _) = tune_two_caves()
+  click(tab, "Listen")
+  tab.type("Wind", "0")
+  wait(6s)
+  pick(tab, small)
+  expect heard() == [] and chiming() == 392
+}
+
+test "a join takes a chime to the new note, without striking it again" {
+  set_time_limit(10m)
+  summit = looking.voices_of(looking.twin(40)).first_where(voice => scale.name(voice.pitch) == "G4")
+    else panic("the summit has a G4")
+  tab = open_mountain()
+  wait(39.8s)
+  click(tab, "Tune")
+  click(tab, "Listen")
+  tap(tab, summit.shape.heart())
+  wait(200ms)
+  expect chiming() == 392
+  wait(1s)
+  expect tab.texts(css(".note.picked")) == ["A3"] and chiming() == 220 and struck() == [392]
+}

@@ -2,6 +2,7 @@ import ./caves { Caves }
 import ./choir { Choir }
 import ./helpers { cliff, dig_room, note }
 import ./picking { Pick }
+import ./world { Settings, World }
 
 // One second of the left channel.
 fn record(edit synth: Synth) -> List<F64> {
@@ -239,4 +240,93 @@ test "however fast the knocks come, they're no louder than one, and don't pile u
     synth.ring(chime_at("A3", knock: knock))
     expect peak(record_left(edit synth, 10)) < 0.5 and synth.bells.size <= 6
   }
+}
+
+// The first mountain, its picked cave and its sound, tied together as the page ties them.
+data Concert {
+  world: World,
+  settings: Settings = Settings {},
+  pick: Pick = Pick(),
+  synth: Synth = Synth(),
+}
+
+fn Concert.skip(edit self, steps: Int) {
+  for _ in 0..steps { _ = @world.step(@settings) }
+}
+
+// The left channel and the right. It takes three steps for every 50 ms.
+fn Concert.listen(edit self, ms: Int) -> (List<F64>, List<F64>) {
+  var left = List<F64>(), right = List<F64>()
+  for _ in 0..ms / 50 {
+    @skip(3)
+    @pick.follow(@world.erosion.land.caves)
+    @synth.play(chord_of(@world.choir.voices))
+    @synth.ring(@pick.chime)
+    more = record_both(edit @synth, 50)
+    (left, right) = (left + more.0, right + more.1)
+  }
+
+  (left, right)
+}
+
+fn Concert.highest_cave(self, name: Str) -> Int {
+  voices = @world.choir.voices.filter(voice => scale.name(voice.pitch) == name)
+  voices.min_by(voice => voice.shape.heart().y)?.id else panic("no cave sounds that note")
+}
+
+fn Concert.tap(edit self, name: Str) {
+  @pick.choose(@highest_cave(name))
+  @pick.knock(@world.erosion.land.caves)
+}
+
+test "the first mountain's D4 chimes over its chord, and with no wind its caves play one by one" {
+  set_time_limit(5m)
+  var concert = Concert { world: World(world.first_seed) }
+  concert.skip(60 * 60)
+  concert.world.toggle_hold(concert.highest_cave("D4"))
+  concert.world.handle_drips(:clear)
+  concert.skip(30 * 60)
+  _ = concert.listen(1000)
+  before = concert.listen(250).0
+
+  var untapped = copy concert
+  concert.tap("D4")
+  ((left, right), chord) = (concert.listen(250), untapped.listen(250).0)
+  expect strength_at(left, 293.7) > strength_at(before, 293.7) * 2.0
+
+  // Its mouth is a third of the way across, which gives the left about twice as much.
+  expect 1.8 < strength_at(left, 293.7) / strength_at(right, 293.7) < 2.2
+  expect (strength_at(left, 220.0) - strength_at(chord, 220.0)).abs() < 0.005
+  (_, _) = (concert.listen(1750), untapped.listen(1750))
+  expect concert.listen(250) == untapped.listen(250)
+
+  concert.settings.wind = 0
+  _ = concert.listen(8000)
+  expect peak(concert.listen(250).0) < 0.0001
+  concert.tap("A3")
+  alone = concert.listen(1000).0
+  notes = scale.notes.filter(it => strength_at(alone, scale.hertz(it * scale.semitone)) > 0.008)
+  expect notes == [note("A3")]
+  _ = concert.listen(1000)
+  expect peak(concert.listen(1000).0) < 0.0001
+
+  concert.tap("A3")
+  first = concert.listen(500).0
+  concert.tap("D4")
+  second = concert.listen(500).0
+  expect strength_at(first, 220.0) > 0.04 and strength_at(first, 293.7) < 0.002
+  expect strength_at(second, 293.7) > 0.04 and strength_at(second[1000..], 220.0) < 0.002
+}
+
+test "when the summit's G4 joins the D4, what's left of its chime goes to the new A3" {
+  set_time_limit(5m)
+  var concert = Concert { world: World(world.first_seed), settings: Settings { wind: 0 } }
+  concert.skip(2430)
+  concert.tap("G4")
+  apart = concert.listen(500).0
+  joining = concert.listen(250).0
+  joined = concert.listen(500).0
+  expect strength_at(apart, 392.0) > 0.04 and strength_at(apart, 220.0) < 0.002
+  expect strength_at(joined, 220.0) > 0.008 and strength_at(joined, 392.0) < 0.001
+  expect peak(apart) > peak(joining) > peak(joined)
 }
