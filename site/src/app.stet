@@ -152,6 +152,10 @@ view Help() {
       "The cave is held once it sounds that note, and rock that would take it too far turns blue and stands. "
       "A sealed cave may need a lower note before it can break out."
     </p>
+    <p>
+      "In tuning, an open cave chimes when you pick it, so that you can find its note in the chord. "
+      "Tap it again to hear it again, even with no wind. A sealed cave stays silent."
+    </p>
     <shortcuts.Sheet commands={commands}/>
     <button on.click={@shows_help = false}>"Close"</button>
   </dialog.Dialog>

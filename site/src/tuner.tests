@@ -190,4 +190,5 @@ test "the instructions and the help tell of tuning" {
   expect tab.attribute("Tune", "aria-pressed") == "true"
   tab.click("How to play")
   expect tab.has_text(css("dialog"), "press Tune") and tab.is_visible("Start or stop tuning")
+  expect tab.has_text(css("dialog"), "an open cave chimes when you pick it")
 }
