@@ -48,6 +48,16 @@ function click(label) {
   [...document.querySelectorAll("button")].find(button => button.textContent == label).click()
 }
 
+function press(key) {
+  document.querySelector("main").dispatchEvent(new KeyboardEvent("keydown", { key, bubbles: true }))
+}
+
+function slide(label, value) {
+  const { control } = [...document.querySelectorAll("label")].find(it => it.textContent == label)
+  control.value = value
+  control.dispatchEvent(new Event("input", { bubbles: true }))
+}
+
 function peak() {
   const samples = new Float32Array(ear.fftSize)
   ear.getFloatTimeDomainData(samples)
@@ -95,4 +105,26 @@ async function listenAfterReload() {
 
   click("Listen")
   await until("D5 after a reload", () => ear && isSoundingD5())
+  await listenForChime()
+}
+
+async function listenForChime() {
+  slide("Drip rate", 0)
+  slide("Wind", 0)
+  await advance(7)
+  await until("silence with no wind", () => peak() < 0.0001)
+
+  // The two caves on the left are sealed.
+  for (const key of "tll") press(key)
+  await until("a sealed cave's name", () => document.querySelector(".note.silent.picked"))
+  const start = ear.context.currentTime
+  await until("a second of output", () => ear.context.currentTime > start + 1)
+  if (peak() >= 0.0001) throw new Error("A sealed cave has chimed.")
+
+  // A busy machine may not get to listen while one chime lasts, so this goes on knocking.
+  press("l")
+  const knocking = setInterval(() => { for (const key of "jl") press(key) }, 3000)
+  await until("the D5's chime", isSoundingD5)
+  clearInterval(knocking)
+  await until("the chime's end", () => peak() < 0.0001)
 }
