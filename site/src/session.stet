@@ -125,6 +125,11 @@ fn next_frame_unless_left() -> F64? {
 }
 
 fn obey(edit world: World, order: Order) {
+  // Picking a cave, or knocking on it, changes nothing in the mountain.
+  claim if order is :pick(_, _) | :pick_another(_) | :unpick | :knock | :hush {
+    identical(world, old world)
+  }
+
   match order {
     :drips(gesture) => world.handle_drips(gesture)
     :toggle_hold(id) => announce(world.toggle_hold(id))

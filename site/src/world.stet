@@ -8,6 +8,7 @@ import ./erosion { Erosion }
 import ./geology { Geology }
 import ./grid { Cell }
 import ./mountain
+import ./picking { Pick }
 import ./scale { Note }
 import ./snapshot { Snapshot }
 
@@ -225,6 +226,20 @@ pub proof fn sealed_pockets_are_silent(world: World, pocket: List<Bool>, cell: C
   claim every voice in world.choir.voices { voice.id != world.erosion.land.caves.owners[cell] }
 
   prove caves.is_walled_off(world.erosion.land.caves, pocket)
+}
+
+// Nor does a chime come from one.
+pub proof fn sealed_pockets_dont_chime(
+  world: World,
+  pocket: List<Bool>,
+  earlier: Pick,
+  pick: Pick,
+) {
+  require world.erosion.land.seals(pocket) and earlier.cave is some(cell) and pocket[cell]
+  require pick.is_true_to(earlier, world.erosion.land.caves)
+  claim pick.chime is none
+
+  if earlier.cave is some(cell) { sealed_pockets_are_silent(world, pocket, cell) }
 }
 
 // Nobody ever hears a cave more than six cents below its target, or would if it opened.
