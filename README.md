@@ -41,12 +41,12 @@ The mountain is a grid of cells. A cave is made of cells that have no rock left,
 
 ### The chime
 
-- In tuning, each tap that picks an open cave makes it chime once, and so do J and L. Nothing else does. It starts at once, comes from the side that the cave's mouth is on, and has died away within two seconds. The chord goes on as before.
+- In tuning, each tap that picks an open cave makes it chime once, and so do J and L. Nothing else does. It starts at once, comes from the side that the cave's mouth is on, and has died away within two seconds. The chord goes on as before. It has no echo, so that it's gone as soon as it's ended.
 - **A sealed cave doesn't chime,** since SPEC.md says that it stays silent. Nor does it chime later, if it opens while it's picked. An open cave that's waiting for a voice does chime, though its name says silent, since it lacks only a place in the chord.
 - A chime is at the pitch that its cave has now, even between two notes, and whatever its target. It moves with the cave as that grows or joins another, without being struck again.
 - One cave chimes at a time. Picking another, even a sealed one, ends the chime. So do a tap that misses, leaving tuning and leaving the mountain.
 - There's no chime before the sound has started, while it's muted, or while the tab is hidden or has lost its GPU. Each of those also ends one for good, and one that's missed isn't played later.
-- A tap chimes as the finger comes down. The tap that starts the sound chimes as it lifts, since a browser may allow no sound till then.
+- A tap chimes as the finger comes down. The tap that starts the sound chimes as it lifts, since a browser may allow no sound till then. If the sound then takes over two seconds to load, that chime is missed.
 - Picking a cave changes nothing in the mountain, its holds, its targets or its save.
 
 ### Saving
@@ -68,7 +68,7 @@ The claims in world.stet are about a whole step, as the page takes it. Once a wo
   - This is about a drop's acid. That it looks fainter, and that the sliders reach the step, are only tested.
 - **A chamber's note always deepens as it grows.** A cave is all the hollow cells that are connected to each other, and no others, and its size is their number (caves.stet). No step shrinks or closes a cave, and even one more cell gives a lower pitch. That may be by only a millionth of a semitone, since a note rests on the scale between slides. But any voice whose cave grows by a third falls by at least 1.9 semitones, however small or large it was (choir.stet). No cave of up to 50,000 cells is more than a tenth of a semitone below C1, which is 33 Hz. No cave of any size that the grid allows is below 20 Hz, which is taken as 49 cents above E♭0 (scale.stet).
   - These proofs stop at the pitch, which is a whole number. Turning that into hertz, a name and a color is only tested, though the 20 Hz is tried for every size. So is that no mountain has 50,000 cells to lose.
-- **A sealed cave stays silent.** A pocket with rock all around it has no pitch and no voice. Each voice belongs to an open cave of its own, of 24 cells or more, and has its pitch. Every such cave has a voice, unless 16 others do, each of which is held or at least as large. A chord has one tone for each voice, and no others (synth.stet).
+- **A sealed cave stays silent.** A pocket with rock all around it has no pitch and no voice, and a knock on it gives no chime. Each voice belongs to an open cave of its own, of 24 cells or more, and has its pitch. Every such cave has a voice, unless 16 others do, each of which is held or at least as large. A chord has one tone for each voice, and no others (synth.stet).
   - No proof covers how loud a tone is, which chord the page plays, or the samples.
 - **A held cave keeps its size, its note and its voice** until it's let go. Only a cave that has a voice can be held. Holding one, or letting it go, leaves the other holds and targets as they were, unless that gives a voice to a cave that's waiting at its target.
   - That each voice has a name on the page, and that a tap on it reaches the right cave, are only tested.
@@ -76,6 +76,8 @@ The claims in world.stet are about a whole step, as the page takes it. Once a wo
   - Keeping too much rock would meet this too. That only the rock that has to stand is kept is tested, against digging it and looking. So is that a note's sizes run all the way from one slide to the next.
 - **A target stays with its cave,** through every step and join, until the cave is held there. No cave that has a voice rests on its target without being held. Two caves that have targets never join, and a step gives no target or hold to a cave that had no target in any part of it. Choosing a note that's on offer gives the cave that target or holds it there, and other caves keep theirs unless they're held at them.
   - That it's held at the very first size that rests on the note, and with one message, is only tested. So is which cave a tap or a key picks.
+- **A chime is the picked cave's, and only a knock starts one.** A knock on the picked cave gives a chime just if that's open. The chime has the cave's pitch and mouth, and has them again each time that it's brought up to date, even after a join. Picking again or unpicking ends it (picking.stet). Picking, knocking and ending a chime leave the whole world as it was (session.stet).
+  - That only a tap, J and L knock, and only when they can be heard, is only tested. So are that the chime is brought up to date at every frame, that the other things end it, and the samples.
 - **A mountain that comes back is the one that was saved.** If the text that was written is accepted, it gives the same seed, rock in every cell, holds, targets, drips and sliders. Each cave has the same size and mouth, and so the same note or silence (snapshot.stet).
   - That rests on a comparison that's made at every load, which refuses the save if the rebuilt mountain differs. Refusing every save would meet the claim too, so that real ones are accepted is only tested.
 - **A restored mountain obeys the same rules,** whatever was in storage. All the claims above hold for it. It has no rock in the sky, no bite out of stone that can't dissolve, and at most six drips, which hang in air.
@@ -84,9 +86,10 @@ The claims in world.stet are about a whole step, as the page takes it. Once a wo
 ### What's only tested
 
 - Drops do creep, fizz, pool and carve, and are gone within 25 seconds.
-- The synthesizer plays a voice's frequency, with breath, and follows it as its cave grows or joins another. It gives exact silence for a sealed cave, and for an open one that no wind has blown.
-- The page plays the note that it shows after Listen. It plays nothing after Mute, with no wind, while hidden or without a GPU. These tests hear each chord at the Loudspeaker port (speaker.tests).
-- Chromium's own audio output is silent while the caves are sealed, sounds the first cave's note, obeys Mute and Listen, and sounds a held note again after a real reload (test/listen.py). No test judges whether it sounds good.
+- The synthesizer plays a voice's frequency, with breath, and follows it as its cave grows or joins another. It gives exact silence for a sealed cave, and for an open one that no wind has blown and nobody has knocked on.
+- A chime starts at once, comes from its cave's side, follows its pitch and is over in two seconds, with no click. In a gale it more than doubles its note over chords of 1, 3 and 16 voices. It never clips, and leaves the chord as it was (synth.tests).
+- The page plays the note that it shows after Listen. It plays no chord with no wind, and nothing at all after Mute, while hidden or without a GPU. These tests hear each chord and chime at the Loudspeaker port (speaker.tests).
+- Chromium's own audio output is silent while the caves are sealed, sounds the first cave's note, obeys Mute and Listen, and sounds a held note again after a real reload. With no wind, it chimes for that cave and not for a sealed one (test/listen.py). No test judges whether it sounds good.
 - A drop is drawn dimmer and smaller as it's spent, which is tested on its shader's functions. A pool's fading is tested in the picture.
 - The rock is drawn open wherever the wind can pass, and whole wherever it can't. That's tested on its shader's function too.
 - A tap takes down only the nearest drip under the finger, and keys can take any drip into any cave that's four cells wide.
