@@ -60,34 +60,34 @@ The mountain is a grid of cells. A cave is made of cells that have no rock left,
 
 ### What's proved, and where each proof stops
 
-The claims in world.stet are about a whole step, as the page takes it. Once a world has been made or restored, nothing but a step changes its rock, caves or drops.
+The mountain moves on in steps, 60 to a second, and nothing else changes its rock, caves or drops (world.stet). **The proofs are about the mountain, and not about the page.** That a tap, a key or a slider does what it should, what's drawn, and the sound that comes out are only tested. Any further gap is listed under its rule.
 
 - **Rock disappears only where acid touches it.** A cell loses rock only if a biting drop was in it or beside it, and no cell gains any. No drop bites from the sky, moves into uncracked rock, or goes more than two rows or columns in a step (erosion.stet).
-  - Acid that never bit would meet this too, so carving is only tested. So are which way a drop goes, and where it's drawn.
-- **Each drop fades as it's spent.** Biting costs the drops exactly as much as the rock loses, and it's the one that bites that pays (acid.stet). Every drop also weakens at every step, and just the spent ones go. The only new drops are whole ones at the drips. They have the chosen strength, and come at the chosen rate unless that would make more than 7,000.
-  - This is about a drop's acid. That it looks fainter, and that the sliders reach the step, are only tested.
-- **A chamber's note always deepens as it grows.** A cave is all the hollow cells that are connected to each other, and no others, and its size is their number (caves.stet). No step shrinks or closes a cave, and even one more cell gives a lower pitch. That may be by only a millionth of a semitone, since a note rests on the scale between slides. But any voice whose cave grows by a third falls by at least 1.9 semitones, however small or large it was (choir.stet). No cave of up to 50,000 cells is more than a tenth of a semitone below C1, which is 33 Hz. No cave of any size that the grid allows is below 20 Hz, which is taken as 49 cents above E♭0 (scale.stet).
-  - These proofs stop at the pitch, which is a whole number. Turning that into hertz, a name and a color is only tested, though the 20 Hz is tried for every size. So is that no mountain has 50,000 cells to lose.
-- **A sealed cave stays silent.** A pocket with rock all around it has no pitch and no voice, and a knock on it gives no chime. Each voice belongs to an open cave of its own, of 24 cells or more, and has its pitch. Every such cave has a voice, unless 16 others do, each of which is held or at least as large. A chord has one tone for each voice, and no others (synth.stet).
-  - No proof covers how loud a tone is, which chord the page plays, or the samples.
-- **A held cave keeps its size, its note and its voice** until it's let go. Only a cave that has a voice can be held. Holding one, or letting it go, leaves the other holds and targets as they were, unless that gives a voice to a cave that's waiting at its target.
-  - That each voice has a name on the page, and that a tap on it reaches the right cave, are only tested.
-- **A cave never passes its target.** In any mountain, a cave that has a target has 24 cells or more, isn't held, and is no larger than the largest size that rests on that note (mountain.stet). So its pitch is never as much as six cents below it. A bite takes nothing from rock that's kept, and takes as much as ever from other rock.
-  - Keeping too much rock would meet this too. That only the rock that has to stand is kept is tested, against digging it and looking. So is that a note's sizes run all the way from one slide to the next.
-- **A target stays with its cave,** through every step and join, until the cave is held there. No cave that has a voice rests on its target without being held. Two caves that have targets never join, and a step gives no target or hold to a cave that had no target in any part of it. Choosing a note that's on offer gives the cave that target or holds it there, and other caves keep theirs unless they're held at them.
-  - That it's held at the very first size that rests on the note, and with one message, is only tested. So is which cave a tap or a key picks.
-- **A chime is the picked cave's, and only a knock starts one.** A knock on the picked cave gives a chime just if that's open. The chime has the cave's pitch and mouth, and has them again each time that it's brought up to date, even after a join. Picking again or unpicking ends it (picking.stet). Picking, knocking and ending a chime leave the whole world as it was (session.stet).
-  - That only a tap, J and L knock, and only when they can be heard, is only tested. So are that the chime is brought up to date at every frame, that the other things end it, and the samples.
-- **A mountain that comes back is the one that was saved.** If the text that was written is accepted, it gives the same seed, rock in every cell, holds, targets, drips and sliders. Each cave has the same size and mouth, and so the same note or silence (snapshot.stet).
-  - That rests on a comparison that's made at every load, which refuses the save if the rebuilt mountain differs. Refusing every save would meet the claim too, so that real ones are accepted is only tested.
-- **A restored mountain obeys the same rules,** whatever was in storage. All the claims above hold for it. It has no rock in the sky, no bite out of stone that can't dissolve, and at most six drips, which hang in air.
-  - That its sky, stone and cracks are those of its seed is only tested.
+  - That acid carves at all, how fast, and which way a drop goes are only tested.
+- **Each drop fades as it's spent.** A bite costs the drop exactly as much as the rock loses (acid.stet). Every drop also weakens at every step, and goes only when it's spent. The only new drops are fresh ones at the drips. They have the chosen strength, and come at the chosen rate unless that would make more than 7,000.
+- **A chamber's note always deepens as it grows.** A cave is all the hollow cells that are connected to each other, and its size is their number (caves.stet). No step shrinks or closes a cave, and even one more cell gives a lower pitch. That may be far too little to hear, since a note rests on the scale between slides. But a humming cave that grows by a third falls by at least 1.9 semitones (choir.stet).
+  - Turning a pitch into hertz, a name and a color is only tested.
+- **No note is too low to hear.** No cave of up to 50,000 cells is more than a tenth of a semitone below C1, which is 33 Hz. No cave that fits in the grid is below the pitch of 20 Hz (scale.stet).
+  - That no mountain has 50,000 cells to lose is only tested.
+- **A sealed cave stays silent.** A pocket with rock all around it has no voice, and can't chime. Each voice belongs to an open cave of its own, of 24 cells or more, and has that cave's pitch. Every such cave has a voice, unless 16 others do, each of which is held or at least as large. A chord has one tone for each voice, and no others (synth.stet).
+  - No proof says that a voice is loud enough to hear. Two on the same note can nearly cancel each other (REVIEWS.md).
+- **A held cave keeps its size, its note and its voice** until you let it go. Only a cave that has a voice can be held. Holding one, or letting it go, leaves the other holds and targets as they were, except that a cave which is resting on its target may then be held there.
+- **A cave never passes its target.** A cave that has a target has 24 cells or more, isn't held, and is no larger than the largest size that rests on that note (mountain.stet). So it's never as much as 0.06 of a semitone flat of it.
+  - No proof says that a cave can get to its target. That only the rock that has to stand is kept, and that a note's sizes run all the way from one slide to the next, are only tested.
+- **A target stays with its cave,** even through a join, until the cave is held there or you change it. Choosing a note that's on offer gives the cave that target, or holds it at that note. A cave that has a voice is held as soon as it rests on its target. Two caves that have targets never join, and the acid gives no hold or target to a cave unless some part of it had a target.
+  - Which notes are on offer is only tested. So is that the cave is held at the very first size that rests on the note, with one message.
+- **A chime is the picked cave's, at that cave's pitch.** It starts only when the page asks for one. An open cave then always chimes, and a sealed one never does. A chime that's brought up to date has its cave's new pitch and mouth, even after a join. Picking again or unpicking ends the old chime (picking.stet). Picking and chiming change nothing in the mountain, its holds or its targets (session.stet).
+  - That the page asks only for a tap, J or L that can be heard is only tested. So are that it keeps the chime up to date, and that the other things end it.
+- **A mountain that comes back is the one that was saved.** If a save is accepted, it gives the same mountain, with the same rock in every cell. The holds, targets, drips and sliders are as they were. Each cave has the same size and mouth, and so the same note (snapshot.stet).
+  - This is checked at every load, which refuses the save if the rebuilt mountain differs. That real saves are accepted, and that your latest changes were saved at all, are only tested. Another tab may also have replaced the save.
+- **A restored mountain obeys all these rules,** whatever was in storage. It has no rock in the sky, no bite out of stone that can't dissolve, and at most six drips, which hang in air.
+  - That its sky, stone and cracks are the ones that it had before is only tested.
 
 ### What's only tested
 
 - Drops do creep, fizz, pool and carve, and are gone within 25 seconds.
 - The synthesizer plays a voice's frequency, with breath, and follows it as its cave grows or joins another. It gives exact silence for a sealed cave, and for an open one that no wind has blown and nobody has knocked on.
-- A chime starts at once, comes from its cave's side, follows its pitch and is over in two seconds, with no click. In a gale it more than doubles its note over chords of 1, 3 and 16 voices. It never clips, and leaves the chord as it was (synth.tests).
+- A chime starts at once, comes from its cave's side, follows its pitch and is over in two seconds, with no click. In a gale it more than doubles its note over chords of 1, 3 and 16 voices, though not if many of them share that note. It never clips, and leaves the chord as it was (synth.tests).
 - The page plays the note that it shows after Listen. It plays no chord with no wind, and nothing at all after Mute, while hidden or without a GPU. These tests hear each chord and chime at the Loudspeaker port (speaker.tests).
 - Chromium's own audio output is silent while the caves are sealed, sounds the first cave's note, obeys Mute and Listen, and sounds a held note again after a real reload. With no wind, it chimes for that cave and not for a sealed one (test/listen.py). No test judges whether it sounds good.
 - A drop is drawn dimmer and smaller as it's spent, which is tested on its shader's functions. A pool's fading is tested in the picture.
