@@ -1,5 +1,42 @@
 # Reviews
 
+## 2027-01-08, at d800a54
+
+**Two bugs were found,** and three more things are for the owner to decide. This review looked where the one below didn't, whose three questions are still open.
+
+### Bugs
+
+1. **Arriving by a double-click can leave the page silent for the whole visit, while its button says Mute.**
+   - Input: on another site, double-click a link to the page, so that the second press comes before the page arrives and its release lands on the picture. Then tap the picture.
+   - To repeat it, link from `localhost` to `127.0.0.1`, and delay the page's HTML by 100 ms. Click, wait 60 ms, and hold the second press for 120 ms. It happened in all 7 tries with a delay of 80 to 300 ms and a second press of 120 to 600 ms. It didn't in 6 with a delay of 50 ms or less, where the second press came after the page. A mouse release on the picture with no press, as a visit's first input, does it too.
+   - Right answer: sound. README.md says "Sound starts at your first tap on the picture, or with Listen."
+   - What it did: the button said Mute on arrival. With three caves open, the browser's output was exactly 0 after a tap, after Mute and Listen, after M twice, and for a chime. Its AudioContext stayed suspended, and there was no message. Only a reload brought sound. After a single click on the link, the same steps gave peaks of 0.12 to 0.28.
+   - Mute and Listen also didn't bring back sound that a script had suspended. A phone may do that for a call, but no real phone was tried.
+2. **With a larger font size in the browser's settings, names cover each other though there's room.** This is minor.
+   - Input: set Chromium's font size to 24 (Very large), in a window of 1200 by 750. Leave the first mountain for 60 seconds, take down the drips, give each of its 18 caves the target C3, and reload.
+   - Right answer: no overlap, since most of the sky is empty. README.md says "Names keep clear of each other and of the drips, wherever there's room."
+   - What it did: 13 pairs overlapped, by about 13 pixels, which cut through shares such as "8%, silent". At size 20 (Large) it was 5 pairs, by about 4 pixels, and at the usual 16 it was none. Three neighboring caves with targets were enough to show it.
+
+### For the owner to decide
+
+1. **C1 is always on offer, but almost no mountain can reach it.** README.md says that no proof covers a target's being reachable, and that the scale runs to C1.
+   - C1 needs 41,240 cells, and the first mountain has only 38,716 that can dissolve. So its lowest note is D1, and the share can't pass 93%. Of 300 other mountains, 11 had enough.
+   - Hollowed to a shell, the first mountain showed "D1 → C1 87%", with no hint that it could never arrive. Should C1 be offered there?
+2. **A pinch changes the drips.** Someone on a phone may well try to zoom.
+   - With six drips, a pinch on the rock hung a seventh, which took down the summit's.
+   - Put one finger on the first mountain's left drip, and another far away in the sky. Lift the first and move the second a little. The drip jumped 239 cells, to the second finger. Should a second finger undo the first's press?
+3. **In a light high-contrast theme, three buttons can hardly be seen.** With Chromium's forced colors, the icons for taking down all drips, New mountain and help were black on the near-black bedrock. Does that theme matter?
+
+### What was tried
+
+All but the count of cells used the built site in Chromium, with mouse, touch and key input sent through DevTools, on its software GPU. Nobody listened by ear.
+
+- How the sound starts: by a touch that drags, by two fingers, after a reload, and on arriving from a link.
+- Keys after the focused note has gone by, or the focused name has gone in a join. Caps Lock, a key that's held down, and N held down before Enter. None lost the keys or the mountain. Holding T switches tuning on and off, and T's key did nothing in a Cyrillic layout.
+- Two fingers, a canceled touch, a long press, both mouse buttons at once, turning a phone, and New mountain while tuning with 18 targets.
+- Pictures early, late and on a new mountain, on a phone both ways up, with large text, with forced colors, and with no WebGPU.
+- The first mountain was hollowed for over 40 minutes of its own time, to one cave of 36,136 cells. There was no error, memory stayed about level, and the save came back. With that cave, or with 18 targets, at full strength and rate, 99 frames in 100 took under 16 ms of the CPU. Drawing was left out of those times.
+
 ## 2027-01-08, at d898e1f
 
 **No bug was found.** Three things are for the owner to decide, below.
