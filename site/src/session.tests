@@ -1,4 +1,5 @@
 // These leave the page and come back to it.
+import shading { vec2 }
 import test_tabs { BrowserTab, css, open_tab, wait }
 import ./geology { Geology }
 import ./grid
@@ -243,4 +244,62 @@ test "a save can hold 16 caves, but not 17 or a dent" {
   expect snapshot.read(tunnelled(List.filled(17, 40), held: 17)) is none
   expect snapshot.read(tunnelled([24], held: 1)) is not none
   expect snapshot.read(tunnelled([23], held: 1)) is none
+}
+
+const not_saving =
+  "This tab isn't saving, since another has. A change here will replace the other's mountain."
+
+// A tab that was left after two seconds, and a later one that has a held note and no drips.
+fn open_old_and_tuned() -> (BrowserTab, BrowserTab) {
+  stale = open_mountain()
+  wait(1.8s)
+  stale.hide()
+  tuned = open_mountain()
+  wait(30s)
+  tuned.click(css(".note", text: tuned.texts(css(".note")).sorted()[0]))
+  tuned.click("Take down all drips")
+  wait(30s)
+  tuned.hide()
+  (stale, tuned)
+}
+
+test "a glance at an old tab leaves the tuned mountain saved, and that tab says it isn't saving" {
+  set_time_limit(10m)
+  (glance, is_tuned_closed) = each((500ms, false), (1m, true))
+  (stale, tuned) = open_old_and_tuned()
+  kept = tuned.texts(css(".note[aria-pressed=true]"))
+  if is_tuned_closed { tuned.close() }
+  stale.show()
+  wait(glance)
+  has_said_so = stale.count(css(".toast"), showing: not_saving) == 1
+  stale.close()
+  if not is_tuned_closed {
+    tuned.show()
+    reload(tuned)
+  }
+
+  back = if is_tuned_closed { open_mountain() } else { tuned }
+  expect kept.size == 1 and back.texts(css(".note[aria-pressed=true]")) == kept
+  expect back.count(css(".toast")) == 0 and playing(back).erosion.drips.all.is_empty()
+  expect has_said_so
+}
+
+test "a drip that's hung in an old tab makes it the one that saves, and the other then says so" {
+  set_time_limit(10m)
+  (stale, tuned) = open_old_and_tuned()
+  stale.show()
+  wait(500ms)
+  expect stale.is_visible(not_saving)
+  tap(stale, vec2(270, 30))
+  wait(4.8s)
+  taken = stored(stale).erosion
+  expect not stale.is_visible(not_saving)
+  expect taken.drips.all.size == 4 and taken.land.held.is_empty()
+
+  wait(5s)
+  expect stored(stale).erosion.land.rock != taken.land.rock and not stale.is_visible(not_saving)
+  stale.hide()
+  tuned.show()
+  wait(500ms)
+  expect tuned.is_visible(not_saving) and stored(tuned).erosion.drips.all.size == 4
 }
