@@ -53,8 +53,10 @@ The mountain is a grid of cells. A cave is made of cells that have no rock left,
 
 - This browser keeps which mountain it is, the rock in every cell, the held caves, the targets, the drips and the sliders. Drops that are under way are lost, and the evening starts again. Nothing is carved while you're away.
 - It's saved when the page is hidden or left, every four seconds while anything changes, and as soon as New mountain is accepted. A browser that's killed may not have written the last minute's saves to its disk.
-- **There's one saved mountain for all tabs.** Each tab plays its own, and the last to save wins, whole. A tab saves nothing if nothing has changed since it opened or last saved.
-- If the save can't be read, or couldn't be a real mountain, the first mountain starts with a message, and replaces the save once it changes. A save is judged by what a mountain can be like, and not by whether acid could have found its way to each cave.
+- **There's one saved mountain for all tabs.** Each tab plays its own, and saves it whole. A tab goes on from the save that it opened on, and saves nothing if nothing has changed since it opened or last saved.
+- **A tab replaces another tab's save only if you've changed something in it** since it opened or last saved: a drip, a hold, a target, a slider or the mountain. The acid's work doesn't count, even an arrival. Nor do picks, the sound button, choosing a drip with E, or a key that finds nothing to change.
+- A tab that has stopped saving for that reason says so, as soon as it's shown or within four seconds. The message goes when it's dismissed, or when the tab saves again.
+- If the save can't be read, or couldn't be a real mountain, the first mountain starts with a message, and replaces the save once it changes. The unreadable save isn't kept aside. A save is judged by what a mountain can be like, and not by whether acid could have found its way to each cave.
 - A target makes a save unreadable if it's off the scale or has gone by, or if its cave is held, is under 24 cells or would have been held already. A save from before there were targets opens with none.
 - If saving fails, the page says so once in that visit, and goes on trying. Both messages stay until they're dismissed.
 
@@ -79,7 +81,9 @@ The mountain moves on in steps, 60 to a second, and nothing else changes its roc
 - **A chime is the picked cave's, at that cave's pitch.** It starts only when the page asks for one. An open cave then always chimes, and a sealed one never does. A chime that's brought up to date has its cave's new pitch and mouth, even after a join. Picking again or unpicking ends the old chime (picking.stet). Picking and chiming change nothing in the mountain, its holds or its targets (session.stet).
   - That the page asks only for a tap, J or L that can be heard is only tested. So are that it keeps the chime up to date, and that the other things end it.
 - **A mountain that comes back is the one that was saved.** If a save is accepted, it gives the same mountain, with the same rock in every cell. The holds, targets, drips and sliders are as they were. Each cave has the same size and mouth, and so the same note (snapshot.stet).
-  - This is checked at every load, which refuses the save if the rebuilt mountain differs. That real saves are accepted, and that your latest changes were saved at all, are only tested. Another tab may also have replaced the save.
+  - This is checked at every load, which refuses the save if the rebuilt mountain differs. That real saves are accepted, and that your latest changes were saved at all, are only tested. A change in another tab may also have replaced the save.
+- **A tab that has no change of yours on record never writes over another's save.** It first looks in storage, and writes only if that's empty or holds what it last found or put there. Nothing else in the page writes to storage (saving.stet), and a pick or a chime is never recorded as a change (session.stet).
+  - Which other things are recorded as changes is only tested, and so is keeping track of what the tab last found or put there. A browser has no lock, so a save that another tab made a few milliseconds earlier can be missed.
 - **A restored mountain obeys all these rules,** whatever was in storage. It has no rock in the sky, no bite out of stone that can't dissolve, and at most six drips, which hang in air.
   - That its sky, stone and cracks are the ones that it had before is only tested.
 
@@ -94,7 +98,7 @@ The mountain moves on in steps, 60 to a second, and nothing else changes its roc
 - The rock is drawn open wherever the wind can pass, and whole wherever it can't. That's tested on its shader's function too.
 - A tap takes down only the nearest drip under the finger, and keys can take any drip into any cave that's four cells wide.
 - The controls and the text are clear of the first mountain at 207 sizes of window, in tuning and out of it. The picture and a tap are tried at five.
-- When the page saves, what it does with two tabs, and what it says of a damaged save or full storage (session.tests). A mountain that the first version saved still opens, which a change to the geology could break (snapshot.tests).
+- When the page saves, what it does with two tabs, and what it says of a damaged save or full storage (session.tests, saving.tests). A mountain that the first version saved still opens, which a change to the geology could break (snapshot.tests).
 - A mountain with no targets is carved as it was before there were any, which is tried for a minute on two mountains (world.tests).
 - What's on offer, and what each name says of its target, its share and its silence. Tuning is tried by keys, and by taps at 320 by 568 and 568 by 320 (tuner.tests).
 - Each note's name stays above the controls and has a place of its own, clear of the drips. The names follow Hold and New mountain even while the GPU is gone.

@@ -48,6 +48,9 @@ canvas { position: fixed; inset: 0; width: 100%; height: 100%; touch-action: non
 .toasts { --toasts-inset: 1rem 1rem auto auto; }
 .toast { background: var(--night); color: var(--cream); }
 
+/* saving.stet's button would only repeat the ×, and push its message down over the drips. */
+.toast button:has(~ button), .toast kbd { display: none; }
+
 @media (max-width: 44rem) and (orientation: portrait) {
   main:not(:has(.offer)) .toasts { --toasts-inset: 9rem 1rem auto auto; }
 }

@@ -6,6 +6,7 @@ import widgets/toasts
 import widgets/tooltips
 import ./keys { Action, commands }
 import ./loudspeaker { Loudspeaker, WebAudio }
+import ./saving
 import ./session
 import ./speaker
 import ./stage { Stage }
@@ -13,6 +14,9 @@ import ./tuner { Offer, TuneButton }
 import ./world { Settings }
 
 with Loudspeaker = WebAudio {}
+
+// Nothing goes around the check that keeps one tab from replacing another's mountain.
+claim never uses Storage.set except [saving.save]
 
 var shows_help = false
 

@@ -56,7 +56,7 @@ const deeds: List<(Deed, Bool)> = [
   (:clicks("A4"), true),
   (:clicks("A4"), false),
   (:keys("j i"), false),
-  (:tap(270), false),
+  (:tap(140), false),
   (:pause(7s), false),
   (:clicks("Hold A4"), true),
   (:clicks("Hold A4"), true),
@@ -67,9 +67,9 @@ const deeds: List<(Deed, Bool)> = [
   (:slide("Acid strength", "2"), true),
   (:slide("Drip rate", "30"), true),
   (:slide("Wind", "10"), true),
-  (:tap(270), true),
-  (:drag(270, 300), true),
-  (:tap(300), true),
+  (:tap(140), true),
+  (:drag(140, 170), true),
+  (:tap(170), true),
   (:keys("e"), false),
   (:keys("w"), true),
   (:keys("a"), true),
@@ -113,7 +113,7 @@ test "the message stays away once it's dismissed, until the tab has saved and st
   for wind in ["10", "20"] {
     expect not replaces_after(tab, :pause(100ms))
     wait(20s)
-    tab.click(if wind == "10" { "OK" } else { "Dismiss" })
+    tab.click("Dismiss")
     tab.store(:local, "mountain", snapshot.write(World(5), Settings {}))
     wait(5s)
     expect tab.count(css(".toast")) == 0 and looking.stored(tab).seed == 5

@@ -97,8 +97,10 @@ test "a message that stays on the screen leaves the starting drips in sight" {
   set_time_limit(10m)
   tab = open_tab("/")
   tab.store(:local, "mountain", "damaged")
-  tab.reload()
-  wait(1s)
+
+  // A tab that goes on finds that it's not its own, and one that starts again can't read it.
+  if each(true, false) { tab.reload() }
+  wait(5s)
   for (width, height) in small_windows {
     tab.resize(width, height)
     message = tab.bounding_box(css(".toast"))

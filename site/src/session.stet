@@ -53,7 +53,11 @@ pub var camera = scene.grid_camera
 var orders: List<Order> = []
 var painter: Painter? = none
 
-pub fn adjust(changed: Settings) { @settings = changed }
+pub fn adjust(changed: Settings) {
+  if changed != @settings { saving.note_change() }
+  @settings = changed
+}
+
 pub fn ask(order: Order) { @orders.push(order) }
 
 // A browser may take its GPU away, as after a long sleep, and then have none for a while.
@@ -127,9 +131,10 @@ fn next_frame_unless_left() -> F64? {
 fn obey(edit world: World, order: Order) {
   // Picking a cave, or knocking on it, changes nothing in the mountain.
   claim if order is :pick(_, _) | :pick_another(_) | :unpick | :knock | :hush {
-    identical(world, old world)
+    identical(world, old world) and saving.note_change never called
   }
 
+  chosen = world.choices()
   match order {
     :drips(gesture) => world.handle_drips(gesture)
     :toggle_hold(id) => announce(world.toggle_hold(id))
@@ -143,9 +148,12 @@ fn obey(edit world: World, order: Order) {
       world = World(u32(Random.below(1_000_000)))
       @painter = none
       @pick.choose(none)
-      saving.save(world, @settings)
+      saving.note_change()
+      return saving.save(world, @settings)
     }
   }
+
+  if world.choices() != chosen { saving.note_change() }
 }
 
 fn announce(news: [News]) {

@@ -119,7 +119,7 @@ test "the mountain is saved within every five seconds, and isn't carved while it
   expect playing(tab).erosion.land == hidden
 }
 
-test "the last tab to save wins, and one that hasn't changed since it saved saves nothing" {
+test "a new mountain replaces another tab's, and a tab that hasn't changed since saves nothing" {
   set_time_limit(10m)
   first = open_mountain()
   wait(12s)
@@ -247,7 +247,7 @@ test "a save can hold 16 caves, but not 17 or a dent" {
 }
 
 const not_saving =
-  "This tab isn't saving, since another has. A change here will replace the other's mountain."
+  "This tab isn't saving. A change here will replace another tab's mountain."
 
 // A tab that was left after two seconds, and a later one that has a held note and no drips.
 fn open_old_and_tuned() -> (BrowserTab, BrowserTab) {
