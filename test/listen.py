@@ -17,12 +17,19 @@ import subprocess
 import sys
 import tempfile
 import threading
+import time
 
 HERE = pathlib.Path(__file__).resolve().parent
 LIMIT_SECONDS = 480
+SKY = {"x": 600, "y": 60}
 
 
 class QuietHandler(http.server.SimpleHTTPRequestHandler):
+    def do_GET(self):
+        if self.path == "/":
+            time.sleep(0.15)  # A double-click's second press comes before the page does.
+        super().do_GET()
+
     def log_message(self, *_):
         pass
 
@@ -108,19 +115,68 @@ class Chromium:
 
 
 def listen(browser):
-    browser.call("Page.enable")
-    browser.call("Page.addScriptToEvaluateOnNewDocument", source=(HERE / "listen/steps.js").read_text())
     browser.call("Page.navigate", url=serve(os.environ["SITE"]))
     run_once_loaded(browser, "listen()")
     browser.call("Page.reload")
     run_once_loaded(browser, "listenAfterReload()")
 
 
+def listen_when_held_back(browser):
+    """Only the mouse and the keys count as a person's input here, as they do in a real visit."""
+    other_site = serve(HERE / "listen").replace("127.0.0.1", "localhost")
+    browser.call("Page.navigate", url=other_site)
+    browser.wait_for("method", "Page.loadEventFired")
+    run(browser, f"showLink('{serve(os.environ['SITE'])}')")
+    click(browser, SKY)
+    mouse(browser, "mousePressed", SKY)
+    browser.wait_for("method", "Page.loadEventFired")
+    run(browser, "openFirstCave()")
+    mouse(browser, "mouseReleased", SKY)
+    run(browser, "expectHeldBack()")
+
+    # The browser refuses a click that no person made.
+    run(browser, "click('Listen'), expectHeldBack()")
+    click(browser, SKY)
+    run(browser, "expectHeard()")
+
+    button = run(browser, "middleOf('.sound')")
+    for bring_back in [lambda: click(browser, button), lambda: press_m(browser), lambda: click(browser, SKY)]:
+        run(browser, "ear.context.suspend().then(expectHeldBack)")
+        bring_back()
+        run(browser, "expectHeard()")
+
+    click(browser, button)
+    click(browser, SKY)
+    run(browser, "expectMuted()")
+    run(browser, "ear.context.suspend().then(expectHeldBack)")
+    click(browser, button)
+    run(browser, "expectHeard()")
+
+
+def mouse(browser, kind, place):
+    browser.call("Input.dispatchMouseEvent", type=kind, button="left", clickCount=1, **place)
+
+
+def click(browser, place):
+    mouse(browser, "mousePressed", place)
+    mouse(browser, "mouseReleased", place)
+
+
+def press_m(browser):
+    for kind in ["keyDown", "keyUp"]:
+        browser.call("Input.dispatchKeyEvent", type=kind, key="m", code="KeyM", windowsVirtualKeyCode=77)
+
+
 def run_once_loaded(browser, steps):
     browser.wait_for("method", "Page.loadEventFired")
-    outcome = browser.call("Runtime.evaluate", expression=steps, awaitPromise=True, userGesture=True)
+    run(browser, steps, userGesture=True)
+
+
+def run(browser, steps, **options):
+    outcome = browser.call("Runtime.evaluate", expression=steps, awaitPromise=True, returnByValue=True, **options)
     if "exceptionDetails" in outcome:
-        sys.exit(outcome["result"]["description"])
+        sys.exit(f"{steps}: {outcome['exceptionDetails']['exception']['description']}")
+    return outcome["result"].get("value")
 
 
 signal.signal(signal.SIGALRM, lambda *_: sys.exit("Chromium took too long."))
@@ -128,6 +184,9 @@ signal.alarm(LIMIT_SECONDS)
 with tempfile.TemporaryDirectory(ignore_cleanup_errors=True) as profile:
     browser = Chromium(profile)
     try:
+        browser.call("Page.enable")
+        browser.call("Page.addScriptToEvaluateOnNewDocument", source=(HERE / "listen/steps.js").read_text())
+        listen_when_held_back(browser)
         listen(browser)
     finally:
         browser.close()

@@ -1,5 +1,4 @@
-// listen.py runs this in the tab before the page's own script, and then calls `listen`. It reloads
-// the page for `listenAfterReload`.
+// listen.py runs this in the tab before the page's own script, and then calls the steps below.
 
 // Whatever the page connects to the speakers also goes to this analyser.
 let ear = null
@@ -127,4 +126,45 @@ async function listenForChime() {
   await until("the D5's chime", isSoundingD5)
   clearInterval(knocking)
   await until("the chime's end", () => peak() < 0.0001)
+}
+
+async function showLink(address) {
+  document.body.innerHTML = `<a href="${address}" style="position: fixed; inset: 0"></a>`
+  await new Promise(resolve => requestFrame(() => requestFrame(resolve)))
+}
+
+const soundButton = () => document.querySelector(".sound").textContent
+
+function middleOf(selector) {
+  const { x, y, width, height } = document.querySelector(selector).getBoundingClientRect()
+  return { x: x + width / 2, y: y + height / 2 }
+}
+
+async function openFirstCave() {
+  await nextDraw()
+  await advance(11)
+  await until("the label D5", () => document.querySelector(".note")?.textContent == "D5")
+}
+
+async function expectHeldBack() {
+  await sleep(500)
+  await until("Listen, while the sound is held back", () => soundButton() == "Listen", 10)
+  if (ear?.context.state == "running") throw new Error("The sound isn't being held back.")
+}
+
+// The ear still has what it heard before it was suspended, until the context has run for a while.
+async function hearAfresh() {
+  await until("the audio thread", () => ear?.context.state == "running")
+  const start = ear.context.currentTime
+  await until("half a second of output", () => ear.context.currentTime > start + 0.5)
+}
+
+async function expectHeard() {
+  await hearAfresh()
+  await until("the D5, and Mute", () => isSoundingD5() && soundButton() == "Mute")
+}
+
+async function expectMuted() {
+  await until("silence after Mute and a tap", () => peak() < 0.0001)
+  if (soundButton() != "Listen") throw new Error("A tap has undone Mute.")
 }
