@@ -1,4 +1,5 @@
 // These open the page, and hear each chord and chime that it hands to the loudspeaker.
+import random
 import shading { Vec2, vec2 }
 import test_tabs { BrowserTab, css, open_tab, wait }
 import ./grid { Cell }
@@ -7,17 +8,35 @@ import ./picking { Chime }
 import ./scale
 import ./synth { Tone }
 
-with test_tabs, Loudspeaker = FakeLoudspeaker {}
+with test_tabs, Loudspeaker, Autoplay = FakeLoudspeaker {}
 
-data FakeLoudspeaker {}
+// What a browser does to the sound by itself.
+port Autoplay {
+  set_running(is_running: Bool)
+  set_refusing(is_refusing: Bool)
+  lets_sound_out() -> Bool
+}
+
+shared type FakeLoudspeaker { is_on: Bool = false, is_refusing: Bool = false }
 
 FakeLoudspeaker is Loudspeaker {
-  fn switch_on(self) -> Bool { true }
+  fn switch_on(edit self) -> Bool {
+    if not @is_refusing { @is_on = true }
+    true
+  }
+
   fn play(self, _chord: List<Tone>, _chime: Chime?) -> Bool { true }
+}
+
+FakeLoudspeaker is Autoplay {
+  fn set_running(edit self, is_running: Bool) { @is_on = is_running }
+  fn set_refusing(edit self, is_refusing: Bool) { @is_refusing = is_refusing }
+  fn lets_sound_out(self) -> Bool { @is_on }
 }
 
 // The frequencies in the latest chord that are within 80 decibels of full volume.
 fn heard() -> List<Int> {
+  if not Autoplay.lets_sound_out() { return [] }
   latest = Loudspeaker.play.calls.last() else return []
   latest.args.chord
     .filter(tone => tone.gain > 0.0001)
@@ -386,4 +405,60 @@ test "a join takes a chime to the new note, without striking it again" {
   expect chiming() == 392
   wait(1s)
   expect tab.texts(css(".note.picked")) == ["A3"] and chiming() == 220 and struck() == [392]
+}
+
+// The browser suspends the sound, or brings it back by itself. A stray release had no press.
+type Step = suspend | come_back | stray_release | tap | button | key
+
+test "whatever the browser does, the button is true, and a tap or Listen brings unmuted sound" {
+  set_time_limit(20m)
+  (tab, _, _) = tune_two_caves()
+  var dice = random.new(1), is_asked = false, is_muted = false, is_running = false
+  first = each(Step.stray_release, :tap, :key)
+  for k in 0..80 {
+    step = if k == 0 { first } else { Step.all[dice.below(Step.all.size)] }
+    is_refused = if k == 0 { step != :stray_release } else { dice.below(4) == 0 }
+    Autoplay.set_refusing(is_refused)
+    match step {
+      :suspend => Autoplay.set_running(false)
+      :come_back => Autoplay.set_running(is_asked)
+      :stray_release => tab.fire_event(css("canvas"), "pointerup")
+      :tap => tap(tab, vec2(270, 10))
+      :button => tab.click(css(".sound"))
+      :key => tab.press("m")
+    }
+
+    if step is :suspend | :come_back { is_running = step == :come_back and is_asked }
+    if step is :button | :key { is_muted = is_running and not is_muted }
+    if step is :tap | :button | :key and not is_muted {
+      (is_asked, is_running) = (true, is_running or not is_refused)
+    }
+
+    wait(100ms)
+    expect (tab.texts(css(".sound")), heard().sorted())
+      == if is_running and not is_muted { (["Mute"], [246, 392]) } else { (["Listen"], []) }
+  }
+}
+
+test "while the sound is held back, a chime ends and L makes none, but the tap that brings it does" {
+  set_time_limit(10m)
+  (tab, small, large) = tune_two_caves()
+  click(tab, "Listen")
+  pick(tab, small)
+  for is_keyed in [false, true] {
+    Autoplay.set_running(false)
+    wait(200ms)
+    if is_keyed { press(tab, "l") }
+    click(tab, "Listen")
+    expect heard().size == 2 and chiming() is none and struck() == [392]
+  }
+
+  // A browser takes a moment to bring it back.
+  Autoplay.set_running(false)
+  Autoplay.set_refusing(true)
+  wait(200ms)
+  pick(tab, large)
+  Autoplay.set_running(true)
+  wait(200ms)
+  expect tab.is_visible("Mute") and chiming() == 246 and struck() == [392, 246]
 }
