@@ -9,7 +9,7 @@ A striped mountain, sliced open and drawn by WebGPU. Acid creeps down its cracks
 - **Picking an open cave makes it chime,** so that you can find its note in the chord. Tap it again to hear it again. That needs no wind.
 - **The sliders** set the acid's strength, the drip rate and the wind. With no wind there's no hum, once it has had a few seconds to die away.
 - **A reload** gives the mountain back as you left it. New mountain asks first, and then replaces it.
-- Sound starts at your first tap on the picture, or with Listen. It stops while the tab is hidden or has lost its GPU. `?` lists the keys.
+- Sound starts at your first tap on the picture, or with Listen. It stops while the tab is hidden or has lost its GPU. While the browser holds it back, the button says Listen, and that, M or a tap on the picture brings it. A tap never undoes your own Mute, and a release whose press was somewhere else isn't a tap. `?` lists the keys.
 
 To run it:
 
@@ -45,8 +45,8 @@ The mountain is a grid of cells. A cave is made of cells that have no rock left,
 - **A sealed cave doesn't chime,** since SPEC.md says that it stays silent. Nor does it chime later, if it opens while it's picked. An open cave that's waiting for a voice does chime, though its name says silent, since it lacks only a place in the chord.
 - A chime is at the pitch that its cave has now, even between two notes, and whatever its target. It moves with the cave as that grows or joins another, without being struck again.
 - One cave chimes at a time. Picking another, even a sealed one, ends the chime. So do a tap that misses, leaving tuning and leaving the mountain.
-- There's no chime before the sound has started, while it's muted, or while the tab is hidden or has lost its GPU. Each of those also ends one for good, and one that's missed isn't played later.
-- A tap chimes as the finger comes down. The tap that starts the sound chimes as it lifts, since a browser may allow no sound till then. If the sound then takes over two seconds to load, that chime is missed.
+- There's no chime before the sound has started, while it's muted or held back by the browser, or while the tab is hidden or has lost its GPU. Each of those also ends one for good, and one that's missed isn't played later.
+- A tap chimes as the finger comes down. The tap that starts the sound, or brings it back, chimes as it lifts, since a browser may allow no sound till then. If the sound then takes over two seconds to load, that chime is missed.
 - Picking a cave changes nothing in the mountain, its holds, its targets or its save.
 
 ### Saving
@@ -92,8 +92,8 @@ The mountain moves on in steps, 60 to a second, and nothing else changes its roc
 - Drops do creep, fizz, pool and carve, and are gone within 25 seconds.
 - The synthesizer plays a voice's frequency, with breath, and follows it as its cave grows or joins another. It gives exact silence for a sealed cave, and for an open one that no wind has blown and nobody has knocked on.
 - A chime starts at once, comes from its cave's side, follows its pitch and is over in two seconds, with no click. In a gale it more than doubles its note over chords of 1, 3 and 16 voices, though not if many of them share that note. It never clips, and leaves the chord as it was (synth.tests).
-- The page plays the note that it shows after Listen. It plays no chord with no wind, and nothing at all after Mute, while hidden or without a GPU. These tests hear each chord and chime at the Loudspeaker port (speaker.tests).
-- Chromium's own audio output is silent while the caves are sealed, sounds the first cave's note, obeys Mute and Listen, and sounds a held note again after a real reload. With no wind, it chimes for that cave and not for a sealed one (test/listen.py). No test judges whether it sounds good.
+- The page plays the note that it shows after Listen. It plays no chord with no wind, and nothing at all after Mute, while hidden or without a GPU. Whenever a browser suspends the sound or refuses to start it, the button says Listen, and a tap, Listen or M asks again. These tests hear each chord and chime at the Loudspeaker port (speaker.tests).
+- Chromium's own audio output is silent while the caves are sealed, sounds the first cave's note, obeys Mute and Listen, and sounds a held note again after a real reload. It comes with a tap after a double-click on a link, and comes back after being suspended. With no wind, it chimes for that cave and not for a sealed one (test/listen.py). No test judges whether it sounds good.
 - A drop is drawn dimmer and smaller as it's spent, which is tested on its shader's functions. A pool's fading is tested in the picture.
 - The rock is drawn open wherever the wind can pass, and whole wherever it can't. That's tested on its shader's function too.
 - A tap takes down only the nearest drip under the finger, and keys can take any drip into any cave that's four cells wide.

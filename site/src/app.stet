@@ -128,14 +128,14 @@ view Tool(id: Action, icon: icons.Drawing) {
 view SoundButton() {
   <button
     class="sound"
-    class.primary={speaker.status == :unasked}
+    class.primary={speaker.is_waiting}
     disabled={speaker.status == :unavailable}
     on.click={speaker.toggle()}
   >
-    <Icon name={if speaker.status == :playing { icons.volume_2 } else { icons.volume_x }}/>
+    <Icon name={if speaker.is_playing { icons.volume_2 } else { icons.volume_x }}/>
     match speaker.status {
-      :unasked | :muted => "Listen"
-      :playing => "Mute"
+      :wanted if speaker.is_playing => "Mute"
+      :unasked | :wanted | :muted => "Listen"
       :unavailable => "No sound"
     }
   </button>

@@ -356,7 +356,7 @@ test "the first touch turns the sound on, but a later one doesn't undo Mute" {
   tab = open_mountain()
   expect tab.is_visible("Listen")
   tap(tab, vec2(270, 30))
-  wait(500ms)
+  expect test_tabs.becomes_true(5s, () => tab.is_visible("Mute"))
   tab.click("Mute")
   tap(tab, vec2(300, 30))
   expect tab.is_visible("Listen") and tab.browser_messages().is_empty()

@@ -5,11 +5,16 @@ import sound
 import ./picking { Chime }
 import ./synth { Synth, Tone, sample_rate }
 
-// Each of these returns false if the browser can't make sound.
 pub port Loudspeaker {
+  // Asks the browser to start the sound or bring it back, which it may do later or not at all.
+  // Returns false if it can't make sound.
   switch_on() -> Bool
 
+  // Whether the browser is letting the sound out. It may stop at any time, as for a phone call.
+  is_running() -> Bool
+
   // The chord goes on sounding until the next one. A chime rings only while each call gives it.
+  // Returns false if the browser can't make sound.
   play(chord: List<Tone>, chime: Chime?) -> Bool
 }
 
@@ -20,17 +25,27 @@ pub data WebAudio {}
 
 pub WebAudio is Loudspeaker {
   fn switch_on(self) -> Bool {
-    if window.supports("AudioContext") {
+    if loudspeaker.audio is none and window.supports("AudioContext") {
       loudspeaker.audio = AudioContext(sample_rate: sample_rate)
     }
 
-    loudspeaker.audio is not none
+    resume(loudspeaker.audio else return false)
+    true
   }
+
+  fn is_running(self) -> Bool { loudspeaker.audio?.state == :running }
 
   fn play(self, chord: List<Tone>, chime: Chime?) -> Bool {
     loudspeaker.unsent = (chord, chime)
     loudspeaker.audio is not none
   }
+}
+
+// A browser that refuses may never answer, so no try waits for an earlier one.
+action resume(context: AudioContext) {
+  restart if running
+
+  await context.resume() catch _ {}  // It's then still not running, which the button shows.
 }
 
 task send_chords {

@@ -246,8 +246,7 @@ test "a save can hold 16 caves, but not 17 or a dent" {
   expect snapshot.read(tunnelled([23], held: 1)) is none
 }
 
-const not_saving =
-  "This tab isn't saving. A change here will replace another tab's mountain."
+const not_saving = "This tab isn't saving. A change here will replace another tab's mountain."
 
 // A tab that was left after two seconds, and a later one that has a held note and no drips.
 fn open_old_and_tuned() -> (BrowserTab, BrowserTab) {

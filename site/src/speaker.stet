@@ -5,44 +5,60 @@ import ./session
 import ./synth { chord_of }
 
 // A browser allows sound only after a click or a key press, so until then it's `unasked`.
-pub type Status = unasked | playing | muted | unavailable
+pub type Status = unasked | wanted | muted | unavailable
 
 pub var status = Status.unasked
 
-// Turns the sound on, unless the person has already chosen.
-pub fn wake() {
-  if @status != :unasked { return }
-  @status = if Loudspeaker.switch_on() { :playing } else { :unavailable }
+// The browser may hold back sound that's wanted, from the start or at any later time.
+var is_running = false
+pub live is_playing = @status == :wanted and @is_running
+
+// It's silent, though the person hasn't chosen that, and a tap would bring it.
+pub live is_waiting = @status is :unasked | :wanted and not @is_playing
+
+// Brings the sound, unless the person has muted it. With `knocks`, the picked cave then chimes.
+pub fn wake(knocks: Bool) {
+  if @status is :muted | :unavailable { return }
+  listen()
+  if knocks and is_due() { session.ask(:knock) }
 }
 
 pub fn toggle() {
-  match @status {
-    :unasked => wake()
-    :playing => {
-      @status = :muted
-      session.ask(:hush)
-    }
-    :muted => @status = :playing
-    :unavailable => {}
+  if @is_playing {
+    @status = :muted
+    session.ask(:hush)
+  } else if @status != :unavailable {
+    listen()
   }
 }
 
+fn listen() {
+  @status = if Loudspeaker.is_running() or Loudspeaker.switch_on() { :wanted } else { :unavailable }
+  follow_browser()
+}
+
+fn follow_browser() {
+  was_running = replace(edit @is_running, Loudspeaker.is_running())
+  if was_running and not @is_running { session.ask(:hush) }
+}
+
 // The world stands still in a hidden tab or without a GPU, and its last chord shouldn't drone on.
-fn is_heard() -> Bool {
-  @status == :playing and not document.hidden and session.has_gpu == true
+fn is_due() -> Bool {
+  @status == :wanted and not document.hidden and session.has_gpu == true
 }
 
 // Makes the picked cave chime. If that couldn't be heard now, it never is.
 pub fn knock() {
-  if is_heard() { session.ask(:knock) }
+  if @is_running and is_due() { session.ask(:knock) }
 }
 
 task perform {
-  run while @status is :playing | :muted
+  run while @status is :wanted | :muted
   restart on session.knocks  // A chime doesn't wait for the next round.
 
   loop {
-    (chord, chime) = if is_heard() { (chord_of(session.voices), session.chime) } else { ([], none) }
+    follow_browser()
+    (chord, chime) = if is_due() { (chord_of(session.voices), session.chime) } else { ([], none) }
     if not Loudspeaker.play(chord, chime) { break }
     await sleep(40ms)
   }

@@ -12,9 +12,8 @@ with test_tabs, Loudspeaker, Autoplay = FakeLoudspeaker {}
 
 // What a browser does to the sound by itself.
 port Autoplay {
-  set_running(is_running: Bool)
+  set_running(is_on: Bool)
   set_refusing(is_refusing: Bool)
-  lets_sound_out() -> Bool
 }
 
 shared type FakeLoudspeaker { is_on: Bool = false, is_refusing: Bool = false }
@@ -25,18 +24,18 @@ FakeLoudspeaker is Loudspeaker {
     true
   }
 
+  fn is_running(self) -> Bool { @is_on }
   fn play(self, _chord: List<Tone>, _chime: Chime?) -> Bool { true }
 }
 
 FakeLoudspeaker is Autoplay {
-  fn set_running(edit self, is_running: Bool) { @is_on = is_running }
+  fn set_running(edit self, is_on: Bool) { @is_on = is_on }
   fn set_refusing(edit self, is_refusing: Bool) { @is_refusing = is_refusing }
-  fn lets_sound_out(self) -> Bool { @is_on }
 }
 
 // The frequencies in the latest chord that are within 80 decibels of full volume.
 fn heard() -> List<Int> {
-  if not Autoplay.lets_sound_out() { return [] }
+  if not Loudspeaker.is_running() { return [] }
   latest = Loudspeaker.play.calls.last() else return []
   latest.args.chord
     .filter(tone => tone.gain > 0.0001)
@@ -413,7 +412,7 @@ type Step = suspend | come_back | stray_release | tap | button | key
 test "whatever the browser does, the button is true, and a tap or Listen brings unmuted sound" {
   set_time_limit(20m)
   (tab, _, _) = tune_two_caves()
-  var dice = random.new(1), is_asked = false, is_muted = false, is_running = false
+  var dice = random.new(1), is_asked = false, is_muted = false, is_let_out = false
   first = each(Step.stray_release, :tap, :key)
   for k in 0..80 {
     step = if k == 0 { first } else { Step.all[dice.below(Step.all.size)] }
@@ -428,15 +427,15 @@ test "whatever the browser does, the button is true, and a tap or Listen brings 
       :key => tab.press("m")
     }
 
-    if step is :suspend | :come_back { is_running = step == :come_back and is_asked }
-    if step is :button | :key { is_muted = is_running and not is_muted }
+    if step is :suspend | :come_back { is_let_out = step == :come_back and is_asked }
+    if step is :button | :key { is_muted = is_let_out and not is_muted }
     if step is :tap | :button | :key and not is_muted {
-      (is_asked, is_running) = (true, is_running or not is_refused)
+      (is_asked, is_let_out) = (true, is_let_out or not is_refused)
     }
 
     wait(100ms)
     expect (tab.texts(css(".sound")), heard().sorted())
-      == if is_running and not is_muted { (["Mute"], [246, 392]) } else { (["Listen"], []) }
+      == if is_let_out and not is_muted { (["Mute"], [246, 392]) } else { (["Listen"], []) }
   }
 }
 

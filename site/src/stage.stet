@@ -26,6 +26,9 @@ pub view Stage() {
   // A press that began in tuning leaves the drips alone, even if tuning ends before it does.
   var is_picking = false
 
+  // A browser may allow no sound until a finger lifts, so the tap that brings it knocks only then.
+  var owes_knock = false
+
   fn press(event: PointerEvent) {
     if event.button != main_button { return }
     @pointers.press(event)
@@ -34,6 +37,7 @@ pub view Stage() {
     @is_picking = tuner.is_tuning
     session.ask(if @is_picking { :pick(at, reach) } else { :drips(:press(at, reach)) })
     if @is_picking { speaker.knock() }
+    @owes_knock = @is_picking and speaker.is_waiting
   }
 
   fn drag(event: PointerEvent) {
@@ -43,10 +47,9 @@ pub view Stage() {
   }
 
   fn lift(event: PointerEvent) {
-    // A browser may allow no sound until a finger lifts, so the tap that starts it knocks only now.
-    owes_knock = speaker.status == :unasked and @is_picking and @pointers.count() > 0
-    speaker.wake()
-    if owes_knock { speaker.knock() }
+    // Its press was somewhere else, such as on the link that led here, so it's no tap.
+    if @pointers.count() == 0 { return }
+    speaker.wake(replace(edit @owes_knock, false))
     if @pointers.lift(event) and not @is_picking { session.ask(:drips(:tap)) }
   }
 
