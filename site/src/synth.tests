@@ -1,7 +1,9 @@
 import ./caves { Caves }
 import ./choir { Choir }
 import ./helpers { cliff, dig_room, note }
+import ./looking { carve, save_of, untouched }
 import ./picking { Pick }
+import ./snapshot
 import ./world { Settings, World }
 
 // One second of the left channel.
@@ -329,4 +331,30 @@ test "when the summit's G4 joins the D4, what's left of its chime goes to the ne
   expect strength_at(apart, 392.0) > 0.04 and strength_at(apart, 220.0) < 0.002
   expect strength_at(joined, 220.0) > 0.008 and strength_at(joined, 392.0) < 0.001
   expect peak(apart) > peak(joining) > peak(joined)
+}
+
+// A note's strength in both channels together, averaged over each quarter of a second.
+fn level_at(channels: (List<F64>, List<F64>), hertz: F64) -> F64 {
+  (left, right) = channels
+  both = List.filled_by(left.size, k => left[k] + right[k])
+  quarters = both.size / 11_025
+  List.filled_by(quarters, k => strength_at(both[k * 11_025..(k + 1) * 11_025], hertz)).sum()
+    / F64(quarters)
+}
+
+test "a second cave that's tuned to a held G4 makes it stronger, whenever its drip is hung" {
+  set_time_limit(10m)
+  var land = untouched()
+  (first, second) = (carve(edit land, 110, 250, true), carve(edit land, 146, 210, true))
+  land.toggle_hold(first)
+  land.set_target(second, note("G4"))
+  var concert = Concert { world: (snapshot.read(save_of(land)) else panic("it's real")).0 }
+  _ = concert.listen(2000)
+  alone = level_at(concert.listen(8000), 392.0)
+
+  _ = concert.listen(each(0..8) * 50)
+  concert.world.handle_drips(:press(grid.center(grid.shifted(second, 14, 5)), 4))
+  while not concert.world.erosion.land.held.has(second) { _ = concert.listen(50) }
+  _ = concert.listen(5000)
+  expect level_at(concert.listen(8000), 392.0) > alone
 }
