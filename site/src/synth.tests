@@ -1,9 +1,11 @@
+import shading { Vec2 }
 import ./caves { Caves }
 import ./choir { Choir }
 import ./helpers { cliff, dig_room, note }
 import ./looking { carve, save_of, untouched }
 import ./picking { Pick }
 import ./snapshot
+import ./survey
 import ./world { Settings, World }
 
 // One second of the left channel.
@@ -357,4 +359,89 @@ test "a second cave that's tuned to a held G4 makes it stronger, whenever its dr
   while not concert.world.erosion.land.held.has(second) { _ = concert.listen(50) }
   _ = concert.listen(5000)
   expect level_at(concert.listen(8000), 392.0) > alone
+}
+
+// Caves of these sizes, spread across the mountain, in a steady gale.
+fn chord_for(sizes: [Size]) -> List<Tone> {
+  chord_of(List.filled_by(sizes.size, id => {
+    shape = survey.Shape {
+      route: [shading.vec2(F32(60 + id * 130 % 300), 100); 6],
+      reach: Vec2.zero(),
+    }
+
+    Voice {
+      id,
+      pitch: scale.pitch(sizes[id]),
+      mouth: 0,
+      shape,
+      surveyed: shape,
+      loudness: 0.75,
+      accent: 0,
+    }
+  }))
+}
+
+type Percent = Int where 0 <= it <= 100
+type Crowd = List<Percent> where 1 <= it.size <= 3
+type Ms = Int where 0 <= it <= 400
+
+// No mountain has room for two caves on a lower note than F1.
+type SharedNote = scale.Note where it >= 29
+
+test "a cave that comes to rest on a sounding note adds to it, with no click" (
+  shared: SharedNote,
+  crowd: Crowd,
+  own: Percent,
+  delay: Ms,
+  is_oldest: Bool,
+  slides_in: Bool,
+) {
+  set_time_limit(10m)
+  (rest, hertz) = (scale.rest_of(shared), scale.hertz(shared * scale.semitone))
+  sizes =
+    (crowd + [own]).map(part => Size(rest.smallest + (rest.largest - rest.smallest) * part / 100))
+  all = chord_for(sizes)
+  others = chord_for(sizes[..crowd.size])
+  sharp = Tone { ..all[crowd.size], hertz: hertz * 1.12 }
+  var without = Synth(), joined = Synth()
+  without.play(others)
+  if slides_in and is_oldest { joined.play([sharp]) }
+  joined.play(if slides_in { others + [sharp] } else { others })
+  _ = record_both(edit joined, 300 + delay)
+  joined.play(all)
+  settling = record_left(edit joined, 5000)
+  _ = record_both(edit without, 500)
+  after = record_both(edit joined, 8000)
+  expect level_at(after, hertz) > level_at(record_both(edit without, 8000), hertz)
+  expect steepest(settling) < steepest(after.0) * 1.5
+}
+
+test "caves in unison stay within a few cents of their pitch, even as they fall into step" {
+  (size, delay) = (each(24, 250, 2400, 23_500), each(0..8) * 37)
+  tones = chord_for([size, size + 1])
+  var synth = Synth()
+  synth.play([tones[0], Tone { ..tones[1], hertz: tones[1].hertz * 1.12 }])
+  _ = record_both(edit synth, 100 + delay)
+  synth.play(tones)
+  _ = record_both(edit synth, 1000)
+  for _ in 0..400 {
+    phases = synth.bottles.map(bottle => bottle.phase)
+    _ = record_both(edit synth, 10)
+    for k, bottle in synth.bottles {
+      turns = tones[k].hertz / 100.0
+      slip = (bottle.phase - phases[k]) / tau - turns
+      expect (slip - slip.round()).abs() < turns * 0.0035
+    }
+  }
+}
+
+// A synthesizer that plays the same chord far too softly to distort it says what's right.
+test "a unison isn't distorted, however many caves share it or however deep it is" {
+  (count, size) = each((2, 250), (16, 40), (16, 250), (4, 2400), (2, 18_000))
+  chord = chord_for(List.filled(count, size))
+  var loud = Synth(), soft = Synth()
+  loud.play(chord)
+  soft.play(chord.map(tone => Tone { ..tone, gain: tone.gain / 100.0 }))
+  (heard, wanted) = (record_left(edit loud, 2000), record_left(edit soft, 2000))
+  expect peak(List.filled_by(heard.size, k => heard[k] - wanted[k] * 100.0)) < peak(heard) * 0.01
 }
