@@ -24,6 +24,7 @@ The mountain is a grid of cells. A cave is made of cells that have no rock left,
 
 - The scale runs from D6 to C1, and a cave that grows by a third is heard to fall. Between slides a note rests in tune, so a large cave can swallow a small one and keep its note.
 - An open dent of under 24 cells is silent. A flooded cave hums as if it were dry, since otherwise its note would rise as it filled.
+- A cave that comes to rest on a note that's already sounding adds to it within five seconds. To fall into step, one of them strays for a moment by up to a twentieth of a semitone. A unison may still hide a chime.
 - There are at most 16 voices. A held cave always keeps its voice and its name, and the other places go to the largest caves that aren't held. With 16 held, a newly opened cave waits.
 - There are at most 7,000 drops, and the drips wait while there are that many. At the highest rate, the first three drips give about nine tenths of what the slider asks for, and six give about half.
 - In any window from 320 by 568 or 568 by 320 upward, the controls are below all the rock that can dissolve. The mountain shrinks as far as it has to for the heading and instructions to be clear of it and its starting drips. A message may lie over it.
@@ -72,7 +73,7 @@ The mountain moves on in steps, 60 to a second, and nothing else changes its roc
 - **No note is too low to hear.** No cave of up to 50,000 cells is more than a tenth of a semitone below C1, which is 33 Hz. No cave that fits in the grid is below the pitch of 20 Hz (scale.stet).
   - That no mountain has 50,000 cells to lose is only tested.
 - **A sealed cave stays silent.** A pocket with rock all around it has no voice, and can't chime. Each voice belongs to an open cave of its own, of 24 cells or more, and has that cave's pitch. Every such cave has a voice, unless 16 others do, each of which is held or at least as large. A chord has one tone for each voice, and no others (synth.stet).
-  - No proof says that a voice is loud enough to hear. Two on the same note can nearly cancel each other (REVIEWS.md).
+  - No proof says that a voice is loud enough to hear. That two on the same note add up is only tested.
 - **A held cave keeps its size, its note and its voice** until you let it go. Only a cave that has a voice can be held. Holding one, or letting it go, leaves the other holds and targets as they were, except that a cave which is resting on its target may then be held there.
 - **A cave never passes its target.** A cave that has a target has 24 cells or more, isn't held, and is no larger than the largest size that rests on that note (mountain.stet). So it's never as much as 0.06 of a semitone flat of it.
   - No proof says that a cave can get to its target. That only the rock that has to stand is kept, and that a note's sizes run all the way from one slide to the next, are only tested.
@@ -91,6 +92,7 @@ The mountain moves on in steps, 60 to a second, and nothing else changes its roc
 
 - Drops do creep, fizz, pool and carve, and are gone within 25 seconds.
 - The synthesizer plays a voice's frequency, with breath, and follows it as its cave grows or joins another. It gives exact silence for a sealed cave, and for an open one that no wind has blown and nobody has knocked on.
+- A cave makes a sounding note stronger in the two channels together, with no click, on any note that two caves have room for. A unison's distortion is under 0.5% for two G4s, and under 2.5% for the largest and deepest that were tried.
 - A chime starts at once, comes from its cave's side, follows its pitch and is over in two seconds, with no click. In a gale it more than doubles its note over chords of 1, 3 and 16 voices, though not if many of them share that note. It never clips, and leaves the chord as it was (synth.tests).
 - The page plays the note that it shows after Listen. It plays no chord with no wind, and nothing at all after Mute, while hidden or without a GPU. Whenever a browser suspends the sound or refuses to start it, the button says Listen, and a tap, Listen or M asks again. These tests hear each chord and chime at the Loudspeaker port (speaker.tests).
 - Chromium's own audio output is silent while the caves are sealed, sounds the first cave's note, obeys Mute and Listen, and sounds a held note again after a real reload. It comes with a tap after a double-click on a link, and comes back after being suspended. With no wind, it chimes for that cave and not for a sealed one (test/listen.py). No test judges whether it sounds good.

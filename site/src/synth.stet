@@ -14,6 +14,13 @@ pub const sample_rate = 44_100.0
 // tenth of a second, which keeps changes from clicking.
 const easing = 0.00025
 
+// Caves that rest on one note are nearer than this in pitch, as a ratio. It's two cents.
+const unison = 0.0012
+
+// A bottle strays this far from its pitch to fall into step with another. That's five cents, which
+// is too little to hear, and enough for the deepest unison to add up within five seconds.
+const leeway = 0.003
+
 // A bell starts and stops in about a hundredth of a second, which is sudden but isn't a click. It
 // also glides sooner than a bottle, or it would have died away before it got there.
 const bell_attack = 0.005
@@ -78,8 +85,10 @@ fn Resonator.ring(edit self, input: F64, turn: F64, damping: F64) -> F64 {
   @band * (damping / turn).sqrt()
 }
 
+// `leader` is the place of an earlier bottle that's on the same note.
 data Bottle {
   tone: Tone,
+  leader: Size? = none,
   hertz: F64,
   gain: F64 = 0.0,
   phase: F64 = 0.0,
@@ -95,6 +104,20 @@ fn Bottle.blow(edit self, breath: F64) -> F64 {
   if @phase > tau { @phase -= tau }
   air = @body.ring(breath, turn, 0.02) * 0.6 + @neck.ring(breath, turn * 3.0, 0.2) * 0.22
   (wave(@phase, @hertz) + air) * @gain
+}
+
+fn leader_of(bottles: [Bottle], k: Size) -> Size? {
+  gaps = bottles[..k].map(other => (other.tone.hertz / bottles[k].tone.hertz - 1.0).abs())
+  gaps.find_where(gap => gap < unison and gap == gaps.min())
+}
+
+// Two waves on one note add up only if they're in step, and could otherwise cancel for good.
+fn keep_in_step(edit bottles: [Bottle]) {
+  for k in 0..bottles.size {
+    gap = bottles[bottles[k].leader else continue].phase - bottles[k].phase
+    most = tau * bottles[k].hertz / sample_rate * leeway
+    bottles[k].phase += (gap - tau * (gap / tau).round()).clamp(-most, most)
+  }
 }
 
 // `life` runs down from 1.0 to 0.0.
@@ -142,6 +165,8 @@ pub fn Synth.play(edit self, chord: [Tone]) {
       none => @bottles.push(Bottle { tone, hertz: tone.hertz })
     }
   }
+
+  for k in 0..@bottles.size { @bottles[k].leader = leader_of(@bottles, k) }
 }
 
 // A knock is struck only the first time that it's given. Any other bell is stopped for good.
@@ -168,6 +193,7 @@ pub fn Synth.ring(edit self, latest: Chime?) {
 // The samples are for the left and the right in turn.
 pub fn Synth.fill(edit self, edit samples: [F32]) {
   for k in 0..samples.size / 2 {
+    keep_in_step(edit @bottles)
     var left = 0.0, right = 0.0
     for edit bottle in @bottles {
       sample = bottle.blow(F64(@dice.between(-1, 1)))

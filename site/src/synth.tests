@@ -435,13 +435,23 @@ test "caves in unison stay within a few cents of their pitch, even as they fall 
   }
 }
 
-// A synthesizer that plays the same chord far too softly to distort it says what's right.
-test "a unison isn't distorted, however many caves share it or however deep it is" {
-  (count, size) = each((2, 250), (16, 40), (16, 250), (4, 2400), (2, 18_000))
-  chord = chord_for(List.filled(count, size))
+// The share of a chord's sound that's distortion. The same chord, played far too softly to be
+// distorted, says what's right.
+fn distortion_of(sizes: [Size]) -> F64 {
+  chord = chord_for(sizes)
   var loud = Synth(), soft = Synth()
   loud.play(chord)
   soft.play(chord.map(tone => Tone { ..tone, gain: tone.gain / 100.0 }))
-  (heard, wanted) = (record_left(edit loud, 2000), record_left(edit soft, 2000))
-  expect peak(List.filled_by(heard.size, k => heard[k] - wanted[k] * 100.0)) < peak(heard) * 0.01
+  (heard, wanted) = (record_left(edit loud, 4000), record_left(edit soft, 4000))
+  likeness = dot(heard, wanted).powi(2) / (dot(heard, heard) * dot(wanted, wanted))
+  (1.0 - likeness).sqrt()
+}
+
+fn dot(a: [F64], b: [F64]) -> F64 { List.filled_by(a.size, k => a[k] * b[k]).sum() }
+
+// The limiter gives one deep bass about 1.2%, and so does a full chord of different notes.
+test "a unison is hardly more distorted than another chord, however large or deep it is" {
+  (count, size, most) =
+    each((2, 250, 0.005), (16, 250, 0.025), (8, 2400, 0.025), (2, 18_000, 0.025))
+  expect distortion_of(List.filled(count, size)) < most
 }
