@@ -1,9 +1,11 @@
 // These use the names and the picture as a finger would.
-import test_tabs { BoundingBox, css, wait }
-import ./grid
+import shading { Vec2, vec2 }
+import test_tabs { BoundingBox, BrowserTab, css, wait }
+import ./grid { Cell }
 import ./helpers { note }
 import ./looking {
-  carve, finger_tap, names, open_phone, open_saved, playing, reload, save_of, twin, untouched,
+  carve, finger_tap, names, on_screen, open_phone, open_saved, playing, reload, save_of, twin,
+  untouched,
 }
 
 with test_tabs
@@ -87,4 +89,42 @@ test "the longest names, as they're really drawn, keep clear of each other on a 
       expect not boxes[..k].any(other => other.overlaps(box))
     }
   }
+}
+
+// The drip that has been left alone the longest comes first.
+fn hung(tab: BrowserTab) -> List<Cell> { playing(tab).erosion.drips.all.map(drip => drip.cell) }
+
+fn finger_down(tab: BrowserTab, finger: Int, place: Vec2) {
+  (x, y) = on_screen(tab, [place])[0]
+  tab.finger_down(css("canvas"), x, y, finger: finger)
+  wait(100ms)
+}
+
+fn finger_move(tab: BrowserTab, finger: Int, place: Vec2) {
+  (x, y) = on_screen(tab, [place])[0]
+  tab.finger_move(css("canvas"), x, y, finger: finger)
+  wait(100ms)
+}
+
+test "a pinch leaves six drips as they were, and no drip jumps to a second finger" {
+  set_time_limit(10m)
+  tab = open_phone(390, 800)
+  for x in [F32(80), 160, 340] { finger_tap(tab, vec2(x, 20)) }
+  six = hung(tab)
+  finger_down(tab, 1, vec2(200, 140))
+  finger_down(tab, 2, vec2(230, 150))
+  finger_move(tab, 1, vec2(170, 120))
+  finger_move(tab, 2, vec2(260, 170))
+  for finger in [1, 2] { tab.finger_up(finger: finger) }
+  expect six.size == 6 and hung(tab) == six
+
+  finger_down(tab, 1, grid.center(six[1]))
+  finger_down(tab, 2, vec2(340, -40))
+  tab.finger_up(finger: 1)
+  finger_move(tab, 2, vec2(320, -20))
+  tab.finger_up(finger: 2)
+  expect hung(tab) == six
+
+  finger_tap(tab, vec2(270.5, 30.5))
+  expect hung(tab) == six[1..] + [grid.cell_at(270, 30)]
 }
