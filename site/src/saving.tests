@@ -12,6 +12,7 @@ type Deed =
   | slide(Text, Text)
   | tap(x: F32)
   | drag(from: F32, to: F32)
+  | slow_pinch
 
 fn perform(tab: BrowserTab, deed: Deed) {
   match deed {
@@ -28,6 +29,13 @@ fn perform(tab: BrowserTab, deed: Deed) {
       tab.pointer_down()
       point_at(tab, vec2(to, 10))
       tab.pointer_up()
+    }
+    :slow_pinch => {
+      // A save falls due while the first finger has a new drip.
+      tab.finger_down(css("canvas"), 400.0, 400.0, finger: 1)
+      wait(4.5s)
+      tab.finger_down(css("canvas"), 500.0, 400.0, finger: 2)
+      for finger in [1, 2] { tab.finger_up(finger: finger) }
     }
   }
 }
@@ -70,6 +78,7 @@ const deeds: List<(Deed, Bool)> = [
   (:tap(140), true),
   (:drag(140, 170), true),
   (:tap(170), true),
+  (:slow_pinch, false),
   (:keys("e"), false),
   (:keys("w"), true),
   (:keys("a"), true),

@@ -1,4 +1,5 @@
 // These use the names and the picture as a finger would.
+import random
 import shading { Vec2, vec2 }
 import test_tabs { BoundingBox, BrowserTab, css, wait }
 import ./grid { Cell }
@@ -127,4 +128,52 @@ test "a pinch leaves six drips as they were, and no drip jumps to a second finge
 
   finger_tap(tab, vec2(270.5, 30.5))
   expect hung(tab) == six[1..] + [grid.cell_at(270, 30)]
+}
+
+test "any touch with several fingers leaves the drips as they were, and a tap then works" {
+  set_time_limit(20m)
+  var land = untouched(), dice = random.new(1)
+  _ = carve(edit land, 120, 250, true)
+  tab = open_saved(save_of(land))
+  tab.resize(390, 800)
+  for _ in 0..5 { tab.press("w") }
+  wait(100ms)
+  for round in 0..24 {
+    before = hung(tab)
+
+    // A finger lands on a drip, the sky, the rock, a name or the edge of the controls.
+    (name, controls) = (tab.bounding_box(css(".note")), tab.bounding_box(css("footer")))
+    spots = on_screen(tab, [grid.center(before[0]), vec2(330, -30), vec2(200, 170)])
+      + [(name.x + 9.0, name.y + 9.0), (3.0, controls.y + 3.0)]
+    var down = List<Int>(), landings = 0
+    while landings < 2 or not down.is_empty() {
+      (x, y) = spots[dice.below(spots.size)]
+      finger = down.get(dice.below(max(down.size, 1))) else 0
+      match if down.is_empty() { 0 } else { dice.below(6) } {
+        0 | 1 if down.size < 3 => {
+          landings += 1
+          down.push([1, 2, 3].first_where(it => not down.has(it)) else panic("one is free"))
+          tab.finger_down(css("body"), x, y + F64(down.size), finger: down[down.size - 1])
+        }
+        2 => tab.finger_move(css("body"), x + 20.0, y - 20.0, finger: finger)
+        3 | 4 if landings >= 2 => {
+          tab.finger_up(finger: finger)
+          down.retain(it => it != finger)
+        }
+        5 if landings >= 2 and round % 4 == 0 => {
+          tab.cancel_touch()
+          down.clear()
+        }
+        else => wait(20ms)
+      }
+    }
+
+    expect hung(tab) == before
+    place = grid.cell_at(80 + round * 45 % 270, 5)
+    if round % 3 == 0
+        and before.all(cell => (grid.center(cell) - grid.center(place)).length() > 25) {
+      finger_tap(tab, grid.center(place))
+      expect hung(tab) == before[before.size - 5..] + [place]
+    }
+  }
 }
