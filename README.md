@@ -3,6 +3,7 @@
 A striped mountain, sliced open and drawn by WebGPU. Acid creeps down its cracks, fizzes through the cream chalk and pools on the violet stone. When a cave breaks through to the hillside, mist streams in and it hums like a blown bottle, in rings of its note's color. The notes settle on D minor pentatonic, from D6 down to C1, and when a wall goes, two become one.
 
 - **Tap** to hang a drip, in the sky or inside a cave. Drag one to move it, or tap it to take it down. There can be six, and a seventh takes the place of the one that has been left alone the longest.
+- **A second finger** puts the drips back as they were before the first, wherever on the page either lands. Touches then leave them alone until every finger has lifted. Drops that have fallen go on, and there's no zoom.
 - **Keys** do the same. W adds a drip, E chooses another, A and D move it across, R and F raise and lower it, and S takes it down. A drip that's against rock goes through to the next cave.
 - **Tap a note's name** to hold it. Crystal then keeps the acid off that cave's walls, until you tap it again.
 - **Tune,** or T, lets you choose a cave's note, which is its target. Tap a cave and then a note, and the acid stops there. J and L pick a cave, I and K move among the notes, Enter chooses one, and X drops the target.
@@ -55,7 +56,7 @@ The mountain is a grid of cells. A cave is made of cells that have no rock left,
 - This browser keeps which mountain it is, the rock in every cell, the held caves, the targets, the drips and the sliders. Drops that are under way are lost, and the evening starts again. Nothing is carved while you're away.
 - It's saved when the page is hidden or left, every four seconds while anything changes, and as soon as New mountain is accepted. A browser that's killed may not have written the last minute's saves to its disk.
 - **There's one saved mountain for all tabs.** Each tab plays its own, and saves it whole. A tab goes on from the save that it opened on, and saves nothing if nothing has changed since it opened or last saved.
-- **A tab replaces another tab's save only if you've changed something in it** since it opened or last saved: a drip, a hold, a target, a slider or the mountain. The acid's work doesn't count, even an arrival. Nor do picks, the sound button, choosing a drip with E, or a key that finds nothing to change.
+- **A tab replaces another tab's save only if you've changed something in it** since it opened or last saved: a drip, a hold, a target, a slider or the mountain. The acid's work doesn't count, even an arrival. Nor do picks, the sound button, a pinch, choosing a drip with E, or a key that finds nothing to change.
 - A tab that has stopped saving for that reason says so, as soon as it's shown or within four seconds. The message goes when it's dismissed, or when the tab saves again.
 - If the save can't be read, or couldn't be a real mountain, the first mountain starts with a message, and replaces the save once it changes. The unreadable save isn't kept aside. A save is judged by what a mountain can be like, and not by whether acid could have found its way to each cave.
 - A target makes a save unreadable if it's off the scale or has gone by, or if its cave is held, is under 24 cells or would have been held already. A save from before there were targets opens with none.
@@ -98,6 +99,7 @@ The mountain moves on in steps, 60 to a second, and nothing else changes its roc
 - Chromium's own audio output is silent while the caves are sealed, sounds the first cave's note, obeys Mute and Listen, and sounds a held note again after a real reload. It comes with a tap after a double-click on a link, and comes back after being suspended. With no wind, it chimes for that cave and not for a sealed one (test/listen.py). No test judges whether it sounds good.
 - A drop is drawn dimmer and smaller as it's spent, which is tested on its shader's functions. A pool's fading is tested in the picture.
 - The rock is drawn open wherever the wind can pass, and whole wherever it can't. That's tested on its shader's function too.
+- A touch with several fingers leaves the drips as they were (stage.tests). Only a part of that is proved: undoing a press gives back the same drips in the same order (drips.stet).
 - A tap takes down only the nearest drip under the finger, and keys can take any drip into any cave that's four cells wide.
 - The controls and the text are clear of the first mountain at 207 sizes of window, in tuning and out of it. The picture and a tap are tried at five.
 - When the page saves, what it does with two tabs, and what it says of a damaged save or full storage (session.tests, saving.tests). A mountain that the first version saved still opens, which a change to the geology could break (snapshot.tests).

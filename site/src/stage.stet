@@ -3,6 +3,7 @@ import browser
 import icons { Icon }
 import shading { Vec2, vec2 }
 import extra/gestures
+import ./drips { Gesture }
 import ./labels { Label, Tether }
 import ./scale
 import ./scene { finger_pixels }
@@ -23,8 +24,9 @@ fn locate(event: PointerEvent) -> (Vec2, F32) {
 pub view Stage() {
   var pointers = gestures.Pointers()
 
-  // A press that began in tuning leaves the drips alone, even if tuning ends before it does.
-  var is_picking = false
+  // A press that began in tuning has none, even if tuning ends before it does. Nor has a touch that
+  // has had a second finger.
+  var has_drip = false
 
   // A browser may allow no sound until a finger lifts, so the tap that brings it knocks only then.
   var owes_knock = false
@@ -33,15 +35,15 @@ pub view Stage() {
     if event.button != main_button { return }
     @pointers.press(event)
     (at, reach) = locate(event)
-    if @pointers.count() > 1 { return }
-    @is_picking = tuner.is_tuning
-    session.ask(if @is_picking { :pick(at, reach) } else { :drips(:press(at, reach)) })
-    if @is_picking { speaker.knock() }
-    @owes_knock = @is_picking and speaker.is_waiting
+    if @pointers.count() > 1 { return let_go(:undo) }
+    @has_drip = not tuner.is_tuning
+    session.ask(if @has_drip { :drips(:press(at, reach)) } else { :pick(at, reach) })
+    if tuner.is_tuning { speaker.knock() }
+    @owes_knock = tuner.is_tuning and speaker.is_waiting
   }
 
   fn drag(event: PointerEvent) {
-    if @pointers.move(event)?.pointer_count == 1 and not @is_picking {
+    if @pointers.move(event) is not none and @has_drip {
       session.ask(:drips(:drag(locate(event).0)))
     }
   }
@@ -50,17 +52,35 @@ pub view Stage() {
     // Its press was somewhere else, such as on the link that led here, so it's no tap.
     if @pointers.count() == 0 { return }
     speaker.wake(replace(edit @owes_knock, false))
-    if @pointers.lift(event) and not @is_picking { session.ask(:drips(:tap)) }
+    let_go(if @pointers.lift(event) { :tap } else { :release })
+  }
+
+  fn let_go(ending: Gesture) {
+    if replace(edit @has_drip, false) { session.ask(:drips(ending)) }
+  }
+
+  // One of a pinch's fingers may be on a name or a control, where the canvas doesn't hear of it.
+  // The window hears of each one last, and only the first of a touch is primary.
+  fn watch_fingers() {
+    window.on_pointerdown(event => if event.pointer_type == "touch" and not event.is_primary {
+      let_go(:undo)
+    })
   }
 
   <canvas
     role="img"
     aria-label="A striped mountain, sliced open, with acid eating caves in it"
-    on.mount={await session.play(element)}
+    on.mount={
+      watch_fingers()
+      await session.play(element)
+    }
     on.pointerdown={press(event)}
     on.pointermove={drag(event)}
     on.pointerup={lift(event)}
-    on.pointercancel={@pointers.cancel(event)}
+    on.pointercancel={
+      @pointers.cancel(event)
+      let_go(:release)
+    }
   ></canvas>
   <svg class="tethers" aria-hidden="true">
     for note in session.notes {

@@ -90,7 +90,7 @@ pub fn World.restore(saved: Snapshot) -> World? {
 // What a person decides about a mountain: where its drips hang, and its holds and targets.
 pub fn World.choices(self) -> (List<Cell>, List<CaveId>, Map<CaveId, Note>) {
   land = @erosion.land
-  (@erosion.drips.all.map(drip => drip.cell).sorted(), land.held.sorted(), land.targets)
+  (@erosion.drips.settled().map(drip => drip.cell).sorted(), land.held.sorted(), land.targets)
 }
 
 pub fn World.handle_drips(edit self, gesture: Gesture) {
