@@ -1,4 +1,4 @@
-// listen.py runs this in the tab before the page's own script, and then calls the steps below.
+// chromium.py runs this in the tab before the page's own script, and the scripts then call its steps.
 
 // Whatever the page connects to the speakers also goes to this analyser.
 let ear = null
