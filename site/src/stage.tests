@@ -177,3 +177,43 @@ test "any touch with several fingers leaves the drips as they were, and a tap th
     }
   }
 }
+
+fn middles_of_names(tab: BrowserTab) -> List<(F64, F64)> {
+  tab.bounding_boxes(css(".note"))
+    .map(box => ((box.x + box.width / 2.0).round(), (box.y + box.height / 2.0).round()))
+}
+
+test "on a small phone, silent names cover no cave, name, drip or text, and keep still" {
+  set_time_limit(20m)
+  tab = open_phone(320, 568)
+  wait(59.8s)
+  tab.type("Drip rate", "0")
+  tab.click("Tune")
+  for _ in 0..3 {
+    for key in ["l", "k", "k", "enter"] {
+      tab.press(key)
+      wait(100ms)
+    }
+  }
+
+  // The last of the acid is still at work, so a name's words and its width may change.
+  middles = middles_of_names(tab)
+  for _ in 0..25 {
+    wait(1s)
+    expect middles_of_names(tab) == middles
+  }
+
+  boxes = tab.bounding_boxes(css(".note"))
+  erosion = playing(tab).erosion
+  cells = List
+    .filled_by(grid.cell_count, cell => cell)
+    .filter(cell => erosion.land.caves.volume_at(cell) >= 24)
+  spots = on_screen(tab, (cells + erosion.drips.all.map(drip => drip.cell)).map(grid.center))
+  silent = tab.bounding_boxes(css(".note.silent"))
+  expect erosion.land.targets.size == 3 and silent.size >= 2
+  for box in silent {
+    expect spots.count(((x, y)) => box.overlaps(BoundingBox { x, y, width: 0.1, height: 0.1 })) == 0
+    expect boxes.count(other => other.overlaps(box)) == 1
+    expect not box.overlaps(tab.bounding_box(css("header")))
+  }
+}

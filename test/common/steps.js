@@ -168,3 +168,28 @@ async function expectMuted() {
   await until("silence after Mute and a tap", () => peak() < 0.0001)
   if (soundButton() != "Listen") throw new Error("A tap has undone Mute.")
 }
+
+async function aimEveryCave() {
+  await nextDraw()
+  await advance(60)
+  for (const key of "ct") press(key)
+  for (let k = 0; k < 18; k++) {
+    press("l")
+    await nextDraw()
+    await nextDraw()
+    click("C3")
+  }
+}
+
+async function expectNamesApart(fontSize) {
+  await until("the font size", () => getComputedStyle(document.documentElement).fontSize == `${fontSize}px`)
+  await nextDraw()
+  await nextDraw()
+  const names = [...document.querySelectorAll(".note")].filter(name => name.textContent.includes("→ C3"))
+  if (names.length != 18) throw new Error(`${names.length} names have the target.`)
+
+  const boxes = names.map(name => name.getBoundingClientRect())
+  const overlap = (a, b) => a.left < b.right && b.left < a.right && a.top < b.bottom && b.top < a.bottom
+  const pairs = boxes.flatMap((box, k) => boxes.slice(0, k).filter(other => overlap(box, other)))
+  if (pairs.length > 0) throw new Error(`${pairs.length} pairs of names overlap.`)
+}
