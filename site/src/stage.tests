@@ -2,12 +2,14 @@
 import random
 import shading { Vec2, vec2 }
 import test_tabs { BoundingBox, BrowserTab, css, wait }
+import ./erosion { Erosion }
 import ./grid { Cell }
 import ./helpers { note }
 import ./looking {
   carve, finger_tap, names, on_screen, open_phone, open_saved, playing, reload, save_of, twin,
   untouched,
 }
+import ./mountain
 
 with test_tabs
 
@@ -178,6 +180,15 @@ test "any touch with several fingers leaves the drips as they were, and a tap th
   }
 }
 
+// Where the drips are, and the cells of the caves that can be picked.
+fn spots_to_see(tab: BrowserTab, erosion: Erosion) -> List<BoundingBox> {
+  cells = List
+    .filled_by(grid.cell_count, cell => cell)
+    .filter(cell => erosion.land.caves.volume_at(cell) >= 24)
+  on_screen(tab, (cells + erosion.drips.all.map(drip => drip.cell)).map(grid.center))
+    .map(((x, y)) => BoundingBox { x, y, width: 0.1, height: 0.1 })
+}
+
 fn middles_of_names(tab: BrowserTab) -> List<(F64, F64)> {
   tab.bounding_boxes(css(".note"))
     .map(box => ((box.x + box.width / 2.0).round(), (box.y + box.height / 2.0).round()))
@@ -205,15 +216,46 @@ test "on a small phone, silent names cover no cave, name, drip or text, and keep
 
   boxes = tab.bounding_boxes(css(".note"))
   erosion = playing(tab).erosion
-  cells = List
-    .filled_by(grid.cell_count, cell => cell)
-    .filter(cell => erosion.land.caves.volume_at(cell) >= 24)
-  spots = on_screen(tab, (cells + erosion.drips.all.map(drip => drip.cell)).map(grid.center))
+  spots = spots_to_see(tab, erosion)
   silent = tab.bounding_boxes(css(".note.silent"))
   expect erosion.land.targets.size == 3 and silent.size >= 2
   for box in silent {
-    expect spots.count(((x, y)) => box.overlaps(BoundingBox { x, y, width: 0.1, height: 0.1 })) == 0
+    expect spots.count(spot => spot.overlaps(box)) == 0
     expect boxes.count(other => other.overlaps(box)) == 1
     expect not box.overlaps(tab.bounding_box(css("header")))
+  }
+}
+
+test "on any mountain and in any window, a silent name covers nothing while there's ample room" {
+  set_time_limit(20m)
+  var land = untouched(), dice = random.new(each(1, 2, 3, 4))
+  for _ in 0..30 {
+    for cell in helpers.room(60 + dice.below(280), 40 + dice.below(150), 10 + dice.below(300)) {
+      if land.softness[cell] > 0 and not land.is_air(cell) { _ = land.etch(cell, mountain.solid) }
+    }
+  }
+
+  sealed = land.caves.by_id.filter((_, cave) => cave.volume >= 24 and cave.mouth is none).keys()
+  for id in sealed[..2 + dice.below(7)] { land.set_target(id, note("C1")) }
+  tab = open_saved(save_of(land))
+  for key in ["w", "w", "t"] { tab.press(key) }
+  erosion = playing(tab).erosion
+  for (width, height) in [(320, 568), (568, 320), (390, 800), (1200, 750)] {
+    tab.resize(width, height)
+    wait(100ms)
+    things = tab.bounding_boxes(css(".note, header")) + spots_to_see(tab, erosion)
+    controls_top = tab.bounding_box(css("footer")).y
+    ample = List
+      .filled_by(width / 20 * height / 20, k => BoundingBox {
+        x: F64(k % (width / 20) * 20),
+        y: F64(k / (width / 20) * 20),
+        width: 130.0,
+        height: 80.0,
+      })
+      .filter(box => box.x + box.width <= F64(width) and box.y + box.height <= controls_top)
+    has_room = ample.any(box => not things.any(thing => thing.overlaps(box)))
+    for box in tab.bounding_boxes(css(".note.silent")) {
+      expect things.count(thing => thing.overlaps(box)) == 1 or not has_room
+    }
   }
 }
