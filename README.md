@@ -17,7 +17,7 @@ To run it:
     stet run               # serves it at http://127.0.0.1:8080
     stet prove             # proves the claims
     stet test              # runs the tests, of which the page's need Chromium
-    stet test --scripts    # also listens to the built site, which needs Python too
+    stet test --scripts    # also tries the built site's sound and font sizes, which needs Python too
 
 ## The rules
 
@@ -39,7 +39,7 @@ The mountain is a grid of cells. A cave is made of cells that have no rock left,
 - A cave is never both held and aiming. A lower note lets a held cave go, while its own note, or No target, leaves it held. Tapping a name holds the cave and drops its target, in tuning too.
 - Rock stands, and turns blue, if its going would make a cave too large for its target or would join two caves that have targets. Acid pays nothing for it. Any other join goes ahead, and the joined cave has the target.
 - A sealed cave, or one that's waiting for a voice, has a dimmed name while it's picked or has a target. A tap goes through that name to the picture. Such a cave grows to the largest size that rests on its target, and a sealed one then says that it needs a lower note.
-- Names keep clear of each other and of the drips, wherever there's room. One that's in a drip's way, or that sounds and has a target, also keeps off the rock and the text if there's open sky within 140 pixels. A name that has had to move has a line to its cave.
+- Names keep clear of each other and of the drips, wherever there's room, at any font size from 16 to 24. One that's in a drip's way, or that sounds and has a target, also keeps off the rock and the text if there's open sky within 140 pixels. A name that has had to move has a line to its cave.
 
 ### The chime
 
@@ -105,7 +105,7 @@ The mountain moves on in steps, 60 to a second, and nothing else changes its roc
 - When the page saves, what it does with two tabs, and what it says of a damaged save or full storage (session.tests, saving.tests). A mountain that the first version saved still opens, which a change to the geology could break (snapshot.tests).
 - A mountain with no targets is carved as it was before there were any, which is tried for a minute on two mountains (world.tests).
 - What's on offer, and what each name says of its target, its share and its silence. Tuning is tried by keys, and by taps at 320 by 568 and 568 by 320 (tuner.tests).
-- Each note's name stays above the controls and has a place of its own, clear of the drips. The names follow Hold and New mountain even while the GPU is gone.
+- Each note's name stays above the controls and has a place of its own, clear of the drips. Larger fonts are tried in Chromium's own settings (test/font_sizes.py). The names follow Hold and New mountain even while the GPU is gone.
 - The picture shows the stone, caves, acid, rings, mist, crystal, picked cave and kept rock where the rules have them, and the sliders, keys and pointer work.
 
 Most of the page's tests use the first mountain, so a change to the flow or the geology can move their times and notes.

@@ -12,7 +12,7 @@ import ./scene { Layout }
 
 const cells_from_mouth = 27
 
-// A bare name needs this many pixels, held or not.
+// A bare name needs this many pixels at the usual font size, held or not.
 const bare_room = vec2(48, 28)
 
 // A label goes up to this many pixels out of its way to find open sky.
@@ -58,15 +58,15 @@ pub fn place(names: [Name], rocks: Geology, layout: Layout, drips: [Drip] = []) 
   for name in names.sorted_by(
     name => (name.sound != :sounding, name.progress is not none, name.id)
   ) {
-    room = room_for(name)
+    room = enlarged(room_for(name), layout)
     (cave, wanted) = match name.anchor {
       :roof(roof) => (roof, backdrop.pixel_at(roof) - vec2(0, room.y / 2 + 4))
       :mouth(mouth) => (mouth, backdrop.pixel_at(mouth + rocks.outward(mouth.x) * cells_from_mouth))
     }
 
     home = Plot { center: wanted, size: room }.within(layout)
-    is_in_the_way =
-      hung.any(drip => drip.overlaps(home)) or (name.sound == :sounding and room != bare_room)
+    is_in_the_way = hung.any(drip => drip.overlaps(home))
+      or (name.sound == :sounding and name.progress is not none)
     detour = if is_in_the_way { open_sky(home, taken, backdrop) } else { none }
     found = if detour is none { free_place(home, taken, layout, edit full) } else { detour }
     if found is some(free) { taken.push(free) }
@@ -90,6 +90,11 @@ pub fn place(names: [Name], rocks: Geology, layout: Layout, drips: [Drip] = []) 
 fn room_for(name: Name) -> Vec2 {
   if name.sound == :stuck { return vec2(112, 56) }
   if name.sound == :sounding and name.progress is none { bare_room } else { vec2(84, 42) }
+}
+
+// Names grow with the browser's font. Their sides stay even, so that their edges are whole pixels.
+fn enlarged(room: Vec2, layout: Layout) -> Vec2 {
+  (room / 2 * max(layout.font_size / scene.usual_font_size, 1)).map(side => side.ceil()) * 2
 }
 
 // It starts just inside the label, which is drawn a little smaller than its plot.

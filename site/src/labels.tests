@@ -155,3 +155,50 @@ test "any number of targets have names, which overlap only when the window is fu
     )
   }
 }
+
+type FontSize = Int where 16 <= it <= 24
+type Wording = sounding | aiming | silent | stuck
+
+// Each of these needs 3 rem by 1.75, 5.25 by 2.6, or 7 by 3.5.
+fn drawn_size(label: Label, font_size: FontSize) -> Vec2 {
+  F32(font_size) * match (label.sound, label.progress) {
+    (:stuck, _) => vec2(7, 3.5)
+    (:sounding, none) => vec2(3, 1.75)
+    else => vec2(5.25, 2.6)
+  }
+}
+
+test "at any font size, names keep clear of each other and of the drips" (
+  font_size: FontSize,
+  column: Column,
+  wordings: [Wording; 18],
+  offsets: [(Offset, Offset); 6],
+) {
+  rocks = Geology(1)
+  mouth = vec2(F32(column), rocks.skyline(F32(column)))
+  crowd = List.filled_by(18, id => Name {
+    id,
+    pitch: 0,
+    anchor: :mouth(mouth),
+    sound: match wordings[id] {
+      :sounding | :aiming => :sounding
+      :silent => :silent
+      :stuck => :stuck
+    },
+    progress: if wordings[id] == :sounding { none } else { Progress { target: 24, percent: 1 } },
+  })
+
+  hung = offsets.map(((x, y)) => Drip { cell: grid.shifted(grid.cell_under(mouth), x, y) })
+  layout = Layout { ..window(1200, 750, 600), font_size: F32(font_size) }
+  backdrop = Backdrop { layout, camera: scene.camera_for(layout, rocks), rocks }
+  plots = place(crowd, rocks, layout, hung).map(label => Plot {
+    center: vec2(F32(label.x), F32(label.y)),
+    size: drawn_size(label, font_size),
+  })
+
+  drawn_drips =
+    hung.map(drip => Plot { center: backdrop.pixel_at(grid.center(drip.cell)), size: vec2(36, 36) })
+  for k, plot in plots {
+    expect not (plots[..k] + drawn_drips).any(other => other.overlaps(plot))
+  }
+}
