@@ -40,6 +40,7 @@ The mountain is a grid of cells. A cave is made of cells that have no rock left,
 - Rock stands, and turns blue, if its going would make a cave too large for its target or would join two caves that have targets. Acid pays nothing for it. Any other join goes ahead, and the joined cave has the target.
 - A sealed cave, or one that's waiting for a voice, has a dimmed name while it's picked or has a target. A tap goes through that name to the picture. Such a cave grows to the largest size that rests on its target, and a sealed one then says that it needs a lower note.
 - Names keep clear of each other and of the drips, wherever there's room, at any font size from 16 to 24. One that's in a drip's way, or that sounds and has a target, also keeps off the rock and the text if there's open sky within 140 pixels. A name that has had to move has a line to its cave.
+- A silent name also keeps off the text and every cave that can be picked, wherever there's room in the sky or on bare rock. It then stays put until something comes under it, its own place is free, or the view changes. In a crowded window, keeping names off each other comes first.
 
 ### The chime
 
@@ -105,7 +106,7 @@ The mountain moves on in steps, 60 to a second, and nothing else changes its roc
 - When the page saves, what it does with two tabs, and what it says of a damaged save or full storage (session.tests, saving.tests). A mountain that the first version saved still opens, which a change to the geology could break (snapshot.tests).
 - A mountain with no targets is carved as it was before there were any, which is tried for a minute on two mountains (world.tests).
 - What's on offer, and what each name says of its target, its share and its silence. Tuning is tried by keys, and by taps at 320 by 568 and 568 by 320 (tuner.tests).
-- Each note's name stays above the controls and has a place of its own, clear of the drips. Larger fonts are tried in Chromium's own settings (test/font_sizes.py). The names follow Hold and New mountain even while the GPU is gone.
+- Each note's name stays above the controls and has a place of its own, clear of the drips. A silent one keeps off the caves, and keeps still (labels.tests, stage.tests). Larger fonts are tried in Chromium's own settings (test/font_sizes.py). The names follow Hold and New mountain even while the GPU is gone.
 - The picture shows the stone, caves, acid, rings, mist, crystal, picked cave and kept rock where the rules have them, and the sliders, keys and pointer work.
 
 Most of the page's tests use the first mountain, so a change to the flow or the geology can move their times and notes.
@@ -126,6 +127,6 @@ It's all in site/src.
 | Saving | saving.stet | snapshot, runs |
 | The picture | painter.stet | scene, sky, hillside, cutaway, droplets, lighting, rings, mist, marks |
 | Tuning | tuner.stet | picking |
-| The page | app.stet | session, stage, keys, names, labels, speaker, loudspeaker |
+| The page | app.stet | session, stage, keys, names, labels, vacancy, speaker, loudspeaker |
 
 The rules run on the CPU, with rock, acid and pitch in whole numbers. The page uses Stet's look, icons, dialog, toasts, tooltips, shortcuts, list keys and gestures. Its sliders are the browser's own, since each has one thumb. The notes on offer are plain buttons, since a menu's Select would open over the rock. It saves through Storage and not a storage.slot, which would follow the other tabs. The layout of a save is recorded in saved/.

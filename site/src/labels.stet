@@ -1,14 +1,16 @@
 // Where each note's name goes on the screen: out in the sky, beyond its cave's mouth, or else
-// just over a sealed cave.
+// just over a sealed cave. A silent name moves off the caves.
 import shading { Camera2d, Vec2, vec2 }
 import ./caves { CaveId }
 import ./drips { Drip }
 import ./geology { Geology }
 import ./grid
 import ./names { Name, Progress, Sound }
+import ./picking { Strip }
 import ./rings
 import ./scale
 import ./scene { Layout }
+import ./vacancy { Vacancy }
 
 const cells_from_mouth = 27
 
@@ -17,6 +19,10 @@ const bare_room = vec2(48, 28)
 
 // A label goes up to this many pixels out of its way to find open sky.
 const longest_detour = 140
+
+// A silent name that has to move leaves the caves and dents this many pixels to grow, if it can, so
+// that it needn't soon move again.
+const growing_room = 6
 
 // A drip is drawn within this many cells of its place.
 const drip_reach = 6
@@ -36,14 +42,22 @@ pub data Label {
 pub data Tether { from: Vec2, to: Vec2 }
 
 // A part of the window, in pixels.
-data Plot { center: Vec2, size: Vec2 }
+pub data Plot { center: Vec2, size: Vec2 }
 
-fn Plot.overlaps(self, other: Plot) -> Bool {
+pub fn Plot.overlaps(self, other: Plot) -> Bool {
   (gap, needed) = ((@center - other.center).abs(), (@size + other.size) / 2)
   gap.x < needed.x and gap.y < needed.y
 }
 
-pub fn place(names: [Name], rocks: Geology, layout: Layout, drips: [Drip] = []) -> List<Label> {
+// `earlier` has the labels as they were last shown, in this same view.
+pub fn place(
+  names: [Name],
+  rocks: Geology,
+  layout: Layout,
+  drips: [Drip] = [],
+  hollows: [Strip] = [],
+  earlier: [Label] = [],
+) -> List<Label> {
   backdrop = Backdrop { layout, camera: scene.camera_for(layout, rocks), rocks }
   zoom = backdrop.zoom()
   reach = max(drip_reach * zoom, scene.finger_pixels).ceil()
@@ -52,38 +66,143 @@ pub fn place(names: [Name], rocks: Geology, layout: Layout, drips: [Drip] = []) 
     size: vec2(reach, reach) * 2,
   })
 
-  var labels = List<Label>(), taken = copy hung, full = Set<(Int, Int)>()
-
   // The names that can be tapped have first choice, and the bare ones before the rest.
-  for name in names.sorted_by(
-    name => (name.sound != :sounding, name.progress is not none, name.id)
-  ) {
-    room = enlarged(room_for(name), layout)
-    (cave, wanted) = match name.anchor {
-      :roof(roof) => (roof, backdrop.pixel_at(roof) - vec2(0, room.y / 2 + 4))
-      :mouth(mouth) => (mouth, backdrop.pixel_at(mouth + rocks.outward(mouth.x) * cells_from_mouth))
-    }
-
-    home = Plot { center: wanted, size: room }.within(layout)
-    is_in_the_way = hung.any(drip => drip.overlaps(home))
-      or (name.sound == :sounding and name.progress is not none)
-    detour = if is_in_the_way { open_sky(home, taken, backdrop) } else { none }
-    found = if detour is none { free_place(home, taken, layout, edit full) } else { detour }
-    if found is some(free) { taken.push(free) }
-    plot = found else home
-    labels.push(Label {
-      id: name.id,
-      name: scale.name(name.pitch),
-      sound: name.sound,
-      progress: name.progress,
-      hue: rings.hue(name.pitch).round().to_int_clamped(),
-      x: plot.center.x.to_int_clamped(),
-      y: plot.center.y.to_int_clamped(),
-      tether: if plot == home { none } else { plot.tether_to(backdrop.pixel_at(cave)) },
-    })
+  tags = names
+    .sorted_by(name => (name.sound != :sounding, name.progress is not none, name.id))
+    .map(name => Tag.of(name, backdrop, hung))
+  sounding = names.count(name => name.sound == :sounding)
+  var board = Board {
+    backdrop,
+    caves: hollows.filter(strip => not strip.is_dent).map(strip => backdrop.plot_of(strip)),
+    dents: hollows.filter(strip => strip.is_dent).map(strip => backdrop.plot_of(strip)),
+    taken: hung,
   }
 
-  labels
+  var plots = tags[..sounding].map(tag => board.squeeze_in(tag) else tag.home)
+
+  // Spreading out leaves gaps, which a crowded window can't spare.
+  var crowded = copy board
+  plots += board.spread(tags[sounding..], earlier) else crowded.pack(tags[sounding..])
+  List.filled_by(tags.size, k => tags[k].label_at(plots[k]))
+}
+
+// A name that needs a place. `home` is where it goes if it can, and `cave` is where its line ends.
+data Tag { name: Name, home: Plot, cave: Vec2, is_in_the_way: Bool }
+
+fn Tag.of(name: Name, backdrop: Backdrop, drips: [Plot]) -> Tag {
+  room = enlarged(room_for(name), backdrop.layout)
+  (cave, wanted) = match name.anchor {
+    :roof(roof) => (roof, backdrop.pixel_at(roof) - vec2(0, room.y / 2 + 4))
+    :mouth(mouth) =>
+      (mouth, backdrop.pixel_at(mouth + backdrop.rocks.outward(mouth.x) * cells_from_mouth))
+  }
+
+  home = Plot { center: wanted, size: room }.within(backdrop.layout)
+  is_in_the_way = drips.any(drip => drip.overlaps(home))
+    or (name.sound == :sounding and name.progress is not none)
+  Tag { name, home, cave: backdrop.pixel_at(cave), is_in_the_way }
+}
+
+fn Tag.label_at(self, plot: Plot) -> Label {
+  Label {
+    id: @name.id,
+    name: scale.name(@name.pitch),
+    sound: @name.sound,
+    progress: @name.progress,
+    hue: rings.hue(@name.pitch).round().to_int_clamped(),
+    x: plot.center.x.to_int_clamped(),
+    y: plot.center.y.to_int_clamped(),
+    tether: if plot == @home { none } else { plot.tether_to(@cave) },
+  }
+}
+
+// The window, as names are put in it. `taken` has the drips and the names so far. There's a vacancy
+// for each height of name and each margin that has been asked for, with how many of those it knows.
+data Board {
+  backdrop: Backdrop,
+  caves: List<Plot>,
+  dents: List<Plot>,
+  taken: List<Plot>,
+  full: Set<(Int, Int)> = Set(),
+  vacancies: Map<(Int, Int), (Vacancy, Size)> = Map(),
+}
+
+// Puts each silent name where it hides nothing, if there's such a place. This is none if one is
+// then left with no place at all.
+fn Board.spread(edit self, tags: [Tag], earlier: [Label]) -> List<Plot>? {
+  // Those that can stay where they are go first, so that one name's move doesn't shift the rest.
+  kept = tags.map(tag => {
+    label = try earlier.first_where(label => label.id == tag.name.id)
+    plot = Plot { ..tag.home, center: vec2(F32(label.x), F32(label.y)) }.within(@backdrop.layout)
+    if @is_clear(plot) { @put(plot) } else { none }
+  })
+
+  var plots = List<Plot>()
+  for k, tag in tags {
+    if kept[k] != tag.home and @is_clear(tag.home, ignoring: kept[k]) {
+      plots.push(@put(tag.home))
+    } else {
+      plots.push(kept[k] else @move_clear(tag) else try @squeeze_in(tag))
+    }
+  }
+
+  plots
+}
+
+// Fits in as many silent names as it can, and only then moves those that hide something.
+fn Board.pack(edit self, tags: [Tag]) -> List<Plot> {
+  packed = tags.map(tag => @squeeze_in(tag))
+  List.filled_by(tags.size, k => match packed[k] {
+    some(plot) if @hides_something(plot) => @move_clear(tags[k]) else plot
+    some(plot) => plot
+    none => tags[k].home
+  })
+}
+
+fn Board.put(edit self, plot: Plot) -> Plot {
+  @taken.push(plot)
+  plot
+}
+
+// Takes a place that's clear of the drips and the other names, whatever is behind it.
+fn Board.squeeze_in(edit self, tag: Tag) -> Plot? {
+  @put(@detour(tag) else try free_place(tag.home, @taken, @backdrop.layout, edit @full))
+}
+
+// Takes a place that's clear of the caves and the text too.
+fn Board.move_clear(edit self, tag: Tag) -> Plot? {
+  nearest = @nearest_clear(tag.home, growing_room) else try @nearest_clear(tag.home, 0)
+  @put(if @detour(tag) is some(plot) and not @hides_something(plot) { plot } else { nearest })
+}
+
+fn Board.detour(self, tag: Tag) -> Plot? {
+  if tag.is_in_the_way { open_sky(tag.home, @taken, @backdrop) } else { none }
+}
+
+fn Board.hides_something(self, plot: Plot) -> Bool {
+  plot.overlaps(@backdrop.text()) or @caves.any(cave => cave.overlaps(plot))
+}
+
+fn Board.is_clear(self, plot: Plot, ignoring: Plot? = none) -> Bool {
+  not @taken.any(other => other.overlaps(plot) and ignoring != other) and not @hides_something(plot)
+}
+
+fn Board.nearest_clear(edit self, home: Plot, margin: Int) -> Plot? {
+  key = (home.size.y.to_int_clamped(), margin)
+  if not @vacancies.has(key) {
+    var fresh = Vacancy(home.size, @backdrop.layout)
+    fresh.keep_off(@backdrop.text())
+    for hollow in if margin > 0 { @caves + @dents } else { @caves } {
+      fresh.keep_off(Plot { ..hollow, size: hollow.size + F32(margin * 2) })
+    }
+
+    @vacancies[key] = (fresh, 0)
+  }
+
+  edit known = @vacancies[key]
+  for other in @taken[known.1..] { known.0.keep_off(other) }
+  known.1 = @taken.size
+  known.0.nearest(home.center)
 }
 
 // A share or a silence takes a second line, and a stuck cave's advice a third.
@@ -166,10 +285,21 @@ data Backdrop { layout: Layout, camera: Camera2d, rocks: Geology }
 fn Backdrop.zoom(self) -> F32 { @layout.size.y / @camera.size.y }
 fn Backdrop.pixel_at(self, place: Vec2) -> Vec2 { (place - @camera.top_left) * @zoom() }
 
+fn Backdrop.text(self) -> Plot {
+  Plot { center: @layout.text_corner / 2, size: @layout.text_corner }
+}
+
+// It's rounded outward to whole pixels.
+fn Backdrop.plot_of(self, strip: Strip) -> Plot {
+  corner = grid.center(strip.start) - 0.5
+  from = @pixel_at(corner).map(shading.floor)
+  to = @pixel_at(corner + vec2(F32(strip.length), 1)).map(it => it.ceil())
+  Plot { center: (from + to) / 2, size: to - from }
+}
+
 fn Backdrop.is_hidden_by(self, plot: Plot) -> Bool {
-  plot.overlaps(Plot { center: @layout.text_corner / 2, size: @layout.text_corner })
-    or [F32(-0.5), -0.25, 0, 0.25, 0.5].any(across => {
-      edge = @camera.top_left + (plot.center + plot.size * vec2(across, 0.5)) / @zoom()
-      edge.y > @rocks.skyline(edge.x)
-    })
+  plot.overlaps(@text()) or [F32(-0.5), -0.25, 0, 0.25, 0.5].any(across => {
+    edge = @camera.top_left + (plot.center + plot.size * vec2(across, 0.5)) / @zoom()
+    edge.y > @rocks.skyline(edge.x)
+  })
 }

@@ -202,3 +202,74 @@ test "at any font size, names keep clear of each other and of the drips" (
     expect not (plots[..k] + drawn_drips).any(other => other.overlaps(plot))
   }
 }
+
+type Row = Int where 0 <= it < grid.height
+type Length = Int where 1 <= it <= 60
+type Caves = List<(Column, Row, Length)> where it.size <= 12
+
+fn plot_of(label: Label) -> Plot {
+  Plot { center: vec2(F32(label.x), F32(label.y)), size: vec2(84, 42) }
+}
+
+test "a silent name that has moved has its line, and one that's clear keeps still for the others" (
+  caves: Caves,
+  width: Width,
+) {
+  (rocks, layout) = (Geology(1), window(width, 700, 560))
+  backdrop = Backdrop { layout, camera: scene.camera_for(layout, rocks), rocks }
+  strips = caves.map(((x, y, length)) => Strip { start: grid.cell_at(x, y), length })
+  var named = List<Name>(), earlier = List<Label>()
+
+  // The caves are named one by one, and each new name has first choice.
+  for k, strip in strips {
+    roof = grid.center(strip.start)
+    named.push(Name { id: 100 - k, pitch: 0, anchor: :roof(roof), sound: :silent })
+    labels = place(named, rocks, layout, [], strips, earlier)
+    for label in labels {
+      home = Tag.of(named[100 - label.id], backdrop, []).home
+      expect (label.tether is none) == (plot_of(label) == home)
+      expect not strips.any(other => backdrop.plot_of(other).overlaps(plot_of(label)))
+      if earlier.first_where(other => other.id == label.id) is some(was) {
+        expect label == was or label.tether is none
+      }
+    }
+
+    earlier = labels
+  }
+}
+
+test "a silent name makes way for a cave that grows, and goes back once a drip has gone" {
+  (rocks, layout) = (Geology(1), window(1200, 750, 600))
+  roof = grid.cell_at(200, 100)
+  named = [Name { id: roof, pitch: 0, anchor: :roof(grid.center(roof)), sound: :silent }]
+  cave = [Strip { start: roof, length: 30 }]
+  at_home = place(named, rocks, layout, [], cave)
+  grown = cave[..] + [Strip { start: grid.shifted(roof, 0, -4), length: 30 }]
+  expect at_home[0].tether is none
+  expect place(named, rocks, layout, [], grown, at_home)[0].y < at_home[0].y
+
+  aside = place(named, rocks, layout, [Drip { cell: grid.shifted(roof, 0, -8) }], cave, at_home)
+  expect aside[0].tether is not none and place(named, rocks, layout, [], cave, aside) == at_home
+}
+
+// Names that kept off the caves would leave too many gaps for that.
+test "a small phone still has room for 17 of the first mountain's caves to have targets" {
+  set_time_limit(2m)
+  layout = Layout { size: vec2(320, 568), text_corner: vec2(245, 84), controls_top: 352 }
+  var played = world.World(world.first_seed), id: CaveId? = none, labels = List<Label>()
+  for _ in 0..60 * 60 { _ = played.step(world.Settings {}) }
+  strips = picking.strips(played.erosion.land.caves)
+  for _ in 0..17 {
+    id = picking.step(played.erosion.land.caves, id, :next)
+    played.set_target(id else panic("there are 18 caves"), helpers.note("C3"))
+    named = names.all(played.choir.voices, played.erosion.land, none)
+    shown = List.filled_by(5, _ => {
+      labels = place(named, played.rocks, layout, played.erosion.drips.all, strips, labels)
+      labels
+    })
+
+    expect shown[3] == shown[4]
+    aiming = labels.filter(label => label.progress is not none).map(plot_of)
+    for k, plot in aiming { expect not aiming[..k].any(other => other.overlaps(plot)) }
+  }
+}

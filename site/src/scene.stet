@@ -16,7 +16,12 @@ pub data Scene { camera: Camera2d, pixel: F32, time: F32, wind: F32, drift: F32 
 
 // The window, in pixels. The text fills its top left corner as far as `text_corner`, and the
 // controls cover it from `controls_top` down. `font_size` is the browser's setting.
-pub data Layout { size: Vec2, text_corner: Vec2, controls_top: F32, font_size: F32 = usual_font_size }
+pub data Layout {
+  size: Vec2,
+  text_corner: Vec2,
+  controls_top: F32,
+  font_size: F32 = usual_font_size,
+}
 
 pub const usual_font_size = 16
 

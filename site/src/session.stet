@@ -167,15 +167,19 @@ fn announce(news: [News]) {
 
 fn publish(world: World, canvas: HTMLCanvasElement) {
   layout = measure(canvas)
-  @camera = scene.camera_for(layout, world.rocks)
+  old_camera = replace(edit @camera, scene.camera_for(layout, world.rocks))
   @voices = world.choir.voices
   land = world.erosion.land
   @held = land.held
   @pick.follow(land.caves)
   @target = if @picked is some(id) { land.target_at(id) } else { none }
   @offer = scale.notes.filter(note => @picked is some(id) and land.offers(id, note))
-  @notes =
-    labels.place(names.all(@voices, land, @picked), world.rocks, layout, world.erosion.drips.all)
+  named = names.all(@voices, land, @picked)
+
+  // Only silent names look at the caves, and at where they were.
+  strips = if named.size > @voices.size { picking.strips(land.caves) } else { [] }
+  if @camera != old_camera { @notes.clear() }
+  @notes = labels.place(named, world.rocks, layout, world.erosion.drips.all, strips, @notes)
 }
 
 fn measure(canvas: HTMLCanvasElement) -> Layout {
