@@ -40,7 +40,7 @@ The mountain is a grid of cells. A cave is made of cells that have no rock left,
 - Rock stands, and turns blue, if its going would make a cave too large for its target or would join two caves that have targets. Acid pays nothing for it. Any other join goes ahead, and the joined cave has the target.
 - A sealed cave, or one that's waiting for a voice, has a dimmed name while it's picked or has a target. A tap goes through that name to the picture. Such a cave grows to the largest size that rests on its target, and a sealed one then says that it needs a lower note.
 - Names keep clear of each other and of the drips, wherever there's room, at any font size from 16 to 24. One that's in a drip's way, or that sounds and has a target, also keeps off the rock and the text if there's open sky within 140 pixels. A name that has had to move has a line to its cave.
-- A silent name also keeps off the text and every cave that can be picked, wherever there's room in the sky or on bare rock. It then stays put until something comes under it, its own place is free, or the view changes. In a crowded window, keeping names off each other comes first.
+- A silent name also keeps off the text and every cave that can be picked, wherever there's room in the sky or on bare rock. It then stays put until something comes under it, its words need more room, its own place is free, or the view changes. In a crowded window, keeping names off each other comes first.
 
 ### The chime
 

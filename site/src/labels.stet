@@ -130,6 +130,10 @@ data Board {
 // Puts each silent name where it hides nothing, if there's such a place. This is none if one is
 // then left with no place at all.
 fn Board.spread(edit self, tags: [Tag], earlier: [Label]) -> List<Plot>? {
+  // Finding that out by trying is slow, with hundreds of names.
+  area = @backdrop.layout.size.x * @backdrop.layout.controls_top
+  if tags.sum(tag => tag.home.size.x * tag.home.size.y) > area { return none }
+
   // Those that can stay where they are go first, so that one name's move doesn't shift the rest.
   kept = tags.map(tag => {
     label = try earlier.first_where(label => label.id == tag.name.id)
