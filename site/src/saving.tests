@@ -129,3 +129,17 @@ test "the message stays away once it's dismissed, until the tab has saved and st
     expect replaces_after(tab, :slide("Wind", wind))
   }
 }
+
+test "a press that's cut off by leaving the tab doesn't let it replace a save that comes later" {
+  set_time_limit(10m)
+  tab = looking.open_saved(looking.save_of(looking.untouched()))
+  tab.finger_down(css("canvas"), 600.0, 100.0)
+  wait(100ms)
+  tab.hide()
+  expect looking.stored(tab).erosion.drips.all.size == 1
+  tab.store(:local, "mountain", snapshot.write(World(4), Settings {}))
+  tab.show()
+  tab.cancel_touch()
+  wait(5s)
+  expect looking.stored(tab).seed == 4
+}
