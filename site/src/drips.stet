@@ -71,16 +71,16 @@ pub fn Drips.restore(cells: [Cell], land: Mountain) -> Drips? {
 pub fn Drips.settled(self) -> List<Drip> { @before_press else @all }
 
 pub fn Drips.follow(edit self, gesture: Gesture, land: Mountain) {
-  // However far a press has been dragged, undoing it gives back the same drips in the same order.
+  // Whatever has happened since a press, undoing it gives back the same drips in the same order.
   claim match gesture {
     :press(_, _) => @settled() == old @all
-    :drag(_) => old @before_press is none or @before_press == old @before_press
     :undo => @all == old @settled()
-    else => true
+    :tap | :release => @settled() == @all
+    else => @before_press == old @before_press
   }
 
   latest = @all.last().map(drip => grid.center(drip.cell)) else vec2(grid.width / 2, 0)
-  @is_led_by_keys = gesture is :add | :next | :nudge(_) | :remove
+  if gesture is not :release { @is_led_by_keys = gesture is :add | :next | :nudge(_) | :remove }
   match gesture {
     :press(at, reach) => @press(land, at, reach)
     :drag(to) => @move_latest(hanging_place(land, to))

@@ -90,7 +90,9 @@ pub fn play(canvas: HTMLCanvasElement) {
   var last_frame: F64? = none, unspent = step_seconds / 4.0, save_at = 0.0
   loop {
     frame = await next_frame_unless_left()
-    if frame is none { ask(:hush) }
+
+    // A press ends here too, or it would count as a change made after the save that has it.
+    if frame is none { @orders.extend([:hush, :drips(:release)]) }
     for order in replace(edit @orders, []) { obey(edit world, order) }
     now = frame else {
       saving.save(world, @settings)
