@@ -29,11 +29,13 @@ The mountain is a grid of cells. A cave is made of cells that have no rock left,
 - There are at most 16 voices. A held cave always keeps its voice and its name, and the other places go to the largest caves that aren't held. With 16 held, a newly opened cave waits.
 - There are at most 7,000 drops, and the drips wait while there are that many. At the highest rate, the first three drips give about nine tenths of what the slider asks for, and six give about half.
 - In any window from 320 by 568 or 568 by 320 upward, the controls are below all the rock that can dissolve. The mountain shrinks as far as it has to for the heading and instructions to be clear of it and its starting drips. A message may lie over it.
+- Forced colors, as in a high-contrast theme, aren't supported.
 
 ### Tuning
 
 - In tuning, a tap picks the cave under it, or else the nearest within 20 pixels, and a miss picks none. It never hangs or moves a drip, though the drips' keys still work. Any cave of 24 cells or more can be picked, open or sealed, and it's outlined in white. It stays picked through a join.
 - The whole scale is laid out above the sliders, so that no note ever moves, and the mountain makes room for it. Only those from the cave's own note down can be chosen, or from the lower one if it's between two.
+- C1 is always on offer, though most mountains are too small for it. It needs 41,240 cells, and the first mountain has 38,716 that can dissolve.
 - A cave with a target shows its note, its target, and its size as a share of the smallest that rests on the target. That's rounded down, and stops at 100%. A target brings no acid.
 - As soon as a cave has a voice and rests on its target, it's held, the target goes, and one message says so. The bite that brings it there is the last of that step, so it's held at that very size.
 - A cave is never both held and aiming. A lower note lets a held cave go, while its own note, or No target, leaves it held. Tapping a name holds the cave and drops its target, in tuning too.
@@ -65,7 +67,7 @@ The mountain is a grid of cells. A cave is made of cells that have no rock left,
 
 ### What's proved, and where each proof stops
 
-The mountain moves on in steps, 60 to a second, and nothing else changes its rock, caves or drops (world.stet). **The proofs are about the mountain, and not about the page.** That a tap, a key or a slider does what it should, what's drawn, and the sound that comes out are only tested. Any further gap is listed under its rule.
+The mountain moves on in steps, 60 to a second, and nothing else changes its rock, caves or drops (world.stet). **The proofs are about the mountain and its save, and not about the page.** That a tap, a key or a slider does what it should, what's drawn, and the sound that comes out are only tested. Any further gap is listed under its rule.
 
 - **Rock disappears only where acid touches it.** A cell loses rock only if a biting drop was in it or beside it, and no cell gains any. No drop bites from the sky, moves into uncracked rock, or goes more than two rows or columns in a step (erosion.stet).
   - That acid carves at all, how fast, and which way a drop goes are only tested.
@@ -85,7 +87,7 @@ The mountain moves on in steps, 60 to a second, and nothing else changes its roc
   - That the page asks only for a tap, J or L that can be heard is only tested. So are that it keeps the chime up to date, and that the other things end it.
 - **A mountain that comes back is the one that was saved.** If a save is accepted, it gives the same mountain, with the same rock in every cell. The holds, targets, drips and sliders are as they were. Each cave has the same size and mouth, and so the same note (snapshot.stet).
   - This is checked at every load, which refuses the save if the rebuilt mountain differs. That real saves are accepted, and that your latest changes were saved at all, are only tested. A change in another tab may also have replaced the save.
-- **A tab that has no change of yours on record never writes over another's save.** It first looks in storage, and writes only if that's empty or holds what it last found or put there. Nothing else in the page writes to storage (saving.stet), and a pick or a chime is never recorded as a change (session.stet).
+- **A tab that has no change of yours on record never writes over another's save.** It first looks in storage, and writes only if that's empty or holds what it last found or put there. Nothing else in the page saves through Storage (saving.stet, app.stet), and a pick or a chime is never recorded as a change (session.stet).
   - Which other things are recorded as changes is only tested, and so is keeping track of what the tab last found or put there. A browser has no lock, so a save that another tab made a few milliseconds earlier can be missed.
 - **A restored mountain obeys all these rules,** whatever was in storage. It has no rock in the sky, no bite out of stone that can't dissolve, and at most six drips, which hang in air.
   - That its sky, stone and cracks are the ones that it had before is only tested.
