@@ -80,7 +80,10 @@ pub fn Drips.follow(edit self, gesture: Gesture, land: Mountain) {
   }
 
   latest = @all.last().map(drip => grid.center(drip.cell)) else vec2(grid.width / 2, 0)
-  if gesture is not :release { @is_led_by_keys = gesture is :add | :next | :nudge(_) | :remove }
+  if gesture is not :release {
+    @is_led_by_keys = gesture is :add | :next | :nudge(_) | :remove
+  }
+
   match gesture {
     :press(at, reach) => @press(land, at, reach)
     :drag(to) => @move_latest(hanging_place(land, to))
