@@ -10,6 +10,7 @@ import ./helpers
 import ./mountain { Mountain }
 import ./rings
 import ./runs
+import ./scale
 import ./scene { Layout }
 import ./snapshot { Snapshot }
 import ./world { Settings, World }
@@ -35,6 +36,36 @@ fn start(tab: BrowserTab, width: Int, height: Int) {
   tab.visit("/")
   tab.set_gpu_drawing(false)
   wait(200ms)
+}
+
+// Lets a tab that has just been opened play until it's a minute old, and then stops the dripping.
+pub fn after_a_minute(take tab: BrowserTab) -> BrowserTab {
+  wait(59.8s)
+  tab.type("Drip rate", "0")
+  expect names(tab).sorted() == ["A3", "A3", "D4"]
+  tab
+}
+
+// The middle of the easternmost cave that sounds this note then.
+pub fn heart_after_a_minute(note: Str) -> Vec2 {
+  voices_of(twin(60))
+      .filter(voice => scale.name(voice.pitch) == note)
+      .map(voice => voice.shape.heart())
+      .max_by(heart => heart.x)
+    else panic("no cave sounds that note")
+}
+
+// The drip that has been left alone the longest comes first.
+pub fn hung(tab: BrowserTab) -> List<Cell> { playing(tab).erosion.drips.all.map(drip => drip.cell) }
+
+pub fn sliders(tab: BrowserTab) -> List<Text> {
+  ["Acid strength", "Drip rate", "Wind"].map(slider => tab.value(slider))
+}
+
+pub fn finger_down(tab: BrowserTab, finger: Int, place: Vec2) {
+  (x, y) = on_screen(tab, [place])[0]
+  tab.finger_down(css("canvas"), x, y, finger: finger)
+  wait(100ms)
 }
 
 pub fn reload(tab: BrowserTab) {

@@ -5,17 +5,13 @@ import ./geology { Geology }
 import ./grid
 import ./looking {
   is_violet, largest_sealed_cave, look, on_screen, open_mountain, open_saved, playing, reload,
-  save_of, stored, tap, twin,
+  save_of, sliders, stored, tap, twin,
 }
 import ./mountain { Mountain }
 import ./snapshot
 import ./world { first_seed }
 
 with test_tabs
-
-fn sliders(tab: BrowserTab) -> List<Text> {
-  ["Acid strength", "Drip rate", "Wind"].map(slider => tab.value(slider))
-}
 
 // The first mountain after a minute, with its D4 held and its acid gone.
 fn open_tuned() -> BrowserTab {
@@ -302,3 +298,23 @@ test "a drip that's hung in an old tab makes it the one that saves, and the othe
   wait(500ms)
   expect tuned.is_visible(not_saving) and stored(tuned).erosion.drips.all.size == 4
 }
+
+test "a tab that has stopped saving starts again by itself once storage has been cleared" {
+  set_time_limit(10m)
+  stale = open_mountain()
+  wait(1.8s)
+  stale.hide()
+  other = open_mountain()
+  other.type("Wind", "10")
+  wait(5s)
+  other.hide()
+  stale.show()
+  wait(200ms)
+  expect stale.is_visible(not_saving) and saved_wind(stale) == 10
+
+  stale.store(:local, "mountain", none)
+  wait(5s)
+  expect not stale.is_visible(not_saving) and saved_wind(stale) == 55
+}
+
+fn saved_wind(tab: BrowserTab) -> Int? { snapshot.read(try tab.stored(:local, "mountain"))?.1.wind }

@@ -1,9 +1,12 @@
 // These open the page, and hear each chord and chime that it hands to the loudspeaker.
 import random
 import shading { Vec2, vec2 }
-import test_tabs { BrowserTab, css, open_tab, wait }
+import test_tabs { BrowserTab, becomes_true, css, open_tab, wait }
 import ./grid { Cell }
-import ./looking { carve, draw_saved, names, open_mountain, point_at, save_of, tap, untouched }
+import ./looking {
+  after_a_minute, carve, draw_saved, finger_down, finger_tap, heart_after_a_minute, hung,
+  open_phone, names, open_mountain, point_at, save_of, tap, untouched,
+}
 import ./picking { Chime }
 import ./scale
 import ./synth { Tone }
@@ -150,6 +153,20 @@ test "after a reload, nothing sounds until Listen, and then the same chord does"
   tab.click("Listen")
   wait(100ms)
   expect Loudspeaker.play.calls.size > played and heard().sorted() == chord
+}
+
+test "a reload forgets Mute and Tune, so a tap then brings the chord and hangs a drip" {
+  set_time_limit(10m)
+  tab = after_a_minute(open_mountain())
+  for label in ["Listen", "Mute", "Tune"] { click(tab, label) }
+  looking.reload(tab)
+  expect tab.attribute("Tune", "aria-pressed") == "false" and tab.texts(css(".sound")) == ["Listen"]
+  expect heard() == []
+
+  tap(tab, vec2(270, 30))
+  wait(200ms)
+  expect heard().sorted() == [220, 220, 294] and tab.texts(css(".sound")) == ["Mute"]
+  expect hung(tab).size == 4
 }
 
 test "with its storage full, the page says so once, and the acid and the sound go on" {
@@ -389,6 +406,28 @@ test "a chime needs no wind" {
   wait(6s)
   pick(tab, small)
   expect heard() == [] and chiming() == 392
+}
+
+test "in tuning, a second finger picks nothing and makes no chime, but the next tap does both" {
+  set_time_limit(10m)
+  (d4, a3) = (heart_after_a_minute("D4"), heart_after_a_minute("A3"))
+  tab = after_a_minute(open_phone(960, 600))
+  drips = hung(tab)
+  for label in ["Listen", "Tune"] { click(tab, label) }
+  tab.type("Wind", "0")
+  expect heard().size == 3 and becomes_true(10s, () => heard() == [])
+
+  finger_down(tab, 1, d4)
+  expect tab.texts(css(".note.picked")) == ["D4"] and struck() == [294]
+  wait(3s)
+  finger_down(tab, 2, a3)
+  for finger in [1, 2] { tab.finger_up(finger: finger) }
+  wait(200ms)
+  expect tab.texts(css(".note.picked")) == ["D4"] and struck() == [294] and hung(tab) == drips
+
+  finger_tap(tab, a3)
+  wait(200ms)
+  expect tab.texts(css(".note.picked")) == ["A3"] and struck() == [294, 220]
 }
 
 test "a join takes a chime to the new note, without striking it again" {

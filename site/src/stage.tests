@@ -6,8 +6,8 @@ import ./erosion { Erosion }
 import ./grid { Cell }
 import ./helpers { note }
 import ./looking {
-  carve, finger_tap, names, on_screen, open_phone, open_saved, playing, reload, save_of, twin,
-  untouched,
+  after_a_minute, carve, finger_down, finger_tap, hung, open_mountain, point_at, names, on_screen,
+  open_phone, open_saved, playing, reload, save_of, twin, untouched,
 }
 import ./mountain
 
@@ -94,13 +94,28 @@ test "the longest names, as they're really drawn, keep clear of each other on a 
   }
 }
 
-// The drip that has been left alone the longest comes first.
-fn hung(tab: BrowserTab) -> List<Cell> { playing(tab).erosion.drips.all.map(drip => drip.cell) }
+// Presses the mouse, switches tuning on or off, and then drags and lets go.
+fn drag_across_tuning(tab: BrowserTab, from: Cell, to: Cell) {
+  point_at(tab, grid.center(from))
+  tab.pointer_down()
+  tab.press("t")
+  wait(200ms)
+  point_at(tab, grid.center(to))
+  tab.pointer_up()
+  wait(200ms)
+}
 
-fn finger_down(tab: BrowserTab, finger: Int, place: Vec2) {
-  (x, y) = on_screen(tab, [place])[0]
-  tab.finger_down(css("canvas"), x, y, finger: finger)
-  wait(100ms)
+test "a press goes on as it began, though tuning starts or stops before it's over" {
+  set_time_limit(10m)
+  (start, middle, end) = (grid.cell_at(270, 30), grid.cell_at(300, 20), grid.cell_at(340, 40))
+  tab = after_a_minute(open_mountain())
+  three = hung(tab)
+  drag_across_tuning(tab, start, middle)
+  expect three.size == 3 and hung(tab) == three + [middle]
+  expect tab.attribute("Tune", "aria-pressed") == "true" and tab.count(css(".picked")) == 0
+
+  drag_across_tuning(tab, middle, end)
+  expect tab.attribute("Tune", "aria-pressed") == "false" and hung(tab) == three + [middle]
 }
 
 fn finger_move(tab: BrowserTab, finger: Int, place: Vec2) {

@@ -4,8 +4,9 @@ import test_tabs { BrowserTab, becomes_true, css, open_tab, wait }
 import ./grid { Cell }
 import ./helpers { note }
 import ./looking {
-  carve, draw_saved, finger_tap, names, open_mountain, open_phone, open_saved, playing, point_at,
-  save_of, tap, twin, untouched, voices_of,
+  after_a_minute, carve, draw_saved, heart_after_a_minute, hung, sliders, finger_tap, names,
+  open_mountain, open_phone, open_saved, playing, point_at, save_of, tap, twin, untouched,
+  voices_of,
 }
 
 with test_tabs
@@ -110,14 +111,14 @@ test "a held cave is let go for a lower note, and a cave between notes is offere
 
 test "in tuning, the pointer neither hangs a drip, nor moves one, nor takes one down" {
   set_time_limit(10m)
-  hung = twin(0).drips.all
+  at_first = twin(0).drips.all
   tab = open_mountain()
   click(tab, "Tune")
-  for place in [vec2(270, 30), grid.center(hung[2].cell)] { tap(tab, place) }
+  for place in [vec2(270, 30), grid.center(at_first[2].cell)] { tap(tab, place) }
   tab.pointer_down()
   point_at(tab, vec2(270, 30))
   tab.pointer_up()
-  expect playing(tab).erosion.drips.all == hung
+  expect playing(tab).erosion.drips.all == at_first
 
   click(tab, "Tune")
   tap(tab, vec2(270, 30))
@@ -137,6 +138,37 @@ test "a picked cave stays picked when a larger one swallows it" {
   expect tab.texts(css(".note.picked")) == ["G4"]
   wait(2s)
   expect tab.texts(css(".note.picked")) == ["A3"] and offered(tab) == scale_from("A3")
+}
+
+test "a new mountain keeps the sliders and tuning, but has its own drips and nothing picked" {
+  set_time_limit(10m)
+  tab = after_a_minute(open_mountain())
+  tab.type("Acid strength", "9")
+  tab.type("Wind", "80")
+  for label in ["Take down all drips", "Tune"] { click(tab, label) }
+  tap(tab, heart_after_a_minute("D4"))
+  wait(200ms)
+  expect tab.texts(css(".note.picked")) == ["D4"] and offered(tab) == scale_from("D4")
+
+  for label in ["New mountain", "Leave it"] { click(tab, label) }
+  expect sliders(tab) == ["9", "0", "80"] and hung(tab).size == 3
+  expect tab.attribute("Tune", "aria-pressed") == "true"
+  expect tab.count(css(".picked")) == 0 and offered(tab).is_empty()
+}
+
+test "in tuning, W adds a drip and the button takes them all down, while the cave stays picked" {
+  set_time_limit(10m)
+  tab = after_a_minute(open_mountain())
+  click(tab, "Tune")
+  tap(tab, heart_after_a_minute("D4"))
+  wait(200ms)
+  expect tab.texts(css(".note.picked")) == ["D4"] and hung(tab).size == 3
+
+  type_keys(tab, "w")
+  expect tab.texts(css(".note.picked")) == ["D4"] and hung(tab).size == 4
+
+  click(tab, "Take down all drips")
+  expect tab.texts(css(".note.picked")) == ["D4"] and hung(tab).is_empty()
 }
 
 fn type_keys(tab: BrowserTab, keys: Str) {
