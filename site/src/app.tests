@@ -3,10 +3,10 @@ import test_tabs { css, open_tab, wait }
 import ./drips
 import ./geology { Geology }
 import ./grid
+import ./helpers { largest_sealed_cave, places_in, twin, voices_of }
 import ./looking {
   at_depth, color_at, contrast, dry, is_cream, is_dark, is_green, is_lit_by, is_night_blue, is_rust,
-  is_silver, is_violet, is_white, largest_sealed_cave, line, look, open_mountain, places_in,
-  point_at, share, spiral, tap, twin, voices_of,
+  is_silver, is_violet, is_white, line, look, open_mountain, point_at, share, spiral, tap,
 }
 import ./world
 

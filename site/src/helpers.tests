@@ -1,7 +1,15 @@
+// Builds caves, mountains and saves for the tests. Nothing here opens the page.
+import shading { Vec2 }
 import ./caves { Caves }
+import ./choir { Choir, Voice }
+import ./erosion { Erosion }
+import ./geology { Geology }
 import ./grid { Cell, cell_at }
 import ./mountain { Ground, Mountain }
+import ./runs
 import ./scale { Note }
+import ./snapshot { Snapshot }
+import ./world { Settings, World }
 
 // The sky is the first column, so the second is a cliff's face.
 pub fn cliff() -> Caves {
@@ -35,4 +43,83 @@ pub fn quarry(hollows: [Cell], soft: [Cell]) -> Mountain {
   var land = Mountain(ground)
   for cell in hollows { _ = land.etch(cell, mountain.solid) }
   land
+}
+
+// The first mountain, before any acid.
+pub fn untouched() -> Mountain { Mountain(Geology(world.first_seed).ground()) }
+
+// Digs a room in the first mountain, and returns its id. An open one is in the west side, and a
+// sealed one is under the summit.
+pub fn carve(edit land: Mountain, top: Int, size: Size, is_open: Bool) -> Cell {
+  var id = grid.cell_at(if is_open { 0 } else { 200 }, top)
+  while land.is_sky(id) { id += 1 }
+  for cell in room(grid.column(id), top, size) { _ = land.etch(cell, mountain.solid) }
+  expect land.caves.volume_at(id) == size
+  id
+}
+
+// The first mountain with tunnels of these lengths in its west side, of which the first few are
+// held.
+pub fn tunnelled(lengths: [Int], held: Int = 0) -> Mountain {
+  var land = untouched()
+  for k, length in lengths {
+    var mouth = cell_at(0, 110 + k * 4)
+    while land.is_sky(mouth) { mouth += 1 }
+    for cell in mouth..mouth + length { _ = land.etch(cell, mountain.solid) }
+    if k < held { land.toggle_hold(mouth) }
+  }
+
+  land
+}
+
+// A save of the first mountain, once it has been carved like this.
+pub fn save_of(land: Mountain, drips: [Cell] = [], settings: Settings = Settings {}) -> Snapshot {
+  Snapshot {
+    seed: world.first_seed,
+    rock: runs.pack(land.rock),
+    caves: land.caves.by_id,
+    held: land.held,
+    targets: land.targets,
+    drips,
+    settings,
+  }
+}
+
+// The same mountain as the page's, after as many seconds. It says where to look or tap.
+pub fn twin(seconds: Int) -> Erosion {
+  var erosion = World(world.first_seed).erosion
+  usual = Settings {}
+  for _ in 0..seconds * 60 { erosion.step(usual.rate, usual.strength) }
+  erosion
+}
+
+// The highest on the mountain comes first.
+pub fn voices_of(erosion: Erosion) -> List<Voice> {
+  var choir = Choir()
+  _ = choir.step(erosion.land.caves, 1)
+  choir.voices.sorted_by(voice => voice.shape.heart().y)
+}
+
+// The middle of the easternmost cave that sounds this note when that mountain is a minute old.
+pub fn heart_after_a_minute(name: Str) -> Vec2 {
+  voices_of(twin(60))
+      .filter(voice => scale.name(voice.pitch) == name)
+      .map(voice => voice.shape.heart())
+      .max_by(heart => heart.x)
+    else panic("no cave sounds that note")
+}
+
+// The cells along a cave's walls are left out, since the rock's smoothed edge runs through them.
+pub fn places_in(erosion: Erosion, id: Int) -> List<Vec2> {
+  owners = erosion.land.caves.owners
+  List
+    .filled_by(grid.cell_count, cell => cell)
+    .filter(cell => owners[cell] == id and grid.neighbors(cell).all(other => owners[other] == id))
+    .map(cell => grid.center(cell))
+}
+
+pub fn largest_sealed_cave(erosion: Erosion) -> List<Vec2> {
+  caves = erosion.land.caves.by_id
+  sealed = caves.keys().filter(id => caves[id].mouth is none)
+  places_in(erosion, sealed.max_by(id => caves[id].volume) else panic("no cave is sealed"))
 }

@@ -6,11 +6,7 @@ import ./choir { Choir, Voice }
 import ./erosion { Erosion }
 import ./geology { Geology }
 import ./grid { Cell }
-import ./helpers
-import ./mountain { Mountain }
 import ./rings
-import ./runs
-import ./scale
 import ./scene { Layout }
 import ./snapshot { Snapshot }
 import ./world { Settings, World }
@@ -46,15 +42,6 @@ pub fn after_a_minute(take tab: BrowserTab) -> BrowserTab {
   tab
 }
 
-// The middle of the easternmost cave that sounds this note then.
-pub fn heart_after_a_minute(note: Str) -> Vec2 {
-  voices_of(twin(60))
-      .filter(voice => scale.name(voice.pitch) == note)
-      .map(voice => voice.shape.heart())
-      .max_by(heart => heart.x)
-    else panic("no cave sounds that note")
-}
-
 // The drip that has been left alone the longest comes first.
 pub fn hung(tab: BrowserTab) -> List<Cell> { playing(tab).erosion.drips.all.map(drip => drip.cell) }
 
@@ -88,32 +75,9 @@ pub fn playing(tab: BrowserTab) -> World {
   stored(tab)
 }
 
-// A save of the first mountain, once it has been carved like this. It has no drips.
-pub fn save_of(land: Mountain) -> Text {
-  json.encode(Snapshot {
-    seed: world.first_seed,
-    rock: runs.pack(land.rock),
-    caves: land.caves.by_id,
-    held: land.held,
-    targets: land.targets,
-    drips: [],
-    settings: Settings {},
-  })
-}
+pub fn open_saved(save: Snapshot) -> BrowserTab { open_with_stored(json.encode(save)) }
 
-// Digs a room in the first mountain, and returns its id. An open one is in the west side, and a
-// sealed one is under the summit.
-pub fn carve(edit land: Mountain, top: Int, size: Size, is_open: Bool) -> Cell {
-  var id = grid.cell_at(if is_open { 0 } else { 200 }, top)
-  while land.is_sky(id) { id += 1 }
-  for cell in helpers.room(grid.column(id), top, size) { _ = land.etch(cell, mountain.solid) }
-  expect land.caves.volume_at(id) == size
-  id
-}
-
-pub fn untouched() -> Mountain { Mountain(Geology(world.first_seed).ground()) }
-
-pub fn open_saved(text: Str) -> BrowserTab {
+pub fn open_with_stored(text: Str) -> BrowserTab {
   tab = open_blank_tab()
   tab.store(:local, "mountain", text)
   tab.visit("/")
@@ -121,9 +85,9 @@ pub fn open_saved(text: Str) -> BrowserTab {
   tab
 }
 
-pub fn draw_saved(text: Str, width: Int, height: Int) -> BrowserTab {
+pub fn draw_saved(save: Snapshot, width: Int, height: Int) -> BrowserTab {
   tab = open_blank_tab()
-  tab.store(:local, "mountain", text)
+  tab.store(:local, "mountain", json.encode(save))
   start(tab, width, height)
   tab
 }
@@ -194,39 +158,9 @@ pub fn is_dark(color: TestColor) -> Bool { max(color.r, max(color.g, color.b)) <
 pub fn is_silver(color: TestColor) -> Bool { min(color.r, color.g) > 110 and color.b > color.g }
 pub fn is_white(color: TestColor) -> Bool { min(color.r, min(color.g, color.b)) > 190 }
 
-// The same mountain as the page's, after as many seconds. It says where to look in the picture.
-pub fn twin(seconds: Int) -> Erosion {
-  var erosion = World(world.first_seed).erosion
-  usual = Settings {}
-  for _ in 0..seconds * 60 { erosion.step(usual.rate, usual.strength) }
-  erosion
-}
-
-// The cells along a cave's walls are left out, since the rock's smoothed edge runs through them.
-pub fn places_in(erosion: Erosion, id: Int) -> List<Vec2> {
-  owners = erosion.land.caves.owners
-  List
-    .filled_by(grid.cell_count, cell => cell)
-    .filter(cell => owners[cell] == id and grid.neighbors(cell).all(other => owners[other] == id))
-    .map(cell => grid.center(cell))
-}
-
 // A cave may be half flooded, and acid hides whatever is behind it.
 pub fn dry(erosion: Erosion, places: [Vec2]) -> List<Vec2> {
   places.filter(place => erosion.drops.all(drop => (drop.place() - place).length() > 1.5))
-}
-
-// The highest on the mountain comes first.
-pub fn voices_of(erosion: Erosion) -> List<Voice> {
-  var choir = Choir()
-  _ = choir.step(erosion.land.caves, 1)
-  choir.voices.sorted_by(voice => voice.shape.heart().y)
-}
-
-pub fn largest_sealed_cave(erosion: Erosion) -> List<Vec2> {
-  caves = erosion.land.caves.by_id
-  sealed = caves.keys().filter(id => caves[id].mouth is none)
-  places_in(erosion, sealed.max_by(id => caves[id].volume) else panic("no cave is sealed"))
 }
 
 pub fn line(from: Vec2, to: Vec2) -> List<Vec2> {

@@ -1,6 +1,6 @@
 import test_tabs { TestColor, wait }
-import ./helpers { note }
-import ./looking { carve, color_at, draw_saved, is_white, look, save_of, tap, untouched }
+import ./helpers { carve, note, save_of, untouched }
+import ./looking { color_at, draw_saved, is_white, look, tap }
 
 fn is_kept_blue(color: TestColor) -> Bool { color.b > 220 and color.r < 90 }
 

@@ -1,7 +1,8 @@
 // These put another tab's save in storage, and see what it takes for the page to replace it.
 import shading { vec2 }
 import test_tabs { BrowserTab, css, wait }
-import ./looking { open_mountain, point_at, tap }
+import ./helpers { save_of, untouched }
+import ./looking { open_mountain, open_saved, point_at, stored, tap }
 
 with test_tabs
 
@@ -118,28 +119,28 @@ test "a change that has been undone doesn't let a tab replace a save that comes 
 
 test "the message stays away once it's dismissed, until the tab has saved and stopped again" {
   set_time_limit(10m)
-  tab = looking.open_saved(looking.save_of(looking.untouched()))
+  tab = open_saved(save_of(untouched()))
   for wind in ["10", "20"] {
     expect not replaces_after(tab, :pause(100ms))
     wait(20s)
     tab.click("Dismiss")
     tab.store(:local, "mountain", snapshot.write(World(5), Settings {}))
     wait(5s)
-    expect tab.count(css(".toast")) == 0 and looking.stored(tab).seed == 5
+    expect tab.count(css(".toast")) == 0 and stored(tab).seed == 5
     expect replaces_after(tab, :slide("Wind", wind))
   }
 }
 
 test "a press that's cut off by leaving the tab doesn't let it replace a save that comes later" {
   set_time_limit(10m)
-  tab = looking.open_saved(looking.save_of(looking.untouched()))
+  tab = open_saved(save_of(untouched()))
   tab.finger_down(css("canvas"), 600.0, 100.0)
   wait(100ms)
   tab.hide()
-  expect looking.stored(tab).erosion.drips.all.size == 1
+  expect stored(tab).erosion.drips.all.size == 1
   tab.store(:local, "mountain", snapshot.write(World(4), Settings {}))
   tab.show()
   tab.cancel_touch()
   wait(5s)
-  expect looking.stored(tab).seed == 4
+  expect stored(tab).seed == 4
 }

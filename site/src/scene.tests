@@ -2,10 +2,9 @@
 import test_tabs { BoundingBox, BrowserTab, css, open_tab, wait }
 import ./erosion { Erosion }
 import ./geology { Geology }
+import ./helpers { largest_sealed_cave, twin }
 import ./hillside
-import ./looking {
-  color_at, is_dark, is_green, largest_sealed_cave, look, on_screen, open_mountain, tap, twin,
-}
+import ./looking { color_at, is_dark, is_green, look, on_screen, open_mountain, tap }
 import ./world
 
 with test_tabs

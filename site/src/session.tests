@@ -3,11 +3,11 @@ import shading { vec2 }
 import test_tabs { BrowserTab, css, open_tab, wait }
 import ./geology { Geology }
 import ./grid
+import ./helpers { largest_sealed_cave, save_of, tunnelled, twin }
 import ./looking {
-  is_violet, largest_sealed_cave, look, on_screen, open_mountain, open_saved, playing, reload,
-  save_of, sliders, stored, tap, twin,
+  is_violet, look, on_screen, open_mountain, open_saved, open_with_stored, playing, reload, sliders,
+  stored, tap,
 }
-import ./mountain { Mountain }
 import ./snapshot
 import ./world { first_seed }
 
@@ -157,7 +157,7 @@ test "a save that can't be read, or isn't a real mountain, gives the first one a
     (real, false),
   )
 
-  tab = open_saved(unreal)
+  tab = open_with_stored(unreal)
   expect tab.is_visible("The saved mountain couldn't be read, so this is the first one again.")
     == message
   expect sliders(tab) == [if message { "6" } else { "2" }, "60", "55"]
@@ -211,35 +211,14 @@ test "whatever was done last, and however the page was left, it comes back the s
   }
 }
 
-// The first mountain with tunnels of these lengths in its west side, of which the first few are
-// held.
-fn tunnelled(lengths: [Int], held: Int) -> Text {
-  var land = Mountain(Geology(first_seed).ground())
-  for k, length in lengths {
-    var mouth = grid.cell_at(0, 110 + k * 4)
-    while land.is_sky(mouth) { mouth += 1 }
-    for cell in mouth..mouth + length { _ = land.etch(cell, mountain.solid) }
-    if k < held { land.toggle_hold(mouth) }
-  }
-
-  save_of(land)
-}
-
 test "a small held cave keeps its name among larger ones, and gives up its place once it's let go" {
   set_time_limit(10m)
-  tab = open_saved(tunnelled([30, 60] + List.filled(15, 40), held: 1))
+  tab = open_saved(save_of(tunnelled([30, 60] + List.filled(15, 40), held: 1)))
   expect tab.texts(css(".note")).sorted().join("") == "C6".repeat(14) + "D6G5"
 
   tab.click("Hold D6")
   wait(200ms)
   expect tab.texts(css(".note")).sorted().join("") == "C6".repeat(15) + "G5"
-}
-
-test "a save can hold 16 caves, but not 17 or a dent" {
-  expect snapshot.read(tunnelled(List.filled(17, 40), held: 16)) is not none
-  expect snapshot.read(tunnelled(List.filled(17, 40), held: 17)) is none
-  expect snapshot.read(tunnelled([24], held: 1)) is not none
-  expect snapshot.read(tunnelled([23], held: 1)) is none
 }
 
 const not_saving = "This tab isn't saving. A change here will replace another tab's mountain."

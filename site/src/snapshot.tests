@@ -1,12 +1,12 @@
 import ./choir { Voice }
 import ./drips { Gesture }
-import ./geology { Geology }
 import ./grid { cell_at }
-import ./helpers { note }
+import ./helpers { note, room, save_of, tunnelled, untouched }
 import ./mountain { Mountain, Rock }
 import ./scale
 
 const fierce = Settings { strength: 10, rate: 120, wind: 80 }
+const over_summit = cell_at(200, 5)
 
 fn run(edit world: World, seconds: Int) {
   for _ in 0..seconds * 60 { _ = world.step(fierce) }
@@ -55,24 +55,12 @@ test "wherever the drips were put, on any mountain, they come back there" (
   expect reloaded(left).erosion.drips.all == left.erosion.drips.all
 }
 
-fn snapshot_of(land: Mountain) -> Snapshot {
-  Snapshot {
-    seed: 12,
-    rock: runs.pack(land.rock),
-    caves: land.caves.by_id,
-    held: land.held,
-    targets: land.targets,
-    drips: [cell_at(200, 5)],
-    settings: fierce,
-  }
-}
-
 // The first mountain, with a sealed cave of two cells, a half-eaten cell and a drip in the cave.
 fn small_save() -> Snapshot {
-  var land = Mountain(Geology(12).ground())
+  var land = untouched()
   for x in [200, 201] { _ = land.etch(cell_at(x, 100), mountain.solid) }
   _ = land.etch(cell_at(202, 100), 7)
-  Snapshot { ..snapshot_of(land), drips: [cell_at(200, 100)] }
+  save_of(land, drips: [cell_at(200, 100)], settings: fierce)
 }
 
 fn Snapshot.with_rock(self, cell: Cell, left: Rock) -> Snapshot {
@@ -113,19 +101,19 @@ test "a save that couldn't be a real mountain is refused" {
   }
 }
 
-// The first mountain, with a row of tunnels that are open to the west, and two sealed caves.
-fn tunnels(count: Size) -> (Mountain, List<CaveId>) {
-  var land = Mountain(Geology(12).ground())
-  for k in 0..count {
-    var mouth = cell_at(0, 110 + k * 4)
-    while land.is_sky(mouth) { mouth += 1 }
-    for cell in mouth..mouth + 40 { _ = land.etch(cell, mountain.solid) }
-  }
+fn is_read(land: Mountain) -> Bool { read(json.encode(save_of(land))) is not none }
 
-  for cell in helpers.room(200, 100, 600) + helpers.room(230, 150, 23) {
-    _ = land.etch(cell, mountain.solid)
-  }
+test "a save can hold 16 caves, but not 17 or a dent" {
+  expect is_read(tunnelled(List.filled(17, 40), held: 16))
+  expect not is_read(tunnelled(List.filled(17, 40), held: 17))
+  expect is_read(tunnelled([24], held: 1))
+  expect not is_read(tunnelled([23], held: 1))
+}
 
+// Adds a sealed cave and a dent. The ids are those of all the caves, with those two last.
+fn with_sealed_caves(take open: Mountain) -> (Mountain, List<CaveId>) {
+  var land = open
+  for cell in room(200, 100, 600) + room(230, 150, 23) { _ = land.etch(cell, mountain.solid) }
   (land, land.caves.by_id.keys())
 }
 
@@ -134,8 +122,9 @@ fn Snapshot.with_target(self, id: CaveId, name: Str) -> Snapshot {
 }
 
 test "a save with a target that its cave couldn't have is refused" {
-  (land, [open, sealed, dent]) = tunnels(1) else panic("there are three caves")
-  plain = snapshot_of(land)
+  (land, [open, sealed, dent]) =
+    with_sealed_caves(tunnelled([40])) else panic("there are three caves")
+  plain = save_of(land, drips: [over_summit], settings: fierce)
   for real in [plain.with_target(sealed, "C4"), plain.with_target(open, "A5")] {
     expect read(json.encode(real))?.0.erosion.land.targets == real.targets
   }
@@ -159,8 +148,9 @@ test "a save with a target that its cave couldn't have is refused" {
 }
 
 test "a cave that has lost a tie for the last voice comes back still waiting at its target" {
-  (land, ids) = tunnels(17)
-  var (left, _) = read(json.encode(snapshot_of(land))) else panic("it was refused")
+  (land, ids) = with_sealed_caves(tunnelled(List.filled(17, 40)))
+  var (left, _) = read(json.encode(save_of(land, drips: [over_summit], settings: fierce)))
+    else panic("it was refused")
   for id in ids[..17].reversed() { left.set_target(id, note("C6")) }
   expect left.erosion.land.held.size == 16 and left.erosion.land.targets.size == 1
   expect reloaded(left).erosion.land == left.erosion.land
@@ -216,13 +206,13 @@ const first_version: Str = embed "samples/first_version.json"
 test "the largest saves come back, and fit in a fifth of a browser's storage" {
   set_time_limit(5m)
   kind = each("hollow", "half eaten", "sieve")
-  var land = Mountain(Geology(12).ground())
+  var land = untouched()
   for cell in 0..grid.cell_count {
     is_hole = kind == "hollow" or (kind == "sieve" and (grid.row(cell) + cell) % 2 == 0)
     _ = land.etch(cell, if is_hole { mountain.solid } else { i32(1 + cell % 9_000) })
   }
 
-  text = json.encode(snapshot_of(land))
+  text = json.encode(save_of(land, drips: [over_summit], settings: fierce))
   var (found, _) = read(text) else panic("it was refused")
   expect text.size < 1_000_000 and found.erosion.land == land and write(found, fierce) == text
   run(edit found, 1)
@@ -230,13 +220,14 @@ test "the largest saves come back, and fit in a fifth of a browser's storage" {
 
 test "a honeycomb of caves that all have targets comes back, and no two of them join" {
   set_time_limit(5m)
-  var land = Mountain(Geology(12).ground())
+  var land = untouched()
   for cell in 0..grid.cell_count {
     if grid.column(cell) % 7 > 0 and grid.row(cell) % 5 > 0 { _ = land.etch(cell, mountain.solid) }
   }
 
   for id in land.caves.by_id.keys() { land.set_target(id, note("C1")) }
-  var (found, _) = read(json.encode(snapshot_of(land))) else panic("it was refused")
+  var (found, _) = read(json.encode(save_of(land, drips: [over_summit], settings: fierce)))
+    else panic("it was refused")
   expect land.targets.size > 800 and found.erosion.land == land
   run(edit found, 5)
   expect found.erosion.land.rock != land.rock

@@ -3,9 +3,12 @@ import random
 import shading { Vec2, vec2 }
 import test_tabs { BrowserTab, becomes_true, css, open_tab, wait }
 import ./grid { Cell }
+import ./helpers {
+  carve, heart_after_a_minute, largest_sealed_cave, save_of, twin, untouched, voices_of,
+}
 import ./looking {
-  after_a_minute, carve, draw_saved, finger_down, finger_tap, heart_after_a_minute, hung,
-  open_phone, names, open_mountain, point_at, save_of, tap, untouched,
+  after_a_minute, draw_saved, finger_down, finger_tap, hung, names, open_mountain, open_phone,
+  playing, point_at, reload, tap,
 }
 import ./picking { Chime }
 import ./scale
@@ -80,7 +83,7 @@ test "nothing is heard while the caves are sealed, or once their mountain has be
   tab = open_mountain()
   tab.click("Listen")
   wait(5s)
-  expect not looking.largest_sealed_cave(looking.twin(5)).is_empty()
+  expect not largest_sealed_cave(twin(5)).is_empty()
   expect Loudspeaker.play.calls.all(call => call.args.chord.is_empty())
 
   wait(5.8s)
@@ -159,7 +162,7 @@ test "a reload forgets Mute and Tune, so a tap then brings the chord and hangs a
   set_time_limit(10m)
   tab = after_a_minute(open_mountain())
   for label in ["Listen", "Mute", "Tune"] { click(tab, label) }
-  looking.reload(tab)
+  reload(tab)
   expect tab.attribute("Tune", "aria-pressed") == "false" and tab.texts(css(".sound")) == ["Listen"]
   expect heard() == []
 
@@ -342,14 +345,14 @@ test "outside tuning, a tap in a cave hangs a drip, and neither that nor L makes
   pick(tab, small)
   press(tab, "l")
   expect heard().size == 2 and struck() == []
-  expect looking.playing(tab).erosion.drips.all.size == 1
+  expect playing(tab).erosion.drips.all.size == 1
 }
 
 test "after a reload, L is unheard, the tap that starts the sound chimes, and the save is the same" {
   set_time_limit(10m)
   (tab, _, large) = tune_two_caves()
   saved = tab.stored(:local, "mountain")
-  looking.reload(tab)
+  reload(tab)
   click(tab, "Tune")
   press(tab, "l")
   expect tab.texts(css(".note.picked")) == ["G4"] and Loudspeaker.play.calls.is_empty()
@@ -368,7 +371,7 @@ test "after a reload, L is unheard, the tap that starts the sound chimes, and th
   expect struck() == [246, 246]
   tab.pointer_up()
   wait(200ms)
-  looking.reload(tab)
+  reload(tab)
   click(tab, "Listen")
   expect struck() == [246, 246] and tab.stored(:local, "mountain") == saved
 }
@@ -432,7 +435,7 @@ test "in tuning, a second finger picks nothing and makes no chime, but the next 
 
 test "a join takes a chime to the new note, without striking it again" {
   set_time_limit(10m)
-  summit = looking.voices_of(looking.twin(40)).first_where(voice => scale.name(voice.pitch) == "G4")
+  summit = voices_of(twin(40)).first_where(voice => scale.name(voice.pitch) == "G4")
     else panic("the summit has a G4")
   tab = open_mountain()
   wait(39.8s)

@@ -1,13 +1,14 @@
 // These use the names and the picture as a finger would.
+import json
 import random
 import shading { Vec2, vec2 }
 import test_tabs { BoundingBox, BrowserTab, css, wait }
 import ./erosion { Erosion }
 import ./grid { Cell }
-import ./helpers { note }
+import ./helpers { carve, note, room, save_of, twin, untouched }
 import ./looking {
-  after_a_minute, carve, finger_down, finger_tap, hung, open_mountain, point_at, names, on_screen,
-  open_phone, open_saved, playing, reload, save_of, twin, untouched,
+  after_a_minute, finger_down, finger_tap, hung, names, on_screen, open_mountain, open_phone,
+  open_saved, open_with_stored, playing, point_at, reload,
 }
 import ./mountain
 
@@ -60,7 +61,7 @@ test "a save that gives a cave of 600 cells the target D4, or B3, can't be read"
   id = carve(edit land, 100, 600, false)
   land.set_target(id, note("A3"))
   (number, is_read) = each((62, false), (59, false), (57, true))
-  tab = open_saved(save_of(land).replace("[{id},57]", "[{id},{number}]"))
+  tab = open_with_stored(json.encode(save_of(land)).replace("[{id},57]", "[{id},{number}]"))
   expect tab.is_visible("The saved mountain couldn't be read, so this is the first one again.")
     != is_read
   expect playing(tab).erosion.land == if is_read { land } else { untouched() }
@@ -245,7 +246,7 @@ test "on any mountain and in any window, a silent name covers nothing while ther
   set_time_limit(20m)
   var land = untouched(), dice = random.new(each(1, 2, 3, 4))
   for _ in 0..30 {
-    for cell in helpers.room(60 + dice.below(280), 40 + dice.below(150), 10 + dice.below(300)) {
+    for cell in room(60 + dice.below(280), 40 + dice.below(150), 10 + dice.below(300)) {
       if land.softness[cell] > 0 and not land.is_air(cell) { _ = land.etch(cell, mountain.solid) }
     }
   }

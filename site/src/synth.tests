@@ -1,10 +1,8 @@
 import shading { Vec2 }
 import ./caves { Caves }
 import ./choir { Choir }
-import ./helpers { cliff, dig_room, note }
-import ./looking { carve, save_of, untouched }
+import ./helpers { carve, cliff, dig_room, note, save_of, untouched }
 import ./picking { Pick }
-import ./snapshot
 import ./survey
 import ./world { Settings, World }
 
@@ -350,7 +348,7 @@ test "a second cave that's tuned to a held G4 makes it stronger, whenever its dr
   (first, second) = (carve(edit land, 110, 250, true), carve(edit land, 146, 210, true))
   land.toggle_hold(first)
   land.set_target(second, note("G4"))
-  var concert = Concert { world: (snapshot.read(save_of(land)) else panic("it's real")).0 }
+  var concert = Concert { world: World.restore(save_of(land)) else panic("it's real") }
   _ = concert.listen(2000)
   alone = level_at(concert.listen(8000), 392.0)
 

@@ -2,11 +2,10 @@
 import shading { vec2 }
 import test_tabs { BrowserTab, becomes_true, css, open_tab, wait }
 import ./grid { Cell }
-import ./helpers { note }
+import ./helpers { carve, heart_after_a_minute, note, save_of, twin, untouched, voices_of }
 import ./looking {
-  after_a_minute, carve, draw_saved, heart_after_a_minute, hung, sliders, finger_tap, names,
-  open_mountain, open_phone, open_saved, playing, point_at, save_of, tap, twin, untouched,
-  voices_of,
+  after_a_minute, draw_saved, finger_tap, hung, names, open_mountain, open_phone, open_saved,
+  playing, point_at, sliders, tap,
 }
 
 with test_tabs
