@@ -6,8 +6,9 @@ import ./grid
 import ./helpers { largest_sealed_cave, places_in, twin, voices_of }
 import ./looking {
   at_depth, color_at, contrast, dry, is_cream, is_dark, is_green, is_lit_by, is_night_blue, is_rust,
-  is_silver, is_violet, is_white, line, look, open_mountain, point_at, share, spiral, tap,
+  is_silver, is_violet, is_white, line, look, share, spiral,
 }
+import ./visiting { open_mountain, point_at, tap }
 import ./world
 
 with test_tabs

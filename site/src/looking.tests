@@ -1,140 +1,17 @@
-// Helpers for the tests that open the page and look at its picture.
-import json
+// Helpers for the tests that look at the page's picture.
 import shading { Vec2, vec2 }
-import test_tabs { BrowserTab, TestColor, css, open_blank_tab, wait }
-import ./choir { Choir, Voice }
+import test_tabs { BrowserTab, TestColor, css, wait }
+import ./choir { Voice }
 import ./erosion { Erosion }
 import ./geology { Geology }
-import ./grid { Cell }
 import ./rings
-import ./scene { Layout }
-import ./snapshot { Snapshot }
-import ./world { Settings, World }
-
-// Drawing in software is slow, so it's off until a test calls `look`.
-pub fn open_mountain(browser: Str = "tab") -> BrowserTab {
-  tab = open_blank_tab(browser: browser)
-  start(tab, 960, 600)
-  tab
-}
-
-pub fn open_phone(width: Int, height: Int) -> BrowserTab {
-  tab = open_blank_tab()
-  tab.add_touch_screen()
-  start(tab, width, height)
-  tab
-}
-
-fn start(tab: BrowserTab, width: Int, height: Int) {
-  tab.add_gpu()
-  tab.resize(width, height)
-  tab.set_frame_rate(10)
-  tab.visit("/")
-  tab.set_gpu_drawing(false)
-  wait(200ms)
-}
-
-// Lets a tab that has just been opened play until it's a minute old, and then stops the dripping.
-pub fn after_a_minute(take tab: BrowserTab) -> BrowserTab {
-  wait(59.8s)
-  tab.type("Drip rate", "0")
-  expect names(tab).sorted() == ["A3", "A3", "D4"]
-  tab
-}
-
-// The drip that has been left alone the longest comes first.
-pub fn hung(tab: BrowserTab) -> List<Cell> { playing(tab).erosion.drips.all.map(drip => drip.cell) }
-
-pub fn sliders(tab: BrowserTab) -> List<Text> {
-  ["Acid strength", "Drip rate", "Wind"].map(slider => tab.value(slider))
-}
-
-pub fn finger_down(tab: BrowserTab, finger: Int, place: Vec2) {
-  (x, y) = on_screen(tab, [place])[0]
-  tab.finger_down(css("canvas"), x, y, finger: finger)
-  wait(100ms)
-}
-
-pub fn reload(tab: BrowserTab) {
-  tab.reload()
-  tab.set_gpu_drawing(false)
-  wait(200ms)
-}
-
-pub fn stored(tab: BrowserTab) -> World {
-  text = tab.stored(:local, "mountain") else panic("nothing is saved")
-  (snapshot.read(text) else panic("the save can't be read")).0
-}
-
-// The mountain that a tab is playing. It's made to save that, by a slider that carves nothing.
-pub fn playing(tab: BrowserTab) -> World {
-  tab.store(:local, "mountain", none)
-  tab.type("Wind", if tab.value("Wind") == "54" { "53" } else { "54" })
-  tab.hide()
-  tab.show()
-  stored(tab)
-}
-
-pub fn open_saved(save: Snapshot) -> BrowserTab { open_with_stored(json.encode(save)) }
-
-pub fn open_with_stored(text: Str) -> BrowserTab {
-  tab = open_blank_tab()
-  tab.store(:local, "mountain", text)
-  tab.visit("/")
-  wait(200ms)
-  tab
-}
-
-pub fn draw_saved(save: Snapshot, width: Int, height: Int) -> BrowserTab {
-  tab = open_blank_tab()
-  tab.store(:local, "mountain", json.encode(save))
-  start(tab, width, height)
-  tab
-}
+import ./visiting { on_screen }
+import ./world
 
 pub fn look(tab: BrowserTab) {
   tab.set_gpu_drawing(true)
   wait(200ms)
   tab.set_gpu_drawing(false)
-}
-
-// Where a mountain's places are, in the window as it is now.
-pub fn on_screen(
-  tab: BrowserTab,
-  places: [Vec2],
-  seed: u32 = world.first_seed,
-) -> List<(F64, F64)> {
-  [canvas, text, controls] =
-    tab.bounding_boxes(css("canvas, header, footer")) else panic("the page isn't open")
-  layout = Layout {
-    size: vec2(F32(canvas.width), F32(canvas.height)),
-    text_corner: vec2(F32(text.x + text.width), F32(text.y + text.height)),
-    controls_top: F32(controls.y),
-  }
-
-  camera = scene.camera_for(layout, Geology(seed))
-  places.map(place => {
-    at = (place - camera.top_left) / camera.size * layout.size
-    (F64(at.x), F64(at.y))
-  })
-}
-
-pub fn point_at(tab: BrowserTab, place: Vec2) {
-  (x, y) = on_screen(tab, [place])[0]
-  tab.point_at(css("canvas"), x, y)
-}
-
-pub fn tap(tab: BrowserTab, place: Vec2) {
-  point_at(tab, place)
-  tab.pointer_down()
-  tab.pointer_up()
-}
-
-// Whatever lies over the place takes the tap.
-pub fn finger_tap(tab: BrowserTab, place: Vec2) {
-  (x, y) = on_screen(tab, [place])[0]
-  tab.finger_down(css("canvas"), x, y)
-  tab.finger_up()
 }
 
 pub fn color_at(tab: BrowserTab, place: Vec2) -> TestColor {
@@ -194,9 +71,4 @@ pub fn share(tab: BrowserTab, places: [Vec2], check: fn(TestColor) -> Bool) -> F
   }
 
   F64(passed) / 20.0
-}
-
-// What each name says, on one line.
-pub fn names(tab: BrowserTab) -> List<Text> {
-  tab.texts(css(".note")).map(text => text.words().list().join(" "))
 }

@@ -1,6 +1,7 @@
 import test_tabs { TestColor, wait }
 import ./helpers { carve, note, save_of, untouched }
-import ./looking { color_at, draw_saved, is_white, look, tap }
+import ./looking { color_at, is_white, look }
+import ./visiting { draw_saved, tap }
 
 fn is_kept_blue(color: TestColor) -> Bool { color.b > 220 and color.r < 90 }
 

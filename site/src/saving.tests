@@ -2,7 +2,7 @@
 import shading { vec2 }
 import test_tabs { BrowserTab, css, wait }
 import ./helpers { save_of, untouched }
-import ./looking { open_mountain, open_saved, point_at, stored, tap }
+import ./visiting { open_mountain, open_saved, point_at, stored, tap, type_keys }
 
 with test_tabs
 
@@ -18,10 +18,7 @@ type Deed =
 fn perform(tab: BrowserTab, deed: Deed) {
   match deed {
     :pause(time) => wait(time)
-    :keys(keys) => for key in keys.split(' ') {
-      tab.press(key)
-      wait(100ms)
-    }
+    :keys(keys) => type_keys(tab, keys)
     :clicks(labels) => for label in labels.split(',') { tab.click(label) }
     :slide(slider, value) => tab.type(slider, value)
     :tap(x) => tap(tab, vec2(x, 10))

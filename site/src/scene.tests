@@ -4,7 +4,8 @@ import ./erosion { Erosion }
 import ./geology { Geology }
 import ./helpers { largest_sealed_cave, twin }
 import ./hillside
-import ./looking { color_at, is_dark, is_green, look, on_screen, open_mountain, tap }
+import ./looking { color_at, is_dark, is_green, look }
+import ./visiting { on_screen, open_mountain, tap }
 import ./world
 
 with test_tabs

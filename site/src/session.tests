@@ -4,11 +4,12 @@ import test_tabs { BrowserTab, css, open_tab, wait }
 import ./geology { Geology }
 import ./grid
 import ./helpers { largest_sealed_cave, save_of, tunnelled, twin }
-import ./looking {
-  is_violet, look, on_screen, open_mountain, open_saved, open_with_stored, playing, reload, sliders,
-  stored, tap,
-}
+import ./looking { is_violet, look }
 import ./snapshot
+import ./visiting {
+  click, on_screen, open_mountain, open_saved, open_with_stored, playing, reload, sliders, stored,
+  tap,
+}
 import ./world { first_seed }
 
 with test_tabs

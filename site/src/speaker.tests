@@ -1,18 +1,18 @@
 // These open the page, and hear each chord and chime that it hands to the loudspeaker.
 import random
-import shading { Vec2, vec2 }
+import shading { vec2 }
 import test_tabs { BrowserTab, becomes_true, css, open_tab, wait }
 import ./grid { Cell }
 import ./helpers {
   carve, heart_after_a_minute, largest_sealed_cave, save_of, twin, untouched, voices_of,
 }
-import ./looking {
-  after_a_minute, draw_saved, finger_down, finger_tap, hung, names, open_mountain, open_phone,
-  playing, point_at, reload, tap,
-}
 import ./picking { Chime }
 import ./scale
 import ./synth { Tone }
+import ./visiting {
+  after_a_minute, click, draw_saved, finger_down, finger_tap, hung, inside, names, open_mountain,
+  open_phone, pick, playing, point_at, reload, tap, type_keys,
+}
 
 with test_tabs, Loudspeaker, Autoplay = FakeLoudspeaker {}
 
@@ -221,23 +221,6 @@ fn struck() -> List<Int> {
   found
 }
 
-fn click(tab: BrowserTab, label: Str) {
-  tab.click(label)
-  wait(200ms)
-}
-
-fn press(tab: BrowserTab, key: Str) {
-  tab.press(key)
-  wait(200ms)
-}
-
-fn inside(id: Cell) -> Vec2 { grid.center(grid.shifted(id, 10, 5)) }
-
-fn pick(tab: BrowserTab, id: Cell) {
-  tap(tab, inside(id))
-  wait(200ms)
-}
-
 // In tuning, with open caves of 250 and 720 cells from left to right. The sound hasn't started.
 fn tune_two_caves() -> (BrowserTab, Cell, Cell) {
   var land = untouched()
@@ -251,15 +234,15 @@ test "J and L each make a cave chime once, at the pitch that its name shows" {
   set_time_limit(10m)
   (tab, _, _) = tune_two_caves()
   click(tab, "Listen")
-  press(tab, "l")
+  type_keys(tab, "l")
   expect chiming() == 392 and tab.texts(css(".note.picked")) == ["G4"]
-  press(tab, "l")
+  type_keys(tab, "l")
   expect chiming() == 246 and tab.texts(css(".note.picked")) == ["B3"]
-  press(tab, "j")
+  type_keys(tab, "j")
   expect chiming() == 392 and heard().sorted() == [246, 392]
 
   // It lasts its own time, and not what was left of the first one's.
-  wait(1.6s)
+  wait(1.7s)
   expect chiming() == 392
   wait(400ms)
   expect chiming() is none and struck() == [392, 246, 392]
@@ -282,7 +265,7 @@ test "a cave chimes where it is and not at its target, and only a pick makes it"
   // Its own note makes it arrive.
   wait(2s)
   click(tab, "G4")
-  for key in ["k", "i", "x"] { press(tab, key) }
+  type_keys(tab, "k i x")
   expect tab.is_visible("G4 is in tune.") and struck() == [392, 392]
 }
 
@@ -343,7 +326,7 @@ test "outside tuning, a tap in a cave hangs a drip, and neither that nor L makes
   (tab, small, _) = tune_two_caves()
   click(tab, "Tune")
   pick(tab, small)
-  press(tab, "l")
+  type_keys(tab, "l")
   expect heard().size == 2 and struck() == []
   expect playing(tab).erosion.drips.all.size == 1
 }
@@ -354,7 +337,7 @@ test "after a reload, L is unheard, the tap that starts the sound chimes, and th
   saved = tab.stored(:local, "mountain")
   reload(tab)
   click(tab, "Tune")
-  press(tab, "l")
+  type_keys(tab, "l")
   expect tab.texts(css(".note.picked")) == ["G4"] and Loudspeaker.play.calls.is_empty()
 
   // The finger may stay down for longer than a chime lasts.
@@ -379,7 +362,7 @@ test "after a reload, L is unheard, the tap that starts the sound chimes, and th
 test "starting the sound in any other way doesn't play the chime that was missed" {
   set_time_limit(10m)
   (tab, _, _) = tune_two_caves()
-  press(tab, "l")
+  type_keys(tab, "l")
   if each(true, false) { tab.click("Listen") } else { tap(tab, vec2(270, 10)) }
   wait(200ms)
   expect heard().size == 2 and struck() == []
@@ -394,10 +377,10 @@ test "picking a sealed cave ends the chime and makes none, but one that's waitin
   tab = draw_saved(save_of(land), 960, 600)
   click(tab, "Tune")
   click(tab, "Listen")
-  press(tab, "l")
+  type_keys(tab, "l")
   expect names(tab).has("D6 silent") and chiming() == 1175 and heard().size == 16
 
-  press(tab, "j")
+  type_keys(tab, "j")
   expect names(tab).has("G4 silent") and chiming() is none and struck() == [1175]
 }
 
@@ -489,7 +472,7 @@ test "while the sound is held back, a chime ends and L makes none, but the tap t
   for is_keyed in [false, true] {
     Autoplay.set_running(false)
     wait(200ms)
-    if is_keyed { press(tab, "l") }
+    if is_keyed { type_keys(tab, "l") }
     click(tab, "Listen")
     expect heard().size == 2 and chiming() is none and struck() == [392]
   }

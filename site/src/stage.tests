@@ -1,16 +1,16 @@
 // These use the names and the picture as a finger would.
 import json
 import random
-import shading { Vec2, vec2 }
+import shading { vec2 }
 import test_tabs { BoundingBox, BrowserTab, css, wait }
 import ./erosion { Erosion }
 import ./grid { Cell }
 import ./helpers { carve, note, room, save_of, twin, untouched }
-import ./looking {
-  after_a_minute, finger_down, finger_tap, hung, names, on_screen, open_mountain, open_phone,
-  open_saved, open_with_stored, playing, point_at, reload,
-}
 import ./mountain
+import ./visiting {
+  after_a_minute, finger_down, finger_move, finger_tap, hung, names, on_screen, open_mountain,
+  open_phone, open_saved, open_with_stored, playing, point_at, reload, type_keys,
+}
 
 with test_tabs
 
@@ -119,12 +119,6 @@ test "a press goes on as it began, though tuning starts or stops before it's ove
   expect tab.attribute("Tune", "aria-pressed") == "false" and hung(tab) == three + [middle]
 }
 
-fn finger_move(tab: BrowserTab, finger: Int, place: Vec2) {
-  (x, y) = on_screen(tab, [place])[0]
-  tab.finger_move(css("canvas"), x, y, finger: finger)
-  wait(100ms)
-}
-
 test "a pinch leaves six drips as they were, and no drip jumps to a second finger" {
   set_time_limit(10m)
   tab = open_phone(390, 800)
@@ -216,12 +210,7 @@ test "on a small phone, silent names cover no cave, name, drip or text, and keep
   wait(59.8s)
   tab.type("Drip rate", "0")
   tab.click("Tune")
-  for _ in 0..3 {
-    for key in ["l", "k", "k", "enter"] {
-      tab.press(key)
-      wait(100ms)
-    }
-  }
+  for _ in 0..3 { type_keys(tab, "l k k enter") }
 
   // The last of the acid is still at work, so a name's words and its width may change.
   middles = middles_of_names(tab)

@@ -6,12 +6,18 @@ import ./picking { Pick }
 import ./survey
 import ./world { Settings, World }
 
-// One second of the left channel.
-fn record(edit synth: Synth) -> List<F64> {
-  var samples = List.filled(88_200, F32(0))
+// The left channel and the right.
+fn record_both(edit synth: Synth, ms: Int) -> (List<F64>, List<F64>) {
+  count = ms * 441 / 10
+  var samples = List.filled(count * 2, F32(0))
   synth.fill(edit samples)
-  List.filled_by(44_100, k => F64(samples[k * 2]))
+  (
+    List.filled_by(count, k => F64(samples[k * 2])),
+    List.filled_by(count, k => F64(samples[k * 2 + 1])),
+  )
 }
+
+fn record_left(edit synth: Synth, ms: Int) -> List<F64> { record_both(edit synth, ms).0 }
 
 fn blown(caves: Caves, wind: F32 = 1) -> Synth {
   var choir = Choir(), synth = Synth()
@@ -37,7 +43,7 @@ test "an open cave is heard at its note" {
   var caves = cliff()
   dig_room(edit caves, 1, 10, width, 10)
   var synth = blown(caves)
-  samples = record(edit synth)
+  samples = record_left(edit synth, 1000)
   expect strength_at(samples, hertz) > 0.02
   for ratio in [0.5, 0.94, 1.06, 2.0, 3.0] {
     expect strength_at(samples, hertz * ratio) < strength_at(samples, hertz) / 2.0
@@ -47,8 +53,8 @@ test "an open cave is heard at its note" {
 test "a note has breath in it, so no two of its waves are alike" {
   var synth = Synth()
   synth.play([Tone { id: 1, hertz: 441.0, gain: 0.2, pan: 0.5 }])
-  for _ in 0..5 { _ = record(edit synth) }
-  samples = record(edit synth)
+  for _ in 0..5 { _ = record_left(edit synth, 1000) }
+  samples = record_left(edit synth, 1000)
   changes = List.filled_by(1000, k => samples[k + 100] - samples[k])
   expect 0.01 < peak(changes) / peak(samples) < 0.5
 }
@@ -57,23 +63,23 @@ test "a sealed cave makes no sound at all" {
   var caves = cliff()
   dig_room(edit caves, 2, 10, 30, 10)
   var synth = blown(caves)
-  expect peak(record(edit synth)) == 0.0
+  expect peak(record_left(edit synth, 1000)) == 0.0
 }
 
 test "an open cave makes no sound at all in a calm, and more as the wind rises" {
   var caves = cliff()
   dig_room(edit caves, 1, 10, each(5, 300), 10)
   var calm = blown(caves, wind: 0), breeze = blown(caves, wind: 0.1), gale = blown(caves, wind: 1)
-  expect peak(record(edit calm)) == 0.0
-  expect 0.0 < peak(record(edit breeze)) < peak(record(edit gale)) / 2.0
+  expect peak(record_left(edit calm, 1000)) == 0.0
+  expect 0.0 < peak(record_left(edit breeze, 1000)) < peak(record_left(edit gale, 1000)) / 2.0
 }
 
 // A second of sound, once the synthesizer has had two to follow the caves.
 fn settled(edit synth: Synth, edit choir: Choir, caves: Caves) -> List<F64> {
   for _ in 0..60 { _ = choir.step(caves, 1) }
   synth.play(chord_of(choir.voices))
-  for _ in 0..2 { _ = record(edit synth) }
-  record(edit synth)
+  for _ in 0..2 { _ = record_left(edit synth, 1000) }
+  record_left(edit synth, 1000)
 }
 
 test "a note that's already sounding deepens as its cave grows, and two become one" {
@@ -102,45 +108,31 @@ test "a tone comes from the side that its cave's mouth is on" {
 }
 
 test "a cave on the right is louder on the right" {
-  var synth = Synth(), samples = List.filled(88_200, F32(0))
+  var synth = Synth()
   synth.play([Tone { id: 1, hertz: 220.0, gain: 0.2, pan: 0.9 }])
-  synth.fill(edit samples)
-  peaks = [0, 1].map(side => peak(List.filled_by(44_100, k => F64(samples[k * 2 + side]))))
-  expect peaks[1] > peaks[0] * 2.0
+  (left, right) = record_both(edit synth, 1000)
+  expect peak(right) > peak(left) * 2.0
 }
 
 test "a cave on the left is louder on the left" {
   var west = Synth(), east = Synth()
   west.play([Tone { id: 1, hertz: 220.0, gain: 0.2, pan: 0.1 }])
   east.play([Tone { id: 1, hertz: 220.0, gain: 0.2, pan: 0.9 }])
-  expect peak(record(edit west)) > peak(record(edit east)) * 2.0
+  expect peak(record_left(edit west, 1000)) > peak(record_left(edit east, 1000)) * 2.0
 }
 
 test "a full chord starts without a click, doesn't clip, and dies away when it ends" {
   var caves = cliff()
   for k in 0..16 { dig_room(edit caves, 1, k * 12, 5 + k * 25, 11) }
   var synth = blown(caves)
-  samples = record(edit synth)
+  samples = record_left(edit synth, 1000)
   expect peak(samples[..20]) < 0.01 and 0.2 < peak(samples) < 0.9
 
   synth.play([])
-  for _ in 0..5 { _ = record(edit synth) }
+  for _ in 0..5 { _ = record_left(edit synth, 1000) }
   synth.play([])
-  expect peak(record(edit synth)) < 0.001 and synth.bottles.is_empty()
+  expect peak(record_left(edit synth, 1000)) < 0.001 and synth.bottles.is_empty()
 }
-
-// The left channel and the right.
-fn record_both(edit synth: Synth, ms: Int) -> (List<F64>, List<F64>) {
-  count = ms * 441 / 10
-  var samples = List.filled(count * 2, F32(0))
-  synth.fill(edit samples)
-  (
-    List.filled_by(count, k => F64(samples[k * 2])),
-    List.filled_by(count, k => F64(samples[k * 2 + 1])),
-  )
-}
-
-fn record_left(edit synth: Synth, ms: Int) -> List<F64> { record_both(edit synth, ms).0 }
 
 fn chime_at(name: Str, column: Int = 0, knock: Int = 1) -> Chime {
   Chime { knock, cave: 1, pitch: note(name) * scale.semitone, mouth: column }
@@ -165,7 +157,7 @@ test "a chime starts at once, at its pitch, and is over within two seconds" {
 
   // The page goes on naming it for a little longer.
   synth.ring(chime_at(name))
-  expect peak(record(edit synth)) == 0.0
+  expect peak(record_left(edit synth, 1000)) == 0.0
 }
 
 test "a chime comes from the side that its cave's mouth is on" {
@@ -201,7 +193,7 @@ test "a chime that has been ended is gone at once, and can't be brought back" {
   synth.ring(none)
   synth.ring(chime_at("A3"))
   _ = record_left(edit synth, 50)
-  expect peak(record(edit synth)) < 0.0001
+  expect peak(record_left(edit synth, 1000)) < 0.0001
 
   synth.ring(chime_at("A3"))
   expect synth.bells.is_empty()

@@ -3,9 +3,9 @@ import shading { vec2 }
 import test_tabs { BrowserTab, becomes_true, css, open_tab, wait }
 import ./grid { Cell }
 import ./helpers { carve, heart_after_a_minute, note, save_of, twin, untouched, voices_of }
-import ./looking {
-  after_a_minute, draw_saved, finger_tap, hung, names, open_mountain, open_phone, open_saved,
-  playing, point_at, sliders, tap,
+import ./visiting {
+  after_a_minute, click, draw_saved, finger_tap, hung, names, open_mountain, open_phone, open_saved,
+  pick, playing, point_at, sliders, tap, type_keys,
 }
 
 with test_tabs
@@ -14,16 +14,6 @@ fn offered(tab: BrowserTab) -> List<Text> { tab.texts(css(".offer button:enabled
 
 fn scale_from(name: Str) -> List<Text> {
   scale.notes.filter(it => it <= note(name)).map(note_name) + ["No target"]
-}
-
-fn click(tab: BrowserTab, label: Str) {
-  tab.click(label)
-  wait(200ms)
-}
-
-fn pick(tab: BrowserTab, id: Cell) {
-  tap(tab, grid.center(id + 10))
-  wait(200ms)
 }
 
 test "by taps alone on a phone, the first voice is given A4, and is held there with one message" {
@@ -168,13 +158,6 @@ test "in tuning, W adds a drip and the button takes them all down, while the cav
 
   click(tab, "Take down all drips")
   expect tab.texts(css(".note.picked")) == ["D4"] and hung(tab).is_empty()
-}
-
-fn type_keys(tab: BrowserTab, keys: Str) {
-  for key in keys.split(' ') {
-    tab.press(key)
-    wait(100ms)
-  }
 }
 
 test "by keys alone, the first voice is given A4, and is held there with one message" {
