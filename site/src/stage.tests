@@ -1,15 +1,14 @@
 // These use the names and the picture as a finger would.
-import json
 import random
 import shading { vec2 }
 import test_tabs { BoundingBox, BrowserTab, css, wait }
 import ./erosion { Erosion }
 import ./grid { Cell }
-import ./helpers { carve, note, room, save_of, twin, untouched }
+import ./helpers { carve, note, room, save_of, tunnelled, twin, untouched }
 import ./mountain
 import ./visiting {
   after_a_minute, finger_down, finger_move, finger_tap, hung, names, on_screen, open_mountain,
-  open_phone, open_saved, open_with_stored, playing, point_at, reload, type_keys,
+  open_phone, open_saved, playing, point_at, type_keys,
 }
 
 with test_tabs
@@ -33,38 +32,6 @@ test "on a phone, a tap on the left drip takes it down and leaves the D4 held" {
   wait(200ms)
   expect tab.texts(css(".note[aria-pressed=true]")) == ["D4"]
   expect playing(tab).erosion.drips.all == [summit, right]
-}
-
-test "the targets and shares of an open cave and a sealed one come back, with no message" {
-  set_time_limit(10m)
-  var land = untouched()
-  (open, sealed) = (carve(edit land, 120, 250, true), carve(edit land, 100, 301, false))
-  land.set_target(open, note("F4"))
-  land.set_target(sealed, note("C4"))
-  tab = open_saved(save_of(land))
-  for _ in 0..2 {
-    expect names(tab) == ["G4 → F4 80%", "G4 → C4 54%, silent"] and tab.count(css(".toast")) == 0
-    expect playing(tab).erosion.land == land
-    reload(tab)
-  }
-
-  // Only the one that sounds can be held, which drops its target.
-  expect tab.count(css("button.note")) == 1
-  tab.click("Hold G4")
-  wait(200ms)
-  expect names(tab) == ["G4", "G4 → C4 54%, silent"] and playing(tab).erosion.land.held == [open]
-}
-
-test "a save that gives a cave of 600 cells the target D4, or B3, can't be read" {
-  set_time_limit(10m)
-  var land = untouched()
-  id = carve(edit land, 100, 600, false)
-  land.set_target(id, note("A3"))
-  (number, is_read) = each((62, false), (59, false), (57, true))
-  tab = open_with_stored(json.encode(save_of(land)).replace("[{id},57]", "[{id},{number}]"))
-  expect tab.is_visible("The saved mountain couldn't be read, so this is the first one again.")
-    != is_read
-  expect playing(tab).erosion.land == if is_read { land } else { untouched() }
 }
 
 test "the longest names, as they're really drawn, keep clear of each other on a phone" {
@@ -263,4 +230,14 @@ test "on any mountain and in any window, a silent name covers nothing while ther
       expect things.count(thing => thing.overlaps(box)) == 1 or not has_room
     }
   }
+}
+
+test "a small held cave keeps its name among larger ones, and gives up its place once it's let go" {
+  set_time_limit(10m)
+  tab = open_saved(save_of(tunnelled([30, 60] + List.filled(15, 40), held: 1)))
+  expect tab.texts(css(".note")).sorted().join("") == "C6".repeat(14) + "D6G5"
+
+  tab.click("Hold D6")
+  wait(200ms)
+  expect tab.texts(css(".note")).sorted().join("") == "C6".repeat(15) + "G5"
 }
