@@ -12,9 +12,13 @@ html, body { height: 100%; overflow: hidden; background: var(--night); }
 
 canvas { position: fixed; inset: 0; width: 100%; height: 100%; touch-action: none; cursor: crosshair; }
 
-.tethers { position: fixed; inset: 0; width: 100%; height: 100%; opacity: 0.8; pointer-events: none; }
+/* A note's color, for a name, its line or a note on offer. Each gives its own hue. */
+.tinted { color: hsl(var(--note-hue) 95% 76%); }
 
-.note {
+.tethers { position: fixed; inset: 0; width: 100%; height: 100%; opacity: 0.8; pointer-events: none; }
+.tethers line { stroke: currentColor; }
+
+.name {
   position: fixed;
   translate: -50% -50%;
   display: flex;
@@ -32,16 +36,16 @@ canvas { position: fixed; inset: 0; width: 100%; height: 100%; touch-action: non
 }
 
 /* The gem fits in the room that any name has, so a name doesn't move when it's held. */
-.note[aria-pressed="true"] { gap: 1px; padding-inline: 0.25rem; }
-.note svg { width: 0.65rem; height: 0.65rem; }
+.name[aria-pressed="true"] { gap: 1px; padding-inline: 0.25rem; }
+.name svg { width: 0.65rem; height: 0.65rem; }
 
-.note:has(small) { padding-inline: 0.35rem; border-radius: 0.6rem; }
-.note small { display: block; font: 400 0.65rem/1.25 var(--font-sans); color: inherit; }
+.name:has(small) { padding-inline: 0.35rem; border-radius: 0.6rem; }
+.name small { display: block; font: 400 0.65rem/1.25 var(--font-sans); color: inherit; }
 
 /* It lies over the rock, so it mustn't take a tap that's meant for a cave. */
-.note.silent { border-style: dashed; font-weight: 400; pointer-events: none; }
+.name.silent { color: hsl(var(--note-hue) 30% 70%); border-style: dashed; font-weight: 400; pointer-events: none; }
 
-.note.picked { border-color: white; box-shadow: 0 0 0 1px white; }
+.name.picked { border-color: white; box-shadow: 0 0 0 1px white; }
 
 @keyframes appear { from { opacity: 0; } }
 

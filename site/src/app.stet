@@ -6,6 +6,7 @@ import widgets/toasts
 import widgets/tooltips
 import ./keys { Action, commands }
 import ./loudspeaker { Loudspeaker, WebAudio }
+import ./name_views { Names }
 import ./saving
 import ./session
 import ./speaker
@@ -48,6 +49,10 @@ view Page() {
 
   <main class="dark" on.keydown={if @listener.press(event, commands) is some(id) { run(id) }}>
     <Stage/>
+    <Names/>
+    if session.has_gpu == false {
+      <p class="alert">"This page needs a browser that has WebGPU."</p>
+    }
     <header>
       <h1>"Tuning a Mountain"</h1>
       if tuner.is_tuning { <p>"Tap a cave, and then its new note."</p> } else { <Instructions/> }

@@ -113,14 +113,14 @@ test "open caves glow and ring in their notes' colors, and a sealed one stays da
   expect is_lit_by(voices[0], contrast(colors.filter(color => not is_green(color))), 30)
 
   // The wall between the summit's two caves is about to go.
-  expect tab.texts(css(".note")).sorted() == ["C4", "D4", "F4", "G4"]
+  expect tab.texts(css(".name")).sorted() == ["C4", "D4", "F4", "G4"]
   rust_band = line(vec2(160, 0), vec2(260, 0)).map(at => at_depth(at.x, 77))
   expect share(tab, rust_band, color => is_rust(color) and color.b < 75) > 0.7
   wait(1.4s)
   look(tab)
   expect share(tab, rust_band, color => color.b > 100) > 0.05  // This is the burst's blue ring.
   expect tab.is_visible("D4 and G4 have become one A3.")
-  expect tab.count(css(".note")) == 3
+  expect tab.count(css(".name")) == 3
 }
 
 test "wisps cross the sky in a gale, and not in a calm" {
@@ -234,7 +234,7 @@ test "the acid's strength and the drip rate decide which note is carved in fourt
   tab = open_mountain()
   tab.type(slider, value)
   wait(13.8s)
-  expect tab.texts(css(".note")).join(" ") == notes
+  expect tab.texts(css(".name")).join(" ") == notes
 }
 
 test "each slider keeps its setting when another is moved" {
@@ -281,7 +281,7 @@ test "the notes' names stay above the controls, however short the window is" {
   wait(130s)  // By now, a cave has opened near the mountain's foot.
   tab.resize(600, 160)
   wait(200ms)
-  (names, controls) = (tab.bounding_boxes(css(".note")), tab.bounding_box(css("footer")))
+  (names, controls) = (tab.bounding_boxes(css(".name")), tab.bounding_box(css("footer")))
   expect names.size == 6 and not names.any(name => name.overlaps(controls))
 }
 

@@ -1,4 +1,4 @@
-// Which caves have a name on the page, and what each says. labels.stet finds them their places.
+// Which caves have a name on the page, and what each says. placing.stet finds them their places.
 import shading { Vec2 }
 import ./caves { CaveId }
 import ./choir { Voice }

@@ -51,7 +51,7 @@ fn perform(tab: BrowserTab, deed: Deed) {
 fn open_tuned() -> BrowserTab {
   tab = open_mountain()
   wait(59.8s)
-  expect tab.texts(css(".note")).sorted() == ["A3", "A3", "D4"]
+  expect tab.texts(css(".name")).sorted() == ["A3", "A3", "D4"]
   tab.click("Hold D4")
   tab.click("Take down all drips")
   wait(30s)
@@ -61,9 +61,9 @@ fn open_tuned() -> BrowserTab {
 test "a reload gives back the rock and the notes, with the same one held, and says nothing" {
   set_time_limit(10m)
   tab = open_tuned()
-  (names, left) = (tab.texts(css(".note")), playing(tab))
+  (names, left) = (tab.texts(css(".name")), playing(tab))
   reload(tab)
-  expect tab.texts(css(".note")) == names and tab.texts(css(".note[aria-pressed=true]")) == ["D4"]
+  expect tab.texts(css(".name")) == names and tab.texts(css(".name[aria-pressed=true]")) == ["D4"]
   expect tab.count(css(".toast")) == 0 and tab.is_visible("Listen")
 
   found = playing(tab)
@@ -109,7 +109,7 @@ test "the targets and shares of an open cave and a sealed one come back, with no
   }
 
   // Only the one that sounds can be held, which drops its target.
-  expect tab.count(css("button.note")) == 1
+  expect tab.count(css("button.name")) == 1
   tab.click("Hold G4")
   wait(200ms)
   expect names(tab) == ["G4", "G4 → C4 54%, silent"] and playing(tab).erosion.land.held == [open]
@@ -171,10 +171,10 @@ test "the mountain is saved within every five seconds, and isn't carved while it
 
 // Each note's name and place, the held ones, the sliders and any messages.
 fn shown(tab: BrowserTab) -> List<Text> {
-  places = tab.bounding_boxes(css(".note, h1")).map(box => "{box.x.round()}, {box.y.round()}")
-  tab.texts(css(".note, .toast"))
+  places = tab.bounding_boxes(css(".name, h1")).map(box => "{box.x.round()}, {box.y.round()}")
+  tab.texts(css(".name, .toast"))
     + places
-    + tab.texts(css(".note[aria-pressed=true]"))
+    + tab.texts(css(".name[aria-pressed=true]"))
     + sliders(tab)
 }
 
@@ -280,7 +280,7 @@ fn open_old_and_tuned() -> (BrowserTab, BrowserTab) {
   stale.hide()
   tuned = open_mountain()
   wait(30s)
-  tuned.click(css(".note", text: tuned.texts(css(".note")).sorted()[0]))
+  tuned.click(css(".name", text: tuned.texts(css(".name")).sorted()[0]))
   tuned.click("Take down all drips")
   wait(30s)
   tuned.hide()
@@ -291,7 +291,7 @@ test "a glance at an old tab leaves the tuned mountain saved, and that tab says 
   set_time_limit(10m)
   (glance, is_tuned_closed) = each((500ms, false), (1m, true))
   (stale, tuned) = open_old_and_tuned()
-  kept = tuned.texts(css(".note[aria-pressed=true]"))
+  kept = tuned.texts(css(".name[aria-pressed=true]"))
   if is_tuned_closed { tuned.close() }
   stale.show()
   wait(glance)
@@ -303,7 +303,7 @@ test "a glance at an old tab leaves the tuned mountain saved, and that tab says 
   }
 
   back = if is_tuned_closed { open_mountain() } else { tuned }
-  expect kept.size == 1 and back.texts(css(".note[aria-pressed=true]")) == kept
+  expect kept.size == 1 and back.texts(css(".name[aria-pressed=true]")) == kept
   expect back.count(css(".toast")) == 0 and playing(back).erosion.drips.all.is_empty()
   expect has_said_so
 }

@@ -8,7 +8,7 @@ import widgets/toasts
 import ./caves { CaveId }
 import ./choir { Voice }
 import ./drips { Gesture }
-import ./labels { Label }
+import ./placing { PlacedName }
 import ./names
 import ./painter { Painter }
 import ./picking { Pick, Way }
@@ -35,7 +35,7 @@ const ms_between_saves = 4000.0
 
 pub var settings = Settings {}
 pub var voices: List<Voice> = []
-pub var notes: List<Label> = []
+pub var placed_names: List<PlacedName> = []
 pub var held: List<CaveId> = []
 pub var has_gpu: Bool? = none
 
@@ -180,8 +180,9 @@ fn publish(world: World, canvas: HTMLCanvasElement) {
 
   // Only silent names look at the caves, and at where they were.
   strips = if named.size > @voices.size { picking.strips(land.caves) } else { [] }
-  if @camera != old_camera { @notes.clear() }
-  @notes = labels.place(named, world.rocks, layout, world.erosion.drips.all, strips, @notes)
+  if @camera != old_camera { @placed_names.clear() }
+  @placed_names =
+    placing.place(named, world.rocks, layout, world.erosion.drips.all, strips, @placed_names)
 }
 
 fn measure(canvas: HTMLCanvasElement) -> Layout {

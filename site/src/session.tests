@@ -56,7 +56,7 @@ fn shown_after(clicks: Str, has_gpu: Bool) -> (List<Text>, Int) {
   }
 
   wait(200ms)
-  shown = (tab.texts(css(".note, header p")), tab.count(css(".note[aria-pressed=true]")))
+  shown = (tab.texts(css(".name, header p")), tab.count(css(".name[aria-pressed=true]")))
   tab.close()
   shown
 }

@@ -66,7 +66,7 @@ test "Listen plays the note that's shown, and Mute stops it" {
 
   tab.click("Listen")
   wait(100ms)
-  expect tab.texts(css(".note")) == ["D5"] and heard() == [d5_hertz]
+  expect tab.texts(css(".name")) == ["D5"] and heard() == [d5_hertz]
 
   tab.click("Mute")
   wait(100ms)
@@ -235,9 +235,9 @@ test "J and L each make a cave chime once, at the pitch that its name shows" {
   (tab, _, _) = tune_two_caves()
   click(tab, "Listen")
   type_keys(tab, "l")
-  expect chiming() == 392 and tab.texts(css(".note.picked")) == ["G4"]
+  expect chiming() == 392 and tab.texts(css(".name.picked")) == ["G4"]
   type_keys(tab, "l")
-  expect chiming() == 246 and tab.texts(css(".note.picked")) == ["B3"]
+  expect chiming() == 246 and tab.texts(css(".name.picked")) == ["B3"]
   type_keys(tab, "j")
   expect chiming() == 392 and heard().sorted() == [246, 392]
 
@@ -278,7 +278,7 @@ test "a chime that's missed while muted isn't played later, however soon Listen 
     tap(tab, inside(small))
     wait(pause)
     click(tab, "Listen")
-    expect tab.texts(css(".note.picked")) == ["G4"] and heard().size == 2 and struck() == []
+    expect tab.texts(css(".name.picked")) == ["G4"] and heard().size == 2 and struck() == []
   }
 }
 
@@ -338,7 +338,7 @@ test "after a reload, L is unheard, the tap that starts the sound chimes, and th
   reload(tab)
   click(tab, "Tune")
   type_keys(tab, "l")
-  expect tab.texts(css(".note.picked")) == ["G4"] and Loudspeaker.play.calls.is_empty()
+  expect tab.texts(css(".name.picked")) == ["G4"] and Loudspeaker.play.calls.is_empty()
 
   // The finger may stay down for longer than a chime lasts.
   point_at(tab, inside(large))
@@ -404,16 +404,16 @@ test "in tuning, a second finger picks nothing and makes no chime, but the next 
   expect heard().size == 3 and becomes_true(10s, () => heard() == [])
 
   finger_down(tab, 1, d4)
-  expect tab.texts(css(".note.picked")) == ["D4"] and struck() == [294]
+  expect tab.texts(css(".name.picked")) == ["D4"] and struck() == [294]
   wait(3s)
   finger_down(tab, 2, a3)
   for finger in [1, 2] { tab.finger_up(finger: finger) }
   wait(200ms)
-  expect tab.texts(css(".note.picked")) == ["D4"] and struck() == [294] and hung(tab) == drips
+  expect tab.texts(css(".name.picked")) == ["D4"] and struck() == [294] and hung(tab) == drips
 
   finger_tap(tab, a3)
   wait(200ms)
-  expect tab.texts(css(".note.picked")) == ["A3"] and struck() == [294, 220]
+  expect tab.texts(css(".name.picked")) == ["A3"] and struck() == [294, 220]
 }
 
 test "a join takes a chime to the new note, without striking it again" {
@@ -428,7 +428,7 @@ test "a join takes a chime to the new note, without striking it again" {
   wait(200ms)
   expect chiming() == 392
   wait(1s)
-  expect tab.texts(css(".note.picked")) == ["A3"] and chiming() == 220 and struck() == [392]
+  expect tab.texts(css(".name.picked")) == ["A3"] and chiming() == 220 and struck() == [392]
 }
 
 // The browser suspends the sound, or brings it back by itself. A stray release had no press.

@@ -1,11 +1,8 @@
 // The canvas, and what the pointer does on it.
 import browser
-import icons { Icon }
 import shading { Vec2, vec2 }
 import extra/gestures
 import ./drips { Gesture }
-import ./labels { Label, Tether }
-import ./scale
 import ./scene { finger_pixels }
 import ./session
 import ./speaker
@@ -82,65 +79,4 @@ pub view Stage() {
       let_go(:release)
     }
   ></canvas>
-  <svg class="tethers" aria-hidden="true">
-    for note in session.notes {
-      Tether { from, to } = note.tether else continue
-      <line x1={from.x} y1={from.y} x2={to.x} y2={to.y} stroke="hsl({note.hue} 95% 76%)"/>
-    }
-  </svg>
-  for note in session.notes {
-    if note.sound == :sounding { <Note label={note}/> } else { <SilentNote label={note}/> }
-  }
-  if session.has_gpu == false {
-    <p class="alert">"This page needs a browser that has WebGPU."</p>
-  }
-}
-
-view Note(label: Label) {
-  live is_held = session.held.has(label.id)
-
-  <button
-    class="note plain"
-    class.picked={session.picked == label.id}
-    aria-label="Hold {label.name}"
-    aria-description={label.progress.map(
-      it => "{it.percent}% of the way to {scale.note_name(it.target)}"
-    )}
-    aria-pressed={@is_held}
-    data-tip={if @is_held { "Let the acid go on" } else { "Hold this note" }}
-    style.left="{label.x}px"
-    style.top="{label.y}px"
-    style.color="hsl({label.hue} 95% 76%)"
-    on.click={session.ask(:toggle_hold(label.id))}
-  >
-    if @is_held { <Icon name={icons.gem}/> }
-    <Wording label={label}/>
-  </button>
-}
-
-view SilentNote(label: Label) {
-  <div
-    class="note silent"
-    class.picked={session.picked == label.id}
-    style.left="{label.x}px"
-    style.top="{label.y}px"
-    style.color="hsl({label.hue} 30% 70%)"
-  >
-    <Wording label={label}/>
-  </div>
-}
-
-view Wording(label: Label) {
-  <span>
-    {label.name}
-    if label.progress is some(progress) {
-      " → {scale.note_name(progress.target)} "
-      <small>
-        "{progress.percent}%" if label.sound != :sounding { ", silent" }
-      </small>
-    } else if label.sound != :sounding {
-      " " <small>"silent"</small>
-    }
-    if label.sound == :stuck { " " <small>"needs a lower note"</small> }
-  </span>
 }

@@ -30,7 +30,7 @@ test "on a phone, a tap on the left drip takes it down and leaves the D4 held" {
 
   finger_tap(tab, grid.center(left.cell))
   wait(200ms)
-  expect tab.texts(css(".note[aria-pressed=true]")) == ["D4"]
+  expect tab.texts(css(".name[aria-pressed=true]")) == ["D4"]
   expect playing(tab).erosion.drips.all == [summit, right]
 }
 
@@ -53,8 +53,8 @@ test "the longest names, as they're really drawn, keep clear of each other on a 
   for (width, height) in [(320, 568), (568, 320)] {
     tab.resize(width, height)
     wait(200ms)
-    boxes = tab.bounding_boxes(css(".note"))
-    expect boxes.size == 7 and tab.bounding_box(css(".note[aria-pressed=true]")).width <= 48.0
+    boxes = tab.bounding_boxes(css(".name"))
+    expect boxes.size == 7 and tab.bounding_box(css(".name[aria-pressed=true]")).width <= 48.0
     for k, box in boxes {
       expect 0.0 <= box.x <= F64(width) - box.width and box.y >= 0.0
       expect not boxes[..k].any(other => other.overlaps(box))
@@ -121,7 +121,7 @@ test "any touch with several fingers leaves the drips as they were, and a tap th
     before = hung(tab)
 
     // A finger lands on a drip, the sky, the rock, a name or the edge of the controls.
-    (name, controls) = (tab.bounding_box(css(".note")), tab.bounding_box(css("footer")))
+    (name, controls) = (tab.bounding_box(css(".name")), tab.bounding_box(css("footer")))
     spots = on_screen(tab, [grid.center(before[0]), vec2(330, -30), vec2(200, 170)])
       + [(name.x + 9.0, name.y + 9.0), (3.0, controls.y + 3.0)]
     var down = List<Int>(), landings = 0
@@ -167,7 +167,7 @@ fn spots_to_see(tab: BrowserTab, erosion: Erosion) -> List<BoundingBox> {
 }
 
 fn middles_of_names(tab: BrowserTab) -> List<(F64, F64)> {
-  tab.bounding_boxes(css(".note"))
+  tab.bounding_boxes(css(".name"))
     .map(box => ((box.x + box.width / 2.0).round(), (box.y + box.height / 2.0).round()))
 }
 
@@ -186,10 +186,10 @@ test "on a small phone, silent names cover no cave, name, drip or text, and keep
     expect middles_of_names(tab) == middles
   }
 
-  boxes = tab.bounding_boxes(css(".note"))
+  boxes = tab.bounding_boxes(css(".name"))
   erosion = playing(tab).erosion
   spots = spots_to_see(tab, erosion)
-  silent = tab.bounding_boxes(css(".note.silent"))
+  silent = tab.bounding_boxes(css(".name.silent"))
   expect erosion.land.targets.size == 3 and silent.size >= 2
   for box in silent {
     expect spots.count(spot => spot.overlaps(box)) == 0
@@ -215,7 +215,7 @@ test "on any mountain and in any window, a silent name covers nothing while ther
   for (width, height) in [(320, 568), (568, 320), (390, 800), (1200, 750)] {
     tab.resize(width, height)
     wait(100ms)
-    things = tab.bounding_boxes(css(".note, header")) + spots_to_see(tab, erosion)
+    things = tab.bounding_boxes(css(".name, header")) + spots_to_see(tab, erosion)
     controls_top = tab.bounding_box(css("footer")).y
     ample = List
       .filled_by(width / 20 * height / 20, k => BoundingBox {
@@ -226,7 +226,7 @@ test "on any mountain and in any window, a silent name covers nothing while ther
       })
       .filter(box => box.x + box.width <= F64(width) and box.y + box.height <= controls_top)
     has_room = ample.any(box => not things.any(thing => thing.overlaps(box)))
-    for box in tab.bounding_boxes(css(".note.silent")) {
+    for box in tab.bounding_boxes(css(".name.silent")) {
       expect things.count(thing => thing.overlaps(box)) == 1 or not has_room
     }
   }
@@ -235,9 +235,9 @@ test "on any mountain and in any window, a silent name covers nothing while ther
 test "a small held cave keeps its name among larger ones, and gives up its place once it's let go" {
   set_time_limit(10m)
   tab = open_saved(save_of(tunnelled([30, 60] + List.filled(15, 40), held: 1)))
-  expect tab.texts(css(".note")).sorted().join("") == "C6".repeat(14) + "D6G5"
+  expect tab.texts(css(".name")).sorted().join("") == "C6".repeat(14) + "D6G5"
 
   tab.click("Hold D6")
   wait(200ms)
-  expect tab.texts(css(".note")).sorted().join("") == "C6".repeat(15) + "G5"
+  expect tab.texts(css(".name")).sorted().join("") == "C6".repeat(15) + "G5"
 }

@@ -66,10 +66,10 @@ pub view Offer() {
 view Choice(note: Note) {
   <button
     id="note-{note}"
-    class="plain"
+    class="tinted plain"
     aria-pressed={session.target == note}
     disabled={not session.offer.has(note)}
-    style.color="hsl({rings.hue(note * scale.semitone).to_int_clamped()} 95% 76%)"
+    style.--note-hue="{rings.hue(note * scale.semitone).to_int_clamped()}"
     on.click={session.ask(:set_target(note))}
     on.focus={@focused = note}
     on.blur={@focused = none}

@@ -28,7 +28,7 @@ test "by taps alone on a phone, the first voice is given A4, and is held there w
   finger_tap(tab, voice.shape.heart())
   wait(200ms)
   expect offered(tab) == scale_from("D5") and tab.is_disabled("F5")
-  expect tab.texts(css(".note.picked")) == ["D5"]
+  expect tab.texts(css(".name.picked")) == ["D5"]
 
   // D5 goes by, and nothing moves.
   places = tab.bounding_boxes(css(".offer button"))
@@ -39,7 +39,7 @@ test "by taps alone on a phone, the first voice is given A4, and is held there w
   wait(200ms)
   expect tab.texts(css(".offer [aria-pressed=true]")) == ["A4"]
   expect becomes_true(7s, () => tab.count(css(".toast")) > 0)
-  expect tab.texts(css(".note[aria-pressed=true]")) == ["A4"]
+  expect tab.texts(css(".name[aria-pressed=true]")) == ["A4"]
   wait(1s)
   expect tab.count(css(".toast")) == 1 and tab.is_visible("A4 is in tune.")
 
@@ -124,9 +124,9 @@ test "a picked cave stays picked when a larger one swallows it" {
   click(tab, "Tune")
   tap(tab, lost.shape.heart())
   wait(200ms)
-  expect tab.texts(css(".note.picked")) == ["G4"]
+  expect tab.texts(css(".name.picked")) == ["G4"]
   wait(2s)
-  expect tab.texts(css(".note.picked")) == ["A3"] and offered(tab) == scale_from("A3")
+  expect tab.texts(css(".name.picked")) == ["A3"] and offered(tab) == scale_from("A3")
 }
 
 test "a new mountain keeps the sliders and tuning, but has its own drips and nothing picked" {
@@ -137,7 +137,7 @@ test "a new mountain keeps the sliders and tuning, but has its own drips and not
   for label in ["Take down all drips", "Tune"] { click(tab, label) }
   tap(tab, heart_after_a_minute("D4"))
   wait(200ms)
-  expect tab.texts(css(".note.picked")) == ["D4"] and offered(tab) == scale_from("D4")
+  expect tab.texts(css(".name.picked")) == ["D4"] and offered(tab) == scale_from("D4")
 
   for label in ["New mountain", "Leave it"] { click(tab, label) }
   expect sliders(tab) == ["9", "0", "80"] and hung(tab).size == 3
@@ -151,13 +151,13 @@ test "in tuning, W adds a drip and the button takes them all down, while the cav
   click(tab, "Tune")
   tap(tab, heart_after_a_minute("D4"))
   wait(200ms)
-  expect tab.texts(css(".note.picked")) == ["D4"] and hung(tab).size == 3
+  expect tab.texts(css(".name.picked")) == ["D4"] and hung(tab).size == 3
 
   type_keys(tab, "w")
-  expect tab.texts(css(".note.picked")) == ["D4"] and hung(tab).size == 4
+  expect tab.texts(css(".name.picked")) == ["D4"] and hung(tab).size == 4
 
   click(tab, "Take down all drips")
-  expect tab.texts(css(".note.picked")) == ["D4"] and hung(tab).is_empty()
+  expect tab.texts(css(".name.picked")) == ["D4"] and hung(tab).is_empty()
 }
 
 test "by keys alone, the first voice is given A4, and is held there with one message" {
@@ -169,9 +169,9 @@ test "by keys alone, the first voice is given A4, and is held there with one mes
 
   // The two caves on the left are sealed.
   type_keys(tab, "t l l")
-  expect tab.count(css(".note.silent.picked")) == 1
+  expect tab.count(css(".name.silent.picked")) == 1
   type_keys(tab, "l l j")
-  expect tab.texts(css(".note.picked")) == ["D5"] and offered(tab) == scale_from("D5")
+  expect tab.texts(css(".name.picked")) == ["D5"] and offered(tab) == scale_from("D5")
 
   type_keys(tab, "k i i k k k enter")
   expect names(tab)[0].starts_with("D5 → G4 ")
@@ -180,7 +180,7 @@ test "by keys alone, the first voice is given A4, and is held there with one mes
   type_keys(tab, "i enter t")
   expect tab.count(css(".picked, .offer, .toast")) == 0
   expect becomes_true(8s, () => tab.is_visible("A4 is in tune."))
-  expect tab.count(css(".toast")) == 1 and tab.texts(css(".note[aria-pressed=true]")) == ["A4"]
+  expect tab.count(css(".toast")) == 1 and tab.texts(css(".name[aria-pressed=true]")) == ["A4"]
 }
 
 test "keys go on working when the note that has the focus goes by" {
@@ -191,7 +191,7 @@ test "keys go on working when the note that has the focus goes by" {
   expect tab.is_focused(css(".offer button", text: "D5"))
   expect becomes_true(3s, () => offered(tab) == scale_from("C5"))
   type_keys(tab, "enter")
-  expect tab.count(css(".note small, .note[aria-pressed=true]")) == 0
+  expect tab.count(css(".name small, .name[aria-pressed=true]")) == 0
   type_keys(tab, "k k enter")
   expect tab.texts(css(".offer [aria-pressed=true]")) == ["A4"]
 }

@@ -138,7 +138,7 @@ pub fn pick(tab: BrowserTab, id: Cell) {
 
 // What each name says, on one line.
 pub fn names(tab: BrowserTab) -> List<Text> {
-  tab.texts(css(".note")).map(text => text.words().list().join(" "))
+  tab.texts(css(".name")).map(text => text.words().list().join(" "))
 }
 
 pub fn sliders(tab: BrowserTab) -> List<Text> {

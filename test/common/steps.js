@@ -82,7 +82,7 @@ async function listen() {
   if (peak() != 0) throw new Error("There's sound while every cave is sealed.")
 
   await advance(6)
-  await until("the label D5", () => document.querySelector(".note")?.textContent == "D5")
+  await until("the name D5", () => document.querySelector(".name")?.textContent == "D5")
   await until("the first cave's D5", isSoundingD5)
 
   click("Mute")
@@ -96,7 +96,7 @@ async function listen() {
 }
 
 async function listenAfterReload() {
-  await until("the held D5", () => document.querySelector(".note[aria-pressed=true]")?.textContent == "D5")
+  await until("the held D5", () => document.querySelector(".name[aria-pressed=true]")?.textContent == "D5")
   await nextDraw()
   await advance(1)
   if (ear) throw new Error("There's sound before Listen.")
@@ -115,7 +115,7 @@ async function listenForChime() {
 
   // The two caves on the left are sealed.
   for (const key of "tll") press(key)
-  await until("a sealed cave's name", () => document.querySelector(".note.silent.picked"))
+  await until("a sealed cave's name", () => document.querySelector(".name.silent.picked"))
   const start = ear.context.currentTime
   await until("a second of output", () => ear.context.currentTime > start + 1)
   if (peak() >= 0.0001) throw new Error("A sealed cave has chimed.")
@@ -143,7 +143,7 @@ function middleOf(selector) {
 async function openFirstCave() {
   await nextDraw()
   await advance(11)
-  await until("the label D5", () => document.querySelector(".note")?.textContent == "D5")
+  await until("the name D5", () => document.querySelector(".name")?.textContent == "D5")
 }
 
 async function expectHeldBack() {
@@ -185,7 +185,7 @@ async function expectNamesApart(fontSize) {
   await until("the font size", () => getComputedStyle(document.documentElement).fontSize == `${fontSize}px`)
   await nextDraw()
   await nextDraw()
-  const names = [...document.querySelectorAll(".note")].filter(name => name.textContent.includes("→ C3"))
+  const names = [...document.querySelectorAll(".name")].filter(name => name.textContent.includes("→ C3"))
   if (names.length != 18) throw new Error(`${names.length} names have the target.`)
 
   const boxes = names.map(name => name.getBoundingClientRect())

@@ -17,7 +17,7 @@ const cells_from_mouth = 27
 // A bare name needs this many pixels at the usual font size, held or not.
 const bare_room = vec2(48, 28)
 
-// A label goes up to this many pixels out of its way to find open sky.
+// A name goes up to this many pixels out of its way to find open sky.
 const longest_detour = 140
 
 // A silent name that has to move leaves the caves and dents this many pixels to grow, if it can, so
@@ -28,9 +28,9 @@ const growing_room = 6
 const drip_reach = 6
 
 // `x` and `y` are its center, in pixels. One that has had to move has a `tether` to its cave.
-pub data Label {
+pub data PlacedName {
   key id: CaveId,
-  name: Text,
+  note_name: Text,
   sound: Sound,
   progress: Progress?,
   hue: Int,
@@ -49,15 +49,15 @@ pub fn Plot.overlaps(self, other: Plot) -> Bool {
   gap.x < needed.x and gap.y < needed.y
 }
 
-// `earlier` has the labels as they were last shown, in this same view.
+// `earlier` has the names as they were last shown, in this same view.
 pub fn place(
   names: [Name],
   rocks: Geology,
   layout: Layout,
   drips: [Drip] = [],
   hollows: [Strip] = [],
-  earlier: [Label] = [],
-) -> List<Label> {
+  earlier: [PlacedName] = [],
+) -> List<PlacedName> {
   backdrop = Backdrop { layout, camera: scene.camera_for(layout, rocks), rocks }
   zoom = backdrop.zoom()
   reach = max(drip_reach * zoom, scene.finger_pixels).ceil()
@@ -67,9 +67,9 @@ pub fn place(
   })
 
   // The names that can be tapped have first choice, and the bare ones before the rest.
-  tags = names
+  unplaced = names
     .sorted_by(name => (name.sound != :sounding, name.progress is not none, name.id))
-    .map(name => Tag.of(name, backdrop, hung))
+    .map(name => UnplacedName.of(name, backdrop, hung))
   sounding = names.count(name => name.sound == :sounding)
   var board = Board {
     backdrop,
@@ -78,18 +78,18 @@ pub fn place(
     taken: hung,
   }
 
-  var plots = tags[..sounding].map(tag => board.squeeze_in(tag) else tag.home)
+  var plots = unplaced[..sounding].map(name => board.squeeze_in(name) else name.home)
 
   // Spreading out leaves gaps, which a crowded window can't spare.
   var crowded = copy board
-  plots += board.spread(tags[sounding..], earlier) else crowded.pack(tags[sounding..])
-  List.filled_by(tags.size, k => tags[k].label_at(plots[k]))
+  plots += board.spread(unplaced[sounding..], earlier) else crowded.pack(unplaced[sounding..])
+  List.filled_by(unplaced.size, k => unplaced[k].placed_at(plots[k]))
 }
 
 // A name that needs a place. `home` is where it goes if it can, and `cave` is where its line ends.
-data Tag { name: Name, home: Plot, cave: Vec2, is_in_the_way: Bool }
+data UnplacedName { says: Name, home: Plot, cave: Vec2, is_in_the_way: Bool }
 
-fn Tag.of(name: Name, backdrop: Backdrop, drips: [Plot]) -> Tag {
+fn UnplacedName.of(name: Name, backdrop: Backdrop, drips: [Plot]) -> UnplacedName {
   room = enlarged(room_for(name), backdrop.layout)
   (cave, wanted) = match name.anchor {
     :roof(roof) => (roof, backdrop.pixel_at(roof) - vec2(0, room.y / 2 + 4))
@@ -100,16 +100,16 @@ fn Tag.of(name: Name, backdrop: Backdrop, drips: [Plot]) -> Tag {
   home = Plot { center: wanted, size: room }.within(backdrop.layout)
   is_in_the_way = drips.any(drip => drip.overlaps(home))
     or (name.sound == :sounding and name.progress is not none)
-  Tag { name, home, cave: backdrop.pixel_at(cave), is_in_the_way }
+  UnplacedName { says: name, home, cave: backdrop.pixel_at(cave), is_in_the_way }
 }
 
-fn Tag.label_at(self, plot: Plot) -> Label {
-  Label {
-    id: @name.id,
-    name: scale.name(@name.pitch),
-    sound: @name.sound,
-    progress: @name.progress,
-    hue: rings.hue(@name.pitch).round().to_int_clamped(),
+fn UnplacedName.placed_at(self, plot: Plot) -> PlacedName {
+  PlacedName {
+    id: @says.id,
+    note_name: scale.name(@says.pitch),
+    sound: @says.sound,
+    progress: @says.progress,
+    hue: rings.hue(@says.pitch).round().to_int_clamped(),
     x: plot.center.x.to_int_clamped(),
     y: plot.center.y.to_int_clamped(),
     tether: if plot == @home { none } else { plot.tether_to(@cave) },
@@ -129,24 +129,24 @@ data Board {
 
 // Puts each silent name where it hides nothing, if there's such a place. This is none if one is
 // then left with no place at all.
-fn Board.spread(edit self, tags: [Tag], earlier: [Label]) -> List<Plot>? {
+fn Board.spread(edit self, names: [UnplacedName], earlier: [PlacedName]) -> List<Plot>? {
   // Finding that out by trying is slow, with hundreds of names.
   area = @backdrop.layout.size.x * @backdrop.layout.controls_top
-  if tags.sum(tag => tag.home.size.x * tag.home.size.y) > area { return none }
+  if names.sum(name => name.home.size.x * name.home.size.y) > area { return none }
 
   // Those that can stay where they are go first, so that one name's move doesn't shift the rest.
-  kept = tags.map(tag => {
-    label = try earlier.first_where(label => label.id == tag.name.id)
-    plot = Plot { ..tag.home, center: vec2(F32(label.x), F32(label.y)) }.within(@backdrop.layout)
+  kept = names.map(name => {
+    was = try earlier.first_where(placed => placed.id == name.says.id)
+    plot = Plot { ..name.home, center: vec2(F32(was.x), F32(was.y)) }.within(@backdrop.layout)
     if @is_clear(plot) { @put(plot) } else { none }
   })
 
   var plots = List<Plot>()
-  for k, tag in tags {
-    if kept[k] != tag.home and @is_clear(tag.home, ignoring: kept[k]) {
-      plots.push(@put(tag.home))
+  for k, name in names {
+    if kept[k] != name.home and @is_clear(name.home, ignoring: kept[k]) {
+      plots.push(@put(name.home))
     } else {
-      plots.push(kept[k] else @move_clear(tag) else try @squeeze_in(tag))
+      plots.push(kept[k] else @move_clear(name) else try @squeeze_in(name))
     }
   }
 
@@ -154,12 +154,12 @@ fn Board.spread(edit self, tags: [Tag], earlier: [Label]) -> List<Plot>? {
 }
 
 // Fits in as many silent names as it can, and only then moves those that hide something.
-fn Board.pack(edit self, tags: [Tag]) -> List<Plot> {
-  packed = tags.map(tag => @squeeze_in(tag))
-  List.filled_by(tags.size, k => match packed[k] {
-    some(plot) if @hides_something(plot) => @move_clear(tags[k]) else plot
+fn Board.pack(edit self, names: [UnplacedName]) -> List<Plot> {
+  packed = names.map(name => @squeeze_in(name))
+  List.filled_by(names.size, k => match packed[k] {
+    some(plot) if @hides_something(plot) => @move_clear(names[k]) else plot
     some(plot) => plot
-    none => tags[k].home
+    none => names[k].home
   })
 }
 
@@ -169,18 +169,18 @@ fn Board.put(edit self, plot: Plot) -> Plot {
 }
 
 // Takes a place that's clear of the drips and the other names, whatever is behind it.
-fn Board.squeeze_in(edit self, tag: Tag) -> Plot? {
-  @put(@detour(tag) else try free_place(tag.home, @taken, @backdrop.layout, edit @full))
+fn Board.squeeze_in(edit self, name: UnplacedName) -> Plot? {
+  @put(@detour(name) else try free_place(name.home, @taken, @backdrop.layout, edit @full))
 }
 
 // Takes a place that's clear of the caves and the text too.
-fn Board.move_clear(edit self, tag: Tag) -> Plot? {
-  nearest = @nearest_clear(tag.home, growing_room) else try @nearest_clear(tag.home, 0)
-  @put(if @detour(tag) is some(plot) and not @hides_something(plot) { plot } else { nearest })
+fn Board.move_clear(edit self, name: UnplacedName) -> Plot? {
+  nearest = @nearest_clear(name.home, growing_room) else try @nearest_clear(name.home, 0)
+  @put(if @detour(name) is some(plot) and not @hides_something(plot) { plot } else { nearest })
 }
 
-fn Board.detour(self, tag: Tag) -> Plot? {
-  if tag.is_in_the_way { open_sky(tag.home, @taken, @backdrop) } else { none }
+fn Board.detour(self, name: UnplacedName) -> Plot? {
+  if name.is_in_the_way { open_sky(name.home, @taken, @backdrop) } else { none }
 }
 
 fn Board.hides_something(self, plot: Plot) -> Bool {
@@ -220,7 +220,7 @@ fn enlarged(room: Vec2, layout: Layout) -> Vec2 {
   (room / 2 * max(layout.font_size / scene.usual_font_size, 1)).map(side => side.ceil()) * 2
 }
 
-// It starts just inside the label, which is drawn a little smaller than its plot.
+// It starts just inside the name, which is drawn a little smaller than its plot.
 fn Plot.tether_to(self, to: Vec2) -> Tether {
   Tether { from: to.min(@center + @size * 0.3).max(@center - @size * 0.3), to }
 }
@@ -232,7 +232,7 @@ fn Plot.within(self, layout: Layout) -> Plot {
 }
 
 // The nearest place that's free and hides neither the text nor the rock, if there's one close by.
-// Over the rock, a label would take a tap that's meant for a cave.
+// Over the rock, a name would take a tap that's meant for a cave.
 fn open_sky(home: Plot, taken: [Plot], backdrop: Backdrop) -> Plot? {
   // These lie on a spiral, which covers a disc evenly from its middle outward.
   for k in 0..400 {
@@ -246,7 +246,7 @@ fn open_sky(home: Plot, taken: [Plot], backdrop: Backdrop) -> Plot? {
   none
 }
 
-// A crowded label moves down if it can, or else up, or else aside. This is none if the area is
+// A crowded name moves down if it can, or else up, or else aside. This is none if the area is
 // full. `full` has the columns that have been searched in vain, by their middles and widths.
 fn free_place(home: Plot, taken: [Plot], layout: Layout, edit full: Set<(Int, Int)>) -> Plot? {
   if not taken.any(other => other.overlaps(home)) { return home }
@@ -283,7 +283,7 @@ fn free_row(start: Plot, taken: [Plot], layout: Layout) -> Plot? {
     .first_where(plot => not others.any(other => other.overlaps(plot)))
 }
 
-// What the window shows behind the labels.
+// What the window shows behind the names.
 data Backdrop { layout: Layout, camera: Camera2d, rocks: Geology }
 
 fn Backdrop.zoom(self) -> F32 { @layout.size.y / @camera.size.y }

@@ -11,23 +11,23 @@ fn window(width: Int, height: Int, controls_top: Int) -> Layout {
   }
 }
 
-test "the labels of crowded caves stay apart, and on a phone's screen" {
+test "the names of crowded caves stay apart, and on a phone's screen" {
   var caves = cliff(), choir = Choir()
   for k in 0..3 { dig_room(edit caves, 1, 100 + k * 2, 100 + k * 100, 1) }
   _ = choir.step(caves, 1)
-  labels = place(choir.voices.map(Name.of), Geology(1), window(390, 800, 690))
-  expect labels.map(label => label.name) == ["D5", "A4", "G4"]
-  expect labels.map(label => label.hue) == [350, 222, 178]
-  expect labels.all(label => label.x == 24)
-  expect labels[1].y - labels[0].y >= 28 and labels[2].y - labels[1].y >= 28
-  expect labels.map(label => label.tether is not none) == [false, true, true]
+  placed = place(choir.voices.map(Name.of), Geology(1), window(390, 800, 690))
+  expect placed.map(name => name.note_name) == ["D5", "A4", "G4"]
+  expect placed.map(name => name.hue) == [350, 222, 178]
+  expect placed.all(name => name.x == 24)
+  expect placed[1].y - placed[0].y >= 28 and placed[2].y - placed[1].y >= 28
+  expect placed.map(name => name.tether is not none) == [false, true, true]
 }
 
-test "a label holds the cave that it names, though that began far from its mouth" {
+test "a name holds the cave that it names, though that began far from its mouth" {
   var caves = cliff(), choir = Choir()
   for x in reverse 1..=100 { caves.dig(grid.cell_at(x, 50)) }
   _ = choir.step(caves, 1)
-  expect place(choir.voices.map(Name.of), Geology(1), window(960, 600, 546)).map(label => label.id)
+  expect place(choir.voices.map(Name.of), Geology(1), window(960, 600, 546)).map(name => name.id)
     == caves.by_id.keys()
 }
 
@@ -37,7 +37,7 @@ test "the names of low caves stay clear of the controls, on a phone that's on it
   for top in [170, 180, 190] { dig_room(edit caves, 1, top, 30, 1) }
   _ = choir.step(caves, 1)
   expect place(choir.voices.map(Name.of), Geology(1), window(667, 300, 254))
-    .all(label => label.y + 13 <= 254)
+    .all(name => name.y + 13 <= 254)
 }
 
 type Width = Int where 320 <= it <= 2000
@@ -64,18 +64,18 @@ test "every voice has a name near its cave that can be tapped, in any window" (
 
   controls_top = height - controls_height
   layout = window(width, height, controls_top)
-  labels = place(voices.map(Name.of), rocks, layout)
-  expect labels.map(label => label.id) == voices.map(voice => voice.id)
-  for k, label in labels {
-    expect 24 <= label.x <= width - 24 and 14 <= label.y <= controls_top - 14
-    expect labels[..k].all(
-      other => (other.x - label.x).abs() >= 48 or (other.y - label.y).abs() >= 28
+  placed = place(voices.map(Name.of), rocks, layout)
+  expect placed.map(name => name.id) == voices.map(voice => voice.id)
+  for k, name in placed {
+    expect 24 <= name.x <= width - 24 and 14 <= name.y <= controls_top - 14
+    expect placed[..k].all(
+      other => (other.x - name.x).abs() >= 48 or (other.y - name.y).abs() >= 28
     )
 
-    // Each earlier label can block only 56 pixels of this one's column.
+    // Each earlier name can block only 56 pixels of this one's column.
     alone = place([Name.of(voices[k])], rocks, layout)[0]
-    expect (label.y - alone.y).abs() <= 56 * k
-    expect label.x == alone.x or 56 * k + 28 > controls_top
+    expect (name.y - alone.y).abs() <= 56 * k
+    expect name.x == alone.x or 56 * k + 28 > controls_top
   }
 }
 
@@ -94,14 +94,14 @@ test "names keep a finger's reach from the drips, and clear of each other" (
   hung = offsets.map(((x, y)) => Drip { cell: grid.shifted(grid.cell_under(mouth), x, y) })
   layout = if width < 568 { window(width, 568, 340) } else { window(width, 320, 215) }
   camera = scene.camera_for(layout, rocks)
-  labels = place(voices.map(Name.of), rocks, layout, hung)
-  for k, label in labels {
-    expect labels[..k].all(
-      other => (other.x - label.x).abs() >= 48 or (other.y - label.y).abs() >= 28
+  placed = place(voices.map(Name.of), rocks, layout, hung)
+  for k, name in placed {
+    expect placed[..k].all(
+      other => (other.x - name.x).abs() >= 48 or (other.y - name.y).abs() >= 28
     )
     for drip in hung {
       at = (grid.center(drip.cell) - camera.top_left) / camera.size * layout.size
-      expect (at.x - F32(label.x)).abs() > 24 + 18 or (at.y - F32(label.y)).abs() > 14 + 18
+      expect (at.x - F32(name.x)).abs() > 24 + 18 or (at.y - F32(name.y)).abs() > 14 + 18
     }
   }
 }
@@ -126,8 +126,8 @@ test "on a phone, no name covers the middle of one of the first mountain's sound
 
       for progress in [none, some(Progress { target: 24, percent: 1 })] {
         named = played.choir.voices.map(voice => Name { ..Name.of(voice), progress })
-        for label in place(named, played.rocks, layout, played.erosion.drips.all) {
-          plot = Plot { center: vec2(F32(label.x), F32(label.y)), size: room_for(named[0]) }
+        for name in place(named, played.rocks, layout, played.erosion.drips.all) {
+          plot = Plot { center: vec2(F32(name.x), F32(name.y)), size: room_for(named[0]) }
           expect not played.choir.voices.any(voice => plot.overlaps(Plot {
             center: backdrop.pixel_at(voice.shape.heart()),
             size: Vec2.zero(),
@@ -147,11 +147,11 @@ test "any number of targets have names, which overlap only when the window is fu
     sound: if id % 3 == 0 { :stuck } else { :silent },
   })
 
-  labels = place(crowd, Geology(1), window(width, height, height - 100))
-  expect labels.size == 1000
-  for k, label in labels[..fit] {
-    expect labels[..k].all(
-      other => (other.x - label.x).abs() >= 84 or (other.y - label.y).abs() >= 42
+  placed = place(crowd, Geology(1), window(width, height, height - 100))
+  expect placed.size == 1000
+  for k, name in placed[..fit] {
+    expect placed[..k].all(
+      other => (other.x - name.x).abs() >= 84 or (other.y - name.y).abs() >= 42
     )
   }
 }
@@ -160,8 +160,8 @@ type FontSize = Int where 16 <= it <= 24
 type Wording = sounding | aiming | silent | stuck
 
 // Each of these needs 3 rem by 1.75, 5.25 by 2.6, or 7 by 3.5.
-fn drawn_size(label: Label, font_size: FontSize) -> Vec2 {
-  F32(font_size) * match (label.sound, label.progress) {
+fn drawn_size(name: PlacedName, font_size: FontSize) -> Vec2 {
+  F32(font_size) * match (name.sound, name.progress) {
     (:stuck, _) => vec2(7, 3.5)
     (:sounding, none) => vec2(3, 1.75)
     else => vec2(5.25, 2.6)
@@ -191,10 +191,8 @@ test "at any font size, names keep clear of each other and of the drips" (
   hung = offsets.map(((x, y)) => Drip { cell: grid.shifted(grid.cell_under(mouth), x, y) })
   layout = Layout { ..window(1200, 750, 600), font_size: F32(font_size) }
   backdrop = Backdrop { layout, camera: scene.camera_for(layout, rocks), rocks }
-  plots = place(crowd, rocks, layout, hung).map(label => Plot {
-    center: vec2(F32(label.x), F32(label.y)),
-    size: drawn_size(label, font_size),
-  })
+  plots = place(crowd, rocks, layout, hung)
+    .map(name => Plot { center: vec2(F32(name.x), F32(name.y)), size: drawn_size(name, font_size) })
 
   drawn_drips =
     hung.map(drip => Plot { center: backdrop.pixel_at(grid.center(drip.cell)), size: vec2(36, 36) })
@@ -207,8 +205,8 @@ type Row = Int where 0 <= it < grid.height
 type Length = Int where 1 <= it <= 60
 type Caves = List<(Column, Row, Length)> where it.size <= 12
 
-fn plot_of(label: Label) -> Plot {
-  Plot { center: vec2(F32(label.x), F32(label.y)), size: vec2(84, 42) }
+fn plot_of(name: PlacedName) -> Plot {
+  Plot { center: vec2(F32(name.x), F32(name.y)), size: vec2(84, 42) }
 }
 
 test "a silent name that has moved has its line, and one that's clear keeps still for the others" (
@@ -218,23 +216,23 @@ test "a silent name that has moved has its line, and one that's clear keeps stil
   (rocks, layout) = (Geology(1), window(width, 700, 560))
   backdrop = Backdrop { layout, camera: scene.camera_for(layout, rocks), rocks }
   strips = caves.map(((x, y, length)) => Strip { start: grid.cell_at(x, y), length })
-  var named = List<Name>(), earlier = List<Label>()
+  var named = List<Name>(), earlier = List<PlacedName>()
 
   // The caves are named one by one, and each new name has first choice.
   for k, strip in strips {
     roof = grid.center(strip.start)
     named.push(Name { id: 100 - k, pitch: 0, anchor: :roof(roof), sound: :silent })
-    labels = place(named, rocks, layout, [], strips, earlier)
-    for label in labels {
-      home = Tag.of(named[100 - label.id], backdrop, []).home
-      expect (label.tether is none) == (plot_of(label) == home)
-      expect not strips.any(other => backdrop.plot_of(other).overlaps(plot_of(label)))
-      if earlier.first_where(other => other.id == label.id) is some(was) {
-        expect label == was or label.tether is none
+    placed = place(named, rocks, layout, [], strips, earlier)
+    for name in placed {
+      home = UnplacedName.of(named[100 - name.id], backdrop, []).home
+      expect (name.tether is none) == (plot_of(name) == home)
+      expect not strips.any(other => backdrop.plot_of(other).overlaps(plot_of(name)))
+      if earlier.first_where(other => other.id == name.id) is some(was) {
+        expect name == was or name.tether is none
       }
     }
 
-    earlier = labels
+    earlier = placed
   }
 }
 
@@ -256,7 +254,7 @@ test "a silent name makes way for a cave that grows, and goes back once a drip h
 test "a small phone still has room for 17 of the first mountain's caves to have targets" {
   set_time_limit(2m)
   layout = Layout { size: vec2(320, 568), text_corner: vec2(245, 84), controls_top: 352 }
-  var played = world.World(world.first_seed), id: CaveId? = none, labels = List<Label>()
+  var played = world.World(world.first_seed), id: CaveId? = none, placed = List<PlacedName>()
   for _ in 0..60 * 60 { _ = played.step(world.Settings {}) }
   strips = picking.strips(played.erosion.land.caves)
   for _ in 0..17 {
@@ -264,12 +262,12 @@ test "a small phone still has room for 17 of the first mountain's caves to have 
     played.set_target(id else panic("there are 18 caves"), helpers.note("C3"))
     named = names.all(played.choir.voices, played.erosion.land, none)
     shown = List.filled_by(5, _ => {
-      labels = place(named, played.rocks, layout, played.erosion.drips.all, strips, labels)
-      labels
+      placed = place(named, played.rocks, layout, played.erosion.drips.all, strips, placed)
+      placed
     })
 
     expect shown[3] == shown[4]
-    aiming = labels.filter(label => label.progress is not none).map(plot_of)
+    aiming = placed.filter(name => name.progress is not none).map(plot_of)
     for k, plot in aiming { expect not aiming[..k].any(other => other.overlaps(plot)) }
   }
 }
