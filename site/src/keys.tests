@@ -1,6 +1,11 @@
+import shading { vec2 }
+import test_tabs { wait }
 import ./drips { Drips }
 import ./grid { Cell, cell_at }
+import ./helpers { twin }
+import ./looking { color_at, is_green, is_white, look }
 import ./mountain { Ground, Mountain }
+import ./visiting { open_mountain, tap }
 
 type Left = Int where 20 <= it <= 40
 type Top = Int where 20 <= it <= 60
@@ -63,4 +68,50 @@ test "keys can take any drip into any cave, and never into rock" (
     cave = land.caves.owners[cell_at(room.left, room.top)]
     expect places.any(cell => land.caves.owners[cell] == cave)
   }
+}
+
+test "keys add a drip, move it either way and take it down" with test_tabs {
+  set_time_limit(40m)
+  land = twin(0).land
+  places = [F32(314), 326, 338].map(x => grid.center(drips.over_ground(land, x)) + vec2(1, 1))
+  tab = open_mountain()
+  tab.type("Drip rate", "0")
+  var seen = List<Text>()
+  for keys in ["cw", "ddd", "aaaaaa", "s"] {
+    for key in keys.chars { tab.press("{key}") }
+    look(tab)
+    seen.push(places.map(place => if is_green(color_at(tab, place)) { "o" } else { "-" }).join(""))
+  }
+
+  expect seen == ["-o-", "--o", "o--", "---"]
+}
+
+test "keys lower a drip into a cave, and take down one that isn't the newest" with test_tabs {
+  set_time_limit(40m)
+  erosion = twin(12)
+  (summit, east) = (erosion.drips.all[0].cell, erosion.drips.all[2].cell)
+  var roof = east
+  while not erosion.land.caves.is_hollow(roof) { roof = grid.beside(roof, :below) }
+  places = [summit, east, grid.shifted(roof, 0, 4)].map(cell => grid.center(cell) + vec2(1, 0))
+
+  // Once the acid has gone, only the drips are green.
+  tab = open_mountain()
+  wait(11.8s)
+  tab.type("Drip rate", "0")
+  wait(25s)
+  var seen = List<Text>()
+  for keys in ["fffff", "rrrrr", "es"] {
+    for key in keys.chars { tab.press("{key}") }
+    look(tab)
+    seen.push(places.map(place => if is_green(color_at(tab, place)) { "o" } else { "-" }).join(""))
+  }
+
+  expect seen == ["o-o", "oo-", "-o-"]
+
+  // A ring marks the drip that the keys will move, until the pointer takes over.
+  marker = grid.center(east) + vec2(6.5, 0)
+  expect is_white(color_at(tab, marker))
+  tap(tab, vec2(270, 30))
+  look(tab)
+  expect not is_white(color_at(tab, marker)) and not is_white(color_at(tab, vec2(277, 30.5)))
 }

@@ -93,6 +93,16 @@ test "in any window, the controls are below the soft rock, and the text is clear
   }
 }
 
+test "the mountain has the same room when its first note changes the instructions" {
+  set_time_limit(10m)
+  tab = open_mountain()
+  tab.resize(568, 320)
+  before = tab.bounding_box(css("header"))
+  wait(10.6s)
+  expect tab.texts(css("header p"))[1..] == ["Tap a note to hold it there."]
+  expect tab.bounding_box(css("header")) == before
+}
+
 test "a message that stays on the screen leaves the starting drips in sight" {
   set_time_limit(10m)
   tab = open_tab("/")
