@@ -19,23 +19,6 @@ pub fn near(caves: Caves, at: Vec2, reach: F32) -> CaveId? {
   nearest
 }
 
-// This many hollow cells of one row. A dent's can't be picked yet.
-pub data Strip { start: Cell, length: Int, is_dent: Bool = false }
-
-pub fn strips(caves: Caves) -> List<Strip> {
-  var found = List<Strip>(), length = 0
-  for cell in 0..grid.cell_count {
-    if not caves.is_hollow(cell) { continue }
-    length += 1
-    if grid.column(cell) < grid.width - 1 and caves.is_hollow(cell + 1) { continue }
-    is_dent = caves.volume_at(cell) < smallest_chamber
-    found.push(Strip { start: cell + 1 - length, length, is_dent })
-    length = 0
-  }
-
-  found
-}
-
 // Keys go through the caves from left to right, and round again.
 pub fn step(caves: Caves, from: CaveId?, way: Way) -> CaveId? {
   var ids = caves.by_id.keys()

@@ -1,6 +1,6 @@
 import shading { vec2 }
 import ./grid { cell_at }
-import ./helpers { cliff, dig_room, quarry, room }
+import ./helpers { cliff, dig_room }
 import ./scale
 
 // An open cave, a sealed one of 24 cells to its right, and a dent of 23 below that.
@@ -89,17 +89,4 @@ test "a chime that has been ended doesn't come back" {
   if each(true, false) { pick.hush() } else { pick.choose(each(none, some(open), some(sealed))) }
   pick.follow(caves)
   expect pick.chime is none
-}
-
-test "the strips have each hollow cell once, and tell the caves that can be picked from the dents" {
-  (chambers, dent) = (room(1, 10, 24) + room(396, 20, 45) + room(396, 214, 40), room(30, 10, 23))
-  found = strips(quarry(chambers + dent, []).caves)
-  for (is_dent, cells) in [(false, chambers), (true, dent)] {
-    expect found
-        .filter(strip => strip.is_dent == is_dent)
-        .flat_map(strip => List.filled_by(strip.length, k => strip.start + k))
-      == cells
-  }
-
-  expect found.size == 9
 }

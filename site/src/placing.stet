@@ -1,12 +1,12 @@
 // Where each note's name goes on the screen: out in the sky, beyond its cave's mouth, or else
 // just over a sealed cave. A silent name moves off the caves.
-import shading { Camera2d, Vec2, vec2 }
+import shading { Vec2, vec2 }
+import ./backdrop { Backdrop, Strip }
 import ./caves { CaveId }
 import ./drips { Drip }
-import ./geology { Geology }
 import ./grid
 import ./names { Name, Progress, Sound }
-import ./picking { Strip }
+import ./plot { Plot }
 import ./rings
 import ./scale
 import ./scene { Layout }
@@ -41,24 +41,14 @@ pub data PlacedName {
 
 pub data Tether { from: Vec2, to: Vec2 }
 
-// A part of the window, in pixels.
-pub data Plot { center: Vec2, size: Vec2 }
-
-pub fn Plot.overlaps(self, other: Plot) -> Bool {
-  (gap, needed) = ((@center - other.center).abs(), (@size + other.size) / 2)
-  gap.x < needed.x and gap.y < needed.y
-}
-
 // `earlier` has the names as they were last shown, in this same view.
 pub fn place(
   names: [Name],
-  rocks: Geology,
-  layout: Layout,
+  backdrop: Backdrop,
   drips: [Drip] = [],
   hollows: [Strip] = [],
   earlier: [PlacedName] = [],
 ) -> List<PlacedName> {
-  backdrop = Backdrop { layout, camera: scene.camera_for(layout, rocks), rocks }
   zoom = backdrop.zoom()
   reach = max(drip_reach * zoom, scene.finger_pixels).ceil()
   hung = drips.map(drip => Plot {
@@ -112,7 +102,7 @@ fn UnplacedName.placed_at(self, plot: Plot) -> PlacedName {
     hue: rings.hue(@says.pitch).round().to_int_clamped(),
     x: plot.center.x.to_int_clamped(),
     y: plot.center.y.to_int_clamped(),
-    tether: if plot == @home { none } else { plot.tether_to(@cave) },
+    tether: if plot == @home { none } else { tether_from(plot, @cave) },
   }
 }
 
@@ -220,17 +210,6 @@ fn enlarged(room: Vec2, layout: Layout) -> Vec2 {
   (room / 2 * max(layout.font_size / scene.usual_font_size, 1)).map(side => side.ceil()) * 2
 }
 
-// It starts just inside the name, which is drawn a little smaller than its plot.
-fn Plot.tether_to(self, to: Vec2) -> Tether {
-  Tether { from: to.min(@center + @size * 0.3).max(@center - @size * 0.3), to }
-}
-
-// The nearest place, in whole pixels, that's in the window and above the controls.
-fn Plot.within(self, layout: Layout) -> Plot {
-  most = vec2(layout.size.x, layout.controls_top) - @size / 2
-  Plot { ..self, center: @center.min(most).max(@size / 2).map(shading.floor) }
-}
-
 // The nearest place that's free and hides neither the text nor the rock, if there's one close by.
 // Over the rock, a name would take a tap that's meant for a cave.
 fn open_sky(home: Plot, taken: [Plot], backdrop: Backdrop) -> Plot? {
@@ -238,9 +217,7 @@ fn open_sky(home: Plot, taken: [Plot], backdrop: Backdrop) -> Plot? {
   for k in 0..400 {
     offset = shading.direction(F32(k) * 2.4) * (F32(k) / 400).sqrt() * longest_detour
     plot = Plot { ..home, center: home.center + offset }.within(backdrop.layout)
-    if not taken.any(other => other.overlaps(plot)) and not backdrop.is_hidden_by(plot) {
-      return plot
-    }
+    if not taken.any(other => other.overlaps(plot)) and backdrop.is_open_sky(plot) { return plot }
   }
 
   none
@@ -283,27 +260,7 @@ fn free_row(start: Plot, taken: [Plot], layout: Layout) -> Plot? {
     .first_where(plot => not others.any(other => other.overlaps(plot)))
 }
 
-// What the window shows behind the names.
-data Backdrop { layout: Layout, camera: Camera2d, rocks: Geology }
-
-fn Backdrop.zoom(self) -> F32 { @layout.size.y / @camera.size.y }
-fn Backdrop.pixel_at(self, place: Vec2) -> Vec2 { (place - @camera.top_left) * @zoom() }
-
-fn Backdrop.text(self) -> Plot {
-  Plot { center: @layout.text_corner / 2, size: @layout.text_corner }
-}
-
-// It's rounded outward to whole pixels.
-fn Backdrop.plot_of(self, strip: Strip) -> Plot {
-  corner = grid.center(strip.start) - 0.5
-  from = @pixel_at(corner).map(shading.floor)
-  to = @pixel_at(corner + vec2(F32(strip.length), 1)).map(it => it.ceil())
-  Plot { center: (from + to) / 2, size: to - from }
-}
-
-fn Backdrop.is_hidden_by(self, plot: Plot) -> Bool {
-  plot.overlaps(@text()) or [F32(-0.5), -0.25, 0, 0.25, 0.5].any(across => {
-    edge = @camera.top_left + (plot.center + plot.size * vec2(across, 0.5)) / @zoom()
-    edge.y > @rocks.skyline(edge.x)
-  })
+// It starts just inside the name, which is drawn a little smaller than its plot.
+fn tether_from(plot: Plot, to: Vec2) -> Tether {
+  Tether { from: to.min(plot.center + plot.size * 0.3).max(plot.center - plot.size * 0.3), to }
 }

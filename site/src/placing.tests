@@ -1,7 +1,9 @@
 import ./choir { Choir, Voice }
+import ./geology { Geology }
 import ./helpers { cliff, dig_room }
 import ./survey { Shape }
 import ./world
+import ./picking
 
 fn window(width: Int, height: Int, controls_top: Int) -> Layout {
   Layout {
@@ -15,7 +17,7 @@ test "the names of crowded caves stay apart, and on a phone's screen" {
   var caves = cliff(), choir = Choir()
   for k in 0..3 { dig_room(edit caves, 1, 100 + k * 2, 100 + k * 100, 1) }
   _ = choir.step(caves, 1)
-  placed = place(choir.voices.map(Name.of), Geology(1), window(390, 800, 690))
+  placed = place(choir.voices.map(Name.of), Backdrop(window(390, 800, 690), Geology(1)))
   expect placed.map(name => name.note_name) == ["D5", "A4", "G4"]
   expect placed.map(name => name.hue) == [350, 222, 178]
   expect placed.all(name => name.x == 24)
@@ -27,7 +29,8 @@ test "a name holds the cave that it names, though that began far from its mouth"
   var caves = cliff(), choir = Choir()
   for x in reverse 1..=100 { caves.dig(grid.cell_at(x, 50)) }
   _ = choir.step(caves, 1)
-  expect place(choir.voices.map(Name.of), Geology(1), window(960, 600, 546)).map(name => name.id)
+  expect place(choir.voices.map(Name.of), Backdrop(window(960, 600, 546), Geology(1)))
+      .map(name => name.id)
     == caves.by_id.keys()
 }
 
@@ -36,7 +39,7 @@ test "the names of low caves stay clear of the controls, on a phone that's on it
   var caves = cliff(), choir = Choir()
   for top in [170, 180, 190] { dig_room(edit caves, 1, top, 30, 1) }
   _ = choir.step(caves, 1)
-  expect place(choir.voices.map(Name.of), Geology(1), window(667, 300, 254))
+  expect place(choir.voices.map(Name.of), Backdrop(window(667, 300, 254), Geology(1)))
     .all(name => name.y + 13 <= 254)
 }
 
@@ -63,8 +66,8 @@ test "every voice has a name near its cave that can be tapped, in any window" (
   }
 
   controls_top = height - controls_height
-  layout = window(width, height, controls_top)
-  placed = place(voices.map(Name.of), rocks, layout)
+  backdrop = Backdrop(window(width, height, controls_top), rocks)
+  placed = place(voices.map(Name.of), backdrop)
   expect placed.map(name => name.id) == voices.map(voice => voice.id)
   for k, name in placed {
     expect 24 <= name.x <= width - 24 and 14 <= name.y <= controls_top - 14
@@ -73,7 +76,7 @@ test "every voice has a name near its cave that can be tapped, in any window" (
     )
 
     // Each earlier name can block only 56 pixels of this one's column.
-    alone = place([Name.of(voices[k])], rocks, layout)[0]
+    alone = place([Name.of(voices[k])], backdrop)[0]
     expect (name.y - alone.y).abs() <= 56 * k
     expect name.x == alone.x or 56 * k + 28 > controls_top
   }
@@ -94,7 +97,7 @@ test "names keep a finger's reach from the drips, and clear of each other" (
   hung = offsets.map(((x, y)) => Drip { cell: grid.shifted(grid.cell_under(mouth), x, y) })
   layout = if width < 568 { window(width, 568, 340) } else { window(width, 320, 215) }
   camera = scene.camera_for(layout, rocks)
-  placed = place(voices.map(Name.of), rocks, layout, hung)
+  placed = place(voices.map(Name.of), Backdrop(layout, rocks), hung)
   for k, name in placed {
     expect placed[..k].all(
       other => (other.x - name.x).abs() >= 48 or (other.y - name.y).abs() >= 28
@@ -118,15 +121,10 @@ test "on a phone, no name covers the middle of one of the first mountain's sound
   for _ in 0..12 {
     for _ in 0..5 * 60 { _ = played.step(world.Settings {}) }
     for layout in layouts {
-      backdrop = Backdrop {
-        layout,
-        camera: scene.camera_for(layout, played.rocks),
-        rocks: played.rocks,
-      }
-
+      backdrop = Backdrop(layout, played.rocks)
       for progress in [none, some(Progress { target: 24, percent: 1 })] {
         named = played.choir.voices.map(voice => Name { ..Name.of(voice), progress })
-        for name in place(named, played.rocks, layout, played.erosion.drips.all) {
+        for name in place(named, backdrop, played.erosion.drips.all) {
           plot = Plot { center: vec2(F32(name.x), F32(name.y)), size: room_for(named[0]) }
           expect not played.choir.voices.any(voice => plot.overlaps(Plot {
             center: backdrop.pixel_at(voice.shape.heart()),
@@ -147,7 +145,7 @@ test "any number of targets have names, which overlap only when the window is fu
     sound: if id % 3 == 0 { :stuck } else { :silent },
   })
 
-  placed = place(crowd, Geology(1), window(width, height, height - 100))
+  placed = place(crowd, Backdrop(window(width, height, height - 100), Geology(1)))
   expect placed.size == 1000
   for k, name in placed[..fit] {
     expect placed[..k].all(
@@ -190,8 +188,8 @@ test "at any font size, names keep clear of each other and of the drips" (
 
   hung = offsets.map(((x, y)) => Drip { cell: grid.shifted(grid.cell_under(mouth), x, y) })
   layout = Layout { ..window(1200, 750, 600), font_size: F32(font_size) }
-  backdrop = Backdrop { layout, camera: scene.camera_for(layout, rocks), rocks }
-  plots = place(crowd, rocks, layout, hung)
+  backdrop = Backdrop(layout, rocks)
+  plots = place(crowd, backdrop, hung)
     .map(name => Plot { center: vec2(F32(name.x), F32(name.y)), size: drawn_size(name, font_size) })
 
   drawn_drips =
@@ -213,8 +211,7 @@ test "a silent name that has moved has its line, and one that's clear keeps stil
   caves: Caves,
   width: Width,
 ) {
-  (rocks, layout) = (Geology(1), window(width, 700, 560))
-  backdrop = Backdrop { layout, camera: scene.camera_for(layout, rocks), rocks }
+  backdrop = Backdrop(window(width, 700, 560), Geology(1))
   strips = caves.map(((x, y, length)) => Strip { start: grid.cell_at(x, y), length })
   var named = List<Name>(), earlier = List<PlacedName>()
 
@@ -222,7 +219,7 @@ test "a silent name that has moved has its line, and one that's clear keeps stil
   for k, strip in strips {
     roof = grid.center(strip.start)
     named.push(Name { id: 100 - k, pitch: 0, anchor: :roof(roof), sound: :silent })
-    placed = place(named, rocks, layout, [], strips, earlier)
+    placed = place(named, backdrop, [], strips, earlier)
     for name in placed {
       home = UnplacedName.of(named[100 - name.id], backdrop, []).home
       expect (name.tether is none) == (plot_of(name) == home)
@@ -237,17 +234,17 @@ test "a silent name that has moved has its line, and one that's clear keeps stil
 }
 
 test "a silent name makes way for a cave that grows, and goes back once a drip has gone" {
-  (rocks, layout) = (Geology(1), window(1200, 750, 600))
+  backdrop = Backdrop(window(1200, 750, 600), Geology(1))
   roof = grid.cell_at(200, 100)
   named = [Name { id: roof, pitch: 0, anchor: :roof(grid.center(roof)), sound: :silent }]
   cave = [Strip { start: roof, length: 30 }]
-  at_home = place(named, rocks, layout, [], cave)
+  at_home = place(named, backdrop, [], cave)
   grown = cave[..] + [Strip { start: grid.shifted(roof, 0, -4), length: 30 }]
   expect at_home[0].tether is none
-  expect place(named, rocks, layout, [], grown, at_home)[0].y < at_home[0].y
+  expect place(named, backdrop, [], grown, at_home)[0].y < at_home[0].y
 
-  aside = place(named, rocks, layout, [Drip { cell: grid.shifted(roof, 0, -8) }], cave, at_home)
-  expect aside[0].tether is not none and place(named, rocks, layout, [], cave, aside) == at_home
+  aside = place(named, backdrop, [Drip { cell: grid.shifted(roof, 0, -8) }], cave, at_home)
+  expect aside[0].tether is not none and place(named, backdrop, [], cave, aside) == at_home
 }
 
 // Names that kept off the caves would leave too many gaps for that.
@@ -256,13 +253,13 @@ test "a small phone still has room for 17 of the first mountain's caves to have 
   layout = Layout { size: vec2(320, 568), text_corner: vec2(245, 84), controls_top: 352 }
   var played = world.World(world.first_seed), id: CaveId? = none, placed = List<PlacedName>()
   for _ in 0..60 * 60 { _ = played.step(world.Settings {}) }
-  strips = picking.strips(played.erosion.land.caves)
+  (behind, strips) = (Backdrop(layout, played.rocks), backdrop.strips(played.erosion.land.caves))
   for _ in 0..17 {
     id = picking.step(played.erosion.land.caves, id, :next)
     played.set_target(id else panic("there are 18 caves"), helpers.note("C3"))
     named = names.all(played.choir.voices, played.erosion.land, none)
     shown = List.filled_by(5, _ => {
-      placed = place(named, played.rocks, layout, played.erosion.drips.all, strips, placed)
+      placed = place(named, behind, played.erosion.drips.all, strips, placed)
       placed
     })
 

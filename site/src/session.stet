@@ -5,6 +5,7 @@ import graphics
 import page
 import shading { Vec2, vec2 }
 import widgets/toasts
+import ./backdrop { Backdrop }
 import ./caves { CaveId }
 import ./choir { Voice }
 import ./drips { Gesture }
@@ -168,8 +169,8 @@ fn announce(news: [News]) {
 }
 
 fn publish(world: World, canvas: HTMLCanvasElement) {
-  layout = measure(canvas)
-  old_camera = replace(edit @camera, scene.camera_for(layout, world.rocks))
+  behind = Backdrop(measure(canvas), world.rocks)
+  old_camera = replace(edit @camera, behind.camera)
   @voices = world.choir.voices
   land = world.erosion.land
   @held = land.held
@@ -179,10 +180,10 @@ fn publish(world: World, canvas: HTMLCanvasElement) {
   named = names.all(@voices, land, @picked)
 
   // Only silent names look at the caves, and at where they were.
-  strips = if named.size > @voices.size { picking.strips(land.caves) } else { [] }
+  strips = if named.size > @voices.size { backdrop.strips(land.caves) } else { [] }
   if @camera != old_camera { @placed_names.clear() }
   @placed_names =
-    placing.place(named, world.rocks, layout, world.erosion.drips.all, strips, @placed_names)
+    placing.place(named, behind, world.erosion.drips.all, strips, @placed_names)
 }
 
 fn measure(canvas: HTMLCanvasElement) -> Layout {

@@ -1,6 +1,6 @@
 // Finds the nearest free place for a plot of one size, anywhere above the controls.
 import shading { Vec2, vec2 }
-import ./placing { Plot }
+import ./plot { Plot }
 import ./scene { Layout }
 
 // From one pixel to another, including both.
