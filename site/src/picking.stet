@@ -29,20 +29,21 @@ pub fn step(caves: Caves, from: CaveId?, way: Way) -> CaveId? {
   ids[(k + 1) % ids.size]
 }
 
-// `knock` counts up, which tells a new chime from one that has only moved.
-pub data Chime { knock: Int, cave: CaveId, pitch: Int, mouth: Cell }
+// `serial` counts up, which tells a new chime from one that has only moved.
+pub data Chime { serial: Int, cave: CaveId, pitch: Int, mouth: Cell }
 
-// The picked cave, and its chime while that lasts.
+// The picked cave, and its chime while that lasts. To knock on a cave is to ask it for a chime, and
+// each knock takes the next serial number.
 pub type Pick {
   pub readonly cave: CaveId? = none,
   pub readonly chime: Chime? = none,
-  pub readonly knocks: Int = 0,
+  pub readonly last_serial: Int = 0,
 }
   // No cave chimes but the picked one.
-  claim if @chime is some(chime) { @cave == chime.cave and chime.knock == @knocks }
+  claim if @chime is some(chime) { @cave == chime.cave and chime.serial == @last_serial }
   // Only a knock starts a chime, or strikes one again.
   claim every method except [knock] {
-    @knocks == old @knocks and (@chime is none or old @chime is not none)
+    @last_serial == old @last_serial and (@chime is none or old @chime is not none)
   }
 
 pub fn Pick.new() -> Pick {
@@ -66,11 +67,11 @@ pub fn Pick.hush(edit self) {
 // A sealed cave stays silent, even to a knock.
 pub fn Pick.knock(edit self, caves: Caves) {
   claim (@chime is not none) == (old @cave is some(id) and caves.pitch_at(id) is not none)
-  claim @knocks == old @knocks + 1 and @is_true_to(old self, caves)
+  claim @last_serial == old @last_serial + 1 and @is_true_to(old self, caves)
 
-  @knocks += 1
+  @last_serial += 1
   id = CaveId(caves.owners[@cave else return])
-  (@cave, @chime) = (id, chime_of(caves, id, @knocks))
+  (@cave, @chime) = (id, chime_of(caves, id, @last_serial))
 }
 
 // A cave's id is one of its cells, so this follows the cave through a join.
@@ -81,7 +82,7 @@ pub fn Pick.follow(edit self, caves: Caves) {
   }
 
   id = CaveId(caves.owners[@cave else return])
-  (@cave, @chime) = (id, if @chime is none { none } else { chime_of(caves, id, @knocks) })
+  (@cave, @chime) = (id, if @chime is none { none } else { chime_of(caves, id, @last_serial) })
 }
 
 // The same cave is picked, or the one that it has become. Any chime is at that cave's pitch.
@@ -96,7 +97,7 @@ pub spec fn Pick.is_true_to(self, earlier: Pick, caves: Caves) -> Bool {
   }
 }
 
-fn chime_of(caves: Caves, id: CaveId, knock: Int) -> Chime? {
+fn chime_of(caves: Caves, id: CaveId, serial: Int) -> Chime? {
   cave = caves.by_id[id]
-  Chime { knock, cave: id, pitch: try cave.pitch(), mouth: try cave.mouth }
+  Chime { serial, cave: id, pitch: try cave.pitch(), mouth: try cave.mouth }
 }

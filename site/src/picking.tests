@@ -50,9 +50,9 @@ fn heard(pick: Pick) -> Text? { pick.chime.map(chime => scale.name(chime.pitch))
 test "a knock makes an open cave chime, and each knock is a new chime" {
   caves = three_caves()
   var pick = knocked(caves, open)
-  expect heard(pick) == "F4" and pick.chime?.knock == 1 and pick.chime?.mouth == open
+  expect heard(pick) == "F4" and pick.chime?.serial == 1 and pick.chime?.mouth == open
   pick.knock(caves)
-  expect heard(pick) == "F4" and pick.chime?.knock == 2
+  expect heard(pick) == "F4" and pick.chime?.serial == 2
   expect knocked(caves, none).chime is none
 }
 
@@ -80,7 +80,7 @@ test "a chime moves as its cave grows and is swallowed, and isn't struck again" 
 
   dig_room(edit caves, 9, 20, 1, 1)
   pick.follow(caves)
-  expect heard(pick) == "C4" and pick.chime?.cave == open and pick.chime?.knock == 1
+  expect heard(pick) == "C4" and pick.chime?.cave == open and pick.chime?.serial == 1
 }
 
 test "a chime that has been ended doesn't come back" {

@@ -44,7 +44,7 @@ pub var has_gpu: Bool? = none
 var pick = Pick()
 pub live picked = @pick.cave
 pub live chime = @pick.chime
-pub live knocks = @pick.knocks
+pub live chime_serial = @pick.last_serial
 pub var target: Note? = none
 pub var offer: List<Note> = []
 
@@ -78,7 +78,7 @@ task find_gpu {
 // A chime is over by then, even if the browser's sound was too slow in starting to play it.
 task end_chime {
   run while @chime is not none
-  restart on @knocks
+  restart on @chime_serial
 
   await sleep(2s)
   @pick.hush()

@@ -16,11 +16,9 @@ pub live is_playing = @status == :wanted and @is_running
 // It's silent, though the person hasn't chosen that, and a tap would bring it.
 pub live is_waiting = @status is :unasked | :wanted and not @is_playing
 
-// Brings the sound, unless the person has muted it. With `knocks`, the picked cave then chimes.
-pub fn wake(knocks: Bool) {
-  if @status is :muted | :unavailable { return }
-  listen()
-  if knocks and is_due() { session.ask(:knock) }
+// Brings the sound, unless the person has muted it.
+pub fn wake() {
+  if @status is :unasked | :wanted { listen() }
 }
 
 pub fn toggle() {
@@ -42,19 +40,18 @@ fn follow_browser() {
   if was_running and not @is_running { session.ask(:hush) }
 }
 
-// The world stands still in a hidden tab or without a GPU, and its last chord shouldn't drone on.
-fn is_due() -> Bool {
+// Whether there should be sound, once the browser lets it out. The world stands still in a hidden
+// tab or without a GPU, and its last chord shouldn't drone on.
+pub fn is_due() -> Bool {
   @status == :wanted and not document.hidden and session.has_gpu == true
 }
 
-// Makes the picked cave chime. If that couldn't be heard now, it never is.
-pub fn knock() {
-  if @is_running and is_due() { session.ask(:knock) }
-}
+// A chime that can't be heard now isn't asked for, so that it's never played later.
+pub fn is_heard() -> Bool { @is_running and is_due() }
 
 task perform {
   run while @status is :wanted | :muted
-  restart on session.knocks  // A chime doesn't wait for the next round.
+  restart on session.chime_serial  // A chime doesn't wait for the next round.
 
   loop {
     follow_browser()

@@ -214,8 +214,8 @@ fn chiming() -> Int? { Loudspeaker.play.calls.last()?.args.chime.map(hertz_of) }
 fn struck() -> List<Int> {
   var found = List<Int>(), last: Int? = none
   for call in Loudspeaker.play.calls {
-    if call.args.chime is some(chime) and last != chime.knock { found.push(hertz_of(chime)) }
-    last = call.args.chime?.knock
+    if call.args.chime is some(chime) and last != chime.serial { found.push(hertz_of(chime)) }
+    last = call.args.chime?.serial
   }
 
   found

@@ -35,7 +35,7 @@ pub view Stage() {
     if @pointers.count() > 1 { return let_go(:undo) }
     @has_drip = not tuner.is_tuning
     session.ask(if @has_drip { :drips(:press(at, reach)) } else { :pick(at, reach) })
-    if tuner.is_tuning { speaker.knock() }
+    if tuner.is_tuning and speaker.is_heard() { session.ask(:knock) }
     @owes_knock = tuner.is_tuning and speaker.is_waiting
   }
 
@@ -48,7 +48,8 @@ pub view Stage() {
   fn lift(event: PointerEvent) {
     // Its press was somewhere else, such as on the link that led here, so it's no tap.
     if @pointers.count() == 0 { return }
-    speaker.wake(replace(edit @owes_knock, false))
+    speaker.wake()
+    if replace(edit @owes_knock, false) and speaker.is_due() { session.ask(:knock) }
     let_go(if @pointers.lift(event) { :tap } else { :release })
   }
 

@@ -122,7 +122,7 @@ fn keep_in_step(edit bottles: [Bottle]) {
 
 // `life` runs down from 1.0 to 0.0.
 data Bell {
-  knock: Int,
+  serial: Int,
   tone: Tone,
   hertz: F64,
   pan: F64,
@@ -145,7 +145,7 @@ fn Bell.ring(edit self) -> F64 {
 pub type Synth {
   bottles: List<Bottle> = [],
   bells: List<Bell> = [],
-  last_knock: Int = 0,
+  last_serial: Int = 0,
   dice: Dice,
   left_echo: Echo,
   right_echo: Echo,
@@ -169,10 +169,10 @@ pub fn Synth.play(edit self, chord: [Tone]) {
   for k in 0..@bottles.size { @bottles[k].leader = leader_of(@bottles, k) }
 }
 
-// A knock is struck only the first time that it's given. Any other bell is stopped for good.
+// A chime is struck only the first time that it's given. Any other bell is stopped for good.
 pub fn Synth.ring(edit self, latest: Chime?) {
   for edit bell in @bells {
-    if latest is some(chime) and chime.knock == bell.knock {
+    if latest is some(chime) and chime.serial == bell.serial {
       bell.tone = tone_of(chime)
     } else {
       bell.is_stopped = true
@@ -181,13 +181,13 @@ pub fn Synth.ring(edit self, latest: Chime?) {
 
   @bells.retain(bell => not bell.is_stopped or bell.gain > inaudible)
   chime = latest else return
-  if chime.knock <= @last_knock { return }
-  @last_knock = chime.knock
+  if chime.serial <= @last_serial { return }
+  @last_serial = chime.serial
 
   // It starts in step with its cave's hum, which it might otherwise cancel.
   tone = tone_of(chime)
   phase = @bottles.first_where(bottle => bottle.tone.id == tone.id)?.phase else 0.0
-  @bells.push(Bell { knock: chime.knock, tone, hertz: tone.hertz, pan: tone.pan, phase })
+  @bells.push(Bell { serial: chime.serial, tone, hertz: tone.hertz, pan: tone.pan, phase })
 }
 
 // The samples are for the left and the right in turn.

@@ -134,8 +134,8 @@ test "a full chord starts without a click, doesn't clip, and dies away when it e
   expect peak(record_left(edit synth, 1000)) < 0.001 and synth.bottles.is_empty()
 }
 
-fn chime_at(name: Str, column: Int = 0, knock: Int = 1) -> Chime {
-  Chime { knock, cave: 1, pitch: note(name) * scale.semitone, mouth: column }
+fn chime_at(name: Str, column: Int = 0, serial: Int = 1) -> Chime {
+  Chime { serial, cave: 1, pitch: note(name) * scale.semitone, mouth: column }
 }
 
 // The largest change from one sample to the next, which a click makes large.
@@ -175,8 +175,8 @@ test "a chime that's ended, replaced or moved across the mountain makes no click
   synth.ring(
     each(
       none,
-      some(chime_at("G3", knock: 2)),
-      some(chime_at("A3", knock: 2)),
+      some(chime_at("G3", serial: 2)),
+      some(chime_at("A3", serial: 2)),
       some(chime_at("G3", column: 415)),
     )
   )
@@ -230,8 +230,8 @@ test "the bells never take the sum past full scale" (chord: i8, bells: i8) {
 
 test "however fast the knocks come, they're no louder than one, and don't pile up" {
   var synth = Synth()
-  for knock in 1..200 {
-    synth.ring(chime_at("A3", knock: knock))
+  for serial in 1..200 {
+    synth.ring(chime_at("A3", serial: serial))
     expect peak(record_left(edit synth, 10)) < 0.5 and synth.bells.size <= 6
   }
 }

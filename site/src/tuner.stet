@@ -24,7 +24,7 @@ pub fn press(key: TuningKey) {
   match key {
     :cave(way) => {
       session.ask(:pick_another(way))
-      speaker.knock()
+      if speaker.is_heard() { session.ask(:knock) }
     }
     :note(way) => move_focus(way)
     :no_target => session.ask(:set_target(none))
