@@ -77,6 +77,20 @@ test "a press goes on as it began, though tuning starts or stops before it's ove
   expect tab.attribute("Tune", "aria-pressed") == "false" and hung(tab) == three + [middle]
 }
 
+test "a press still has its drip after the tab has been left, but can't be taken back" {
+  set_time_limit(10m)
+  (start, end) = (grid.cell_at(270, 30), grid.cell_at(300, 20))
+  tab = open_saved(save_of(untouched()))
+  finger_down(tab, 1, grid.center(start))
+  tab.hide()
+  tab.show()
+  finger_move(tab, 1, grid.center(end))
+  finger_down(tab, 2, vec2(200, 140))
+  finger_move(tab, 1, grid.center(start))
+  for finger in [1, 2] { tab.finger_up(finger: finger) }
+  expect hung(tab) == [end]
+}
+
 test "a pinch leaves six drips as they were, and no drip jumps to a second finger" {
   set_time_limit(10m)
   tab = open_phone(390, 800)
