@@ -24,33 +24,18 @@ const stride = 4
 
 pub data Drip { cell: Cell }
 
-// A `press` picks up the nearest drip within reach, or else hangs a new one. A `tap` ends a press
-// that didn't move, and takes down a drip that was already there. `release` ends any other, or
-// `undo` takes it back. The rest come from keys, and act on the latest drip. `next` gives each drip
-// its turn as that one.
-pub type Gesture =
-  | press(at: Vec2, reach: F32)
-  | drag(Vec2)
-  | tap
-  | release
-  | undo
-  | add
-  | next
-  | nudge(Side)
-  | remove
-  | clear
+// What keys do. They act on the latest drip, and `next` gives each drip its turn as that one.
+pub type Gesture = add | next | nudge(Side) | remove | clear
 
 // The drip that was handled last is at the end. `swelling` builds up at each step, and drops fall
 // whenever it reaches `steps_per_second`.
 pub type Drips {
   pub readonly all: List<Drip> = [],
   pub readonly is_led_by_keys: Bool = false,
-  is_latest_new: Bool = true,
-  before_press: List<Drip>? = none,
   swelling: Int = 0,
   next_seed: u16 = 0,
 }
-  claim @all.size <= most_drips and @settled().size <= most_drips
+  claim @all.size <= most_drips
   claim 0 <= @swelling < steps_per_second
 
 pub fn Drips.new() -> Drips { Drips {} }
@@ -67,32 +52,10 @@ pub fn Drips.restore(cells: [Cell], land: Mountain) -> Drips? {
   Drips { all: cells.map(cell => Drip { cell }) }
 }
 
-// The drips, leaving out a press that may yet be undone.
-pub fn Drips.settled(self) -> List<Drip> { @before_press else @all }
-
 pub fn Drips.follow(edit self, gesture: Gesture, land: Mountain) {
-  // Whatever has happened since a press, undoing it gives back the same drips in the same order.
-  claim match gesture {
-    :press(_, _) => @settled() == old @all
-    :undo => @all == old @settled()
-    :tap | :release => @settled() == @all
-    else => @before_press == old @before_press
-  }
-
   latest = @all.last().map(drip => grid.center(drip.cell)) else vec2(grid.width / 2, 0)
-  if gesture is not :release {
-    @is_led_by_keys = gesture is :add | :next | :nudge(_) | :remove
-  }
-
+  @is_led_by_keys = gesture is not :clear
   match gesture {
-    :press(at, reach) => @press(land, at, reach)
-    :drag(to) => @move_latest(hanging_place(land, to))
-    :tap => {
-      if not @is_latest_new { _ = @all.pop() }
-      @before_press = none
-    }
-    :release => @before_press = none
-    :undo => if @before_press.take() is some(before) { @all = before }
     :add => @hang(over_ground(land, shading.modulo(latest.x + 40, 260) + 78))
     :next => if not @all.is_empty() { @hang(@all.remove(0).cell) }
     :nudge(side) => @move_latest(nudged(land, grid.cell_under(latest), side))
@@ -107,13 +70,32 @@ pub fn Drips.hang(edit self, cell: Cell) {
   @all.push(Drip { cell })
 }
 
-fn Drips.press(edit self, land: Mountain, at: Vec2, reach: F32) {
-  @before_press = @all
+// Makes the nearest drip within reach the latest, or else hangs a new one. Returns whether it's
+// new. This and the next three are what the pointer can do, and pressing.stet says when it does
+// each.
+pub fn Drips.take_up(edit self, land: Mountain, at: Vec2, reach: F32) -> Bool {
+  @is_led_by_keys = false
   gaps = @all.map(drip => (grid.center(drip.cell) - at).length())
   found = gaps.find_last_where(gap => gap <= reach and gap == gaps.min())
-  @is_latest_new = found is none
-  held = if found is some(k) { @all.remove(k).cell } else { hanging_place(land, at) }
-  @hang(held)
+  cell = if found is some(k) { @all.remove(k).cell } else { hanging_place(land, at) }
+  @hang(cell)
+  found is none
+}
+
+pub fn Drips.drag(edit self, land: Mountain, to: Vec2) {
+  @is_led_by_keys = false
+  @move_latest(hanging_place(land, to))
+}
+
+pub fn Drips.tap(edit self, takes_down: Bool) {
+  @is_led_by_keys = false
+  if takes_down { _ = @all.pop() }
+}
+
+pub fn Drips.put_back(edit self, take earlier: List<Drip>) {
+  proved require earlier.size <= most_drips
+
+  (@all, @is_led_by_keys) = (earlier, false)
 }
 
 fn Drips.move_latest(edit self, cell: Cell) {
@@ -155,7 +137,7 @@ pub fn over_ground(land: Mountain, x: F32) -> Cell {
 
 // When there's no room for more drops, all the drips pause together, so that none is starved.
 pub fn Drips.step(edit self, rate: Rate, strength: Strength, edit drops: List<Drop>) {
-  claim @all == old @all and @settled() == old @settled()
+  claim @all == old @all
   claim keeps_rate(old self, self, rate, old drops.size, drops.size)
   claim identical(drops[..old drops.size], old drops)
   claim every drop in drops[old drops.size..] { @has_just_dripped(drop, strength) }

@@ -1,8 +1,10 @@
 import ./grid { cell_at }
+import ./helpers { Move, make_moves }
 import ./mountain { Ground }
+import ./world { World }
 
 // Flat ground from row 50, with a cave in row 80.
-fn plateau() -> Mountain {
+fn plateau() -> World {
   var land = Mountain(List.filled_by(grid.cell_count, cell => if grid.row(cell) < 50 {
     Ground.sky
   } else {
@@ -10,17 +12,16 @@ fn plateau() -> Mountain {
   }))
 
   for x in 0..grid.width { _ = land.etch(cell_at(x, 80), mountain.solid) }
-  land
+  world.world_on(land)
 }
 
-fn after(gestures: [Gesture]) -> List<Cell> {
-  land = plateau()
-  var drips = Drips()
-  for gesture in gestures { drips.follow(gesture, land) }
-  drips.all.map(drip => drip.cell)
+fn after(moves: [Move]) -> List<Cell> {
+  var played = plateau()
+  make_moves(edit played, moves)
+  played.erosion.drips.all.map(drip => drip.cell)
 }
 
-fn press(x: F32, y: F32) -> Gesture { :press(vec2(x, y), 4) }
+fn press(x: F32, y: F32) -> Move { :press(vec2(x, y), 4) }
 
 test "a drip hangs where it's put in the sky or a cave, and over the ground if it's put on rock" {
   expect after([press(30, 9), :tap, press(60, 80), :tap, press(90, 120), :tap])
@@ -39,18 +40,18 @@ test "a seventh drip takes the place of the first" {
 }
 
 test "keys add, move and remove drips" {
-  expect after([press(30, 9), :nudge(:right), :add, :add, :remove])
+  expect after([press(30, 9), :key(:nudge(:right)), :key(:add), :key(:add), :key(:remove)])
     == [cell_at(34, 37), cell_at(152, 37)]
-  expect after([:add, :add, :clear]) == []
+  expect after([:key(:add), :key(:add), :key(:clear)]) == []
 }
 
 test "keys move a drip along a cave, and out through its roof but not its floor" {
-  expect after([press(60, 80), :nudge(:left), :nudge(:below)]) == [cell_at(56, 80)]
-  expect after([press(60, 80), :nudge(:above), :nudge(:above)]) == [cell_at(60, 45)]
+  expect after([press(60, 80), :key(:nudge(:left)), :key(:nudge(:below))]) == [cell_at(56, 80)]
+  expect after([press(60, 80), :key(:nudge(:above)), :key(:nudge(:above))]) == [cell_at(60, 45)]
 }
 
-test "whatever a person does, no drip hangs in rock" (gestures: List<Gesture>) {
-  expect after(gestures).all(cell => grid.row(cell) < 50 or grid.row(cell) == 80)
+test "whatever a person does, no drip hangs in rock" (moves: List<Move>) {
+  expect after(moves).all(cell => grid.row(cell) < 50 or grid.row(cell) == 80)
 }
 
 test "a press at a place that isn't a number keeps to the margin, as a saved drip has to" {
@@ -79,16 +80,15 @@ type Down = Int where 0 <= it < 8
 test "a tap takes down the nearest drip under the finger, or else adds one" (
   taps: List<(Across, Down)>,
 ) {
-  land = plateau()
-  var drips = Drips()
+  var played = plateau()
   for (across, down) in taps {
     at = vec2(F32(across), rows_to_press[down])
-    gaps = gaps_from(at, drips)
-    for gesture in [press(at.x, at.y), :tap] { drips.follow(gesture, land) }
+    gaps = gaps_from(at, played.erosion.drips)
+    make_moves(edit played, [press(at.x, at.y), :tap])
     if gaps.any(gap => gap <= 4) {
-      expect gaps_from(at, drips) == gaps[1..]
+      expect gaps_from(at, played.erosion.drips) == gaps[1..]
     } else {
-      expect drips.all.size == min(gaps.size + 1, most_drips)
+      expect played.erosion.drips.all.size == min(gaps.size + 1, most_drips)
     }
   }
 }

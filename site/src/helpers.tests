@@ -2,10 +2,13 @@
 import shading { Vec2 }
 import ./caves { Caves }
 import ./choir { Choir, Voice }
+import ./drips { Gesture }
 import ./erosion { Erosion }
 import ./geology { Geology }
 import ./grid { Cell, cell_at }
 import ./mountain { Ground, Mountain }
+import ./picking { Pick }
+import ./pressing { Event, Press }
 import ./runs
 import ./scale { Note }
 import ./snapshot { Snapshot }
@@ -122,4 +125,26 @@ pub fn largest_sealed_cave(erosion: Erosion) -> List<Vec2> {
   caves = erosion.land.caves.by_id
   sealed = caves.keys().filter(id => caves[id].mouth is none)
   places_in(erosion, sealed.max_by(id => caves[id].volume) else panic("no cave is sealed"))
+}
+
+// Something that a person does to the drips. The pointer's usual events have cases of their own, so
+// that generated moves often put them together.
+pub type Move = press(at: Vec2, reach: F32) | drag(Vec2) | tap | other(Event) | key(Gesture)
+
+pub fn make_moves(edit played: World, moves: [Move]) {
+  var press = Press(), pick = Pick()
+  for move in moves {
+    event: Event = match move {
+      :press(at, reach) => :down(at, reach)
+      :drag(to) => :drag(to)
+      :tap => :lift(true, false)
+      :other(it) => it
+      :key(gesture) => {
+        played.handle_drips(gesture)
+        continue
+      }
+    }
+
+    played.handle_press(event, edit press, edit pick)
+  }
 }

@@ -3,7 +3,7 @@ import browser
 import gpu
 import graphics
 import page
-import shading { Vec2, vec2 }
+import shading { vec2 }
 import widgets/toasts
 import ./backdrop { Backdrop }
 import ./caves { CaveId }
@@ -13,6 +13,7 @@ import ./placing { PlacedName }
 import ./names
 import ./painter { Painter }
 import ./picking { Pick, Way }
+import ./pressing { Event, Press }
 import ./saving
 import ./scale { Note, name, note_name }
 import ./scene { Layout }
@@ -21,9 +22,9 @@ import ./world { News, Settings, World, step_seconds }
 // Something that a person has asked for, which is done at the next frame, or as the page is left.
 // The world is too large to be a var, whose changes the page would have to track.
 pub type Order =
+  | press(Event)
   | drips(Gesture)
   | toggle_hold(CaveId)
-  | pick(at: Vec2, reach: F32)
   | pick_another(Way)
   | unpick
   | knock
@@ -51,6 +52,7 @@ pub var offer: List<Note> = []
 // What the picture shows, and so what the pointer is aimed at.
 pub var camera = scene.grid_camera
 
+var press = Press()
 var orders: List<Order> = []
 var painter: Painter? = none
 
@@ -91,9 +93,7 @@ pub fn play(canvas: HTMLCanvasElement) {
   var last_frame: F64? = none, unspent = step_seconds / 4.0, save_at = 0.0
   loop {
     frame = await next_frame_unless_left()
-
-    // A press ends here too, or it would count as a change made after the save that has it.
-    if frame is none { @orders.extend([:hush, :drips(:release)]) }
+    if frame is none { @orders.extend([:hush, :press(:page_left)]) }
     for order in replace(edit @orders, []) { obey(edit world, order) }
     now = frame else {
       saving.save(world, @settings)
@@ -133,15 +133,16 @@ fn next_frame_unless_left() -> F64? {
 
 fn obey(edit world: World, order: Order) {
   // Picking a cave, or knocking on it, changes nothing in the mountain.
-  claim if order is :pick(_, _) | :pick_another(_) | :unpick | :knock | :hush {
+  claim if order is :pick_another(_) | :unpick | :knock | :hush
+      or (order is :press(event) and (old @press).only_picks(event)) {
     identical(world, old world) and saving.note_change never called
   }
 
-  chosen = world.choices()
+  chosen = world.choices(@press)
   match order {
+    :press(event) => world.handle_press(event, edit @press, edit @pick)
     :drips(gesture) => world.handle_drips(gesture)
     :toggle_hold(id) => announce(world.toggle_hold(id))
-    :pick(at, reach) => @pick.choose(picking.near(world.erosion.land.caves, at, reach))
     :pick_another(way) => @pick.choose(picking.step(world.erosion.land.caves, @picked, way))
     :unpick => @pick.choose(none)
     :knock => @pick.knock(world.erosion.land.caves)
@@ -149,6 +150,7 @@ fn obey(edit world: World, order: Order) {
     :set_target(note) => if @picked is some(id) { announce(world.set_target(id, note)) }
     :new_mountain => {
       world = World(u32(Random.below(1_000_000)))
+      world.handle_press(:mountain_left, edit @press, edit @pick)
       @painter = none
       @pick.choose(none)
       saving.note_change()
@@ -156,7 +158,7 @@ fn obey(edit world: World, order: Order) {
     }
   }
 
-  if world.choices() != chosen { saving.note_change() }
+  if world.choices(@press) != chosen { saving.note_change() }
 }
 
 fn announce(news: [News]) {

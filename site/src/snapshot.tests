@@ -1,7 +1,6 @@
 import ./choir { Voice }
-import ./drips { Gesture }
 import ./grid { cell_at }
-import ./helpers { note, room, save_of, tunnelled, untouched }
+import ./helpers { Move, make_moves, note, room, save_of, tunnelled, untouched }
 import ./mountain { Mountain, Rock }
 import ./scale
 
@@ -47,11 +46,11 @@ test "a carved mountain comes back cell for cell, and its held caves stay held" 
 
 test "wherever the drips were put, on any mountain, they come back there" (
   seed: u32,
-  gestures: List<Gesture>,
+  moves: List<Move>,
 ) {
   set_time_limit(5m)
   var left = World(seed)
-  for gesture in gestures { left.handle_drips(gesture) }
+  make_moves(edit left, moves)
   expect reloaded(left).erosion.drips.all == left.erosion.drips.all
 }
 

@@ -1,6 +1,7 @@
 // Chooses what's heard: the mountain's voices and any chime, or nothing.
 import browser
 import ./loudspeaker { Loudspeaker }
+import ./pressing { ChimeTime }
 import ./session
 import ./synth { chord_of }
 
@@ -48,6 +49,11 @@ pub fn is_due() -> Bool {
 
 // A chime that can't be heard now isn't asked for, so that it's never played later.
 pub fn is_heard() -> Bool { @is_running and is_due() }
+
+// When a cave that's tapped now could chime.
+pub fn chime_time() -> ChimeTime {
+  if is_heard() { :at_once } else if @is_waiting { :on_lifting } else { :not_at_all }
+}
 
 task perform {
   run while @status is :wanted | :muted

@@ -1,7 +1,7 @@
 import shading { Vec2 }
 import ./caves { Caves }
 import ./choir { Choir }
-import ./helpers { carve, cliff, dig_room, note, save_of, untouched }
+import ./helpers { carve, cliff, dig_room, make_moves, note, save_of, untouched }
 import ./picking { Pick }
 import ./survey
 import ./world { Settings, World }
@@ -345,7 +345,7 @@ test "a second cave that's tuned to a held G4 makes it stronger, whenever its dr
   alone = level_at(concert.listen(8000), 392.0)
 
   _ = concert.listen(each(0..8) * 50)
-  concert.world.handle_drips(:press(grid.center(grid.shifted(second, 14, 5)), 4))
+  make_moves(edit concert.world, [:press(grid.center(grid.shifted(second, 14, 5)), 4)])
   while not concert.world.erosion.land.held.has(second) { _ = concert.listen(50) }
   _ = concert.listen(5000)
   expect level_at(concert.listen(8000), 392.0) > alone

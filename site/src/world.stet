@@ -9,6 +9,7 @@ import ./geology { Geology }
 import ./grid { Cell }
 import ./mountain
 import ./picking { Pick }
+import ./pressing { Event, Press }
 import ./scale { Note }
 import ./snapshot { Snapshot }
 
@@ -88,13 +89,17 @@ pub fn World.restore(saved: Snapshot) -> World? {
 }
 
 // What a person decides about a mountain: where its drips hang, and its holds and targets.
-pub fn World.choices(self) -> (List<Cell>, List<CaveId>, Map<CaveId, Note>) {
+pub fn World.choices(self, press: Press) -> (List<Cell>, List<CaveId>, Map<CaveId, Note>) {
   land = @erosion.land
-  (@erosion.drips.settled().map(drip => drip.cell).sorted(), land.held.sorted(), land.targets)
+  (press.settled(@erosion.drips).map(drip => drip.cell).sorted(), land.held.sorted(), land.targets)
 }
 
 pub fn World.handle_drips(edit self, gesture: Gesture) {
   @erosion.drips.follow(gesture, @erosion.land)
+}
+
+pub fn World.handle_press(edit self, event: Event, edit press: Press, edit pick: Pick) {
+  press.follow(event, edit @erosion.drips, @erosion.land, edit pick)
 }
 
 // A tap can come just after its cave has lost its voice, and then does nothing.

@@ -4,16 +4,17 @@ import ./mountain { Mountain }
 
 const fierce = Settings { strength: 10, rate: 120 }
 
+// It has no drips. This is for other modules' tests too, which can't put a World together.
+pub fn world_on(take land: Mountain) -> World {
+  resumed = Choir.resume(land.caves, land.held)
+  World { seed: 0, rocks: Geology(0), erosion: erosion.without_cracks(land), choir: resumed }
+}
+
 // Six drips hang in a row, leftward from this cell.
 fn world_of(take land: Mountain, drip: Cell) -> World {
-  var eroding = erosion.without_cracks(land)
-  for k in 0..6 { eroding.drips.hang(grid.shifted(drip, -k, 0)) }
-  World {
-    seed: 0,
-    rocks: Geology(0),
-    erosion: eroding,
-    choir: Choir.resume(eroding.land.caves, eroding.land.held),
-  }
+  var world = world_on(land)
+  for k in 0..6 { world.erosion.drips.hang(grid.shifted(drip, -k, 0)) }
+  world
 }
 
 fn run(edit world: World, seconds: Int, settings: Settings = fierce) -> List<News> {
