@@ -1,6 +1,6 @@
 // Where each name goes in the window. Its home is out in the sky, beyond its cave's mouth, or else
 // just over a sealed cave. This decides what it tries in place of that, and board.stet searches.
-import shading { Vec2, vec2 }
+import shading { Camera2d, Vec2, vec2 }
 import ./backdrop { Backdrop, Strip }
 import ./board { Board }
 import ./caves { CaveId }
@@ -11,6 +11,7 @@ import ./plot { Plot }
 import ./rings
 import ./scale
 import ./scene { Layout }
+import ./world { World }
 
 const cells_from_mouth = 27
 
@@ -37,6 +38,25 @@ pub data PlacedName {
 }
 
 pub data Tether { from: Vec2, to: Vec2 }
+
+// The names as they were last placed, and the view that they were placed in.
+pub type Placement { pub readonly names: List<PlacedName> = [], camera: Camera2d? = none }
+
+pub fn Placement.new() -> Placement { Placement {} }
+
+pub fn Placement.update(edit self, world: World, picked: CaveId?, behind: Backdrop) {
+  land = world.erosion.land
+  named = names.all(world.choir.voices, land, picked)
+
+  // Finding the caves takes a pass over the whole grid, and only silent names keep off them.
+  has_silent = named.any(name => name.sound != :sounding)
+  hollows = if has_silent { backdrop.strips(land.caves) } else { [] }
+
+  // Where a name was means nothing once the mountain has moved in the window.
+  if @camera != behind.camera { @names.clear() }
+  @camera = behind.camera
+  @names = place(named, behind, world.erosion.drips.all, hollows, @names)
+}
 
 // `home` is where it goes if it can, and `cave` is where its line ends.
 data UnplacedName { says: Name, home: Plot, cave: Vec2, wants_sky: Bool }
@@ -70,7 +90,7 @@ fn take_place(edit board: Board, name: UnplacedName, searches: [Search]) -> Plot
 
 // `earlier` has the names as they were last shown, in this same view. A name that finds no place
 // stays at home, over whatever is there.
-pub fn place(
+fn place(
   names: [Name],
   backdrop: Backdrop,
   drips: [Drip] = [],

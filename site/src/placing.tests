@@ -2,7 +2,6 @@ import ./choir { Choir, Voice }
 import ./geology { Geology }
 import ./helpers { cliff, dig_room }
 import ./survey { Shape }
-import ./world
 import ./picking
 
 fn window(width: Int, height: Int, controls_top: Int) -> Layout {

@@ -3,20 +3,19 @@ import browser
 import gpu
 import graphics
 import page
-import shading { vec2 }
 import widgets/toasts
 import ./backdrop { Backdrop }
 import ./caves { CaveId }
 import ./choir { Voice }
 import ./drips { Gesture }
-import ./placing { PlacedName }
-import ./names
+import ./placing { Placement }
+import ./measuring
 import ./painter { Painter }
 import ./picking { Pick, Way }
 import ./pressing { Event, Press }
 import ./saving
 import ./scale { Note, name, note_name }
-import ./scene { Layout }
+import ./scene
 import ./world { News, Settings, World, step_seconds }
 
 // Something that a person has asked for, which is done at the next frame, or as the page is left.
@@ -37,9 +36,11 @@ const ms_between_saves = 4000.0
 
 pub var settings = Settings {}
 pub var voices: List<Voice> = []
-pub var placed_names: List<PlacedName> = []
 pub var held: List<CaveId> = []
 pub var has_gpu: Bool? = none
+
+var placement = Placement()
+pub live placed_names = @placement.names
 
 // The cave that's being tuned, its chime, its target, and the notes that it may be given.
 var pick = Pick()
@@ -170,34 +171,17 @@ fn announce(news: [News]) {
   }
 }
 
+// Brings what the page shows up to date with the world.
 fn publish(world: World, canvas: HTMLCanvasElement) {
-  behind = Backdrop(measure(canvas), world.rocks)
-  old_camera = replace(edit @camera, behind.camera)
-  @voices = world.choir.voices
   land = world.erosion.land
-  @held = land.held
+  (@voices, @held) = (world.choir.voices, land.held)
   @pick.follow(land.caves)
   @target = if @picked is some(id) { land.target_at(id) } else { none }
   @offer = scale.notes.filter(note => @picked is some(id) and land.offers(id, note))
-  named = names.all(@voices, land, @picked)
 
-  // Only silent names look at the caves, and at where they were.
-  strips = if named.size > @voices.size { backdrop.strips(land.caves) } else { [] }
-  if @camera != old_camera { @placed_names.clear() }
-  @placed_names =
-    placing.place(named, behind, world.erosion.drips.all, strips, @placed_names)
-}
-
-fn measure(canvas: HTMLCanvasElement) -> Layout {
-  text = page.rect("header") else panic("the page has a heading")
-  controls = page.rect("footer") else panic("the page has controls")
-  font = window.get_computed_style(document.document_element).get_property_value("font-size")
-  Layout {
-    size: vec2(F32(max(canvas.client_width, 1)), F32(max(canvas.client_height, 1))),
-    text_corner: vec2(F32(text.x + text.width), F32(text.y + text.height)),
-    controls_top: F32(controls.y),
-    font_size: F32(font.strip_suffix("px")?.to_float() else panic("a font's size is in pixels")),
-  }
+  backdrop = Backdrop(measuring.layout_around(canvas), world.rocks)
+  @camera = backdrop.camera
+  @placement.update(world, @picked, backdrop)
 }
 
 fn draw(world: World, canvas: HTMLCanvasElement) {
