@@ -10,13 +10,14 @@ import ./choir { Voice }
 import ./drips { Gesture }
 import ./placing { Placement }
 import ./measuring
+import ./pace { Pace }
 import ./painter { Painter }
 import ./picking { Pick, Way }
 import ./pressing { Event, Press }
 import ./saving
 import ./scale { Note, name, note_name }
 import ./scene
-import ./world { News, Settings, World, step_seconds }
+import ./world { News, Settings, World }
 
 // Something that a person has asked for, which is done at the next frame, or as the page is left.
 // The world is too large to be a var, whose changes the page would have to track.
@@ -91,27 +92,20 @@ pub fn play(canvas: HTMLCanvasElement) {
   var (world, saved_settings) = saving.load()
   @settings = saved_settings
   publish(world, canvas)
-  var last_frame: F64? = none, unspent = step_seconds / 4.0, save_at = 0.0
+  var pace = Pace(), save_at = 0.0
   loop {
     frame = await next_frame_unless_left()
     if frame is none { @orders.extend([:hush, :press(:page_left)]) }
     for order in replace(edit @orders, []) { obey(edit world, order) }
     now = frame else {
       saving.save(world, @settings)
-      last_frame = none  // The time away isn't made up for.
+      pace.pause()
       continue
     }
 
-    // Steps are all the same length, and a late frame takes only a few of them.
-    unspent = min(unspent + (now - (last_frame else now)) / 1000.0, 6.25 * step_seconds)
-    last_frame = now
-
     // Without a GPU the world stands still, but the page goes on showing what orders do to it.
-    while @has_gpu == true and unspent >= step_seconds {
-      announce(world.step(@settings))
-      unspent -= step_seconds
-    }
-
+    pace.begin_frame(now)
+    while @has_gpu == true and pace.take_step() { announce(world.step(@settings)) }
     publish(world, canvas)
     if @has_gpu == true { draw(world, canvas) }
     if now >= save_at {
