@@ -64,7 +64,12 @@ pub fn Board.find_sky(self, home: Plot) -> Plot? {
 // that many pixels clear of the caves, and of the dents too.
 pub fn Board.find_vacancy(edit self, home: Plot, margin: Int = 0) -> Plot? {
   k = @vacancies.find_where(known => known.size == home.size and known.margin == margin) else {
-    @vacancies.push(KnownVacancy { size: home.size, margin, vacancy: @new_vacancy(home.size, margin) })
+    @vacancies.push(KnownVacancy {
+      size: home.size,
+      margin,
+      vacancy: @new_vacancy(home.size, margin),
+    })
+
     @vacancies.size - 1
   }
 

@@ -12,7 +12,8 @@ pub type Gaps { full: Set<Column> = Set() }
 
 pub fn Gaps.new() -> Gaps { Gaps {} }
 
-// A crowded plot moves down if it can, or else up, or else aside. This is none if the window is full.
+// A crowded plot moves down if it can, or else up, or else aside. This is none if the window is
+// full.
 pub fn Gaps.find(edit self, home: Plot, taken: [Plot], layout: Layout) -> Plot? {
   if not taken.any(other => other.overlaps(home)) { return home }
   var middles: List<F32> = [home.center.x]
