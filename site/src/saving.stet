@@ -18,7 +18,7 @@ var is_changed = false
 var is_stopped = false
 var has_warned = false
 
-pub fn note_change() { @is_changed = true }
+pub fn record_change() { @is_changed = true }
 
 pub fn load() -> (World, Settings) {
   @last_stored = Storage.get(:local, storage_key)

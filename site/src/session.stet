@@ -6,16 +6,17 @@ import page
 import widgets/toasts
 import ./backdrop { Backdrop }
 import ./caves { CaveId }
+import ./choices { Choices }
 import ./choir { Voice }
 import ./drips { Gesture }
-import ./placing { Placement }
 import ./measuring
 import ./pace { Pace }
 import ./painter { Painter }
 import ./picking { Pick, Way }
+import ./placing { Placement }
 import ./pressing { Event, Press }
 import ./saving
-import ./scale { Note, name, note_name }
+import ./scale { Note }
 import ./scene
 import ./world { News, Settings, World }
 
@@ -54,12 +55,19 @@ pub var offer: List<Note> = []
 // What the picture shows, and so what the pointer is aimed at.
 pub var camera = scene.grid_camera
 
+var mountain_number = 1
 var press = Press()
 var orders: List<Order> = []
 var painter: Painter? = none
 
+// A person has made a change just when something that they did leaves their choices different.
+fn record_if_changed<T: Equal>(before: T, after: T) {
+  if after != before { saving.record_change() }
+}
+
+// This isn't an order, since a slider can't wait for the next frame to show where it is.
 pub fn adjust(changed: Settings) {
-  if changed != @settings { saving.note_change() }
+  record_if_changed(@settings, changed)
   @settings = changed
 }
 
@@ -130,10 +138,10 @@ fn obey(edit world: World, order: Order) {
   // Picking a cave, or knocking on it, changes nothing in the mountain.
   claim if order is :pick_another(_) | :unpick | :knock | :hush
       or (order is :press(event) and (old @press).only_picks(event)) {
-    identical(world, old world) and saving.note_change never called
+    identical(world, old world) and saving.record_change never called
   }
 
-  chosen = world.choices(@press)
+  before = Choices.of(@mountain_number, world, @press)
   match order {
     :press(event) => world.handle_press(event, edit @press, edit @pick)
     :drips(gesture) => world.handle_drips(gesture)
@@ -143,24 +151,27 @@ fn obey(edit world: World, order: Order) {
     :knock => @pick.knock(world.erosion.land.caves)
     :hush => @pick.hush()
     :set_target(note) => if @picked is some(id) { announce(world.set_target(id, note)) }
-    :new_mountain => {
-      world = World(u32(Random.below(1_000_000)))
-      world.handle_press(:mountain_left, edit @press, edit @pick)
-      @painter = none
-      @pick.choose(none)
-      saving.note_change()
-      return saving.save(world, @settings)
-    }
+    :new_mountain => replace_mountain(edit world)
   }
 
-  if world.choices(@press) != chosen { saving.note_change() }
+  record_if_changed(before, Choices.of(@mountain_number, world, @press))
+  if order is :new_mountain { saving.save(world, @settings) }
+}
+
+fn replace_mountain(edit world: World) {
+  world = World(u32(Random.below(1_000_000)))
+  world.handle_press(:mountain_left, edit @press, edit @pick)
+  @mountain_number += 1
+  @painter = none
+  @pick.choose(none)
 }
 
 fn announce(news: [News]) {
   for item in news {
     toasts.show(match item {
-      :merger(it) => "{name(it.kept)} and {name(it.lost)} have become one {name(it.outcome)}."
-      :in_tune(note) => "{note_name(note)} is in tune."
+      :merger(it) =>
+        "{scale.name(it.kept)} and {scale.name(it.lost)} have become one {scale.name(it.outcome)}."
+      :in_tune(note) => "{scale.note_name(note)} is in tune."
     })
   }
 }

@@ -88,12 +88,6 @@ pub fn World.restore(saved: Snapshot) -> World? {
   World { seed: saved.seed, rocks, erosion, choir: resumed, wind: F32(saved.settings.wind) / 100 }
 }
 
-// What a person decides about a mountain: where its drips hang, and its holds and targets.
-pub fn World.choices(self, press: Press) -> (List<Cell>, List<CaveId>, Map<CaveId, Note>) {
-  land = @erosion.land
-  (press.settled(@erosion.drips).map(drip => drip.cell).sorted(), land.held.sorted(), land.targets)
-}
-
 pub fn World.handle_drips(edit self, gesture: Gesture) {
   @erosion.drips.follow(gesture, @erosion.land)
 }
