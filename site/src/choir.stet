@@ -41,13 +41,11 @@ pub fn Choir.resume(caves: Caves, held: [CaveId]) -> Choir {
   Choir { voices }
 }
 
-// `wind` goes from 0.0 to 1.0.
-pub fn Choir.step(edit self, caves: Caves, wind: F32, held: [CaveId] = []) -> List<Merger> {
-  claim are_in_tune(@voices, caves) and leave_none_out(@voices, caves, held)
-
+// Lets a step's time pass, and says which voices have become one. The caves may have changed, so
+// `regroup` has to follow. `wind` goes from 0.0 to 1.0.
+pub fn Choir.advance(edit self, caves: Caves, wind: F32) -> List<Merger> {
   mergers = @mergers(caves)
   @animate(caves, wind)
-  @regroup(caves, held)
   mergers
 }
 
@@ -91,7 +89,7 @@ pub spec fn leave_none_out(voices: [Voice], caves: Caves, held: [CaveId]) -> Boo
   }
 }
 
-spec fn is_audible(cave: Cave) -> Bool { cave.mouth is not none and cave.volume >= 24 }
+pub spec fn is_audible(cave: Cave) -> Bool { cave.mouth is not none and cave.volume >= 24 }
 
 // A held cave goes before any other. Of two that aren't held, the larger does, or either in a tie.
 spec fn goes_before(caves: Caves, held: [CaveId], first: CaveId, second: CaveId) -> Bool {

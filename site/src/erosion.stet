@@ -37,10 +37,6 @@ pub fn Erosion.restore(rocks: Geology, saved: Snapshot) -> Erosion? {
 pub fn Erosion.toggle_hold(edit self, id: CaveId) { @land.toggle_hold(id) }
 pub fn Erosion.set_target(edit self, id: CaveId, target: Note?) { @land.set_target(id, target) }
 
-pub fn Erosion.hold_arrivals(edit self, heard: [CaveId]) -> List<Note> {
-  @land.hold_arrivals(heard)
-}
-
 pub fn Erosion.step(edit self, rate: Rate, strength: Strength) {
   claim only_acid_took_rock(old self, self)
   claim no_drop_jumped(old self, self, strength)

@@ -1,7 +1,7 @@
 // Builds caves, mountains and saves for the tests. Nothing here opens the page.
 import shading { Vec2 }
-import ./caves { Caves }
-import ./choir { Choir, Voice }
+import ./caves { CaveId, Caves }
+import ./choir { Choir, Merger, Voice }
 import ./drips { Gesture }
 import ./erosion { Erosion }
 import ./geology { Geology }
@@ -23,6 +23,13 @@ pub fn dig_room(edit caves: Caves, left: Int, top: Int, width: Int, height: Int)
   for y in top..top + height {
     for x in left..left + width { caves.dig(grid.cell_at(x, y)) }
   }
+}
+
+// Moves a choir on by a step, as a world does.
+pub fn sing(edit choir: Choir, caves: Caves, wind: F32, held: [CaveId] = []) -> List<Merger> {
+  mergers = choir.advance(caves, wind)
+  choir.regroup(caves, held)
+  mergers
 }
 
 pub fn note(name: Str) -> Note {
@@ -99,7 +106,7 @@ pub fn twin(seconds: Int) -> Erosion {
 // The highest on the mountain comes first.
 pub fn voices_of(erosion: Erosion) -> List<Voice> {
   var choir = Choir()
-  _ = choir.step(erosion.land.caves, 1)
+  _ = sing(edit choir, erosion.land.caves, 1)
   choir.voices.sorted_by(voice => voice.shape.heart().y)
 }
 

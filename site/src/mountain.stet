@@ -109,29 +109,11 @@ pub fn Mountain.has_arrived(self, id: CaveId) -> Bool {
 
 pub fn Mountain.count_arrivals(self) -> Int { @targets.count((id, _) => @has_arrived(id)) }
 
-// Holds each cave that's `heard` and has arrived, and returns their notes.
-pub fn Mountain.hold_arrivals(edit self, heard: [CaveId]) -> List<Note> {
-  claim identical(@caves, old @caves) and @rock == old @rock
-  claim every id: CaveId {
-    if heard.has(id) and (old self).has_arrived(id) {
-      @held.has(id) and not @targets.has(id)
-    } else {
-      @held.has(id) == (old @held).has(id) and @targets.get(id) == (old @targets).get(id)
-    }
-  }
-
-  var reached = List<Note>()
-  for id in heard {
-    if not @has_arrived(id) { continue }
-    reached.push(@targets[id])
-    @toggle_hold(id)
-  }
-
-  reached
-}
-
 pub fn Mountain.toggle_hold(edit self, id: CaveId) {
   claim toggles_only(old self, self, id)
+  claim every other: CaveId {
+    @targets.get(other) == if other == id { none } else { (old @targets).get(other) }
+  }
 
   @targets.swap_remove(id)
   if @held.has(id) { @held.retain(other => other != id) } else { @held.push(id) }

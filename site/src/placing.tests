@@ -1,6 +1,6 @@
 import ./choir { Choir, Voice }
 import ./geology { Geology }
-import ./helpers { cliff, dig_room }
+import ./helpers { cliff, dig_room, note, sing }
 import ./survey { Shape }
 import ./picking
 
@@ -15,7 +15,7 @@ fn window(width: Int, height: Int, controls_top: Int) -> Layout {
 test "the names of crowded caves stay apart, and on a phone's screen" {
   var caves = cliff(), choir = Choir()
   for k in 0..3 { dig_room(edit caves, 1, 100 + k * 2, 100 + k * 100, 1) }
-  _ = choir.step(caves, 1)
+  _ = sing(edit choir, caves, 1)
   placed = place(choir.voices.map(Name.of), Backdrop(window(390, 800, 690), Geology(1)))
   expect placed.map(name => name.note_name) == ["D5", "A4", "G4"]
   expect placed.map(name => name.hue) == [350, 222, 178]
@@ -27,7 +27,7 @@ test "the names of crowded caves stay apart, and on a phone's screen" {
 test "a name holds the cave that it names, though that began far from its mouth" {
   var caves = cliff(), choir = Choir()
   for x in reverse 1..=100 { caves.dig(grid.cell_at(x, 50)) }
-  _ = choir.step(caves, 1)
+  _ = sing(edit choir, caves, 1)
   expect place(choir.voices.map(Name.of), Backdrop(window(960, 600, 546), Geology(1)))
       .map(name => name.id)
     == caves.by_id.keys()
@@ -37,7 +37,7 @@ test "a name holds the cave that it names, though that began far from its mouth"
 test "the names of low caves stay clear of the controls, on a phone that's on its side" {
   var caves = cliff(), choir = Choir()
   for top in [170, 180, 190] { dig_room(edit caves, 1, top, 30, 1) }
-  _ = choir.step(caves, 1)
+  _ = sing(edit choir, caves, 1)
   expect place(choir.voices.map(Name.of), Backdrop(window(667, 300, 254), Geology(1)))
     .all(name => name.y + 13 <= 254)
 }
@@ -255,7 +255,7 @@ test "a small phone still has room for 17 of the first mountain's caves to have 
   (behind, strips) = (Backdrop(layout, played.rocks), backdrop.strips(played.erosion.land.caves))
   for _ in 0..17 {
     id = picking.step(played.erosion.land.caves, id, :next)
-    played.set_target(id else panic("there are 18 caves"), helpers.note("C3"))
+    played.set_target(id else panic("there are 18 caves"), note("C3"))
     named = names.all(played.choir.voices, played.erosion.land, none)
     shown = List.filled_by(5, _ => {
       placed = place(named, behind, played.erosion.drips.all, strips, placed)

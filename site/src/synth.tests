@@ -1,7 +1,7 @@
 import shading { Vec2 }
 import ./caves { Caves }
 import ./choir { Choir }
-import ./helpers { carve, cliff, dig_room, make_moves, note, save_of, untouched }
+import ./helpers { carve, cliff, dig_room, make_moves, note, save_of, sing, untouched }
 import ./picking { Pick }
 import ./survey
 import ./world { Settings, World }
@@ -21,7 +21,7 @@ fn record_left(edit synth: Synth, ms: Int) -> List<F64> { record_both(edit synth
 
 fn blown(caves: Caves, wind: F32 = 1) -> Synth {
   var choir = Choir(), synth = Synth()
-  for _ in 0..60 { _ = choir.step(caves, wind) }
+  for _ in 0..60 { _ = sing(edit choir, caves, wind) }
   synth.play(chord_of(choir.voices))
   synth
 }
@@ -76,7 +76,7 @@ test "an open cave makes no sound at all in a calm, and more as the wind rises" 
 
 // A second of sound, once the synthesizer has had two to follow the caves.
 fn settled(edit synth: Synth, edit choir: Choir, caves: Caves) -> List<F64> {
-  for _ in 0..60 { _ = choir.step(caves, 1) }
+  for _ in 0..60 { _ = sing(edit choir, caves, 1) }
   synth.play(chord_of(choir.voices))
   for _ in 0..2 { _ = record_left(edit synth, 1000) }
   record_left(edit synth, 1000)
@@ -103,7 +103,7 @@ test "a tone comes from the side that its cave's mouth is on" {
   var caves = Caves(List.filled_by(grid.cell_count, cell => grid.row(cell) == 0)), choir = Choir()
   dig_room(edit caves, 104, 1, 1, 40)
   dig_room(edit caves, 312, 1, 1, 30)
-  _ = choir.step(caves, 1)
+  _ = sing(edit choir, caves, 1)
   expect chord_of(choir.voices).map(tone => tone.pan.to_fixed(2)) == ["0.25", "0.75"]
 }
 

@@ -108,14 +108,7 @@ pub fn World.toggle_hold(edit self, id: CaveId) -> ignorable List<News> {
 
   if not @choir.voices.any(voice => voice.id == id) { return [] }
   @erosion.toggle_hold(id)
-  @choir.regroup(@erosion.land.caves, @erosion.land.held)
-  proof choir.held_keep_voices(
-    old @choir.voices,
-    @choir.voices,
-    @erosion.land.caves,
-    @erosion.land.held,
-  )
-  hold_arrivals(edit @erosion, @choir.voices)
+  settle_voices(edit @erosion, edit @choir)
 }
 
 // A tap can come just after its note has gone by, and then does nothing.
@@ -134,16 +127,27 @@ pub fn World.set_target(edit self, id: CaveId, target: Note?) -> ignorable List<
 
   // A held cave that's given its own note is held again before it can lose its voice.
   news = hold_arrivals(edit @erosion, @choir.voices)
-  @choir.regroup(@erosion.land.caves, @erosion.land.held)
-  proof choir.held_keep_voices(
-    old @choir.voices,
-    @choir.voices,
-    @erosion.land.caves,
-    @erosion.land.held,
-  )
-  news + hold_arrivals(edit @erosion, @choir.voices)
+  news + settle_voices(edit @erosion, edit @choir)
 }
 
+// Every change to the caves, the holds or the targets ends with this, which makes World's claims
+// true again. It can't be a method, since a method needs them to be true already.
+fn settle_voices(edit eroded: Erosion, edit singing: Choir) -> List<News> {
+  // Each held cave had a voice, and could still have one.
+  proved require every id in eroded.land.held {
+    choir.has_voice(singing.voices, id)
+      and eroded.land.caves.by_id.get(id) is some(cave)
+      and choir.is_audible(cave)
+  }
+
+  spec earlier = singing.voices
+  singing.regroup(eroded.land.caves, eroded.land.held)
+  proof choir.held_keep_voices(earlier, singing.voices, eroded.land.caves, eroded.land.held)
+  hold_arrivals(edit eroded, singing.voices)
+}
+
+// A cave is held at its target only once it's heard, so that it has a name by which to let it go.
+// That's done here because the mountain knows nothing of voices.
 fn hold_arrivals(edit eroded: Erosion, voices: [Voice]) -> List<News> {
   spec was = old eroded.land
   claim identical(eroded.land.caves, was.caves) and eroded.land.rock == was.rock
@@ -161,7 +165,28 @@ fn hold_arrivals(edit eroded: Erosion, voices: [Voice]) -> List<News> {
     choir.leave_none_out(voices, eroded.land.caves, eroded.land.held)
   }
 
-  eroded.hold_arrivals(voices.map(voice => voice.id)).map(note => News.in_tune(note))
+  var news = List<News>()
+  heard = voices.map(voice => voice.id)
+  for k, next in heard {
+    invariant identical(eroded.land.caves, was.caves)
+    invariant every id: CaveId {
+      if heard[..k].has(id) and was.has_arrived(id) {
+        eroded.land.held.has(id) and not eroded.land.targets.has(id)
+      } else {
+        eroded.land.held.has(id) == was.held.has(id)
+          and eroded.land.targets.get(id) == was.targets.get(id)
+      }
+    }
+
+    prove every id: CaveId { heard[..k + 1].has(id) == (heard[..k].has(id) or id == next) }
+    prove eroded.land.has_arrived(next) == (was.has_arrived(next) and not heard[..k].has(next))
+    if not eroded.land.has_arrived(next) { continue }
+    prove not eroded.land.held.has(next)
+    news.push(:in_tune(eroded.land.targets[next]))
+    eroded.toggle_hold(next)
+  }
+
+  news
 }
 
 // The cave is held, aiming or free as it was before, unless it has been held at its target.
@@ -213,14 +238,8 @@ pub fn World.step(edit self, settings: Settings) -> List<News> {
   @wind = shading.mix(@wind, F32(settings.wind) / 100, 0.05)
   @drift += F64(@wind) * gale_speed * step_seconds
   @erosion.step(settings.rate, settings.strength)
-  mergers = @choir.step(@erosion.land.caves, @wind, @erosion.land.held)
-  proof choir.held_keep_voices(
-    old @choir.voices,
-    @choir.voices,
-    @erosion.land.caves,
-    @erosion.land.held,
-  )
-  mergers.map(merger => News.merger(merger)) + hold_arrivals(edit @erosion, @choir.voices)
+  mergers = @choir.advance(@erosion.land.caves, @wind)
+  mergers.map(merger => News.merger(merger)) + settle_voices(edit @erosion, edit @choir)
 }
 
 // No voice comes from a pocket that's sealed in. This goes by the rock itself, and not by the
