@@ -1,8 +1,8 @@
 import ./choir { Choir, Voice }
 import ./geology { Geology }
 import ./helpers { cliff, dig_room, note, sing }
-import ./survey { Shape }
 import ./picking
+import ./survey { Shape }
 
 fn window(width: Int, height: Int, controls_top: Int) -> Layout {
   Layout {

@@ -32,8 +32,9 @@ pub fn Press.new() -> Press { Press {} }
 pub fn Press.settled(self, drips: Drips) -> List<Drip> { @before else drips.all }
 
 pub fn Press.follow(edit self, event: Event, edit drips: Drips, land: Mountain, edit pick: Pick) {
-  // Whatever has happened since a press, taking it back gives the same drips in the same order.
   spec has_drip = old @grip is :drip(_)
+
+  // Whatever has happened since a press, taking it back gives the same drips in the same order.
   claim match event {
     :down(_, _) => @settled(drips) == old drips.all
     :second_finger if has_drip => drips.all == (old self).settled(old drips)
