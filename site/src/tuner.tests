@@ -16,6 +16,24 @@ fn scale_from(name: Str) -> List<Text> {
   scale.notes.filter(it => it <= note(name)).map(note_name) + ["No target"]
 }
 
+test "README.md's example runs as shown, for a quick visitor or a slow one" {
+  set_time_limit(10m)
+  (first_look, name, pause) = each((10s, "D5", 2s), (13s, "C5", 40s))
+  tab = open_mountain()
+  wait(first_look)
+  click(tab, "Hold {name}")
+  wait(pause)
+  click(tab, "Tune")
+  tap(tab, voices_of(twin(10))[0].shape.heart())
+  wait(200ms)
+  expect tab.texts(css(".name.picked")) == [name]
+
+  click(tab, "A4")
+  expect names(tab).any(text => text.starts_with("{name} → A4 "))
+  expect becomes_true(10s, () => tab.is_visible("A4 is in tune."))
+  expect tab.texts(css(".name[aria-pressed=true]")) == ["A4"]
+}
+
 test "by taps alone on a phone, the first voice is given A4, and is held there with one message" {
   set_time_limit(10m)
   (width, height) = each((320, 568), (568, 320))
